@@ -1,0 +1,52 @@
+# Notes
+
+## Open questions
+- **Should the truth come out when a race is over?** The brief says that only a horse's current
+  rider sees its strength, so it never does, even then. Instead, whoever takes a horse may call its
+  boast honest or cry foul, and that is only their word.
+- **Does every rider get as many turns?** The brief says that the first to the end wins, so the race
+  stops at that moment, even in the middle of a round. The riding order is drawn by lot.
+- **May a horse that isn't exhausted walk for free?** We read the brief as no. One space costs one
+  strength for as long as the horse has any.
+
+## Rules that must always hold
+1. A horse has at most one rider, and a horse that's waiting at a post has none.
+2. Only a horse's current rider sees its strength. The host doesn't, and nor does an admin.
+3. You see a horse's strength only once you've taken it, and a swap can't be taken back.
+4. Galloping one, two or three spaces costs one, three or six strength, and no horse spends more
+   than it has.
+5. An exhausted horse can always walk one space, so nobody is ever stuck.
+6. You can only swap at the post where you stand, for a horse that's waiting there, and once in a
+   turn. The horse that you leave waits there with your boast.
+7. A waiting horse recovers one strength at the end of each round, up to 18. No other horse gains
+   any.
+8. Nobody plays your turn, unless your time has run out or you've handed over the reins.
+9. The first rider to the end wins, and nothing moves after that.
+10. Only the host lays out the trail, and it's fixed once the race has started.
+11. Only a race's riders can see it.
+
+## Who may do what
+- **A visitor** can read the rules, create an account and sign in.
+- **Anyone who is signed in** can host a race. With an invitation's link or code, they can see its
+  trail and who has joined, and join until it starts or is full.
+- **A rider** sees where everyone is, the waiting horses, the boasts and the talk, and their own
+  horse's strength. They can leave before the start, or hand over the reins after it.
+- **The host** is a rider too. Before the start they can change the trail, hire riders, remove a
+  rider, call the race off or start it. After that they have no more power than anyone else.
+- **Staff and admins** look after accounts, and have no power over races.
+
+## Other rules that a player would notice
+- A race has 2 to 6 riders. A trail has 10 to 40 spaces and 1 to 8 posts, each with 1 to 3 horses.
+- Riders set off on horses with 12 to 16 strength, and the posts' horses begin with 2 to 12.
+- A turn is an optional swap, and then a ride. To swap, you have to have stopped on the post's own
+  space. You may gallop past a post, but not past the end.
+- Other riders can't tell a walk from a gallop of one space.
+- A boast is a number from 0 to 18, with a few words if you like. It needn't be true.
+- You can judge a boast only between taking its horse and riding on.
+- When your time runs out, you go one space and keep your horse. A move that arrives before the
+  server has done that still counts. If the server was down, only the turn in progress is lost.
+- Hired riders and stand-ins know only what a person in their saddle would.
+- Handing over the reins is for good. You can still watch and talk, but you no longer see the
+  horse's strength, and the race can't count as your win.
+- Removing a person from a race changes its invitation, so the old one stops working.
+- You can be the host of up to 20 races that haven't finished.
