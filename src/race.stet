@@ -1,7 +1,6 @@
 // What's saved about a race. Its riders may see all of it.
+import ../share/riders { most_riders }
 import ../share/trail { Trail }
-
-pub const most_riders = 6
 
 pub type Title = Text
   where not it.is_blank() and it.char_count() <= 60, "Name the race, in up to 60 characters."

@@ -1,0 +1,57 @@
+// A race in progress, as every rider sees it. No horse's strength is in here.
+import ../share/horses { Horse, Pace, Strength }
+import ../share/riders { Seat, most_riders }
+import ../share/trail { Length, Space }
+
+pub data Rider { space: Space, horse: Horse }
+
+pub type BoastWords = Text where it.char_count() <= 80, "Keep the boast to 80 characters."
+
+// What a rider says of the horse that they leave. It needn't be true.
+pub data Boast { strength: Strength, words: BoastWords = "" }
+
+// The note that's tied to a horse's bridle.
+pub data Tag { seat: Seat, round: Int, boast: Boast }
+
+// A horse that's waiting at a post. It has no tag until someone has ridden it.
+pub data Stall { space: Space, horse: Horse, tag: Tag? = none }
+
+pub type Verdict = honest | foul
+
+pub type Deed =
+  | rode(pace: Pace, to: Space)
+  | swapped(space: Space, left: Horse, boast: Boast, took: Horse)
+  | judged(boaster: Seat, horse: Horse, verdict: Verdict)
+
+pub data Entry { round: Int, seat: Seat, deed: Deed }
+
+pub data Field {
+  finish: Length,
+  riders: List<Rider>,  // by seat, which is the riding order
+  stalls: List<Stall>,
+  round: Int = 1,
+  seat: Seat = 0,             // whose turn it is
+  has_swapped: Bool = false,  // in this turn
+  to_judge: Tag? = none,      // from the horse that was taken in this turn
+  log: List<Entry> = [],
+} where seat < riders.size <= most_riders and has_no_shared_horse(riders, stalls)
+
+// No horse is under two riders, in two stalls, or both ridden and waiting.
+pub fn has_no_shared_horse(riders: [Rider], stalls: [Stall]) -> Bool {
+  riders_differ = every a in 0..riders.size { every b in 0..a { riders[a].horse != riders[b].horse } }
+  stalls_differ = every a in 0..stalls.size { every b in 0..a { stalls[a].horse != stalls[b].horse } }
+  riders_differ and stalls_differ and riders.all(rider => stalls.all(stall => rider.horse != stall.horse))
+}
+
+// The rider whose turn it is.
+pub fn Field.rider(self) -> Rider { @riders[@seat] }
+
+pub fn Field.is_over(self) -> Bool { @riders.any(rider => rider.space >= @finish) }
+
+pub fn Field.winner(self) -> Int? { @riders.find_where(rider => rider.space >= @finish) }
+
+pub fn Field.is_waiting(self, horse: Horse) -> Bool { @stalls.any(stall => stall.horse == horse) }
+
+pub fn Field.record(edit self, take deed: Deed) {
+  @log.push(Entry { round: @round, seat: @seat, deed })
+}

@@ -1,0 +1,103 @@
+// The rules of play. They're plain functions, which know nothing of accounts, clocks or the store.
+import ../share/horses { Horse, Pace, Strength, can_manage, cost, full_strength, herd_size, rested }
+import ./field { Field }
+
+// Every horse's strength, by its number.
+pub type Strengths = List<Strength> where it.size == herd_size
+
+pub data Game { field: Field, strengths: Strengths }
+
+pub table Refusal | message: Str {
+  race_is_over    | "The race is over."
+  too_tired       | "Your horse hasn't the strength for that."
+  past_the_finish | "The finish is closer than that."
+}
+
+// The strength of the horse whose turn it is.
+pub fn Game.strength(self) -> Strength { @strengths[@field.rider().horse] }
+
+// Moves the rider whose turn it is, and ends that turn.
+pub fn Game.ride(edit self, pace: Pace) {
+  spec before = old self
+  spec rider = before.field.rider()
+  spec had = before.strengths[rider.horse]
+  spec price = match pace {
+    :one => min(1, had)
+    :two => 3
+    :three => 6
+  }
+
+  spec spaces = match pace {
+    :one => 1
+    :two => 2
+    :three => 3
+  }
+
+  // A ride is refused only for these reasons, and then nothing changes.
+  claim succeeds
+    == (not before.field.is_over() and price <= had and rider.space + spaces <= before.field.finish)
+  claim if fails { identical(self, before) }
+
+  // Nobody is ever stuck, however tired their horse is.
+  claim if pace is :one and not before.field.is_over() { succeeds }
+
+  // The rider goes just that far and pays just that price. Nobody else moves or changes horses.
+  claim if succeeds { @strengths[rider.horse] == had - price }
+  claim @field.riders.size == before.field.riders.size and @field.stalls == before.field.stalls
+  claim every seat, was in before.field.riders {
+    gain = if succeeds and seat == before.field.seat { spaces } else { 0 }
+    @field.riders[seat].space == was.space + gain and @field.riders[seat].horse == was.horse
+  }
+
+  // Of the other horses, only those that are waiting change, by one at the end of a round.
+  claim every horse: Horse {
+    rests = before.field.is_waiting(horse) and @field.round > before.field.round
+    if horse != rider.horse {
+      @strengths[horse] == min(before.strengths[horse] + (if rests { 1 } else { 0 }), full_strength)
+    }
+  }
+
+  // The turn goes round in order, until someone has finished.
+  claim if succeeds and not @field.is_over() {
+    is_last = before.field.seat == before.field.riders.size - 1
+    (@field.round, @field.seat)
+      == (if is_last {
+        (before.field.round + 1, 0)
+      } else {
+        (before.field.round, before.field.seat + 1)
+      })
+  }
+
+  if @field.is_over() { fail Refusal.race_is_over }
+  (horse, strength) = (@field.rider().horse, @strength())
+  if not can_manage(pace, strength) { fail Refusal.too_tired }
+  to = @field.rider().space + pace.spaces
+  if to > @field.finish { fail Refusal.past_the_finish }
+
+  @strengths[horse] = strength - cost(pace, strength)
+
+  // allow(slow-guard): Field's `where` looks at 30 horses at most.
+  @field.riders[@field.seat].space = to
+  @field.record(:rode(pace, to))
+  @end_turn()
+}
+
+fn Game.end_turn(edit self) {
+  @field.has_swapped = false
+  @field.to_judge = none
+  if @field.is_over() { return }
+  if @field.seat + 1 < @field.riders.size {
+    @field.seat += 1
+    return
+  }
+
+  @field.seat = 0
+  @field.round += 1
+  @strengths = after_rest(@field, @strengths)
+}
+
+fn after_rest(field: Field, strengths: Strengths) -> Strengths {
+  List.filled_by(herd_size, horse => {
+    rested(strengths[horse], if field.is_waiting(horse) { 1 } else { 0 })
+  })
+}
