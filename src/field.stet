@@ -55,3 +55,15 @@ pub fn Field.is_waiting(self, horse: Horse) -> Bool { @stalls.any(stall => stall
 pub fn Field.record(edit self, take deed: Deed) {
   @log.push(Entry { round: @round, seat: @seat, deed })
 }
+
+// Puts the rider whose turn it is on the horse in stall `at`, and their own horse in its place.
+pub fn Field.exchange(edit self, at: Int, take boast: Boast) {
+  require 0 <= at < @stalls.size
+
+  taken = copy @stalls[at]
+  tag = Tag { seat: @seat, round: @round, boast }
+  @stalls[at] = Stall { space: taken.space, horse: @riders[@seat].horse, tag }
+  @riders[@seat].horse = taken.horse
+  @to_judge = taken.tag
+  @has_swapped = true
+}

@@ -1,16 +1,19 @@
 // The rules of play. They're plain functions, which know nothing of accounts, clocks or the store.
 import ../share/horses { Horse, Pace, Strength, can_manage, cost, full_strength, herd_size, rested }
-import ./field { Field }
+import ./field { Boast, Field, Stall, Tag, Verdict }
 
 // Every horse's strength, by its number.
 pub type Strengths = List<Strength> where it.size == herd_size
 
 pub data Game { field: Field, strengths: Strengths }
 
-pub table Refusal | message: Str {
-  race_is_over    | "The race is over."
-  too_tired       | "Your horse hasn't the strength for that."
-  past_the_finish | "The finish is closer than that."
+pub table Refusal  | message: Str {
+  race_is_over     | "The race is over."
+  too_tired        | "Your horse hasn't the strength for that."
+  past_the_finish  | "The finish is closer than that."
+  already_swapped  | "You've swapped once this turn, and a swap is final."
+  horse_not_here   | "That horse isn't waiting where you are."
+  nothing_to_judge | "You can judge a boast only once, just after you've taken its horse."
 }
 
 // The strength of the horse whose turn it is.
@@ -100,4 +103,61 @@ fn after_rest(field: Field, strengths: Strengths) -> Strengths {
   List.filled_by(herd_size, horse => {
     rested(strengths[horse], if field.is_waiting(horse) { 1 } else { 0 })
   })
+}
+
+// Leaves the rider's horse with a boast, and takes `horse`. This is given no strengths, so neither
+// a refusal nor anything that it records can give one away.
+pub fn swap(edit field: Field, horse: Horse, take boast: Boast) {
+  spec before = old field
+  spec rider = before.rider()
+
+  // A swap needs a horse that's waiting at the rider's own space, and there's one to a turn.
+  claim succeeds
+    == (not before.is_over()
+      and not before.has_swapped
+      and before.stalls.any(stall => stall.horse == horse and stall.space == rider.space))
+  claim if fails { identical(field, before) } else { field.has_swapped }
+
+  // The rider gets that horse, and nobody else loses theirs. Nobody moves, and the turn goes on.
+  claim (field.round, field.seat, field.riders.size)
+    == (before.round, before.seat, before.riders.size)
+  claim every seat, was in before.riders {
+    field.riders[seat].space == was.space
+      and field.riders[seat].horse
+        == (if succeeds and seat == before.seat { horse } else { was.horse })
+  }
+
+  // The horse that's left takes its stall, with the boast just as it was made.
+  spec tag = Tag { seat: before.seat, round: before.round, boast: old boast }
+  claim field.stalls.size == before.stalls.size
+  claim every i, was in before.stalls {
+    field.stalls[i]
+      == (if succeeds and was.horse == horse {
+        Stall { space: rider.space, horse: rider.horse, tag }
+      } else {
+        was
+      })
+  }
+
+  // Field's `where` never has to stop a swap, so none ever gives a horse two riders.
+  claim never panics
+
+  if field.is_over() { fail Refusal.race_is_over }
+  if field.has_swapped { fail Refusal.already_swapped }
+  (space, left) = (field.rider().space, field.rider().horse)
+  at = field.stalls.find_where(stall => stall.horse == horse and stall.space == space)
+    else fail Refusal.horse_not_here
+
+  field.exchange(at, copy boast)
+  field.record(:swapped(space, left, boast, horse))
+}
+
+// The rider says whether the boast on the horse that they've just taken was true. That's only their
+// word, so this is given no strengths either.
+pub fn judge(edit field: Field, verdict: Verdict) {
+  claim succeeds == (old field.to_judge is not none)
+  claim identical(field, Field { ..old field, to_judge: none, log: field.log })
+
+  tag = field.to_judge.take() else fail Refusal.nothing_to_judge
+  field.record(:judged(tag.seat, field.rider().horse, verdict))
 }

@@ -1,4 +1,4 @@
-import ./field { Rider, Stall }
+import ./field { Rider }
 
 // Two riders are at the start of a trail of ten, on horses 0 and 1. Horses 2 and 3 wait at space 2,
 // and horse 4 at space 6. `strengths` are those five horses'.
@@ -45,4 +45,43 @@ test "the first to the end wins at once, and can't gallop past it" {
   game.ride(:two)
   expect game.field.winner() == 0
   expect game.ride(:one) fails Refusal.race_is_over
+}
+
+const tall_tale = Boast { strength: 17, words: "Fresh as a daisy" }
+
+// Both riders have reached the first post, and it's the first one's turn in round 2.
+fn at_first_post() -> Game { after_rides(sample_game(), [:two, :two]) }
+
+test "a rider takes the horse that another has left, and judges the boast" {
+  var game = at_first_post()
+  swap(edit game.field, 3, tall_tale)
+  expect game.strength() == 18
+  expect judge(edit game.field, :foul) fails Refusal.nothing_to_judge
+  game.ride(:three)
+
+  swap(edit game.field, 0, Boast { strength: 11 })
+  expect game.strength() == 9 and game.field.to_judge == Tag { seat: 0, round: 2, boast: tall_tale }
+  judge(edit game.field, :foul)
+  expect game.field.log.last()?.deed == some(:judged(0, 0, :foul))
+  expect judge(edit game.field, :honest) fails Refusal.nothing_to_judge
+}
+
+test "a swap can't be taken back, or followed by another" {
+  var game = at_first_post()
+  swap(edit game.field, 2, tall_tale)
+  expect swap(edit game.field, each(0, 3), tall_tale) fails Refusal.already_swapped
+}
+
+test "nobody takes a horse that's ridden, at another post or not in the race" {
+  var game = at_first_post()
+  expect swap(edit game.field, each(0, 1, 4, 29), tall_tale) fails Refusal.horse_not_here
+}
+
+test "the chance to judge passes when the rider goes on" {
+  var game = at_first_post()
+  swap(edit game.field, 3, tall_tale)
+  game.ride(:one)
+  swap(edit game.field, 0, tall_tale)
+  game.ride(:one)
+  expect judge(edit game.field, :foul) fails Refusal.nothing_to_judge
 }
