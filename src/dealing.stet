@@ -1,29 +1,29 @@
 // Setting a race up: which horse goes where, and how strong each one is.
-import random { Rng }
 import ../share/horses { Horse, Strength, herd_size }
 import ../share/riders { fewest_riders, most_riders }
 import ../share/trail { Space, Trail }
-import ./field { Field, Rider, Stall }
+import ../share/field { Field, Rider, Stall }
 import ./game { Game }
+import ./lots { Lots }
 
 // Strengths are drawn by lot, or anyone could work them out by counting gallops.
-pub fn deal(trail: Trail, rider_count: Int, edit rng: Rng) -> Game {
+pub fn deal(trail: Trail, rider_count: Int, edit lots: Lots) -> Game {
   require fewest_riders <= rider_count <= most_riders
 
   var herd: List<Horse> = List.filled_by(herd_size, number => number)
-  rng.shuffle(edit herd)
+  lots.shuffle(edit herd)
 
   var strengths: List<Strength> = List.filled(herd_size, 0)
   var riders = List<Rider>(), stalls = List<Stall>()
   for horse in herd[..rider_count] {
     riders.push(Rider { space: 0, horse })
-    strengths[horse] = rng.between(12, 16)
+    strengths[horse] = lots.between(12, 16)
   }
 
   for i, space in stall_spaces(trail) {
     horse = herd[rider_count + i]
     stalls.push(Stall { space, horse })
-    strengths[horse] = rng.between(2, 12)
+    strengths[horse] = lots.between(2, 12)
   }
 
   Game { field: Field { finish: trail.length, riders, stalls }, strengths }

@@ -1,6 +1,6 @@
 // The rules of play. They're plain functions, which know nothing of accounts, clocks or the store.
 import ../share/horses { Horse, Pace, Strength, can_manage, cost, full_strength, herd_size, rested }
-import ./field { Boast, Field, Stall, Tag, Verdict }
+import ../share/field { Boast, Field, Stall, Tag, Verdict }
 
 // Every horse's strength, by its number.
 pub type Strengths = List<Strength> where it.size == herd_size

@@ -1,4 +1,4 @@
-import ./field { Rider }
+import ../share/field { Rider }
 
 // Two riders are at the start of a trail of ten, on horses 0 and 1. Horses 2 and 3 wait at space 2,
 // and horse 4 at space 6. `strengths` are those five horses'.

@@ -1,7 +1,7 @@
 // A race in progress, as every rider sees it. No horse's strength is in here.
-import ../share/horses { Horse, Pace, Strength }
-import ../share/riders { Seat, most_riders }
-import ../share/trail { Length, Space }
+import ./horses { Horse, Pace, Strength }
+import ./riders { Seat, most_riders }
+import ./trail { Length, Space }
 
 pub data Rider { space: Space, horse: Horse }
 

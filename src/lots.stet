@@ -1,0 +1,27 @@
+// Drawing lots in a way that no player can predict. An ordinary generator wouldn't do, since the
+// draws that everyone sees, such as which horse stands where, could give away the rest.
+import sha256
+
+pub type Lots { secret: Text, drawn: Int = 0 }
+
+// Nobody may ever be shown `secret`. In a change, a new id that's used for nothing else will do.
+pub fn Lots.new(secret: Str) -> Lots { Lots { secret } }
+
+pub fn Lots.below(edit self, limit: Int) -> Int {
+  require limit >= 1
+  claim 0 <= result < limit
+
+  @drawn += 1
+  Int(sha256.hmac_bytes(@secret, "{@drawn}").load_be32(0)) % limit
+}
+
+// Includes both ends.
+pub fn Lots.between(edit self, low: Int, high: Int) -> Int {
+  require low <= high
+
+  low + @below(high - low + 1)
+}
+
+pub fn Lots.shuffle<T>(edit self, edit items: [T]) {
+  for last in 1..items.size { items.swap(last, @below(last + 1)) }
+}
