@@ -38,9 +38,17 @@ pub data Field {
 
 // No horse is under two riders, in two stalls, or both ridden and waiting.
 pub fn has_no_shared_horse(riders: [Rider], stalls: [Stall]) -> Bool {
-  riders_differ = every a in 0..riders.size { every b in 0..a { riders[a].horse != riders[b].horse } }
-  stalls_differ = every a in 0..stalls.size { every b in 0..a { stalls[a].horse != stalls[b].horse } }
-  riders_differ and stalls_differ and riders.all(rider => stalls.all(stall => rider.horse != stall.horse))
+  riders_differ = every a in 0..riders.size {
+    every b in 0..a { riders[a].horse != riders[b].horse }
+  }
+
+  stalls_differ = every a in 0..stalls.size {
+    every b in 0..a { stalls[a].horse != stalls[b].horse }
+  }
+
+  riders_differ
+    and stalls_differ
+    and riders.all(rider => stalls.all(stall => rider.horse != stall.horse))
 }
 
 // The rider whose turn it is.

@@ -5,3 +5,23 @@ pub const most_riders = 6
 
 // A rider's place in the riding order.
 pub type Seat = Int where 0 <= it < most_riders
+
+// The riders that a host can hire. `candor` is how many of ten boasts they make honestly.
+pub table Hand | title: Str     | candor: Int {
+  abe          | "Honest Abe"   | 9
+  sal          | "Slick Sal"    | 2
+  dusty        | "Dusty Rhodes" | 6
+  kit          | "Calamity Kit" | 4
+  deacon       | "The Deacon"   | 7
+}
+
+// Who is in a saddle. A stand-in rides for someone who has handed over the reins.
+pub type Entrant = person(id: Text) | stand_in(id: Text) | hired(Hand)
+
+// The account that entered the race, whether or not they still hold the reins.
+pub fn Entrant.account(self) -> Text? {
+  match self {
+    :person(id) | :stand_in(id) => id
+    :hired(_) => none
+  }
+}

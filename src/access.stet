@@ -1,10 +1,55 @@
 // Who may see and do what. Queries and mutations get their races from these functions, and don't
 // test the user themselves.
+import calls
 import server/backend { User }
+import ./codes
 import ./race { Race }
 import ./state { State }
 
-// The races that the user has entered, with their ids.
+// The races that the user has entered, with their ids, oldest first.
 pub fn races_of(db: State, user: User) -> List<(Text, Race)> {
   db.races.all_with_key(it => it.entrant, user.id).to_list()
+}
+
+// A race that the user has entered. A stranger can't tell that it exists.
+pub fn race(db: State, user: User, id: Str) -> Race {
+  claim if succeeds { result.entrants.any(entrant => entrant.account() == user.id) }
+
+  if db.races.get(id) is some(saved) and saved.seat_of(user.id) is not none { return saved }
+  fail calls.not_found("You aren't in that race, or it has been called off.")
+}
+
+// Whoever has the code may see who has entered, and the trail.
+pub fn invitation(db: State, code: Str) -> (Text, Race) {
+  db.races.find(it => it.code, codes.tidy(code))
+    else fail calls.not_found("No race has that invitation. Ask its host for a new one.")
+}
+
+pub fn is_host(user: User, saved: Race) -> Bool { saved.host_id == user.id }
+
+// A race that the user hosts, and that can still be changed.
+pub fn race_to_arrange(db: State, user: User, id: Str) -> Race {
+  saved = race(db, user, id)
+  if not is_host(user, saved) { fail calls.forbidden("Only the host can do that.") }
+  check_not_started(saved)
+  saved
+}
+
+pub fn race_to_leave(db: State, user: User, id: Str) -> Race {
+  saved = race(db, user, id)
+  check_not_started(saved)
+  if is_host(user, saved) {
+    fail calls.forbidden("The host can't leave, but can call the race off.")
+  }
+
+  saved
+}
+
+pub fn check_has_room(saved: Race) {
+  check_not_started(saved)
+  if saved.is_full() { fail calls.invalid("That race already has six riders.") }
+}
+
+fn check_not_started(saved: Race) {
+  if saved.has_started() { fail calls.invalid("That race has already set off.") }
 }

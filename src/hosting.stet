@@ -1,11 +1,62 @@
 // What a host does before a race starts.
+import calls { Edit }
 import server/backend { Tx, User }
-import ./race { Plan, Race }
+import ../share/plan { Plan }
+import ../share/riders { Entrant, Hand }
+import ./access
+import ./codes
+import ./lots { Lots }
+import ./race { Race }
 import ./state { State }
+
+const most_open_races = 20
 
 // Returns the new race's id.
 export mutation open(user: User, edit db: State, edit tx: Tx, plan: Plan) -> Text {
+  if db.races.count_by(it => it.host_while_open, user.id) >= most_open_races {
+    fail calls.invalid("You're hosting 20 races already. Finish one, or call one off.")
+  }
+
   id = tx.new_id()
-  db.races.insert(id, Race { host_id: user.id, plan, entrants: [:person(user.id)], opened: tx.now })
+  code = codes.unused(db, Lots(tx.new_id()))
+  db.races.insert(id, Race {
+    host_id: user.id,
+    code,
+    plan,
+    opened: tx.now,
+    entrants: [:person(user.id)],
+  })
+
   id
+}
+
+export mutation change_plan(user: User, edit db: State, id: Text, change: Edit<Plan>) -> Plan {
+  var saved = access.race_to_arrange(db, user, id)
+  saved.plan = change.over(saved.plan)
+  db.races.put(id, saved)
+  saved.plan
+}
+
+export mutation hire(user: User, edit db: State, id: Text, hand: Hand) {
+  var saved = access.race_to_arrange(db, user, id)
+  if saved.entrants.has(:hired(hand)) { return }
+  access.check_has_room(saved)
+  saved.entrants.push(:hired(hand))
+  db.races.put(id, saved)
+}
+
+export mutation remove(user: User, edit db: State, edit tx: Tx, id: Text, entrant: Entrant) {
+  var saved = access.race_to_arrange(db, user, id)
+  if entrant.account() == saved.host_id { fail calls.invalid("The host has to ride.") }
+  if not saved.entrants.has(entrant) { return }
+  saved.entrants.retain(other => other != entrant)
+
+  // Otherwise they could come straight back.
+  if entrant is :person(_) { saved.code = codes.unused(db, Lots(tx.new_id())) }
+  db.races.put(id, saved)
+}
+
+export mutation call_off(user: User, edit db: State, id: Text) {
+  _ = access.race_to_arrange(db, user, id)
+  db.races.remove(id)
 }

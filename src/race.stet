@@ -1,14 +1,23 @@
 // What's saved about a race. Its riders may see all of it.
-import ../share/riders { most_riders }
-import ../share/trail { Trail }
+import ../share/field { Field }
+import ../share/plan { Plan }
+import ../share/riders { Entrant, most_riders }
 
-pub type Title = Text
-  where not it.is_blank() and it.char_count() <= 60, "Name the race, in up to 60 characters."
-
-// What the host decides.
-pub data Plan { title: Title, trail: Trail }
-
-pub type Entrant = person(id: Text)
-
-pub data Race { host_id: Text, plan: Plan, entrants: List<Entrant>, opened: Moment }
+pub data Race {
+  host_id: Text,
+  code: Text,  // the invitation
+  plan: Plan,
+  opened: Moment,
+  entrants: List<Entrant>,  // by seat, once it has started
+  field: Field? = none,     // none until it has started
+}
   where entrants.size <= most_riders
+    and (field is not some(started) or started.riders.size == entrants.size)
+
+pub fn Race.has_started(self) -> Bool { @field is not none }
+pub fn Race.is_over(self) -> Bool { @field is some(field) and field.is_over() }
+pub fn Race.is_full(self) -> Bool { @entrants.size >= most_riders }
+
+pub fn Race.seat_of(self, user_id: Str) -> Int? {
+  @entrants.find_where(entrant => entrant.account() == user_id)
+}

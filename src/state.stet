@@ -10,12 +10,18 @@ import ./roles { Role }
 pub type UserName = Text
   where not it.is_blank() and it.char_count() <= 100, "Enter a name of up to 100 characters."
 
-pub data RaceIndexes { entrant: store.Index<Text> }
+pub data RaceIndexes {
+  code: store.Index<Text>,
+  entrant: store.Index<Text>,
+  host_while_open: store.Index<Text>,
+}
 
 pub RaceIndexes is store.Indexes<Text, Race> {
   fn add_keys(edit self, _id: Text, race: Race) {
+    @code.add_unique(race.code)
+    if not race.is_over() { @host_while_open.add(race.host_id) }
     for entrant in race.entrants {
-      if entrant is :person(id) { @entrant.add(id) }
+      if entrant.account() is some(id) { @entrant.add(id) }
     }
   }
 }
@@ -59,5 +65,16 @@ pub State is saved_state.Stored {
     is_host = races.all_new_values(before.races, race => race.host_id, id => id == tx.user_id)
     kept_hosts = tx.keeps_rule("nobody opens a race in someone else's name", is_host)
     proved require kept_hosts
+
+    host_lays_out = races.all_changes(before.races, (_, old_race, new_race) => {
+      was = old_race else return true
+      new_race?.plan == was.plan or (was.host_id == tx.user_id and not was.has_started())
+    })
+
+    kept_plans = tx.keeps_rule(
+      "only the host changes or removes a trail, and only before the start",
+      host_lays_out,
+    )
+    proved require kept_plans
   }
 }

@@ -20,6 +20,15 @@ test "only staff can set someone else's name" {
 }
 
 test "nobody opens a race in someone else's name" {
-  expect is_allowed("ann", current => current.races.put("2", sample_race()))
-  expect not is_allowed("bo", current => current.races.put("2", sample_race()))
+  another = Race { ..sample_race(), code: "another" }
+  expect is_allowed("ann", current => current.races.put("2", another))
+  expect not is_allowed("bo", current => current.races.put("2", another))
+}
+
+test "only the host changes or removes a trail, and only before the start" {
+  var longer = sample_race()
+  longer.plan.trail.length = 20
+  expect is_allowed("ann", current => current.races.put("1", longer))
+  expect not is_allowed("bo", current => current.races.put("1", longer))
+  expect not is_allowed("bo", current => current.races.remove("1"))
 }

@@ -1,0 +1,44 @@
+// Joining a race by its invitation, and leaving before it starts.
+import server/backend { User }
+import ../share/plan { Plan }
+import ./access
+import ./account
+import ./state { State }
+
+pub type Standing = welcome | entered(race_id: Text) | full | started
+
+pub data Invitation { plan: Plan, host: Text, riders: List<Text>, standing: Standing }
+
+export query invitation(user: User, db: State, code: Text) -> Invitation {
+  (id, race) = access.invitation(db, code)
+  Invitation {
+    plan: race.plan,
+    host: account.name_of(db, race.host_id),
+    riders: race.entrants.map(entrant => account.rider_name(db, entrant)),
+    standing: if race.seat_of(user.id) is not none {
+      :entered(id)
+    } else if race.has_started() {
+      :started
+    } else if race.is_full() {
+      :full
+    } else {
+      :welcome
+    },
+  }
+}
+
+// Returns the race's id. Joining twice is the same as joining once.
+export mutation join(user: User, edit db: State, code: Text) -> Text {
+  var (id, race) = access.invitation(db, code)
+  if race.seat_of(user.id) is not none { return id }
+  access.check_has_room(race)
+  race.entrants.push(:person(user.id))
+  db.races.put(id, race)
+  id
+}
+
+export mutation leave(user: User, edit db: State, id: Text) {
+  var race = access.race_to_leave(db, user, id)
+  race.entrants.retain(entrant => entrant != :person(user.id))
+  db.races.put(id, race)
+}

@@ -1,0 +1,99 @@
+import tasks
+import server/scenarios { TestClient }
+import ./account { joined }
+import ./entering
+import ./main { play }
+import ./race { sample_plan }
+import ./watching { RaceView }
+
+with scenarios
+
+pub fn look(rider: TestClient, id: Str) -> RaceView { rider.send(Server.watching.race(id)) }
+
+// Opens a race that `guests` then join, and returns its id.
+pub fn gather(host: TestClient, guests: [TestClient], plan: Plan = sample_plan()) -> Text {
+  id = host.send(Server.hosting.open(plan))
+  code = look(host, id).code
+  for guest in guests { _ = guest.send(Server.entering.join(code)) }
+  id
+}
+
+fn names(rider: TestClient, id: Str) -> List<Text> { look(rider, id).riders.map(it => it.name) }
+
+test "a friend joins by the code however they type it, once, and can leave again" {
+  play(() => {
+    (ann, bo) = (joined("ann"), joined("bo"))
+    id = gather(ann, [])
+    code = look(ann, id).code
+    expect bo.send(Server.watching.race(id)) fails e and e.kind is :not_found
+    expect bo.send(Server.entering.join("{code[..4]}-{code[4..].lower_ascii()}")) == id
+    expect bo.send(Server.entering.join(code)) == id
+    expect names(bo, id) == ["ann", "bo"]
+
+    expect ann.send(Server.entering.leave(id)) fails e and e.message.contains("host can't leave")
+    bo.send(Server.entering.leave(id))
+    expect names(ann, id) == ["ann"]
+  })
+}
+
+test "only the host arranges a race" {
+  play(() => {
+    (ann, bo) = (joined("ann"), joined("bo"))
+    id = gather(ann, [bo])
+    renaming = Edit.of(sample_plan(), Plan { ..sample_plan(), title: "Night mail" })
+    expect bo.send(Server.hosting.change_plan(id, renaming)) fails e and e.kind is :forbidden
+    for call in [
+      Server.hosting.hire(id, :abe),
+      Server.hosting.remove(id, look(bo, id).riders[1].entrant),
+      Server.hosting.call_off(id),
+    ] {
+      expect bo.send(call) fails e and e.message == "Only the host can do that."
+    }
+
+    _ = ann.send(Server.hosting.change_plan(id, renaming))
+    expect look(bo, id).plan.title == "Night mail"
+    ann.send(Server.hosting.call_off(id))
+    expect bo.send(Server.watching.race(id)) fails e and e.message.contains("called off")
+  })
+}
+
+test "someone who is removed can't come back by the old invitation" {
+  play(() => {
+    (ann, bo) = (joined("ann"), joined("bo"))
+    id = gather(ann, [bo])
+    seen = look(bo, id)
+    expect ann.send(Server.hosting.remove(id, seen.riders[0].entrant)) fails e
+      and e.message == "The host has to ride."
+    ann.send(Server.hosting.remove(id, seen.riders[1].entrant))
+    expect bo.send(Server.entering.join(seen.code)) fails e and e.kind is :not_found
+    expect names(ann, id) == ["ann"]
+  })
+}
+
+test "of three people who want the last saddle at once, one gets it" {
+  play(() => {
+    simulate(only: [], () => {
+      ann = joined("ann")
+      id = gather(ann, [])
+      for hand in [Hand.abe, Hand.abe, Hand.sal, Hand.dusty, Hand.kit] {
+        ann.send(Server.hosting.hire(id, hand))
+      }
+
+      (code, friends) = (look(ann, id).code, ["bo", "cy", "di"].map(name => joined(name)))
+      replies = tasks.map_index(3, i => friends[i].post_call(Server.entering.join(code)))
+      expect replies.count(reply => reply.status() == 200) == 1
+      expect replies.count(reply => reply.contains("already has six riders")) == 2
+      expect ann.send(Server.hosting.hire(id, :deacon)) fails e and e.message.contains("six riders")
+    })
+  })
+}
+
+test "nobody hosts more than twenty unfinished races" {
+  play(() => {
+    ann = joined("ann")
+    ids = List.filled_by(20, _ => ann.send(Server.hosting.open(sample_plan())))
+    expect ann.send(Server.hosting.open(sample_plan())) fails e and e.message.contains("20 races")
+    ann.send(Server.hosting.call_off(ids[0]))
+    _ = ann.send(Server.hosting.open(sample_plan()))
+  })
+}

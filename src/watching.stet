@@ -1,0 +1,37 @@
+// A race, as one of its riders sees it.
+import server/backend { User }
+import ../share/field { Field }
+import ../share/plan { Plan }
+import ../share/riders { Entrant }
+import ./access
+import ./account
+import ./state { State }
+
+pub data NamedRider { entrant: Entrant, name: Text, is_host: Bool }
+
+pub data RaceView {
+  id: Text,
+  code: Text,
+  plan: Plan,
+  riders: List<NamedRider>,  // by seat
+  my_seat: Int,
+  is_host: Bool,
+  field: Field?,
+}
+
+export query race(user: User, db: State, id: Text) -> RaceView {
+  saved = access.race(db, user, id)
+  RaceView {
+    id,
+    code: saved.code,
+    plan: saved.plan,
+    riders: saved.entrants.map(entrant => NamedRider {
+      entrant,
+      name: account.rider_name(db, entrant),
+      is_host: entrant.account() == saved.host_id,
+    }),
+    my_seat: saved.seat_of(user.id) else panic("access.race only gives a race to its riders"),
+    is_host: access.is_host(user, saved),
+    field: saved.field,
+  }
+}
