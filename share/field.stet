@@ -54,6 +54,12 @@ pub fn has_no_shared_horse(riders: [Rider], stalls: [Stall]) -> Bool {
 // The rider whose turn it is.
 pub fn Field.rider(self) -> Rider { @riders[@seat] }
 
+// What a rider saw when they chose a move. Each move brings one, so that a press on a screen that's
+// behind isn't taken for a later turn, or for another horse.
+pub data Turn { round: Int, horse: Horse }
+
+pub fn Field.turn(self) -> Turn { Turn { round: @round, horse: @rider().horse } }
+
 pub fn Field.is_over(self) -> Bool { @riders.any(rider => rider.space >= @finish) }
 
 pub fn Field.winner(self) -> Int? { @riders.find_where(rider => rider.space >= @finish) }

@@ -2,6 +2,9 @@
 // test the user themselves.
 import calls
 import server/backend { User }
+import server/private_rows
+import ../share/field { Turn }
+import ../share/horses { Strength }
 import ./codes
 import ./race { Race }
 import ./state { State }
@@ -43,6 +46,29 @@ pub fn race_to_leave(db: State, user: User, id: Str) -> Race {
   }
 
   saved
+}
+
+// A race in which it's the user's turn, and the one that they think it is.
+pub fn race_to_play(db: State, user: User, id: Str, turn: Turn) -> Race {
+  saved = race(db, user, id)
+  field = saved.field else fail calls.invalid("The race hasn't started yet.")
+  if field.is_over() { fail calls.invalid("The race is over.") }
+  if saved.entrants[field.seat] != :person(user.id) { fail calls.forbidden("It isn't your turn.") }
+  if turn != field.turn() {
+    fail calls.invalid("The race has moved on. Take another look.")
+  }
+
+  saved
+}
+
+// The strength of the horse that the user is riding, if they are.
+pub fn own_strength(db: State, user: User, id: Str) -> Strength? {
+  saved = try db.races.get(id)
+  seat = try saved.entrants.find(:person(user.id))
+  field = try saved.field
+  stored = try db.strengths.get(id)
+  strengths = try stored.read(private_rows.read_as(id))
+  strengths[field.riders[seat].horse]
 }
 
 pub fn check_has_room(saved: Race) {

@@ -1,10 +1,12 @@
 // What a host does before a race starts.
 import calls { Edit }
 import server/backend { Tx, User }
+import server/private_rows { Private }
 import ../share/plan { Plan }
-import ../share/riders { Entrant, Hand }
+import ../share/riders { Entrant, Hand, fewest_riders }
 import ./access
 import ./codes
+import ./dealing
 import ./lots { Lots }
 import ./race { Race }
 import ./state { State }
@@ -59,4 +61,19 @@ export mutation remove(user: User, edit db: State, edit tx: Tx, id: Text, entran
 export mutation call_off(user: User, edit db: State, id: Text) {
   _ = access.race_to_arrange(db, user, id)
   db.races.remove(id)
+}
+
+// Draws the riding order, and deals the horses.
+export mutation start(user: User, edit db: State, edit tx: Tx, id: Text) {
+  var saved = access.race_to_arrange(db, user, id)
+  if saved.entrants.size < fewest_riders {
+    fail calls.invalid("A race needs two riders. Invite a friend, or hire someone.")
+  }
+
+  var lots = Lots(tx.new_id())
+  lots.shuffle(edit saved.entrants)
+  dealt = dealing.deal(saved.plan.trail, saved.entrants.size, edit lots)
+  saved.field = dealt.field
+  db.races.put(id, saved)
+  db.strengths.put(id, Private(id, dealt.strengths))
 }

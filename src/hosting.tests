@@ -46,6 +46,7 @@ test "only the host arranges a race" {
       Server.hosting.hire(id, :abe),
       Server.hosting.remove(id, look(bo, id).riders[1].entrant),
       Server.hosting.call_off(id),
+      Server.hosting.start(id),
     ] {
       expect bo.send(call) fails e and e.message == "Only the host can do that."
     }

@@ -8,6 +8,7 @@ import ./home
 import ./hosting
 import ./people
 import ./reset
+import ./riding
 import ./state { database }
 import ./watching
 
@@ -25,6 +26,7 @@ pub fn add(edit router: backend.Router) {
   hosting.add_routes(edit router)
   people.add_routes(edit router)
   reset.add_routes(edit router)
+  riding.add_routes(edit router)
   watching.add_routes(edit router)
   backend.add_sign_out(edit router, database)
   router.background(() => account_mail.send_codes(database))

@@ -1,8 +1,10 @@
 // What the server saves, and the rules that it follows. Rows are held in memory, and each change is
 // synced to a log on disk before the reply is sent.
 import server/members
+import server/private_rows { Private }
 import server/saved_state
 import server/store
+import ./game { Strengths }
 import ./race { Race }
 import ./roles { Role }
 
@@ -30,6 +32,10 @@ pub type State {
   // By user id. Show these to others, and not email addresses.
   pub names: store.Table<Text, UserName> = store.Table(),
   pub races: store.Table<Text, Race, store.InMemory, RaceIndexes> = store.Table(),  // by id
+
+  // The game's secret, by the race's id, which is also each row's owner. main.stet lists the
+  // functions that can look inside.
+  pub strengths: store.Table<Text, Private<Strengths>> = store.Table(),
 }
 
 pub State is store.Tables
@@ -54,7 +60,7 @@ pub State is saved_state.Stored {
   // This runs after every change, whichever mutation, job or sign-up made it. If a rule is broken,
   // nothing is saved. state.tests breaks each one on purpose.
   fn rules(before: State, after: State, edit tx: saved_state.Tx) {
-    State { names, races } = after
+    State { names, races, strengths: _ } = after
 
     only_own_name = names.all_changes(before.names, (member_id, _, _) => member_id == tx.user_id)
     tx.guard_rule(

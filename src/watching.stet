@@ -1,6 +1,7 @@
 // A race, as one of its riders sees it.
 import server/backend { User }
 import ../share/field { Field }
+import ../share/horses { Strength }
 import ../share/plan { Plan }
 import ../share/riders { Entrant }
 import ./access
@@ -17,6 +18,7 @@ pub data RaceView {
   my_seat: Int,
   is_host: Bool,
   field: Field?,
+  my_strength: Strength?,
 }
 
 export query race(user: User, db: State, id: Text) -> RaceView {
@@ -33,5 +35,6 @@ export query race(user: User, db: State, id: Text) -> RaceView {
     my_seat: saved.seat_of(user.id) else panic("access.race only gives a race to its riders"),
     is_host: access.is_host(user, saved),
     field: saved.field,
+    my_strength: access.own_strength(db, user, id),
   }
 }

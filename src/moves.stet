@@ -1,0 +1,32 @@
+// Saves a move for whoever's turn it is. Callers have to check first that the move is theirs to
+// make.
+import calls
+import server/private_rows { Private }
+import ../share/field { Boast, Verdict }
+import ../share/horses { Horse, Pace }
+import ./game { Game }
+import ./race { Race }
+import ./state { State }
+
+pub type Move = ride(Pace) | swap(horse: Horse, boast: Boast) | judge(Verdict)
+
+// This reads every horse's strength, so it returns nothing.
+pub fn make(edit db: State, id: Str, take race: Race, take move: Move) {
+  field = race.field else panic("only a race that has started has turns")
+  stored = db.strengths.get(id) else panic("a race gets its strengths when it starts")
+  strengths = stored.read(private_rows.read_as(id)) else panic("a race owns its strengths")
+
+  var current = Game { field, strengths }
+  apply(edit current, move) catch refusal { fail calls.invalid(refusal.message) }
+  race.field = current.field
+  db.races.put(id, race)
+  db.strengths.put(id, Private(id, current.strengths))
+}
+
+fn apply(edit current: Game, take move: Move) {
+  match take move {
+    :ride(pace) => current.ride(pace)
+    :swap(horse, boast) => game.swap(edit current.field, horse, boast)
+    :judge(verdict) => game.judge(edit current.field, verdict)
+  }
+}

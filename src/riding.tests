@@ -1,0 +1,159 @@
+import tasks
+import server/scenarios { TestClient, anonymous, kill, start }
+import ../share/field { Field }
+import ../share/plan { Plan }
+import ./account { joined, signed_in }
+import ./entering
+import ./hosting { gather, look }
+import ./main { play }
+import ./race { sample_plan }
+import ./watching
+
+with scenarios
+
+// Ann's and Bo's race. The riding order is drawn by lot, so scenes go by that and not by name.
+pub data Duel { id: Text, first: TestClient, second: TestClient }
+
+pub fn start_duel(plan: Plan = sample_plan()) -> Duel {
+  (ann, bo) = (joined("ann"), joined("bo"))
+  id = gather(ann, [bo], plan: plan)
+  ann.send(Server.hosting.start(id))
+  if look(ann, id).my_seat == 0 {
+    Duel { id, first: ann, second: bo }
+  } else {
+    Duel { id, first: bo, second: ann }
+  }
+}
+
+pub fn Duel.field(self) -> Field { look(@first, @id).field else panic("it has started") }
+
+pub fn Duel.strength(self, rider: TestClient) -> Int {
+  look(rider, @id).my_strength else panic("they're riding")
+}
+
+fn Duel.mover(self) -> TestClient {
+  if @field().seat == 0 { @first } else { @second }
+}
+
+// Each pace is for whoever's turn it is by then.
+pub fn Duel.ride(self, paces: [Pace]) {
+  for pace in paces {
+    @mover().send(Server.riding.ride(@id, @field().turn(), pace))
+  }
+}
+
+pub fn Duel.swap(self, horse: Horse, boast: Boast) {
+  @mover().send(Server.riding.swap(@id, @field().turn(), horse, boast))
+}
+
+test "a race needs two riders, and can't be joined, left or changed once it has started" {
+  play(() => {
+    (ann, bo) = (joined("ann"), joined("bo"))
+    id = gather(ann, [])
+    code = look(ann, id).code
+    expect ann.send(Server.hosting.start(id)) fails e and e.message.contains("needs two riders")
+    _ = bo.send(Server.entering.join(code))
+    early = Server.riding.ride(id, Turn { round: 1, horse: 0 }, :one)
+    expect ann.send(early) fails e and e.message == "The race hasn't started yet."
+
+    ann.send(Server.hosting.start(id))
+    expect joined("cy").send(Server.entering.join(code)) fails e and e.message.contains("set off")
+    expect bo.send(Server.entering.leave(id)) fails e and e.message.contains("set off")
+    for call in [
+      Server.hosting.start(id),
+      Server.hosting.call_off(id),
+      Server.hosting.hire(id, :abe),
+    ] {
+      expect ann.send(call) fails e and e.message.contains("set off")
+    }
+  })
+}
+
+test "a horse that's left rests, and its next rider finds what it really has" {
+  play(() => {
+    duel = start_duel()
+    (at_start, horse) = (duel.strength(duel.first), duel.field().riders[0].horse)
+    duel.ride([:two, :one])
+    duel.swap(duel.field().stalls[0].horse, Boast { strength: 18 })
+    duel.ride([:one, :one, :one])
+    duel.swap(horse, Boast { strength: 0 })
+    expect duel.strength(duel.second) == at_start - 3 + 1
+
+    duel.second.send(Server.riding.judge(duel.id, duel.field().turn(), :foul))
+    expect duel.field().log.last()?.deed == some(:judged(0, horse, :foul))
+  })
+}
+
+test "nobody else can play your turn, or see the race at all unless they're in it" {
+  play(() => {
+    duel = start_duel()
+    duel.ride([:two, :two])
+    (id, turn, horse) = (copy duel.id, duel.field().turn(), duel.field().stalls[0].horse)
+    (stranger, admin) = (joined("mal"), signed_in("admin"))
+    for call in [
+      Server.riding.ride(id, turn, :one),
+      Server.riding.swap(id, turn, horse, Boast { strength: 1 }),
+      Server.riding.judge(id, turn, :foul),
+    ] {
+      expect duel.second.send(call) fails e and e.message == "It isn't your turn."
+      expect stranger.send(call) fails e and e.kind is :not_found
+      expect admin.send(call) fails e and e.kind is :not_found
+      expect anonymous().send(call) fails e and e.kind is :signed_out
+    }
+
+    expect admin.send(Server.watching.race(id)) fails e and e.kind is :not_found
+  })
+}
+
+test "a move from a screen that's behind isn't taken for a later turn or another horse" {
+  play(() => {
+    duel = start_duel()
+    in_round_one = Server.riding.ride(duel.id, duel.field().turn(), :one)
+    duel.ride([:two, :two])
+    expect duel.first.send(in_round_one) fails e and e.message.contains("moved on")
+    on_old_horse = Server.riding.ride(duel.id, duel.field().turn(), :one)
+    duel.swap(duel.field().stalls[0].horse, Boast { strength: 9 })
+    expect duel.first.send(on_old_horse) fails e and e.message.contains("moved on")
+  })
+}
+
+test "a rider who asks for both horses at once gets one" {
+  play(() => {
+    duel = start_duel()
+    duel.ride([:two, :two])
+    field = duel.field()
+    simulate(only: [], () => {
+      replies = tasks.map_index(2, i => {
+        duel.first.post_call(
+          Server.riding.swap(duel.id, field.turn(), field.stalls[i].horse, Boast { strength: 9 })
+        )
+      })
+
+      expect replies.count(reply => reply.status() == 200) == 1
+      expect duel.field().stalls.count(stall => stall.tag is not none) == 1
+    })
+  })
+}
+
+test "a gallop is paid for once, even if the server crashes or its disk fails" {
+  play(() => {
+    duel = start_duel()
+    before = duel.strength(duel.first)
+    same_call = duel.first.with_header("idempotency-key", "first-gallop")
+    gallop = Server.riding.ride(duel.id, duel.field().turn(), :three)
+    _ = simulate(() => same_call.post_call(gallop))
+    same_call.send(gallop)
+    kill()
+    start([])
+    expect duel.strength(duel.first) == before - 6 and duel.field().riders[0].space == 3
+  })
+}
+
+test "the first to the end wins, and nobody moves after that" {
+  play(() => {
+    duel = start_duel()
+    duel.ride([:one, :three, :one, :three, :one, :one, :one, :one, :one, :one, :one, :one])
+    expect duel.field().winner() == 1
+    expect duel.ride([:one]) fails e and e.message == "The race is over."
+  })
+}
