@@ -45,7 +45,8 @@
 - You can judge a boast only between taking its horse and riding on.
 - When your time runs out, you go one space and keep your horse. A move that arrives before the
   server has done that still counts. If the server was down, only the turn in progress is lost.
-- Hired riders and stand-ins know only what a person in their saddle would.
+- Hired riders and stand-ins know only what a person in their saddle would. They may lie in a
+  boast, but they judge fairly: a boast is honest if it was within one of the truth.
 - Handing over the reins is for good. You can still watch and talk, but you no longer see the
   horse's strength, and the race can't count as your win.
 - Removing a person from a race changes its invitation, so the old one stops working.

@@ -1,5 +1,5 @@
 // A race in progress, as every rider sees it. No horse's strength is in here.
-import ./horses { Horse, Pace, Strength }
+import ./horses { Horse, Pace, Strength, rested }
 import ./riders { Seat, most_riders }
 import ./trail { Length, Space }
 
@@ -22,6 +22,7 @@ pub type Deed =
   | rode(pace: Pace, to: Space)
   | swapped(space: Space, left: Horse, boast: Boast, took: Horse)
   | judged(boaster: Seat, horse: Horse, verdict: Verdict)
+  | ran_out_of_time
 
 pub data Entry { round: Int, seat: Seat, deed: Deed }
 
@@ -65,6 +66,16 @@ pub fn Field.is_over(self) -> Bool { @riders.any(rider => rider.space >= @finish
 pub fn Field.winner(self) -> Int? { @riders.find_where(rider => rider.space >= @finish) }
 
 pub fn Field.is_waiting(self, horse: Horse) -> Bool { @stalls.any(stall => stall.horse == horse) }
+
+// What a horse would have by now, if its boast was true.
+pub fn Field.promised(self, tag: Tag) -> Strength { rested(tag.boast.strength, @round - tag.round) }
+
+// How many of a rider's boasts have been given this verdict.
+pub fn Field.verdicts_on(self, seat: Int, verdict: Verdict) -> Int {
+  @log.count(
+    entry => entry.deed is :judged(boaster, _, given) and boaster == seat and given == verdict
+  )
+}
 
 pub fn Field.record(edit self, take deed: Deed) {
   @log.push(Entry { round: @round, seat: @seat, deed })

@@ -3,7 +3,7 @@
 import calls
 import server/backend { User }
 import server/private_rows
-import ../share/field { Turn }
+import ../share/field { Field, Turn }
 import ../share/horses { Strength }
 import ./codes
 import ./race { Race }
@@ -51,9 +51,8 @@ pub fn race_to_leave(db: State, user: User, id: Str) -> Race {
 // A race in which it's the user's turn, and the one that they think it is.
 pub fn race_to_play(db: State, user: User, id: Str, turn: Turn) -> Race {
   saved = race(db, user, id)
-  field = saved.field else fail calls.invalid("The race hasn't started yet.")
-  if field.is_over() { fail calls.invalid("The race is over.") }
-  if saved.entrants[field.seat] != :person(user.id) { fail calls.forbidden("It isn't your turn.") }
+  field = field_in_play(saved)
+  if saddle(saved, user) != field.seat { fail calls.forbidden("It isn't your turn.") }
   if turn != field.turn() {
     fail calls.invalid("The race has moved on. Take another look.")
   }
@@ -61,11 +60,39 @@ pub fn race_to_play(db: State, user: User, id: Str, turn: Turn) -> Race {
   saved
 }
 
+// A race that the user is still riding in, and their seat.
+pub fn saddle_to_give_up(db: State, user: User, id: Str) -> (Race, Int) {
+  saved = race(db, user, id)
+  _ = field_in_play(saved)
+  seat = saddle(saved, user)
+  (saved, seat)
+}
+
+fn field_in_play(saved: Race) -> Field {
+  field = saved.field else fail calls.invalid("The race hasn't started yet.")
+  if field.is_over() { fail calls.invalid("The race is over.") }
+  field
+}
+
+fn saddle(saved: Race, user: User) -> Int {
+  saved.entrants.find(:person(user.id)) else fail calls.forbidden("You've handed over the reins.")
+}
+
 // The strength of the horse that the user is riding, if they are.
 pub fn own_strength(db: State, user: User, id: Str) -> Strength? {
   saved = try db.races.get(id)
-  seat = try saved.entrants.find(:person(user.id))
+  strength_under(db, id, try saved.field, try saved.entrants.find(:person(user.id)))
+}
+
+// The strength of the horse whose turn it is, unless a person is riding it.
+pub fn hands_strength(db: State, id: Str) -> Strength? {
+  saved = try db.races.get(id)
   field = try saved.field
+  if saved.entrants[field.seat] is :person(_) { return none }
+  strength_under(db, id, field, field.seat)
+}
+
+fn strength_under(db: State, id: Str, field: Field, seat: Int) -> Strength? {
   stored = try db.strengths.get(id)
   strengths = try stored.read(private_rows.read_as(id))
   strengths[field.riders[seat].horse]

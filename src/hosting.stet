@@ -74,6 +74,7 @@ export mutation start(user: User, edit db: State, edit tx: Tx, id: Text) {
   lots.shuffle(edit saved.entrants)
   dealt = dealing.deal(saved.plan.trail, saved.entrants.size, edit lots)
   saved.field = dealt.field
+  saved.start_clock(tx.now)
   db.races.put(id, saved)
   db.strengths.put(id, Private(id, dealt.strengths))
 }

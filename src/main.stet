@@ -19,7 +19,11 @@ import ./routes
 import ./state { database }
 
 // No other function can look at a horse's strength.
-claim never uses private_rows.read_as except [access.own_strength, moves.make]
+claim never uses private_rows.read_as except [
+  access.own_strength,
+  access.hands_strength,
+  moves.make,
+]
 
 fn main() {
   system.private_file_modes()  // so that this machine's other users can't read what it saves

@@ -11,19 +11,23 @@ import ./state { State }
 pub type Move = ride(Pace) | swap(horse: Horse, boast: Boast) | judge(Verdict)
 
 // This reads every horse's strength, so it returns nothing.
-pub fn make(edit db: State, id: Str, take race: Race, take move: Move) {
+pub fn make(edit db: State, id: Str, take race: Race, take move: Move, now: Moment) {
   field = race.field else panic("only a race that has started has turns")
   stored = db.strengths.get(id) else panic("a race gets its strengths when it starts")
   strengths = stored.read(private_rows.read_as(id)) else panic("a race owns its strengths")
 
+  // A swap or a verdict doesn't buy a person any more time.
+  keeps_clock = move is not :ride(_) and race.entrants[field.seat] is :person(_)
+
   var current = Game { field, strengths }
   apply(edit current, move) catch refusal { fail calls.invalid(refusal.message) }
   race.field = current.field
+  if not keeps_clock { race.start_clock(now) }
   db.races.put(id, race)
   db.strengths.put(id, Private(id, current.strengths))
 }
 
-fn apply(edit current: Game, take move: Move) {
+pub fn apply(edit current: Game, take move: Move) {
   match take move {
     :ride(pace) => current.ride(pace)
     :swap(horse, boast) => game.swap(edit current.field, horse, boast)

@@ -10,6 +10,7 @@ pub data Race {
   opened: Moment,
   entrants: List<Entrant>,  // by seat, once it has started
   field: Field? = none,     // none until it has started
+  due: Moment? = none,      // when the server will make the next move itself
 }
   where entrants.size <= most_riders
     and (field is not some(started) or started.riders.size == entrants.size)
@@ -20,4 +21,19 @@ pub fn Race.is_full(self) -> Bool { @entrants.size >= most_riders }
 
 pub fn Race.seat_of(self, user_id: Str) -> Int? {
   @entrants.find_where(entrant => entrant.account() == user_id)
+}
+
+// Long enough for the others to follow what a hired rider does.
+const hands_pause = 1500ms
+
+// Gives whoever's turn it is their time, counting from `now`.
+pub fn Race.start_clock(edit self, now: Moment) {
+  field = @field else return
+  @due = if field.is_over() {
+    none
+  } else if @entrants[field.seat] is :person(_) {
+    now + @plan.clock.limit
+  } else {
+    now + hands_pause
+  }
 }

@@ -1,6 +1,7 @@
 // The server's routes.
 import server/backend
 import server/http
+import server/jobs
 import ./account
 import ./account_mail
 import ./entering
@@ -10,6 +11,7 @@ import ./people
 import ./reset
 import ./riding
 import ./state { database }
+import ./turn_clock
 import ./watching
 
 pub fn config() -> http.Config {
@@ -31,6 +33,9 @@ pub fn add(edit router: backend.Router) {
   backend.add_sign_out(edit router, database)
   router.background(() => account_mail.send_codes(database))
   router.background(() => account_mail.send_links(database))
+  router.background(
+    () => jobs.when_due(database, db => db.races.times(it => it.due), turn_clock.play_due_move)
+  )
 }
 
 // Says who sent each request.

@@ -16,11 +16,13 @@ pub data RaceIndexes {
   code: store.Index<Text>,
   entrant: store.Index<Text>,
   host_while_open: store.Index<Text>,
+  due: store.Due,
 }
 
 pub RaceIndexes is store.Indexes<Text, Race> {
   fn add_keys(edit self, _id: Text, race: Race) {
     @code.add_unique(race.code)
+    @due.add(race.due)
     if not race.is_over() { @host_while_open.add(race.host_id) }
     for entrant in race.entrants {
       if entrant.account() is some(id) { @entrant.add(id) }

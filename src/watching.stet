@@ -19,6 +19,7 @@ pub data RaceView {
   is_host: Bool,
   field: Field?,
   my_strength: Strength?,
+  due: Moment?,
 }
 
 export query race(user: User, db: State, id: Text) -> RaceView {
@@ -35,6 +36,7 @@ export query race(user: User, db: State, id: Text) -> RaceView {
     my_seat: saved.seat_of(user.id) else panic("access.race only gives a race to its riders"),
     is_host: access.is_host(user, saved),
     field: saved.field,
+    due: saved.due,
     my_strength: access.own_strength(db, user, id),
   }
 }

@@ -1,0 +1,24 @@
+// Things to say about a horse, for hired riders and for people who are stuck for words.
+import ./field { BoastWords }
+
+const spent: List<BoastWords> = [
+  "Couldn't outrun a fence post.",
+  "I carried this one the last mile.",
+  "Asleep on all four feet.",
+]
+
+const middling: List<BoastWords> = [
+  "Some miles left in there yet.",
+  "Steady as a Sunday.",
+  "A drink of water and good as new.",
+]
+
+const fresh: List<BoastWords> = [
+  "Fresh horse, honest!",
+  "Barely broke a sweat.",
+  "I only swap out of kindness.",
+]
+
+pub fn lines_for(claimed: Int) -> List<BoastWords> {
+  if claimed < 4 { spent } else if claimed < 9 { middling } else { fresh }
+}

@@ -1,0 +1,34 @@
+// The moves that nobody sends: a hired rider's, a stand-in's, and that of a person whose time is
+// up.
+import server/backend { Tx }
+import ../share/field { Field }
+import ./access
+import ./hands
+import ./lots { Lots }
+import ./moves { Move }
+import ./state { State }
+
+const stand_in_candor = 7
+
+// Runs when a race's `due` has come.
+pub fn play_due_move(edit db: State, edit tx: Tx, id: Str) {
+  var race = db.races.get(id) else panic("a race that's due is there")
+  var field = race.field else panic("a race that's due has started")
+
+  move: Move = match race.entrants[field.seat] {
+    :hired(hand) => hands_move(db, id, field, hand.candor, Lots(tx.new_id()))
+    :stand_in(_) => hands_move(db, id, field, stand_in_candor, Lots(tx.new_id()))
+    :person(_) => {
+      field.record(:ran_out_of_time)
+      :ride(:one)  // Any horse can do that, so it gives nothing away about theirs.
+    }
+  }
+
+  race.field = field
+  moves.make(edit db, id, race, move, tx.now) catch _ { panic("the server chose an illegal move") }
+}
+
+fn hands_move(db: State, id: Str, field: Field, candor: Int, take lots: Lots) -> Move {
+  strength = access.hands_strength(db, id) else panic("it's a hand's turn")
+  hands.choose(field, strength, candor, edit lots)
+}
