@@ -22,7 +22,7 @@ import ./state { database }
 claim never uses private_rows.read_as except [
   access.own_strength,
   access.hands_strength,
-  moves.make,
+  moves.make, state.State.rules,
 ]
 
 fn main() {

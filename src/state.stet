@@ -6,6 +6,7 @@ import server/saved_state
 import server/store
 import ./game { Strengths }
 import ./race { Race }
+import ./race_rules
 import ./roles { Role }
 
 // A form shows the message that follows each `where`.
@@ -62,7 +63,7 @@ pub State is saved_state.Stored {
   // This runs after every change, whichever mutation, job or sign-up made it. If a rule is broken,
   // nothing is saved. state.tests breaks each one on purpose.
   fn rules(before: State, after: State, edit tx: saved_state.Tx) {
-    State { names, races, strengths: _ } = after
+    State { names, races, strengths } = after
 
     only_own_name = names.all_changes(before.names, (member_id, _, _) => member_id == tx.user_id)
     tx.guard_rule(
@@ -84,5 +85,58 @@ pub State is saved_state.Stored {
       host_lays_out,
     )
     proved require kept_plans
+
+    in_turn = races.all_changes(before.races, (_, old_race, new_race) => {
+      old_race is not some(was) or race_rules.is_played_in_turn(was, new_race, tx.user_id, tx.now)
+    })
+
+    kept_turns = tx.keeps_rule("nobody plays your turn until your time is up", in_turn)
+    proved require kept_turns
+
+    same_saddles = races.all_changes(before.races, (_, old_race, new_race) => {
+      old_race is not some(was) or race_rules.keeps_saddles(was, new_race, tx.user_id)
+    })
+
+    kept_saddles = tx.keeps_rule("nobody takes your saddle unless you hand it over", same_saddles)
+    proved require kept_saddles
+
+    same_result = races.all_changes(before.races, (_, old_race, new_race) => {
+      old_race is not some(was) or race_rules.keeps_result(was, new_race)
+    })
+
+    kept_result = tx.keeps_rule("nothing moves once a race is won", same_result)
+    proved require kept_result
+
+    final_swaps = races.all_changes(before.races, (_, old_race, new_race) => {
+      was = old_race?.field else return true
+      new_race?.field is some(now) and race_rules.swaps_are_final(was, now)
+    })
+
+    kept_swaps = tx.keeps_rule("a swap is made at a post, and is final", final_swaps)
+    proved require kept_swaps
+
+    tx.guard_rule(
+      "strength is spent only by riding, and regained only by resting",
+      races.all_changes(before.races, (id, _, _) => strengths_add_up(before, after, id))
+        and strengths.all_changes(
+          before.strengths,
+          (id, _, _) => strengths_add_up(before, after, id),
+        ),
+    )
   }
+}
+
+fn strengths_add_up(before: State, after: State, id: Str) -> Bool {
+  was = before.races.get(id)?.field else return true
+  (some(now), some(had), some(has)) = (
+    after.races.get(id)?.field,
+    strengths_of(before, id),
+    strengths_of(after, id),
+  ) else return false
+  race_rules.strengths_add_up(was, now, had, has)
+}
+
+fn strengths_of(db: State, id: Str) -> Strengths? {
+  stored = try db.strengths.get(id)
+  copy try stored.read(private_rows.read_as(id))
 }

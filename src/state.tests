@@ -1,28 +1,73 @@
 // These tests break each rule in `State.rules` on purpose. The mutations never do, so nothing else
 // would notice if a rule were weakened or removed.
+import ../share/field { Boast }
+import ./game { Game, sample_game }
 import ./race { sample_race }
 
-// Returns whether the rules let `user_id` make this edit, starting from a State in which Ann has
-// opened a race.
-fn is_allowed(user_id: Str, role: Int = 0, make_edit: fn(edit State)) -> Bool {
-  var before = State {}
-  before.races.insert("1", sample_race())
-  var after = copy before, tx = saved_state.fake_tx(user_id, Moment.epoch(), role)
+// Ann is the host of two races with Bo. "1" hasn't started. In "2" both are at the first post, and
+// it's Ann's turn until a minute after the epoch.
+fn sample_state() -> State {
+  var sample = State {}, playing = sample_game()
+  for edit rider in playing.field.riders { rider.space = 2 }
+  sample.races.insert("1", sample_race())
+  sample.races.insert("2", Race {
+    ..sample_race(),
+    code: "2",
+    field: playing.field,
+    due: Moment.epoch() + 1m,
+  })
+
+  sample.strengths.insert("2", Private("2", playing.strengths))
+  sample
+}
+
+// Returns the name of the rule that stops `user_id` from making this edit, if any does.
+fn broken_rule(
+  user_id: Str,
+  before: State = sample_state(),
+  role: Int = 0,
+  at: Duration = 0s,
+  make_edit: fn(edit State),
+) -> Text? {
+  var after = copy before, tx = saved_state.fake_tx(user_id, Moment.epoch() + at, role)
   make_edit(edit after)
   saved_state.run_rules(before, after, edit tx)
-  tx.broken_rule is none  // It's an Error, whose text() is the rule's message, or else its name.
+  tx.broken_rule.map(rule => "{rule.text()}")
+}
+
+fn is_allowed(user_id: Str, role: Int = 0, make_edit: fn(edit State)) -> Bool {
+  broken_rule(user_id, role: role, make_edit) is none
+}
+
+// Edits the race that has started, with none of a mutation's checks.
+fn tamper(edit current: State, change: fn(edit Game) fails game.Refusal) {
+  var race = current.races.get("2") else never
+  var playing = Game {
+    field: race.field else never,
+    strengths: strengths_of(current, "2") else never,
+  }
+
+  change(edit playing) catch _ { panic("that move is refused") }
+  race.field = playing.field
+  current.races.put("2", race)
+  current.strengths.put("2", Private("2", playing.strengths))
+}
+
+fn take_horse(edit playing: Game, horse: Int) {
+  at = playing.field.stalls.find_where(stall => stall.horse == horse) else never
+  playing.field.exchange(at, Boast { strength: 9 })
 }
 
 test "only staff can set someone else's name" {
   expect is_allowed("ann", current => current.names.put("ann", "Ann"))
   expect not is_allowed("bo", current => current.names.put("ann", "Ann"))
-  expect is_allowed("bo", Role.staff.rank(), current => current.names.put("ann", "Ann"))
+  expect is_allowed("bo", role: Role.staff.rank(), current => current.names.put("ann", "Ann"))
 }
 
 test "nobody opens a race in someone else's name" {
   another = Race { ..sample_race(), code: "another" }
-  expect is_allowed("ann", current => current.races.put("2", another))
-  expect not is_allowed("bo", current => current.races.put("2", another))
+  expect is_allowed("ann", current => current.races.put("3", another))
+  expect not is_allowed("bo", current => current.races.put("3", another))
 }
 
 test "only the host changes or removes a trail, and only before the start" {
@@ -31,4 +76,59 @@ test "only the host changes or removes a trail, and only before the start" {
   expect is_allowed("ann", current => current.races.put("1", longer))
   expect not is_allowed("bo", current => current.races.put("1", longer))
   expect not is_allowed("bo", current => current.races.remove("1"))
+  expect not is_allowed("ann", current => _ =
+    current.races.update("2", race => { race.plan = longer.plan }))
+}
+
+test "nobody plays your turn until your time is up" {
+  expect is_allowed("ann", current => tamper(edit current, it => it.ride(:two)))
+  expect broken_rule(each("bo", ""), at: 59s, current => tamper(edit current, it => it.ride(:two)))
+    == "nobody plays your turn until your time is up"
+  expect broken_rule("", at: 1m, current => tamper(edit current, it => it.ride(:one))) is none
+}
+
+test "nobody takes your saddle unless you hand it over" {
+  expect is_allowed("bo", current => _ =
+    current.races.update("2", race => { race.entrants[1] = :stand_in("bo") }))
+  expect broken_rule("ann", current => _ = current.races.update("2", race => {
+    race.entrants[1] = each(:stand_in("bo"), :person("ann"), :hired(:abe))
+  })) == "nobody takes your saddle unless you hand it over"
+}
+
+test "nothing moves once a race is won" {
+  var won = sample_state()
+  tamper(edit won, it => { it.field.riders[1].space = 10 })
+  expect broken_rule("ann", before: won, current => tamper(edit current, it => {
+    it.field.seat = 1
+  })) == "nothing moves once a race is won"
+}
+
+test "a swap is made at a post, and is final" {
+  rule = "a swap is made at a post, and is final"
+  expect is_allowed("ann", current => tamper(edit current, it => take_horse(edit it, 2)))
+  expect broken_rule("ann", current => tamper(edit current, it => take_horse(edit it, 4))) == rule
+
+  var swapped = sample_state()
+  tamper(edit swapped, it => take_horse(edit it, 2))
+  expect broken_rule(
+    "ann",
+    before: swapped,
+    current => tamper(edit current, it => take_horse(edit it, 0)),
+  ) == rule
+  expect broken_rule("ann", before: swapped, current => tamper(edit current, it => {
+    it.field.has_swapped = false
+  })) == rule
+}
+
+test "strength is spent only by riding, and regained only by resting" {
+  rule = "strength is spent only by riding, and regained only by resting"
+  expect broken_rule("ann", current => tamper(edit current, it => {
+    it.field.riders[0].space += each(1, 2, 3, 4, -1)
+  })) == rule
+
+  expect broken_rule("ann", current => tamper(edit current, it => {
+    it.strengths[each(0, 1, 2)] += each(1, -1)
+  })) == rule
+
+  expect broken_rule("ann", current => tamper(edit current, it => { it.field.round += 1 })) == rule
 }

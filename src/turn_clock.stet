@@ -14,6 +14,8 @@ const stand_in_candor = 7
 pub fn play_due_move(edit db: State, edit tx: Tx, id: Str) {
   var race = db.races.get(id) else panic("a race that's due is there")
   var field = race.field else panic("a race that's due has started")
+  is_due = race.due is some(due) and due <= tx.now and not field.is_over()
+  if not is_due { panic("this only runs when a move is due") }
 
   move: Move = match race.entrants[field.seat] {
     :hired(hand) => hands_move(db, id, field, hand.candor, Lots(tx.new_id()))

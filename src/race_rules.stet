@@ -1,0 +1,58 @@
+// What may happen to a race in one change, whichever code makes it. `State.rules` holds every change
+// to these. They're written apart from game.stet, so that one slip can't be in both.
+import ../share/field { Field }
+import ../share/horses { full_strength, herd_size }
+import ./game { Strengths }
+import ./race { Race }
+
+// The field changes only at the hands of the rider whose turn it is, or once their time is up.
+pub fn is_played_in_turn(was: Race, now: Race?, user_id: Str, time: Moment) -> Bool {
+  field = was.field else return true
+  now?.field == field
+    or was.entrants[field.seat] == :person(user_id)
+    or (was.due is some(due) and due <= time)
+}
+
+pub fn keeps_result(was: Race, now: Race?) -> Bool { not was.is_over() or now?.field == was.field }
+
+// Seats are fixed at the start, or someone could look at a horse by taking another rider's place.
+pub fn keeps_saddles(was: Race, now: Race?, user_id: Str) -> Bool {
+  if not was.has_started() { return true }
+  next = now else return false
+  next.entrants.size == was.entrants.size and every seat, entrant in was.entrants {
+    next.entrants[seat] == entrant or (entrant == :person(user_id) and next.entrants[seat] == :stand_in(user_id))
+  }
+}
+
+// A rider changes horses only in their own turn, at a post, and then not again until they've moved.
+pub fn swaps_are_final(was: Field, now: Field) -> Bool {
+  now.riders.size == was.riders.size and every seat, rider in was.riders {
+    next = now.riders[seat]
+    may_swap = seat == was.seat and not was.has_swapped
+    is_on_offer = was.stalls.any(stall => stall.horse == next.horse and stall.space == rider.space)
+    (next.horse == rider.horse or (may_swap and is_on_offer and now.has_swapped))
+      and (seat != was.seat or not was.has_swapped or now.has_swapped or next.space > rider.space)
+  }
+}
+
+// Each horse pays for the ground that it has covered, and gains only by waiting out a round.
+pub fn strengths_add_up(was: Field, now: Field, had: Strengths, has: Strengths) -> Bool {
+  every horse in 0..herd_size {
+    has[horse] == strength_owed(was, now, horse, had[horse])
+  }
+}
+
+fn strength_owed(was: Field, now: Field, horse: Int, had: Int) -> Int? {
+  if was.stalls.any(stall => stall.horse == horse) {
+    return min(had + now.round - was.round, full_strength)
+  }
+
+  seat = was.riders.find_where(rider => rider.horse == horse) else return had
+  match (try now.riders.get(seat)).space - was.riders[seat].space {
+    0 => had
+    1 => max(had - 1, 0)
+    2 => had - 3
+    3 => had - 6
+    else => none
+  }
+}
