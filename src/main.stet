@@ -16,14 +16,20 @@ import ./access
 import ./moves
 import ./people
 import ./routes
+import ./secrecy
 import ./state { database }
+import ./turn_clock
 
 // No other function can look at a horse's strength.
 claim never uses private_rows.read_as except [
   access.own_strength,
   access.hands_strength,
-  moves.make, state.State.rules,
+  moves.make,
+  state.State.rules,
 ]
+
+// What a hired rider knows goes only into choosing their move.
+claim never uses access.hands_strength except [turn_clock.play_due_move]
 
 fn main() {
   system.private_file_modes()  // so that this machine's other users can't read what it saves

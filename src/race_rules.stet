@@ -1,5 +1,5 @@
-// What may happen to a race in one change, whichever code makes it. `State.rules` holds every change
-// to these. They're written apart from game.stet, so that one slip can't be in both.
+// What may happen to a race in one change, whichever code makes it. `State.rules` holds every
+// change to these. They're written apart from game.stet, so that one slip can't be in both.
 import ../share/field { Field }
 import ../share/horses { full_strength, herd_size }
 import ./game { Strengths }
@@ -20,7 +20,8 @@ pub fn keeps_saddles(was: Race, now: Race?, user_id: Str) -> Bool {
   if not was.has_started() { return true }
   next = now else return false
   next.entrants.size == was.entrants.size and every seat, entrant in was.entrants {
-    next.entrants[seat] == entrant or (entrant == :person(user_id) and next.entrants[seat] == :stand_in(user_id))
+    next.entrants[seat] == entrant
+      or (entrant == :person(user_id) and next.entrants[seat] == :stand_in(user_id))
   }
 }
 
@@ -37,9 +38,7 @@ pub fn swaps_are_final(was: Field, now: Field) -> Bool {
 
 // Each horse pays for the ground that it has covered, and gains only by waiting out a round.
 pub fn strengths_add_up(was: Field, now: Field, had: Strengths, has: Strengths) -> Bool {
-  every horse in 0..herd_size {
-    has[horse] == strength_owed(was, now, horse, had[horse])
-  }
+  every horse in 0..herd_size { has[horse] == strength_owed(was, now, horse, had[horse]) }
 }
 
 fn strength_owed(was: Field, now: Field, horse: Int, had: Int) -> Int? {
