@@ -20,3 +20,18 @@ pub fn is_laid_out(length: Int, posts: [Post]) -> Bool {
     and posts.all(post => 0 < post.space < length)
     and every i in 1..posts.size { posts[i - 1].space < posts[i].space }
 }
+
+pub fn Trail.has_post_at(self, space: Int) -> Bool { @posts.any(post => post.space == space) }
+
+pub table Route | title: Str  | length: Length | gap: Int {
+  sprint        | "Sprint"    | 14             | 5
+  mail_run      | "Mail run"  | 26             | 5
+  long_haul     | "Long haul" | 40             | 6
+}
+
+// A ready-made trail. Its posts have two horses and one by turns.
+pub fn Route.trail(self) -> Trail {
+  posts =
+    List.filled_by((@length - 3) / @gap, i => Post { space: (i + 1) * @gap, horses: 2 - i % 2 })
+  Trail { length: @length, posts }
+}

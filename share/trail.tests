@@ -13,3 +13,8 @@ test "a trail has one to eight posts" {
   expect is_laid_out(10, posts_at([1, 2, 3, 4, 5, 6, 7, 8]))
   expect not is_laid_out(10, posts_at([1, 2, 3, 4, 5, 6, 7, 8, 9]))
 }
+
+test "the ready-made trails have no post just before the finish" {
+  expect Route.all.map(route => route.trail().posts.map(post => post.space))
+    == [[5, 10], [5, 10, 15, 20], [6, 12, 18, 24, 30, 36]]
+}

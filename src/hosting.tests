@@ -1,7 +1,10 @@
 import tasks
+import test_tabs { css }
 import server/scenarios { TestClient }
+import ../share/trail { Post, Trail }
 import ./account { joined }
 import ./entering
+import ./home
 import ./main { play }
 import ./race { sample_plan }
 import ./watching { RaceView }
@@ -96,5 +99,51 @@ test "nobody hosts more than twenty unfinished races" {
     expect ann.send(Server.hosting.open(sample_plan())) fails e and e.message.contains("20 races")
     ann.send(Server.hosting.call_off(ids[0]))
     _ = ann.send(Server.hosting.open(sample_plan()))
+  })
+}
+
+// ## Through the page
+
+test "a host lays out a trail on the map, and gets just that trail" with test_tabs {
+  play(() => {
+    ann = joined("ann")
+    tab = ann.open_tab("/")
+    tab.click("Host a race")
+    tab.click("Long haul")
+    tab.type("Length", "18")
+    tab.click("Post at space 6")
+    tab.press_in("Post at space 3", "enter")
+    tab.click("More horses at Cold Spring")
+    expect tab.texts(css(".post .marker")) == ["3", "12"]
+    expect tab.texts(css(".post-settings small")) == ["Space 3, 1 horse", "Space 12, 2 horses"]
+    expect tab.count(css("[data-space='12'] .shoe")) == 2 and tab.count(css(".space")) == 19
+
+    tab.type("Name of the race", " ")
+    tab.click("Open the race")
+    expect tab.is_visible("Name the race, in up to 60 characters.")
+    tab.type("Name of the race", "Night mail")
+    tab.type("Time for each turn", "1 day")
+    tab.click("Open the race")
+    trail = Trail {
+      length: 18,
+      posts: [Post { space: 3, horses: 1 }, Post { space: 12, horses: 2 }],
+    }
+
+    expect look(ann, ann.send(Server.home.races())[0].id).plan
+      == Plan { title: "Night mail", trail, clock: :by_mail }
+  })
+}
+
+test "the editor keeps a trail to between one and eight posts" with test_tabs {
+  play(() => {
+    tab = joined("ann").open_tab("/new")
+    for space in 21..=25 { tab.click("Post at space {space}") }
+    expect tab.is_visible("A trail has room for eight posts.") and tab.count(css(".post")) == 8
+
+    for space in [5, 10] { tab.click("Post at space {space}") }
+    tab.type("Length", "12")
+    tab.click("Post at space 6")
+    expect tab.has_text(css("body"), "A trail needs a post.")
+      and tab.texts(css(".post .marker")) == ["6"]
   })
 }

@@ -1,0 +1,51 @@
+// The screens where a host lays out a new race, or changes one that hasn't started.
+import editing { Draft }
+import router
+import ../../share/plan { Plan, TurnClock }
+import ../../share/trail { Route }
+import ../../src/hosting
+import ./layout { Field, Shell }
+import ./trail_editor { TrailEditor }
+
+view NewRaceScreen() at "/new" in Shell {
+  var draft =
+    Draft.of(Plan { title: "The morning mail", trail: Route.mail_run.trail(), clock: :brisk })
+
+  <title>"Host a race"</title>
+  <h1>"Lay out the trail"</h1>
+  <form
+    class="board"
+    edits={edit @draft}
+    key={1}
+    on.submit={
+      id = await Server.hosting.open(form)
+      router.push("/races/{id}")
+    }
+  >
+    <PlanFields plan={edit @draft}>
+      <button class="primary">"Open the race"</button>
+      <small class="muted">
+        "You'll invite the riders next, and can change all this until the start."
+      </small>
+    </PlanFields>
+  </form>
+}
+
+view PlanFields(edit plan: Draft<Plan>, children: view()) {
+  <div class="stack">
+    if @plan.trail.value() is some(trail) {
+      <TrailEditor trail={trail} on.change={@plan.trail.set(value)}/>
+    }
+  </div>
+  <div class="card stack">
+    <Field label="Name of the race" value={edit @plan.title} required/>
+    <label>
+      "Time for each turn"
+      <select value={edit @plan.clock}>
+        for clock in TurnClock.all { <option value={clock.name}>{clock.label}</option> }
+      </select>
+    </label>
+    <small class="muted">"A rider who runs out of time goes one space."</small>
+    children()
+  </div>
+}
