@@ -6,14 +6,29 @@
 
 :root {
   --font-heading: Rockwell, "Roboto Slab", "Bookman Old Style", Georgia, serif;
-  --background: light-dark(#fdf9f1, #191512);
 }
+
+@media (prefers-color-scheme: light) { :root { --background: #fdf9f1 } }
 
 .slim { max-width: 28rem }
 
 /* A map, with a panel beside it. */
 .board { display: grid; grid-template-columns: minmax(0, 1fr) 22rem; gap: 1.5rem; align-items: start; max-width: none }
-@media (width < 60rem) { .board { grid-template-columns: minmax(0, 1fr) } }
+.board h2 { font-size: 1.125rem }
+
+@media (width < 60rem) {
+  .board { grid-template-columns: minmax(0, 1fr) }
+  .board > .lead { order: -1 }
+}
+
+.race-cards { display: grid; grid-template-columns: repeat(auto-fill, minmax(17rem, 1fr)); gap: 1rem; padding: 0 }
+.race-cards li { position: relative; display: grid; gap: 0.5rem; justify-items: start; align-content: start; margin: 0; overflow-wrap: anywhere }
+.race-cards li:hover, .race-cards .urgent { border-color: var(--primary) }
+.race-cards h3 { font-size: 1.125rem }
+.race-cards a { color: inherit; text-decoration: none }
+.race-cards a::after { content: ""; position: absolute; inset: 0 }
+.code-form input { width: 9.5rem }
+.invitation-code { font-size: 1.25rem; font-weight: 700; letter-spacing: 0.06em }
 
 .trail-tools input { flex: 1; min-width: 3rem }
 .trail-tools output { min-width: 5rem; font-weight: 600 }

@@ -1,16 +1,58 @@
 // The list of someone's races.
 import server/backend { User }
 import ./access
+import ./account
+import ./race { Race }
 import ./state { State }
 
-pub data RaceSummary { key id: Text, title: Text, length: Int, opened: Moment }
+pub type Status = my_turn | waiting_for(name: Text) | gathering | i_won | won_by(name: Text)
 
-// Gives the newest first.
-export query races(user: User, db: State) -> List<RaceSummary> {
-  access.races_of(db, user).reversed().map(((id, race)) => RaceSummary {
+pub data RaceSummary {
+  key id: Text,
+  title: Text,
+  length: Int,
+  riders: List<Text>,
+  opened: Moment,
+  status: Status,
+}
+
+// Both are newest first, except that the races that are waiting for the user lead.
+pub data MyRaces { current: List<RaceSummary>, finished: List<RaceSummary> }
+
+const finished_shown = 12
+
+export query races(user: User, db: State) -> MyRaces {
+  var mine = MyRaces { current: [], finished: [] }
+  for (id, race) in reverse access.races_of(db, user) {
+    if not race.is_over() {
+      mine.current.push(summary(db, user, id, race))
+    } else if mine.finished.size < finished_shown {
+      mine.finished.push(summary(db, user, id, race))
+    }
+  }
+
+  mine.current.sort_by(it => it.status is not :my_turn)
+  mine
+}
+
+fn summary(db: State, user: User, id: Str, race: Race) -> RaceSummary {
+  RaceSummary {
     id,
     title: race.plan.title,
     length: race.plan.trail.length,
+    riders: race.entrants.map(entrant => account.rider_name(db, entrant)),
     opened: race.opened,
-  })
+    status: status(db, user, race),
+  }
+}
+
+fn status(db: State, user: User, race: Race) -> Status {
+  field = race.field else return :gathering
+  entrant = race.entrants[field.winner() else field.seat]
+  match (field.is_over(), entrant == :person(user.id)) {
+    (false, true) => :my_turn
+    (false, false) => :waiting_for(account.rider_name(db, entrant))
+    (true, true) => :i_won
+    (true, false) => :won_by(account.rider_name(db, entrant))
+  }
 }

@@ -1,9 +1,11 @@
 import test_tabs { css, open_tab }
-import server/scenarios
+import server/scenarios { becomes_true }
+import ../share/plan { Plan }
 import ./account { join_by_form, joined }
-import ./hosting
+import ./hosting { gather }
 import ./main { play }
 import ./race { sample_plan }
+import ./riding { start_duel }
 
 with scenarios
 
@@ -11,17 +13,40 @@ test "a newcomer has no races, and a sign-out clears every tab" with test_tabs {
   play(() => {
     tab = open_tab("/")
     join_by_form(tab, "ann")
-    expect tab.is_visible("You haven't entered a race yet.")
+    expect tab.is_visible("The mail won't carry itself")
     open_tab("/").click("Sign out")
     expect tab.is_visible("Sign in") and not tab.is_visible("Your races")
   })
 }
 
-test "a race is listed for its host, and for nobody else" with test_tabs {
+test "a typed code enters a race, and a wrong one is explained" with test_tabs {
   play(() => {
     ann = joined("ann")
-    _ = ann.send(Server.hosting.open(sample_plan()))
-    expect ann.open_tab("/").texts(css("main li")) == ["Mail run, 10 spaces"]
-    expect joined("bo").send(Server.home.races()).is_empty()
+    id = gather(ann, [])
+    tab = joined("bo").open_tab("/")
+    tab.type("Invitation code", "XXXX-XXXX")
+    tab.click("Join")
+    expect tab.is_visible("No race has that invitation. Ask its host for a new one.")
+    tab.type("Invitation code", ann.open_tab("/races/{id}").texts(css(".invitation-code"))[0])
+    tab.click("Join")
+    expect tab.address() == "/races/{id}"
+  })
+}
+
+test "each race says how it stands, and one that's waiting for you comes first" with test_tabs {
+  play(() => {
+    duel = start_duel()
+    rival = duel.name_of(duel.first)
+    _ = gather(duel.first, [duel.second], plan: Plan { ..sample_plan(), title: "Night mail" })
+    (first, second) = (duel.first.open_tab("/"), duel.second.open_tab("/"))
+    expect first.texts(css(".current h3")) == ["Mail run", "Night mail"]
+    expect first.texts(css(".badge")) == ["Your turn", "Gathering riders"]
+    expect second.texts(css(".badge")) == ["Gathering riders", "Waiting for {rival}"]
+    expect first.title().starts_with("(1) Your turn")
+
+    duel.win_for(0)
+    expect becomes_true(5s, () => first.texts(css(".finished .badge")) == ["You won"])
+    expect becomes_true(5s, () => second.texts(css(".finished .badge")) == ["{rival} won"])
+    expect joined("cy").open_tab("/").count(css(".badge")) == 0
   })
 }

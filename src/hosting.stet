@@ -32,6 +32,10 @@ export mutation open(user: User, edit db: State, edit tx: Tx, plan: Plan) -> Tex
   id
 }
 
+export query plan(user: User, db: State, id: Text) -> Plan {
+  access.race_to_arrange(db, user, id).plan
+}
+
 export mutation change_plan(user: User, edit db: State, id: Text, change: Edit<Plan>) -> Plan {
   var saved = access.race_to_arrange(db, user, id)
   saved.plan = change.over(saved.plan)

@@ -1,6 +1,6 @@
 import tasks
 import test_tabs { css }
-import server/scenarios { TestClient }
+import server/scenarios { TestClient, becomes_true }
 import ../share/trail { Post, Trail }
 import ./account { joined }
 import ./entering
@@ -129,7 +129,7 @@ test "a host lays out a trail on the map, and gets just that trail" with test_ta
       posts: [Post { space: 3, horses: 1 }, Post { space: 12, horses: 2 }],
     }
 
-    expect look(ann, ann.send(Server.home.races())[0].id).plan
+    expect look(ann, ann.send(Server.home.races()).current[0].id).plan
       == Plan { title: "Night mail", trail, clock: :by_mail }
   })
 }
@@ -145,5 +145,51 @@ test "the editor keeps a trail to between one and eight posts" with test_tabs {
     tab.click("Post at space 6")
     expect tab.has_text(css("body"), "A trail needs a post.")
       and tab.texts(css(".post .marker")) == ["6"]
+  })
+}
+
+test "a friend follows the link and joins, and both see who is riding" with test_tabs {
+  play(() => {
+    (ann, bo) = (joined("ann"), joined("bo"))
+    id = gather(ann, [])
+    host = ann.open_tab("/races/{id}")
+    expect host.is_disabled("Start the race")
+    host.click("Copy link")
+    path: Text = "/join/{look(ann, id).code}"
+    expect host.copied() is some(link) and link.starts_with("http") and link.ends_with(path)
+
+    guest = bo.open_tab(path)
+    expect guest.is_visible("10 spaces · 2 posts · 10 minutes a turn")
+    guest.click("Saddle up")
+    host.click("Hire a rider")
+    host.click("Slick Sal")
+    expect becomes_true(5s, () => guest.texts(css(".entrants .name")) == ["ann", "bo", "Slick Sal"])
+    expect not guest.is_visible("Start the race") and not guest.is_visible("Remove Slick Sal")
+
+    host.click("Remove Slick Sal")
+    guest.click("Leave the race")
+    expect guest.address() == "/"
+    expect becomes_true(5s, () => host.texts(css(".entrants .name")) == ["ann"])
+  })
+}
+
+test "riders see the host change the trail, and are told if the race is called off" with test_tabs {
+  play(() => {
+    (ann, bo) = (joined("ann"), joined("bo"))
+    id = gather(ann, [bo])
+    (host, guest) = (ann.open_tab("/races/{id}"), bo.open_tab("/races/{id}"))
+    host.click("Change the trail")
+    host.click("Post at space 8")
+    host.click("Save")
+    expect becomes_true(5s, () => guest.texts(css(".post .marker")) == ["2", "6", "8"])
+    expect bo.open_tab("/races/{id}/trail").is_visible("Only the host can do that.")
+
+    host.click("Call it off")
+    host.click("Call off")
+    expect host.address() == "/"
+    expect becomes_true(
+      5s,
+      () => guest.is_visible("You aren't in that race, or it has been called off."),
+    )
   })
 }

@@ -42,6 +42,19 @@ pub fn Duel.ride(self, paces: [Pace]) {
   }
 }
 
+// Plays a new race on the sample trail to its end.
+pub fn Duel.win_for(self, seat: Int) {
+  while not @field().is_over() {
+    field = @field()
+    @ride([if field.seat == seat and field.round <= 2 { :three } else { :one }])
+  }
+}
+
+pub fn Duel.name_of(self, rider: TestClient) -> Text {
+  seen = look(rider, @id)
+  seen.riders[seen.my_seat].name
+}
+
 pub fn Duel.swap(self, horse: Horse, boast: Boast) {
   @mover().send(Server.riding.swap(@id, @field().turn(), horse, boast))
 }
@@ -152,8 +165,8 @@ test "a gallop is paid for once, even if the server crashes or its disk fails" {
 test "the first to the end wins, and nobody moves after that" {
   play(() => {
     duel = start_duel()
-    duel.ride([:one, :three, :one, :three, :one, :one, :one, :one, :one, :one, :one, :one])
-    expect duel.field().winner() == 1
+    duel.win_for(1)
+    expect duel.field().winner() == 1 and duel.field().riders.map(rider => rider.space) == [6, 10]
     expect duel.ride([:one]) fails e and e.message == "The race is over."
   })
 }

@@ -5,8 +5,10 @@ import site
 import ./layout { Layout }
 import ./account_screen
 import ./home_screen
+import ./invitation_screen
 import ./people_screen
 import ./plan_screens
+import ./race_screen
 import ./reset_screens
 import ./sign_in { SignInForm }
 

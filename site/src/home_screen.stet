@@ -1,13 +1,76 @@
 // The first screen, which lists someone's races.
-import ../../src/home
+import icons { Icon }
+import router
+import widgets/relative_time { RelativeTime }
+import ../../src/entering
+import ../../src/home { RaceSummary, Status }
 import ./layout { Shell }
 
 view HomeScreen() at "/" in Shell {
   live races = await Server.home.races()
+  live turns = @races.current.count(race => race.status is :my_turn)
 
-  <header><h1>"Your races"</h1><a class="button primary" href="/new">"Host a race"</a></header>
-  if @races.is_empty() { <p class="empty">"You haven't entered a race yet."</p> }
-  <ul class="list">
-    for race in @races { <li>"{race.title}, {race.length} spaces"</li> }
-  </ul>
+  if @turns > 0 { <title>"({@turns}) Your turn · Fresh Horse, Honest"</title> }
+  <header>
+    <h1>"Your races"</h1>
+    <form
+      class="row code-form"
+      on.submit={
+        id = await Server.entering.join(form)
+        form.reset()
+        router.push("/races/{id}")
+      }
+    >
+      <div>
+        <input
+          name="code"
+          aria-label="Invitation code"
+          placeholder="Invitation code"
+          required
+          autocomplete="off"
+        />
+      </div>
+      <button>"Join"</button>
+    </form>
+    <a class="button primary" href="/new"><Icon name={icons.plus}/>"Host a race"</a>
+  </header>
+  if @races.current.is_empty() {
+    <div class="empty">
+      <h2>"The mail won't carry itself"</h2>
+      <p>
+        "Host a race and invite your friends, or join one with its code. If nobody's about, you can hire riders to race against."
+      </p>
+    </div>
+  } else {
+    <ul class="race-cards current">
+      for race in @races.current { <RaceCard race={race}/> }
+    </ul>
+  }
+  if not @races.finished.is_empty() {
+    <h2>"Lately delivered"</h2>
+    <ul class="race-cards finished">
+      for race in @races.finished { <RaceCard race={race}/> }
+    </ul>
+  }
+}
+
+view RaceCard(race: RaceSummary) {
+  <li class="card" class.urgent={race.status is :my_turn}>
+    <h3><a href="/races/{race.id}">{race.title}</a></h3>
+    <StatusBadge status={race.status}/>
+    <p>{race.riders.join(", ")}</p>
+    <small class="muted">
+      "{race.length} spaces · opened " <RelativeTime at={race.opened} is_past={true}/>
+    </small>
+  </li>
+}
+
+view StatusBadge(status: Status) {
+  match status {
+    :my_turn => <span class="badge primary">"Your turn"</span>
+    :waiting_for(name) => <span class="badge">"Waiting for {name}"</span>
+    :gathering => <span class="badge warning">"Gathering riders"</span>
+    :i_won => <span class="badge success"><Icon name={icons.trophy}/>"You won"</span>
+    :won_by(name) => <span class="badge">"{name} won"</span>
+  }
 }

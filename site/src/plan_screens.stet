@@ -31,6 +31,30 @@ view NewRaceScreen() at "/new" in Shell {
   </form>
 }
 
+view ChangeTrailScreen(id: Text) at "/races/{id}/trail" in Shell {
+  live plan = await Server.hosting.plan(id)
+  var draft = Draft.of(@plan)
+
+  <title>"Change the trail"</title>
+  <h1>"Change the trail"</h1>
+  <form
+    class="board"
+    edits={edit @draft}
+    key={id}
+    on.submit={
+      await Server.hosting.change_plan(id, form)
+      router.return_to("/races/{id}")
+    }
+  >
+    <PlanFields plan={edit @draft}>
+      <div class="row">
+        <button class="primary">"Save"</button>
+        <button type="button" on.click={router.return_to("/races/{id}")}>"Cancel"</button>
+      </div>
+    </PlanFields>
+  </form>
+}
+
 view PlanFields(edit plan: Draft<Plan>, children: view()) {
   <div class="stack">
     if @plan.trail.value() is some(trail) {

@@ -1,6 +1,36 @@
+/* The desert, by day and by night. */
 :root {
-  --ground: light-dark(#f0d9a8, #3d3126);
-  --map-ink: light-dark(#4a2c17, #f3e3c6);
+  --ground: #f0d9a8;
+  --map-ink: #4a2c17;
+  --sky: #cfe6e8;
+  --sun: #fbc95c;
+  --far-hills: #dfc0a4;
+  --mesas: #c8764a;
+  --cactus: #7f9a5c;
+  --grass: #bda764;
+  --rock: #d2ae7e;
+  --verge: #d5b176;
+  --road: #fbefd2;
+  --marker: #ecd7ab;
+  --roof: #5e3620;
+}
+
+@media (prefers-color-scheme: dark) {
+  :root {
+    --ground: #3d3126;
+    --map-ink: #f3e3c6;
+    --sky: #232a45;
+    --sun: #ece6d2;
+    --far-hills: #373450;
+    --mesas: #523a3e;
+    --cactus: #4e6344;
+    --grass: #655836;
+    --rock: #554434;
+    --verge: #2c231b;
+    --road: #66523c;
+    --marker: #4d3d2c;
+    --roof: #24160e;
+  }
 }
 
 .map {
@@ -13,24 +43,24 @@
   text { text-anchor: middle; font-weight: 700; fill: var(--map-ink) }
   path { stroke-linecap: round; stroke-linejoin: round }
 
-  .sky { fill: light-dark(#cfe6e8, #232a45) }
-  .sun { fill: light-dark(#fbc95c, #ece6d2) }
-  .far-hills { fill: light-dark(#dfc0a4, #373450) }
-  .mesas { fill: light-dark(#c8764a, #523a3e) }
+  .sky { fill: var(--sky) }
+  .sun { fill: var(--sun) }
+  .far-hills { fill: var(--far-hills) }
+  .mesas { fill: var(--mesas) }
   .ground { fill: var(--ground) }
-  .cactus { fill: none; stroke: light-dark(#7f9a5c, #4e6344); stroke-width: 7 }
-  .grass { fill: none; stroke: light-dark(#bda764, #655836); stroke-width: 2.5 }
-  .rock { fill: light-dark(#d2ae7e, #554434) }
-  .verge { fill: none; stroke: light-dark(#d5b176, #2c231b); stroke-width: 52 }
-  .road { fill: none; stroke: light-dark(#fbefd2, #66523c); stroke-width: 44 }
+  .cactus { fill: none; stroke: var(--cactus); stroke-width: 7 }
+  .grass { fill: none; stroke: var(--grass); stroke-width: 2.5 }
+  .rock { fill: var(--rock) }
+  .verge { fill: none; stroke: var(--verge); stroke-width: 52 }
+  .road { fill: none; stroke: var(--road); stroke-width: 44 }
 
-  .space > circle { fill: light-dark(#ecd7ab, #4d3d2c) }
+  .space > circle { fill: var(--marker) }
   .marker { font-size: 16px }
   .post > circle { fill: #a8431c }
   .post > .marker { fill: #fff }
 
   .wall { fill: #96623a }
-  .roof { fill: light-dark(#5e3620, #24160e) }
+  .roof { fill: var(--roof) }
   .door { fill: #3d2415 }
   .window { fill: #ffdf8e }
   .shoe { fill: none; stroke: var(--map-ink); stroke-width: 3 }
