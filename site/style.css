@@ -1,5 +1,6 @@
 @import "stet/look";
 @import "./styles/map.css";
+@import "./styles/race.css";
 
 /* Saddle leather. The build works out the page's other colors from this one. */
 @palette { color: #a8431c; gray: warm }

@@ -1,6 +1,8 @@
 import tasks
-import server/scenarios { TestClient, anonymous, kill, start }
+import test_tabs { BrowserTab, css }
+import server/scenarios { TestClient, anonymous, becomes_true, kill, start, wait }
 import ../share/field { Field }
+import ../share/names
 import ../share/plan { Plan }
 import ./account { joined, signed_in }
 import ./entering
@@ -168,5 +170,82 @@ test "the first to the end wins, and nobody moves after that" {
     duel.win_for(1)
     expect duel.field().winner() == 1 and duel.field().riders.map(rider => rider.space) == [6, 10]
     expect duel.ride([:one]) fails e and e.message == "The race is over."
+  })
+}
+
+// ## Through the page
+
+pub fn Duel.tab(self, rider: TestClient) -> BrowserTab { rider.open_tab("/races/{@id}") }
+
+pub fn shows(tab: BrowserTab, selector: Str, texts: [Str]) -> Bool {
+  becomes_true(5s, () => tab.texts(css(selector)) == texts.map(text => Text(text)))
+}
+
+test "each rider sees their own strength, whose turn it is, and where everyone stands"
+    with test_tabs {
+  play(() => {
+    duel = start_duel()
+    (one, two) = (duel.tab(duel.first), duel.tab(duel.second))
+    (first, second) = (duel.name_of(duel.first), duel.name_of(duel.second))
+    (had, rivals) = (duel.strength(duel.first), duel.strength(duel.second))
+    expect one.title() == "Your turn · Mail run" and two.title() == "Mail run"
+    expect two.is_visible("Waiting for {first}") and two.is_disabled("Gallop 1")
+    expect shows(one, ".pace small", [
+      "costs 1", "to space 1", "costs 3", "to Dry Gulch", "costs 6", "to space 3",
+    ])
+
+    one.click("Gallop 3")
+    expect shows(one, ".strength", ["{had - 6} of 18 strength"])
+      and one.count(css(".pips .full")) == had - 6
+    expect shows(two, ".turn h2", ["Your turn"])
+      and shows(two, ".strength", ["{rivals} of 18 strength"])
+    two.click("Gallop 2")
+    horses = duel.field().riders.map(rider => names.horse(rider.horse))
+    expect shows(one, ".riders small", ["On {horses[0]}, 7 to go", "On {horses[1]}, 8 to go"])
+    expect shows(two, ".riders strong", [first, "{second} (you)"]) and one.is_visible("Round 2")
+    expect one.attribute(css(".piece.seat-1"), "aria-label") == "{second} at Dry Gulch"
+    expect one.attribute(css(".piece.seat-0"), "style") is some(style) and style.contains("400px")
+  })
+}
+
+test "an exhausted horse is offered only a walk, and the server refuses more" with test_tabs {
+  play(() => {
+    var plan = sample_plan()
+    plan.trail.length = 30
+    duel = start_duel(plan: plan)
+    duel.ride([:three, :one, :three, :one])
+    while duel.strength(duel.first) > 0 { duel.ride([:one, :one]) }
+    tab = duel.tab(duel.first)
+    expect tab.is_visible("0 strength: exhausted") and tab.is_disabled("Gallop 2")
+    expect duel.ride([:two]) fails e and e.message == "Your horse hasn't the strength for that."
+    from = duel.field().riders[0].space
+    tab.click("Walk 1")
+    expect duel.field().riders[0].space == from + 1
+  })
+}
+
+test "a gallop is made once, whatever the network does" with test_tabs {
+  play(() => {
+    duel = start_duel()
+    tab = duel.tab(duel.first)
+    tab.set_network(each(:lost_request(1), :lost_reply(1), :repeat(5s)))
+    tab.click("Gallop 2")
+    wait(3s)
+    if duel.field().seat == 1 { duel.ride([:one]) }
+    wait(45s)
+    expect duel.field().riders[0].space == 2
+  })
+}
+
+test "the clock counts down, and a rider can hand over the reins" with test_tabs {
+  play(() => {
+    duel = start_duel()
+    tab = duel.tab(duel.first)
+    wait(9m + 30s)
+    expect tab.texts(css("[role=timer]")) is [left] and "0:28" <= left <= "0:31"
+    tab.click("Hand over the reins")
+    tab.click("Hand them over")
+    expect tab.count(css(".strength")) == 0 and tab.count(css(".pace")) == 0
+    expect tab.is_visible("{duel.name_of(duel.first)}'s stand-in")
   })
 }

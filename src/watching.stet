@@ -1,5 +1,5 @@
 // A race, as one of its riders sees it.
-import server/backend { User }
+import server/backend { Now, User }
 import ../share/field { Field }
 import ../share/horses { Strength }
 import ../share/plan { Plan }
@@ -40,3 +40,6 @@ export query race(user: User, db: State, id: Text) -> RaceView {
     my_strength: access.own_strength(db, user, id),
   }
 }
+
+// For a countdown, on a device whose own clock may be wrong.
+export query time(_: User, now: Now) -> Moment { now }

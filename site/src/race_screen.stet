@@ -1,10 +1,68 @@
 // One race, from its gathering to its finish.
-import ../../src/watching
+import widgets/dialog
+import ../../share/field { Field }
+import ../../src/riding
+import ../../src/watching { RaceView }
 import ./layout { Shell }
 import ./lobby { Lobby }
+import ./riders { RiderList, RiderPieces }
+import ./saddle { Saddle }
+import ./trail_map { TrailMap }
 
 view RaceScreen(id: Text) at "/races/{id}" in Shell {
   live race = await Server.watching.race(id)
 
-  if @race.field is none { <Lobby race={@race}/> } else { <h1>"They're off!"</h1> }
+  if @race.field is some(field) {
+    <Racing race={@race} field={field}/>
+  } else {
+    <Lobby race={@race}/>
+  }
+}
+
+view Racing(race: RaceView, field: Field) {
+  live is_riding = race.my_strength is not none and not field.is_over()
+
+  <title>
+    if @is_riding and field.seat == race.my_seat {
+      "Your turn · {race.plan.title}"
+    } else {
+      {race.plan.title}
+    }
+  </title>
+  <header>
+    <hgroup><h1>{race.plan.title}</h1><p>"Round {field.round}"</p></hgroup>
+    if @is_riding {
+      <button class="ghost" on.click={await hand_over(race.id)}>"Hand over the reins"</button>
+    }
+  </header>
+  <div class="board racing">
+    <div class="stack">
+      <TrailMap trail={race.plan.trail}>
+        view overlay(layout) {
+          <RiderPieces race={race} field={field} layout={layout}/>
+        }
+      </TrailMap>
+      <RiderList race={race} field={field}/>
+    </div>
+    <div class="stack lead">
+      if field.winner() is some(seat) {
+        <h2>"{race.riders[seat].name} wins"</h2>
+      } else {
+        <Saddle race={race} field={field}/>
+      }
+    </div>
+  </div>
+}
+
+fn hand_over(id: Text) {
+  detail = "A stand-in will ride the rest of this race for you. You can't take the reins back."
+  if await dialog.confirm(
+    "Hand over the reins?",
+    detail: detail,
+    accept: "Hand them over",
+    decline: "Keep riding",
+    is_destructive: true,
+  ) {
+    await Server.riding.hand_over(id)
+  }
 }

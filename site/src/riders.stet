@@ -1,0 +1,71 @@
+// The riders, on the map and in a list. Each seat has a color, from its class.
+import ../../share/field { Field }
+import ../../share/names
+import ../../src/watching { RaceView }
+import ./horse_art { HorseFigure }
+import ./map_layout { MapLayout }
+
+// Goes inside the map.
+pub view RiderPieces(race: RaceView, field: Field, layout: MapLayout) {
+  for seat, rider in field.riders key seat {
+    spot = layout.spot(rider.space)
+
+    // Riders who share a space fan out around its middle.
+    crowd = field.riders.count(other => other.space == rider.space)
+    shift = 2 * field.riders[..seat].count(other => other.space == rider.space) - (crowd - 1)
+    name = race.riders[seat].name
+    <g
+      class="piece seat-{seat}"
+      class.moving={seat == field.seat and not field.is_over()}
+      style.translate="{spot.ahead(-shift * 11)}px {spot.y + shift * 2}px"
+      role="img"
+      aria-label="{name} at {names.place(race.plan.trail, rider.space)}"
+    >
+      <g transform="scale({if spot.faces_left { -0.68 } else { 0.68 }} 0.68) translate(-60 -76)">
+        <HorseFigure horse={rider.horse} is_ridden={true}/>
+      </g>
+      <circle class="pin" cy="27" r="12"/>
+      <text y="32">{initial(name)}</text>
+    </g>
+  }
+}
+
+// In riding order while the race is on, and then by how far they got.
+pub view RiderList(race: RaceView, field: Field) {
+  live seats = List
+    .filled_by(field.riders.size, seat => seat)
+    .sorted_by(seat => if field.is_over() { -field.riders[seat].space } else { 0 })
+
+  <ol class="riders" aria-label="Riders">
+    for seat in @seats { <RiderTile race={race} field={field} seat={seat}/> }
+  </ol>
+}
+
+view RiderTile(race: RaceView, field: Field, seat: Int) {
+  live named = race.riders[seat]
+  live rider = field.riders[seat]
+  live to_go = field.finish - @rider.space
+
+  <li class="seat-{seat}" aria-current={if seat == field.seat and not field.is_over() { "step" }}>
+    <span class="pin" aria-hidden="true">{initial(@named.name)}</span>
+    <div>
+      <strong>
+        {@named.name}
+        if @named.entrant is :stand_in(_) {
+          "'s stand-in"
+        } else if seat == race.my_seat {
+          " (you)"
+        }
+      </strong>
+      <small class="muted">
+        "On {names.horse(@rider.horse)}, "
+        if @to_go == 0 { "home" } else { "{@to_go} to go" }
+      </small>
+    </div>
+  </li>
+}
+
+fn initial(name: Str) -> Text {
+  for char in name.trim().chars { return "{char}".upper_ascii() }
+  ""
+}

@@ -1,0 +1,50 @@
+.seat-0 { --rider: #1f63c6 }
+.seat-1 { --rider: #c62842 }
+.seat-2 { --rider: #1c7d4d }
+.seat-3 { --rider: #7c3fc0 }
+.seat-4 { --rider: #b85c00 }
+.seat-5 { --rider: #0a7b8a }
+
+.horse-picture { flex: none; width: 3.5rem }
+.far-legs { filter: brightness(0.78) }
+
+/* The riders on the map. */
+.piece { filter: drop-shadow(0 0 1.2px var(--map-ink)) }
+.piece .pin { fill: var(--rider); stroke: #fff; stroke-width: 2 }
+.map .piece text { fill: #fff; font-size: 14px }
+
+@media (prefers-reduced-motion: no-preference) {
+  .piece { transition: translate 0.8s ease-in-out }
+  .piece.moving .horse-figure { animation: prance 0.9s ease-in-out infinite }
+  .pips i { transition: background-color 0.5s }
+}
+
+@keyframes prance { 50% { translate: 0 -6px } }
+
+.riders { display: grid; grid-template-columns: repeat(auto-fill, minmax(13.5rem, 1fr)); gap: 0.5rem; padding: 0 }
+.riders li { display: flex; align-items: center; gap: 0.6rem; margin: 0; padding: 0.5rem 0.75rem; border: 1px solid var(--border); border-radius: var(--radius); background: var(--card) }
+.riders li[aria-current] { border-color: var(--rider); box-shadow: 0 0 0 1px var(--rider) }
+.riders li > div { display: grid; min-width: 0; overflow-wrap: anywhere }
+.riders .pin { display: grid; place-items: center; flex: none; width: 1.75rem; height: 1.75rem; border-radius: 50%; background: var(--rider); color: #fff; font-weight: 700 }
+
+/* The rider's own panel. */
+.saddle { outline: none }
+.saddle.my-turn { border-color: var(--primary); box-shadow: 0 0 0 2px var(--primary) }
+.turn { flex-wrap: nowrap; overflow-wrap: anywhere }
+.turn .badge { flex: none; font-variant-numeric: tabular-nums }
+
+.mount { display: flex; align-items: center; gap: 1rem }
+.mount .horse-picture { width: 6.5rem; padding: 0.4rem; border-radius: var(--radius); background: #f0d9a8 }
+.mount > div { display: grid; flex: 1; gap: 0.2rem }
+.strength strong { font: 700 1.75rem/1 var(--font-heading) }
+.pips { display: flex; gap: 2px }
+.pips i { flex: 1; height: 0.75rem; border-radius: 2px; background: var(--accent) }
+.pips i:nth-child(3n) { margin-inline-end: 2px }
+.pips .full { background: var(--success-mark) }
+
+.paces { display: grid; grid-template-columns: repeat(3, minmax(0, 1fr)); gap: 0.5rem }
+.pace { display: grid; align-content: start; gap: 0.15rem; height: auto; padding: 0.6rem 0.25rem; white-space: normal }
+.pace:enabled { background: var(--primary); color: var(--primary-foreground) }
+.pace:enabled:hover { background: var(--primary-hover) }
+.pace small { display: block; color: inherit; font-weight: 400 }
+.pace.to-post .where { font-weight: 700 }
