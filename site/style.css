@@ -28,6 +28,7 @@
 .race-cards h3 { font-size: 1.125rem }
 .race-cards a { color: inherit; text-decoration: none }
 .race-cards a::after { content: ""; position: absolute; inset: 0 }
+.entrants li { align-items: center; gap: 0.5rem }
 .code-form input { width: 9.5rem }
 .invitation-code { font-size: 1.25rem; font-weight: 700; letter-spacing: 0.06em }
 

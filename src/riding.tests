@@ -249,3 +249,72 @@ test "the clock counts down, and a rider can hand over the reins" with test_tabs
     expect tab.is_visible("{duel.name_of(duel.first)}'s stand-in")
   })
 }
+
+test "one rider leaves a horse with a tall tale, and the next finds out and cries foul"
+    with test_tabs {
+  play(() => {
+    duel = start_duel()
+    (one, two) = (duel.tab(duel.first), duel.tab(duel.second))
+    (first, second) = (duel.name_of(duel.first), duel.name_of(duel.second))
+    (left, taken) =
+      (names.horse(duel.field().riders[0].horse), names.horse(duel.field().stalls[0].horse))
+    had = duel.strength(duel.first) - 3
+    duel.ride([:two, :one])
+
+    expect shows(one, ".at-post .claim", [
+      "Nobody has ridden this one",
+      "Nobody has ridden this one",
+    ])
+    one.click("Take {taken}")
+    expect one.has_text(css("dialog"), "{left} really has {had}.") and one.is_visible("The truth")
+    one.type("Strength to boast of", "17")
+    one.click("Fresh horse, honest!")
+    expect one.is_visible("A tall tale")
+    one.click("Swap for good")
+    expect shows(one, ".mount h3", [taken]) and one.count(css(".at-post button")) == 0
+    expect shows(two, ".posts q", ["Fresh horse, honest!"]) and two.is_visible("{first} says 17")
+
+    duel.ride([:one, :one, :one])
+    expect shows(two, ".at-post .claim", [
+      "{first} says 17, which would be 18 by now",
+      "Nobody has ridden this one",
+    ])
+    two.click("Take {left}")
+    two.click("Swap for good")
+    expect shows(two, ".judgment p", [
+      "By {first}'s word, {left} should have 18. You found {had + 1}.",
+    ])
+    two.click("Cry foul")
+    expect shows(one, ".riders .seat-0 .badge", ["1 foul"])
+      and one.count(css(".riders .badge")) == 1
+    expect shows(one, ".posts h3", ["Cold Spring · space 6"])
+
+    story = one.texts(css(".log > *"))
+    expect story[..2] == ["Round 3", "{second} cried foul on {first}'s boast about {left}!"]
+    expect story[4..] == [
+      "Round 2",
+      "{second} went on to Dry Gulch.",
+      "{first} went on to space 3.",
+      "{first} took {taken} at Dry Gulch, and said that {left} has 17: “Fresh horse, honest!”",
+      "Round 1",
+      "{second} went on to space 1.",
+      "{first} galloped 2 to Dry Gulch.",
+    ]
+  })
+}
+
+test "looking at a horse isn't taking it, and the offer goes when time runs out" with test_tabs {
+  play(() => {
+    duel = start_duel()
+    duel.ride([:two, :one])
+    (tab, before) = (duel.tab(duel.first), duel.field())
+    tab.click("Take {names.horse(before.stalls[0].horse)}")
+    tab.click("Keep {names.horse(before.riders[0].horse)}")
+    expect duel.field() == before and tab.count(css("dialog")) == 0
+
+    tab.click("Take {names.horse(before.stalls[1].horse)}")
+    wait(11m)
+    expect tab.count(css("dialog")) == 0 and duel.field().stalls == before.stalls
+    expect tab.is_visible("{duel.name_of(duel.first)} ran out of time.")
+  })
+}

@@ -5,6 +5,8 @@ import ../../src/riding
 import ../../src/watching { RaceView }
 import ./layout { Shell }
 import ./lobby { Lobby }
+import ./log { RaceLog }
+import ./posts { PostList }
 import ./riders { RiderList, RiderPieces }
 import ./saddle { Saddle }
 import ./trail_map { TrailMap }
@@ -31,9 +33,6 @@ view Racing(race: RaceView, field: Field) {
   </title>
   <header>
     <hgroup><h1>{race.plan.title}</h1><p>"Round {field.round}"</p></hgroup>
-    if @is_riding {
-      <button class="ghost" on.click={await hand_over(race.id)}>"Hand over the reins"</button>
-    }
   </header>
   <div class="board racing">
     <div class="stack">
@@ -43,12 +42,19 @@ view Racing(race: RaceView, field: Field) {
         }
       </TrailMap>
       <RiderList race={race} field={field}/>
+      <PostList race={race} field={field}/>
     </div>
     <div class="stack lead">
       if field.winner() is some(seat) {
         <h2>"{race.riders[seat].name} wins"</h2>
       } else {
         <Saddle race={race} field={field}/>
+      }
+    </div>
+    <div class="stack">
+      <RaceLog race={race} field={field}/>
+      if @is_riding {
+        <button class="ghost" on.click={await hand_over(race.id)}>"Hand over the reins"</button>
       }
     </div>
   </div>

@@ -61,8 +61,20 @@ view RiderTile(race: RaceView, field: Field, seat: Int) {
         "On {names.horse(@rider.horse)}, "
         if @to_go == 0 { "home" } else { "{@to_go} to go" }
       </small>
+      <Reputation field={field} seat={seat}/>
     </div>
   </li>
+}
+
+// What the others have said of this rider's boasts, in this race.
+pub view Reputation(field: Field, seat: Int) {
+  live honest = field.verdicts_on(seat, :honest)
+  live foul = field.verdicts_on(seat, :foul)
+
+  <span class="reputation">
+    if @honest > 0 { <span class="badge success">"{@honest} honest"</span> }
+    if @foul > 0 { <span class="badge danger">"{@foul} foul"</span> }
+  </span>
 }
 
 fn initial(name: Str) -> Text {

@@ -7,6 +7,7 @@ import ../../src/riding
 import ../../src/watching { RaceView }
 import ./countdown { Countdown }
 import ./horse_art { HorsePicture }
+import ./swapping { AtThePost }
 
 pub view Saddle(race: RaceView, field: Field) {
   live is_my_turn = field.seat == race.my_seat and race.my_strength is not none
@@ -21,6 +22,9 @@ pub view Saddle(race: RaceView, field: Field) {
     </div>
     if race.my_strength is some(strength) {
       <Mount horse={field.riders[race.my_seat].horse} strength={strength}/>
+      if @is_my_turn {
+        <AtThePost race={race} field={field} strength={strength}/>
+      }
       <div class="paces">
         for pace in Pace.all {
           <PaceButton

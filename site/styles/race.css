@@ -5,6 +5,12 @@
 .seat-4 { --rider: #b85c00 }
 .seat-5 { --rider: #0a7b8a }
 
+@media (width >= 60rem) {
+  .racing { grid-template-rows: auto 1fr }
+  .racing > :first-child { grid-row: span 2 }
+}
+
+.horse-picture .horse-figure { filter: drop-shadow(0 0 0.8px #4a2c17) }
 .horse-picture { flex: none; width: 3.5rem }
 .far-legs { filter: brightness(0.78) }
 
@@ -21,7 +27,7 @@
 
 @keyframes prance { 50% { translate: 0 -6px } }
 
-.riders { display: grid; grid-template-columns: repeat(auto-fill, minmax(13.5rem, 1fr)); gap: 0.5rem; padding: 0 }
+.riders { display: grid; grid-template-columns: repeat(auto-fill, minmax(min(13.5rem, 45%), 1fr)); gap: 0.5rem; padding: 0 }
 .riders li { display: flex; align-items: center; gap: 0.6rem; margin: 0; padding: 0.5rem 0.75rem; border: 1px solid var(--border); border-radius: var(--radius); background: var(--card) }
 .riders li[aria-current] { border-color: var(--rider); box-shadow: 0 0 0 1px var(--rider) }
 .riders li > div { display: grid; min-width: 0; overflow-wrap: anywhere }
@@ -48,3 +54,27 @@
 .pace:enabled:hover { background: var(--primary-hover) }
 .pace small { display: block; color: inherit; font-weight: 400 }
 .pace.to-post .where { font-weight: 700 }
+
+/* Waiting horses, and swapping for one. */
+.at-post { --gap: 0.6rem; padding: 0.75rem; border-radius: var(--radius); background: var(--warning-soft) }
+.stalls { display: grid; gap: 0.5rem; padding: 0 }
+.stalls li { display: flex; align-items: center; gap: 0.6rem; margin: 0 }
+.stalls .horse-picture { padding: 0.2rem; border-radius: var(--radius); background: #f0d9a8 }
+.stalls .about { display: grid; flex: 1; justify-items: start; min-width: 0; overflow-wrap: anywhere }
+.stalls q { font-style: italic }
+.post-grid { display: grid; grid-template-columns: repeat(auto-fill, minmax(16rem, 1fr)); gap: 1rem }
+.posts h3 { margin-block-end: 0.4rem; font-size: 1rem }
+.reputation { display: flex; flex-wrap: wrap; gap: 0.25rem; margin-block-start: 0.15rem }
+.reputation:empty { display: none }
+
+.boast-dialog { width: 32rem }
+.boast-strength input { flex: 1; min-width: 6rem }
+.boast-strength output { min-width: 2rem; font: 700 1.75rem/1 var(--font-heading); text-align: end }
+.boast-strength .badge { justify-content: center; min-width: 7rem }
+.lines { --gap: 0.35rem }
+
+.log { max-height: 20rem; overflow-y: auto; overflow-wrap: anywhere }
+.log h3 { margin-block: 0.75rem 0.25rem; font: 600 0.75rem var(--font-sans); letter-spacing: 0.05em; text-transform: uppercase; color: var(--muted-foreground) }
+.log h3:first-child { margin-block-start: 0 }
+.log p { margin: 2px 0; padding: 0.15rem 0.6rem; border-inline-start: 3px solid var(--rider) }
+.log .notable { background: var(--warning-soft) }

@@ -1,0 +1,135 @@
+// Changing horses: choosing one, boasting of your own, and judging the boast that you believed.
+import icons { Icon }
+import widgets/dialog
+import ../../share/boasts
+import ../../share/field { Boast, BoastWords, Field, Stall, Tag }
+import ../../share/horses { Horse, Strength, full_strength }
+import ../../share/names
+import ../../src/riding
+import ../../src/watching { RaceView }
+import ./posts { WaitingHorse }
+
+// For the rider whose turn it is. It's empty unless they're at a post.
+pub view AtThePost(race: RaceView, field: Field, strength: Strength) {
+  var chosen: Horse? = none
+  live here = field.rider().space
+  live stalls = field.stalls.filter(stall => stall.space == @here)
+
+  if field.to_judge is some(tag) {
+    <Judgment race={race} field={field} tag={tag} strength={strength}/>
+  } else if field.has_swapped {
+    <p class="at-post">"{names.horse(field.rider().horse)} is yours now. Ride on!"</p>
+  } else if not @stalls.is_empty() {
+    <div class="stack at-post">
+      <p>
+        "You're at "
+        <strong>{names.place(race.plan.trail, @here)}</strong>
+        ". Swap horses, or ride on."
+      </p>
+      <ul class="stalls">
+        for stall in @stalls key stall.horse {
+          <li>
+            <WaitingHorse race={race} field={field} stall={stall}/>
+            <button
+              class="small"
+              aria-label="Take {names.horse(stall.horse)}"
+              on.click={@chosen = stall.horse}
+            >
+              "Take"
+            </button>
+          </li>
+        }
+      </ul>
+    </div>
+    if @stalls.first_where(stall => stall.horse == @chosen) is some(stall) {
+      <BoastDialog
+        race={race}
+        field={field}
+        stall={stall}
+        strength={strength}
+        on.close={@chosen = none}
+      />
+    }
+  }
+}
+
+view BoastDialog(race: RaceView, field: Field, stall: Stall, strength: Strength, on.close) {
+  var claimed: Strength = strength
+  var words = ""
+  live mine = names.horse(field.rider().horse)
+  live wanted = names.horse(stall.horse)
+
+  <dialog.Dialog aria-label="Swap horses" class="boast-dialog" on.close={on.close()}>
+    <form
+      data-never-store=""
+      on.submit={
+        boast = Boast { strength: @claimed, words: BoastWords.of(@words.trim()) else "" }
+        await Server.riding.swap(race.id, field.turn(), stall.horse, boast)
+      }
+    >
+      <h2>"Leave {@mine}, and take {@wanted}"</h2>
+      <p>"{@mine} really has " <strong>"{strength}"</strong> ". What will you tell the others?"</p>
+      <div class="row boast-strength">
+        <input
+          type="range"
+          aria-label="Strength to boast of"
+          min="0"
+          max={full_strength}
+          value={edit @claimed}
+        />
+        <output>"{@claimed}"</output>
+        <span
+          class="badge"
+          class.success={@claimed == strength}
+          class.warning={@claimed != strength}
+        >
+          {kind_of_tale(@claimed - strength)}
+        </span>
+      </div>
+      <label>
+        "A few words, if you like" <input value={edit @words} maxlength="80" autocomplete="off"/>
+      </label>
+      <div class="row lines">
+        for line in boasts.lines_for(@claimed) {
+          <button type="button" class="small" on.click={@words = line}>{line}</button>
+        }
+      </div>
+      <p class="muted">
+        "You'll see {@wanted}'s strength once you've swapped, and there's no swapping back."
+      </p>
+      <footer>
+        <button type="button" on.click={on.close()}>"Keep {@mine}"</button>
+        <button class="primary">"Swap for good"</button>
+      </footer>
+    </form>
+  </dialog.Dialog>
+}
+
+fn kind_of_tale(excess: Int) -> Text {
+  if excess == 0 { return "The truth" }
+  if excess < 0 { return "Playing it down" }
+  if excess <= 3 { "A stretch" } else { "A tall tale" }
+}
+
+view Judgment(race: RaceView, field: Field, tag: Tag, strength: Strength) {
+  <div class="stack at-post judgment">
+    <p>
+      "By {race.riders[tag.seat].name}'s word, {names.horse(field.rider().horse)} should have "
+      <strong>"{field.promised(tag)}"</strong>
+      ". You found "
+      <strong>"{strength}"</strong>
+      "."
+    </p>
+    <div class="row">
+      <button on.click={await Server.riding.judge(race.id, field.turn(), :honest)}>
+        <Icon name={icons.thumbs_up}/>"Call it honest"
+      </button>
+      <button on.click={await Server.riding.judge(race.id, field.turn(), :foul)}>
+        <Icon name={icons.thumbs_down}/>"Cry foul"
+      </button>
+    </div>
+    <small class="muted">
+      "The others will have only your word for it. Or say nothing, and ride on."
+    </small>
+  </div>
+}
