@@ -5,7 +5,8 @@
   rider sees its strength, so it never does, even then. Instead, whoever takes a horse may call its
   boast honest or cry foul, and that is only their word.
 - **Does every rider get as many turns?** The brief says that the first to the end wins, so the race
-  stops at that moment, even in the middle of a round. The riding order is drawn by lot.
+  stops at that moment, even in the middle of a round. The rider who is furthest behind goes
+  first in each round, which makes up for that.
 - **May a horse that isn't exhausted walk for free?** We read the brief as no. One space costs one
   strength for as long as the horse has any.
 
@@ -37,7 +38,10 @@
 
 ## Other rules that a player would notice
 - A race has 2 to 6 riders. A trail has 10 to 40 spaces and 1 to 8 posts, each with 1 to 3 horses.
-- Riders set off on horses with 12 to 16 strength, and the posts' horses begin with 2 to 12.
+- Riders set off on horses with 10 to 16 strength. The posts' horses begin with 0 to 8, and rest
+  from the first round.
+- The first round's order is drawn by lot. After that, riders go from last place to first, and of
+  two who are level, the one who rode later goes first.
 - A turn is an optional swap, and then a ride. To swap, you have to have stopped on the post's own
   space. You may gallop past a post, but not past the end.
 - Other riders can't tell a walk from a gallop of one space.
@@ -51,3 +55,6 @@
   horse's strength, and the race can't count as your win.
 - Removing a person from a race changes its invitation, so the old one stops working.
 - You can be the host of up to 20 races that haven't finished.
+- The first rider to ask for a rematch is its host. It has the same trail and hired riders, and the
+  other people join if they choose. If it's called off or its invitation changes, the next to ask
+  opens another.

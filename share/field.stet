@@ -28,14 +28,19 @@ pub data Entry { round: Int, seat: Seat, deed: Deed }
 
 pub data Field {
   finish: Length,
-  riders: List<Rider>,  // by seat, which is the riding order
+  riders: List<Rider>,  // by seat
   stalls: List<Stall>,
+  order: List<Seat>,  // in which they ride, in this round
   round: Int = 1,
-  seat: Seat = 0,             // whose turn it is
+  turns_done: Size = 0,       // in this round
   has_swapped: Bool = false,  // in this turn
   to_judge: Tag? = none,      // from the horse that was taken in this turn
   log: List<Entry> = [],
-} where seat < riders.size <= most_riders and has_no_shared_horse(riders, stalls)
+}
+  where turns_done < order.size
+    and order.size == riders.size <= most_riders
+    and order.all(seat => seat < riders.size)
+    and has_no_shared_horse(riders, stalls)
 
 // No horse is under two riders, in two stalls, or both ridden and waiting.
 pub fn has_no_shared_horse(riders: [Rider], stalls: [Stall]) -> Bool {
@@ -52,8 +57,9 @@ pub fn has_no_shared_horse(riders: [Rider], stalls: [Stall]) -> Bool {
     and riders.all(rider => stalls.all(stall => rider.horse != stall.horse))
 }
 
-// The rider whose turn it is.
-pub fn Field.rider(self) -> Rider { @riders[@seat] }
+// The seat whose turn it is, and its rider.
+pub fn Field.seat(self) -> Seat { @order[@turns_done] }
+pub fn Field.rider(self) -> Rider { @riders[@seat()] }
 
 // What a rider saw when they chose a move. Each move brings one, so that a press on a screen that's
 // behind isn't taken for a later turn, or for another horse.
@@ -78,17 +84,17 @@ pub fn Field.verdicts_on(self, seat: Int, verdict: Verdict) -> Int {
 }
 
 pub fn Field.record(edit self, take deed: Deed) {
-  @log.push(Entry { round: @round, seat: @seat, deed })
+  @log.push(Entry { round: @round, seat: @seat(), deed })
 }
 
 // Puts the rider whose turn it is on the horse in stall `at`, and their own horse in its place.
 pub fn Field.exchange(edit self, at: Int, take boast: Boast) {
   require 0 <= at < @stalls.size
 
-  taken = copy @stalls[at]
-  tag = Tag { seat: @seat, round: @round, boast }
-  @stalls[at] = Stall { space: taken.space, horse: @riders[@seat].horse, tag }
-  @riders[@seat].horse = taken.horse
+  (seat, taken) = (@seat(), copy @stalls[at])
+  tag = Tag { seat, round: @round, boast }
+  @stalls[at] = Stall { space: taken.space, horse: @riders[seat].horse, tag }
+  @riders[seat].horse = taken.horse
   @to_judge = taken.tag
   @has_swapped = true
 }

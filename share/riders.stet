@@ -3,7 +3,7 @@
 pub const fewest_riders = 2
 pub const most_riders = 6
 
-// A rider's place in the riding order.
+// A rider's number in a race, which gives their color and their place in the first round.
 pub type Seat = Int where 0 <= it < most_riders
 
 // The riders that a host can hire. `candor` is how many of ten boasts they make honestly.

@@ -52,7 +52,7 @@ pub fn race_to_leave(db: State, user: User, id: Str) -> Race {
 pub fn race_to_play(db: State, user: User, id: Str, turn: Turn) -> Race {
   saved = race(db, user, id)
   field = field_in_play(saved)
-  if saddle(saved, user) != field.seat { fail calls.forbidden("It isn't your turn.") }
+  if saddle(saved, user) != field.seat() { fail calls.forbidden("It isn't your turn.") }
   if turn != field.turn() {
     fail calls.invalid("The race has moved on. Take another look.")
   }
@@ -66,6 +66,17 @@ pub fn saddle_to_give_up(db: State, user: User, id: Str) -> (Race, Int) {
   _ = field_in_play(saved)
   seat = saddle(saved, user)
   (saved, seat)
+}
+
+pub fn finished_race(db: State, user: User, id: Str) -> Race {
+  saved = race(db, user, id)
+  if not saved.is_over() { fail calls.invalid("Finish this race first.") }
+  saved
+}
+
+// A race's riders all hold the invitation to its rematch, until that's changed like any other.
+pub fn rematch_of(db: State, ended: Race) -> Race? {
+  db.races.find(it => it.code, try ended.rematch_code)?.1
 }
 
 fn field_in_play(saved: Race) -> Field {
@@ -88,8 +99,8 @@ pub fn own_strength(db: State, user: User, id: Str) -> Strength? {
 pub fn hands_strength(db: State, id: Str) -> Strength? {
   saved = try db.races.get(id)
   field = try saved.field
-  if saved.entrants[field.seat] is :person(_) { return none }
-  strength_under(db, id, field, field.seat)
+  if saved.entrants[field.seat()] is :person(_) { return none }
+  strength_under(db, id, field, field.seat())
 }
 
 fn strength_under(db: State, id: Str, field: Field, seat: Int) -> Strength? {

@@ -1,6 +1,6 @@
 // Setting a race up: which horse goes where, and how strong each one is.
 import ../share/horses { Horse, Strength, herd_size }
-import ../share/riders { fewest_riders, most_riders }
+import ../share/riders { Seat, fewest_riders, most_riders }
 import ../share/trail { Space, Trail }
 import ../share/field { Field, Rider, Stall }
 import ./game { Game }
@@ -17,16 +17,17 @@ pub fn deal(trail: Trail, rider_count: Int, edit lots: Lots) -> Game {
   var riders = List<Rider>(), stalls = List<Stall>()
   for horse in herd[..rider_count] {
     riders.push(Rider { space: 0, horse })
-    strengths[horse] = lots.between(12, 16)
+    strengths[horse] = lots.between(10, 16)
   }
 
   for i, space in stall_spaces(trail) {
     horse = herd[rider_count + i]
     stalls.push(Stall { space, horse })
-    strengths[horse] = lots.between(2, 12)
+    strengths[horse] = lots.between(0, 8)
   }
 
-  Game { field: Field { finish: trail.length, riders, stalls }, strengths }
+  order: List<Seat> = List.filled_by(rider_count, seat => seat)
+  Game { field: Field { finish: trail.length, riders, stalls, order }, strengths }
 }
 
 fn stall_spaces(trail: Trail) -> List<Space> {

@@ -7,8 +7,8 @@ test "the largest race has a horse for every saddle and stall" (seed: Int) {
 
   dealt = field.riders.map(rider => rider.horse) + field.stalls.map(stall => stall.horse)
   expect Set.of(dealt).size == 30
-  expect field.riders.all(rider => rider.space == 0 and 12 <= strengths[rider.horse] <= 16)
-  expect field.stalls.all(stall => stall.tag is none and 2 <= strengths[stall.horse] <= 12)
+  expect field.riders.all(rider => rider.space == 0 and 10 <= strengths[rider.horse] <= 16)
+  expect field.stalls.all(stall => stall.tag is none and 0 <= strengths[stall.horse] <= 8)
   expect posts.all(post => field.stalls.count(stall => stall.space == post.space) == 3)
 }
 
@@ -21,5 +21,5 @@ test "a horse's name says nothing of its strength" {
     if dealt.field.is_waiting(7) { seen.add(dealt.strengths[7]) }
   }
 
-  expect seen.size == 11
+  expect seen.size == 9
 }

@@ -48,7 +48,7 @@ pub fn Game.ride(edit self, pace: Pace) {
   claim if succeeds { @strengths[rider.horse] == had - price }
   claim @field.riders.size == before.field.riders.size and @field.stalls == before.field.stalls
   claim every seat, was in before.field.riders {
-    gain = if succeeds and seat == before.field.seat { spaces } else { 0 }
+    gain = if succeeds and seat == before.field.seat() { spaces } else { 0 }
     @field.riders[seat].space == was.space + gain and @field.riders[seat].horse == was.horse
   }
 
@@ -60,15 +60,20 @@ pub fn Game.ride(edit self, pace: Pace) {
     }
   }
 
-  // The turn goes round in order, until someone has finished.
+  // Everyone rides once in a round, and then whoever is furthest behind goes first.
   claim if succeeds and not @field.is_over() {
-    is_last = before.field.seat == before.field.riders.size - 1
-    (@field.round, @field.seat)
-      == (if is_last {
-        (before.field.round + 1, 0)
-      } else {
-        (before.field.round, before.field.seat + 1)
-      })
+    if before.field.turns_done + 1 < before.field.order.size {
+      @field.round == before.field.round
+        and @field.order == before.field.order
+        and @field.turns_done == before.field.turns_done + 1
+    } else {
+      @field.round == before.field.round + 1
+        and @field.turns_done == 0
+        and is_permutation(@field.order, before.field.order)
+        and every i in 1..@field.order.size {
+          @field.riders[@field.order[i - 1]].space <= @field.riders[@field.order[i]].space
+        }
+    }
   }
 
   if @field.is_over() { fail Refusal.race_is_over }
@@ -80,7 +85,7 @@ pub fn Game.ride(edit self, pace: Pace) {
   @strengths[horse] = strength - cost(pace, strength)
 
   // allow(slow-guard): Field's `where` looks at 30 horses at most.
-  @field.riders[@field.seat].space = to
+  @field.riders[@field.seat()].space = to
   @field.record(:rode(pace, to))
   @end_turn()
 }
@@ -89,12 +94,15 @@ fn Game.end_turn(edit self) {
   @field.has_swapped = false
   @field.to_judge = none
   if @field.is_over() { return }
-  if @field.seat + 1 < @field.riders.size {
-    @field.seat += 1
+  if @field.turns_done + 1 < @field.order.size {
+    @field.turns_done += 1
     return
   }
 
-  @field.seat = 0
+  // With a fixed order, the same riders would reach every post first, and the rest would never
+  // win. Of riders who are level, the one who rode last now rides first.
+  @field.order = @field.order.reversed().sorted_by(seat => @field.riders[seat].space)
+  @field.turns_done = 0
   @field.round += 1
   @strengths = after_rest(@field, @strengths)
 }
@@ -119,16 +127,16 @@ pub fn swap(edit field: Field, horse: Horse, take boast: Boast) {
   claim if fails { identical(field, before) } else { field.has_swapped }
 
   // The rider gets that horse, and nobody else loses theirs. Nobody moves, and the turn goes on.
-  claim (field.round, field.seat, field.riders.size)
-    == (before.round, before.seat, before.riders.size)
+  claim (field.round, field.seat(), field.riders.size)
+    == (before.round, before.seat(), before.riders.size)
   claim every seat, was in before.riders {
     field.riders[seat].space == was.space
       and field.riders[seat].horse
-        == (if succeeds and seat == before.seat { horse } else { was.horse })
+        == (if succeeds and seat == before.seat() { horse } else { was.horse })
   }
 
   // The horse that's left takes its stall, with the boast just as it was made.
-  spec tag = Tag { seat: before.seat, round: before.round, boast: old boast }
+  spec tag = Tag { seat: before.seat(), round: before.round, boast: old boast }
   claim field.stalls.size == before.stalls.size
   claim every i, was in before.stalls {
     field.stalls[i]

@@ -6,6 +6,7 @@ pub fn sample_game(strengths: [Strength] = [12, 14, 5, 18, 9]) -> Game {
   Game {
     field: Field {
       finish: 10,
+      order: [0, 1],
       riders: [Rider { space: 0, horse: 0 }, Rider { space: 0, horse: 1 }],
       stalls: [
         Stall { space: 2, horse: 2 },
@@ -24,10 +25,25 @@ fn after_rides(take game: Game, paces: [Pace]) -> Game {
 
 test "riders take turns, and the waiting horses rest when a round ends" {
   var game = after_rides(sample_game(), [:three])
-  expect (game.field.round, game.field.seat) == (1, 1) and game.strengths[..5] == [6, 14, 5, 18, 9]
+  expect (game.field.round, game.field.seat()) == (1, 1)
+    and game.strengths[..5] == [6, 14, 5, 18, 9]
   game.ride(:two)
-  expect (game.field.round, game.field.seat) == (2, 0) and game.strengths[..5] == [6, 11, 6, 18, 10]
+  expect (game.field.round, game.field.seat()) == (2, 1)
+    and game.strengths[..5] == [6, 11, 6, 18, 10]
   expect game.field.riders.map(rider => rider.space) == [3, 2]
+}
+
+test "whoever is furthest behind goes first, and riders who are level change places" {
+  var game = sample_game()
+  game.field = Field {
+    ..game.field,
+    riders: game.field.riders + [Rider { space: 0, horse: 5 }],
+    order: [0, 1, 2],
+  }
+
+  expect after_rides(game, [:two, :three, :one]).field.order == [2, 0, 1]
+  expect after_rides(game, [:one, :two, :one]).field.order == [2, 0, 1]
+  expect after_rides(game, [:one, :one, :one]).field.order == [2, 1, 0]
 }
 
 test "an exhausted horse walks, and looks to the others like one that gallops a space" {
@@ -50,7 +66,11 @@ test "the first to the end wins at once, and can't gallop past it" {
 const tall_tale = Boast { strength: 17, words: "Fresh as a daisy" }
 
 // Both riders have reached the first post, and it's the first one's turn in round 2.
-fn at_first_post() -> Game { after_rides(sample_game(), [:two, :two]) }
+fn at_first_post() -> Game {
+  var game = sample_game()
+  game.field.order = [1, 0]
+  after_rides(game, [:two, :two])
+}
 
 test "a rider takes the horse that another has left, and judges the boast" {
   var game = at_first_post()

@@ -1,5 +1,5 @@
 import ../share/field { Tag }
-import ../share/trail { Post, Trail }
+import ../share/trail { Post, Route, Trail }
 import ./dealing
 import ./game { sample_game }
 import ./moves
@@ -24,8 +24,8 @@ test "a hand stops at a post when tired, and swaps there" {
   expect choose(field, 6, 10, edit lots) == :ride(:two)
   field.riders[0].space = 2
   expect choose(field, 12, 10, edit lots) is :ride(_)
-  expect choose(field, 3, 10, edit lots) is :swap(_, truth) and truth.strength == 3
-  expect choose(field, 3, 0, edit lots) is :swap(_, lie) and lie.strength >= 9
+  expect choose(field, 2, 10, edit lots) is :swap(_, truth) and truth.strength == 2
+  expect choose(field, 2, 0, edit lots) is :swap(_, lie) and lie.strength >= 9
 }
 
 test "a hand allows for a horse's rest when judging its boast" {
@@ -34,4 +34,22 @@ test "a hand allows for a horse's rest when judging its boast" {
   field.to_judge = Tag { seat: 1, round: 2, boast: Boast { strength: 6 } }
   expect choose(field, each(8, 9, 10), 5, edit lots) == :judge(:honest)
   expect choose(field, each(7, 11), 5, edit lots) == :judge(:foul)
+}
+
+// With a fixed riding order, the last two of four seats won about one race in a hundred each.
+test "every seat has a fair chance" {
+  set_time_limit(2m)
+  (trail, riders) = (each(Route.all).trail(), 4)
+  var wins = List.filled(riders, 0)
+  for seed in 0..200 {
+    var lots = Lots("{seed}")
+    var current = dealing.deal(trail, riders, edit lots)
+    while not current.field.is_over() {
+      moves.apply(edit current, choose(current.field, current.strength(), 5, edit lots))
+    }
+
+    wins[current.field.winner() else never] += 1
+  }
+
+  expect wins.all(count => 20 <= count <= 90)
 }

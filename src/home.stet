@@ -48,7 +48,7 @@ fn summary(db: State, user: User, id: Str, race: Race) -> RaceSummary {
 
 fn status(db: State, user: User, race: Race) -> Status {
   field = race.field else return :gathering
-  entrant = race.entrants[field.winner() else field.seat]
+  entrant = race.entrants[field.winner() else field.seat()]
   match (field.is_over(), entrant == :person(user.id)) {
     (false, true) => :my_turn
     (false, false) => :waiting_for(account.rider_name(db, entrant))

@@ -67,7 +67,7 @@ export mutation call_off(user: User, edit db: State, id: Text) {
   db.races.remove(id)
 }
 
-// Draws the riding order, and deals the horses.
+// Draws the seats, and deals the horses.
 export mutation start(user: User, edit db: State, edit tx: Tx, id: Text) {
   var saved = access.race_to_arrange(db, user, id)
   if saved.entrants.size < fewest_riders {

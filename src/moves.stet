@@ -17,7 +17,7 @@ pub fn make(edit db: State, id: Str, take race: Race, take move: Move, now: Mome
   strengths = stored.read(private_rows.read_as(id)) else panic("a race owns its strengths")
 
   // A swap or a verdict doesn't buy a person any more time.
-  keeps_clock = move is not :ride(_) and race.entrants[field.seat] is :person(_)
+  keeps_clock = move is not :ride(_) and race.entrants[field.seat()] is :person(_)
 
   var current = Game { field, strengths }
   apply(edit current, move) catch refusal { fail calls.invalid(refusal.message) }

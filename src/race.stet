@@ -11,6 +11,7 @@ pub data Race {
   entrants: List<Entrant>,  // by seat, once it has started
   field: Field? = none,     // none until it has started
   due: Moment? = none,      // when the server will make the next move itself
+  rematch_code: Text? = none,
 }
   where entrants.size <= most_riders
     and (field is not some(started) or started.riders.size == entrants.size)
@@ -31,7 +32,7 @@ pub fn Race.start_clock(edit self, now: Moment) {
   field = @field else return
   @due = if field.is_over() {
     none
-  } else if @entrants[field.seat] is :person(_) {
+  } else if @entrants[field.seat()] is :person(_) {
     now + @plan.clock.limit
   } else {
     now + hands_pause

@@ -9,7 +9,7 @@ import ./race { Race }
 pub fn is_played_in_turn(was: Race, now: Race?, user_id: Str, time: Moment) -> Bool {
   field = was.field else return true
   now?.field == field
-    or was.entrants[field.seat] == :person(user_id)
+    or was.entrants[field.seat()] == :person(user_id)
     or (was.due is some(due) and due <= time)
 }
 
@@ -29,10 +29,10 @@ pub fn keeps_saddles(was: Race, now: Race?, user_id: Str) -> Bool {
 pub fn swaps_are_final(was: Field, now: Field) -> Bool {
   now.riders.size == was.riders.size and every seat, rider in was.riders {
     next = now.riders[seat]
-    may_swap = seat == was.seat and not was.has_swapped
+    may_swap = seat == was.seat() and not was.has_swapped
     is_on_offer = was.stalls.any(stall => stall.horse == next.horse and stall.space == rider.space)
     (next.horse == rider.horse or (may_swap and is_on_offer and now.has_swapped))
-      and (seat != was.seat or not was.has_swapped or now.has_swapped or next.space > rider.space)
+      and (seat != was.seat() or not was.has_swapped or now.has_swapped or next.space > rider.space)
   }
 }
 

@@ -38,6 +38,6 @@ export mutation judge(
 export mutation hand_over(user: User, edit db: State, edit tx: Tx, id: Text) {
   var (race, seat) = access.saddle_to_give_up(db, user, id)
   race.entrants[seat] = :stand_in(user.id)
-  if race.field?.seat == seat { race.start_clock(tx.now) }
+  if race.field?.seat() == seat { race.start_clock(tx.now) }
   db.races.put(id, race)
 }

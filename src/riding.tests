@@ -34,7 +34,7 @@ pub fn Duel.strength(self, rider: TestClient) -> Int {
 }
 
 fn Duel.mover(self) -> TestClient {
-  if @field().seat == 0 { @first } else { @second }
+  if @field().seat() == 0 { @first } else { @second }
 }
 
 // Each pace is for whoever's turn it is by then.
@@ -48,7 +48,7 @@ pub fn Duel.ride(self, paces: [Pace]) {
 pub fn Duel.win_for(self, seat: Int) {
   while not @field().is_over() {
     field = @field()
-    @ride([if field.seat == seat and field.round <= 2 { :three } else { :one }])
+    @ride([if field.seat() == seat and field.round <= 3 { :two } else { :one }])
   }
 }
 
@@ -88,9 +88,9 @@ test "a horse that's left rests, and its next rider finds what it really has" {
   play(() => {
     duel = start_duel()
     (at_start, horse) = (duel.strength(duel.first), duel.field().riders[0].horse)
-    duel.ride([:two, :one])
+    duel.ride([:two, :one, :one])
     duel.swap(duel.field().stalls[0].horse, Boast { strength: 18 })
-    duel.ride([:one, :one, :one])
+    duel.ride([:one])
     duel.swap(horse, Boast { strength: 0 })
     expect duel.strength(duel.second) == at_start - 3 + 1
 
@@ -102,7 +102,7 @@ test "a horse that's left rests, and its next rider finds what it really has" {
 test "nobody else can play your turn, or see the race at all unless they're in it" {
   play(() => {
     duel = start_duel()
-    duel.ride([:two, :two])
+    duel.ride([:two, :three])
     (id, turn, horse) = (copy duel.id, duel.field().turn(), duel.field().stalls[0].horse)
     (stranger, admin) = (joined("mal"), signed_in("admin"))
     for call in [
@@ -124,7 +124,7 @@ test "a move from a screen that's behind isn't taken for a later turn or another
   play(() => {
     duel = start_duel()
     in_round_one = Server.riding.ride(duel.id, duel.field().turn(), :one)
-    duel.ride([:two, :two])
+    duel.ride([:two, :three])
     expect duel.first.send(in_round_one) fails e and e.message.contains("moved on")
     on_old_horse = Server.riding.ride(duel.id, duel.field().turn(), :one)
     duel.swap(duel.field().stalls[0].horse, Boast { strength: 9 })
@@ -135,7 +135,7 @@ test "a move from a screen that's behind isn't taken for a later turn or another
 test "a rider who asks for both horses at once gets one" {
   play(() => {
     duel = start_duel()
-    duel.ride([:two, :two])
+    duel.ride([:two, :three])
     field = duel.field()
     simulate(only: [], () => {
       replies = tasks.map_index(2, i => {
@@ -168,7 +168,7 @@ test "the first to the end wins, and nobody moves after that" {
   play(() => {
     duel = start_duel()
     duel.win_for(1)
-    expect duel.field().winner() == 1 and duel.field().riders.map(rider => rider.space) == [6, 10]
+    expect duel.field().winner() == 1 and duel.field().riders.map(rider => rider.space) == [7, 10]
     expect duel.ride([:one]) fails e and e.message == "The race is over."
   })
 }
@@ -201,8 +201,8 @@ test "each rider sees their own strength, whose turn it is, and where everyone s
       and shows(two, ".strength", ["{rivals} of 18 strength"])
     two.click("Gallop 2")
     horses = duel.field().riders.map(rider => names.horse(rider.horse))
-    expect shows(one, ".riders small", ["On {horses[0]}, 7 to go", "On {horses[1]}, 8 to go"])
-    expect shows(two, ".riders strong", [first, "{second} (you)"]) and one.is_visible("Round 2")
+    expect shows(one, ".riders small", ["On {horses[1]}, 8 to go", "On {horses[0]}, 7 to go"])
+    expect shows(two, ".riders strong", ["{second} (you)", first]) and one.is_visible("Round 2")
     expect one.attribute(css(".piece.seat-1"), "aria-label") == "{second} at Dry Gulch"
     expect one.attribute(css(".piece.seat-0"), "style") is some(style) and style.contains("400px")
   })
@@ -213,8 +213,8 @@ test "an exhausted horse is offered only a walk, and the server refuses more" wi
     var plan = sample_plan()
     plan.trail.length = 30
     duel = start_duel(plan: plan)
-    duel.ride([:three, :one, :three, :one])
-    while duel.strength(duel.first) > 0 { duel.ride([:one, :one]) }
+    duel.ride([:three])
+    while duel.strength(duel.first) > 0 or duel.field().seat() != 0 { duel.ride([:one]) }
     tab = duel.tab(duel.first)
     expect tab.is_visible("0 strength: exhausted") and tab.is_disabled("Gallop 2")
     expect duel.ride([:two]) fails e and e.message == "Your horse hasn't the strength for that."
@@ -231,7 +231,7 @@ test "a gallop is made once, whatever the network does" with test_tabs {
     tab.set_network(each(:lost_request(1), :lost_reply(1), :repeat(5s)))
     tab.click("Gallop 2")
     wait(3s)
-    if duel.field().seat == 1 { duel.ride([:one]) }
+    if duel.field().seat() == 1 { duel.ride([:three]) }
     wait(45s)
     expect duel.field().riders[0].space == 2
   })
@@ -259,7 +259,7 @@ test "one rider leaves a horse with a tall tale, and the next finds out and crie
     (left, taken) =
       (names.horse(duel.field().riders[0].horse), names.horse(duel.field().stalls[0].horse))
     had = duel.strength(duel.first) - 3
-    duel.ride([:two, :one])
+    duel.ride([:two, :one, :one])
 
     expect shows(one, ".at-post .claim", [
       "Nobody has ridden this one",
@@ -274,7 +274,7 @@ test "one rider leaves a horse with a tall tale, and the next finds out and crie
     expect shows(one, ".mount h3", [taken]) and one.count(css(".at-post button")) == 0
     expect shows(two, ".posts q", ["Fresh horse, honest!"]) and two.is_visible("{first} says 17")
 
-    duel.ride([:one, :one, :one])
+    duel.ride([:one])
     expect shows(two, ".at-post .claim", [
       "{first} says 17, which would be 18 by now",
       "Nobody has ridden this one",
@@ -291,11 +291,11 @@ test "one rider leaves a horse with a tall tale, and the next finds out and crie
 
     story = one.texts(css(".log > *"))
     expect story[..2] == ["Round 3", "{second} cried foul on {first}'s boast about {left}!"]
-    expect story[4..] == [
+    expect story[3..] == [
       "Round 2",
-      "{second} went on to Dry Gulch.",
       "{first} went on to space 3.",
       "{first} took {taken} at Dry Gulch, and said that {left} has 17: “Fresh horse, honest!”",
+      "{second} went on to Dry Gulch.",
       "Round 1",
       "{second} went on to space 1.",
       "{first} galloped 2 to Dry Gulch.",
@@ -306,7 +306,7 @@ test "one rider leaves a horse with a tall tale, and the next finds out and crie
 test "looking at a horse isn't taking it, and the offer goes when time runs out" with test_tabs {
   play(() => {
     duel = start_duel()
-    duel.ride([:two, :one])
+    duel.ride([:two, :three])
     (tab, before) = (duel.tab(duel.first), duel.field())
     tab.click("Take {names.horse(before.stalls[0].horse)}")
     tab.click("Keep {names.horse(before.riders[0].horse)}")

@@ -8,6 +8,7 @@ import ./entering
 import ./home
 import ./hosting
 import ./people
+import ./rematch
 import ./reset
 import ./riding
 import ./state { database }
@@ -27,6 +28,7 @@ pub fn add(edit router: backend.Router) {
   home.add_routes(edit router)
   hosting.add_routes(edit router)
   people.add_routes(edit router)
+  rematch.add_routes(edit router)
   reset.add_routes(edit router)
   riding.add_routes(edit router)
   watching.add_routes(edit router)

@@ -99,7 +99,7 @@ test "nothing moves once a race is won" {
   var won = sample_state()
   tamper(edit won, it => { it.field.riders[1].space = 10 })
   expect broken_rule("ann", before: won, current => tamper(edit current, it => {
-    it.field.seat = 1
+    it.field.turns_done = 1
   })) == "nothing moves once a race is won"
 }
 

@@ -17,7 +17,7 @@ pub fn play_due_move(edit db: State, edit tx: Tx, id: Str) {
   is_due = race.due is some(due) and due <= tx.now and not field.is_over()
   if not is_due { panic("this only runs when a move is due") }
 
-  move: Move = match race.entrants[field.seat] {
+  move: Move = match race.entrants[field.seat()] {
     :hired(hand) => hands_move(db, id, field, hand.candor, Lots(tx.new_id()))
     :stand_in(_) => hands_move(db, id, field, stand_in_candor, Lots(tx.new_id()))
     :person(_) => {

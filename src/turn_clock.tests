@@ -26,12 +26,12 @@ test "each turn gets the whole time, and a swap doesn't add to it" {
   play(() => {
     duel = start_duel()
     wait(9m)
-    duel.ride([:two, :two])
+    duel.ride([:two, :three])
     wait(9m)
     duel.swap(duel.field().stalls[0].horse, Boast { strength: 5 })
-    expect duel.field().seat == 0
+    expect duel.field().seat() == 0
     wait(70s)
-    expect duel.field().seat == 1
+    expect duel.field().seat() == 1
   })
 }
 
@@ -53,7 +53,7 @@ test "hired riders take their turns, and a race that's left alone still ends" {
     for hand in Hand.all { ann.send(Server.hosting.hire(id, hand)) }
     ann.send(Server.hosting.start(id))
     wait(30s)
-    expect look(ann, id).field?.seat == look(ann, id).my_seat
+    expect look(ann, id).field?.seat() == look(ann, id).my_seat
     wait(2h)
     ended = look(ann, id)
     expect ended.field?.winner() is some(seat) and seat != ended.my_seat and ended.due is none
@@ -69,6 +69,6 @@ test "someone who hands over the reins can watch, but not ride or see the horse'
     expect duel.first.send(Server.riding.ride(duel.id, turn, :one)) fails e
       and e.message == "You've handed over the reins."
     wait(3s)
-    expect duel.field().seat == 1 and duel.field().riders[0].space > 1
+    expect duel.field().seat() == 1 and duel.field().riders[0].space > 1
   })
 }

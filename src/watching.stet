@@ -20,6 +20,7 @@ pub data RaceView {
   field: Field?,
   my_strength: Strength?,
   due: Moment?,
+  rematch_host: Text?,
 }
 
 export query race(user: User, db: State, id: Text) -> RaceView {
@@ -37,6 +38,7 @@ export query race(user: User, db: State, id: Text) -> RaceView {
     is_host: access.is_host(user, saved),
     field: saved.field,
     due: saved.due,
+    rematch_host: access.rematch_of(db, saved).map(next => account.name_of(db, next.host_id)),
     my_strength: access.own_strength(db, user, id),
   }
 }

@@ -3,6 +3,7 @@ import widgets/dialog
 import ../../share/field { Field }
 import ../../src/riding
 import ../../src/watching { RaceView }
+import ./finish { Finish }
 import ./layout { Shell }
 import ./lobby { Lobby }
 import ./log { RaceLog }
@@ -25,7 +26,7 @@ view Racing(race: RaceView, field: Field) {
   live is_riding = race.my_strength is not none and not field.is_over()
 
   <title>
-    if @is_riding and field.seat == race.my_seat {
+    if @is_riding and field.seat() == race.my_seat {
       "Your turn · {race.plan.title}"
     } else {
       {race.plan.title}
@@ -46,7 +47,7 @@ view Racing(race: RaceView, field: Field) {
     </div>
     <div class="stack lead">
       if field.winner() is some(seat) {
-        <h2>"{race.riders[seat].name} wins"</h2>
+        <Finish race={race} field={field} winner={seat}/>
       } else {
         <Saddle race={race} field={field}/>
       }

@@ -16,7 +16,7 @@ pub view RiderPieces(race: RaceView, field: Field, layout: MapLayout) {
     name = race.riders[seat].name
     <g
       class="piece seat-{seat}"
-      class.moving={seat == field.seat and not field.is_over()}
+      class.moving={seat == field.seat() and not field.is_over()}
       style.translate="{spot.ahead(-shift * 11)}px {spot.y + shift * 2}px"
       role="img"
       aria-label="{name} at {names.place(race.plan.trail, rider.space)}"
@@ -30,11 +30,10 @@ pub view RiderPieces(race: RaceView, field: Field, layout: MapLayout) {
   }
 }
 
-// In riding order while the race is on, and then by how far they got.
+// In this round's order while the race is on, and then by how far they got.
 pub view RiderList(race: RaceView, field: Field) {
-  live seats = List
-    .filled_by(field.riders.size, seat => seat)
-    .sorted_by(seat => if field.is_over() { -field.riders[seat].space } else { 0 })
+  live seats =
+    field.order.sorted_by(seat => if field.is_over() { -field.riders[seat].space } else { 0 })
 
   <ol class="riders" aria-label="Riders">
     for seat in @seats { <RiderTile race={race} field={field} seat={seat}/> }
@@ -46,7 +45,7 @@ view RiderTile(race: RaceView, field: Field, seat: Int) {
   live rider = field.riders[seat]
   live to_go = field.finish - @rider.space
 
-  <li class="seat-{seat}" aria-current={if seat == field.seat and not field.is_over() { "step" }}>
+  <li class="seat-{seat}" aria-current={if seat == field.seat() and not field.is_over() { "step" }}>
     <span class="pin" aria-hidden="true">{initial(@named.name)}</span>
     <div>
       <strong>

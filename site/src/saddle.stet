@@ -10,8 +10,8 @@ import ./horse_art { HorsePicture }
 import ./swapping { AtThePost }
 
 pub view Saddle(race: RaceView, field: Field) {
-  live is_my_turn = field.seat == race.my_seat and race.my_strength is not none
-  live mover = race.riders[field.seat]
+  live is_my_turn = field.seat() == race.my_seat and race.my_strength is not none
+  live mover = race.riders[field.seat()]
 
   <div class="card stack saddle seat-{race.my_seat}" class.my-turn={@is_my_turn} tabindex="-1">
     <div class="row turn">
@@ -23,7 +23,7 @@ pub view Saddle(race: RaceView, field: Field) {
     if race.my_strength is some(strength) {
       <Mount horse={field.riders[race.my_seat].horse} strength={strength}/>
       if @is_my_turn {
-        <AtThePost race={race} field={field} strength={strength}/>
+        <AtThePost race={race} field={field} strength={strength} key={field.round}/>
       }
       <div class="paces">
         for pace in Pace.all {

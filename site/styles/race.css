@@ -78,3 +78,7 @@
 .log h3:first-child { margin-block-start: 0 }
 .log p { margin: 2px 0; padding: 0.15rem 0.6rem; border-inline-start: 3px solid var(--rider) }
 .log .notable { background: var(--warning-soft) }
+
+.result { justify-items: center; align-items: center; text-align: center; overflow-wrap: anywhere; border-color: var(--rider); box-shadow: 0 0 0 2px var(--rider) }
+.result .horse-picture { box-sizing: content-box; width: 8rem; padding: 1.5rem 1.2rem; border-radius: 50%; background: #f0d9a8 }
+.board .result h2 { font: 700 1.75rem var(--font-heading) }

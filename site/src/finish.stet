@@ -1,0 +1,41 @@
+// Takes the saddle's place once a race is won.
+import icons { Icon }
+import router
+import ../../share/field { Field }
+import ../../share/names
+import ../../src/rematch
+import ../../src/watching { RaceView }
+import ./horse_art { HorsePicture }
+
+pub view Finish(race: RaceView, field: Field, winner: Int) {
+  live named = race.riders[winner]
+  live horse = field.riders[winner].horse
+  live margin = field.finish
+    - (field.riders.filter(rider => rider.horse != @horse).map(rider => rider.space).max() else 0)
+
+  <div class="card stack result seat-{winner}" role="status">
+    <HorsePicture horse={@horse} is_ridden={true}/>
+    <h2>
+      if @named.entrant is :stand_in(_) {
+        "{@named.name}'s stand-in wins!"
+      } else if winner == race.my_seat {
+        "You win!"
+      } else {
+        "{@named.name} wins!"
+      }
+    </h2>
+    <p>
+      "{names.horse(@horse)} brought the mail home in round {field.round}, {@margin.with_noun("space", "spaces")} ahead."
+    </p>
+    <button
+      class="primary"
+      on.click={
+        next_id = await Server.rematch.ride_again(race.id)
+        router.push("/races/{next_id}")
+      }
+    >
+      <Icon name={icons.rotate_ccw}/>
+      if race.rematch_host is some(host) { "Go to {host}'s rematch" } else { "Ride again" }
+    </button>
+  </div>
+}

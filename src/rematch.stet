@@ -1,0 +1,21 @@
+// Racing again with the same riders.
+import server/backend { Tx, User }
+import ./access
+import ./entering
+import ./hosting
+import ./state { State }
+
+// The first to ask is the host of a race with the same trail and hired riders, and the rest join
+// it. If that one is called off, the next to ask opens another. Returns its id.
+export mutation ride_again(user: User, edit db: State, edit tx: Tx, id: Text) -> Text {
+  var ended = access.finished_race(db, user, id)
+  if access.rematch_of(db, ended) is some(next) { return entering.join(user, edit db, next.code) }
+
+  next_id = hosting.open(user, edit db, edit tx, ended.plan)
+  var next = access.race(db, user, next_id)
+  next.entrants.extend(ended.entrants.filter(entrant => entrant is :hired(_)))
+  ended.rematch_code = next.code
+  db.races.put(next_id, next)
+  db.races.put(id, ended)
+  next_id
+}

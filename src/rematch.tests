@@ -1,0 +1,63 @@
+import tasks
+import test_tabs
+import server/scenarios { wait }
+import ../share/names
+import ./account { joined }
+import ./hosting { gather, look }
+import ./main { play }
+import ./riding { shows, start_duel }
+
+with scenarios
+
+test "both riders see who won, and meet again in the rematch" with test_tabs {
+  play(() => {
+    duel = start_duel()
+    (loser, winner) = (duel.tab(duel.first), duel.tab(duel.second))
+    expect duel.first.send(Server.rematch.ride_again(duel.id)) fails e
+      and e.message == "Finish this race first."
+    duel.win_for(1)
+    (name, horse) = (duel.name_of(duel.second), names.horse(duel.field().riders[1].horse))
+    expect shows(winner, ".result h2", ["You win!"])
+      and shows(loser, ".result h2", ["{name} wins!"])
+    expect loser.is_visible("{horse} brought the mail home in round 7, 3 spaces ahead.")
+    expect shows(loser, ".riders strong", [name, "{duel.name_of(duel.first)} (you)"])
+    expect not loser.is_visible("Gallop 1") and not loser.is_visible("Hand over the reins")
+
+    winner.click("Ride again")
+    expect shows(loser, ".result button", ["Go to {name}'s rematch"])
+    loser.click("Go to {name}'s rematch")
+    expect loser.address() == winner.address()
+    expect shows(winner, ".entrants .name", [name, duel.name_of(duel.first)])
+  })
+}
+
+test "two riders who ask at once get the same rematch" {
+  play(() => {
+    duel = start_duel()
+    duel.win_for(0)
+    riders = [copy duel.first, copy duel.second]
+    simulate(only: [], () => {
+      ids = tasks.map_index(2, i => riders[i].send(Server.rematch.ride_again(duel.id)))
+      expect ids[0] == ids[1] and look(duel.first, ids[0]).riders.size == 2
+    })
+  })
+}
+
+test "a rematch keeps the hired riders, and isn't a way back in for someone who is removed" {
+  play(() => {
+    (ann, bo) = (joined("ann"), joined("bo"))
+    id = gather(ann, [bo])
+    ann.send(Server.hosting.hire(id, :kit))
+    ann.send(Server.hosting.start(id))
+    wait(4h)
+    again = Server.rematch.ride_again(id)
+    expect joined("mal").send(again) fails e and e.kind is :not_found
+
+    next_id = bo.send(again)
+    _ = ann.send(again)
+    riders = look(bo, next_id).riders
+    expect riders.map(rider => rider.name) == ["bo", "Calamity Kit", "ann"]
+    bo.send(Server.hosting.remove(next_id, riders[2].entrant))
+    expect ann.send(again) != next_id
+  })
+}
