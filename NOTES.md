@@ -58,3 +58,4 @@
 - The first rider to ask for a rematch is its host. It has the same trail and hired riders, and the
   other people join if they choose. If it's called off or its invitation changes, the next to ask
   opens another.
+- A race keeps the last 100 things that its riders have said.

@@ -7,7 +7,7 @@ import ../share/field { Field, Turn }
 import ../share/horses { Strength }
 import ./codes
 import ./race { Race }
-import ./state { State }
+import ./state { Remark, State }
 
 // The races that the user has entered, with their ids, oldest first.
 pub fn races_of(db: State, user: User) -> List<(Text, Race)> {
@@ -20,6 +20,12 @@ pub fn race(db: State, user: User, id: Str) -> Race {
 
   if db.races.get(id) is some(saved) and saved.seat_of(user.id) is not none { return saved }
   fail calls.not_found("You aren't in that race, or it has been called off.")
+}
+
+// What has been said in a race that the user has entered, oldest first.
+pub fn remarks(db: State, user: User, id: Str) -> List<((Text, Text), Remark)> {
+  _ = race(db, user, id)
+  db.remarks.all().under(id).to_list()
 }
 
 // Whoever has the code may see who has entered, and the trail.

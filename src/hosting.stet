@@ -65,6 +65,7 @@ export mutation remove(user: User, edit db: State, edit tx: Tx, id: Text, entran
 export mutation call_off(user: User, edit db: State, id: Text) {
   _ = access.race_to_arrange(db, user, id)
   db.races.remove(id)
+  for key in db.remarks.all().under(id).keys() { db.remarks.remove(key) }
 }
 
 // Draws the seats, and deals the horses.

@@ -239,9 +239,9 @@ test "a gallop is made once, whatever the network does" with test_tabs {
 
 test "the clock counts down, and a rider can hand over the reins" with test_tabs {
   play(() => {
-    duel = start_duel()
+    duel = start_duel(plan: Plan { ..sample_plan(), clock: :brisk })
     tab = duel.tab(duel.first)
-    wait(9m + 30s)
+    wait(30s)
     expect tab.texts(css("[role=timer]")) is [left] and "0:28" <= left <= "0:31"
     tab.click("Hand over the reins")
     tab.click("Hand them over")
@@ -289,7 +289,7 @@ test "one rider leaves a horse with a tall tale, and the next finds out and crie
       and one.count(css(".riders .badge")) == 1
     expect shows(one, ".posts h3", ["Cold Spring · space 6"])
 
-    story = one.texts(css(".log > *"))
+    story = one.texts(css(".story > *"))
     expect story[..2] == ["Round 3", "{second} cried foul on {first}'s boast about {left}!"]
     expect story[3..] == [
       "Round 2",
@@ -305,7 +305,7 @@ test "one rider leaves a horse with a tall tale, and the next finds out and crie
 
 test "looking at a horse isn't taking it, and the offer goes when time runs out" with test_tabs {
   play(() => {
-    duel = start_duel()
+    duel = start_duel(plan: Plan { ..sample_plan(), clock: :brisk })
     duel.ride([:two, :three])
     (tab, before) = (duel.tab(duel.first), duel.field())
     tab.click("Take {names.horse(before.stalls[0].horse)}")
@@ -313,7 +313,7 @@ test "looking at a horse isn't taking it, and the offer goes when time runs out"
     expect duel.field() == before and tab.count(css("dialog")) == 0
 
     tab.click("Take {names.horse(before.stalls[1].horse)}")
-    wait(11m)
+    wait(65s)
     expect tab.count(css("dialog")) == 0 and duel.field().stalls == before.stalls
     expect tab.is_visible("{duel.name_of(duel.first)} ran out of time.")
   })

@@ -12,6 +12,7 @@ import ./rematch
 import ./reset
 import ./riding
 import ./state { database }
+import ./talk
 import ./turn_clock
 import ./watching
 
@@ -31,6 +32,7 @@ pub fn add(edit router: backend.Router) {
   rematch.add_routes(edit router)
   reset.add_routes(edit router)
   riding.add_routes(edit router)
+  talk.add_routes(edit router)
   watching.add_routes(edit router)
   backend.add_sign_out(edit router, database)
   router.background(() => account_mail.send_codes(database))

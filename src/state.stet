@@ -13,6 +13,11 @@ import ./roles { Role }
 pub type UserName = Text
   where not it.is_blank() and it.char_count() <= 100, "Enter a name of up to 100 characters."
 
+pub type Words = Text
+  where not it.is_blank() and it.char_count() <= 200, "Say something, in up to 200 characters."
+
+pub data Remark { author_id: Text, words: Words }
+
 pub data RaceIndexes {
   code: store.Index<Text>,
   entrant: store.Index<Text>,
@@ -35,6 +40,7 @@ pub type State {
   // By user id. Show these to others, and not email addresses.
   pub names: store.Table<Text, UserName> = store.Table(),
   pub races: store.Table<Text, Race, store.InMemory, RaceIndexes> = store.Table(),  // by id
+  pub remarks: store.Table<(Text, Text), Remark> = store.Table(),  // by race, and then in order
 
   // The game's secret, by the race's id, which is also each row's owner. main.stet lists the
   // functions that can look inside.
@@ -63,13 +69,20 @@ pub State is saved_state.Stored {
   // This runs after every change, whichever mutation, job or sign-up made it. If a rule is broken,
   // nothing is saved. state.tests breaks each one on purpose.
   fn rules(before: State, after: State, edit tx: saved_state.Tx) {
-    State { names, races, strengths } = after
+    State { names, races, remarks, strengths } = after
 
     only_own_name = names.all_changes(before.names, (member_id, _, _) => member_id == tx.user_id)
     tx.guard_rule(
       "only staff can set someone else's name",
       only_own_name or tx.role >= Role.staff.rank(),
     )
+
+    own_words = remarks.all_changes(before.remarks, (key, _, new_remark) => {
+      remark = new_remark else return true
+      remark.author_id == tx.user_id and races.get(key.0)?.seat_of(tx.user_id) is not none
+    })
+
+    tx.guard_rule("only its riders talk in a race, each in their own name", own_words)
 
     is_host = races.all_new_values(before.races, race => race.host_id, id => id == tx.user_id)
     kept_hosts = tx.keeps_rule("nobody opens a race in someone else's name", is_host)

@@ -64,6 +64,18 @@ test "only staff can set someone else's name" {
   expect is_allowed("bo", role: Role.staff.rank(), current => current.names.put("ann", "Ann"))
 }
 
+test "only its riders talk in a race, each in their own name" {
+  expect is_allowed("bo", current => current.remarks.put(("1", "a"), Remark {
+    author_id: "bo",
+    words: "Hi",
+  }))
+
+  expect not is_allowed(each("ann", "mal"), current => current.remarks.put(("1", "a"), Remark {
+    author_id: "mal",
+    words: "Hi",
+  }))
+}
+
 test "nobody opens a race in someone else's name" {
   another = Race { ..sample_race(), code: "another" }
   expect is_allowed("ann", current => current.races.put("3", another))

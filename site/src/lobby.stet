@@ -12,6 +12,7 @@ import ../../src/entering
 import ../../src/hosting
 import ../../src/watching { NamedRider, RaceView }
 import ./trail_map { TrailMap }
+import ./trail_talk { TrailTalk }
 
 pub view Lobby(race: RaceView) {
   <title>{race.plan.title}</title>
@@ -35,7 +36,10 @@ pub view Lobby(race: RaceView) {
     }
   </header>
   <div class="board">
-    <TrailMap trail={race.plan.trail}/>
+    <div class="stack">
+      <TrailMap trail={race.plan.trail}/>
+      <TrailTalk race_id={race.id}/>
+    </div>
     <div class="stack lead">
       <InvitationCard code={race.code}/>
       <Entrants race={race}/>

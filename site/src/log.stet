@@ -9,7 +9,7 @@ pub view RaceLog(race: RaceView, field: Field) {
     if field.log.is_empty() {
       <p class="muted">"The mail is loaded, and the riders are at the line."</p>
     }
-    <div class="log" role="log" aria-label="The story so far" tabindex="0">
+    <div class="log story" role="log" aria-label="The story so far" tabindex="0">
       for i, entry in reverse field.log key i {
         if field.log.get(i + 1)?.round != entry.round { <h3>"Round {entry.round}"</h3> }
         <p class="seat-{entry.seat}" class.notable={entry.deed is not :rode(_, _)}>

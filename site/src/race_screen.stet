@@ -11,6 +11,7 @@ import ./posts { PostList }
 import ./riders { RiderList, RiderPieces }
 import ./saddle { Saddle }
 import ./trail_map { TrailMap }
+import ./trail_talk { TrailTalk }
 
 view RaceScreen(id: Text) at "/races/{id}" in Shell {
   live race = await Server.watching.race(id)
@@ -54,6 +55,7 @@ view Racing(race: RaceView, field: Field) {
     </div>
     <div class="stack">
       <RaceLog race={race} field={field}/>
+      <TrailTalk race_id={race.id}/>
       if @is_riding {
         <button class="ghost" on.click={await hand_over(race.id)}>"Hand over the reins"</button>
       }

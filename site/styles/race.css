@@ -73,11 +73,13 @@
 .boast-strength .badge { justify-content: center; min-width: 7rem }
 .lines { --gap: 0.35rem }
 
-.log { max-height: 20rem; overflow-y: auto; overflow-wrap: anywhere }
+.log { max-height: 14rem; overflow-y: auto; overflow-wrap: anywhere }
 .log h3 { margin-block: 0.75rem 0.25rem; font: 600 0.75rem var(--font-sans); letter-spacing: 0.05em; text-transform: uppercase; color: var(--muted-foreground) }
 .log h3:first-child { margin-block-start: 0 }
 .log p { margin: 2px 0; padding: 0.15rem 0.6rem; border-inline-start: 3px solid var(--rider) }
 .log .notable { background: var(--warning-soft) }
+.talk { --gap: 0.6rem; --rider: var(--border) }
+.talk .mine { --rider: var(--primary) }
 
 .result { justify-items: center; align-items: center; text-align: center; overflow-wrap: anywhere; border-color: var(--rider); box-shadow: 0 0 0 2px var(--rider) }
 .result .horse-picture { box-sizing: content-box; width: 8rem; padding: 1.5rem 1.2rem; border-radius: 50%; background: #f0d9a8 }
