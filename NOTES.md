@@ -59,3 +59,5 @@
   other people join if they choose. If it's called off or its invitation changes, the next to ask
   opens another.
 - A race keeps the last 100 things that its riders have said.
+- Your standings cover the finished races that you were in. One that someone handed over counts
+  as a race for them, and nothing else in it does.

@@ -11,6 +11,7 @@ import ./people
 import ./rematch
 import ./reset
 import ./riding
+import ./standings
 import ./state { database }
 import ./talk
 import ./turn_clock
@@ -32,6 +33,7 @@ pub fn add(edit router: backend.Router) {
   rematch.add_routes(edit router)
   reset.add_routes(edit router)
   riding.add_routes(edit router)
+  standings.add_routes(edit router)
   talk.add_routes(edit router)
   watching.add_routes(edit router)
   backend.add_sign_out(edit router, database)

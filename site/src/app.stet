@@ -11,6 +11,7 @@ import ./plan_screens
 import ./race_screen
 import ./reset_screens
 import ./sign_in { SignInForm }
+import ./standings_screen
 
 const config = site.Config {}
 

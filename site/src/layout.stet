@@ -36,6 +36,9 @@ pub view Shell(children: view()) in Layout {
       <a class="brand" href="/"><Icon name={icons.mail}/>"Fresh Horse, Honest"</a>
       <nav>
         <a href="/" aria-current={current_if("")}><Icon name={icons.flag}/>"Races"</a>
+        <a href="/standings" aria-current={current_if("standings")}>
+          <Icon name={icons.trophy}/>"Standings"
+        </a>
       </nav>
       <div class="row">
         <a href="/account" aria-label="Your account"><Avatar name={@name}/></a>

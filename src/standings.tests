@@ -1,0 +1,39 @@
+import test_tabs { css }
+import server/scenarios { wait }
+import ../share/field { Boast }
+import ./account { joined }
+import ./hosting { gather }
+import ./main { play }
+import ./riding { start_duel }
+
+with scenarios
+
+test "standings count the wins, boasts and verdicts in your own finished races" with test_tabs {
+  play(() => {
+    duel = start_duel()
+    horse = duel.field().riders[0].horse
+    duel.ride([:two, :one, :one])
+    duel.swap(duel.field().stalls[0].horse, Boast { strength: 18 })
+    duel.ride([:one])
+    duel.swap(horse, Boast { strength: 3 })
+    duel.second.send(Server.riding.judge(duel.id, duel.field().turn(), :foul))
+    expect duel.first.send(Server.standings.list()).is_empty()
+
+    // The second rider's gallop takes them ahead, and they stay there.
+    duel.ride([:three])
+    while not duel.field().is_over() { duel.ride([:one]) }
+
+    // Cy's race is a win for nobody, since both riders have left it to their stand-ins.
+    cy = joined("cy")
+    id = gather(cy, [duel.first])
+    cy.send(Server.hosting.start(id))
+    for rider in [copy cy, copy duel.first] { rider.send(Server.riding.hand_over(id)) }
+    wait(2m)
+
+    (first, second) = (duel.name_of(duel.first), duel.name_of(duel.second))
+    expect duel.first.open_tab("/standings").texts(css("tbody td")).join(" ")
+      == "{second} 1 1 1 0 0 cy 1 0 0 0 0 {first} 2 0 1 0 1"
+    expect duel.second.send(Server.standings.list()).map(it => (it.name, it.races))
+      == [(second, 1), (first, 1)]
+  })
+}
