@@ -44,6 +44,16 @@
   div { display: grid; flex: 1 }
 }
 
+.welcome { align-items: center }
+.welcome h1 { font-size: clamp(2rem, 5vw, 3.25rem) }
+.welcome hgroup p { font-size: 1.125rem }
+
+.rules { display: grid; grid-template-columns: repeat(auto-fill, minmax(19rem, 1fr)); gap: 1rem; padding: 0 }
+.rules li { display: grid; grid-template-columns: auto 1fr; gap: 0.4rem 0.75rem; align-content: start; margin: 0; padding: 1.25rem; border: 1px solid var(--border); border-radius: var(--radius); background: var(--card) }
+.rules svg { width: 1.5rem; height: 1.5rem; color: var(--primary-text) }
+.rules h3 { margin: 0; font-size: 1rem }
+.rules p { grid-column: 2; margin: 0 }
+
 .sign-in { width: 100%; max-width: 24rem; margin-inline: auto }
 .signed-out { visibility: hidden }
 .sign-in-again { width: 26rem; border: 0; background: none; box-shadow: none }

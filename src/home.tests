@@ -2,7 +2,7 @@ import test_tabs { css, open_tab }
 import server/scenarios { becomes_true }
 import ../share/plan { Plan }
 import ./account { join_by_form, joined }
-import ./hosting { gather }
+import ./hosting { gather, look }
 import ./main { play }
 import ./race { sample_plan }
 import ./riding { start_duel }
@@ -48,5 +48,19 @@ test "each race says how it stands, and one that's waiting for you comes first" 
     expect becomes_true(5s, () => first.texts(css(".finished .badge")) == ["You won"])
     expect becomes_true(5s, () => second.texts(css(".finished .badge")) == ["{rival} won"])
     expect joined("cy").open_tab("/").count(css(".badge")) == 0
+  })
+}
+
+test "a visitor with an invitation can read the rules, and comes to it once they've joined"
+    with test_tabs {
+  play(() => {
+    ann = joined("ann")
+    tab = open_tab("/join/{look(ann, gather(ann, [])).code}")
+    expect tab.has_text(css("body"), "You've been invited") and tab.is_visible("Speed costs")
+    expect not tab.has_text(css("body"), "Mail run")
+    join_by_form(tab, "bo")
+    expect tab.is_visible("ann needs riders")
+    tab.click("How to play")
+    expect tab.count(css(".rules li")) == 6
   })
 }

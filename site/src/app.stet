@@ -10,8 +10,9 @@ import ./people_screen
 import ./plan_screens
 import ./race_screen
 import ./reset_screens
-import ./sign_in { SignInForm }
+import ./rules_screen
 import ./standings_screen
+import ./welcome { Welcome }
 
 const config = site.Config {}
 
@@ -20,7 +21,7 @@ const config = site.Config {}
 view ErrorPage(error: CallError) at else in Layout {
   // If a session has just ended, the layout is already offering a sign-in.
   if error.kind is :signed_out and not Server.session_ended {
-    <main class="flow narrow"><SignInForm/></main>
+    <Welcome/>
   } else {
     <main class="flow narrow">
       <h1>{error.message}</h1>

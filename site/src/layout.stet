@@ -39,6 +39,9 @@ pub view Shell(children: view()) in Layout {
         <a href="/standings" aria-current={current_if("standings")}>
           <Icon name={icons.trophy}/>"Standings"
         </a>
+        <a href="/rules" aria-current={current_if("rules")}>
+          <Icon name={icons.book_open}/>"How to play"
+        </a>
       </nav>
       <div class="row">
         <a href="/account" aria-label="Your account"><Avatar name={@name}/></a>

@@ -4,16 +4,7 @@ import ./map_layout { MapLayout }
 
 pub view Landscape(layout: MapLayout, trail: Trail) {
   <g aria-hidden="true">
-    <rect class="sky" width={layout.width()} height="90"/>
-    <circle class="sun" cx={layout.width() * 3 / 4} cy="44" r="24"/>
-    <path
-      class="far-hills"
-      d="M0 90V62L70 48 150 70 260 52 380 74 470 56 600 72 700 60 830 74 920 50 1000 66V90Z"
-    />
-    <path
-      class="mesas"
-      d="M150 90 178 62 184 36H246L252 60 262 62 266 44H280L284 66 316 90ZM500 90 522 70 526 52H566L572 72 596 90ZM820 90 850 64 856 30H884L888 56H930L936 72 964 90Z"
-    />
+    <Skyline width={layout.width()}/>
     <rect class="ground" y="88" width={layout.width()} height={layout.height()}/>
     for space in 1..trail.length if not trail.has_post_at(space) {
       spot = layout.spot(space)
@@ -29,6 +20,19 @@ pub view Landscape(layout: MapLayout, trail: Trail) {
     <path class="verge" d={layout.road()}/>
     <path class="road" d={layout.road()}/>
   </g>
+}
+
+pub view Skyline(width: Int) {
+  <rect class="sky" width={width} height="90"/>
+  <circle class="sun" cx={width * 3 / 4} cy="44" r="24"/>
+  <path
+    class="far-hills"
+    d="M0 90V62L70 48 150 70 260 52 380 74 470 56 600 72 700 60 830 74 920 50 1000 66V90Z"
+  />
+  <path
+    class="mesas"
+    d="M150 90 178 62 184 36H246L252 60 262 62 266 44H280L284 66 316 90ZM500 90 522 70 526 52H566L572 72 596 90ZM820 90 850 64 856 30H884L888 56H930L936 72 964 90Z"
+  />
 }
 
 // These stand just behind the space at (0, 0).

@@ -66,6 +66,8 @@
   .shoe { fill: none; stroke: var(--map-ink); stroke-width: 3 }
   .place { font: 700 17px var(--font-heading); stroke: var(--ground); stroke-width: 5; paint-order: stroke }
 
+  .speech { font: italic 600 14px var(--font-heading); fill: #4a2c17 }
+
   .pole { stroke: #6b4528; stroke-width: 4 }
   .flag { fill: #3f6b57 }
   .finish .flag { fill: #b3301f }
