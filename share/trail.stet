@@ -23,15 +23,20 @@ pub fn is_laid_out(length: Int, posts: [Post]) -> Bool {
 
 pub fn Trail.has_post_at(self, space: Int) -> Bool { @posts.any(post => post.space == space) }
 
-pub table Route | title: Str  | length: Length | gap: Int {
-  sprint        | "Sprint"    | 14             | 5
-  mail_run      | "Mail run"  | 26             | 5
-  long_haul     | "Long haul" | 40             | 6
+// Ready-made trails, which have a post at every fifth space.
+pub table Route | title: Str  | length: Length {
+  sprint        | "Sprint"    | 14
+  mail_run      | "Mail run"  | 24
+  long_haul     | "Long haul" | 39
 }
 
-// A ready-made trail. Its posts have two horses and one by turns.
+// A post with one horse forces a rider to trust whoever is ahead, which suits a short race. In a
+// long one it lets the leader take every fresh horse, and never be caught.
 pub fn Route.trail(self) -> Trail {
-  posts =
-    List.filled_by((@length - 3) / @gap, i => Post { space: (i + 1) * @gap, horses: 2 - i % 2 })
+  posts = List.filled_by(@length / 5, i => Post {
+    space: 5 * (i + 1),
+    horses: if self is :sprint and i == 1 { 1 } else { 2 },
+  })
+
   Trail { length: @length, posts }
 }

@@ -16,5 +16,5 @@ test "a trail has one to eight posts" {
 
 test "the ready-made trails have no post just before the finish" {
   expect Route.all.map(route => route.trail().posts.map(post => post.space))
-    == [[5, 10], [5, 10, 15, 20], [6, 12, 18, 24, 30, 36]]
+    == [[5, 10], [5, 10, 15, 20], [5, 10, 15, 20, 25, 30, 35]]
 }

@@ -36,11 +36,12 @@ test "a hand allows for a horse's rest when judging its boast" {
   expect choose(field, each(7, 11), 5, edit lots) == :judge(:foul)
 }
 
-// With a fixed riding order, the last two of four seats won about one race in a hundred each.
-test "every seat has a fair chance" {
+// With a fixed riding order, the last two of four seats each won about one race in a hundred. With
+// one horse at every other post, the long trail was won by twelve spaces.
+test "on a ready-made trail, every seat has a fair chance and the finish is close" {
   set_time_limit(2m)
   (trail, riders) = (each(Route.all).trail(), 4)
-  var wins = List.filled(riders, 0)
+  var wins = List.filled(riders, 0), margins = 0
   for seed in 0..200 {
     var lots = Lots("{seed}")
     var current = dealing.deal(trail, riders, edit lots)
@@ -49,7 +50,8 @@ test "every seat has a fair chance" {
     }
 
     wins[current.field.winner() else never] += 1
+    margins += trail.length - current.field.riders.map(rider => rider.space).sorted()[riders - 2]
   }
 
-  expect wins.all(count => 20 <= count <= 90)
+  expect wins.all(count => 20 <= count <= 90) and margins / 200 < 4
 }

@@ -110,13 +110,14 @@ test "a host lays out a trail on the map, and gets just that trail" with test_ta
     tab = ann.open_tab("/")
     tab.click("Host a race")
     tab.click("Long haul")
-    tab.type("Length", "18")
-    tab.click("Post at space 6")
+    tab.type("Length", "15")
+    tab.click("Post at space 5")
     tab.press_in("Post at space 3", "enter")
+    tab.click("Fewer horses at Dry Gulch")
     tab.click("More horses at Cold Spring")
-    expect tab.texts(css(".post .marker")) == ["3", "12"]
-    expect tab.texts(css(".post-settings small")) == ["Space 3, 1 horse", "Space 12, 2 horses"]
-    expect tab.count(css("[data-space='12'] .shoe")) == 2 and tab.count(css(".space")) == 19
+    expect tab.texts(css(".post .marker")) == ["3", "10"]
+    expect tab.texts(css(".post-settings small")) == ["Space 3, 1 horse", "Space 10, 3 horses"]
+    expect tab.count(css("[data-space='10'] .shoe")) == 3 and tab.count(css(".space")) == 16
 
     tab.type("Name of the race", " ")
     tab.click("Open the race")
@@ -125,8 +126,8 @@ test "a host lays out a trail on the map, and gets just that trail" with test_ta
     tab.type("Time for each turn", "1 day")
     tab.click("Open the race")
     trail = Trail {
-      length: 18,
-      posts: [Post { space: 3, horses: 1 }, Post { space: 12, horses: 2 }],
+      length: 15,
+      posts: [Post { space: 3, horses: 1 }, Post { space: 10, horses: 3 }],
     }
 
     expect look(ann, ann.send(Server.home.races()).current[0].id).plan
@@ -137,7 +138,7 @@ test "a host lays out a trail on the map, and gets just that trail" with test_ta
 test "the editor keeps a trail to between one and eight posts" with test_tabs {
   play(() => {
     tab = joined("ann").open_tab("/new")
-    for space in 21..=25 { tab.click("Post at space {space}") }
+    for space in [13, 14, 21, 22, 23] { tab.click("Post at space {space}") }
     expect tab.is_visible("A trail has room for eight posts.") and tab.count(css(".post")) == 8
 
     for space in [5, 10] { tab.click("Post at space {space}") }

@@ -60,7 +60,7 @@ pub view TrailEditor(trail: Trail, on.change: Trail) {
     }
   </TrailMap>
   <p class="muted">
-    "Press a space to build a post there, or to pull one down. The fewer horses a post keeps, the more its riders have to trust each other."
+    "Press a space to build a post there, or to pull one down. A post with one horse makes for more bluffing, and two or three make for a closer race."
   </p>
   <ul class="post-settings">
     for post in trail.posts {
@@ -102,14 +102,14 @@ view PostSetting(name: Str, post: Post, on.change: StallCount) {
 
 fn with_post_toggled(trail: Trail, space: Int) -> Trail {
   var posts = trail.posts.filter(post => post.space != space)
-  if not trail.has_post_at(space) { posts.push(Post { space, horses: 1 }) }
+  if not trail.has_post_at(space) { posts.push(Post { space, horses: 2 }) }
   Trail { length: trail.length, posts: posts.sorted_by(post => post.space) }
 }
 
 // A shorter trail loses the posts that no longer fit. If that's all of them, it gets one halfway.
 fn with_length(trail: Trail, length: Length) -> Trail {
   var posts = trail.posts.filter(post => post.space < length)
-  if posts.is_empty() { posts.push(Post { space: length / 2, horses: 1 }) }
+  if posts.is_empty() { posts.push(Post { space: length / 2, horses: 2 }) }
   Trail { length, posts }
 }
 
