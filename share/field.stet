@@ -1,5 +1,5 @@
 // A race in progress, as every rider sees it. No horse's strength is in here.
-import ./horses { Horse, Pace, Strength, rested }
+import ./horses { Horse, Pace, Strength, post_horses_strength, rested }
 import ./riders { Seat, most_riders }
 import ./trail { Length, Space }
 
@@ -75,6 +75,12 @@ pub fn Field.is_waiting(self, horse: Horse) -> Bool { @stalls.any(stall => stall
 
 // What a horse would have by now, if its boast was true.
 pub fn Field.promised(self, tag: Tag) -> Strength { rested(tag.boast.strength, @round - tag.round) }
+
+// The least and the most that a horse could have by now, if nobody has ridden it.
+pub fn Field.unridden_range(self) -> (Strength, Strength) {
+  (least, most) = post_horses_strength
+  (rested(least, @round - 1), rested(most, @round - 1))
+}
 
 // How many of a rider's boasts have been given this verdict.
 pub fn Field.verdicts_on(self, seat: Int, verdict: Verdict) -> Int {

@@ -5,6 +5,10 @@ pub const herd_size = 30  // Enough for six riders, and eight posts with three h
 
 pub type Strength = Int where 0 <= it <= full_strength, "Choose a strength from 0 to 18."
 
+// The least and the most that a horse is dealt. Everyone knows these.
+pub const starters_strength = (10, 16)
+pub const post_horses_strength = (0, 8)
+
 // A horse's number gives its name and its coat, and says nothing of its strength.
 pub type Horse = Int where 0 <= it < herd_size
 

@@ -15,13 +15,19 @@ pub table Hand | title: Str     | candor: Int {
   deacon       | "The Deacon"   | 7
 }
 
-// Who is in a saddle. A stand-in rides for someone who has handed over the reins.
-pub type Entrant = person(id: Text) | stand_in(id: Text) | hired(Hand)
+// Who is in a saddle. A stand-in rides for someone who has handed over the reins, which was
+// when the race's log had `since` entries.
+pub type Entrant = person(id: Text) | stand_in(id: Text, since: Int) | hired(Hand)
 
 // The account that entered the race, whether or not they still hold the reins.
 pub fn Entrant.account(self) -> Text? {
   match self {
-    :person(id) | :stand_in(id) => id
+    :person(id) | :stand_in(id, _) => id
     :hired(_) => none
   }
+}
+
+// What to call whoever holds the reins, given the name that they entered under.
+pub fn Entrant.in_saddle(self, name: Str) -> Text {
+  if self is :stand_in(_, _) { "{name}'s stand-in" } else { name }
 }

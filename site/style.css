@@ -28,6 +28,13 @@
 .race-cards h3 { font-size: 1.125rem }
 .race-cards a { color: inherit; text-decoration: none }
 .race-cards a::after { content: ""; position: absolute; inset: 0 }
+.race-cards li > * { margin: 0 }
+.progress { position: relative; justify-self: stretch; height: 1.25rem; border-radius: 1rem; border-inline: 0.6rem solid transparent; background: var(--ground) }
+.progress .dot { position: absolute; translate: -50%; box-shadow: 0 0 0 1px #fff }
+.dot { flex: none; width: 0.75rem; height: 0.75rem; border-radius: 50%; background: var(--rider) }
+.entered { display: flex; flex-wrap: wrap; gap: 0.1rem 0.9rem }
+.entered span { display: flex; align-items: center; gap: 0.3rem }
+.empty .map { width: min(36rem, 80vw); max-width: none; height: auto; margin-block-end: 1rem }
 .entrants li { align-items: center; gap: 0.5rem }
 .code-form input { width: 9.5rem }
 .invitation-code { font-size: 1.25rem; font-weight: 700; letter-spacing: 0.06em }

@@ -13,7 +13,7 @@ pub fn name_of(db: State, user_id: Str) -> Text { db.names.get(user_id) else "" 
 
 pub fn rider_name(db: State, entrant: Entrant) -> Text {
   match entrant {
-    :person(id) | :stand_in(id) => name_of(db, id)
+    :person(id) | :stand_in(id, _) => name_of(db, id)
     :hired(hand) => hand.title
   }
 }

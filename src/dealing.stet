@@ -1,5 +1,5 @@
 // Setting a race up: which horse goes where, and how strong each one is.
-import ../share/horses { Horse, Strength, herd_size }
+import ../share/horses { Horse, Strength, herd_size, post_horses_strength, starters_strength }
 import ../share/riders { Seat, fewest_riders, most_riders }
 import ../share/trail { Space, Trail }
 import ../share/field { Field, Rider, Stall }
@@ -17,13 +17,13 @@ pub fn deal(trail: Trail, rider_count: Int, edit lots: Lots) -> Game {
   var riders = List<Rider>(), stalls = List<Stall>()
   for horse in herd[..rider_count] {
     riders.push(Rider { space: 0, horse })
-    strengths[horse] = lots.between(10, 16)
+    strengths[horse] = lots.between(starters_strength.0, starters_strength.1)
   }
 
   for i, space in stall_spaces(trail) {
     horse = herd[rider_count + i]
     stalls.push(Stall { space, horse })
-    strengths[horse] = lots.between(0, 8)
+    strengths[horse] = lots.between(post_horses_strength.0, post_horses_strength.1)
   }
 
   order: List<Seat> = List.filled_by(rider_count, seat => seat)

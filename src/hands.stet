@@ -31,7 +31,8 @@ fn best_stall(field: Field, space: Int) -> Stall? {
 
 // A waiting horse's likely strength. A boast is half believed, unless its maker has a bad name.
 fn guess(field: Field, stall: Stall) -> Int {
-  tag = stall.tag else return rested(4, field.round - 1)
+  (least, most) = field.unridden_range()
+  tag = stall.tag else return (least + most) / 2
   if_spent = rested(2, field.round - tag.round)
   is_known_liar = field.verdicts_on(tag.seat, :foul) > field.verdicts_on(tag.seat, :honest)
   if is_known_liar { if_spent } else { (if_spent + field.promised(tag)) / 2 }

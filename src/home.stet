@@ -12,6 +12,7 @@ pub data RaceSummary {
   title: Text,
   length: Int,
   riders: List<Text>,
+  spaces: List<Int>,  // how far each rider has come, once they've started
   opened: Moment,
   status: Status,
 }
@@ -41,6 +42,7 @@ fn summary(db: State, user: User, id: Str, race: Race) -> RaceSummary {
     title: race.plan.title,
     length: race.plan.trail.length,
     riders: race.entrants.map(entrant => account.rider_name(db, entrant)),
+    spaces: race.field.map(field => field.riders.map(rider => Int(rider.space))) else [],
     opened: race.opened,
     status: status(db, user, race),
   }
@@ -49,10 +51,11 @@ fn summary(db: State, user: User, id: Str, race: Race) -> RaceSummary {
 fn status(db: State, user: User, race: Race) -> Status {
   field = race.field else return :gathering
   entrant = race.entrants[field.winner() else field.seat()]
+  name = entrant.in_saddle(account.rider_name(db, entrant))
   match (field.is_over(), entrant == :person(user.id)) {
     (false, true) => :my_turn
-    (false, false) => :waiting_for(account.rider_name(db, entrant))
+    (false, false) => :waiting_for(name)
     (true, true) => :i_won
-    (true, false) => :won_by(account.rider_name(db, entrant))
+    (true, false) => :won_by(name)
   }
 }

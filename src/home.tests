@@ -46,6 +46,8 @@ test "each race says how it stands, and one that's waiting for you comes first" 
 
     duel.win_for(0)
     expect becomes_true(5s, () => first.texts(css(".finished .badge")) == ["You won"])
+    expect duel.first.send(Server.home.races()).finished[0].spaces == [10, 7]
+    expect first.texts(css(".finished .entered span")) == [rival, duel.name_of(duel.second)]
     expect becomes_true(5s, () => second.texts(css(".finished .badge")) == ["{rival} won"])
     expect joined("cy").open_tab("/").count(css(".badge")) == 0
   })

@@ -21,7 +21,7 @@ pub fn keeps_saddles(was: Race, now: Race?, user_id: Str) -> Bool {
   next = now else return false
   next.entrants.size == was.entrants.size and every seat, entrant in was.entrants {
     next.entrants[seat] == entrant
-      or (entrant == :person(user_id) and next.entrants[seat] == :stand_in(user_id))
+      or (entrant == :person(user_id) and next.entrants[seat] is :stand_in(id, _) and id == user_id)
   }
 }
 

@@ -19,7 +19,7 @@ test "both riders see who won, and meet again in the rematch" with test_tabs {
     (name, horse) = (duel.name_of(duel.second), names.horse(duel.field().riders[1].horse))
     expect shows(winner, ".result h2", ["You win!"])
       and shows(loser, ".result h2", ["{name} wins!"])
-    expect loser.is_visible("{horse} brought the mail home in round 7, 3 spaces ahead.")
+    expect loser.is_visible("{horse} brought the mail home in round 7, and won by 3 spaces.")
     expect shows(loser, ".riders strong", [name, "{duel.name_of(duel.first)} (you)"])
     expect not loser.is_visible("Gallop 1") and not loser.is_visible("Hand over the reins")
 

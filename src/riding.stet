@@ -37,7 +37,7 @@ export mutation judge(
 // A stand-in rides the rest of the race, so that nobody has to wait for someone who has gone.
 export mutation hand_over(user: User, edit db: State, edit tx: Tx, id: Text) {
   var (race, seat) = access.saddle_to_give_up(db, user, id)
-  race.entrants[seat] = :stand_in(user.id)
+  race.entrants[seat] = :stand_in(user.id, race.field?.log.size else 0)
   if race.field?.seat() == seat { race.start_clock(tx.now) }
   db.races.put(id, race)
 }

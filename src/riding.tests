@@ -246,7 +246,11 @@ test "the clock counts down, and a rider can hand over the reins" with test_tabs
     tab.click("Hand over the reins")
     tab.click("Hand them over")
     expect tab.count(css(".strength")) == 0 and tab.count(css(".pace")) == 0
-    expect tab.is_visible("{duel.name_of(duel.first)}'s stand-in")
+    name = duel.name_of(duel.first)
+    expect tab.is_visible("{name}'s stand-in") and tab.is_visible("Waiting for {name}'s stand-in")
+    wait(2s)
+    expect tab.texts(css(".story p")) is [_, oldest]
+      and oldest == "{name} handed the reins to a stand-in."
   })
 }
 
@@ -261,10 +265,7 @@ test "one rider leaves a horse with a tall tale, and the next finds out and crie
     had = duel.strength(duel.first) - 3
     duel.ride([:two, :one, :one])
 
-    expect shows(one, ".at-post .claim", [
-      "Nobody has ridden this one",
-      "Nobody has ridden this one",
-    ])
+    expect shows(one, ".at-post .claim", ["Not yet ridden: 1 to 9", "Not yet ridden: 1 to 9"])
     one.click("Take {taken}")
     expect one.has_text(css("dialog"), "{left} really has {had}.") and one.is_visible("The truth")
     one.type("Strength to boast of", "17")
@@ -277,7 +278,7 @@ test "one rider leaves a horse with a tall tale, and the next finds out and crie
     duel.ride([:one])
     expect shows(two, ".at-post .claim", [
       "{first} says 17, which would be 18 by now",
-      "Nobody has ridden this one",
+      "Not yet ridden: 2 to 10",
     ])
     two.click("Take {left}")
     two.click("Swap for good")

@@ -29,7 +29,7 @@ export query list(user: User, db: State) -> List<Standing> {
       edit standing =
         by_rider.get_or_insert(id, Standing { id, name: account.rider_name(db, entrant) })
       standing.races += 1
-      if entrant is :stand_in(_) { continue }  // A stand-in's deeds aren't theirs.
+      if entrant is :stand_in(_, _) { continue }  // A stand-in's deeds aren't theirs.
 
       if seat == winner { standing.wins += 1 }
       standing.boasts += field.log.count(
@@ -45,7 +45,7 @@ export query list(user: User, db: State) -> List<Standing> {
 
 fn id_of(entrant: Entrant) -> Text {
   match entrant {
-    :person(id) | :stand_in(id) => id
+    :person(id) | :stand_in(id, _) => id
     :hired(hand) => "hired-{hand.name}"
   }
 }

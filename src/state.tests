@@ -101,9 +101,9 @@ test "nobody plays your turn until your time is up" {
 
 test "nobody takes your saddle unless you hand it over" {
   expect is_allowed("bo", current => _ =
-    current.races.update("2", race => { race.entrants[1] = :stand_in("bo") }))
+    current.races.update("2", race => { race.entrants[1] = :stand_in("bo", 0) }))
   expect broken_rule("ann", current => _ = current.races.update("2", race => {
-    race.entrants[1] = each(:stand_in("bo"), :person("ann"), :hired(:abe))
+    race.entrants[1] = each(:stand_in("bo", 0), :person("ann"), :hired(:abe))
   })) == "nobody takes your saddle unless you hand it over"
 }
 

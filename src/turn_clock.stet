@@ -19,7 +19,7 @@ pub fn play_due_move(edit db: State, edit tx: Tx, id: Str) {
 
   move: Move = match race.entrants[field.seat()] {
     :hired(hand) => hands_move(db, id, field, hand.candor, Lots(tx.new_id()))
-    :stand_in(_) => hands_move(db, id, field, stand_in_candor, Lots(tx.new_id()))
+    :stand_in(_, _) => hands_move(db, id, field, stand_in_candor, Lots(tx.new_id()))
     :person(_) => {
       field.record(:ran_out_of_time)
       :ride(:one)  // Any horse can do that, so it gives nothing away about theirs.

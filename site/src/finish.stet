@@ -16,16 +16,14 @@ pub view Finish(race: RaceView, field: Field, winner: Int) {
   <div class="card stack result seat-{winner}" role="status">
     <HorsePicture horse={@horse} is_ridden={true}/>
     <h2>
-      if @named.entrant is :stand_in(_) {
-        "{@named.name}'s stand-in wins!"
-      } else if winner == race.my_seat {
+      if winner == race.my_seat and @named.entrant is :person(_) {
         "You win!"
       } else {
-        "{@named.name} wins!"
+        "{@named.entrant.in_saddle(@named.name)} wins!"
       }
     </h2>
     <p>
-      "{names.horse(@horse)} brought the mail home in round {field.round}, {@margin.with_noun("space", "spaces")} ahead."
+      "{names.horse(@horse)} brought the mail home in round {field.round}, and won by {@margin.with_noun("space", "spaces")}."
     </p>
     <button
       class="primary"

@@ -5,6 +5,7 @@ import widgets/relative_time { RelativeTime }
 import ../../src/entering
 import ../../src/home { RaceSummary, Status }
 import ./layout { Shell }
+import ./poster { Poster }
 
 view HomeScreen() at "/" in Shell {
   live races = await Server.home.races()
@@ -36,6 +37,7 @@ view HomeScreen() at "/" in Shell {
   </header>
   if @races.current.is_empty() {
     <div class="empty">
+      <Poster/>
       <h2>"The mail won't carry itself"</h2>
       <p>
         "Host a race and invite your friends, or join one with its code. If nobody's about, you can hire riders to race against."
@@ -58,7 +60,25 @@ view RaceCard(race: RaceSummary) {
   <li class="card" class.urgent={race.status is :my_turn}>
     <h3><a href="/races/{race.id}">{race.title}</a></h3>
     <StatusBadge status={race.status}/>
-    <p>{race.riders.join(", ")}</p>
+    if not race.spaces.is_empty() {
+      <div class="progress" aria-hidden="true">
+        for seat, space in race.spaces key seat {
+          <i
+            class="dot seat-{seat}"
+            style.left="{100 * space / race.length}%"
+            style.top="{seat % 3 * 4}px"
+          ></i>
+        }
+      </div>
+    }
+    <p class="entered">
+      for seat, name in race.riders key seat {
+        <span>
+          if not race.spaces.is_empty() { <i class="dot seat-{seat}"></i> }
+          {name}
+        </span>
+      }
+    </p>
     <small class="muted">
       "{race.length} spaces · opened " <RelativeTime at={race.opened} is_past={true}/>
     </small>

@@ -19,13 +19,12 @@ pub view Lobby(race: RaceView) {
   <header>
     <hgroup><h1>{race.plan.title}</h1><PlanFacts plan={race.plan}/></hgroup>
     if race.is_host {
-      <a class="button ghost" href="/races/{race.id}/trail">
+      <a class="button" href="/races/{race.id}/trail">
         <Icon name={icons.pencil}/>"Change the trail"
       </a>
-      <button class="ghost" on.click={await call_off(race.id)}>"Call it off"</button>
+      <button on.click={await call_off(race.id)}>"Call it off"</button>
     } else {
       <button
-        class="ghost"
         on.click={
           await Server.entering.leave(race.id)
           router.replace("/")

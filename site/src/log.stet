@@ -10,15 +10,29 @@ pub view RaceLog(race: RaceView, field: Field) {
       <p class="muted">"The mail is loaded, and the riders are at the line."</p>
     }
     <div class="log story" role="log" aria-label="The story so far" tabindex="0">
+      <Handovers race={race} at={field.log.size}/>
       for i, entry in reverse field.log key i {
         if field.log.get(i + 1)?.round != entry.round { <h3>"Round {entry.round}"</h3> }
         <p class="seat-{entry.seat}" class.notable={entry.deed is not :rode(_, _)}>
           <strong>{race.riders[entry.seat].name}</strong>
           " {told(race, entry)}"
         </p>
+        <Handovers race={race} at={i}/>
       }
     </div>
   </div>
+}
+
+// Those who left when the log had `at` entries. What's told of them after that is their stand-in's
+// doing.
+view Handovers(race: RaceView, at: Int) {
+  for seat, rider in race.riders key seat {
+    if rider.entrant is :stand_in(_, since) and since == at {
+      <p class="seat-{seat} notable">
+        <strong>{rider.name}</strong>" handed the reins to a stand-in."
+      </p>
+    }
+  }
 }
 
 fn told(race: RaceView, entry: Entry) -> Text {

@@ -50,7 +50,8 @@ pub view WaitingHorse(race: RaceView, field: Field, stall: Stall) {
       </small>
       <Reputation field={field} seat={tag.seat}/>
     } else {
-      <small class="claim muted">"Nobody has ridden this one"</small>
+      (least, most) = field.unridden_range()
+      <small class="claim muted">"Not yet ridden: {least} to {most}"</small>
     }
   </div>
 }

@@ -49,12 +49,8 @@ view RiderTile(race: RaceView, field: Field, seat: Int) {
     <span class="pin" aria-hidden="true">{initial(@named.name)}</span>
     <div>
       <strong>
-        {@named.name}
-        if @named.entrant is :stand_in(_) {
-          "'s stand-in"
-        } else if seat == race.my_seat {
-          " (you)"
-        }
+        {@named.entrant.in_saddle(@named.name)}
+        if seat == race.my_seat and @named.entrant is :person(_) { " (you)" }
       </strong>
       <small class="muted">
         "On {names.horse(@rider.horse)}, "

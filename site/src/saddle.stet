@@ -16,7 +16,11 @@ pub view Saddle(race: RaceView, field: Field) {
   <div class="card stack saddle seat-{race.my_seat}" class.my-turn={@is_my_turn} tabindex="-1">
     <div class="row turn">
       <h2 aria-live="polite">
-        if @is_my_turn { "Your turn" } else { "Waiting for {@mover.name}" }
+        if @is_my_turn {
+          "Your turn"
+        } else {
+          "Waiting for {@mover.entrant.in_saddle(@mover.name)}"
+        }
       </h2>
       if @mover.entrant is :person(_) and race.due is some(due) { <Countdown due={due} key={due}/> }
     </div>

@@ -11,7 +11,7 @@ view StandingsScreen() at "/standings" in Shell {
     data_table.column("wins", "Wins", numeric: true),
     data_table.column("boasts", "Boasts", numeric: true),
     data_table.column("honest", "Called honest", numeric: true),
-    data_table.column("foul", "Cried foul on", numeric: true),
+    data_table.column("foul", "Called foul", numeric: true),
   ]
   live table = data_table.table(@rows, row => row.id, @columns, is_paged: false)
 

@@ -83,4 +83,5 @@
 
 .result { justify-items: center; align-items: center; text-align: center; overflow-wrap: anywhere; border-color: var(--rider); box-shadow: 0 0 0 2px var(--rider) }
 .result .horse-picture { box-sizing: content-box; width: 8rem; padding: 1.5rem 1.2rem; border-radius: 50%; background: #f0d9a8 }
+.result button { align-self: center; justify-self: center }
 .board .result h2 { font: 700 1.75rem var(--font-heading) }
