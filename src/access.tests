@@ -1,9 +1,18 @@
+import calls { Edit }
 import server/access_test { Customer }
-import server/scenarios { anonymous }
+import server/request_search
+import server/scenarios { TestClient, anonymous }
 import server/two_worlds
+import ../share/field { Boast }
+import ../share/plan { Plan }
 import ./account { joined, signed_in }
+import ./hosting { gather, look }
 import ./main { play }
 import ./people { invited }
+import ./race { sample_plan }
+import ./riding { Duel, start_duel }
+import ./talk
+import ./rematch
 
 // This fails if a user can see or change what's another's, or use what's only for staff. It finds
 // each export by itself. What the app is meant to share is listed here.
@@ -12,6 +21,8 @@ test "each route keeps users apart" with scenarios {
   access_test.run(play, set_up_users, [
     :shared("/_calls/account/join"),
     :shared("/_calls/reset/*"),
+    :shared("/_calls/watching/time"),
+    :shared_input("/_calls/entering/invitation /_calls/entering/join", "code"),
   ])
 }
 
@@ -27,7 +38,32 @@ test "only staff can tell what a member's email address is" with scenarios {
       () => admin.post_call(Server.people.invite("Ann", "ann@example.com", :member)),
       () => admin.post_call(Server.people.invite("Ann", "amy@example.com", :member)),
     )
+
+    id = gather(bo, [])
+    _ = bo.send(Server.hosting.change_plan(id, Edit.of(sample_plan(), sample_plan())))
   })
+}
+
+test "nobody outside a race can tell what its riders do or say, not even an admin" with scenarios {
+  set_time_limit(5m)
+  two_worlds.run(play, worlds => {
+    (duel, mal) = (start_duel(), joined("mal"))
+    _ = Duel.start(mal, joined("cy"), sample_plan())
+    _ = worlds.secretly(
+      owner: duel.first,
+      outsiders: [mal, signed_in("admin"), anonymous()],
+      () => {
+        duel.ride([:two])
+        duel.first.post_call(Server.talk.say(duel.id, "Catch me"))
+      },
+    )
+  })
+}
+
+test "no request breaks a rule, or makes the server panic" (seed: request_search.Seed)
+    with scenarios {
+  set_time_limit(5m)
+  request_search.run(play, seed, set_up_users)
 }
 
 // List what a lower role may use after `except`, so that a route that's added later is refused too.
@@ -43,11 +79,35 @@ fn set_up_users(name: Str) -> Customer {
   expect signed_out.post("/_calls/sign_out", "").status() == 204
   ((clerk, _), (leaver, leaver_id)) =
     (invited("clerk-{name}", :staff), invited("left-{name}", :staff))
+  friend = joined("friend-{name}")
+  race_together(name, user, friend, leaver)
   Customer {
-    people: [user],
-    staff: [copy admin, copy clerk],  // They may see every user's data.
+    people: [user, friend],
+    staff: [copy admin, copy clerk],  // riding.tests checks that they can't see a race.
     staff_only: ["/_calls/people/*"],
     refused: [(signed_out, "/_calls/account/my_name"), (clerk, only_for_admins)],
     leavers: [(leaver, admin.new_call(Server.people.set_disabled(leaver_id, true)))],
   }
+}
+
+// Takes a race through every step, and leaves one at each stage for the test to try.
+fn race_together(name: Str, host: TestClient, friend: TestClient, spare: TestClient) {
+  plan = Plan { ..sample_plan(), title: "{name}'s race", clock: :by_mail }
+  won = Duel.start(host, friend, plan)
+  won.win_for(0)
+  _ = host.send(Server.rematch.ride_again(won.id))
+
+  duel = Duel.start(host, friend, plan)
+  horse = duel.field().riders[0].horse
+  duel.ride([:two, :one, :one])
+  duel.swap(duel.field().stalls[0].horse, Boast { strength: 18, words: "says {name}" })
+  duel.ride([:one])
+  duel.swap(horse, Boast { strength: 18 })
+  duel.second.send(Server.riding.judge(duel.id, duel.field().turn(), :foul))
+
+  gathering = gather(host, [friend, spare], plan: plan)
+  host.send(Server.hosting.hire(gathering, :abe))
+  host.send(Server.hosting.hire(gathering, :sal))
+  host.send(Server.hosting.remove(gathering, :hired(:abe)))
+  host.send(Server.talk.say(gathering, "{name} is ready"))
 }

@@ -17,7 +17,10 @@ with scenarios
 pub data Duel { id: Text, first: TestClient, second: TestClient }
 
 pub fn start_duel(plan: Plan = sample_plan()) -> Duel {
-  (ann, bo) = (joined("ann"), joined("bo"))
+  Duel.start(joined("ann"), joined("bo"), plan)
+}
+
+pub fn Duel.start(ann: TestClient, bo: TestClient, plan: Plan) -> Duel {
   id = gather(ann, [bo], plan: plan)
   ann.send(Server.hosting.start(id))
   if look(ann, id).my_seat == 0 {
