@@ -67,7 +67,12 @@ pub data Turn { round: Int, horse: Horse }
 
 pub fn Field.turn(self) -> Turn { Turn { round: @round, horse: @rider().horse } }
 
-pub fn Field.is_over(self) -> Bool { @riders.any(rider => rider.space >= @finish) }
+pub fn Field.is_over(self) -> Bool {
+  // The rules and the code both call this, so only this claim would notice a mistake in it.
+  claim result == not @riders.all(rider => rider.space < @finish)
+
+  @winner() is not none
+}
 
 pub fn Field.winner(self) -> Int? { @riders.find_where(rider => rider.space >= @finish) }
 

@@ -28,6 +28,8 @@ pub fn remarks(db: State, user: User, id: Str) -> List<((Text, Text), Remark)> {
   db.remarks.all().under(id).to_list()
 }
 
+// ## Before the start
+
 // Whoever has the code may see who has entered, and the trail.
 pub fn invitation(db: State, code: Str) -> (Text, Race) {
   db.races.find(it => it.code, codes.tidy(code))
@@ -53,6 +55,17 @@ pub fn race_to_leave(db: State, user: User, id: Str) -> Race {
 
   saved
 }
+
+pub fn check_has_room(saved: Race) {
+  check_not_started(saved)
+  if saved.is_full() { fail calls.invalid("That race already has six riders.") }
+}
+
+fn check_not_started(saved: Race) {
+  if saved.has_started() { fail calls.invalid("That race has already set off.") }
+}
+
+// ## Playing
 
 // A race in which it's the user's turn, and the one that they think it is.
 pub fn race_to_play(db: State, user: User, id: Str, turn: Turn) -> Race {
@@ -95,8 +108,12 @@ fn saddle(saved: Race, user: User) -> Int {
   saved.entrants.find(:person(user.id)) else fail calls.forbidden("You've handed over the reins.")
 }
 
+// ## Strengths
+
 // The strength of the horse that the user is riding, if they are.
 pub fn own_strength(db: State, user: User, id: Str) -> Strength? {
+  claim if result is not none { db.races.row(id)?.entrants.has(:person(user.id)) == true }
+
   saved = try db.races.get(id)
   strength_under(db, id, try saved.field, try saved.entrants.find(:person(user.id)))
 }
@@ -113,13 +130,4 @@ fn strength_under(db: State, id: Str, field: Field, seat: Int) -> Strength? {
   stored = try db.strengths.get(id)
   strengths = try stored.read(private_rows.read_as(id))
   strengths[field.riders[seat].horse]
-}
-
-pub fn check_has_room(saved: Race) {
-  check_not_started(saved)
-  if saved.is_full() { fail calls.invalid("That race already has six riders.") }
-}
-
-fn check_not_started(saved: Race) {
-  if saved.has_started() { fail calls.invalid("That race has already set off.") }
 }

@@ -13,6 +13,7 @@ import ./race { sample_plan }
 import ./riding { Duel, start_duel }
 import ./talk
 import ./rematch
+import ./entering
 
 // This fails if a user can see or change what's another's, or use what's only for staff. It finds
 // each export by itself. What the app is meant to share is listed here.
@@ -41,6 +42,9 @@ test "only staff can tell what a member's email address is" with scenarios {
 
     id = gather(bo, [])
     _ = bo.send(Server.hosting.change_plan(id, Edit.of(sample_plan(), sample_plan())))
+    duel = Duel.start(bo, joined("cy"), sample_plan())
+    duel.win_for(0)
+    _ = bo.send(Server.rematch.ride_again(duel.id))
   })
 }
 
@@ -63,7 +67,7 @@ test "nobody outside a race can tell what its riders do or say, not even an admi
 test "no request breaks a rule, or makes the server panic" (seed: request_search.Seed)
     with scenarios {
   set_time_limit(5m)
-  request_search.run(play, seed, set_up_users)
+  request_search.run(play, seed, set_up_users, requests: 300)
 }
 
 // List what a lower role may use after `except`, so that a route that's added later is refused too.
@@ -106,6 +110,13 @@ fn race_together(name: Str, host: TestClient, friend: TestClient, spare: TestCli
   duel.second.send(Server.riding.judge(duel.id, duel.field().turn(), :foul))
 
   gathering = gather(host, [friend, spare], plan: plan)
+  _ = host.send(Server.hosting.change_plan(gathering, Edit.of(plan, Plan {
+    ..plan,
+    title: "{name}'s night race",
+  })))
+
+  friend.send(Server.entering.leave(gathering))
+  _ = friend.send(Server.entering.join(look(host, gathering).code))
   host.send(Server.hosting.hire(gathering, :abe))
   host.send(Server.hosting.hire(gathering, :sal))
   host.send(Server.hosting.remove(gathering, :hired(:abe)))

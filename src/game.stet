@@ -41,6 +41,16 @@ pub fn Game.ride(edit self, pace: Pace) {
     == (not before.field.is_over() and price <= had and rider.space + spaces <= before.field.finish)
   claim if fails { identical(self, before) }
 
+  // The rider wins just when this ride takes them to the finish.
+  claim if succeeds {
+    @field.winner()
+      == (if rider.space + spaces == before.field.finish {
+        some(before.field.seat())
+      } else {
+        none
+      })
+  }
+
   // Nobody is ever stuck, however tired their horse is.
   claim if pace is :one and not before.field.is_over() { succeeds }
 
@@ -54,7 +64,8 @@ pub fn Game.ride(edit self, pace: Pace) {
 
   // Of the other horses, only those that are waiting change, by one at the end of a round.
   claim every horse: Horse {
-    rests = before.field.is_waiting(horse) and @field.round > before.field.round
+    rests =
+      before.field.stalls.any(stall => stall.horse == horse) and @field.round > before.field.round
     if horse != rider.horse {
       @strengths[horse] == min(before.strengths[horse] + (if rests { 1 } else { 0 }), full_strength)
     }

@@ -102,6 +102,17 @@ test "nobody hosts more than twenty unfinished races" {
   })
 }
 
+test "the server refuses a trail that the editor would never make" {
+  play(() => {
+    ann = joined("ann")
+    posts =
+      each(`[]`, `[{"space":10,"horses":1}]`, `[{"space":4,"horses":1},{"space":4,"horses":1}]`)
+    body = `{"plan":{"title":"A","clock":"easy","trail":{"length":10,"posts":` + posts + "}}}"
+    expect ann.post("/_calls/hosting/open", body)
+      .contains("Put 1 to 8 posts between the start and the finish.")
+  })
+}
+
 // ## Through the page
 
 test "a host lays out a trail on the map, and gets just that trail" with test_tabs {
