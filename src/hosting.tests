@@ -1,7 +1,7 @@
 import tasks
 import test_tabs { css }
 import server/scenarios { TestClient, becomes_true }
-import ../share/trail { Post, Trail }
+import ../share/trail { Post, Route, Trail }
 import ./account { joined }
 import ./entering
 import ./home
@@ -203,5 +203,21 @@ test "riders see the host change the trail, and are told if the race is called o
       5s,
       () => guest.is_visible("You aren't in that race, or it has been called off."),
     )
+  })
+}
+
+test "a host who edits the trail on two devices isn't left with one that can't be raced"
+    with test_tabs {
+  play(() => {
+    ann = joined("ann")
+    id = gather(ann, [], plan: Plan { ..sample_plan(), trail: Route.mail_run.trail() })
+    (laptop, phone) =
+      (ann.open_tab("/races/{id}/trail"), ann.open_tab("/races/{id}/trail", browser: "phone"))
+    laptop.click("Post at space 23")
+    phone.type("Length", "22")
+    phone.click("Save")
+    expect becomes_true(5s, () => laptop.is_visible("Start the trail again"))
+    laptop.click("Start the trail again")
+    expect laptop.texts(css(".post .marker")) == ["5", "10", "15", "20"]
   })
 }

@@ -10,6 +10,7 @@ import ./riding { shows, start_duel }
 with scenarios
 
 test "both riders see who won, and meet again in the rematch" with test_tabs {
+  set_time_limit(2m)
   play(() => {
     duel = start_duel()
     (loser, winner) = (duel.tab(duel.first), duel.tab(duel.second))

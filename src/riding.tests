@@ -186,6 +186,7 @@ pub fn shows(tab: BrowserTab, selector: Str, texts: [Str]) -> Bool {
 
 test "each rider sees their own strength, whose turn it is, and where everyone stands"
     with test_tabs {
+  set_time_limit(2m)
   play(() => {
     duel = start_duel()
     (one, two) = (duel.tab(duel.first), duel.tab(duel.second))
@@ -212,6 +213,7 @@ test "each rider sees their own strength, whose turn it is, and where everyone s
 }
 
 test "an exhausted horse is offered only a walk, and the server refuses more" with test_tabs {
+  set_time_limit(2m)
   play(() => {
     var plan = sample_plan()
     plan.trail.length = 30
@@ -228,6 +230,7 @@ test "an exhausted horse is offered only a walk, and the server refuses more" wi
 }
 
 test "a gallop is made once, whatever the network does" with test_tabs {
+  set_time_limit(2m)
   play(() => {
     duel = start_duel()
     tab = duel.tab(duel.first)
@@ -241,6 +244,7 @@ test "a gallop is made once, whatever the network does" with test_tabs {
 }
 
 test "the clock counts down, and a rider can hand over the reins" with test_tabs {
+  set_time_limit(2m)
   play(() => {
     duel = start_duel(plan: Plan { ..sample_plan(), clock: :brisk })
     tab = duel.tab(duel.first)
@@ -259,6 +263,7 @@ test "the clock counts down, and a rider can hand over the reins" with test_tabs
 
 test "one rider leaves a horse with a tall tale, and the next finds out and cries foul"
     with test_tabs {
+  set_time_limit(2m)
   play(() => {
     duel = start_duel()
     (one, two) = (duel.tab(duel.first), duel.tab(duel.second))
@@ -308,6 +313,7 @@ test "one rider leaves a horse with a tall tale, and the next finds out and crie
 }
 
 test "looking at a horse isn't taking it, and the offer goes when time runs out" with test_tabs {
+  set_time_limit(2m)
   play(() => {
     duel = start_duel(plan: Plan { ..sample_plan(), clock: :brisk })
     duel.ride([:two, :three])

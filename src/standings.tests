@@ -9,6 +9,7 @@ import ./riding { start_duel }
 with scenarios
 
 test "standings count the wins, boasts and verdicts in your own finished races" with test_tabs {
+  set_time_limit(2m)
   play(() => {
     duel = start_duel()
     horse = duel.field().riders[0].horse

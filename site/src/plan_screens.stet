@@ -59,6 +59,12 @@ view PlanFields(edit plan: Draft<Plan>, children: view()) {
   <div class="stack">
     if @plan.trail.value() is some(trail) {
       <TrailEditor trail={trail} on.change={@plan.trail.set(value)}/>
+    } else {
+      // Two good trails can merge into a bad one, if the host edits on two devices.
+      <p class="alert warning">"These changes don't fit with those that you made elsewhere."</p>
+      <button type="button" on.click={@plan.trail.set(Route.mail_run.trail())}>
+        "Start the trail again"
+      </button>
     }
   </div>
   <div class="card stack">

@@ -1,4 +1,5 @@
 // Changing horses: choosing one, boasting of your own, and judging the boast that you believed.
+import calls
 import icons { Icon }
 import widgets/dialog
 import ../../share/boasts
@@ -63,7 +64,9 @@ view BoastDialog(race: RaceView, field: Field, stall: Stall, strength: Strength,
     <form
       data-never-store=""
       on.submit={
-        boast = Boast { strength: @claimed, words: BoastWords.of(@words.trim()) else "" }
+        said =
+          BoastWords.of(@words.trim()) else fail calls.invalid("Keep the boast to 80 characters.")
+        boast = Boast { strength: @claimed, words: said }
         await Server.riding.swap(race.id, field.turn(), stall.horse, boast)
       }
     >
