@@ -15,7 +15,7 @@ These hold for every input, given that Stet's store does what it says.
 - **A ride** of one, two or three spaces costs one, three or six, and is refused only if the horse can't pay, it would pass the finish, or the race is over. An exhausted horse can always walk one space. The rider who reaches the finish is the winner. The only other horses that change are those that are waiting, which gain one when a round ends, up to 18 (src/game.stet).
 - **A swap** works just when that horse is waiting at the rider's space, they haven't swapped this turn, and the race is on. It leaves their horse there with their boast, and never gives a horse two riders (src/game.stet).
 - **The race screen's query shows you your own horse's strength,** and nothing in its reply depends on any other's. Whether a swap is accepted doesn't depend on any strength (src/secrecy.stet). The compiler checks that only four functions can read a strength at all (src/main.stet). Players can still guess from how a horse is ridden, and from what's said of it, which is the game.
-- **No call or job** can take a swap back, take over someone's saddle, move anything once the race is won, or change a trail unless it's the host's call before the start. None plays your turn before its deadline (src/state.stet). Setting that deadline is only tested.
+- **No call or job** can take a swap back, take over someone's saddle, move anything once the race is won, or change a trail unless it's the host's call before the start. Nobody else plays your turn before its deadline (src/state.stet). Setting that deadline is only tested.
 
 ## What's checked on every change
 A change that would break one of these isn't saved: no horse is in a race twice, a trail's posts are between its ends, each strength moves by just what was ridden or rested, and only a race's riders talk in it.

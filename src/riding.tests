@@ -4,6 +4,7 @@ import server/scenarios { TestClient, anonymous, becomes_true, kill, start, wait
 import ../share/field { Field }
 import ../share/names
 import ../share/plan { Plan }
+import ../share/trail { Post }
 import ./account { joined, signed_in }
 import ./entering
 import ./hosting { gather, look }
@@ -199,6 +200,8 @@ test "each rider sees their own strength, whose turn it is, and where everyone s
     ])
 
     one.click("Gallop 3")
+    expect shows(one, ".mount h3", [names.horse(duel.field().riders[0].horse)])
+    expect shows(one, ".pace:first-child .where", ["to space 4"])
     expect shows(one, ".strength", ["{had - 6} of 18 strength"])
       and one.count(css(".pips .full")) == had - 6
     expect shows(two, ".turn h2", ["Your turn"])
@@ -326,5 +329,38 @@ test "looking at a horse isn't taking it, and the offer goes when time runs out"
     wait(65s)
     expect tab.count(css("dialog")) == 0 and duel.field().stalls == before.stalls
     expect tab.is_visible("{duel.name_of(duel.first)} ran out of time.")
+  })
+}
+
+test "a rider can vouch for a true boast" with test_tabs {
+  set_time_limit(2m)
+  play(() => {
+    duel = start_duel()
+    horse = duel.field().riders[0].horse
+    duel.ride([:two, :one, :one])
+    duel.swap(duel.field().stalls[0].horse, Boast { strength: duel.strength(duel.first) })
+    duel.ride([:one])
+    duel.swap(horse, Boast { strength: 0 })
+    tab = duel.tab(duel.second)
+    expect tab.texts(css(".judgment strong")) is [promised, found] and promised == found
+    tab.click("Call it honest")
+    expect shows(tab, ".riders .seat-0 .badge", ["1 honest"]) and not tab.is_visible("Cry foul")
+  })
+}
+
+test "a gallop past the finish isn't offered, and the server refuses it" with test_tabs {
+  set_time_limit(2m)
+  play(() => {
+    var plan = sample_plan()
+    plan.trail.posts = [Post { space: 9, horses: 1 }]
+    duel = start_duel(plan: plan)
+    while duel.field().rider().space < 9 { duel.ride([:one]) }
+    duel.swap(duel.field().stalls[0].horse, Boast { strength: 0 })  // It has had nine rounds' rest.
+    tab = duel.tab(duel.mover())
+    expect shows(tab, ".where", ["to the finish", "too far", "too far"])
+    expect tab.is_disabled("Gallop 2") and tab.is_disabled("Gallop 3")
+    expect duel.ride([:two]) fails e and e.message == "The finish is closer than that."
+    tab.click("Gallop 1")
+    expect tab.is_visible("You win!")
   })
 }
