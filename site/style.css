@@ -14,7 +14,14 @@
 .slim { max-width: 28rem }
 
 /* A map, with a panel beside it. */
-.board { display: grid; grid-template-columns: minmax(0, 1fr) 22rem; gap: 1.5rem; align-items: start; max-width: none }
+.board {
+  display: grid;
+  grid-template-columns: minmax(0, 1fr) 22rem;
+  gap: 1.5rem;
+  align-items: start;
+  max-width: none;
+}
+
 .board h2 { font-size: 1.125rem }
 
 @media (width < 60rem) {
@@ -22,14 +29,38 @@
   .board > .lead { order: -1 }
 }
 
-.race-cards { display: grid; grid-template-columns: repeat(auto-fill, minmax(17rem, 1fr)); gap: 1rem; padding: 0 }
-.race-cards li { position: relative; display: grid; gap: 0.5rem; justify-items: start; align-content: start; margin: 0; overflow-wrap: anywhere }
+.race-cards {
+  display: grid;
+  grid-template-columns: repeat(auto-fill, minmax(17rem, 1fr));
+  gap: 1rem;
+  padding: 0;
+}
+
+.race-cards li {
+  position: relative;
+  display: grid;
+  gap: 0.5rem;
+  justify-items: start;
+  align-content: start;
+  margin: 0;
+  overflow-wrap: anywhere;
+}
+
 .race-cards li:hover, .race-cards .urgent { border-color: var(--primary) }
 .race-cards h3 { font-size: 1.125rem }
 .race-cards a { color: inherit; text-decoration: none }
 .race-cards a::after { content: ""; position: absolute; inset: 0 }
 .race-cards li > * { margin: 0 }
-.progress { position: relative; justify-self: stretch; height: 1.25rem; border-radius: 1rem; border-inline: 0.6rem solid transparent; background: var(--ground) }
+
+.progress {
+  position: relative;
+  justify-self: stretch;
+  height: 22px;
+  border-radius: 1rem;
+  border-inline: 0.6rem solid transparent;
+  background: var(--ground);
+}
+
 .progress .dot { position: absolute; translate: -50%; box-shadow: 0 0 0 1px #fff }
 .dot { flex: none; width: 0.75rem; height: 0.75rem; border-radius: 50%; background: var(--rider) }
 .entered { display: flex; flex-wrap: wrap; gap: 0.1rem 0.9rem }
@@ -47,7 +78,17 @@
   gap: 0.5rem;
   padding: 0;
 
-  li { display: flex; align-items: center; gap: 0.25rem; margin: 0; padding: 0.5rem 0.75rem; border: 1px solid var(--border); border-radius: var(--radius); background: var(--card) }
+  li {
+    display: flex;
+    align-items: center;
+    gap: 0.25rem;
+    margin: 0;
+    padding: 0.5rem 0.75rem;
+    border: 1px solid var(--border);
+    border-radius: var(--radius);
+    background: var(--card);
+  }
+
   div { display: grid; flex: 1 }
 }
 
@@ -55,8 +96,25 @@
 .welcome h1 { font-size: clamp(2rem, 5vw, 3.25rem) }
 .welcome hgroup p { font-size: 1.125rem }
 
-.rules { display: grid; grid-template-columns: repeat(auto-fill, minmax(19rem, 1fr)); gap: 1rem; padding: 0 }
-.rules li { display: grid; grid-template-columns: auto 1fr; gap: 0.4rem 0.75rem; align-content: start; margin: 0; padding: 1.25rem; border: 1px solid var(--border); border-radius: var(--radius); background: var(--card) }
+.rules {
+  display: grid;
+  grid-template-columns: repeat(auto-fill, minmax(19rem, 1fr));
+  gap: 1rem;
+  padding: 0;
+}
+
+.rules li {
+  display: grid;
+  grid-template-columns: auto 1fr;
+  gap: 0.4rem 0.75rem;
+  align-content: start;
+  margin: 0;
+  padding: 1.25rem;
+  border: 1px solid var(--border);
+  border-radius: var(--radius);
+  background: var(--card);
+}
+
 .rules svg { width: 1.5rem; height: 1.5rem; color: var(--primary-text) }
 .rules h3 { margin: 0; font-size: 1rem }
 .rules p { grid-column: 2; margin: 0 }

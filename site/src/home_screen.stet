@@ -66,7 +66,7 @@ view RaceCard(race: RaceSummary) {
           <i
             class="dot seat-{seat}"
             style.left="{100 * space / race.length}%"
-            style.top="{seat % 3 * 4}px"
+            style.top="{seat * 2}px"
           ></i>
         }
       </div>

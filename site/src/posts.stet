@@ -48,7 +48,7 @@ pub view WaitingHorse(race: RaceView, field: Field, stall: Stall) {
           ", which would be {field.promised(tag)} by now"
         }
       </small>
-      <Reputation field={field} seat={tag.seat}/>
+      <Reputation field={field} seat={tag.seat} label="Past boasts:"/>
     } else {
       (least, most) = field.unridden_range()
       <small class="claim muted">"Not yet ridden: {least} to {most}"</small>

@@ -62,11 +62,12 @@ view RiderTile(race: RaceView, field: Field, seat: Int) {
 }
 
 // What the others have said of this rider's boasts, in this race.
-pub view Reputation(field: Field, seat: Int) {
+pub view Reputation(field: Field, seat: Int, label: Str = "") {
   live honest = field.verdicts_on(seat, :honest)
   live foul = field.verdicts_on(seat, :foul)
 
   <span class="reputation">
+    if @honest + @foul > 0 and not label.is_empty() { <small class="muted">{label}</small> }
     if @honest > 0 { <span class="badge success">"{@honest} honest"</span> }
     if @foul > 0 { <span class="badge danger">"{@foul} foul"</span> }
   </span>

@@ -64,7 +64,13 @@
   .door { fill: #3d2415 }
   .window { fill: #ffdf8e }
   .shoe { fill: none; stroke: var(--map-ink); stroke-width: 3 }
-  .place { font: 700 17px var(--font-heading); stroke: var(--ground); stroke-width: 5; paint-order: stroke }
+
+  .place {
+    font: 700 17px var(--font-heading);
+    stroke: var(--ground);
+    stroke-width: 5;
+    paint-order: stroke;
+  }
 
   .speech { font: italic 600 14px var(--font-heading); fill: #4a2c17 }
 

@@ -27,11 +27,38 @@
 
 @keyframes prance { 50% { translate: 0 -6px } }
 
-.riders { display: grid; grid-template-columns: repeat(auto-fill, minmax(min(13.5rem, 45%), 1fr)); gap: 0.5rem; padding: 0 }
-.riders li { display: flex; align-items: center; gap: 0.6rem; margin: 0; padding: 0.5rem 0.75rem; border: 1px solid var(--border); border-radius: var(--radius); background: var(--card) }
+.riders {
+  display: grid;
+  grid-template-columns: repeat(auto-fill, minmax(min(13.5rem, 45%), 1fr));
+  gap: 0.5rem;
+  padding: 0;
+}
+
+.riders li {
+  display: flex;
+  align-items: center;
+  gap: 0.6rem;
+  margin: 0;
+  padding: 0.5rem 0.75rem;
+  border: 1px solid var(--border);
+  border-radius: var(--radius);
+  background: var(--card);
+}
+
 .riders li[aria-current] { border-color: var(--rider); box-shadow: 0 0 0 1px var(--rider) }
 .riders li > div { display: grid; min-width: 0; overflow-wrap: anywhere }
-.riders .pin { display: grid; place-items: center; flex: none; width: 1.75rem; height: 1.75rem; border-radius: 50%; background: var(--rider); color: #fff; font-weight: 700 }
+
+.riders .pin {
+  display: grid;
+  place-items: center;
+  flex: none;
+  width: 1.75rem;
+  height: 1.75rem;
+  border-radius: 50%;
+  background: var(--rider);
+  color: #fff;
+  font-weight: 700;
+}
 
 /* The rider's own panel. */
 .saddle { outline: none }
@@ -40,7 +67,14 @@
 .turn .badge { flex: none; font-variant-numeric: tabular-nums }
 
 .mount { display: flex; align-items: center; gap: 1rem }
-.mount .horse-picture { width: 6.5rem; padding: 0.4rem; border-radius: var(--radius); background: #f0d9a8 }
+
+.mount .horse-picture {
+  width: 6.5rem;
+  padding: 0.4rem;
+  border-radius: var(--radius);
+  background: #f0d9a8;
+}
+
 .mount > div { display: grid; flex: 1; gap: 0.2rem }
 .strength strong { font: 700 1.75rem/1 var(--font-heading) }
 .pips { display: flex; gap: 2px }
@@ -49,22 +83,59 @@
 .pips .full { background: var(--success-mark) }
 
 .paces { display: grid; grid-template-columns: repeat(3, minmax(0, 1fr)); gap: 0.5rem }
-.pace { display: grid; align-content: start; gap: 0.15rem; height: auto; padding: 0.6rem 0.25rem; white-space: normal }
+
+.pace {
+  display: grid;
+  align-content: start;
+  gap: 0.15rem;
+  height: auto;
+  padding: 0.6rem 0.25rem;
+  white-space: normal;
+}
+
 .pace:enabled { background: var(--primary); color: var(--primary-foreground) }
 .pace:enabled:hover { background: var(--primary-hover) }
 .pace small { display: block; color: inherit; font-weight: 400 }
 .pace.to-post .where { font-weight: 700 }
 
 /* Waiting horses, and swapping for one. */
-.at-post { --gap: 0.6rem; padding: 0.75rem; border-radius: var(--radius); background: var(--warning-soft) }
+.at-post {
+  --gap: 0.6rem;
+  padding: 0.75rem;
+  border-radius: var(--radius);
+  background: var(--warning-soft);
+}
+
 .stalls { display: grid; gap: 0.5rem; padding: 0 }
 .stalls li { display: flex; align-items: center; gap: 0.6rem; margin: 0 }
 .stalls .horse-picture { padding: 0.2rem; border-radius: var(--radius); background: #f0d9a8 }
-.stalls .about { display: grid; flex: 1; justify-items: start; min-width: 0; overflow-wrap: anywhere }
+
+.stalls .about {
+  display: grid;
+  flex: 1;
+  justify-items: start;
+  min-width: 0;
+  overflow-wrap: anywhere;
+}
+
 .stalls q { font-style: italic }
-.post-grid { display: grid; grid-template-columns: repeat(auto-fill, minmax(16rem, 1fr)); gap: 1rem }
+
+.post-grid {
+  display: grid;
+  grid-template-columns: repeat(auto-fill, minmax(16rem, 1fr));
+  gap: 1rem;
+}
+
 .posts h3 { margin-block-end: 0.4rem; font-size: 1rem }
-.reputation { display: flex; flex-wrap: wrap; gap: 0.25rem; margin-block-start: 0.15rem }
+
+.reputation {
+  display: flex;
+  align-items: center;
+  flex-wrap: wrap;
+  gap: 0.25rem;
+  margin-block-start: 0.15rem;
+}
+
 .reputation:empty { display: none }
 
 .boast-dialog { width: 32rem }
@@ -74,14 +145,37 @@
 .lines { --gap: 0.35rem }
 
 .log { max-height: 14rem; overflow-y: auto; overflow-wrap: anywhere }
-.log h3 { margin-block: 0.75rem 0.25rem; font: 600 0.75rem var(--font-sans); letter-spacing: 0.05em; text-transform: uppercase; color: var(--muted-foreground) }
+
+.log h3 {
+  margin-block: 0.75rem 0.25rem;
+  font: 600 0.75rem var(--font-sans);
+  letter-spacing: 0.05em;
+  text-transform: uppercase;
+  color: var(--muted-foreground);
+}
+
 .log h3:first-child { margin-block-start: 0 }
 .log p { margin: 2px 0; padding: 0.15rem 0.6rem; border-inline-start: 3px solid var(--rider) }
 .log .notable { background: var(--warning-soft) }
 .talk { --gap: 0.6rem; --rider: var(--border) }
 .talk .mine { --rider: var(--primary) }
 
-.result { justify-items: center; align-items: center; text-align: center; overflow-wrap: anywhere; border-color: var(--rider); box-shadow: 0 0 0 2px var(--rider) }
-.result .horse-picture { box-sizing: content-box; width: 8rem; padding: 1.5rem 1.2rem; border-radius: 50%; background: #f0d9a8 }
+.result {
+  justify-items: center;
+  align-items: center;
+  text-align: center;
+  overflow-wrap: anywhere;
+  border-color: var(--rider);
+  box-shadow: 0 0 0 2px var(--rider);
+}
+
+.result .horse-picture {
+  box-sizing: content-box;
+  width: 8rem;
+  padding: 1.5rem 1.2rem;
+  border-radius: 50%;
+  background: #f0d9a8;
+}
+
 .result button { align-self: center; justify-self: center }
 .board .result h2 { font: 700 1.75rem var(--font-heading) }
