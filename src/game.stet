@@ -1,6 +1,6 @@
 // The rules of play. They're plain functions, which know nothing of accounts, clocks or the store.
 import ../share/horses { Horse, Pace, Strength, can_manage, cost, full_strength, herd_size, rested }
-import ../share/field { Boast, Field, Stall, Tag, Verdict }
+import ../share/field { Boast, Deed, Field, Stall, Tag, Verdict }
 
 // Every horse's strength, by its number.
 pub type Strengths = List<Strength> where it.size == herd_size
@@ -18,6 +18,15 @@ pub table Refusal  | message: Str {
 
 // The strength of the horse whose turn it is.
 pub fn Game.strength(self) -> Strength { @strengths[@field.rider().horse] }
+
+// The story is what it was, with one more deed by the rider whose turn it was.
+spec fn tells(before: Field, after: Field, is_deed: fn(Deed) -> Bool) -> Bool {
+  after.log.size == before.log.size + 1
+    and after.log[..before.log.size] == before.log
+    and after.log.last() is some(entry)
+    and (entry.round, entry.seat) == (before.round, before.seat())
+    and is_deed(entry.deed)
+}
 
 // Moves the rider whose turn it is, and ends that turn.
 pub fn Game.ride(edit self, pace: Pace) {
@@ -56,7 +65,8 @@ pub fn Game.ride(edit self, pace: Pace) {
 
   // The rider goes just that far and pays just that price. Nobody else moves or changes horses.
   claim if succeeds { @strengths[rider.horse] == had - price }
-  claim @field.riders.size == before.field.riders.size and @field.stalls == before.field.stalls
+  claim @field.riders.size == before.field.riders.size
+  claim @field.stalls == before.field.stalls and @field.finish == before.field.finish
   claim every seat, was in before.field.riders {
     gain = if succeeds and seat == before.field.seat() { spaces } else { 0 }
     @field.riders[seat].space == was.space + gain and @field.riders[seat].horse == was.horse
@@ -69,6 +79,12 @@ pub fn Game.ride(edit self, pace: Pace) {
     if horse != rider.horse {
       @strengths[horse] == min(before.strengths[horse] + (if rests { 1 } else { 0 }), full_strength)
     }
+  }
+
+  // The winning ride doesn't begin another turn, or rest any horse.
+  claim if @field.is_over() {
+    (@field.round, @field.turns_done) == (before.field.round, before.field.turns_done)
+      and @field.order == before.field.order
   }
 
   // Everyone rides once in a round, and then whoever is furthest behind goes first.
@@ -85,6 +101,32 @@ pub fn Game.ride(edit self, pace: Pace) {
           @field.riders[@field.order[i - 1]].space <= @field.riders[@field.order[i]].space
         }
     }
+  }
+
+  // Of two riders who are level when a round ends, the one who rode later goes first.
+  claim if @field.round > before.field.round {
+    every b in 0..@field.order.size {
+      every a in 0..b {
+        (first, second) = (@field.order[a], @field.order[b])
+        if @field.riders[first].space == @field.riders[second].space {
+          any late in 0..before.field.order.size {
+            before.field.order[late] == first and before.field.order[..late].has(second)
+          }
+        }
+      }
+    }
+  }
+
+  // The turn is over: the next rider may swap, and the chance to judge has gone.
+  claim if succeeds { not @field.has_swapped and @field.to_judge is none }
+
+  // The story gains this ride and nothing else, so it tells a walk just as it does a gallop of one.
+  claim if succeeds {
+    tells(
+      before.field,
+      @field,
+      deed => deed is :rode(told, to) and told == pace and to == rider.space + spaces,
+    )
   }
 
   if @field.is_over() { fail Refusal.race_is_over }
@@ -138,8 +180,9 @@ pub fn swap(edit field: Field, horse: Horse, take boast: Boast) {
   claim if fails { identical(field, before) } else { field.has_swapped }
 
   // The rider gets that horse, and nobody else loses theirs. Nobody moves, and the turn goes on.
-  claim (field.round, field.seat(), field.riders.size)
-    == (before.round, before.seat(), before.riders.size)
+  claim (field.round, field.turns_done, field.finish, field.riders.size)
+    == (before.round, before.turns_done, before.finish, before.riders.size)
+  claim field.order == before.order
   claim every seat, was in before.riders {
     field.riders[seat].space == was.space
       and field.riders[seat].horse
@@ -156,6 +199,15 @@ pub fn swap(edit field: Field, horse: Horse, take boast: Boast) {
       } else {
         was
       })
+  }
+
+  // The story has the same boast, and the one to judge is the one that came with the new horse.
+  claim if succeeds {
+    tells(before, field, deed => deed == :swapped(rider.space, rider.horse, old boast, horse))
+  }
+
+  claim every was in before.stalls {
+    if succeeds and was.horse == horse { field.to_judge == was.tag }
   }
 
   // Field's `where` never has to stop a swap, so none ever gives a horse two riders.
@@ -176,6 +228,13 @@ pub fn swap(edit field: Field, horse: Horse, take boast: Boast) {
 pub fn judge(edit field: Field, verdict: Verdict) {
   claim succeeds == (old field.to_judge is not none)
   claim identical(field, Field { ..old field, to_judge: none, log: field.log })
+
+  // The verdict goes in the story as it was given, against whoever made the boast.
+  claim match old field.to_judge {
+    some(judged) =>
+      tells(old field, field, deed => deed == :judged(judged.seat, field.rider().horse, verdict))
+    none => field.log == old field.log
+  }
 
   tag = field.to_judge.take() else fail Refusal.nothing_to_judge
   field.record(:judged(tag.seat, field.rider().horse, verdict))
