@@ -18,10 +18,13 @@ pub fn Lots.below(edit self, limit: Int) -> Int {
 // Includes both ends.
 pub fn Lots.between(edit self, low: Int, high: Int) -> Int {
   require low <= high
+  claim low <= result <= high
 
   low + @below(high - low + 1)
 }
 
 pub fn Lots.shuffle<T>(edit self, edit items: [T]) {
+  claim is_permutation(items, old items)
+
   for last in 1..items.size { items.swap(last, @below(last + 1)) }
 }

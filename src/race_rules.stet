@@ -2,8 +2,35 @@
 // change to these. They're written apart from game.stet, so that one slip can't be in both.
 import ../share/field { Field }
 import ../share/horses { full_strength, herd_size }
+import ../share/trail { Trail }
 import ./game { Strengths }
 import ./race { Race }
+
+// The finish is the trail's, each post has as many horses as the host gave it, and none waits
+// anywhere else.
+pub fn is_on_trail(field: Field, trail: Trail) -> Bool {
+  field.finish == trail.length
+    and field.stalls.all(stall => trail.posts.any(post => post.space == stall.space))
+    and trail.posts.all(
+      post => field.stalls.count(stall => stall.space == post.space) == post.horses
+    )
+}
+
+// Nobody has a head start, every seat has a turn, and nothing has been said of any horse.
+pub fn is_at_the_start(field: Field) -> Bool {
+  field.riders.all(rider => rider.space == 0)
+    and (every seat in 0..field.riders.size { field.order[seat] == seat })
+    and (field.round, field.turns_done, field.has_swapped) == (1, 0, false)
+    and field.stalls.all(stall => stall.tag is none)
+    and field.to_judge is none
+    and field.log.is_empty()
+}
+
+pub fn keeps_course(was: Field, now: Field) -> Bool {
+  now.finish == was.finish
+    and now.stalls.size == was.stalls.size
+    and every at, stall in was.stalls { now.stalls[at].space == stall.space }
+}
 
 // The field changes only at the hands of the rider whose turn it is, or once their time is up.
 pub fn is_played_in_turn(was: Race, now: Race?, user_id: Str, time: Moment) -> Bool {

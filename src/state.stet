@@ -99,6 +99,27 @@ pub State is saved_state.Stored {
     )
     proved require kept_plans
 
+    fair_start = races.all_changes(before.races, (_, old_race, new_race) => {
+      if old_race?.field is not none { return true }
+      race = new_race else return true
+      field = race.field else return true
+      race.host_id == tx.user_id
+        and race_rules.is_on_trail(field, race.plan.trail)
+        and race_rules.is_at_the_start(field)
+    })
+
+    kept_starts =
+      tx.keeps_rule("the host starts everyone level, on the trail as laid out", fair_start)
+    proved require kept_starts
+
+    same_course = races.all_changes(before.races, (_, old_race, new_race) => {
+      was = old_race?.field else return true
+      new_race?.field is some(now) and race_rules.keeps_course(was, now)
+    })
+
+    kept_course = tx.keeps_rule("the finish and the stalls stay where they are", same_course)
+    proved require kept_course
+
     in_turn = races.all_changes(before.races, (_, old_race, new_race) => {
       old_race is not some(was) or race_rules.is_played_in_turn(was, new_race, tx.user_id, tx.now)
     })

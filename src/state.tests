@@ -1,6 +1,6 @@
 // These tests break each rule in `State.rules` on purpose. The mutations never do, so nothing else
 // would notice if a rule were weakened or removed.
-import ../share/field { Boast }
+import ../share/field { Boast, Field, Stall, Tag }
 import ./game { Game, sample_game }
 import ./race { sample_race }
 
@@ -90,6 +90,47 @@ test "only the host changes or removes a trail, and only before the start" {
   expect not is_allowed("bo", current => current.races.remove("1"))
   expect not is_allowed("ann", current => _ =
     current.races.update("2", race => { race.plan = longer.plan }))
+}
+
+// Starts race "1" on the sample game, after `change` has had its way with that.
+fn start_race(edit current: State, change: fn(edit Field)) {
+  Game { field: dealt, strengths } = sample_game()
+  var field = dealt
+  change(edit field)
+  current.races.put("1", Race { ..sample_race(), field, due: Moment.epoch() + 10m })
+  current.strengths.put("1", Private("1", strengths))
+}
+
+const sample_tag = Tag { seat: 1, round: 1, boast: Boast { strength: 7, words: "Sound as a bell" } }
+
+test "the host starts everyone level, on the trail as laid out" {
+  rule = "the host starts everyone level, on the trail as laid out"
+  expect is_allowed("ann", current => start_race(edit current, _ => {}))
+  expect broken_rule(each("bo", ""), current => start_race(edit current, _ => {})) == rule
+  expect broken_rule("ann", current => start_race(edit current, field => match each(0..13) {
+    0 => field.finish = 11
+    1 => field.stalls.push(Stall { space: 4, horse: 9 })
+    2 => field.stalls.push(Stall { space: 6, horse: 9 })
+    3 => field.stalls[0].space = 6
+    4 => field.stalls.truncate(2)
+    5 => field.riders[0].space = 1
+    6 => field.order = [0, 0]
+    7 => field.round = 2
+    8 => field.turns_done = 1
+    9 => field.has_swapped = true
+    10 => field.stalls[0].tag = sample_tag
+    11 => field.to_judge = sample_tag
+    else => field.record(:ran_out_of_time)
+  })) == rule
+}
+
+test "the finish and the stalls stay where they are" {
+  expect broken_rule("ann", current => tamper(edit current, it => match each(0..4) {
+    0 => it.field.finish = 11
+    1 => it.field.stalls[2].space = 2
+    2 => it.field.stalls.push(Stall { space: 2, horse: 9 })
+    else => it.field.stalls.truncate(2)
+  })) == "the finish and the stalls stay where they are"
 }
 
 test "nobody plays your turn until your time is up" {
