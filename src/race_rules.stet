@@ -40,6 +40,24 @@ pub fn is_played_in_turn(was: Race, now: Race?, user_id: Str, time: Moment) -> B
     or (was.due is some(due) and due <= time)
 }
 
+// A person gets the race's whole time limit as their turn begins, and nothing cuts that short or
+// adds to it. A hired rider or a stand-in never holds the race up for more than a moment.
+pub fn keeps_time(was: Race?, now: Race, time: Moment) -> Bool {
+  field = now.field else return now.due == was?.due
+  if field.is_over() { return now.due is none or (was?.field == field and now.due == was?.due) }
+
+  rider = now.entrants[field.seat()]
+  is_same_turn = was is some(race) and race.field is some(earlier)
+    and (earlier.round, earlier.turns_done) == (field.round, field.turns_done)
+    and race.entrants[earlier.seat()] == rider
+
+  if rider is :person(_) {
+    now.due == (if is_same_turn { was?.due } else { some(time + now.plan.clock.limit) })
+  } else {
+    (is_same_turn and now.due == was?.due) or (now.due is some(due) and time <= due <= time + 2s)
+  }
+}
+
 pub fn keeps_result(was: Race, now: Race?) -> Bool { not was.is_over() or now?.field == was.field }
 
 // Seats are fixed at the start, or someone could look at a horse by taking another rider's place.

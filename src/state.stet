@@ -157,6 +157,13 @@ pub State is saved_state.Stored {
           (id, _, _) => strengths_add_up(before, after, id),
         ),
     )
+
+    on_time = races.all_changes(before.races, (_, old_race, new_race) => {
+      new_race is not some(now) or race_rules.keeps_time(old_race, now, tx.now)
+    })
+
+    kept_time = tx.keeps_rule("a turn gets its whole time, and no more", on_time)
+    proved require kept_time
   }
 }
 

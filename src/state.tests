@@ -39,15 +39,23 @@ fn is_allowed(user_id: Str, role: Int = 0, make_edit: fn(edit State)) -> Bool {
   broken_rule(user_id, role: role, make_edit) is none
 }
 
-// Edits the race that has started, with none of a mutation's checks.
-fn tamper(edit current: State, change: fn(edit Game) fails game.Refusal) {
+// Edits the race that has started, with none of a mutation's checks. If that ends the turn, the
+// next rider's ten minutes count from `at`.
+fn tamper(edit current: State, at: Duration = 0s, change: fn(edit Game) fails game.Refusal) {
   var race = current.races.get("2") else never
   var playing = Game {
     field: race.field else never,
     strengths: strengths_of(current, "2") else never,
   }
 
+  turn = (playing.field.round, playing.field.turns_done)
   change(edit playing) catch _ { panic("that move is refused") }
+  if playing.field.is_over() {
+    race.due = none
+  } else if (playing.field.round, playing.field.turns_done) != turn {
+    race.due = Moment.epoch() + at + 10m
+  }
+
   race.field = playing.field
   current.races.put("2", race)
   current.strengths.put("2", Private("2", playing.strengths))
@@ -137,7 +145,8 @@ test "nobody plays your turn until your time is up" {
   expect is_allowed("ann", current => tamper(edit current, it => it.ride(:two)))
   expect broken_rule(each("bo", ""), at: 59s, current => tamper(edit current, it => it.ride(:two)))
     == "nobody plays your turn until your time is up"
-  expect broken_rule("", at: 1m, current => tamper(edit current, it => it.ride(:one))) is none
+  expect broken_rule("", at: 1m, current => tamper(edit current, at: 1m, it => it.ride(:one)))
+    is none
 }
 
 test "nobody takes your saddle unless you hand it over" {
@@ -184,4 +193,57 @@ test "strength is spent only by riding, and regained only by resting" {
   })) == rule
 
   expect broken_rule("ann", current => tamper(edit current, it => { it.field.round += 1 })) == rule
+}
+
+fn set_due(edit current: State, due: Duration?, id: Str = "2") {
+  _ = current.races.update(id, race => { race.due = due.map(it => Moment.epoch() + it) })
+}
+
+const time_rule = "a turn gets its whole time, and no more"
+
+test "nobody moves a deadline in the middle of a turn, not even its rider" {
+  due: Duration? = each(some(0s), some(59s), some(61s), some(10m), none)
+  expect broken_rule(each("ann", "bo", ""), current => set_due(edit current, due)) == time_rule
+  expect broken_rule("ann", current => {
+    tamper(edit current, it => take_horse(edit it, 2))
+    set_due(edit current, due)
+  }) == time_rule
+}
+
+test "a turn begins with just the race's time limit" {
+  due: Duration? = each(some(0s), some(1m), some(599s), some(601s), none)
+  expect broken_rule("ann", current => {
+    tamper(edit current, it => it.ride(:one))
+    set_due(edit current, due)
+  }) == time_rule
+
+  expect broken_rule("ann", current => {
+    start_race(edit current, _ => {})
+    set_due(edit current, due, id: "1")
+  }) == time_rule
+}
+
+test "no clock runs before the start or after the finish" {
+  expect broken_rule("ann", current => set_due(edit current, 1m, id: "1")) == time_rule
+
+  var nearly = sample_state()
+  tamper(edit nearly, it => { it.field.riders[0].space = 9 })
+  expect broken_rule("ann", before: nearly, current => tamper(edit current, it => it.ride(:one)))
+    is none
+  expect broken_rule("ann", before: nearly, current => {
+    tamper(edit current, it => it.ride(:one))
+    set_due(edit current, each(1m, 10m))
+  }) == time_rule
+}
+
+fn hand_over(edit current: State, seat: Int, user_id: Str, due: Duration?) {
+  _ = current.races.update("2", race => { race.entrants[seat] = :stand_in(user_id, 0) })
+  set_due(edit current, due)
+}
+
+test "handing over the reins ends your own time, and nobody else's" {
+  expect is_allowed("ann", current => hand_over(edit current, 0, "ann", 1s))
+  expect broken_rule("ann", current => hand_over(edit current, 0, "ann", each(some(1m), none)))
+    == time_rule
+  expect broken_rule("bo", current => hand_over(edit current, 1, "bo", 1s)) == time_rule
 }
