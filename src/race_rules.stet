@@ -40,6 +40,28 @@ pub fn is_played_in_turn(was: Race, now: Race?, user_id: Str, time: Moment) -> B
     or (was.due is some(due) and due <= time)
 }
 
+// Only the rider whose turn it is goes anywhere, and the turn passes just when they do. Without
+// this, they could use their own turn to play or skip someone else's.
+pub fn takes_turns(was: Field, now: Field) -> Bool {
+  if now.riders.size != was.riders.size { return false }
+  others_stay = every seat, rider in was.riders { seat == was.seat() or now.riders[seat] == rider }
+  gain = now.riders[was.seat()].space - was.rider().space
+  others_stay and 0 <= gain <= 3 and if gain == 0 or now.is_over() {
+    (now.round, now.turns_done) == (was.round, was.turns_done) and now.order == was.order
+  } else if was.turns_done < was.order.size - 1 {
+    (now.round, now.turns_done) == (was.round, was.turns_done + 1) and now.order == was.order
+  } else {
+    (now.round, now.turns_done) == (was.round + 1, 0) and was.order.all(seat => now.order.has(seat))
+  }
+}
+
+// All that anyone else can do in a person's turn is to take them one space, on the same horse.
+pub fn only_walks_the_absent(was: Race, now: Field, user_id: Str) -> Bool {
+  field = was.field else return true
+  if now == field or was.entrants[field.seat()] is not :person(id) or id == user_id { return true }
+  now.riders.get(field.seat()) is some(next) and next.horse == field.rider().horse and next.space == field.rider().space + 1
+}
+
 // A person gets the race's whole time limit as their turn begins, and nothing cuts that short or
 // adds to it. A hired rider or a stand-in never holds the race up for more than a moment.
 pub fn keeps_time(was: Race?, now: Race, time: Moment) -> Bool {

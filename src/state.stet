@@ -164,6 +164,23 @@ pub State is saved_state.Stored {
 
     kept_time = tx.keeps_rule("a turn gets its whole time, and no more", on_time)
     proved require kept_time
+
+    in_order = races.all_changes(before.races, (_, old_race, new_race) => {
+      was = old_race?.field else return true
+      new_race?.field is some(now) and race_rules.takes_turns(was, now)
+    })
+
+    kept_order =
+      tx.keeps_rule("only the rider whose turn it is moves, and no turn is skipped", in_order)
+    proved require kept_order
+
+    only_walks = races.all_changes(before.races, (_, old_race, new_race) => {
+      (some(was), some(now)) = (old_race, new_race?.field) else return true
+      race_rules.only_walks_the_absent(was, now, tx.user_id)
+    })
+
+    kept_walks = tx.keeps_rule("out of time, you go one space and keep your horse", only_walks)
+    proved require kept_walks
   }
 }
 

@@ -247,3 +247,51 @@ test "handing over the reins ends your own time, and nobody else's" {
     == time_rule
   expect broken_rule("bo", current => hand_over(edit current, 1, "bo", 1s)) == time_rule
 }
+
+const order_rule = "only the rider whose turn it is moves, and no turn is skipped"
+
+test "a rider can't use their turn to ride for another, or to take another's turn away" {
+  expect broken_rule("ann", current => tamper(edit current, it => match each(0..5) {
+    0 => {
+      it.field.riders[1].space += 1
+      it.strengths[1] -= 1
+    }
+    1 => it.field.turns_done = 1
+    2 => it.field.order = [0, 0]
+    3 => {
+      it.ride(:one)
+      it.field.turns_done = 0
+    }
+    else => {
+      it.ride(:one)
+      it.field.order = [1, 0]
+    }
+  })) == order_rule
+}
+
+test "everyone has a turn in the next round" {
+  var last_turn = sample_state()
+  tamper(edit last_turn, it => it.ride(:one))
+  expect broken_rule("bo", before: last_turn, current => tamper(edit current, it => it.ride(:one)))
+    is none
+  expect broken_rule("bo", before: last_turn, current => tamper(edit current, it => {
+    it.ride(:one)
+    if each(true, false) { it.field.order = [1, 1] } else { it.field.turns_done = 1 }
+  })) == order_rule
+}
+
+test "out of time, you go one space and keep your horse" {
+  expect broken_rule(
+    each("bo", ""),
+    at: 1m,
+    current => tamper(edit current, at: 1m, it => match each(0..3) {
+      0 => it.ride(:two)
+      1 => it.ride(:three)
+      else => game.swap(edit it.field, 2, Boast { strength: 9 })
+    }),
+  ) == "out of time, you go one space and keep your horse"
+
+  // A rider whose own move is late may still choose it.
+  expect broken_rule("ann", at: 2m, current => tamper(edit current, at: 2m, it => it.ride(:three)))
+    is none
+}
