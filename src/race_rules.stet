@@ -1,6 +1,6 @@
 // What may happen to a race in one change, whichever code makes it. `State.rules` holds every
 // change to these. They're written apart from game.stet, so that one slip can't be in both.
-import ../share/field { Field }
+import ../share/field { Deed, Field }
 import ../share/horses { full_strength, herd_size }
 import ../share/trail { Trail }
 import ./game { Strengths }
@@ -56,10 +56,12 @@ pub fn takes_turns(was: Field, now: Field) -> Bool {
 }
 
 // All that anyone else can do in a person's turn is to take them one space, on the same horse.
+// They can't give a verdict for them.
 pub fn only_walks_the_absent(was: Race, now: Field, user_id: Str) -> Bool {
   field = was.field else return true
   if now == field or was.entrants[field.seat()] is not :person(id) or id == user_id { return true }
   now.riders.get(field.seat()) is some(next) and next.horse == field.rider().horse and next.space == field.rider().space + 1
+    and every at in field.log.size..now.log.size { now.log[at].deed is not :judged(_, _, _) }
 }
 
 // A person gets the race's whole time limit as their turn begins, and nothing cuts that short or
@@ -100,6 +102,49 @@ pub fn swaps_are_final(was: Field, now: Field) -> Bool {
     is_on_offer = was.stalls.any(stall => stall.horse == next.horse and stall.space == rider.space)
     (next.horse == rider.horse or (may_swap and is_on_offer and now.has_swapped))
       and (seat != was.seat() or not was.has_swapped or now.has_swapped or next.space > rider.space)
+  }
+}
+
+// A boast stays on a horse until the horse is taken, and then goes with it to be judged. The only
+// new one is on the horse that the rider leaves, in their own name.
+pub fn keeps_boasts(was: Field, now: Field) -> Bool {
+  next = now.riders.get(was.seat()) else return false
+  if next.horse == was.rider().horse {
+    return now.stalls == was.stalls and (now.to_judge == was.to_judge or now.to_judge is none)
+  }
+
+  now.stalls.size == was.stalls.size and every at, stall in was.stalls {
+    left = now.stalls[at]
+    if stall.horse == next.horse {
+      now.to_judge == stall.tag
+        and left.horse == was.rider().horse
+        and left.tag is some(tag) and (tag.seat, tag.round) == (was.seat(), was.round)
+    } else {
+      left == stall
+    }
+  }
+}
+
+// The story is only added to, by the rider whose turn it is, and has each of their moves once.
+pub fn keeps_story(was: Field, now: Field) -> Bool {
+  next = now.riders.get(was.seat()) else return false
+  if now.log.size < was.log.size or now.log[..was.log.size] != was.log { return false }
+  added = now.log[was.log.size..]
+  (rides, swaps) = (if next.space == was.rider().space { 0 } else { 1 }, if next.horse == was.rider().horse { 0 } else { 1 })
+  added.all(entry => (entry.round, entry.seat) == (was.round, was.seat()) and is_true(entry.deed, was, now))
+    and added.count(entry => entry.deed is :rode(_, _)) == rides
+    and added.count(entry => entry.deed is :swapped(_, _, _, _)) == swaps
+    and added.count(entry => entry.deed is :judged(_, _, _)) <= 1
+}
+
+fn is_true(deed: Deed, was: Field, now: Field) -> Bool {
+  (rider, next) = (was.rider(), now.riders[was.seat()])
+  match deed {
+    :rode(pace, to) => to == next.space and to == rider.space + pace.spaces
+    :swapped(space, left, boast, took) => (space, left, took) == (rider.space, rider.horse, next.horse)
+      and now.stalls.any(stall => stall.horse == left and stall.tag?.boast == boast)
+    :judged(boaster, horse, _) => was.to_judge?.seat == boaster and horse == rider.horse and now.to_judge is none
+    :ran_out_of_time => next.space == rider.space + 1
   }
 }
 

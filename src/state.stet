@@ -4,6 +4,7 @@ import server/members
 import server/private_rows { Private }
 import server/saved_state
 import server/store
+import ../share/field { Field }
 import ./game { Strengths }
 import ./race { Race }
 import ./race_rules
@@ -112,11 +113,7 @@ pub State is saved_state.Stored {
       tx.keeps_rule("the host starts everyone level, on the trail as laid out", fair_start)
     proved require kept_starts
 
-    same_course = races.all_changes(before.races, (_, old_race, new_race) => {
-      was = old_race?.field else return true
-      new_race?.field is some(now) and race_rules.keeps_course(was, now)
-    })
-
+    same_course = all_moves(before, after, race_rules.keeps_course)
     kept_course = tx.keeps_rule("the finish and the stalls stay where they are", same_course)
     proved require kept_course
 
@@ -141,11 +138,7 @@ pub State is saved_state.Stored {
     kept_result = tx.keeps_rule("nothing moves once a race is won", same_result)
     proved require kept_result
 
-    final_swaps = races.all_changes(before.races, (_, old_race, new_race) => {
-      was = old_race?.field else return true
-      new_race?.field is some(now) and race_rules.swaps_are_final(was, now)
-    })
-
+    final_swaps = all_moves(before, after, race_rules.swaps_are_final)
     kept_swaps = tx.keeps_rule("a swap is made at a post, and is final", final_swaps)
     proved require kept_swaps
 
@@ -165,11 +158,7 @@ pub State is saved_state.Stored {
     kept_time = tx.keeps_rule("a turn gets its whole time, and no more", on_time)
     proved require kept_time
 
-    in_order = races.all_changes(before.races, (_, old_race, new_race) => {
-      was = old_race?.field else return true
-      new_race?.field is some(now) and race_rules.takes_turns(was, now)
-    })
-
+    in_order = all_moves(before, after, race_rules.takes_turns)
     kept_order =
       tx.keeps_rule("only the rider whose turn it is moves, and no turn is skipped", in_order)
     proved require kept_order
@@ -181,7 +170,23 @@ pub State is saved_state.Stored {
 
     kept_walks = tx.keeps_rule("out of time, you go one space and keep your horse", only_walks)
     proved require kept_walks
+
+    same_boasts = all_moves(before, after, race_rules.keeps_boasts)
+    kept_boasts = tx.keeps_rule("a boast stays with its horse, as it was made", same_boasts)
+    proved require kept_boasts
+
+    true_story = all_moves(before, after, race_rules.keeps_story)
+    kept_story = tx.keeps_rule("the story tells what was done, and is never rewritten", true_story)
+    proved require kept_story
   }
+}
+
+// Tests the field of each started race that has changed, as it was and as it is now.
+fn all_moves(before: State, after: State, is_allowed: fn(Field, Field) -> Bool) -> Bool {
+  after.races.all_changes(before.races, (_, old_race, new_race) => {
+    was = old_race?.field else return true
+    new_race?.field is some(now) and is_allowed(was, now)
+  })
 }
 
 fn strengths_add_up(before: State, after: State, id: Str) -> Bool {

@@ -1,6 +1,7 @@
 // These tests break each rule in `State.rules` on purpose. The mutations never do, so nothing else
 // would notice if a rule were weakened or removed.
-import ../share/field { Boast, Field, Stall, Tag }
+import ../share/field { Boast, Entry, Stall, Tag }
+import ../share/horses { Horse }
 import ./game { Game, sample_game }
 import ./race { sample_race }
 
@@ -61,9 +62,12 @@ fn tamper(edit current: State, at: Duration = 0s, change: fn(edit Game) fails ga
   current.strengths.put("2", Private("2", playing.strengths))
 }
 
+// Swaps without asking whether that's allowed.
 fn take_horse(edit playing: Game, horse: Int) {
+  (rider, boast) = (playing.field.rider(), Boast { strength: 9 })
   at = playing.field.stalls.find_where(stall => stall.horse == horse) else never
-  playing.field.exchange(at, Boast { strength: 9 })
+  playing.field.exchange(at, copy boast)
+  playing.field.record(:swapped(rider.space, rider.horse, boast, Horse(horse)))
 }
 
 test "only staff can set someone else's name" {
@@ -294,4 +298,116 @@ test "out of time, you go one space and keep your horse" {
   // A rider whose own move is late may still choose it.
   expect broken_rule("ann", at: 2m, current => tamper(edit current, at: 2m, it => it.ride(:three)))
     is none
+}
+
+// Ann has left horse 0 with a boast and ridden on, and it's Bo's turn at the same post.
+fn after_a_boast() -> State {
+  var sample = sample_state()
+  tamper(edit sample, it => {
+    take_horse(edit it, 2)
+    it.ride(:one)
+  })
+
+  sample
+}
+
+// Bo has taken that horse, and may judge the boast.
+fn before_a_verdict() -> State {
+  var sample = after_a_boast()
+  tamper(edit sample, it => take_horse(edit it, 0))
+  sample
+}
+
+// The rule that stops Bo from doing this to the race, if any does.
+fn stops_bo(before: State, change: fn(edit Game) fails game.Refusal) -> Text? {
+  broken_rule("bo", before: before, current => tamper(edit current, change))
+}
+
+test "a boast stays with its horse, as it was made" {
+  rule = "a boast stays with its horse, as it was made"
+  expect stops_bo(after_a_boast(), it => match each(0..5) {
+    0 => it.field.stalls[0].tag = none
+    1 => it.field.stalls[0].tag = Tag { seat: 0, round: 1, boast: Boast { strength: 8 } }
+    2 => it.field.stalls[1].tag = sample_tag
+    3 => it.field.stalls[0].horse = 9
+    else => it.field.to_judge = sample_tag
+  }) == rule
+}
+
+test "a swap adds one boast, in the rider's own name, and brings the horse's to be judged" {
+  expect stops_bo(after_a_boast(), it => take_horse(edit it, each(0, 3))) is none
+  expect stops_bo(after_a_boast(), it => {
+    take_horse(edit it, 0)
+    match each(0..6) {
+      0 => it.field.stalls[0].tag = Tag { ..sample_tag, seat: 0 }
+      1 => it.field.stalls[0].tag = Tag { ..sample_tag, round: 0 }
+      2 => it.field.stalls[0].horse = 9
+      3 => it.field.stalls[1].tag = sample_tag
+      4 => it.field.to_judge = sample_tag
+      else => it.field.to_judge = none
+    }
+  }) == "a boast stays with its horse, as it was made"
+}
+
+const story_rule = "the story tells what was done, and is never rewritten"
+
+test "a boast or a verdict in the story stays as it was made" {
+  var judged = before_a_verdict()
+  tamper(edit judged, it => game.judge(edit it.field, :foul))
+  expect stops_bo(judged, it => match each(0..4) {
+    0 => it.field.log[0].deed = :swapped(2, 0, Boast { strength: 12 }, 2)
+    1 => it.field.log[3].deed = :judged(0, 0, :honest)
+    2 => it.field.log.truncate(3)
+    else => it.field.record(:judged(0, 0, :foul))
+  }) == story_rule
+}
+
+test "a boast is judged once, by the rider who took its horse" {
+  expect stops_bo(before_a_verdict(), it => game.judge(edit it.field, each(:honest, :foul))) is none
+  expect stops_bo(before_a_verdict(), it => {
+    game.judge(edit it.field, :foul)
+    match each(0..6) {
+      0 => it.field.record(:judged(0, 0, :foul))
+      1 => it.field.log[3].seat = 0
+      2 => it.field.log[3].round = 2
+      3 => it.field.log[3].deed = :judged(1, 0, :foul)
+      4 => it.field.log[3].deed = :judged(0, 2, :foul)
+      else => it.field.to_judge = Tag { seat: 0, round: 1, boast: Boast { strength: 9 } }
+    }
+  }) == story_rule
+
+  expect broken_rule(
+    "",
+    before: before_a_verdict(),
+    at: 10m,
+    current => tamper(edit current, at: 10m, it => {
+      game.judge(edit it.field, :foul)
+      it.ride(:one)
+    }),
+  ) == "out of time, you go one space and keep your horse"
+}
+
+test "the story has every ride, as it was ridden" {
+  expect stops_bo(after_a_boast(), it => {
+    it.ride(:two)
+    match each(0..5) {
+      0 => it.field.log.truncate(2)
+      1 => it.field.log.push(copy it.field.log[2])
+      2 => it.field.log[2].deed = :rode(:one, 4)
+      3 => it.field.log[2].deed = :rode(:two, 5)
+      else => it.field.log.push(Entry { round: 1, seat: 1, deed: :ran_out_of_time })
+    }
+  }) == story_rule
+}
+
+test "the story has every swap, with the boast that's on the horse" {
+  expect stops_bo(after_a_boast(), it => {
+    take_horse(edit it, 3)
+    match each(0..4) {
+      0 => it.field.log.truncate(2)
+      1 => it.field.log[2].deed = :swapped(2, 1, Boast { strength: 8 }, 3)
+      2 => it.field.log[2].deed = :swapped(2, 1, Boast { strength: 9 }, 0)
+      else => it.field.log[2].deed = :swapped(6, 1, Boast { strength: 9 }, 3)
+    }
+  }) == story_rule
 }
