@@ -13,10 +13,7 @@ pub fn deal(trail: Trail, rider_count: Int, edit lots: Lots) -> Game {
 
   claim race_rules.is_on_trail(result.field, trail) and race_rules.is_at_the_start(result.field)
   claim result.field.riders.size == rider_count
-
-  // These are the ranges that the players are told, and all that they know of a horse at first.
-  claim result.field.riders.all(rider => 10 <= result.strengths[rider.horse] <= 16)
-  claim result.field.stalls.all(stall => result.strengths[stall.horse] <= 8)
+  claim race_rules.is_fairly_dealt(result.field, result.strengths)
 
   var herd: List<Horse> = List.filled_by(herd_size, number => number)
   lots.shuffle(edit herd)

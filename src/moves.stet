@@ -6,6 +6,7 @@ import ../share/field { Boast, Verdict }
 import ../share/horses { Horse, Pace }
 import ./game { Game }
 import ./race { Race }
+import ./race_rules
 import ./state { State }
 
 pub type Move = ride(Pace) | swap(horse: Horse, boast: Boast) | judge(Verdict)
@@ -28,6 +29,13 @@ pub fn make(edit db: State, id: Str, take race: Race, take move: Move, now: Mome
 }
 
 pub fn apply(edit current: Game, take move: Move) {
+  claim race_rules.strengths_add_up(
+    old current.field,
+    current.field,
+    old current.strengths,
+    current.strengths,
+  )
+
   match take move {
     :ride(pace) => current.ride(pace)
     :swap(horse, boast) => game.swap(edit current.field, horse, boast)

@@ -1,7 +1,7 @@
 // What may happen to a race in one change, whichever code makes it. `State.rules` holds every
 // change to these. They're written apart from game.stet, so that one slip can't be in both.
 import ../share/field { Deed, Field }
-import ../share/horses { full_strength, herd_size }
+import ../share/horses { Strength, full_strength, herd_size }
 import ../share/trail { Trail }
 import ./game { Strengths }
 import ./race { Race }
@@ -46,13 +46,16 @@ pub fn takes_turns(was: Field, now: Field) -> Bool {
   if now.riders.size != was.riders.size { return false }
   others_stay = every seat, rider in was.riders { seat == was.seat() or now.riders[seat] == rider }
   gain = now.riders[was.seat()].space - was.rider().space
-  others_stay and 0 <= gain <= 3 and if gain == 0 or now.is_over() {
-    (now.round, now.turns_done) == (was.round, was.turns_done) and now.order == was.order
-  } else if was.turns_done < was.order.size - 1 {
-    (now.round, now.turns_done) == (was.round, was.turns_done + 1) and now.order == was.order
-  } else {
-    (now.round, now.turns_done) == (was.round + 1, 0) and was.order.all(seat => now.order.has(seat))
-  }
+  others_stay
+    and 0 <= gain <= 3
+    and if gain == 0 or now.is_over() {
+      (now.round, now.turns_done) == (was.round, was.turns_done) and now.order == was.order
+    } else if was.turns_done < was.order.size - 1 {
+      (now.round, now.turns_done) == (was.round, was.turns_done + 1) and now.order == was.order
+    } else {
+      (now.round, now.turns_done) == (was.round + 1, 0)
+        and was.order.all(seat => now.order.has(seat))
+    }
 }
 
 // All that anyone else can do in a person's turn is to take them one space, on the same horse.
@@ -60,7 +63,9 @@ pub fn takes_turns(was: Field, now: Field) -> Bool {
 pub fn only_walks_the_absent(was: Race, now: Field, user_id: Str) -> Bool {
   field = was.field else return true
   if now == field or was.entrants[field.seat()] is not :person(id) or id == user_id { return true }
-  now.riders.get(field.seat()) is some(next) and next.horse == field.rider().horse and next.space == field.rider().space + 1
+  now.riders.get(field.seat()) is some(next)
+    and next.horse == field.rider().horse
+    and next.space == field.rider().space + 1
     and every at in field.log.size..now.log.size { now.log[at].deed is not :judged(_, _, _) }
 }
 
@@ -68,10 +73,13 @@ pub fn only_walks_the_absent(was: Race, now: Field, user_id: Str) -> Bool {
 // adds to it. A hired rider or a stand-in never holds the race up for more than a moment.
 pub fn keeps_time(was: Race?, now: Race, time: Moment) -> Bool {
   field = now.field else return now.due == was?.due
-  if field.is_over() { return now.due is none or (was?.field == field and now.due == was?.due) }
+  if field.is_over() {
+    return now.due is none or (was?.field == field and now.due == was?.due)
+  }
 
   rider = now.entrants[field.seat()]
-  is_same_turn = was is some(race) and race.field is some(earlier)
+  is_same_turn = was is some(race)
+    and race.field is some(earlier)
     and (earlier.round, earlier.turns_done) == (field.round, field.turns_done)
     and race.entrants[earlier.seat()] == rider
 
@@ -118,7 +126,8 @@ pub fn keeps_boasts(was: Field, now: Field) -> Bool {
     if stall.horse == next.horse {
       now.to_judge == stall.tag
         and left.horse == was.rider().horse
-        and left.tag is some(tag) and (tag.seat, tag.round) == (was.seat(), was.round)
+        and left.tag is some(tag)
+        and (tag.seat, tag.round) == (was.seat(), was.round)
     } else {
       left == stall
     }
@@ -130,8 +139,13 @@ pub fn keeps_story(was: Field, now: Field) -> Bool {
   next = now.riders.get(was.seat()) else return false
   if now.log.size < was.log.size or now.log[..was.log.size] != was.log { return false }
   added = now.log[was.log.size..]
-  (rides, swaps) = (if next.space == was.rider().space { 0 } else { 1 }, if next.horse == was.rider().horse { 0 } else { 1 })
-  added.all(entry => (entry.round, entry.seat) == (was.round, was.seat()) and is_true(entry.deed, was, now))
+  (rides, swaps) = (
+    if next.space == was.rider().space { 0 } else { 1 },
+    if next.horse == was.rider().horse { 0 } else { 1 },
+  )
+  added.all(
+    entry => (entry.round, entry.seat) == (was.round, was.seat()) and is_true(entry.deed, was, now)
+  )
     and added.count(entry => entry.deed is :rode(_, _)) == rides
     and added.count(entry => entry.deed is :swapped(_, _, _, _)) == swaps
     and added.count(entry => entry.deed is :judged(_, _, _)) <= 1
@@ -141,11 +155,19 @@ fn is_true(deed: Deed, was: Field, now: Field) -> Bool {
   (rider, next) = (was.rider(), now.riders[was.seat()])
   match deed {
     :rode(pace, to) => to == next.space and to == rider.space + pace.spaces
-    :swapped(space, left, boast, took) => (space, left, took) == (rider.space, rider.horse, next.horse)
+    :swapped(space, left, boast, took) => (space, left, took)
+        == (rider.space, rider.horse, next.horse)
       and now.stalls.any(stall => stall.horse == left and stall.tag?.boast == boast)
-    :judged(boaster, horse, _) => was.to_judge?.seat == boaster and horse == rider.horse and now.to_judge is none
+    :judged(boaster, horse, _) =>
+      was.to_judge?.seat == boaster and horse == rider.horse and now.to_judge is none
     :ran_out_of_time => next.space == rider.space + 1
   }
+}
+
+// These are the ranges that the players are told, and all that they know of a horse at first.
+pub fn is_fairly_dealt(field: Field, dealt: Strengths) -> Bool {
+  field.riders.all(rider => 10 <= dealt[rider.horse] <= 16)
+    and field.stalls.all(stall => dealt[stall.horse] <= 8)
 }
 
 // Each horse pays for the ground that it has covered, and gains only by waiting out a round.
@@ -153,9 +175,9 @@ pub fn strengths_add_up(was: Field, now: Field, had: Strengths, has: Strengths) 
   every horse in 0..herd_size { has[horse] == strength_owed(was, now, horse, had[horse]) }
 }
 
-fn strength_owed(was: Field, now: Field, horse: Int, had: Int) -> Int? {
+fn strength_owed(was: Field, now: Field, horse: Int, had: Strength) -> i128? {
   if was.stalls.any(stall => stall.horse == horse) {
-    return min(had + now.round - was.round, full_strength)
+    return min(had + i128(now.round) - i128(was.round), full_strength)
   }
 
   seat = was.riders.find_where(rider => rider.horse == horse) else return had

@@ -142,14 +142,12 @@ pub State is saved_state.Stored {
     kept_swaps = tx.keeps_rule("a swap is made at a post, and is final", final_swaps)
     proved require kept_swaps
 
-    tx.guard_rule(
-      "strength is spent only by riding, and regained only by resting",
-      races.all_changes(before.races, (id, _, _) => strengths_add_up(before, after, id))
-        and strengths.all_changes(
-          before.strengths,
-          (id, _, _) => strengths_add_up(before, after, id),
-        ),
-    )
+    adds_up = races.all_changes(before.races, (id, _, _) => strengths_add_up(before, after, id))
+      and strengths.all_changes(before.strengths, (id, _, _) => strengths_add_up(before, after, id))
+
+    kept_strengths =
+      tx.keeps_rule("strength is spent only by riding, and regained only by resting", adds_up)
+    proved require kept_strengths
 
     on_time = races.all_changes(before.races, (_, old_race, new_race) => {
       new_race is not some(now) or race_rules.keeps_time(old_race, now, tx.now)
@@ -190,13 +188,18 @@ fn all_moves(before: State, after: State, is_allowed: fn(Field, Field) -> Bool) 
 }
 
 fn strengths_add_up(before: State, after: State, id: Str) -> Bool {
-  was = before.races.get(id)?.field else return true
-  (some(now), some(had), some(has)) = (
-    after.races.get(id)?.field,
-    strengths_of(before, id),
-    strengths_of(after, id),
-  ) else return false
-  race_rules.strengths_add_up(was, now, had, has)
+  (was, had) = (before.races.get(id)?.field, strengths_of(before, id))
+  (now, has) = (after.races.get(id)?.field, strengths_of(after, id))
+  match (was, had, now, has) {
+    (none, _, none, _) => true
+    (none, _, some(field), some(dealt)) => race_rules.is_fairly_dealt(field, dealt)
+    (some(from), some(earlier), some(to), some(later)) =>
+      race_rules.strengths_add_up(from, to, earlier, later)
+
+    // No race starts without its strengths, but a proof allows for any saved rows at all.
+    (some(_), none, _, none) => now == was
+    else => false
+  }
 }
 
 fn strengths_of(db: State, id: Str) -> Strengths? {

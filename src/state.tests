@@ -1,7 +1,7 @@
 // These tests break each rule in `State.rules` on purpose. The mutations never do, so nothing else
 // would notice if a rule were weakened or removed.
 import ../share/field { Boast, Entry, Stall, Tag }
-import ../share/horses { Horse }
+import ../share/horses { Horse, Strength }
 import ./game { Game, sample_game }
 import ./race { sample_race }
 
@@ -106,7 +106,7 @@ test "only the host changes or removes a trail, and only before the start" {
 
 // Starts race "1" on the sample game, after `change` has had its way with that.
 fn start_race(edit current: State, change: fn(edit Field)) {
-  Game { field: dealt, strengths } = sample_game()
+  Game { field: dealt, strengths } = sample_game([10, 16, 5, 8, 0])
   var field = dealt
   change(edit field)
   current.races.put("1", Race { ..sample_race(), field, due: Moment.epoch() + 10m })
@@ -197,6 +197,16 @@ test "strength is spent only by riding, and regained only by resting" {
   })) == rule
 
   expect broken_rule("ann", current => tamper(edit current, it => { it.field.round += 1 })) == rule
+  expect broken_rule("ann", current => current.strengths.remove("2")) == rule
+}
+
+test "a race starts with the strengths that its riders are told to expect" {
+  expect broken_rule("ann", current => {
+    start_race(edit current, _ => {})
+    dealt: [Strength] = each([9, 14, 5, 8, 0], [12, 17, 5, 8, 0], [12, 14, 5, 8, 9], [])
+    current.strengths.put("1", Private("1", sample_game(dealt).strengths))
+    if dealt.is_empty() { current.strengths.remove("1") }
+  }) == "strength is spent only by riding, and regained only by resting"
 }
 
 fn set_due(edit current: State, due: Duration?, id: Str = "2") {
