@@ -1,13 +1,40 @@
 // What a rider does in their turn. None of these returns a strength. The page asks for that
 // afterward, so it can't learn one from a swap that wasn't saved.
 import server/backend { Tx, User }
-import ../share/field { Boast, Turn, Verdict }
+import ../share/field { Boast, Deed, Field, Turn, Verdict }
 import ../share/horses { Horse, Pace }
 import ./access
 import ./moves
 import ./state { State }
 
+// The race's field, if it's the user's turn there and the one that their screen showed.
+spec fn field_to_play(db: State, user: User, id: Str, turn: Turn) -> Field? {
+  race = try db.races.row(id)
+  field = try race.field
+  is_theirs = race.entrants.find(:person(user.id)) == field.seat()
+  if is_theirs
+      and not field.is_over()
+      and (turn.round, turn.horse) == (field.round, field.rider().horse) {
+    field
+  } else {
+    none
+  }
+}
+
+spec fn last_deed(db: State, id: Str) -> Deed? { db.races.row(id)?.field?.log.last()?.deed }
+
+// A server that refused every move would keep all of `State.rules`. So these three claim when a
+// move is accepted, and that the one that's saved is the one that was asked for.
 export mutation ride(user: User, edit db: State, edit tx: Tx, id: Text, turn: Turn, pace: Pace) {
+  spec playing = field_to_play(old db, user, id, turn)
+  claim succeeds
+    == (playing is some(field)
+      and field.rider().space + pace.spaces <= field.finish
+      and (pace is :one
+        or (access.own_strength(old db, user, id) is some(strength)
+          and strength >= (if pace is :two { 3 } else { 6 }))))
+  claim if succeeds { last_deed(db, id) is some(:rode(saved, _)) and saved == pace }
+
   moves.make(edit db, id, access.race_to_play(db, user, id, turn), :ride(pace), tx.now)
 }
 
@@ -20,6 +47,14 @@ export mutation swap(
   horse: Horse,
   boast: Boast,
 ) {
+  claim succeeds
+    == (field_to_play(old db, user, id, turn) is some(field)
+      and not field.has_swapped
+      and field.stalls.any(stall => stall.horse == horse and stall.space == field.rider().space))
+  claim if succeeds {
+    last_deed(db, id) is some(:swapped(_, _, said, took)) and said == boast and took == horse
+  }
+
   moves.make(edit db, id, access.race_to_play(db, user, id, turn), :swap(horse, boast), tx.now)
 }
 
@@ -31,6 +66,11 @@ export mutation judge(
   turn: Turn,
   verdict: Verdict,
 ) {
+  claim succeeds == (field_to_play(old db, user, id, turn)?.to_judge is not none)
+  claim if succeeds {
+    last_deed(db, id) is some(:judged(_, _, given)) and given == verdict
+  }
+
   moves.make(edit db, id, access.race_to_play(db, user, id, turn), :judge(verdict), tx.now)
 }
 
