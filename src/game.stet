@@ -49,6 +49,16 @@ pub fn Game.ride(edit self, pace: Pace) {
   claim succeeds
     == (not before.field.is_over() and price <= had and rider.space + spaces <= before.field.finish)
   claim if fails { identical(self, before) }
+  claim if fails refusal {
+    refusal
+      == (if before.field.is_over() {
+        Refusal.race_is_over
+      } else if price > had {
+        Refusal.too_tired
+      } else {
+        Refusal.past_the_finish
+      })
+  }
 
   // The rider wins just when this ride takes them to the finish.
   claim if succeeds {
@@ -132,32 +142,38 @@ pub fn Game.ride(edit self, pace: Pace) {
   if @field.is_over() { fail Refusal.race_is_over }
   (horse, strength) = (@field.rider().horse, @strength())
   if not can_manage(pace, strength) { fail Refusal.too_tired }
-  to = @field.rider().space + pace.spaces
-  if to > @field.finish { fail Refusal.past_the_finish }
+  if @field.rider().space + pace.spaces > @field.finish { fail Refusal.past_the_finish }
 
+  round = @field.round
   @strengths[horse] = strength - cost(pace, strength)
-
-  // allow(slow-guard): Field's `where` looks at 30 horses at most.
-  @field.riders[@field.seat()].space = to
-  @field.record(:rode(pace, to))
-  @end_turn()
+  advance(edit @field, pace)
+  if @field.round > round { @strengths = after_rest(@field, @strengths) }
 }
 
-fn Game.end_turn(edit self) {
-  @field.has_swapped = false
-  @field.to_judge = none
-  if @field.is_over() { return }
-  if @field.turns_done + 1 < @field.order.size {
-    @field.turns_done += 1
+// All of a ride that the riders can see. It's given no strengths, so it can't show one.
+fn advance(edit field: Field, pace: Pace) {
+  to = field.rider().space + pace.spaces
+
+  // allow(slow-guard): Field's `where` looks at 30 horses at most.
+  field.riders[field.seat()].space = to
+  field.record(:rode(pace, to))
+  end_turn(edit field)
+}
+
+fn end_turn(edit field: Field) {
+  field.has_swapped = false
+  field.to_judge = none
+  if field.is_over() { return }
+  if field.turns_done + 1 < field.order.size {
+    field.turns_done += 1
     return
   }
 
   // With a fixed order, the same riders would reach every post first, and the rest would never
   // win. Of riders who are level, the one who rode last now rides first.
-  @field.order = @field.order.reversed().sorted_by(seat => @field.riders[seat].space)
-  @field.turns_done = 0
-  @field.round += 1
-  @strengths = after_rest(@field, @strengths)
+  field.order = field.order.reversed().sorted_by(seat => field.riders[seat].space)
+  field.turns_done = 0
+  field.round += 1
 }
 
 fn after_rest(field: Field, strengths: Strengths) -> Strengths {

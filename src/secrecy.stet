@@ -3,11 +3,13 @@
 // every race that could be stored.
 import server/backend { Tx, User }
 import server/private_rows { Private }
-import ../share/field { Boast, Turn }
-import ../share/horses { Horse, Strength }
+import server/store
+import ../share/field { Boast, Turn, Verdict }
+import ../share/horses { Horse, Pace, Strength }
 import ./game { Strengths }
 import ./riding
 import ./state { State }
+import ./turn_clock
 import ./watching
 
 spec fn is_riding(db: State, user: User, id: Str, horse: Horse) -> Bool {
@@ -50,27 +52,121 @@ pub fn own_is_shown(edit db: State, user: User, id: Text, strengths: Strengths) 
   shown.my_strength == strengths[field.riders[seat].horse]
 }
 
-// Whether a swap is accepted, and why not, doesn't depend on any horse's strength.
-pub fn asking_for_a_swap_tells_nothing(
-  edit db: State,
+// ## What a move gives away
+
+// Two copies of the store that differ only in one race's strengths.
+pub data Worlds { db: State, tx: Tx, id: Text, strengths: Strengths, others: Strengths }
+
+// All that a call leaves behind, apart from the strengths: its answer, the other tables, and the
+// transaction, which holds any jobs and log lines.
+data Aftermath<E> { answer: Outcome<(), E>, db: State, tx: Tx }
+
+fn Worlds.aftermath<E>(
+  self,
+  strengths: Strengths,
+  call: fn(edit State, edit Tx) fails E,
+) -> Aftermath<E> {
+  var db = copy @db, tx = copy @tx
+  db.strengths.put(@id, Private(@id, strengths))
+  answer = outcome(() => call(edit db, edit tx))
+  db.strengths = store.Table()
+  Aftermath { answer, db, tx }
+}
+
+// The call is answered in the same way in both, and leaves the same behind.
+fn Worlds.look_alike_after<E>(self, call: fn(edit State, edit Tx) fails E) -> ProofOnly<Bool> {
+  (first, second) = (@aftermath(@strengths, call), @aftermath(@others, call))
+  proof_only(identical(first, second))
+}
+
+// The same, for a call that a tired horse may not manage.
+fn Worlds.look_alike_if_accepted<E>(
+  self,
+  call: fn(edit State, edit Tx) fails E,
+) -> ProofOnly<Bool> {
+  (first, second) = (@aftermath(@strengths, call), @aftermath(@others, call))
+  proof_only(
+    first.answer is :refused(_) or second.answer is :refused(_) or identical(first, second)
+  )
+}
+
+// Whether a swap is accepted, why not, and what it saves don't depend on any horse's strength.
+pub fn a_swap_tells_nothing(
+  worlds: Worlds,
   user: User,
-  edit tx: Tx,
   id: Text,
   turn: Turn,
   horse: Horse,
   boast: Boast,
-  strengths: Strengths,
-  others: Strengths,
 ) -> ProofOnly<Bool> fails nothing {
   claim result
 
-  (db_before, tx_before) = (copy db, copy tx)
-  db.strengths.put(id, Private(id, strengths))
-  first = outcome(() => riding.swap(user, edit db, edit tx, id, turn, horse, boast))
-  (db, tx) = (db_before, tx_before)
-  db.strengths.put(id, Private(id, others))
-  second = outcome(() => riding.swap(user, edit db, edit tx, id, turn, horse, boast))
-  proof_only(identical(first, second))
+  worlds.look_alike_after((db, tx) => riding.swap(user, edit db, edit tx, id, turn, horse, boast))
+}
+
+// So a verdict is only the rider's word, and is never checked against the truth.
+pub fn a_verdict_tells_nothing(
+  worlds: Worlds,
+  user: User,
+  id: Text,
+  turn: Turn,
+  verdict: Verdict,
+) -> ProofOnly<Bool> fails nothing {
+  claim result
+
+  worlds.look_alike_after((db, tx) => riding.judge(user, edit db, edit tx, id, turn, verdict))
+}
+
+// Nobody can tell a walk from a gallop of one space.
+pub fn one_space_tells_nothing(worlds: Worlds, user: User, id: Text, turn: Turn) -> ProofOnly<Bool>
+    fails nothing {
+  claim result
+
+  worlds.look_alike_after((db, tx) => riding.ride(user, edit db, edit tx, id, turn, :one))
+}
+
+// A gallop shows that the horse could pay for it, and no more than that.
+pub fn a_gallop_tells_no_more(
+  worlds: Worlds,
+  user: User,
+  id: Text,
+  turn: Turn,
+  pace: Pace,
+) -> ProofOnly<Bool> fails nothing {
+  claim result
+
+  worlds.look_alike_if_accepted((db, tx) => riding.ride(user, edit db, edit tx, id, turn, pace))
+}
+
+// Nobody learns of another's horse by asking for a gallop, and seeing how that's refused.
+pub fn a_refused_gallop_tells_only_of_your_own(
+  worlds: Worlds,
+  user: User,
+  id: Text,
+  turn: Turn,
+  pace: Pace,
+) -> ProofOnly<Bool> fails nothing {
+  claim if id != worlds.id { result }
+  claim if id == worlds.id and not is_riding(worlds.db, user, id, turn.horse) { result }
+  claim if id == worlds.id and worlds.strengths[turn.horse] == worlds.others[turn.horse] { result }
+
+  first = worlds.aftermath(
+    worlds.strengths,
+    (db, tx) => riding.ride(user, edit db, edit tx, id, turn, pace),
+  )
+  second =
+    worlds.aftermath(worlds.others, (db, tx) => riding.ride(user, edit db, edit tx, id, turn, pace))
+  proof_only(identical(first.answer, second.answer))
+}
+
+pub fn running_out_of_time_tells_nothing(worlds: Worlds) -> ProofOnly<Bool> fails nothing {
+  claim if worlds.db.races.row(worlds.id) is some(race)
+      and race.field is some(field)
+      and race.entrants[field.seat()] is :person(_) {
+    result
+  }
+
+  worlds.look_alike_after((db, tx) => turn_clock.play_due_move(edit db, edit tx, worlds.id))
 }
 
 type Outcome<T, E> = replied(T) | refused(E)
