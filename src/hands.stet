@@ -8,6 +8,20 @@ import ./moves { Move }
 
 // `candor` is how many of ten boasts they make honestly.
 pub fn choose(field: Field, strength: Strength, candor: Int, edit lots: Lots) -> Move {
+  // A move that was refused would be tried again for ever, and the race would be stuck.
+  claim match result {
+    :ride(pace) => can_manage(pace, strength) and field.rider().space + pace.spaces <= field.finish
+    :swap(horse, _) => not field.has_swapped
+      and field.stalls.any(stall => stall.horse == horse and stall.space == field.rider().space)
+    :judge(_) => field.to_judge is not none
+  }
+
+  // They judge every boast that they can, and fairly.
+  claim if field.to_judge is some(tag) {
+    promised = min(tag.boast.strength + field.round - tag.round, 18)
+    result == :judge(if promised - 1 <= strength <= promised + 1 { :honest } else { :foul })
+  }
+
   if field.to_judge is some(tag) {
     is_close = (field.promised(tag) - strength).abs() <= 1
     return :judge(if is_close { :honest } else { :foul })

@@ -15,10 +15,12 @@ import server/saved_state
 import ./access
 import ./moves
 import ./people
+import ./riding
 import ./routes
 import ./secrecy
 import ./state { database }
 import ./turn_clock
+import ./watching
 
 // No other function can look at a horse's strength.
 claim never uses private_rows.read_as except [
@@ -30,6 +32,20 @@ claim never uses private_rows.read_as except [
 
 // What a hired rider knows goes only into choosing their move.
 claim never uses access.hands_strength except [turn_clock.play_due_move]
+
+// secrecy.stet covers just these callers. Another could pass a strength on, or find one out by
+// trying a move that it doesn't save.
+claim never uses access.own_strength except [watching.race]
+
+claim never uses moves.make except [
+  riding.ride,
+  riding.swap,
+  riding.judge,
+  turn_clock.play_due_move,
+]
+
+// The race is only shown as it's saved, so no code can try a swap and look at the new horse.
+claim never uses watching.race except [watching.add_routes]
 
 fn main() {
   system.private_file_modes()  // so that this machine's other users can't read what it saves

@@ -6,7 +6,10 @@ import server/private_rows { Private }
 import server/store
 import ../share/field { Boast, Turn, Verdict }
 import ../share/horses { Horse, Pace, Strength }
+import ./access
 import ./game { Strengths }
+import ./moves { Move }
+import ./race { Race }
 import ./riding
 import ./state { State }
 import ./turn_clock
@@ -167,6 +170,36 @@ pub fn running_out_of_time_tells_nothing(worlds: Worlds) -> ProofOnly<Bool> fail
   }
 
   worlds.look_alike_after((db, tx) => turn_clock.play_due_move(edit db, edit tx, worlds.id))
+}
+
+// ## Hired riders and stand-ins
+
+// turn_clock.stet claims that this is the strength that they choose their move by.
+pub fn a_hand_is_given_their_own(edit db: State, id: Text, strengths: Strengths) -> Bool
+    fails nothing {
+  claim result
+
+  race = db.races.get(id) else return true
+  field = race.field else return true
+  seat = field.order[field.turns_done]
+  db.strengths.put(id, Private(id, strengths))
+  access.hands_strength(db, id) == match race.entrants[seat] {
+    :hired(_) | :stand_in(_, _) => some(strengths[field.riders[seat].horse])
+    :person(_) => none
+  }
+}
+
+// Whichever move they choose, saving it adds nothing about any strength.
+pub fn saving_a_move_tells_nothing(
+  worlds: Worlds,
+  id: Text,
+  race: Race,
+  move: Move,
+  now: Moment,
+) -> ProofOnly<Bool> fails nothing {
+  claim result
+
+  worlds.look_alike_if_accepted((db, _) => moves.make(edit db, id, race, move, now))
 }
 
 type Outcome<T, E> = replied(T) | refused(E)

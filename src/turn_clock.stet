@@ -12,6 +12,18 @@ const stand_in_candor = 7
 
 // Runs when a race's `due` has come.
 pub fn play_due_move(edit db: State, edit tx: Tx, id: Str) {
+  // A hand is given the open field and the strength of their own horse, and nothing else of the
+  // race.
+  claim before hands.choose(seen, strength, _, _) {
+    (old db).races.row(id)?.field == seen and access.hands_strength(old db, id) == strength
+  }
+
+  // The move that's made is the one that they chose.
+  claim before moves.make(_, race_id, _, made, _) {
+    race_id == id
+      and (last hands.choose returned made or (hands.choose never called and made is :ride(:one)))
+  }
+
   var race = db.races.get(id) else panic("a race that's due is there")
   var field = race.field else panic("a race that's due has started")
   is_due = race.due is some(due) and due <= tx.now and not field.is_over()
