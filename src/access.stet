@@ -14,6 +14,13 @@ pub fn races_of(db: State, user: User) -> List<(Text, Race)> {
   db.races.all_with_key(it => it.entrant, user.id).to_list()
 }
 
+pub spec fn has_entered(db: State, user: User, id: Str) -> Bool {
+  db.races.row(id) is some(saved)
+    and saved.entrants.any(
+      entrant => entrant is :person(who) | :stand_in(who, _) and who == user.id
+    )
+}
+
 // A race that the user has entered. A stranger can't tell that it exists.
 pub fn race(db: State, user: User, id: Str) -> Race {
   claim if succeeds { result.entrants.any(entrant => entrant.account() == user.id) }

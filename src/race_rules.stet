@@ -92,6 +92,19 @@ pub fn keeps_time(was: Race?, now: Race, time: Moment) -> Bool {
 
 pub fn keeps_result(was: Race, now: Race?) -> Bool { not was.is_over() or now?.field == was.field }
 
+// Riders see the whole race, so nobody is made one by someone else. Nor does anyone get a second
+// saddle, which would be a second horse to know about.
+pub fn enter_themselves(was: Race?, now: Race, user_id: Str) -> Bool {
+  if was?.has_started() == true { return true }  // `keeps_saddles` takes over from here.
+  earlier = was?.entrants else []
+  now.entrants.all(entrant => match entrant {
+    :person(id) => now.entrants.count(other => other == entrant)
+      <= max(earlier.count(other => other == entrant), if id == user_id { 1 } else { 0 })
+    :stand_in(_, _) => earlier.has(entrant)
+    :hired(_) => true
+  })
+}
+
 // Seats are fixed at the start, or someone could look at a horse by taking another rider's place.
 pub fn keeps_saddles(was: Race, now: Race?, user_id: Str) -> Bool {
   if not was.has_started() { return true }

@@ -3,6 +3,7 @@ import server/backend { Tx, User }
 import ./access
 import ./entering
 import ./hosting
+import ./race_rules
 import ./state { State }
 
 // The first to ask is the host of a race with the same trail and hired riders, and the rest join
@@ -14,6 +15,9 @@ export mutation ride_again(user: User, edit db: State, edit tx: Tx, id: Text) ->
   next_id = hosting.open(user, edit db, edit tx, ended.plan)
   var next = access.race(db, user, next_id)
   next.entrants.extend(ended.entrants.filter(entrant => entrant is :hired(_)))
+
+  // Only hired riders were added, which the proof of `State.rules` has to be shown.
+  prove race_rules.enter_themselves(none, next, user.id)
   ended.rematch_code = next.code
   db.races.put(next_id, next)
   db.races.put(id, ended)

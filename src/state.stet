@@ -124,6 +124,13 @@ pub State is saved_state.Stored {
     kept_turns = tx.keeps_rule("nobody plays your turn until your time is up", in_turn)
     proved require kept_turns
 
+    own_entries = races.all_changes(before.races, (_, old_race, new_race) => {
+      new_race is not some(now) or race_rules.enter_themselves(old_race, now, tx.user_id)
+    })
+
+    kept_entries = tx.keeps_rule("a person enters a race by their own call, and once", own_entries)
+    proved require kept_entries
+
     same_saddles = races.all_changes(before.races, (_, old_race, new_race) => {
       old_race is not some(was) or race_rules.keeps_saddles(was, new_race, tx.user_id)
     })

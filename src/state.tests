@@ -2,6 +2,7 @@
 // would notice if a rule were weakened or removed.
 import ../share/field { Boast, Entry, Stall, Tag }
 import ../share/horses { Horse, Strength }
+import ../share/riders { Entrant }
 import ./game { Game, sample_game }
 import ./race { sample_race }
 
@@ -89,9 +90,10 @@ test "only its riders talk in a race, each in their own name" {
 }
 
 test "nobody opens a race in someone else's name" {
-  another = Race { ..sample_race(), code: "another" }
+  another = Race { ..sample_race(), code: "another", entrants: [:person("ann")] }
   expect is_allowed("ann", current => current.races.put("3", another))
-  expect not is_allowed("bo", current => current.races.put("3", another))
+  expect broken_rule("bo", current => current.races.put("3", another))
+    == "nobody opens a race in someone else's name"
 }
 
 test "only the host changes or removes a trail, and only before the start" {
@@ -151,6 +153,22 @@ test "nobody plays your turn until your time is up" {
     == "nobody plays your turn until your time is up"
   expect broken_rule("", at: 1m, current => tamper(edit current, at: 1m, it => it.ride(:one)))
     is none
+}
+
+fn enter(edit current: State, entrant: Entrant) {
+  _ = current.races.update("1", race => race.entrants.push(copy entrant))
+}
+
+test "a person enters a race by their own call, and once" {
+  rule = "a person enters a race by their own call, and once"
+  expect is_allowed("cy", current => enter(edit current, :person("cy")))
+  expect is_allowed("ann", current => enter(edit current, :hired(:abe)))
+  expect broken_rule(
+    "ann",
+    current => enter(edit current, each(:person("cy"), :person("ann"), :stand_in("cy", 0))),
+  ) == rule
+  expect broken_rule("ann", current => current.races.put("3", Race { ..sample_race(), code: "3" }))
+    == rule
 }
 
 test "nobody takes your saddle unless you hand it over" {

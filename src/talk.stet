@@ -12,6 +12,8 @@ const remarks_kept = 100
 
 // Oldest first.
 export query lines(user: User, db: State, id: Text) -> List<Line> {
+  claim succeeds == access.has_entered(db, user, id)
+
   access.remarks(db, user, id).map((((_, remark_id), remark)) => Line {
     id: remark_id,
     name: account.name_of(db, remark.author_id),

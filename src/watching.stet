@@ -24,6 +24,8 @@ pub data RaceView {
 }
 
 export query race(user: User, db: State, id: Text) -> RaceView {
+  claim succeeds == access.has_entered(db, user, id)
+
   saved = access.race(db, user, id)
   RaceView {
     id,
