@@ -1,0 +1,263 @@
+// Plays whole races at random, on the real server and on a plain model of NOTES.md, and compares
+// what every rider is shown after each step. The request search can't get as far as a swap, since
+// it replays old requests and every race is dealt afresh. This one looks before it moves.
+import json { Json }
+import random { Rng }
+import server/scenarios { TestClient, kill, start, stored_rows, wait }
+import ../share/field { Boast, Deed, Entry, Field, Rider, Stall, Tag, Turn }
+import ../share/horses { Horse, Pace }
+import ../share/plan { Plan }
+import ../share/riders { Seat }
+import ../share/trail { Post, Trail }
+import ./account { joined }
+import ./hosting { gather, look }
+import ./main { play }
+import ./moves { Move }
+import ./riding
+
+// ## The model, which calls none of the server's code
+
+data Model {
+  finish: Int,
+  riders: List<Rider>,
+  stalls: List<Stall>,
+  strengths: List<Int>,
+  to_ride: List<Seat>,  // in this round, beginning with the one whose turn it is
+  ridden: List<Seat> = [],
+  round: Int = 1,
+  has_swapped: Bool = false,
+  to_judge: Tag? = none,
+  story: List<Entry> = [],
+  winner: Int? = none,
+}
+
+fn Model.seat(self) -> Seat { @to_ride[0] }
+fn Model.horse(self) -> Horse { @riders[@seat()].horse }
+fn Model.space(self) -> Int { @riders[@seat()].space }
+
+fn Model.tell(edit self, deed: Deed) { @story.push(Entry { round: @round, seat: @seat(), deed }) }
+
+// Returns false, and changes nothing, if the move isn't allowed.
+fn Model.make(edit self, move: Move) -> Bool {
+  if @winner is not none { return false }
+  match move {
+    :ride(pace) => @ride(pace)
+    :swap(horse, boast) => @swap(horse, boast)
+    :judge(verdict) => {
+      tag = @to_judge.take() else return false
+      @tell(:judged(tag.seat, @horse(), verdict))
+      true
+    }
+  }
+}
+
+fn Model.ride(edit self, pace: Pace) -> Bool {
+  (seat, horse, spaces) = (@seat(), @horse(), Int(pace) + 1)
+  price = if spaces == 1 and @strengths[horse] == 0 { 0 } else { [1, 3, 6][spaces - 1] }
+  to = @space() + spaces
+  if price > @strengths[horse] or to > @finish { return false }
+
+  @strengths[horse] -= price
+  @riders[seat].space = to
+  @tell(:rode(pace, to))
+  (@has_swapped, @to_judge) = (false, none)
+  if to == @finish {
+    @winner = seat
+    return true
+  }
+
+  @ridden.push(@to_ride.remove(0))
+  if @to_ride.is_empty() { @begin_round() }
+  true
+}
+
+fn Model.begin_round(edit self) {
+  @round += 1
+  for stall in @stalls {
+    @strengths[stall.horse] = min(@strengths[stall.horse] + 1, 18)
+  }
+
+  for space in 0..@finish {
+    for seat in reverse @ridden {
+      if @riders[seat].space == space { @to_ride.push(seat) }
+    }
+  }
+
+  @ridden.clear()
+}
+
+fn Model.swap(edit self, horse: Horse, boast: Boast) -> Bool {
+  (seat, left, space) = (@seat(), @horse(), @space())
+  at = @stalls.find_where(stall => stall.horse == horse) else return false
+  if @has_swapped or @stalls[at].space != space { return false }
+
+  (@has_swapped, @to_judge) = (true, copy @stalls[at].tag)
+  @stalls[at] = Stall { space, horse: left, tag: Tag { seat, round: @round, boast } }
+  @riders[seat].horse = horse
+  @tell(:swapped(space, left, boast, horse))
+  true
+}
+
+// ## A race on both
+
+data Trial {
+  id: Text,
+  model: Model,
+  people: List<TestClient>,
+  reins: List<TestClient?>,  // by seat, and none for a hired rider or a stand-in
+  stranger: TestClient,
+}
+
+// The posts are close together, so that riders often meet each other's horses.
+fn Trial.start(people: [TestClient], stranger: TestClient, edit rng: Rng) -> Trial {
+  posts = List.filled_by(rng.between(5, 8), i => Post { space: i + 2, horses: rng.between(1, 2) })
+  trail = Trail { length: rng.between(10, 13), posts }
+  id = gather(people[0], people[1..], plan: Plan { title: "Trial", trail, clock: :brisk })
+  if rng.chance(0.5) { people[0].send(Server.hosting.hire(id, :sal)) }
+  people[0].send(Server.hosting.start(id))
+
+  dealt = look(people[0], id).field else panic("it has started")
+  var reins: List<TestClient?> = List.filled(dealt.riders.size, none)
+  for person in people { reins[look(person, id).my_seat] = copy person }
+  model = Model {
+    finish: trail.length,
+    riders: dealt.riders,
+    stalls: dealt.stalls,
+    strengths: saved_strengths(id),
+    to_ride: List.filled_by(dealt.riders.size, seat => seat),
+  }
+
+  Trial { id, model, people, reins, stranger }
+}
+
+data SavedStrengths { owner: Text, row: List<Int> }
+SavedStrengths is Json
+
+// No call shows these, so they're read from the server's disk.
+fn saved_strengths(id: Str) -> List<Int> {
+  stored = stored_rows("strengths").first_where(it => it.key == id) else panic("it was dealt")
+  json.decode<SavedStrengths>(stored.value).row
+}
+
+fn Trial.field(self) -> Field { look(@people[0], @id).field else panic("it has started") }
+
+fn Trial.compare(self) {
+  model = @model
+  for person in @people {
+    seen = look(person, @id)
+    field = seen.field else panic("it has started")
+    expect field.riders == model.riders
+      and field.stalls == model.stalls
+      and field.log == model.story
+    expect field.order == model.ridden + model.to_ride and field.seat() == model.seat()
+    expect (field.round, field.has_swapped) == (model.round, model.has_swapped)
+    expect field.to_judge == model.to_judge and field.winner() == model.winner
+    own = model.strengths[model.riders[seen.my_seat].horse]
+    expect seen.my_strength == (if @reins[seen.my_seat] is none { none } else { some(own) })
+  }
+}
+
+// Usually the right rider sends a likely move. Sometimes it's the wrong rider, the wrong horse or a
+// screen that's behind.
+fn Trial.send_move(edit self, edit rng: Rng) {
+  seat = if rng.chance(0.85) { Int(@model.seat()) } else { rng.below(@reins.size) }
+  caller = copy (@reins[seat] else if rng.chance(0.5) { @stranger } else { return })
+  is_stale = rng.chance(0.05)
+  turn = Turn { round: @model.round - (if is_stale { 1 } else { 0 }), horse: @model.horse() }
+  move = any_move(@model, edit rng)
+  reply = caller.post_call(match move {
+    :ride(pace) => Server.riding.ride(@id, turn, pace)
+    :swap(horse, boast) => Server.riding.swap(@id, turn, horse, boast)
+    :judge(verdict) => Server.riding.judge(@id, turn, verdict)
+  })
+
+  expected = if @reins[seat] is none {
+    404
+  } else if seat != @model.seat() {
+    403
+  } else if is_stale or not @model.make(move) {
+    400
+  } else {
+    200
+  }
+
+  expect reply.status() == expected
+}
+
+fn any_move(model: Model, edit rng: Rng) -> Move {
+  boast = Boast { strength: rng.between(0, 18), words: "Says {rng.below(100)}" }
+  here = model.stalls.filter(stall => stall.space == model.space())
+  if rng.chance(if model.to_judge is none { 0.05 } else { 0.6 }) {
+    :judge(if rng.chance(0.5) { :honest } else { :foul })
+  } else if rng.chance(0.08) {
+    :swap(rng.below(30), boast)
+  } else if rng.choice(here) is some(stall)
+      and rng.chance(if model.has_swapped { 0.1 } else { 0.7 }) {
+    :swap(stall.horse, boast)
+  } else {
+    :ride(rng.choice(Pace.all) else never)
+  }
+}
+
+// Waits for the server's own move, and makes the same one in the model.
+fn Trial.let_server_move(edit self) {
+  due = look(@people[0], @id).due else panic("the race is on")
+  wait(Duration.from_ms(max(due.ms() - scenarios.checkpoint().at, 0)) + 500ms)
+  if @reins[@model.seat()] is not none {
+    @model.tell(:ran_out_of_time)
+    expect @model.make(:ride(:one))
+    return
+  }
+
+  move: Move = match @field().log[@model.story.size].deed {
+    :rode(pace, _) => :ride(pace)
+    :swapped(_, _, boast, took) => :swap(took, boast)
+    :judged(_, _, verdict) => {
+      tag = @model.to_judge else panic("there's a boast to judge")
+      promised = min(tag.boast.strength + @model.round - tag.round, 18)
+      expect (verdict is :honest) == ((promised - @model.strengths[@model.horse()]).abs() <= 1)
+      :judge(verdict)
+    }
+    :ran_out_of_time => panic("only a person runs out of time")
+  }
+
+  expect @model.make(move)
+}
+
+fn Trial.step(edit self, edit rng: Rng) {
+  if @reins[@model.seat()] is none { return @let_server_move() }
+  match rng.below(60) {
+    0..=2 => @let_server_move()
+    3 => {
+      kill()
+      start([])
+    }
+    4 => if @reins[rng.below(@reins.size)].take() is some(leaver) {
+      leaver.send(Server.riding.hand_over(@id))
+    }
+    else => @send_move(edit rng)
+  }
+}
+
+test "the server plays a race as a plain model does" (seed: Int) with scenarios {
+  set_time_limit(2m)
+  play(() => {
+    var rng = random.new(seed)
+    (people, stranger) = (["ann", "bo", "cy"].map(name => joined(name)), joined("mal"))
+
+    // It goes on until a person has judged a boast, which takes two swaps.
+    var has_judged = false
+    while not has_judged {
+      var trial = Trial.start(people, stranger, edit rng)
+      while trial.model.winner is none {
+        trial.step(edit rng)
+        trial.compare()
+      }
+
+      expect saved_strengths(trial.id) == trial.model.strengths
+      has_judged = trial.model.story.any(
+        entry => entry.deed is :judged(_, _, _) and trial.reins[entry.seat] is not none
+      )
+    }
+  })
+}
