@@ -3,7 +3,7 @@ import server/access_test { Customer }
 import server/request_search
 import server/scenarios { TestClient, anonymous }
 import server/two_worlds
-import ../share/field { Boast }
+import ../share/field { Boast, Turn }
 import ../share/plan { Plan }
 import ./account { joined, signed_in }
 import ./hosting { gather, look }
@@ -42,9 +42,19 @@ test "only staff can tell what a member's email address is" with scenarios {
 
     id = gather(bo, [])
     _ = bo.send(Server.hosting.change_plan(id, Edit.of(sample_plan(), sample_plan())))
-    duel = Duel.start(bo, joined("cy"), sample_plan())
+    bo.send(Server.hosting.hire(id, :abe))
+    bo.send(Server.hosting.remove(id, :hired(:abe)))
+    cy = joined("cy")
+    duel = Duel.start(bo, cy, sample_plan())
     duel.win_for(0)
     _ = bo.send(Server.rematch.ride_again(duel.id))
+
+    // The seats are drawn by lot, so Bo may have to try again to be the one who judges.
+    var bluff = Duel.start(bo, cy, sample_plan())
+    while look(bo, bluff.id).my_seat != 1 { bluff = Duel.start(bo, cy, sample_plan()) }
+    bluff.trade_boasts("says cy")
+    bo.send(Server.riding.judge(bluff.id, bluff.field().turn(), :foul))
+    bo.send(Server.riding.hand_over(bluff.id))
   })
 }
 
@@ -53,14 +63,27 @@ test "nobody outside a race can tell what its riders do or say, not even an admi
   two_worlds.run(play, worlds => {
     (duel, mal) = (start_duel(), joined("mal"))
     _ = Duel.start(mal, joined("cy"), sample_plan())
-    _ = worlds.secretly(
-      owner: duel.first,
-      outsiders: [mal, signed_in("admin"), anonymous()],
-      () => {
-        duel.ride([:two])
-        duel.first.post_call(Server.talk.say(duel.id, "Catch me"))
-      },
-    )
+    (dealt, outsiders) = (duel.field(), [mal, signed_in("admin"), anonymous()])
+    _ = worlds.secretly(owner: duel.first, outsiders: outsiders, () => {
+      duel.trade_boasts("Fresh horse, honest!")
+      duel.first.post_call(Server.talk.say(duel.id, "Catch me"))
+    })
+
+    _ = invited("di")  // so that a visitor has chosen a password
+
+    // One of these turns is the current one in each world, and only one world has a boast to judge.
+    for outsider in outsiders {
+      for turn in [dealt.turn(), Turn { round: 3, horse: dealt.riders[0].horse }] {
+        for call in [
+          Server.riding.ride(duel.id, turn, :one),
+          Server.riding.swap(duel.id, turn, dealt.stalls[1].horse, Boast { strength: 9 }),
+          Server.riding.judge(duel.id, turn, :foul),
+          Server.riding.hand_over(duel.id),
+        ] {
+          _ = outsider.post_call(call)
+        }
+      }
+    }
   })
 }
 
@@ -102,17 +125,15 @@ fn race_together(name: Str, host: TestClient, friend: TestClient, spare: TestCli
   _ = host.send(Server.rematch.ride_again(won.id))
 
   duel = Duel.start(host, friend, plan)
-  horse = duel.field().riders[0].horse
-  duel.ride([:two, :one, :one])
-  duel.swap(duel.field().stalls[0].horse, Boast { strength: 18, words: "says {name}" })
-  duel.ride([:one])
-  duel.swap(horse, Boast { strength: 18 })
+  duel.trade_boasts("says {name}")
   duel.second.send(Server.riding.judge(duel.id, duel.field().turn(), :foul))
 
   gathering = gather(host, [friend, spare], plan: plan)
-  _ = host.send(Server.hosting.change_plan(gathering, Edit.of(plan, Plan {
-    ..plan,
-    title: "{name}'s night race",
+  quicker = Plan { ..plan, title: "{name}'s night race", clock: :easy }
+  _ = host.send(Server.hosting.change_plan(gathering, Edit.of(plan, quicker)))
+  _ = host.send(Server.hosting.change_plan(gathering, Edit.of(quicker, Plan {
+    ..quicker,
+    clock: :by_mail,
   })))
 
   friend.send(Server.entering.leave(gathering))

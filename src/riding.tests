@@ -65,6 +65,16 @@ pub fn Duel.swap(self, horse: Horse, boast: Boast) {
   @mover().send(Server.riding.swap(@id, @field().turn(), horse, boast))
 }
 
+// In a new race on the sample trail, the first rider leaves their horse with these words. The
+// second takes it in round 3, and may now judge the boast.
+pub fn Duel.trade_boasts(self, words: Str) {
+  horse = @field().riders[0].horse
+  @ride([:two, :one, :one])
+  @swap(@field().stalls[0].horse, Boast { strength: 18, words })
+  @ride([:one])
+  @swap(horse, Boast { strength: 18 })
+}
+
 test "a race needs two riders, and can't be joined, left or changed once it has started" {
   play(() => {
     (ann, bo) = (joined("ann"), joined("bo"))
