@@ -21,10 +21,14 @@
    turn. The horse that you leave waits there with your boast.
 7. A waiting horse recovers one strength at the end of each round, up to 18. No other horse gains
    any.
-8. Nobody plays your turn, unless your time has run out or you've handed over the reins.
+8. Nobody plays your turn, unless your time has run out or you've handed over the reins. You get
+   the race's whole time limit from when your turn begins, and nobody can skip your turn.
 9. The first rider to the end wins, and nothing moves after that.
-10. Only the host lays out the trail, and it's fixed once the race has started.
-11. Only a race's riders can see it.
+10. Only the host lays out the trail, and it's fixed once the race has started. The race is run on
+    just that trail, and everyone starts level.
+11. Only a race's riders can see it. Nobody is entered by someone else, or has two saddles.
+12. A boast or a verdict stays as it was made, in the name of the rider who made it. The race's story
+    tells what was done, and is never rewritten.
 
 ## Who may do what
 - **A visitor** can read the rules, create an account and sign in.

@@ -10,18 +10,38 @@ A racing and bluffing game for two to six riders, in a browser. The host lays ou
 It needs no settings, but does need Node 22.15 or later. Create an account with the code that the server prints in place of a mail, press "Host a race", and hire a rider to try it alone.
 
 ## What's proved
-These hold for every input, given that Stet's store does what it says.
+These hold for every input, given that Stet's store does what it says. Each is about a call that returns, so none rules out a panic or says how long a call takes.
 
-- **A ride** of one, two or three spaces costs one, three or six, and is refused only if the horse can't pay, it would pass the finish, or the race is over. An exhausted horse can always walk one space. The rider who reaches the finish is the winner. The only other horses that change are those that are waiting, which gain one when a round ends, up to 18 (src/game.stet).
-- **A swap** works just when that horse is waiting at the rider's space, they haven't swapped this turn, and the race is on. It leaves their horse there with their boast, and never gives a horse two riders (src/game.stet).
-- **The race screen's query shows you your own horse's strength,** and nothing in its reply depends on any other's. Whether a swap is accepted doesn't depend on any strength (src/secrecy.stet). The compiler checks that only four functions can read a strength at all (src/main.stet). Players can still guess from how a horse is ridden, and from what's said of it, which is the game.
-- **No call or job** can take a swap back, take over someone's saddle, move anything once the race is won, or change a trail unless it's the host's call before the start. Nobody else plays your turn before its deadline (src/state.stet). Setting that deadline is only tested.
+**The moves** (src/game.stet, src/riding.stet)
+- **A ride** of one, two or three spaces costs one, three or six, and is refused only if the horse can't pay, it would pass the finish, or the race is over. An exhausted horse can always walk one space. The rider who reaches the finish is the winner. The only other horses that change are those that are waiting, which gain one when a round ends, up to 18.
+- **A ride ends the turn.** The next rider may swap, and the chance to judge has gone. A new round goes from last place to first, and of two who are level, the one who rode later goes first.
+- **A swap** works just when that horse is waiting at the rider's space, they haven't swapped this turn, and the race is on. It leaves their horse there with their boast, and never gives a horse two riders.
+- **A move that you send** is accepted just when it's legal, it's your turn, and your screen showed that turn. The pace, the horse, the boast or the verdict that's saved is the one that you sent.
+- **A hired rider or a stand-in** chooses only legal moves, and judges a boast fairly (src/hands.stet).
+
+**The secret** (src/secrecy.stet)
+- **The race screen's query shows you your own horse's strength,** and nothing in its reply depends on any other's. It and the talk's query answer just those who entered the race (src/watching.stet, src/talk.stet).
+- **A swap, a verdict, a ride of one space and a timeout** get the same answer and save the same race, whatever the strengths are. So nobody can tell a walk from a gallop of one space. A longer gallop shows only that the horse could pay for it, and no refusal depends on a horse that isn't yours.
+- **A hired rider or a stand-in** chooses their move by the open race and their own horse's strength, and saving it adds nothing about any strength (also src/turn_clock.stet).
+- The compiler checks that only four functions can look inside the saved strengths, and who may call those (src/main.stet).
+- **Where that stops.** Starting a race has the new strengths in hand, and it isn't proved that the seats and horses that it draws say nothing of them. That rests on src/lots.stet. Nor would the compiler stop new code from comparing a race's saved strengths, whole, with a guess. Players can still guess from how a horse is ridden, and from what's said of it, which is the game.
+
+**Every call and job,** including any that's added later (src/state.stet, src/race_rules.stet). These are also checked on every change. They say nothing of rows that another release saved.
+- **The trail.** Only the host changes it, and only before the start. Only the host starts the race, with everyone level, the trail's own finish, and each post's horses at that post. The finish and the stalls never move.
+- **Riders.** A person enters a race only by their own call, and once. After the start, nobody takes their saddle unless they hand it over.
+- **Turns.** Only the rider whose turn it is moves, no turn is skipped, and nothing moves once the race is won. Nobody else plays a person's turn before its deadline, and then they go one space and keep their horse.
+- **The deadline** is the race's whole time limit from when the turn begins. Nothing moves it, unless that rider hands over the reins.
+- **Swaps** are made at the rider's own post, once in a turn, and can't be taken back.
+- **Boasts and the story.** A boast stays with its horse as it was made, and only whoever takes the horse can judge it, once. The story has every ride and swap as it happened, and is only ever added to, so a verdict stays as it was given.
+- **Strength** is dealt within the ranges that players are told, and then moves by just what was ridden or rested.
 
 ## What's checked on every change
-A change that would break one of these isn't saved: no horse is in a race twice, a trail's posts are between its ends, each strength moves by just what was ridden or rested, and only a race's riders talk in it.
+These aren't proved, but a change that would break one isn't saved: no horse is in a race twice, a trail's posts are between its ends, only a race's riders talk in it, and only staff set someone else's name.
 
 ## What's only tested
-The page, the deal, the hired riders, the clock, invitations, rematches, the standings, and that strangers and admins can't see a race by any route. The tests include stale screens, simultaneous calls, lost replies and crashes.
+The page, that the lots are fair, how well the hired riders play, that the server does move when a deadline comes, invitations, rematches, the standings, and that strangers and admins can't see a race by any other route. The tests include stale screens, simultaneous calls, lost replies and crashes.
+
+src/model.tests plays random races on the server and on a plain model, and compares what every rider sees after each step. Stet's own request search never gets a swap or a verdict saved, and says so in each report, since it replays old requests and every race is dealt afresh. So the model's test is the search for those.
 
 ## Finding your way
 - share/ has what both sides know, such as the costs and the open state of a race. src/ is the server, and src/access.stet says who may do what. site/ is the page, which starts in site/src/app.stet.

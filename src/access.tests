@@ -87,6 +87,7 @@ test "nobody outside a race can tell what its riders do or say, not even an admi
   })
 }
 
+// This never gets as far as saving a swap or a verdict, so model.tests searches among those.
 test "no request breaks a rule, or makes the server panic" (seed: request_search.Seed)
     with scenarios {
   set_time_limit(5m)

@@ -29,6 +29,7 @@ pub fn make(edit db: State, id: Str, take race: Race, take move: Move, now: Mome
 }
 
 pub fn apply(edit current: Game, take move: Move) {
+  // The proof of `State.rules` rests on this.
   claim race_rules.strengths_add_up(
     old current.field,
     current.field,

@@ -162,6 +162,7 @@ pub fn a_refused_gallop_tells_only_of_your_own(
   proof_only(identical(first.answer, second.answer))
 }
 
+// The space that a person goes when their time is up gives nothing away either.
 pub fn running_out_of_time_tells_nothing(worlds: Worlds) -> ProofOnly<Bool> fails nothing {
   claim if worlds.db.races.row(worlds.id) is some(race)
       and race.field is some(field)

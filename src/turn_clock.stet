@@ -12,13 +12,12 @@ const stand_in_candor = 7
 
 // Runs when a race's `due` has come.
 pub fn play_due_move(edit db: State, edit tx: Tx, id: Str) {
-  // A hand is given the open field and the strength of their own horse, and nothing else of the
-  // race.
+  // A hand chooses by the open field, and by the strength of their own horse.
   claim before hands.choose(seen, strength, _, _) {
     (old db).races.row(id)?.field == seen and access.hands_strength(old db, id) == strength
   }
 
-  // The move that's made is the one that they chose.
+  // The move that's made is the one that they chose, or else one space.
   claim before moves.make(_, race_id, _, made, _) {
     race_id == id
       and (last hands.choose returned made or (hands.choose never called and made is :ride(:one)))
