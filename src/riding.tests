@@ -4,7 +4,7 @@ import server/scenarios { TestClient, anonymous, becomes_true, kill, start, wait
 import ../share/field { Field }
 import ../share/names
 import ../share/plan { Plan }
-import ../share/trail { Post }
+import ../share/trail { Post, Trail }
 import ./account { joined, signed_in }
 import ./entering
 import ./hosting { gather, look }
@@ -372,5 +372,32 @@ test "a gallop past the finish isn't offered, and the server refuses it" with te
     expect duel.ride([:two]) fails e and e.message == "The finish is closer than that."
     tab.click("Gallop 1")
     expect tab.is_visible("You win!")
+  })
+}
+
+// The first rider stands at the only post, on a horse so tired that a stand-in would swap it.
+fn worn_out_at_a_post() -> Duel {
+  trail = Trail { length: 40, posts: [Post { space: 8, horses: 1 }] }
+  duel = start_duel(plan: Plan { ..sample_plan(), trail })
+  duel.ride([:three, :one, :one, :two, :one, :one, :one, :one, :one, :one, :one])
+  expect duel.field().seat() == 0 and duel.field().rider().space == 8
+  duel
+}
+
+// The second rider comes up to that post, behind the first's stand-in.
+fn Duel.catch_up(self) {
+  while @field().seat() != 1 or @field().rider().space < 8 {
+    if @field().seat() == 1 { @ride([:one]) } else { wait(2s) }
+  }
+}
+
+test "a stand-in's boast isn't put in the mouth of the rider who has gone" with test_tabs {
+  set_time_limit(2m)
+  play(() => {
+    duel = worn_out_at_a_post()
+    duel.first.send(Server.riding.hand_over(duel.id))
+    duel.catch_up()
+    expect duel.tab(duel.second).texts(css(".at-post .claim")) is [said]
+      and said.starts_with("{duel.name_of(duel.first)}'s stand-in says")
   })
 }

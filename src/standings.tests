@@ -38,3 +38,18 @@ test "standings count the wins, boasts and verdicts in your own finished races" 
       == [(second, 1), (first, 1)]
   })
 }
+
+test "a liar can't wipe their record by handing over the reins" {
+  play(() => {
+    duel = start_duel()
+    duel.trade_boasts("Fresh horse, honest!")
+    duel.second.send(Server.riding.judge(duel.id, duel.field().turn(), :foul))
+    duel.first.send(Server.riding.hand_over(duel.id))
+    wait(2h)
+
+    liar = duel.name_of(duel.first)
+    expect duel.second.send(Server.standings.list()).first_where(it => it.name == liar)
+        is some(standing)
+      and (standing.races, standing.wins, standing.boasts, standing.foul) == (1, 0, 1, 1)
+  })
+}
