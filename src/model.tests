@@ -4,7 +4,7 @@
 import json { Json }
 import random { Rng }
 import server/scenarios { TestClient, kill, start, stored_rows, wait }
-import ../share/field { Boast, Deed, Entry, Field, Rider, Stall, Tag, Turn }
+import ../share/field { Boast, Deed, Entry, Field, Rider, Stall, Tag, Turn, Verdict }
 import ../share/horses { Horse, Pace }
 import ../share/plan { Plan }
 import ../share/riders { Seat }
@@ -14,6 +14,7 @@ import ./hosting { gather, look }
 import ./main { play }
 import ./moves { Move }
 import ./riding
+import ./standings
 
 // ## The model, which calls none of the server's code
 
@@ -29,11 +30,20 @@ data Model {
   to_judge: Tag? = none,
   story: List<Entry> = [],
   winner: Int? = none,
+  handed_over: List<Seat> = [],
+  boasts: List<MadeBoast> = [],
 }
+
+// What was so when a boast was made, and what its horse's next rider said of it.
+data MadeBoast { seat: Seat, horse: Horse, is_stand_ins: Bool, verdict: Verdict? = none }
 
 fn Model.seat(self) -> Seat { @to_ride[0] }
 fn Model.horse(self) -> Horse { @riders[@seat()].horse }
 fn Model.space(self) -> Int { @riders[@seat()].space }
+
+fn Model.boast_on(self, horse: Horse) -> Int {
+  @boasts.find_last_where(made => made.horse == horse) else panic("someone has left it")
+}
 
 fn Model.tell(edit self, deed: Deed) { @story.push(Entry { round: @round, seat: @seat(), deed }) }
 
@@ -46,6 +56,8 @@ fn Model.make(edit self, move: Move) -> Bool {
     :judge(verdict) => {
       tag = @to_judge.take() else return false
       @tell(:judged(tag.seat, @horse(), verdict))
+      at = @boast_on(@horse())
+      @boasts[at].verdict = verdict
       true
     }
   }
@@ -94,6 +106,7 @@ fn Model.swap(edit self, horse: Horse, boast: Boast) -> Bool {
   (@has_swapped, @to_judge) = (true, copy @stalls[at].tag)
   @stalls[at] = Stall { space, horse: left, tag: Tag { seat, round: @round, boast } }
   @riders[seat].horse = horse
+  @boasts.push(MadeBoast { seat, horse: left, is_stand_ins: @handed_over.has(seat) })
   @tell(:swapped(space, left, boast, horse))
   true
 }
@@ -224,6 +237,39 @@ fn Trial.let_server_move(edit self) {
   expect @model.make(move)
 }
 
+fn Trial.hand_over(edit self, seat: Seat) {
+  leaver = @reins[seat].take() else return
+  leaver.send(Server.riding.hand_over(@id))
+  @model.handed_over.push(seat)
+}
+
+data Tally { races: Int = 0, wins: Int = 0, boasts: Int = 0, honest: Int = 0, foul: Int = 0 }
+
+// Adds this finished race to each rider's tally, and compares those with the standings.
+fn Trial.compare_standings(self, edit tallies: Map<Text, Tally>) {
+  for seat, rider in look(@people[0], @id).riders {
+    edit tally = tallies.get_or_insert(rider.name, Tally {})
+    own = @model.boasts.filter(made => made.seat == seat and not made.is_stand_ins)
+    tally.races += 1
+    if @model.winner == seat and not @model.handed_over.has(seat) { tally.wins += 1 }
+    tally.boasts += own.size
+    tally.honest += own.count(made => made.verdict is some(:honest))
+    tally.foul += own.count(made => made.verdict is some(:foul))
+  }
+
+  rows = @people[0].send(Server.standings.list())
+  expect rows.size == tallies.size
+  for row in rows {
+    expect tallies.get(row.name) == Tally {
+      races: row.races,
+      wins: row.wins,
+      boasts: row.boasts,
+      honest: row.honest,
+      foul: row.foul,
+    }
+  }
+}
+
 fn Trial.step(edit self, edit rng: Rng) {
   if @reins[@model.seat()] is none { return @let_server_move() }
   match rng.below(60) {
@@ -232,9 +278,7 @@ fn Trial.step(edit self, edit rng: Rng) {
       kill()
       start([])
     }
-    4 => if @reins[rng.below(@reins.size)].take() is some(leaver) {
-      leaver.send(Server.riding.hand_over(@id))
-    }
+    4 => @hand_over(rng.below(@reins.size))
     else => @send_move(edit rng)
   }
 }
@@ -246,7 +290,7 @@ test "the server plays a race as a plain model does" (seed: Int) with scenarios 
     (people, stranger) = (["ann", "bo", "cy"].map(name => joined(name)), joined("mal"))
 
     // It goes on until a person has judged a boast, which takes two swaps.
-    var has_judged = false
+    var has_judged = false, tallies = Map<Text, Tally>()
     while not has_judged {
       var trial = Trial.start(people, stranger, edit rng)
       while trial.model.winner is none {
@@ -255,6 +299,7 @@ test "the server plays a race as a plain model does" (seed: Int) with scenarios 
       }
 
       expect saved_strengths(trial.id) == trial.model.strengths
+      trial.compare_standings(edit tallies)
       has_judged = trial.model.story.any(
         entry => entry.deed is :judged(_, _, _) and trial.reins[entry.seat] is not none
       )

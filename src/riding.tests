@@ -384,10 +384,10 @@ fn worn_out_at_a_post() -> Duel {
   duel
 }
 
-// The second rider comes up to that post, behind the first's stand-in.
+// The second rider comes up to that post, while the first or their stand-in rides on.
 fn Duel.catch_up(self) {
   while @field().seat() != 1 or @field().rider().space < 8 {
-    if @field().seat() == 1 { @ride([:one]) } else { wait(2s) }
+    if look(@mover(), @id).my_strength is none { wait(2s) } else { @ride([:one]) }
   }
 }
 
@@ -399,5 +399,39 @@ test "a stand-in's boast isn't put in the mouth of the rider who has gone" with 
     duel.catch_up()
     expect duel.tab(duel.second).texts(css(".at-post .claim")) is [said]
       and said.starts_with("{duel.name_of(duel.first)}'s stand-in says")
+  })
+}
+
+type Handover = before_the_boast | before_the_verdict | after_the_verdict
+
+test "whenever the reins are handed over, each deed stays with whoever did it" with test_tabs {
+  set_time_limit(2m)
+  play(() => {
+    (duel, handover) = (worn_out_at_a_post(), each(Handover.all))
+    (name, rival) = (duel.name_of(duel.first), duel.name_of(duel.second))
+    boaster = if handover is :before_the_boast { "{name}'s stand-in" } else { copy name }
+    (horse, leaving) = (duel.field().rider().horse, Server.riding.hand_over(duel.id))
+    if handover is :before_the_boast {
+      duel.first.send(leaving)
+    } else {
+      duel.swap(duel.field().stalls[0].horse, Boast { strength: 18 })
+    }
+
+    if handover is :before_the_verdict { duel.first.send(leaving) }
+    duel.catch_up()
+    tab = duel.tab(duel.second)
+    expect tab.texts(css(".at-post .claim")) is [said] and said.starts_with("{boaster} says")
+    duel.swap(horse, Boast { strength: 0 })
+    expect becomes_true(5s, () => tab.has_text(css(".saddle"), "By {boaster}'s word"))
+    duel.second.send(Server.riding.judge(duel.id, duel.field().turn(), :foul))
+    if handover is :after_the_verdict { duel.first.send(leaving) }
+
+    // The rider's tile is now their stand-in's, and so is the record on it.
+    expect becomes_true(5s, () => tab.has_text(css(".riders"), "{name}'s stand-in"))
+    expect shows(tab, ".riders .badge", if handover is :before_the_boast { ["1 foul"] } else { [] })
+    story = tab.texts(css(".story p"))
+    expect story.has("{rival} cried foul on {boaster}'s boast about {names.horse(horse)}!")
+    expect story.count(line => line.starts_with("{boaster} took")) == 1
+    expect story.last() == "{name} galloped 3 to space 3."
   })
 }
