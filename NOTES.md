@@ -56,7 +56,8 @@
 - Hired riders and stand-ins know only what a person in their saddle would. They may lie in a
   boast, but they judge fairly: a boast is honest if it was within one of the truth.
 - Handing over the reins is for good. You can still watch and talk, but you no longer see the
-  horse's strength, and the race can't count as your win.
+  horse's strength, and the race can't count as your win. What your stand-in says and does is shown
+  as theirs, and they begin with no record.
 - Removing a person from a race changes its invitation, so the old one stops working.
 - You can be the host of up to 20 races that haven't finished.
 - The first rider to ask for a rematch is its host. It has the same trail and hired riders, and the
@@ -64,5 +65,5 @@
   opens another.
 - A race keeps the last 100 things that its riders have said.
 - Your standings cover the finished races that you were in. One that someone handed over counts
-  as a race for them, and nothing else in it does.
+  as a race for them, with the boasts that they made themselves and the verdicts on those.
 - Your list of races has every unfinished one, and the 12 newest that have finished.

@@ -87,7 +87,13 @@ pub fn Field.unridden_range(self) -> (Strength, Strength) {
   (rested(least, @round - 1), rested(most, @round - 1))
 }
 
-// How many of a rider's boasts have been given this verdict.
+// The last entry in the log, before entry `before`, in which someone left this horse with a boast.
+pub fn Field.last_left(self, horse: Horse, before: Int) -> Int {
+  @log[..before].find_last_where(entry => entry.deed is :swapped(_, left, _, _) and left == horse)
+    else panic("every boast is in the log")
+}
+
+// How many of the boasts from this seat have been given this verdict.
 pub fn Field.verdicts_on(self, seat: Int, verdict: Verdict) -> Int {
   @log.count(
     entry => entry.deed is :judged(boaster, _, given) and boaster == seat and given == verdict

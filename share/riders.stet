@@ -27,6 +27,11 @@ pub fn Entrant.account(self) -> Text? {
   }
 }
 
+// Who held these reins when entry `at` was added to the race's log.
+pub fn Entrant.as_of(self, at: Int) -> Entrant {
+  if self is :stand_in(id, since) and at < since { :person(id) } else { self }
+}
+
 // What to call whoever holds the reins, given the name that they entered under.
 pub fn Entrant.in_saddle(self, name: Str) -> Text {
   if self is :stand_in(_, _) { "{name}'s stand-in" } else { name }

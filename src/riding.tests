@@ -358,6 +358,18 @@ test "a rider can vouch for a true boast" with test_tabs {
   })
 }
 
+test "a rider can say nothing of a boast, and ride on" with test_tabs {
+  set_time_limit(2m)
+  play(() => {
+    duel = start_duel()
+    duel.trade_boasts("Fresh horse, honest!")
+    tab = duel.tab(duel.second)
+    expect tab.is_visible("Cry foul")
+    tab.click("Gallop 1")
+    expect shows(tab, ".judgment", []) and tab.count(css(".riders .badge")) == 0
+  })
+}
+
 test "a gallop past the finish isn't offered, and the server refuses it" with test_tabs {
   set_time_limit(2m)
   play(() => {

@@ -1,6 +1,7 @@
 // How someone and their rivals have done, in the races that they've finished together.
 import fields
 import server/backend { User }
+import ../share/reputation
 import ../share/riders { Entrant }
 import ./access
 import ./account
@@ -29,14 +30,14 @@ export query list(user: User, db: State) -> List<Standing> {
       edit standing =
         by_rider.get_or_insert(id, Standing { id, name: account.rider_name(db, entrant) })
       standing.races += 1
-      if entrant is :stand_in(_, _) { continue }  // A stand-in's deeds aren't theirs.
 
-      if seat == winner { standing.wins += 1 }
-      standing.boasts += field.log.count(
-        entry => entry.seat == seat and entry.deed is :swapped(_, _, _, _)
-      )
-      standing.honest += field.verdicts_on(seat, :honest)
-      standing.foul += field.verdicts_on(seat, :foul)
+      // A stand-in's deeds aren't theirs, but what they did before handing over still is.
+      themselves: Entrant = if entrant.account() is some(who) { :person(who) } else { entrant }
+      if seat == winner and entrant == themselves { standing.wins += 1 }
+      own = reputation.of(field, seat, entrant, themselves)
+      standing.boasts += own.boasts
+      standing.honest += own.honest
+      standing.foul += own.foul
     }
   }
 

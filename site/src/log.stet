@@ -1,7 +1,8 @@
 // What has happened in a race, newest first.
-import ../../share/field { Entry, Field }
+import ../../share/field { Field }
 import ../../share/names
 import ../../src/watching { RaceView }
+import ./riders { name_as_of }
 
 pub view RaceLog(race: RaceView, field: Field) {
   <div class="stack">
@@ -14,8 +15,8 @@ pub view RaceLog(race: RaceView, field: Field) {
       for i, entry in reverse field.log key i {
         if field.log.get(i + 1)?.round != entry.round { <h3>"Round {entry.round}"</h3> }
         <p class="seat-{entry.seat}" class.notable={entry.deed is not :rode(_, _)}>
-          <strong>{race.riders[entry.seat].name}</strong>
-          " {told(race, entry)}"
+          <strong>{name_as_of(race, entry.seat, i)}</strong>
+          " {told(race, field, i)}"
         </p>
         <Handovers race={race} at={i}/>
       }
@@ -23,8 +24,7 @@ pub view RaceLog(race: RaceView, field: Field) {
   </div>
 }
 
-// Those who left when the log had `at` entries. What's told of them after that is their stand-in's
-// doing.
+// Those who left when the log had `at` entries.
 view Handovers(race: RaceView, at: Int) {
   for seat, rider in race.riders key seat {
     if rider.entrant is :stand_in(_, since) and since == at {
@@ -35,9 +35,9 @@ view Handovers(race: RaceView, at: Int) {
   }
 }
 
-fn told(race: RaceView, entry: Entry) -> Text {
+fn told(race: RaceView, field: Field, at: Int) -> Text {
   trail = race.plan.trail
-  match entry.deed {
+  match field.log[at].deed {
     // Only the rider knows whether one space was a walk.
     :rode(:one, to) => "went on to {names.place(trail, to)}."
     :rode(pace, to) => "galloped {pace.spaces} to {names.place(trail, to)}."
@@ -45,10 +45,13 @@ fn told(race: RaceView, entry: Entry) -> Text {
       words = if boast.words.is_blank() { "." } else { ": “{boast.words}”" }
       "took {names.horse(took)} at {names.place(trail, space)}, and said that {names.horse(left)} has {boast.strength}{words}"
     }
-    :judged(boaster, horse, :honest) =>
-      "says that {race.riders[boaster].name} was honest about {names.horse(horse)}."
-    :judged(boaster, horse, :foul) =>
-      "cried foul on {race.riders[boaster].name}'s boast about {names.horse(horse)}!"
+    :judged(seat, horse, verdict) => {
+      boaster = name_as_of(race, seat, field.last_left(horse, at))
+      match verdict {
+        :honest => "says that {boaster} was honest about {names.horse(horse)}."
+        :foul => "cried foul on {boaster}'s boast about {names.horse(horse)}!"
+      }
+    }
     :ran_out_of_time => "ran out of time."
   }
 }

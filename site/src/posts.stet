@@ -3,7 +3,7 @@ import ../../share/field { Field, Stall }
 import ../../share/names
 import ../../src/watching { RaceView }
 import ./horse_art { HorsePicture }
-import ./riders { Reputation }
+import ./riders { Reputation, name_as_of }
 
 // The posts that the rider can still reach, or all of them once the race is over.
 pub view PostList(race: RaceView, field: Field) {
@@ -41,14 +41,15 @@ pub view WaitingHorse(race: RaceView, field: Field, stall: Stall) {
   <div class="about">
     <strong>{names.horse(stall.horse)}</strong>
     if stall.tag is some(tag) {
+      made_at = field.last_left(stall.horse, field.log.size)
       if not tag.boast.words.is_blank() { <q>{tag.boast.words}</q> }
       <small class="claim">
-        "{race.riders[tag.seat].name} says {tag.boast.strength}"
+        "{name_as_of(race, tag.seat, made_at)} says {tag.boast.strength}"
         if field.promised(tag) > tag.boast.strength {
           ", which would be {field.promised(tag)} by now"
         }
       </small>
-      <Reputation field={field} seat={tag.seat} label="Past boasts:"/>
+      <Reputation race={race} field={field} seat={tag.seat} at={made_at} label="Past boasts:"/>
     } else {
       (least, most) = field.unridden_range()
       <small class="claim muted">"Not yet ridden: {least} to {most}"</small>

@@ -1,6 +1,7 @@
 // The riders, on the map and in a list. Each seat has a color, from its class.
 import ../../share/field { Field }
 import ../../share/names
+import ../../share/reputation
 import ../../src/watching { RaceView }
 import ./horse_art { HorseFigure }
 import ./map_layout { MapLayout }
@@ -56,20 +57,26 @@ view RiderTile(race: RaceView, field: Field, seat: Int) {
         "On {names.horse(@rider.horse)}, "
         if @to_go == 0 { "home" } else { "{@to_go} to go" }
       </small>
-      <Reputation field={field} seat={seat}/>
+      <Reputation race={race} field={field} seat={seat} at={field.log.size}/>
     </div>
   </li>
 }
 
-// What the others have said of this rider's boasts, in this race.
-pub view Reputation(field: Field, seat: Int, label: Str = "") {
-  live honest = field.verdicts_on(seat, :honest)
-  live foul = field.verdicts_on(seat, :foul)
+// Whoever held this seat's reins as of the log's entry `at`.
+pub fn name_as_of(race: RaceView, seat: Int, at: Int) -> Text {
+  rider = race.riders[seat]
+  rider.entrant.as_of(at).in_saddle(rider.name)
+}
+
+// What the others have said of that rider's boasts, in this race.
+pub view Reputation(race: RaceView, field: Field, seat: Int, at: Int, label: Str = "") {
+  live entrant = race.riders[seat].entrant
+  live said = reputation.of(field, seat, @entrant, @entrant.as_of(at))
 
   <span class="reputation">
-    if @honest + @foul > 0 and not label.is_empty() { <small class="muted">{label}</small> }
-    if @honest > 0 { <span class="badge success">"{@honest} honest"</span> }
-    if @foul > 0 { <span class="badge danger">"{@foul} foul"</span> }
+    if @said.honest + @said.foul > 0 and not label.is_empty() { <small class="muted">{label}</small> }
+    if @said.honest > 0 { <span class="badge success">"{@said.honest} honest"</span> }
+    if @said.foul > 0 { <span class="badge danger">"{@said.foul} foul"</span> }
   </span>
 }
 

@@ -9,6 +9,7 @@ import ../../share/names
 import ../../src/riding
 import ../../src/watching { RaceView }
 import ./posts { WaitingHorse }
+import ./riders { name_as_of }
 
 // For the rider whose turn it is. It's empty unless they're at a post.
 pub view AtThePost(race: RaceView, field: Field, strength: Strength) {
@@ -115,9 +116,12 @@ fn kind_of_tale(excess: Int) -> Text {
 }
 
 view Judgment(race: RaceView, field: Field, tag: Tag, strength: Strength) {
+  live horse = field.rider().horse
+  live boaster = name_as_of(race, tag.seat, field.last_left(@horse, field.log.size))
+
   <div class="stack at-post judgment">
     <p>
-      "By {race.riders[tag.seat].name}'s word, {names.horse(field.rider().horse)} should have "
+      "By {@boaster}'s word, {names.horse(@horse)} should have "
       <strong>"{field.promised(tag)}"</strong>
       ". You found "
       <strong>"{strength}"</strong>
