@@ -36,6 +36,14 @@ test "a hand allows for a horse's rest when judging its boast" {
   expect choose(field, each(7, 11), 5, edit lots) == :judge(:foul)
 }
 
+test "a hand sees through a tall tale, though the horse has nearly caught up with it" {
+  // It has 17 after three rounds' rest, so it was left with 14.
+  var field = sample_game().field, lots = Lots("")
+  field.round = 5
+  field.to_judge = Tag { seat: 1, round: 2, boast: Boast { strength: 18 } }
+  expect choose(field, 17, 5, edit lots) == :judge(:foul)
+}
+
 // With a fixed riding order, the last two of four seats each won about one race in a hundred. With
 // one horse at every other post, the long trail was won by twelve spaces.
 test "on a ready-made trail, every seat has a fair chance and the finish is close" {
