@@ -16,10 +16,16 @@ pub fn choose(field: Field, strength: Strength, candor: Int, edit lots: Lots) ->
     :judge(_) => field.to_judge is not none
   }
 
-  // They judge every boast that they can, and fairly.
+  // They judge every boast that they can, and never cry foul on one that was within one of the
+  // truth. They see through any other, unless the horse has rested to 18 and it could have been.
   claim if field.to_judge is some(tag) {
-    promised = min(tag.boast.strength + field.round - tag.round, 18)
-    result == :judge(if promised - 1 <= strength <= promised + 1 { :honest } else { :foul })
+    (boasted, rest) = (tag.boast.strength, field.round - tag.round)
+    result is :judge(verdict) and every truth: Strength {
+      if strength == min(truth + rest, 18) {
+        (verdict is :honest)
+          == (truth - 1 <= boasted <= truth + 1 or (strength == 18 and boasted + 1 + rest >= 18))
+      }
+    }
   }
 
   if field.to_judge is some(tag) {

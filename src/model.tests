@@ -35,7 +35,13 @@ data Model {
 }
 
 // What was so when a boast was made, and what its horse's next rider said of it.
-data MadeBoast { seat: Seat, horse: Horse, is_stand_ins: Bool, verdict: Verdict? = none }
+data MadeBoast {
+  seat: Seat,
+  horse: Horse,
+  truth: Int,
+  is_stand_ins: Bool,
+  verdict: Verdict? = none,
+}
 
 fn Model.seat(self) -> Seat { @to_ride[0] }
 fn Model.horse(self) -> Horse { @riders[@seat()].horse }
@@ -106,7 +112,13 @@ fn Model.swap(edit self, horse: Horse, boast: Boast) -> Bool {
   (@has_swapped, @to_judge) = (true, copy @stalls[at].tag)
   @stalls[at] = Stall { space, horse: left, tag: Tag { seat, round: @round, boast } }
   @riders[seat].horse = horse
-  @boasts.push(MadeBoast { seat, horse: left, is_stand_ins: @handed_over.has(seat) })
+  @boasts.push(MadeBoast {
+    seat,
+    horse: left,
+    truth: @strengths[left],
+    is_stand_ins: @handed_over.has(seat),
+  })
+
   @tell(:swapped(space, left, boast, horse))
   true
 }
@@ -227,8 +239,10 @@ fn Trial.let_server_move(edit self) {
     :swapped(_, _, boast, took) => :swap(took, boast)
     :judged(_, _, verdict) => {
       tag = @model.to_judge else panic("there's a boast to judge")
-      promised = min(tag.boast.strength + @model.round - tag.round, 18)
-      expect (verdict is :honest) == ((promised - @model.strengths[@model.horse()]).abs() <= 1)
+      (boasted, rest) = (tag.boast.strength, @model.round - tag.round)
+      was_true = (boasted - @model.boasts[@model.boast_on(@model.horse())].truth).abs() <= 1
+      may_have_been = @model.strengths[@model.horse()] == 18 and boasted + 1 + rest >= 18
+      expect (verdict is :honest) == (was_true or may_have_been)
       :judge(verdict)
     }
     :ran_out_of_time => panic("only a person runs out of time")

@@ -74,7 +74,9 @@ pub view Reputation(race: RaceView, field: Field, seat: Int, at: Int, label: Str
   live said = reputation.of(field, seat, @entrant, @entrant.as_of(at))
 
   <span class="reputation">
-    if @said.honest + @said.foul > 0 and not label.is_empty() { <small class="muted">{label}</small> }
+    if @said.honest + @said.foul > 0 and not label.is_empty() {
+      <small class="muted">{label}</small>
+    }
     if @said.honest > 0 { <span class="badge success">"{@said.honest} honest"</span> }
     if @said.foul > 0 { <span class="badge danger">"{@said.foul} foul"</span> }
   </span>
