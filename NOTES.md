@@ -54,7 +54,8 @@
 - When your time runs out, you go one space and keep your horse. A move that arrives before the
   server has done that still counts. If the server was down, only the turn in progress is lost.
 - Hired riders and stand-ins know only what a person in their saddle would. They may lie in a
-  boast, but they judge fairly: a boast is honest if it was within one of the truth.
+  boast, but they judge fairly: a boast is honest if it was within one of the truth. If the horse
+  has rested to 18, and they can't tell, the boaster gets the benefit of the doubt.
 - Handing over the reins is for good. You can still watch and talk, but you no longer see the
   horse's strength, and the race can't count as your win. What your stand-in says and does is shown
   as theirs, and they begin with no record.

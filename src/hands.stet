@@ -2,7 +2,7 @@
 // strength, which is just what a person in their saddle would know.
 import ../share/boasts
 import ../share/field { Boast, Field, Stall }
-import ../share/horses { Pace, Strength, can_manage, cost, rested }
+import ../share/horses { Pace, Strength, can_manage, cost, full_strength, rested }
 import ./lots { Lots }
 import ./moves { Move }
 
@@ -29,8 +29,10 @@ pub fn choose(field: Field, strength: Strength, candor: Int, edit lots: Lots) ->
   }
 
   if field.to_judge is some(tag) {
-    is_close = (field.promised(tag) - strength).abs() <= 1
-    return :judge(if is_close { :honest } else { :foul })
+    // Rest stops at full strength, so a horse that has reached it may have been left with more.
+    least = strength - (field.round - tag.round)
+    most = if strength == full_strength { full_strength } else { least }
+    return :judge(if least - 1 <= tag.boast.strength <= most + 1 { :honest } else { :foul })
   }
 
   // Three strength buys a space, so there's no use for more than that near the finish.
