@@ -74,6 +74,17 @@ test "someone who is removed can't come back by the old invitation" {
   })
 }
 
+test "someone who slips out just as they're removed can't come back either" {
+  play(() => {
+    (ann, bo) = (joined("ann"), joined("bo"))
+    id = gather(ann, [bo])
+    seen = look(ann, id)
+    bo.send(Server.entering.leave(id))
+    ann.send(Server.hosting.remove(id, seen.riders[1].entrant))
+    expect bo.send(Server.entering.join(seen.code)) fails e and e.kind is :not_found
+  })
+}
+
 test "of three people who want the last saddle at once, one gets it" {
   play(() => {
     simulate(only: [], () => {
