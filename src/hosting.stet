@@ -52,6 +52,14 @@ export mutation hire(user: User, edit db: State, id: Text, hand: Hand) {
 }
 
 export mutation remove(user: User, edit db: State, edit tx: Tx, id: Text, entrant: Entrant) {
+  // Whatever they were doing at the time, they're out, and the invitation that they had is dead.
+  claim if succeeds {
+    (old db).races.row(id) is some(was)
+      and db.races.row(id) is some(now)
+      and not now.entrants.has(entrant)
+      and (entrant is not :person(_) or now.code != was.code)
+  }
+
   var saved = access.race_to_arrange(db, user, id)
   if entrant.account() == saved.host_id { fail calls.invalid("The host has to ride.") }
   if not saved.entrants.has(entrant) { return }
