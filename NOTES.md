@@ -59,7 +59,8 @@
 - Handing over the reins is for good. You can still watch and talk, but you no longer see the
   horse's strength, and the race can't count as your win. What your stand-in says and does is shown
   as theirs, and they begin with no record.
-- Removing a person from a race changes its invitation, so the old one stops working.
+- Removing a person from a race changes its invitation, so the old one stops working, even if they
+  had just left.
 - You can be the host of up to 20 races that haven't finished.
 - The first rider to ask for a rematch is its host. It has the same trail and hired riders, and the
   other people join if they choose. If it's called off or its invitation changes, the next to ask

@@ -7,6 +7,8 @@ const alphabet = "BCDFGHJKMNPQRSTVWXZ23456789"
 const code_size = 8
 
 pub fn unused(db: State, take lots: Lots) -> Text {
+  claim every id: Text { db.races.row(id)?.code != result }
+
   loop {
     var code = ""
     for _ in 0..code_size { code.push(alphabet[lots.below(alphabet.size)]) }

@@ -62,10 +62,9 @@ export mutation remove(user: User, edit db: State, edit tx: Tx, id: Text, entran
 
   var saved = access.race_to_arrange(db, user, id)
   if entrant.account() == saved.host_id { fail calls.invalid("The host has to ride.") }
-  if not saved.entrants.has(entrant) { return }
   saved.entrants.retain(other => other != entrant)
 
-  // Otherwise they could come straight back.
+  // Otherwise they could come straight back, even if they've only just left.
   if entrant is :person(_) { saved.code = codes.unused(db, Lots(tx.new_id())) }
   db.races.put(id, saved)
 }

@@ -28,6 +28,8 @@ pub data RaceIndexes {
 
 pub RaceIndexes is store.Indexes<Text, Race> {
   fn add_keys(edit self, _id: Text, race: Race) {
+    claim @code.has(race.code)
+
     @code.add_unique(race.code)
     @due.add(race.due)
     if not race.is_over() { @host_while_open.add(race.host_id) }
