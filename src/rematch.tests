@@ -62,3 +62,20 @@ test "a rematch keeps the hired riders, and isn't a way back in for someone who 
     expect ann.send(again) != next_id
   })
 }
+
+test "a rider whose rematch set off without them can still ride again" with test_tabs {
+  set_time_limit(2m)
+  play(() => {
+    duel = start_duel()
+    duel.win_for(0)
+    next_id = duel.first.send(Server.rematch.ride_again(duel.id))
+    duel.first.send(Server.hosting.hire(next_id, :abe))
+    duel.first.send(Server.hosting.start(next_id))
+
+    tab = duel.tab(duel.second)
+    expect shows(tab, ".result button", ["Ride again"])
+    tab.click("Ride again")
+    expect shows(tab, ".entrants .name", [duel.name_of(duel.second)])
+    expect look(duel.first, duel.id).rematch_host == duel.name_of(duel.second)
+  })
+}
