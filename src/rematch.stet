@@ -9,6 +9,15 @@ import ./state { State }
 // The first to ask is the host of a race with the same trail and hired riders, and the rest join
 // it. If that one is called off, the next to ask opens another. Returns its id.
 export mutation ride_again(user: User, edit db: State, edit tx: Tx, id: Text) -> Text {
+  // Only hosting too many races stops a finished race's rider from getting a rematch.
+  claim if access.has_entered(old db, user, id)
+      and (old db).races.row(id)?.is_over() == true
+      and (old db).races.count_by(it => it.host_while_open, user.id) < 20 {
+    succeeds
+  }
+
+  claim if succeeds { access.has_entered(db, user, result) }
+
   var ended = access.finished_race(db, user, id)
   if access.rematch_of(db, ended) is some(next) { return entering.join(user, edit db, next.code) }
 
