@@ -63,8 +63,8 @@
   had just left.
 - You can be the host of up to 20 races that haven't finished.
 - The first rider to ask for a rematch is its host. It has the same trail and hired riders, and the
-  other people join if they choose. If it's called off or its invitation changes, the next to ask
-  opens another.
+  other people join if they choose. If it's called off, its invitation changes, or it starts or fills
+  up without you, asking opens another, which is then the one that everyone is offered.
 - A race keeps the last 100 things that its riders have said.
 - Your standings cover the finished races that you were in. One that someone handed over counts
   as a race for them, with the boasts that they made themselves and the verdicts on those.

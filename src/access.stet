@@ -100,9 +100,12 @@ pub fn finished_race(db: State, user: User, id: Str) -> Race {
   saved
 }
 
-// A race's riders all hold the invitation to its rematch, until that's changed like any other.
-pub fn rematch_of(db: State, ended: Race) -> Race? {
-  db.races.find(it => it.code, try ended.rematch_code)?.1
+// A race's riders all hold the invitation to its rematch, until that's changed like any other. This
+// is none if the user isn't in the rematch and it's too late to join.
+pub fn rematch_of(db: State, user: User, ended: Race) -> (Text, Race)? {
+  (id, next) = try db.races.find(it => it.code, try ended.rematch_code)
+  is_too_late = next.seat_of(user.id) is none and (next.has_started() or next.is_full())
+  if is_too_late { none } else { (id, next) }
 }
 
 fn field_in_play(saved: Race) -> Field {

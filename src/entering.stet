@@ -3,6 +3,7 @@ import server/backend { User }
 import ../share/plan { Plan }
 import ./access
 import ./account
+import ./race { Race }
 import ./state { State }
 
 pub type Standing = welcome | entered(race_id: Text) | full | started
@@ -29,12 +30,17 @@ export query invitation(user: User, db: State, code: Text) -> Invitation {
 
 // Returns the race's id. Joining twice is the same as joining once.
 export mutation join(user: User, edit db: State, code: Text) -> Text {
-  var (id, race) = access.invitation(db, code)
-  if race.seat_of(user.id) is not none { return id }
+  (id, race) = access.invitation(db, code)
+  enter(user, edit db, id, race)
+  id
+}
+
+// For a race that access.stet has found the user to be invited to.
+pub fn enter(user: User, edit db: State, id: Str, take race: Race) {
+  if race.seat_of(user.id) is not none { return }
   access.check_has_room(race)
   race.entrants.push(:person(user.id))
   db.races.put(id, race)
-  id
 }
 
 export mutation leave(user: User, edit db: State, id: Text) {

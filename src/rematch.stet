@@ -7,7 +7,7 @@ import ./race_rules
 import ./state { State }
 
 // The first to ask is the host of a race with the same trail and hired riders, and the rest join
-// it. If that one is called off, the next to ask opens another. Returns its id.
+// it. Someone who can't join that one opens another. Returns its id.
 export mutation ride_again(user: User, edit db: State, edit tx: Tx, id: Text) -> Text {
   // Only hosting too many races stops a finished race's rider from getting a rematch.
   claim if access.has_entered(old db, user, id)
@@ -19,7 +19,10 @@ export mutation ride_again(user: User, edit db: State, edit tx: Tx, id: Text) ->
   claim if succeeds { access.has_entered(db, user, result) }
 
   var ended = access.finished_race(db, user, id)
-  if access.rematch_of(db, ended) is some(next) { return entering.join(user, edit db, next.code) }
+  if access.rematch_of(db, user, ended) is some((open_id, open)) {
+    entering.enter(user, edit db, open_id, open)
+    return open_id
+  }
 
   next_id = hosting.open(user, edit db, edit tx, ended.plan)
   var next = access.race(db, user, next_id)

@@ -40,7 +40,8 @@ export query race(user: User, db: State, id: Text) -> RaceView {
     is_host: access.is_host(user, saved),
     field: saved.field,
     due: saved.due,
-    rematch_host: access.rematch_of(db, saved).map(next => account.name_of(db, next.host_id)),
+    rematch_host: access.rematch_of(db, user, saved)
+      .map(((_, next)) => account.name_of(db, next.host_id)),
     my_strength: access.own_strength(db, user, id),
   }
 }
