@@ -1,11 +1,11 @@
 import test_tabs { css, open_tab }
-import server/scenarios { becomes_true }
+import server/scenarios { TestClient, becomes_true, wait }
 import ../share/plan { Plan }
 import ./account { join_by_form, joined }
 import ./hosting { gather, look }
 import ./main { play }
 import ./race { sample_plan }
-import ./riding { start_duel }
+import ./riding { Duel, start_duel }
 
 with scenarios
 
@@ -64,5 +64,20 @@ test "a visitor with an invitation can read the rules, and comes to it once they
     expect tab.is_visible("ann needs riders")
     tab.click("How to play")
     expect tab.count(css(".rules li")) == 6
+  })
+}
+
+fn finished_ids(rider: TestClient) -> List<Text> {
+  rider.send(Server.home.races()).finished.map(race => race.id)
+}
+
+test "a slow race is still listed when it ends, however many quick ones were run meanwhile" {
+  play(() => {
+    (ann, bo) = (joined("ann"), joined("bo"))
+    slow = Duel.start(ann, bo, Plan { ..sample_plan(), clock: :by_mail })
+    for _ in 0..12 { Duel.start(ann, bo, sample_plan()).win_for(0) }
+    wait(1h)
+    slow.win_for(0)
+    expect finished_ids(ann).first() == slow.id
   })
 }
