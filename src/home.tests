@@ -1,3 +1,4 @@
+import random
 import test_tabs { css, open_tab }
 import server/scenarios { TestClient, becomes_true, wait }
 import ../share/plan { Plan }
@@ -5,7 +6,9 @@ import ./account { join_by_form, joined }
 import ./hosting { gather, look }
 import ./main { play }
 import ./race { sample_plan }
+import ./rematch
 import ./riding { Duel, start_duel }
+import ./talk
 
 with scenarios
 
@@ -79,5 +82,26 @@ test "a slow race is still listed when it ends, however many quick ones were run
     wait(1h)
     slow.win_for(0)
     expect finished_ids(ann).first() == slow.id
+  })
+}
+
+test "the finished races are the last twelve to end, in whatever order they were opened" (
+  seed: Int,
+) {
+  set_time_limit(2m)
+  play(() => {
+    (ann, bo) = (joined("ann"), joined("bo"))
+    var rng = random.new(seed)
+    var duels = List.filled_by(14, _ => Duel.start(ann, bo, sample_plan()))
+    rng.shuffle(edit duels)
+    for duel in duels {
+      wait(1s)
+      duel.win_for(0)
+    }
+
+    // Neither asking for a rematch nor talking makes a race any newer.
+    _ = ann.send(Server.rematch.ride_again(duels[0].id))
+    bo.send(Server.talk.say(duels[1].id, "Well ridden"))
+    expect finished_ids(ann) == duels[2..].reversed().map(duel => duel.id)
   })
 }
