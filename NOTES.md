@@ -68,4 +68,4 @@
 - A race keeps the last 100 things that its riders have said.
 - Your standings cover the finished races that you were in. One that someone handed over counts
   as a race for them, with the boasts that they made themselves and the verdicts on those.
-- Your list of races has every unfinished one, and the 12 newest that have finished.
+- Your list of races has every unfinished one, and the 12 that finished last.

@@ -17,14 +17,17 @@ pub data RaceSummary {
   status: Status,
 }
 
-// Both are newest first, except that the races that are waiting for the user lead.
+// The current races are newest first, except that those that are waiting for the user lead. Of the
+// finished ones, the last to end is first.
 pub data MyRaces { current: List<RaceSummary>, finished: List<RaceSummary> }
 
 const finished_shown = 12
 
 export query races(user: User, db: State) -> MyRaces {
+  var all = access.races_of(db, user)
+  all.sort_by(((_, race)) => race.ended else race.opened)
   var mine = MyRaces { current: [], finished: [] }
-  for (id, race) in reverse access.races_of(db, user) {
+  for (id, race) in reverse all {
     if not race.is_over() {
       mine.current.push(summary(db, user, id, race))
     } else if mine.finished.size < finished_shown {

@@ -24,6 +24,7 @@ pub fn make(edit db: State, id: Str, take race: Race, take move: Move, now: Mome
   apply(edit current, move) catch refusal { fail calls.invalid(refusal.message) }
   race.field = current.field
   if not keeps_clock { race.start_clock(now) }
+  if race.is_over() { race.ended = now }
   db.races.put(id, race)
   db.strengths.put(id, Private(id, current.strengths))
 }
