@@ -56,6 +56,18 @@ test "each race says how it stands, and one that's waiting for you comes first" 
   })
 }
 
+test "a tab in the background says when it's your turn" with test_tabs {
+  play(() => {
+    duel = start_duel(plan: Plan { ..sample_plan(), clock: :brisk })
+    tab = if each(true, false) { duel.tab(duel.second) } else { duel.second.open_tab("/") }
+    tab.hide()
+    wait(20s)
+    expect not tab.title().contains("Your turn")
+    duel.ride([:one])
+    expect becomes_true(15s, () => tab.title().contains("Your turn"))
+  })
+}
+
 test "a visitor with an invitation can read the rules, and comes to it once they've joined"
     with test_tabs {
   play(() => {
