@@ -53,6 +53,8 @@
 - You can judge a boast only between taking its horse and riding on.
 - When your time runs out, you go one space and keep your horse. A move that arrives before the
   server has done that still counts. If the server was down, only the turn in progress is lost.
+- A tab's title says when it's your turn. In the background it looks every 10 seconds, though a
+  browser may slow or stop that.
 - Hired riders and stand-ins know only what a person in their saddle would. They may lie in a
   boast, but they judge fairly: a boast is honest if it was within one of the truth. If the horse
   has rested to 18, and they can't tell, the boaster gets the benefit of the doubt.

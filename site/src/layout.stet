@@ -2,6 +2,7 @@
 import avatar { Avatar }
 import icons { Icon }
 import router
+import tab
 import widgets/dialog
 import widgets/toasts
 import ../../src/account
@@ -30,6 +31,16 @@ pub view Shell(children: view()) in Layout {
 
   // Shows what the other riders do, as they do it.
   task live { await Server.follow_changes() }
+
+  // That rests in a hidden tab, which is just when the title has to say that it's your turn.
+  task watch_while_hidden {
+    run while not tab.visible
+
+    loop {
+      await sleep(10s)
+      Server.refresh()
+    }
+  }
 
   <div class="shell">
     <header>
