@@ -1,6 +1,6 @@
 import tasks
 import test_tabs { css }
-import server/scenarios { TestClient, becomes_true }
+import server/scenarios { TestClient, becomes_true, wait }
 import ../share/trail { Post, Route, Trail }
 import ./account { joined }
 import ./entering
@@ -168,6 +168,40 @@ test "the editor keeps a trail to between one and eight posts" with test_tabs {
     tab.click("Post at space 6")
     expect tab.has_text(css("body"), "A trail needs a post.")
       and tab.texts(css(".post .marker")) == ["6"]
+  })
+}
+
+test "a trail that isn't saved yet is still there after a look at the rules, or a reload"
+    with test_tabs {
+  play(() => {
+    ann = joined("ann")
+    is_new = each(true, false)
+    tab = ann.open_tab(if is_new { "/new" } else { "/races/{gather(ann, [])}/trail" })
+    tab.click("Sprint")
+    tab.click("Post at space 7")
+    tab.click("More horses at Dry Gulch")
+    wait(2s)
+    if each(true, false) {
+      tab.click("How to play")
+      tab.back()
+    } else {
+      tab.reload()
+    }
+
+    laid_out: List<Text> = ["Space 5, 3 horses", "Space 7, 2 horses", "Space 10, 1 horse"]
+    expect becomes_true(5s, () => tab.texts(css(".post-settings small")) == laid_out)
+    tab.click(if is_new { "Open the race" } else { "Save" })
+    saved = look(ann, ann.send(Server.home.races()).current[0].id).plan.trail
+    expect saved.length == 14 and saved.posts.map(post => post.horses) == [3, 2, 1]
+  })
+}
+
+test "sliding the length down and back up doesn't lose any posts" with test_tabs {
+  play(() => {
+    tab = joined("ann").open_tab("/new")
+    tab.type("Length", "12")
+    tab.type("Length", "24")
+    expect tab.texts(css(".post .marker")) == ["5", "10", "15", "20"]
   })
 }
 
