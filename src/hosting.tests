@@ -1,7 +1,7 @@
 import tasks
 import test_tabs { css }
 import server/scenarios { TestClient, becomes_true, wait }
-import ../share/trail { Post, Route, Trail }
+import ../share/trail { Length, Post, Route, Trail }
 import ./account { joined }
 import ./entering
 import ./home
@@ -202,6 +202,25 @@ test "sliding the length down and back up doesn't lose any posts" with test_tabs
     tab.type("Length", "12")
     tab.type("Length", "24")
     expect tab.texts(css(".post .marker")) == ["5", "10", "15", "20"]
+  })
+}
+
+test "wherever the slider has been, the trail has each post that fits" (lengths: [Length; 6])
+    with test_tabs {
+  play(() => {
+    tab = joined("ann").open_tab("/new")
+    var posts: List<Int> = [5, 10, 15, 20]
+    for step, length in lengths {
+      tab.type("Length", "{length}")
+      shown = posts.filter(space => space < length)
+      expect tab.texts(css(".post .marker")) == shown.map(space => "{space}")
+
+      // Any other edit takes the trail as it's shown.
+      if step == 2 {
+        tab.click("Post at space 3")
+        posts = [3] + shown
+      }
+    }
   })
 }
 
