@@ -42,6 +42,7 @@
 
 ## Other rules that a player would notice
 - A race has 2 to 6 riders. A trail has 10 to 40 spaces and 1 to 8 posts, each with 1 to 3 horses.
+- A trail that isn't saved yet stays on the host's device until they save, cancel or discard it.
 - Riders set off on horses with 10 to 16 strength. The posts' horses begin with 0 to 8, and rest
   from the first round.
 - The first round's order is drawn by lot. After that, riders go from last place to first, and of

@@ -196,6 +196,24 @@ test "a trail that isn't saved yet is still there after a look at the rules, or 
   })
 }
 
+test "a trail that was opened or canceled isn't offered again" with test_tabs {
+  play(() => {
+    tab = joined("ann").open_tab("/new")
+    tab.click("Sprint")
+    tab.click("Open the race")
+    tab.click("Change the trail")
+    tab.click("Post at space 7")
+    wait(2s)
+    tab.click("Cancel")
+    tab.click("Change the trail")
+    wait(2s)
+    expect tab.texts(css(".post .marker")) == ["5", "10"]
+    tab.visit("/new")
+    wait(2s)
+    expect tab.texts(css(".post .marker")) == ["5", "10", "15", "20"]
+  })
+}
+
 test "sliding the length down and back up doesn't lose any posts" with test_tabs {
   play(() => {
     tab = joined("ann").open_tab("/new")

@@ -1,4 +1,5 @@
 // The screens where a host lays out a new race, or changes one that hasn't started.
+import drafts
 import editing { Draft }
 import router
 import ../../share/plan { Plan, TurnClock }
@@ -28,6 +29,7 @@ view NewRaceScreen() at "/new" in Shell {
         "You'll invite the riders next, and can change all this until the start."
       </small>
     </PlanFields>
+    <drafts.Autosave name="plan"/>
   </form>
 }
 
@@ -49,9 +51,18 @@ view ChangeTrailScreen(id: Text) at "/races/{id}/trail" in Shell {
     <PlanFields plan={edit @draft}>
       <div class="row">
         <button class="primary">"Save"</button>
-        <button type="button" on.click={router.return_to("/races/{id}")}>"Cancel"</button>
+        <button
+          type="button"
+          on.click={
+            form.reset()
+            router.return_to("/races/{id}")
+          }
+        >
+          "Cancel"
+        </button>
       </div>
     </PlanFields>
+    <drafts.Autosave name="plan"/>
   </form>
 }
 

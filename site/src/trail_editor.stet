@@ -8,13 +8,33 @@ import ../../share/trail {
 import ./trail_map { TrailMap }
 
 pub view TrailEditor(trail: Trail, on.change: Trail) {
+  // Sliding works from this, so that going too far and coming back doesn't lose any posts.
+  var before_sliding: Trail? = none
+
+  fn change(next: Trail) {
+    @before_sliding = none
+    on.change(next)
+  }
+
+  fn slide_to(length: Length) {
+    // The trail may have been changed on another device since the last slide.
+    from = if @before_sliding is some(earlier) and with_length(earlier, trail.length) == trail {
+      copy earlier
+    } else {
+      copy trail
+    }
+
+    on.change(with_length(from, length))
+    @before_sliding = from
+  }
+
   fn toggle_post(space: Int) {
     if trail.has_post_at(space) and trail.posts.size == 1 {
       toasts.show("A trail needs a post. Add another before you remove this one.")
     } else if not trail.has_post_at(space) and trail.posts.size == most_posts {
       toasts.show("A trail has room for eight posts.")
     } else {
-      on.change(with_post_toggled(trail, space))
+      change(with_post_toggled(trail, space))
     }
   }
 
@@ -24,7 +44,7 @@ pub view TrailEditor(trail: Trail, on.change: Trail) {
         <button
           type="button"
           aria-pressed={trail == route.trail()}
-          on.click={on.change(route.trail())}
+          on.click={change(route.trail())}
         >
           {route.title}
         </button>
@@ -36,7 +56,7 @@ pub view TrailEditor(trail: Trail, on.change: Trail) {
       min={shortest_trail}
       max={longest_trail}
       value={trail.length}
-      on.input={on.change(with_length(trail, value))}
+      on.input={slide_to(value)}
     />
     <output>"{trail.length} spaces"</output>
   </div>
@@ -67,7 +87,7 @@ pub view TrailEditor(trail: Trail, on.change: Trail) {
       <PostSetting
         name={names.place(trail, post.space)}
         post={post}
-        on.change={on.change(with_horses(trail, post.space, value))}
+        on.change={change(with_horses(trail, post.space, value))}
       />
     }
   </ul>
