@@ -447,3 +447,13 @@ test "whenever the reins are handed over, each deed stays with whoever did it" w
     expect story.last() == "{name} galloped 3 to space 3."
   })
 }
+
+test "a long title doesn't push the race off a phone's screen" with test_tabs {
+  set_time_limit(2m)
+  play(() => {
+    duel = start_duel(plan: Plan { ..sample_plan(), title: "W".repeat(60) })
+    tab = duel.tab(duel.first)
+    tab.resize(390, 800)
+    expect not tab.overflows_horizontally(css("html"))
+  })
+}
