@@ -10,6 +10,8 @@ import ./entering
 import ./hosting { gather, look }
 import ./main { play }
 import ./race { sample_plan }
+import ./rematch
+import ./talk
 import ./watching
 
 with scenarios
@@ -455,5 +457,31 @@ test "a long title doesn't push the race off a phone's screen" with test_tabs {
     tab = duel.tab(duel.first)
     tab.resize(390, 800)
     expect not tab.overflows_horizontally(css("html"))
+  })
+}
+
+test "every screen fits a phone, whatever people write" with test_tabs {
+  set_time_limit(2m)
+  play(() => {
+    (ann, bo) = (joined("m".repeat(60)), joined("w".repeat(60)))
+    plan = Plan { ..sample_plan(), title: "W".repeat(60) }
+    (won, duel) = (Duel.start(ann, bo, plan), Duel.start(ann, bo, plan))
+    won.win_for(0)
+    _ = won.first.send(Server.rematch.ride_again(won.id))
+    duel.trade_boasts("W".repeat(80))
+    duel.first.send(Server.talk.say(duel.id, "W".repeat(200)))
+    lobby = gather(ann, [bo], plan: plan)
+
+    paths: List<Text> = ["/", "/standings", "/join/{look(ann, lobby).code}"]
+    for rider in [ann, bo] {
+      tab = rider.open_tab("/rules")
+      tab.resize(390, 800)
+      too_wide = (paths + [lobby, duel.id, won.id].map(id => "/races/{id}")).filter(path => {
+        tab.visit(path)
+        tab.overflows_horizontally(css("html"))
+      })
+
+      expect too_wide == []
+    }
   })
 }
