@@ -11,6 +11,10 @@
 
 @media (prefers-color-scheme: light) { :root { --background: #fdf9f1 } }
 
+/* People write the titles, names and boasts, which needn't have a space to break at. */
+h1, h2, h3, p { overflow-wrap: anywhere }
+.race-cards .badge, .result button { height: auto; white-space: normal }
+
 .slim { max-width: 28rem }
 
 /* A map, with a panel beside it. */
