@@ -4,6 +4,7 @@ import ../share/plan { Plan }
 import ./access
 import ./account
 import ./race { Race }
+import ./race_rules
 import ./state { State }
 
 pub type Standing = welcome | entered(race_id: Text) | full | started
@@ -39,7 +40,11 @@ export mutation join(user: User, edit db: State, code: Text) -> Text {
 pub fn enter(user: User, edit db: State, id: Str, take race: Race) {
   if race.seat_of(user.id) is not none { return }
   access.check_has_room(race)
+  spec before = race
   race.entrants.push(:person(user.id))
+
+  // Only the user was added, which the proof of `State.rules` has to be shown.
+  prove race_rules.enter_themselves(before, race, user.id)
   db.races.put(id, race)
 }
 
