@@ -105,6 +105,17 @@ pub fn enter_themselves(was: Race?, now: Race, user_id: Str) -> Bool {
   })
 }
 
+// The other rules trust the host, so nobody else becomes it. Before the start, all that anyone else
+// can do is to come and go.
+pub fn keeps_host(was: Race, now: Race, user_id: Str) -> Bool {
+  if now.host_id != was.host_id { return false }
+  if user_id == was.host_id { return true }
+  now.code == was.code
+    and (was.has_started()
+      or now.entrants.filter(entrant => entrant != :person(user_id))
+        == was.entrants.filter(entrant => entrant != :person(user_id)))
+}
+
 // Seats are fixed at the start, or someone could look at a horse by taking another rider's place.
 pub fn keeps_saddles(was: Race, now: Race?, user_id: Str) -> Bool {
   if not was.has_started() { return true }

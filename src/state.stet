@@ -133,6 +133,14 @@ pub State is saved_state.Stored {
     kept_entries = tx.keeps_rule("a person enters a race by their own call, and once", own_entries)
     proved require kept_entries
 
+    same_host = races.all_changes(before.races, (_, old_race, new_race) => {
+      (some(was), some(now)) = (old_race, new_race) else return true
+      race_rules.keeps_host(was, now, tx.user_id)
+    })
+
+    kept_host = tx.keeps_rule("a race keeps its host, and only they say who else rides", same_host)
+    proved require kept_host
+
     same_saddles = races.all_changes(before.races, (_, old_race, new_race) => {
       old_race is not some(was) or race_rules.keeps_saddles(was, new_race, tx.user_id)
     })

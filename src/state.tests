@@ -96,6 +96,32 @@ test "nobody opens a race in someone else's name" {
     == "nobody opens a race in someone else's name"
 }
 
+test "a race keeps its host, and only they say who else rides" {
+  rule = "a race keeps its host, and only they say who else rides"
+  expect broken_rule("bo", current => _ =
+      current.races.update("1", race => { race.host_id = "bo" }))
+    == rule
+  expect broken_rule("bo", current => {
+    start_race(edit current, _ => {})
+    _ = current.races.update("1", race => { race.host_id = "bo" })
+  }) == rule
+
+  var gathering = sample_state()
+  enter(edit gathering, :person("cy"))
+  enter(edit gathering, :hired(:abe))
+  expect broken_rule(
+    each("ann", "cy"),
+    before: gathering,
+    current => drop(edit current, :person("cy")),
+  ) is none
+  expect broken_rule("bo", before: gathering, current => match each(0..4) {
+    0 => drop(edit current, :person("cy"))
+    1 => drop(edit current, :hired(:abe))
+    2 => enter(edit current, :hired(:sal))
+    else => _ = current.races.update("1", race => { race.code = "another" })
+  }) == rule
+}
+
 test "only the host changes or removes a trail, and only before the start" {
   var longer = sample_race()
   longer.plan.trail.length = 20
@@ -157,6 +183,10 @@ test "nobody plays your turn until your time is up" {
 
 fn enter(edit current: State, entrant: Entrant) {
   _ = current.races.update("1", race => race.entrants.push(copy entrant))
+}
+
+fn drop(edit current: State, entrant: Entrant) {
+  _ = current.races.update("1", race => race.entrants.retain(other => other != entrant))
 }
 
 test "a person enters a race by their own call, and once" {
