@@ -58,6 +58,22 @@ pub fn takes_turns(was: Field, now: Field) -> Bool {
     }
 }
 
+// Otherwise the next rider could judge a boast whose horse they never took, or be denied their swap.
+// Since a swap has to set `has_swapped`, this also keeps it out of a ride's change.
+pub fn begins_afresh(was: Field, now: Field) -> Bool {
+  now.riders.get(was.seat())?.space == was.rider().space
+    or (not now.has_swapped and now.to_judge is none)
+}
+
+// The story never passes the server's move off as a person's own, or says that they were late when
+// they weren't.
+pub fn tells_of_timeouts(was: Race, now: Field, user_id: Str, time: Moment) -> Bool {
+  field = was.field else return true
+  is_told = any at in field.log.size..now.log.size { now.log[at].deed is :ran_out_of_time }
+  if was.entrants[field.seat()] is not :person(id) { return not is_told }
+  if is_told { was.due is some(due) and due <= time } else { now == field or id == user_id }
+}
+
 // All that anyone else can do in a person's turn is to take them one space, on the same horse.
 // They can't give a verdict for them.
 pub fn only_walks_the_absent(was: Race, now: Field, user_id: Str) -> Bool {

@@ -193,6 +193,18 @@ pub State is saved_state.Stored {
     true_story = all_moves(before, after, race_rules.keeps_story)
     kept_story = tx.keeps_rule("the story tells what was done, and is never rewritten", true_story)
     proved require kept_story
+
+    fresh_turns = all_moves(before, after, race_rules.begins_afresh)
+    kept_fresh = tx.keeps_rule("a turn begins with no swap made and no boast to judge", fresh_turns)
+    proved require kept_fresh
+
+    true_timeouts = races.all_changes(before.races, (_, old_race, new_race) => {
+      (some(was), some(now)) = (old_race, new_race?.field) else return true
+      race_rules.tells_of_timeouts(was, now, tx.user_id, tx.now)
+    })
+
+    kept_timeouts = tx.keeps_rule("the story says who ran out of time", true_timeouts)
+    proved require kept_timeouts
   }
 }
 

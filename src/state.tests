@@ -177,8 +177,19 @@ test "nobody plays your turn until your time is up" {
   expect is_allowed("ann", current => tamper(edit current, it => it.ride(:two)))
   expect broken_rule(each("bo", ""), at: 59s, current => tamper(edit current, it => it.ride(:two)))
     == "nobody plays your turn until your time is up"
+  expect broken_rule("", at: 1m, current => tamper(edit current, at: 1m, time_out)) is none
+}
+
+fn time_out(edit playing: Game) {
+  playing.field.record(:ran_out_of_time)
+  playing.ride(:one)
+}
+
+test "the story says that you ran out of time just when you did" {
+  rule = "the story says who ran out of time"
   expect broken_rule("", at: 1m, current => tamper(edit current, at: 1m, it => it.ride(:one)))
-    is none
+    == rule
+  expect broken_rule("ann", current => tamper(edit current, time_out)) == rule
 }
 
 fn enter(edit current: State, entrant: Entrant) {
@@ -379,6 +390,26 @@ fn before_a_verdict() -> State {
 // The rule that stops Bo from doing this to the race, if any does.
 fn stops_bo(before: State, change: fn(edit Game) fails game.Refusal) -> Text? {
   broken_rule("bo", before: before, current => tamper(edit current, change))
+}
+
+test "a turn begins afresh, so nobody judges a boast or loses a swap for another's horse" {
+  rule = "a turn begins with no swap made and no boast to judge"
+  expect stops_bo(before_a_verdict(), it => it.ride(:one)) is none
+  expect stops_bo(before_a_verdict(), it => {
+    tag = copy it.field.to_judge
+    it.ride(:one)
+    if each(true, false) { it.field.to_judge = tag } else { it.field.has_swapped = true }
+  }) == rule
+}
+
+// If it could be, a refused gallop would show the new horse's strength and take the swap back.
+test "a swap isn't saved in one change with a ride" {
+  expect broken_rule("ann", current => tamper(edit current, it => {
+    take_horse(edit it, 2)
+    it.ride(:one)
+    it.field.has_swapped = each(true, false)
+    (it.strengths[0], it.strengths[2]) = (11, 5)  // All that the rule about strength asks.
+  })) is not none
 }
 
 test "a boast stays with its horse, as it was made" {
