@@ -13,6 +13,7 @@ import server/http
 import server/private_rows
 import server/saved_state
 import ./access
+import ./hosting
 import ./moves
 import ./people
 import ./riding
@@ -44,7 +45,17 @@ claim never uses moves.make except [
   turn_clock.play_due_move,
 ]
 
-// The race is only shown as it's saved, so no code can try a swap and look at the new horse.
+// That goes for the moves themselves too. Only their own routes and the clock may make one, so
+// other files can't swap and gallop on a copy of the store to see what's refused. `add_routes` lets
+// off all of its file's exports, so look hard at any new one in riding.stet or watching.stet.
+claim never uses riding.ride except [riding.add_routes]
+claim never uses riding.swap except [riding.add_routes]
+claim never uses turn_clock.play_due_move except [turn_clock.add_job]
+
+// Saved strengths can be compared without being read, so no other code may wrap a guess at them.
+claim never uses private_rows.Private.new except [hosting.start, moves.make]
+
+// The race is only shown as it's saved, so other files can't try a swap and look at the new horse.
 claim never uses watching.race except [watching.add_routes]
 
 fn main() {

@@ -12,7 +12,7 @@ pub data Race {
   field: Field? = none,     // none until it has started
   due: Moment? = none,      // when the server will make the next move itself
   rematch_code: Text? = none,
-  ended: Moment? = none,    // also none for a race that ended before this was saved
+  ended: Moment? = none,  // also none for a race that ended before this was saved
 }
   where entrants.size <= most_riders
     and (field is not some(started) or started.riders.size == entrants.size)

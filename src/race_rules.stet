@@ -58,8 +58,8 @@ pub fn takes_turns(was: Field, now: Field) -> Bool {
     }
 }
 
-// Otherwise the next rider could judge a boast whose horse they never took, or be denied their swap.
-// Since a swap has to set `has_swapped`, this also keeps it out of a ride's change.
+// Otherwise the next rider could judge a boast whose horse they never took, or be denied their
+// swap. Since a swap has to set `has_swapped`, this also keeps it out of a ride's change.
 pub fn begins_afresh(was: Field, now: Field) -> Bool {
   now.riders.get(was.seat())?.space == was.rider().space
     or (not now.has_swapped and now.to_judge is none)

@@ -1,7 +1,6 @@
 // The server's routes.
 import server/backend
 import server/http
-import server/jobs
 import ./account
 import ./account_mail
 import ./entering
@@ -39,9 +38,7 @@ pub fn add(edit router: backend.Router) {
   backend.add_sign_out(edit router, database)
   router.background(() => account_mail.send_codes(database))
   router.background(() => account_mail.send_links(database))
-  router.background(
-    () => jobs.when_due(database, db => db.races.times(it => it.due), turn_clock.play_due_move)
-  )
+  turn_clock.add_job(edit router)
 }
 
 // Says who sent each request.

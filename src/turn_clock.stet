@@ -1,14 +1,21 @@
 // The moves that nobody sends: a hired rider's, a stand-in's, and that of a person whose time is
 // up.
 import server/backend { Tx }
+import server/jobs
 import ../share/field { Field }
 import ./access
 import ./hands
 import ./lots { Lots }
 import ./moves { Move }
-import ./state { State }
+import ./state { database, State }
 
 const stand_in_candor = 7
+
+pub fn add_job(edit router: backend.Router) {
+  router.background(
+    () => jobs.when_due(database, db => db.races.times(it => it.due), play_due_move)
+  )
+}
 
 // Runs when a race's `due` has come.
 pub fn play_due_move(edit db: State, edit tx: Tx, id: Str) {
