@@ -20,7 +20,7 @@ export mutation open(user: User, edit db: State, edit tx: Tx, plan: Plan) -> Tex
   }
 
   id = tx.new_id()
-  code = codes.unused(db, Lots(tx.new_id()))
+  code = codes.unused(db, Lots.fresh(edit tx))
   db.races.insert(id, Race {
     host_id: user.id,
     code,
@@ -65,7 +65,7 @@ export mutation remove(user: User, edit db: State, edit tx: Tx, id: Text, entran
   saved.entrants.retain(other => other != entrant)
 
   // Otherwise they could come straight back, even if they've only just left.
-  if entrant is :person(_) { saved.code = codes.unused(db, Lots(tx.new_id())) }
+  if entrant is :person(_) { saved.code = codes.unused(db, Lots.fresh(edit tx)) }
   db.races.put(id, saved)
 }
 
@@ -82,7 +82,7 @@ export mutation start(user: User, edit db: State, edit tx: Tx, id: Text) {
     fail calls.invalid("A race needs two riders. Invite a friend, or hire someone.")
   }
 
-  var lots = Lots(tx.new_id())
+  var lots = Lots.fresh(edit tx)
   lots.shuffle(edit saved.entrants)
   dealt = dealing.deal(saved.plan.trail, saved.entrants.size, edit lots)
   saved.field = dealt.field

@@ -1,10 +1,14 @@
 // Drawing lots in a way that no player can predict. An ordinary generator wouldn't do, since the
 // draws that everyone sees, such as which horse stands where, could give away the rest.
 import sha256
+import server/backend { Tx }
 
 pub type Lots { secret: Text, drawn: Int = 0 }
 
-// Nobody may ever be shown `secret`. In a change, a new id that's used for nothing else will do.
+// The secret is an id that's used for nothing else, so nobody is ever shown it.
+pub fn Lots.fresh(edit tx: Tx) -> Lots { Lots(tx.new_id()) }
+
+// For tests, which need lots that they can repeat.
 pub fn Lots.new(secret: Str) -> Lots { Lots { secret } }
 
 pub fn Lots.below(edit self, limit: Int) -> Int {

@@ -14,6 +14,7 @@ import server/private_rows
 import server/saved_state
 import ./access
 import ./hosting
+import ./lots
 import ./moves
 import ./people
 import ./riding
@@ -54,6 +55,9 @@ claim never uses turn_clock.play_due_move except [turn_clock.add_job]
 
 // Saved strengths can be compared without being read, so no other code may wrap a guess at them.
 claim never uses private_rows.Private.new except [hosting.start, moves.make]
+
+// Anyone who knew what the lots were drawn from could work out the whole deal.
+claim never uses lots.Lots.new except [lots.Lots.fresh]
 
 // The race is only shown as it's saved, so other files can't try a swap and look at the new horse.
 claim never uses watching.race except [watching.add_routes]

@@ -36,8 +36,8 @@ pub fn play_due_move(edit db: State, edit tx: Tx, id: Str) {
   if not is_due { panic("this only runs when a move is due") }
 
   move: Move = match race.entrants[field.seat()] {
-    :hired(hand) => hands_move(db, id, field, hand.candor, Lots(tx.new_id()))
-    :stand_in(_, _) => hands_move(db, id, field, stand_in_candor, Lots(tx.new_id()))
+    :hired(hand) => hands_move(db, id, field, hand.candor, Lots.fresh(edit tx))
+    :stand_in(_, _) => hands_move(db, id, field, stand_in_candor, Lots.fresh(edit tx))
     :person(_) => {
       field.record(:ran_out_of_time)
       :ride(:one)  // Any horse can do that, so it gives nothing away about theirs.
