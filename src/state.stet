@@ -206,6 +206,16 @@ pub State is saved_state.Stored {
     kept_timeouts = tx.keeps_rule("the story says who ran out of time", true_timeouts)
     proved require kept_timeouts
   }
+
+  // This is also tested at a start, on rows that another release saved. The rule about strength
+  // says nothing of a race that has none.
+  fn invariants(before: State, after: State, edit checks: saved_state.Checks) {
+    are_dealt = after.races.all_changes(before.races, (id, _, race) => {
+      race?.field is none or after.strengths.get(id)?.owner == id
+    })
+
+    checks.guard_rule("a race that has started has its strengths", are_dealt)
+  }
 }
 
 // Tests the field of each started race that has changed, as it was and as it is now.

@@ -268,6 +268,13 @@ test "a race starts with the strengths that its riders are told to expect" {
   }) == "strength is spent only by riding, and regained only by resting"
 }
 
+test "a race that was saved without its strengths isn't taken for a sound one" {
+  var damaged = sample_state()
+  damaged.strengths.remove("2")
+  expect broken_rule("bo", before: damaged, current => hand_over(edit current, 1, "bo", 1m))
+    == "a race that has started has its strengths"
+}
+
 fn set_due(edit current: State, due: Duration?, id: Str = "2") {
   _ = current.races.update(id, race => { race.due = due.map(it => Moment.epoch() + it) })
 }
