@@ -180,6 +180,34 @@ test "a gallop is paid for once, even if the server crashes or its disk fails" {
   })
 }
 
+test "once you've seen your new horse, no crash takes the swap back" {
+  play(() => {
+    duel = start_duel()
+    duel.ride([:two, :three])
+    field = duel.field()
+    swap = Server.riding.swap(duel.id, field.turn(), field.stalls[0].horse, Boast { strength: 9 })
+    var was_seen = false
+    _ = simulate(() => {
+      sightings = tasks.map_index(4, i => {
+        if i == 0 {
+          _ = duel.first.post_call(swap)
+          return false
+        }
+
+        wait(1ms * i)
+        shown = duel.first.send(Server.watching.race(duel.id)) catch _ { return false }
+        shown.field?.has_swapped == true
+      })
+
+      was_seen = sightings.has(true)
+    })
+
+    kill()
+    start([])
+    expect duel.field().has_swapped or not was_seen
+  })
+}
+
 test "the first to the end wins, and nobody moves after that" {
   play(() => {
     duel = start_duel()
