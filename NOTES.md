@@ -9,6 +9,17 @@
   first in each round, which makes up for that.
 - **May a horse that isn't exhausted walk for free?** We read the brief as no. One space costs one
   strength for as long as the horse has any.
+- **Should there be a limit on finished races?** There's none, and anyone may create an account. Two
+  accounts with a script finished 90 races a second, at about 10 KB of memory each. In the end that
+  would fill the store, and nobody could play. We could drop old races, and their standings with
+  them, or limit each host's races in a day. Until then, a public server should set
+  `anyone_may_join` to false.
+- **Should an invitation run out, or wrong codes be limited?** A code shows the title, the trail and
+  the riders' names for good, and anyone who is signed in can try thousands a second. With 1,000
+  races saved, they'd hit one in about a day, and could join it if it hadn't started. We could end
+  a code at the start, but a late friend would then be told that there's no such race.
+- **Should two riders be allowed the same name?** They are, and a person can take a hired rider's.
+  Their colors tell them apart in a race, but nothing does in the talk or the standings.
 
 ## Rules that must always hold
 1. A horse has at most one rider, and a horse that's waiting at a post has none.
@@ -26,7 +37,8 @@
 9. The first rider to the end wins, and nothing moves after that.
 10. Only the host lays out the trail, and it's fixed once the race has started. The race is run on
     just that trail, and everyone starts level.
-11. Only a race's riders can see it. Nobody is entered by someone else, or has two saddles.
+11. Only a race's riders can see it, apart from what its invitation shows. It keeps its host, and
+    nobody else removes a rider. Nobody is entered by someone else, or has two saddles.
 12. A boast or a verdict stays as it was made, in the name of the rider who made it. The race's story
     tells what was done, and is never rewritten.
 

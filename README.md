@@ -17,37 +17,41 @@ These hold for every input, given that Stet's store does what it says. Each is a
 - **A ride ends the turn.** The next rider may swap, and the chance to judge has gone. A new round goes from last place to first, and of two who are level, the one who rode later goes first.
 - **A swap** works just when that horse is waiting at the rider's space, they haven't swapped this turn, and the race is on. It leaves their horse there with their boast, and never gives a horse two riders.
 - **A move that you send** is accepted just when it's legal, it's your turn, and your screen showed that turn. The pace, the horse, the boast or the verdict that's saved is the one that you sent.
-- **A hired rider or a stand-in** chooses only legal moves, and judges a boast fairly (src/hands.stet).
+- **A hired rider or a stand-in** chooses only legal moves, and judges a boast by what the horse was really left with. They never cry foul on one that was within one, and see through any other unless the horse has rested to 18 and they can't tell (src/hands.stet).
+
+**Gathering** (src/hosting.stet, src/rematch.stet)
+- **Removing a person** leaves them out of the race and changes its invitation, even if they had just left.
+- **Asking for a rematch** of your finished race always puts you in a race, unless you're hosting 20. That it has the same trail, and that the others are offered it, is only tested.
 
 **The secret** (src/secrecy.stet)
 - **The race screen's query shows you your own horse's strength,** and nothing in its reply depends on any other's. It and the talk's query answer just those who entered the race (src/watching.stet, src/talk.stet).
 - **A swap, a verdict, a ride of one space and a timeout** get the same answer and save the same race, whatever the strengths are. So nobody can tell a walk from a gallop of one space. A longer gallop shows only that the horse could pay for it, and no refusal depends on a horse that isn't yours.
 - **A hired rider or a stand-in** chooses their move by the open race and their own horse's strength, and saving it adds nothing about any strength (also src/turn_clock.stet).
-- The compiler checks that only four functions can look inside the saved strengths, and who may call those (src/main.stet).
-- **Where that stops.** Starting a race has the new strengths in hand, and it isn't proved that the seats and horses that it draws say nothing of them. That rests on src/lots.stet. Nor would the compiler stop new code from comparing a race's saved strengths, whole, with a guess. Players can still guess from how a horse is ridden, and from what's said of it, which is the game.
+- The compiler checks that only four functions can look inside the saved strengths, and who may call those. It also checks that no other file's code can try a ride or a swap, that nothing else wraps a guess at the strengths to compare with them, and that lots are only drawn from a fresh secret (src/main.stet).
+- **Where that stops.** Starting a race has the new strengths in hand, and it isn't proved that the seats and horses that it draws say nothing of them. That rests on src/lots.stet, and is tested. The compiler wouldn't stop a new export in src/riding.stet or src/watching.stet from trying a swap on a copy of the store, and telling what it found. Players can still guess from how a horse is ridden, and from what's said of it, which is the game.
 
 **Every call and job,** including any that's added later (src/state.stet, src/race_rules.stet). These are also checked on every change. They say nothing of rows that another release saved.
 - **The trail.** Only the host changes it, and only before the start. Only the host starts the race, with everyone level, the trail's own finish, and each post's horses at that post. The finish and the stalls never move.
-- **Riders.** A person enters a race only by their own call, and once. After the start, nobody takes their saddle unless they hand it over.
-- **Turns.** Only the rider whose turn it is moves, no turn is skipped, and nothing moves once the race is won. Nobody else plays a person's turn before its deadline, and then they go one space and keep their horse.
+- **Riders.** A race keeps its host. A person enters a race only by their own call, and once, and only the host removes another, hires or changes the invitation. After the start, nobody takes their saddle unless they hand it over.
+- **Turns.** Only the rider whose turn it is moves, no turn is skipped, and nothing moves once the race is won. A turn begins with no swap made and no boast to judge. Nobody else plays a person's turn before its deadline, and then they go one space and keep their horse.
 - **The deadline** is the race's whole time limit from when the turn begins. Nothing moves it, unless that rider hands over the reins.
-- **Swaps** are made at the rider's own post, once in a turn, and can't be taken back.
-- **Boasts and the story.** A boast stays with its horse as it was made, and only whoever takes the horse can judge it, once. The story has every ride and swap as it happened, and is only ever added to, so a verdict stays as it was given.
+- **Swaps** are made at the rider's own post, once in a turn, and can't be taken back. One is never saved in the same change as a ride.
+- **Boasts and the story.** A boast stays with its horse as it was made, and only whoever takes the horse can judge it, once. The story has every ride and swap as it happened, and is only ever added to, so a verdict stays as it was given. It says that a person ran out of time whenever their move was made for them, and never before their deadline.
 - **Strength** is dealt within the ranges that players are told, and then moves by just what was ridden or rested.
 
 ## What's checked on every change
-These aren't proved, but a change that would break one isn't saved: no horse is in a race twice, a trail's posts are between its ends, only a race's riders talk in it, and only staff set someone else's name.
+These aren't proved, but a change that would break one isn't saved: no horse is in a race twice, a trail's posts are between its ends, a race that has started has its strengths, only a race's riders talk in it, and only staff set someone else's name.
 
 ## What's only tested
-The page, that the lots are fair, how well the hired riders play, that the server does move when a deadline comes, invitations, rematches, the standings, and that strangers and admins can't see a race by any other route. The tests include stale screens, simultaneous calls, lost replies and crashes.
+The page, that the lots are fair, how well the hired riders play, that the server does move when a deadline comes, the rest of invitations and rematches, the list of races, the standings, whether a boast is shown as a person's or their stand-in's, and that strangers and admins can't see a race by any other route. The tests include stale screens, simultaneous calls, lost replies and crashes.
 
 src/model.tests plays random races on the server and on a plain model, and compares what every rider sees after each step. Stet's own request search never gets a swap or a verdict saved, and says so in each report, since it replays old requests and every race is dealt afresh. So the model's test is the search for those.
 
 ## Finding your way
 - share/ has what both sides know, such as the costs and the open state of a race. src/ is the server, and src/access.stet says who may do what. site/ is the page, which starts in site/src/app.stet.
-- Of Stet's parts, the page uses the look, data_table, dialog, toasts, menus, relative_time, avatar and icons. It leaves zoomable, since the map redraws with shorter rows on a phone, sortable, since a post's place is a space on the map and not a position in a list, and shortcuts, since one stray key would make a move that can't be undone.
+- Of Stet's parts, the page uses the look, data_table, drafts, dialog, toasts, menus, relative_time, avatar and icons. It leaves zoomable, since the map redraws with shorter rows on a phone, sortable, since a post's place is a space on the map and not a position in a list, and shortcuts, since one stray key would make a move that can't be undone.
 - Staff can invite members and disable them. Admins also give roles, and can demote or disable each other.
-- Races are kept for good, in memory and on disk, which suits a circle of friends and not a large public site.
+- Races are kept for good, in memory and on disk, which suits a circle of friends and not a large public site. NOTES.md asks about a limit.
 
 ## Putting it online
 Stet's pages are experimental.
