@@ -6,6 +6,7 @@ A racing and bluffing game for two to six riders, in a browser. The host lays ou
     stet test           # checks the code and runs its tests
     stet prove          # proves its claims
     stet accept         # records the stored types, after they change
+    slow/peeks.sh       # plants two leaks of a horse's strength, which the tests have to catch
 
 It needs no settings, but does need Node 22.15 or later. Create an account with the code that the server prints in place of a mail, press "Host a race", and hire a rider to try it alone.
 
@@ -28,7 +29,7 @@ These hold for every input, given that Stet's store does what it says. Each is a
 - **A swap, a verdict, a ride of one space and a timeout** get the same answer and save the same race, whatever the strengths are. So nobody can tell a walk from a gallop of one space. A longer gallop shows only that the horse could pay for it, and no refusal depends on a horse that isn't yours.
 - **A hired rider or a stand-in** chooses their move by the open race and their own horse's strength, and saving it adds nothing about any strength (also src/turn_clock.stet).
 - The compiler checks that only four functions can look inside the saved strengths, and who may call those. It also checks that no other file's code can try a ride or a swap, that nothing else wraps a guess at the strengths to compare with them, and that lots are only drawn from a fresh secret (src/main.stet).
-- **Where that stops.** Starting a race has the new strengths in hand, and it isn't proved that the seats and horses that it draws say nothing of them. That rests on src/lots.stet, and is tested. The compiler wouldn't stop a new export in src/riding.stet or src/watching.stet from trying a swap on a copy of the store, and telling what it found. Players can still guess from how a horse is ridden, and from what's said of it, which is the game.
+- **Where that stops.** Starting a race has the new strengths in hand, and it isn't proved that the seats and horses that it draws say nothing of them. That rests on src/lots.stet, and is tested. The compiler can't tell whether a new export in src/riding.stet or src/watching.stet tries a swap on a copy of the store, so a test fails on any new one there until it's listed (src/secrecy.tests). Whoever lists it has to show that it's safe. Players can still guess from how a horse is ridden, and from what's said of it, which is the game.
 
 **Every call and job,** including any that's added later (src/state.stet, src/race_rules.stet). These are also checked on every change. They say nothing of rows that another release saved.
 - **The trail.** Only the host changes it, and only before the start. Only the host starts the race, with everyone level, the trail's own finish, and each post's horses at that post. The finish and the stalls never move.

@@ -10,10 +10,11 @@ for file in watching riding; do
   mkdir "$work/$file"
   cp -R package.stet saved share site src "$work/$file"
   cat "slow/peeks/$file.txt" >> "$work/$file/src/$file.stet"
-  if (cd "$work/$file" && stet test > log 2>&1) ||
-    ! grep -q "$file/peek could show a horse's strength" "$work/$file/log"; then
+  log="$work/$file.log"
+  if (cd "$work/$file" && stet test > "$log" 2>&1) ||
+    ! grep -q "could show a horse's strength" "$log" || ! grep -q "name = \"$file/peek\"" "$log"; then
     echo "the peek in src/$file.stet wasn't caught:"
-    tail -n 20 "$work/$file/log"
+    tail -n 20 "$log"
     status=1
   else
     echo "the peek in src/$file.stet was caught"

@@ -48,7 +48,7 @@ claim never uses moves.make except [
 
 // That goes for the moves themselves too. Only their own routes and the clock may make one, so
 // other files can't swap and gallop on a copy of the store to see what's refused. `add_routes` lets
-// off all of its file's exports, so look hard at any new one in riding.stet or watching.stet.
+// off all of its file's exports, so secrecy.tests lists those of riding.stet and watching.stet.
 claim never uses riding.ride except [riding.add_routes]
 claim never uses riding.swap except [riding.add_routes]
 claim never uses turn_clock.play_due_move except [turn_clock.add_job]

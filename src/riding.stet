@@ -1,6 +1,7 @@
 // What a rider does in their turn. None of these returns a strength. The page asks for that
 // afterward, so it can't learn one from a swap that wasn't saved.
 import server/backend { Tx, User }
+import server/private_rows
 import ../share/field { Boast, Deed, Field, Turn, Verdict }
 import ../share/horses { Horse, Pace }
 import ./access
@@ -76,6 +77,8 @@ export mutation judge(
 
 // A stand-in rides the rest of the race, so that nobody has to wait for someone who has gone.
 export mutation hand_over(user: User, edit db: State, edit tx: Tx, id: Text) {
+  claim never uses private_rows.read_as
+
   var (race, seat) = access.saddle_to_give_up(db, user, id)
   race.entrants[seat] = :stand_in(user.id, race.field?.log.size else 0)
   if race.field?.seat() == seat { race.start_clock(tx.now) }

@@ -1,5 +1,6 @@
 // A race, as one of its riders sees it.
 import server/backend { Now, User }
+import server/private_rows
 import ../share/field { Field }
 import ../share/horses { Strength }
 import ../share/plan { Plan }
@@ -47,4 +48,8 @@ export query race(user: User, db: State, id: Text) -> RaceView {
 }
 
 // For a countdown, on a device whose own clock may be wrong.
-export query time(_: User, now: Now) -> Moment { now }
+export query time(_: User, now: Now) -> Moment {
+  claim never uses private_rows.read_as
+
+  now
+}
