@@ -1,0 +1,124 @@
+import tasks
+import test_tabs { open_tab }
+import server/scenarios { Reply, anonymous, checkpoint, wait }
+import ./account { mailed_code, signed_in }
+import ./main { play }
+import ./people { id_of }
+import ./reset
+
+with scenarios
+
+const taken = "That name is taken. Try adding an initial."
+
+// `who` is what comes before the @ in their address.
+fn post_join(name: Str, who: Str, code: Text? = none) -> Reply {
+  anonymous().post_call(Server.account.join(name, "{who}@example.com", "a-password", code))
+}
+
+fn ask_for_code(name: Str, who: Str) -> Text {
+  since = checkpoint()
+  expect post_join(name, who).status() == 200
+  mailed_code(who, since)
+}
+
+fn join_as(name: Str, who: Str) {
+  _ = post_join(name, who, code: ask_for_code(name, who))
+  expect signed_in(who).send(Server.account.my_name()) == name
+}
+
+fn all_names() -> List<Text> {
+  signed_in("admin").send(Server.people.list()).map(it => it.name)
+}
+
+test "a visitor is told that a name is taken before any code is mailed, whatever their address" {
+  play(() => {
+    join_as("Sam Hill", "sam")
+    since = checkpoint()
+    for name in [" sam  HILL ", "honest abe", "admin", "Bo's stand-in"] {
+      expect post_join(name, "mal").contains(taken)
+    }
+
+    (own, other) = (post_join("Sam Hill", "sam"), post_join("Sam Hill", each("mal", "not an")))
+    expect own.contains(taken) and (own.status(), own.body) == (other.status(), other.body)
+    wait(1m)
+    expect since.outgoing_calls("MAIL").is_empty()
+    join_as("Sam Hill B", "mal")
+  })
+}
+
+test "of two visitors who use their codes for one name at once, one gets it" {
+  play(() => {
+    simulate(only: [], () => {
+      visitors = ["jo", "joanna"]
+      codes = visitors.map(who => ask_for_code("Jo", who))
+      replies = tasks.map_index(2, i => post_join("Jo", visitors[i], code: codes[i]))
+      expect all_names() == ["Admin", "Jo"] and replies.count(it => it.contains(taken)) == 1
+
+      join_as("Jo K", visitors[if replies[0].contains(taken) { 0 } else { 1 }])
+      expect all_names() == ["Admin", "Jo", "Jo K"]
+    })
+  })
+}
+
+test "an invitation holds its name until it's withdrawn, and can be sent again" {
+  play(() => {
+    (admin, inviting) = (signed_in("admin"), Server.people.invite("Di", "di@example.com", :member))
+    var links = List<Text>()
+    for _ in 0..2 {
+      since = checkpoint()
+      admin.send(inviting)
+      links.push(mailed_code("di", since))
+    }
+
+    expect links[0] != links[1]
+    since = checkpoint()
+    expect admin.send(Server.people.invite("di", "diana@example.com", :member)) fails e
+      and e.message == taken
+    expect post_join("Di", "diana").contains(taken)
+    wait(1m)
+    expect since.outgoing_calls("MAIL").is_empty() and all_names() == ["Admin", "Di"]
+
+    admin.send(Server.people.withdraw(id_of(admin, "di")))
+    join_as("Di", "diana")
+  })
+}
+
+test "a visitor whose name is taken keeps what they typed, with or without a code" with test_tabs {
+  play(() => {
+    join_as("Sam", "sam")
+    tab = open_tab("/")
+    tab.click("Create an account")
+    tab.type("Email", "jo@example.com")
+    tab.type("Name", "sam")
+    tab.type("Password", "a-password")
+    tab.click("Join")
+    expect tab.is_visible(taken) and not tab.is_visible("We've emailed you a code.")
+    expect ["Email", "Name", "Password"].map(field => tab.value(field))
+      == ["jo@example.com", "sam", "a-password"]
+
+    since = checkpoint()
+    tab.type("Name", "Jo")
+    tab.click("Join")
+    tab.type("Code", mailed_code("jo", since))
+    join_as("Jo", "joanna")
+    tab.click("Join")
+    expect tab.is_visible(taken)
+
+    // Their own new account mustn't be what takes the name, when the page tries again.
+    tab.type("Name", "Jo K")
+    tab.set_network(each(:ok, :lost_reply(1)))
+    tab.click("Join")
+    wait(20s)
+    expect tab.is_visible("Your races") and all_names() == ["Admin", "Sam", "Jo", "Jo K"]
+  })
+}
+
+test "staff are told that a name is taken, and keep what they typed" with test_tabs {
+  play(() => {
+    tab = signed_in("admin").open_tab("/people")
+    tab.type("Their name", "The Deacon")
+    tab.type("Their email", "di@example.com")
+    tab.click("Invite")
+    expect tab.is_visible(taken) and tab.value("Their email") == "di@example.com"
+  })
+}
