@@ -9,6 +9,7 @@ import ./game { Strengths }
 import ./race { Race }
 import ./race_rules
 import ./roles { Role }
+import ./user_names
 
 // A form shows the message that follows each `where`.
 pub type UserName = Text
@@ -18,6 +19,13 @@ pub type Words = Text
   where not it.is_blank() and it.char_count() <= 200, "Say something, in up to 200 characters."
 
 pub data Remark { author_id: Text, words: Words }
+
+// This isn't unique, since accounts that an earlier release saved may share a name.
+pub data NameIndexes { name_key: store.Index<Text> }
+
+pub NameIndexes is store.Indexes<Text, UserName> {
+  fn add_keys(edit self, _id: Text, name: UserName) { @name_key.add(user_names.key(name)) }
+}
 
 pub data RaceIndexes {
   code: store.Index<Text>,
@@ -41,7 +49,7 @@ pub RaceIndexes is store.Indexes<Text, Race> {
 
 pub type State {
   // By user id. Show these to others, and not email addresses.
-  pub names: store.Table<Text, UserName> = store.Table(),
+  pub names: store.Table<Text, UserName, store.InMemory, NameIndexes> = store.Table(),
   pub races: store.Table<Text, Race, store.InMemory, RaceIndexes> = store.Table(),  // by id
   pub remarks: store.Table<(Text, Text), Remark> = store.Table(),  // by race, and then in order
 
@@ -79,6 +87,20 @@ pub State is saved_state.Stored {
       "only staff can set someone else's name",
       only_own_name or tx.role >= Role.staff.rank(),
     )
+
+    were_free = names.all_changes(before.names, (member_id, old_name, new_name) => {
+      name = new_name else return true
+      name_key = user_names.key(name)
+      is_kept = old_name is some(was) and user_names.key(was) == name_key
+      is_added_admin =
+        name == user_names.admins_name and member_id == tx.user_id and tx.role >= Role.admin.rank()
+      is_kept
+        or is_added_admin
+        or (not user_names.is_reserved(name) and names.count_by(it => it.name_key, name_key) == 1)
+    })
+
+    kept_names = tx.keeps_rule("no account is given a name that's taken", were_free)
+    proved require kept_names
 
     own_words = remarks.all_changes(before.remarks, (key, _, new_remark) => {
       remark = new_remark else return true

@@ -77,6 +77,24 @@ test "only staff can set someone else's name" {
   expect is_allowed("bo", role: Role.staff.rank(), current => current.names.put("ann", "Ann"))
 }
 
+test "no account is given a name that's taken" {
+  (rule, staff, admin) =
+    ("no account is given a name that's taken", Role.staff.rank(), Role.admin.rank())
+  var named = sample_state()
+  for id in ["sam", "sammy"] { named.names.put(id, "Sam") }
+
+  name: UserName = each(" SAM", "Slick Sal", "Admin", "Sam's stand-in")
+  expect broken_rule("cy", before: named, current => current.names.put("cy", name)) == rule
+  expect broken_rule("cy", before: named, role: admin, current => current.names.put("di", name))
+    == rule
+  expect broken_rule("cy", role: staff, current => {
+    for id in ["di", "diana"] { current.names.put(id, "Di") }
+  }) == rule
+
+  expect broken_rule("sam", before: named, current => current.names.put("sam", "sam")) is none
+  expect is_allowed("cy", role: admin, current => current.names.put("cy", "Admin"))
+}
+
 test "only its riders talk in a race, each in their own name" {
   expect is_allowed("bo", current => current.remarks.put(("1", "a"), Remark {
     author_id: "bo",

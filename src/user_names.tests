@@ -83,6 +83,71 @@ test "an invitation holds its name until it's withdrawn, and can be sent again" 
   })
 }
 
+// A name as somebody might type it. Two are the same just when their `word`s are.
+data Typed { word: Word, is_shouted: Bool, is_spaced_out: Bool }
+
+table Word | spelling: Str    | is_the_games: Bool {
+  zoe      | "Zoé Hill"       | false
+  zoe_b    | "Zoé Hill B"     | false
+  joined   | "ZoéHill"        | false
+  hand     | "Dusty Rhodes"   | true
+  admin    | "Admin"          | true
+  stand_in | "Zoé's stand-in" | true
+}
+
+fn Typed.text(self) -> Text {
+  cased = if @is_shouted { unicode.upper(@word.spelling) } else { Text(@word.spelling) }
+  if @is_spaced_out { " {cased.replace(" ", " \u{a0} ")} " } else { cased }
+}
+
+type Step = join(Typed) | invite(Typed) | invite_again(u8, Typed) | withdraw(u8) | disable(u8)
+
+test "a name is refused just when it's taken, however people come and go" (steps: [Step; 8]) {
+  set_time_limit(2m)
+  play(() => {
+    admin = signed_in("admin")
+    var holders = Map<Text, Word>(), invitees = List<Text>()
+    for number, step in steps {
+      match step {
+        :join(typed) | :invite(typed) | :invite_again(_, typed) => {
+          is_again = step is :invite_again(_, _) and not invitees.is_empty()
+          who: Text = if is_again and step is :invite_again(pick, _) {
+            invitees[pick % invitees.size]
+          } else {
+            "p{number}"
+          }
+
+          is_taken = typed.word.is_the_games
+            or holders.any((other, word) => other != who and word == typed.word)
+          if step is :join(_) {
+            code = ask_for_code("Somebody", who)
+            expect post_join(typed.text(), who).contains(taken) == is_taken
+            expect post_join(typed.text(), who, code: code).contains(taken) == is_taken
+          } else {
+            inviting = Server.people.invite(typed.text(), "{who}@example.com", :member)
+            expect admin.post_call(inviting).contains(taken) == is_taken
+            if not is_taken and not is_again { invitees.push(who) }
+          }
+
+          if not is_taken { holders[who] = typed.word }
+        }
+        :withdraw(pick) => if not invitees.is_empty() {
+          who = invitees.remove(pick % invitees.size)
+          admin.send(Server.people.withdraw(id_of(admin, who)))
+          _ = holders.swap_remove(who)
+        }
+        :disable(pick) => if not holders.is_empty() {
+          who = holders.keys()[pick % holders.size]
+          admin.send(Server.people.set_disabled(id_of(admin, who), true))
+          invitees.retain(other => other != who)
+        }
+      }
+
+      expect all_names().size == holders.size + 1
+    }
+  })
+}
+
 test "a visitor whose name is taken keeps what they typed, with or without a code" with test_tabs {
   play(() => {
     join_as("Sam", "sam")
