@@ -18,8 +18,6 @@
   the riders' names for good, and anyone who is signed in can try thousands a second. With 1,000
   races saved, they'd hit one in about a day, and could join it if it hadn't started. We could end
   a code at the start, but a late friend would then be told that there's no such race.
-- **Should two riders be allowed the same name?** They are, and a person can take a hired rider's.
-  Their colors tell them apart in a race, but nothing does in the talk or the standings.
 
 ## Rules that must always hold
 1. A horse has at most one rider, and a horse that's waiting at a post has none.
@@ -41,6 +39,9 @@
     nobody else removes a rider. Nobody is entered by someone else, or has two saddles.
 12. A boast or a verdict stays as it was made, in the name of the rider who made it. The race's story
     tells what was done, and is never rewritten.
+13. No new account gets a name that's taken, even when two people ask at once. Taken are the names of
+    all other accounts, invited and disabled ones too, the hired riders', "Admin", and any that ends
+    in "'s stand-in". The admins that the server adds are still all called "Admin".
 
 ## Who may do what
 - **A visitor** can read the rules, create an account and sign in.
@@ -53,6 +54,13 @@
 - **Staff and admins** look after accounts, and have no power over races.
 
 ## Other rules that a player would notice
+- Names are compared without regard to capitals, in any alphabet, or to spaces at the ends, and a run
+  of spaces of any kind counts as one. Accents count. A name is shown as it was typed.
+- A visitor is told that a name is taken before a code is mailed, whatever their address. Asking for
+  a code doesn't hold the name. If it has gone when they use the code, they can choose another and
+  use the same code.
+- Withdrawing a staff invitation frees its name. Sending one again can keep the name, even a shared
+  one, or change it to one that's free.
 - A race has 2 to 6 riders. A trail has 10 to 40 spaces and 1 to 8 posts, each with 1 to 3 horses.
 - A trail that isn't saved yet stays on the host's device until they save, cancel or discard it.
 - Riders set off on horses with 10 to 16 strength. The posts' horses begin with 0 to 8, and rest

@@ -32,6 +32,7 @@ These hold for every input, given that Stet's store does what it says. Each is a
 - **Where that stops.** Starting a race has the new strengths in hand, and it isn't proved that the seats and horses that it draws say nothing of them. That rests on src/lots.stet, and is tested. The compiler can't tell whether a new export in src/riding.stet or src/watching.stet tries a swap on a copy of the store, so a test fails on any new one there until it's listed (src/secrecy.tests). Whoever lists it has to show that it's safe. Players can still guess from how a horse is ridden, and from what's said of it, which is the game.
 
 **Every call and job,** including any that's added later (src/state.stet, src/race_rules.stet). These are also checked on every change. They say nothing of rows that another release saved.
+- **Names.** No account is given a name that's taken, apart from "Admin" for an admin's own. Which names count as the same, which ones the game keeps for itself (src/user_names.stet), and that a free name is accepted are only tested.
 - **The trail.** Only the host changes it, and only before the start. Only the host starts the race, with everyone level, the trail's own finish, and each post's horses at that post. The finish and the stalls never move.
 - **Riders.** A race keeps its host. A person enters a race only by their own call, and once, and only the host removes another, hires or changes the invitation. After the start, nobody takes their saddle unless they hand it over.
 - **Turns.** Only the rider whose turn it is moves, no turn is skipped, and nothing moves once the race is won. A turn begins with no swap made and no boast to judge. Nobody else plays a person's turn before its deadline, and then they go one space and keep their horse.
@@ -52,6 +53,7 @@ src/model.tests plays random races on the server and on a plain model, and compa
 - share/ has what both sides know, such as the costs and the open state of a race. src/ is the server, and src/access.stet says who may do what. site/ is the page, which starts in site/src/app.stet.
 - Of Stet's parts, the page uses the look, data_table, drafts, dialog, toasts, menus, relative_time, avatar and icons. It leaves zoomable, since the map redraws with shorter rows on a phone, sortable, since a post's place is a space on the map and not a position in a list, and shortcuts, since one stray key would make a move that can't be undone.
 - Staff can invite members and disable them. Admins also give roles, and can demote or disable each other.
+- A new account needs a name that nobody else has. Accounts from before that rule keep their names, shared or not, and each admin that the server adds is called "Admin". Letters that only look alike aren't caught, such as a Cyrillic "а" for a Latin one, and nor are a curly apostrophe or an invisible character. Any visitor can find out whether a name is taken.
 - Races are kept for good, in memory and on disk, which suits a circle of friends and not a large public site. NOTES.md asks about a limit.
 
 ## Putting it online

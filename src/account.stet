@@ -1,11 +1,13 @@
 // Joining, signing in, and a user's own account.
 import calls
+import error
 import server/backend { Password, Session, User }
 import ../share/joining { anyone_may_join }
 import ../share/riders { Entrant }
 import ./account_mail
 import ./roles { Role }
 import ./state { database, State }
+import ./user_names
 
 pub type UserName = state.UserName
 
@@ -15,6 +17,13 @@ pub fn rider_name(db: State, entrant: Entrant) -> Text {
   match entrant {
     :person(id) | :stand_in(id, _) => name_of(db, id)
     :hired(hand) => hand.title
+  }
+}
+
+pub fn check_name_is_free(db: State, name: Str) {
+  if user_names.is_reserved(name)
+      or db.names.count_by(it => it.name_key, user_names.key(name)) > 0 {
+    fail error.with_field(error.bad_request("That name is taken. Try adding an initial."), "name")
   }
 }
 
@@ -38,7 +47,11 @@ export mutation join(
 
   if not anyone_may_join { fail calls.forbidden("You need an invitation to join.") }
   account_mail.check_can_send()
+
+  // A call that has a code may be a repeat, whose name is taken by the account that it just made.
+  if code is none { check_name_is_free(database.state(), name) }
   backend.sign_up_with_code(edit session, email, password, code, database, (draft, user) => {
+    check_name_is_free(draft.state, name)
     draft.state.names.insert(user.id, name)
   })
 }

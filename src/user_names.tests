@@ -4,7 +4,6 @@ import server/scenarios { Reply, anonymous, checkpoint, wait }
 import ./account { mailed_code, signed_in }
 import ./main { play }
 import ./people { id_of }
-import ./reset
 
 with scenarios
 
@@ -171,10 +170,22 @@ test "a visitor whose name is taken keeps what they typed, with or without a cod
 
     // Their own new account mustn't be what takes the name, when the page tries again.
     tab.type("Name", "Jo K")
-    tab.set_network(each(:ok, :lost_reply(1)))
+    is_lost = each(false, true)
+    if is_lost { tab.set_network(:lost_reply(1)) }
     tab.click("Join")
     wait(20s)
-    expect tab.is_visible("Your races") and all_names() == ["Admin", "Sam", "Jo", "Jo K"]
+    unsure = "Your account may have been created. If you can't sign in, try again."
+    expect tab.is_visible(if is_lost { unsure } else { "Your races" }) and not tab.is_visible(taken)
+    expect all_names() == ["Admin", "Sam", "Jo", "Jo K"]
+  })
+}
+
+// Each of these characters is several in a name's key.
+test "the longest names are compared too" {
+  play(() => {
+    name = each("\u{1d160}", "\u{fb2c}", "\u{390}").repeat(100)
+    join_as(name, "ann")
+    expect post_join(name, "bo").contains(taken)
   })
 }
 
