@@ -267,6 +267,23 @@ test "a friend follows the link and joins, and both see who is riding" with test
   })
 }
 
+test "an invitation is three groups of four, and it takes all of them to join" with test_tabs {
+  set_time_limit(2m)
+  play(() => {
+    (ann, bo) = (joined("ann"), joined("bo"))
+    id = gather(ann, [])
+    (code, host) = (look(ann, id).code, ann.open_tab("/races/{id}"))
+    expect code.size == 12
+    host.resize(each(320, 390), 800)
+    expect host.texts(css(".invitation-code")) == ["{code[..4]}-{code[4..8]}-{code[8..]}"]
+    expect not host.overflows_horizontally(css("html"))
+
+    expect bo.send(Server.entering.join(code[..8])) fails e and e.kind is :not_found
+    expect bo.send(Server.entering.join("{code[..4].lower_ascii()} {code[4..].lower_ascii()}"))
+      == id
+  })
+}
+
 test "riders see the host change the trail, and are told if the race is called off" with test_tabs {
   play(() => {
     (ann, bo) = (joined("ann"), joined("bo"))
