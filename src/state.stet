@@ -227,6 +227,11 @@ pub State is saved_state.Stored {
 
     kept_timeouts = tx.keeps_rule("the story says who ran out of time", true_timeouts)
     proved require kept_timeouts
+
+    // Wrong tries aren't limited, so this is all that keeps a stranger out.
+    long_codes = races.all_new_values(before.races, race => race.code, code => code.size >= 12)
+    kept_codes = tx.keeps_rule("a new invitation is too long to guess", long_codes)
+    proved require kept_codes
   }
 
   // This is also tested at a start, on rows that another release saved. The rule about strength

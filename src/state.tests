@@ -108,7 +108,7 @@ test "only its riders talk in a race, each in their own name" {
 }
 
 test "nobody opens a race in someone else's name" {
-  another = Race { ..sample_race(), code: "another", entrants: [:person("ann")] }
+  another = Race { ..sample_race(), code: "BCDFGHJK2345", entrants: [:person("ann")] }
   expect is_allowed("ann", current => current.races.put("3", another))
   expect broken_rule("bo", current => current.races.put("3", another))
     == "nobody opens a race in someone else's name"
@@ -138,6 +138,13 @@ test "a race keeps its host, and only they say who else rides" {
     2 => enter(edit current, :hired(:sal))
     else => _ = current.races.update("1", race => { race.code = "another" })
   }) == rule
+}
+
+test "a new invitation is too long to guess" {
+  (id, code) = (each("1", "3"), each("BCDFGHJK234", "BCDFGHJK2345"))
+  race = Race { ..sample_race(), code, entrants: [:person("ann")] }
+  expect broken_rule("ann", current => current.races.put(id, race))
+    == (if code.size == 12 { none } else { some("a new invitation is too long to guess") })
 }
 
 test "only the host changes or removes a trail, and only before the start" {
