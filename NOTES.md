@@ -14,10 +14,6 @@
   would fill the store, and nobody could play. We could drop old races, and their standings with
   them, or limit each host's races in a day. Until then, a public server should set
   `anyone_may_join` to false.
-- **Should an invitation run out, or wrong codes be limited?** A code shows the title, the trail and
-  the riders' names for good, and anyone who is signed in can try thousands a second. With 1,000
-  races saved, they'd hit one in about a day, and could join it if it hadn't started. We could end
-  a code at the start, but a late friend would then be told that there's no such race.
 
 ## Rules that must always hold
 1. A horse has at most one rider, and a horse that's waiting at a post has none.
@@ -82,6 +78,9 @@
 - Handing over the reins is for good. You can still watch and talk, but you no longer see the
   horse's strength, and the race can't count as your win. What your stand-in says and does is shown
   as theirs, and they begin with no record.
+- A new invitation has 12 characters, shown in three groups of four. One from before has eight, in two
+  groups, until it's changed. Capitals, spaces and hyphens don't matter when it's typed. It never runs
+  out, and wrong tries aren't limited.
 - Removing a person from a race changes its invitation, so the old one stops working, even if they
   had just left.
 - You can be the host of up to 20 races that haven't finished.

@@ -35,6 +35,7 @@ These hold for every input, given that Stet's store does what it says. Each is a
 - **Names.** No account is given a name that's taken, apart from "Admin" for an admin's own. Which names count as the same, which ones the game keeps for itself (src/user_names.stet), and that a free name is accepted are only tested.
 - **The trail.** Only the host changes it, and only before the start. Only the host starts the race, with everyone level, the trail's own finish, and each post's horses at that post. The finish and the stalls never move.
 - **Riders.** A race keeps its host. A person enters a race only by their own call, and once, and only the host removes another, hires or changes the invitation. After the start, nobody takes their saddle unless they hand it over.
+- **Invitations.** A race's new invitation has at least 12 characters. That they're drawn fairly is only tested. Races from before that rule keep their codes of eight, which are easier to guess.
 - **Turns.** Only the rider whose turn it is moves, no turn is skipped, and nothing moves once the race is won. A turn begins with no swap made and no boast to judge. Nobody else plays a person's turn before its deadline, and then they go one space and keep their horse.
 - **The deadline** is the race's whole time limit from when the turn begins. Nothing moves it, unless that rider hands over the reins.
 - **Swaps** are made at the rider's own post, once in a turn, and can't be taken back. One is never saved in the same change as a ride.

@@ -71,7 +71,7 @@ h1, h2, h3, p { overflow-wrap: anywhere }
 .entered span { display: flex; align-items: center; gap: 0.3rem }
 .empty .map { width: min(36rem, 80vw); max-width: none; height: auto; margin-block-end: 1rem }
 .entrants li { align-items: center; gap: 0.5rem }
-.code-form input { width: 9.5rem }
+.code-form input { width: 10.5rem }
 .invitation-code { font-size: 1.25rem; font-weight: 700; letter-spacing: 0.06em }
 
 .trail-tools input { flex: 1; min-width: 3rem }

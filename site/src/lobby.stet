@@ -65,6 +65,8 @@ fn call_off(id: Text) {
   }
 }
 
+fn in_groups(code: Str) -> Text { code.bytes.chunks(4).map(group => group.utf8_lossy()).join("-") }
+
 view InvitationCard(code: Text) {
   fn copy_link() {
     if await Clipboard.write("{window.origin}/join/{code}") {
@@ -77,7 +79,7 @@ view InvitationCard(code: Text) {
   <div class="card stack">
     <h2>"Invite your friends"</h2>
     <div class="row">
-      <code class="invitation-code">"{code[..4]}-{code[4..]}"</code>
+      <code class="invitation-code">{in_groups(code)}</code>
       <button class="end" on.click={await copy_link()}><Icon name={icons.link}/>"Copy link"</button>
     </div>
   </div>
