@@ -65,7 +65,9 @@ fn call_off(id: Text) {
   }
 }
 
-fn in_groups(code: Str) -> Text { code.bytes.chunks(4).map(group => group.utf8_lossy()).join("-") }
+fn in_groups(code: Str) -> Text {
+  code.bytes.chunks(4).map(group => group.utf8_lossy()).join("-")
+}
 
 view InvitationCard(code: Text) {
   fn copy_link() {
