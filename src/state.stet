@@ -20,6 +20,8 @@ pub type Words = Text
 
 pub data Remark { author_id: Text, words: Words }
 
+pub data Start { race_id: Text, at: Moment }
+
 // This isn't unique, since accounts that an earlier release saved may share a name.
 pub data NameIndexes { name_key: store.Index<Text> }
 
@@ -53,6 +55,9 @@ pub type State {
   pub races: store.Table<Text, Race, store.InMemory, RaceIndexes> = store.Table(),  // by id
   pub remarks: store.Table<(Text, Text), Remark> = store.Table(),  // by race, and then in order
 
+  // By host. A start is kept for at least 24 hours, to count against their limit.
+  pub starts: store.Table<Text, List<Start>> = store.Table(),
+
   // The game's secret, by the race's id, which is also each row's owner. main.stet lists the
   // functions that can look inside.
   pub strengths: store.Table<Text, Private<Strengths>> = store.Table(),
@@ -80,7 +85,7 @@ pub State is saved_state.Stored {
   // This runs after every change, whichever mutation, job or sign-up made it. If a rule is broken,
   // nothing is saved. state.tests breaks each one on purpose.
   fn rules(before: State, after: State, edit tx: saved_state.Tx) {
-    State { names, races, remarks, strengths } = after
+    State { names, races, remarks, starts, strengths } = after
 
     only_own_name = names.all_changes(before.names, (member_id, _, _) => member_id == tx.user_id)
     tx.guard_rule(
@@ -232,6 +237,26 @@ pub State is saved_state.Stored {
     long_codes = races.all_new_values(before.races, race => race.code, code => code.size >= 12)
     kept_codes = tx.keeps_rule("a new invitation is too long to guess", long_codes)
     proved require kept_codes
+
+    // By these two rules together, no host starts more than 100 races in 24 hours.
+    are_counted = races.all_changes(before.races, (id, old_race, new_race) => {
+      race = new_race else return true
+      old_race?.field is not none
+        or race.field is none
+        or (starts.get(race.host_id) else []).has(Start { race_id: id, at: tx.now })
+    })
+
+    kept_count = tx.keeps_rule("each start is counted against its host", are_counted)
+    proved require kept_count
+
+    within_limit = starts.all_changes(before.starts, (_, old_starts, new_starts) => {
+      (had, has) = (old_starts else [], new_starts else [])
+      has.size <= 100 and had.all(start => has.has(start) or start.at + 24h <= tx.now)
+    })
+
+    kept_limit =
+      tx.keeps_rule("a start counts for 24 hours, and a host has up to 100", within_limit)
+    proved require kept_limit
   }
 
   // This is also tested at a start, on rows that another release saved. The rule about strength

@@ -164,6 +164,30 @@ fn start_race(edit current: State, change: fn(edit Field)) {
   change(edit field)
   current.races.put("1", Race { ..sample_race(), field, due: Moment.epoch() + 10m })
   current.strengths.put("1", Private("1", strengths))
+  current.starts.put("ann", [Start { race_id: "1", at: Moment.epoch() }])
+}
+
+test "each start is counted against its host" {
+  expect broken_rule("ann", current => {
+    start_race(edit current, _ => {})
+    (host, race_id, at) = each(("bo", "1", 0s), ("ann", "2", 0s), ("ann", "1", -24h))
+    current.starts.remove("ann")
+    current.starts.put(host, [Start { race_id, at: Moment.epoch() + at }])
+  }) == "each start is counted against its host"
+}
+
+test "a start counts for 24 hours, and a host has up to 100" {
+  rule = "a start counts for 24 hours, and a host has up to 100"
+  var busy = sample_state()
+  hundred = List.filled_by(100, number => Start { race_id: "old {number}", at: Moment.epoch() })
+  busy.starts.put("ann", hundred)
+  expect broken_rule("ann", before: busy, at: 24h - 1ms, current => match each(0..3) {
+    0 => current.starts.put("ann", hundred + [Start { race_id: "1", at: Moment.epoch() }])
+    1 => current.starts.put("ann", hundred[1..])
+    else => current.starts.remove("ann")
+  }) == rule
+
+  expect broken_rule("ann", before: busy, at: 24h, current => current.starts.remove("ann")) is none
 }
 
 const sample_tag = Tag { seat: 1, round: 1, boast: Boast { strength: 7, words: "Sound as a bell" } }
