@@ -9,11 +9,6 @@
   first in each round, which makes up for that.
 - **May a horse that isn't exhausted walk for free?** We read the brief as no. One space costs one
   strength for as long as the horse has any.
-- **Should there be a limit on finished races?** There's none, and anyone may create an account. Two
-  accounts with a script finished 90 races a second, at about 10 KB of memory each. In the end that
-  would fill the store, and nobody could play. We could drop old races, and their standings with
-  them, or limit each host's races in a day. Until then, a public server should set
-  `anyone_may_join` to false.
 
 ## Rules that must always hold
 1. A horse has at most one rider, and a horse that's waiting at a post has none.
@@ -38,6 +33,7 @@
 13. No new account gets a name that's taken, even when two people ask at once. Taken are the names of
     all other accounts, invited and disabled ones too, the hired riders', "Admin", and any that ends
     in "'s stand-in". The admins that the server adds are still all called "Admin".
+14. No host starts more than 100 races in 24 hours, and that never stops a running race.
 
 ## Who may do what
 - **A visitor** can read the rules, create an account and sign in.
@@ -84,6 +80,9 @@
 - Removing a person from a race changes its invitation, so the old one stops working, even if they
   had just left.
 - You can be the host of up to 20 races that haven't finished.
+- A start counts against its host's 100 until it's exactly 24 hours old, and through a restart.
+  Rematches count, but races that others host don't, and nor do those started before the limit came
+  in. A race whose start is refused waits as it was. Finished races are never dropped.
 - The first rider to ask for a rematch is its host. It has the same trail and hired riders, and the
   other people join if they choose. If it's called off, its invitation changes, or it starts or fills
   up without you, asking opens another, which is then the one that everyone is offered.

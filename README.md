@@ -17,11 +17,12 @@ These hold for every input, given that Stet's store does what it says. Each is a
 - **A ride** of one, two or three spaces costs one, three or six, and is refused only if the horse can't pay, it would pass the finish, or the race is over. An exhausted horse can always walk one space. The rider who reaches the finish is the winner. The only other horses that change are those that are waiting, which gain one when a round ends, up to 18.
 - **A ride ends the turn.** The next rider may swap, and the chance to judge has gone. A new round goes from last place to first, and of two who are level, the one who rode later goes first.
 - **A swap** works just when that horse is waiting at the rider's space, they haven't swapped this turn, and the race is on. It leaves their horse there with their boast, and never gives a horse two riders.
-- **A move that you send** is accepted just when it's legal, it's your turn, and your screen showed that turn. The pace, the horse, the boast or the verdict that's saved is the one that you sent.
+- **A move that you send** is accepted just when it's legal, it's your turn, and your screen showed that turn, so the limit on starts never stops one. The pace, the horse, the boast or the verdict that's saved is the one that you sent.
 - **A hired rider or a stand-in** chooses only legal moves, and judges a boast by what the horse was really left with. They never cry foul on one that was within one, and see through any other unless the horse has rested to 18 and they can't tell (src/hands.stet).
 
 **Gathering** (src/hosting.stet, src/rematch.stet)
 - **Removing a person** leaves them out of the race and changes its invitation, even if they had just left.
+- **Starting a race** works just when you're its host, it hasn't started, it has two riders, and fewer than 100 starts are counted against you in the last 24 hours. That only your own starts are counted, once each, is only tested.
 - **Asking for a rematch** of your finished race always puts you in a race, unless you're hosting 20. That it has the same trail, and that the others are offered it, is only tested.
 
 **The secret** (src/secrecy.stet)
@@ -34,6 +35,7 @@ These hold for every input, given that Stet's store does what it says. Each is a
 **Every call and job,** including any that's added later (src/state.stet, src/race_rules.stet). These are also checked on every change. They say nothing of rows that another release saved.
 - **Names.** No account is given a name that's taken, apart from "Admin" for an admin's own. Which names count as the same, which ones the game keeps for itself (src/user_names.stet), and that a free name is accepted are only tested.
 - **The trail.** Only the host changes it, and only before the start. Only the host starts the race, with everyone level, the trail's own finish, and each post's horses at that post. The finish and the stalls never move.
+- **Starts.** No host starts more than 100 races in 24 hours, by the server's clock.
 - **Riders.** A race keeps its host. A person enters a race only by their own call, and once, and only the host removes another, hires or changes the invitation. After the start, nobody takes their saddle unless they hand it over.
 - **Invitations.** A race's new invitation has at least 12 characters. That they're drawn fairly is only tested. Races from before that rule keep their codes of eight, which are easier to guess.
 - **Turns.** Only the rider whose turn it is moves, no turn is skipped, and nothing moves once the race is won. A turn begins with no swap made and no boast to judge. Nobody else plays a person's turn before its deadline, and then they go one space and keep their horse.
@@ -55,7 +57,7 @@ src/model.tests plays random races on the server and on a plain model, and compa
 - Of Stet's parts, the page uses the look, data_table, drafts, dialog, toasts, menus, relative_time, avatar and icons. It leaves zoomable, since the map redraws with shorter rows on a phone, sortable, since a post's place is a space on the map and not a position in a list, and shortcuts, since one stray key would make a move that can't be undone.
 - Staff can invite members and disable them. Admins also give roles, and can demote or disable each other.
 - A new account needs a name that nobody else has. Accounts from before that rule keep their names, shared or not, and each admin that the server adds is called "Admin". Letters that only look alike aren't caught, such as a Cyrillic "а" for a Latin one, and nor are a curly apostrophe or an invisible character. Any visitor can find out whether a name is taken.
-- Races are kept for good, in memory and on disk, which suits a circle of friends and not a large public site. NOTES.md asks about a limit.
+- Races are kept for good, in memory and on disk, which suits a circle of friends and not a large public site. A host may start 100 races in any 24 hours, so someone with many accounts is only slowed, and could still fill the store.
 
 ## Putting it online
 Stet's pages are experimental.

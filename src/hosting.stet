@@ -9,9 +9,10 @@ import ./codes
 import ./dealing
 import ./lots { Lots }
 import ./race { Race }
-import ./state { State }
+import ./state { Start, State }
 
 const most_open_races = 20
+const most_starts_in_a_day = 100
 
 // Returns the new race's id.
 export mutation open(user: User, edit db: State, edit tx: Tx, plan: Plan) -> Text {
@@ -77,10 +78,21 @@ export mutation call_off(user: User, edit db: State, id: Text) {
 
 // Draws the seats, and deals the horses.
 export mutation start(user: User, edit db: State, edit tx: Tx, id: Text) {
+  // Refusing every start would keep to the limit too, so this says when one is accepted.
+  claim succeeds
+    == (access.has_entered(old db, user, id)
+      and (old db).races.row(id) is some(race)
+      and race.host_id == user.id
+      and race.field is none
+      and race.entrants.size >= 2
+      and ((old db).starts.row(user.id) else []).count(it => it.at + 24h > (old tx).now) < 100)
+
   var saved = access.race_to_arrange(db, user, id)
   if saved.entrants.size < fewest_riders {
     fail calls.invalid("A race needs two riders. Invite a friend, or hire someone.")
   }
+
+  count_start(edit db, saved.host_id, id, tx.now)
 
   var lots = Lots.fresh(edit tx)
   lots.shuffle(edit saved.entrants)
@@ -89,4 +101,15 @@ export mutation start(user: User, edit db: State, edit tx: Tx, id: Text) {
   saved.start_clock(tx.now)
   db.races.put(id, saved)
   db.strengths.put(id, Private(id, dealt.strengths))
+}
+
+// Finished races are kept for good, so without a limit one host could fill the store.
+fn count_start(edit db: State, host_id: Str, race_id: Str, now: Moment) {
+  var recent = (db.starts.get(host_id) else []).filter(it => it.at + 24h > now)
+  if recent.size >= most_starts_in_a_day {
+    fail calls.invalid("You've started 100 races in the last 24 hours. Try again later.")
+  }
+
+  recent.push(Start { race_id, at: now })
+  db.starts.put(host_id, recent)
 }
