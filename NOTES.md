@@ -1,29 +1,24 @@
 # Notes
 
 ## Open questions
-- **Should the truth come out when a race is over?** The brief says that only a horse's current
-  rider sees its strength, so it never does, even then. Instead, whoever takes a horse may call its
-  boast honest or cry foul, and that is only their word.
-- **Does every rider get as many turns?** The brief says that the first to the end wins, so the race
-  stops at that moment, even in the middle of a round. The rider who is furthest behind goes
-  first in each round, which makes up for that.
-- **May a horse that isn't exhausted walk for free?** We read the brief as no. One space costs one
-  strength for as long as the horse has any.
+None.
 
 ## Rules that must always hold
 1. A horse has at most one rider, and a horse that's waiting at a post has none.
-2. Only a horse's current rider sees its strength. The host doesn't, and nor does an admin.
+2. Only a horse's current rider sees its strength. The host doesn't, and nor does an admin. It
+   stays secret after the finish.
 3. You see a horse's strength only once you've taken it, and a swap can't be taken back.
 4. Galloping one, two or three spaces costs one, three or six strength, and no horse spends more
    than it has.
-5. An exhausted horse can always walk one space, so nobody is ever stuck.
+5. An exhausted horse can always walk one space, so nobody is ever stuck. Only an exhausted horse
+   walks free.
 6. You can only swap at the post where you stand, for a horse that's waiting there, and once in a
    turn. The horse that you leave waits there with your boast.
 7. A waiting horse recovers one strength at the end of each round, up to 18. No other horse gains
    any.
 8. Nobody plays your turn, unless your time has run out or you've handed over the reins. You get
    the race's whole time limit from when your turn begins, and nobody can skip your turn.
-9. The first rider to the end wins, and nothing moves after that.
+9. The first rider to the end wins, and nothing moves after that, even in the middle of a round.
 10. Only the host lays out the trail, and it's fixed once the race has started. The race is run on
     just that trail, and everyone starts level.
 11. Only a race's riders can see it, apart from what its invitation shows. It keeps its host, and
@@ -63,7 +58,7 @@
   space. You may gallop past a post, but not past the end.
 - Other riders can't tell a walk from a gallop of one space.
 - A boast is a number from 0 to 18, with a few words if you like. It needn't be true.
-- You can judge a boast only between taking its horse and riding on.
+- You can judge a boast only between taking its horse and riding on. A verdict is only your word.
 - When your time runs out, you go one space and keep your horse. A move that arrives before the
   server has done that still counts. If the server was down, only the turn in progress is lost.
 - A tab's title says when it's your turn. In the background it looks every 10 seconds, though a
