@@ -22,7 +22,7 @@ These hold for every input, given that Stet's store does what it says. Each is a
 
 **Gathering** (src/hosting.stet, src/rematch.stet)
 - **Removing a person** leaves them out of the race and changes its invitation, even if they had just left.
-- **Starting a race** works just when you're its host, it hasn't started, it has two riders, and fewer than 100 starts are counted against you in the last 24 hours. That only your own starts are counted, once each, is only tested.
+- **Starting a race** works just when you're its host, it hasn't started, it has two riders or more, and fewer than 100 starts are counted against you in the last 24 hours. That only your own starts are counted, once each, is only tested.
 - **Asking for a rematch** of your finished race always puts you in a race, unless you're hosting 20. That it has the same trail, and that the others are offered it, is only tested.
 
 **The secret** (src/secrecy.stet)
