@@ -7,7 +7,8 @@ None.
 1. A horse has at most one rider, and a horse that's waiting at a post has none.
 2. Only a horse's current rider sees its strength. The host doesn't, and nor does an admin. It
    stays secret after the finish.
-3. You see a horse's strength only once you've taken it, and a swap can't be taken back.
+3. You see a horse's strength only once you've taken it and made your choice about its boast, and
+   neither can be taken back.
 4. Galloping one, two or three spaces costs one, three or six strength, and no horse spends more
    than it has.
 5. An exhausted horse can always walk one space, so nobody is ever stuck. Only an exhausted horse
@@ -15,12 +16,12 @@ None.
 6. You can only swap at the post where you stand, for a horse that's waiting there, and once in a
    turn. The horse that you leave waits there with your boast.
 7. A waiting horse recovers one strength at the end of each round, up to 18. No other horse gains
-   any.
+   any, and only riding spends any. A stake is the one exception.
 8. Nobody plays your turn, unless your time has run out or you've handed over the reins. You get
    the race's whole time limit from when your turn begins, and nobody can skip your turn.
 9. The first rider to the end wins, and nothing moves after that, even in the middle of a round.
-10. Only the host lays out the trail, and it's fixed once the race has started. The race is run on
-    just that trail, and everyone starts level.
+10. Only the host lays out the trail and chooses whether boasts are staked, and both are fixed once
+    the race has started. The race is run just as they chose, and everyone starts level.
 11. Only a race's riders can see it, apart from what its invitation shows. It keeps its host, and
     nobody else removes a rider. Nobody is entered by someone else, or has two saddles.
 12. A boast or a verdict stays as it was made, in the name of the rider who made it. The race's story
@@ -29,15 +30,44 @@ None.
     all other accounts, invited and disabled ones too, the hired riders', "Admin", and any that ends
     in "'s stand-in". The admins that the server adds are still all called "Admin".
 14. No host starts more than 100 races in 24 hours, and that never stops a running race.
+15. In a staked race, each boast that's taken is settled exactly once, with the swap, by the table
+    below. No other boast changes a strength, and no verdict does.
+16. Only its two riders are shown a stake's outcome, and it tells neither anything new about the
+    other's horse. That goes for after the finish, and for the standings.
+
+## Stakes
+Whoever takes a horse with a boast, in a staked race, chooses as part of the swap. Nothing is chosen
+for them, and the swap is refused without a choice. It's also refused with one, if there's no stake.
+
+| | Honest | A lie |
+|-|-|-|
+| Take their word | taker +2, boaster +2 | boaster +4 |
+| Call the bluff | taker -2, boaster +4 | taker +4, boaster -4 |
+
+- A boast is honest if it was within one of what the horse was left with. If the horse has rested to
+  18, it's honest if it could have been. Any other is a lie, too high or too low.
+- The taker's change goes to the horse just taken, and counts for that turn's ride. The boaster's goes
+  to the horse that they, or their stand-in, ride now. Each stops at 0 and 18 by itself.
+- Everyone's story has the choice. Each of the two riders has a private line there, for good, which
+  says whether the boast was honest and what their own horse really gained or lost. The boaster's also
+  show beside their horse until they next ride, or their time runs out. Someone who hands over the
+  reins keeps the lines that they had, and gets no more.
+- Until they judge the boast or ride on, the taker is shown the strength that they found.
+- A new race begins as Staked, and a rematch keeps the choice. Races from before stakes are Just talk.
+- The host of a staked lobby with two riders or more is told if every post has a horse for each, since
+  few boasts will be tested. They can still start.
+- A hired rider or a stand-in calls 10 times in 100, and 3 more for each point of the boast. It's 25
+  more if the boaster has more foul verdicts than honest ones, where a person and their stand-in each
+  have their own record. In a staked race their lies are two to five off the truth.
 
 ## Who may do what
 - **A visitor** can read the rules, create an account and sign in.
 - **Anyone who is signed in** can host a race. With an invitation's link or code, they can see its
   trail and who has joined, and join until it starts or is full.
 - **A rider** sees where everyone is, the waiting horses, the boasts and the talk, and their own
-  horse's strength. They can leave before the start, or hand over the reins after it.
-- **The host** is a rider too. Before the start they can change the trail, hire riders, remove a
-  rider, call the race off or start it. After that they have no more power than anyone else.
+  horse's strength and stakes. They can leave before the start, or hand over the reins after it.
+- **The host** is a rider too. Before the start they can change the trail and the stakes, hire riders,
+  remove a rider, call the race off or start it. After that they have no more power than anyone else.
 - **Staff and admins** look after accounts, and have no power over races.
 
 ## Other rules that a player would notice
@@ -64,8 +94,8 @@ None.
 - A tab's title says when it's your turn. In the background it looks every 10 seconds, though a
   browser may slow or stop that.
 - Hired riders and stand-ins know only what a person in their saddle would. They may lie in a
-  boast, but they judge fairly: a boast is honest if it was within one of the truth. If the horse
-  has rested to 18, and they can't tell, the boaster gets the benefit of the doubt.
+  boast, but their verdict is fair. It says whether the boast was honest, as a stake does, whatever
+  the stake did to the horse.
 - Handing over the reins is for good. You can still watch and talk, but you no longer see the
   horse's strength, and the race can't count as your win. What your stand-in says and does is shown
   as theirs, and they begin with no record.
