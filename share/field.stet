@@ -18,11 +18,18 @@ pub data Stall { space: Space, horse: Horse, tag: Tag? = none }
 
 pub type Verdict = honest | foul
 
+// What a rider makes of a staked boast, as they take its horse.
+pub table Choice | label: Str {
+  trust          | "Take their word"
+  call           | "Call the bluff"
+}
+
 pub type Deed =
   | rode(pace: Pace, to: Space)
   | swapped(space: Space, left: Horse, boast: Boast, took: Horse)
   | judged(boaster: Seat, horse: Horse, verdict: Verdict)
   | ran_out_of_time
+  | chose(boaster: Seat, horse: Horse, choice: Choice)  // follows the swap that it's part of
 
 pub data Entry { round: Int, seat: Seat, deed: Deed }
 
@@ -36,6 +43,7 @@ pub data Field {
   has_swapped: Bool = false,  // in this turn
   to_judge: Tag? = none,      // from the horse that was taken in this turn
   log: List<Entry> = [],
+  is_staked: Bool = false,
 }
   where turns_done < order.size
     and order.size == riders.size <= most_riders
@@ -77,6 +85,9 @@ pub fn Field.is_over(self) -> Bool {
 pub fn Field.winner(self) -> Int? { @riders.find_where(rider => rider.space >= @finish) }
 
 pub fn Field.is_waiting(self, horse: Horse) -> Bool { @stalls.any(stall => stall.horse == horse) }
+
+// Whether whoever takes this horse has to trust its boast or call it.
+pub fn Field.has_stake_on(self, stall: Stall) -> Bool { @is_staked and stall.tag is not none }
 
 // What a horse would have by now, if its boast was true.
 pub fn Field.promised(self, tag: Tag) -> Strength { rested(tag.boast.strength, @round - tag.round) }

@@ -3,7 +3,7 @@ import ../share/trail { Post }
 test "the largest race has a horse for every saddle and stall" (seed: Int) {
   var lots = Lots("{seed}")
   posts = List.filled_by(8, i => Post { space: 4 * i + 4, horses: 3 })
-  Game { field, strengths } = deal(Trail { length: 40, posts }, 6, edit lots)
+  Game { field, strengths, outcomes: _ } = deal(Trail { length: 40, posts }, 6, edit lots)
 
   dealt = field.riders.map(rider => rider.horse) + field.stalls.map(stall => stall.horse)
   expect Set.of(dealt).size == 30
@@ -20,7 +20,7 @@ test "nothing that's seen at the start says how strong a horse is" {
   var dealt_there = Map<(Int, Int, Int), List<Int>>()
   for seed in 0..3000 {
     var lots = Lots("{seed}")
-    Game { field, strengths } = deal(trail, 2, edit lots)
+    Game { field, strengths, outcomes: _ } = deal(trail, 2, edit lots)
     horses = field.riders.map(rider => rider.horse) + field.stalls.map(stall => stall.horse)
     for place, horse in horses {
       for other, seen in horses {

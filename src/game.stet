@@ -1,11 +1,13 @@
 // The rules of play. They're plain functions, which know nothing of accounts, clocks or the store.
 import ../share/horses { Horse, Pace, Strength, can_manage, cost, full_strength, herd_size, rested }
-import ../share/field { Boast, Deed, Field, Stall, Tag, Verdict }
+import ../share/field { Boast, Choice, Deed, Entry, Field, Stall, Tag, Verdict }
+import ../share/riders { Seat }
+import ../share/stakes { Outcome }
 
 // Every horse's strength, by its number.
 pub type Strengths = List<Strength> where it.size == herd_size
 
-pub data Game { field: Field, strengths: Strengths }
+pub data Game { field: Field, strengths: Strengths, outcomes: List<Outcome> = [] }
 
 pub table Refusal  | message: Str {
   race_is_over     | "The race is over."
@@ -13,6 +15,8 @@ pub table Refusal  | message: Str {
   past_the_finish  | "The finish is closer than that."
   already_swapped  | "You've swapped once this turn, and a swap is final."
   horse_not_here   | "That horse isn't waiting where you are."
+  choice_needed    | "Take their word, or call the bluff."
+  no_stake         | "There's no stake on that horse."
   nothing_to_judge | "You can judge a boast only once, just after you've taken its horse."
 }
 
@@ -182,23 +186,53 @@ fn after_rest(field: Field, strengths: Strengths) -> Strengths {
   })
 }
 
-// Leaves the rider's horse with a boast, and takes `horse`. This is given no strengths, so neither
-// a refusal nor anything that it records can give one away.
-pub fn swap(edit field: Field, horse: Horse, take boast: Boast) {
+// Leaves the rider's horse with a boast, takes `horse`, and settles any stake on it.
+pub fn Game.swap(edit self, horse: Horse, take boast: Boast, choice: Choice? = none) {
+  change_horses(edit @field, horse, boast, choice)
+  if choice is some(chosen) { @settle(chosen) }
+}
+
+// For the rider who has just taken a horse with a staked boast.
+fn Game.settle(edit self, choice: Choice) {
+  tag = copy (@field.to_judge else panic("only a boast has a stake"))
+  if tag.seat == @field.seat() { panic("nobody comes back to a post") }
+
+  was_honest = stakes.is_honest(@field, tag, @strength())
+  payout = stakes.payout(choice, was_honest)
+  @pay(@field.seat(), payout.taker, was_honest)
+  @pay(tag.seat, payout.boaster, was_honest)
+}
+
+fn Game.pay(edit self, seat: Seat, amount: Int, was_honest: Bool) {
+  horse = @field.riders[seat].horse
+  had = @strengths[horse]
+  has = (had + amount).clamp(0, full_strength)
+  @strengths[horse] = has
+  @outcomes.push(Outcome { at: @field.log.size - 1, seat, horse, was_honest, change: has - had })
+}
+
+// All of a swap that the riders can see. This is given no strengths, so neither a refusal nor
+// anything that it records can give one away.
+fn change_horses(edit field: Field, horse: Horse, take boast: Boast, choice: Choice?) {
   spec before = old field
   spec rider = before.rider()
 
-  // A swap needs a horse that's waiting at the rider's own space, and there's one to a turn.
+  // A swap needs a horse that's waiting at the rider's own space, and there's one to a turn. It
+  // needs a choice just when that horse has a staked boast.
   claim succeeds
     == (not before.is_over()
       and not before.has_swapped
-      and before.stalls.any(stall => stall.horse == horse and stall.space == rider.space))
+      and before.stalls.any(
+        stall => stall.horse == horse
+          and stall.space == rider.space
+          and (choice is not none) == (before.is_staked and stall.tag is not none)
+      ))
   claim if fails { identical(field, before) } else { field.has_swapped }
 
   // The rider gets that horse, and nobody else loses theirs. Nobody moves, and the turn goes on.
   claim (field.round, field.turns_done, field.finish, field.riders.size)
     == (before.round, before.turns_done, before.finish, before.riders.size)
-  claim field.order == before.order
+  claim field.order == before.order and field.is_staked == before.is_staked
   claim every seat, was in before.riders {
     field.riders[seat].space == was.space
       and field.riders[seat].horse
@@ -217,9 +251,20 @@ pub fn swap(edit field: Field, horse: Horse, take boast: Boast) {
       })
   }
 
-  // The story has the same boast, and the one to judge is the one that came with the new horse.
+  // The story has the same boast and choice, and the boast to judge came with the new horse.
+  spec swapped = Entry {
+    round: before.round,
+    seat: before.seat(),
+    deed: :swapped(rider.space, rider.horse, old boast, horse),
+  }
+
   claim if succeeds {
-    tells(before, field, deed => deed == :swapped(rider.space, rider.horse, old boast, horse))
+    match choice {
+      none => field.log == before.log + [swapped]
+      some(chosen) => field.to_judge is some(taken)
+        and field.log
+          == before.log + [swapped, Entry { ..swapped, deed: :chose(taken.seat, horse, chosen) }]
+    }
   }
 
   claim every was in before.stalls {
@@ -234,9 +279,15 @@ pub fn swap(edit field: Field, horse: Horse, take boast: Boast) {
   (space, left) = (field.rider().space, field.rider().horse)
   at = field.stalls.find_where(stall => stall.horse == horse and stall.space == space)
     else fail Refusal.horse_not_here
+  has_stake = field.has_stake_on(field.stalls[at])
+  if has_stake and choice is none { fail Refusal.choice_needed }
+  if not has_stake and choice is not none { fail Refusal.no_stake }
 
   field.exchange(at, copy boast)
   field.record(:swapped(space, left, boast, horse))
+  if choice is some(chosen) and field.to_judge is some(taken) {
+    field.record(:chose(taken.seat, horse, chosen))
+  }
 }
 
 // The rider says whether the boast on the horse that they've just taken was true. That's only their

@@ -74,12 +74,12 @@ fn at_first_post() -> Game {
 
 test "a rider takes the horse that another has left, and judges the boast" {
   var game = at_first_post()
-  swap(edit game.field, 3, tall_tale)
+  game.swap(3, tall_tale)
   expect game.strength() == 18
   expect judge(edit game.field, :foul) fails Refusal.nothing_to_judge
   game.ride(:three)
 
-  swap(edit game.field, 0, Boast { strength: 11 })
+  game.swap(0, Boast { strength: 11 })
   expect game.strength() == 9 and game.field.to_judge == Tag { seat: 0, round: 2, boast: tall_tale }
   judge(edit game.field, :foul)
   expect game.field.log.last()?.deed == some(:judged(0, 0, :foul))
@@ -88,20 +88,91 @@ test "a rider takes the horse that another has left, and judges the boast" {
 
 test "a swap can't be taken back, or followed by another" {
   var game = at_first_post()
-  swap(edit game.field, 2, tall_tale)
-  expect swap(edit game.field, each(0, 3), tall_tale) fails Refusal.already_swapped
+  game.swap(2, tall_tale)
+  expect game.swap(each(0, 3), tall_tale) fails Refusal.already_swapped
 }
 
 test "nobody takes a horse that's ridden, at another post or not in the race" {
   var game = at_first_post()
-  expect swap(edit game.field, each(0, 1, 4, 29), tall_tale) fails Refusal.horse_not_here
+  expect game.swap(each(0, 1, 4, 29), tall_tale) fails Refusal.horse_not_here
 }
 
 test "the chance to judge passes when the rider goes on" {
   var game = at_first_post()
-  swap(edit game.field, 3, tall_tale)
+  game.swap(3, tall_tale)
   game.ride(:one)
-  swap(edit game.field, 0, tall_tale)
+  game.swap(0, tall_tale)
   game.ride(:one)
   expect judge(edit game.field, :foul) fails Refusal.nothing_to_judge
+}
+
+// ## Stakes
+
+// It's the first rider's turn in round 5. Horse 2 waits where they stand, with a boast that the
+// second made `rest` rounds ago.
+pub fn at_a_staked_boast(
+  boasted: Strength,
+  found: Strength = 5,
+  boasters: Strength = 9,
+  rest: Int = 2,
+) -> Game {
+  var game = sample_game([12, boasters, found, 7, 9])
+  for edit rider in game.field.riders { rider.space = 2 }
+  boast = Boast { strength: boasted }
+  game.field.log.push(Entry { round: 5 - rest, seat: 1, deed: :swapped(2, 2, boast, 1) })
+  game.field.stalls[0].tag = Tag { seat: 1, round: 5 - rest, boast }
+  (game.field.round, game.field.is_staked) = (5, true)
+  game
+}
+
+// What the taker's and the boaster's horses have afterward.
+fn after_choosing(choice: Choice, take game: Game) -> (Int, Int) {
+  game.swap(2, tall_tale, choice)
+  expect (game.strengths[0], game.strengths[3], game.strengths[4]) == (12, 7, 9)
+  (game.strengths[2], game.strengths[1])
+}
+
+test "a boast that's within one of the truth pays as an honest one" {
+  game = at_a_staked_boast(each(2, 3, 4))
+  expect after_choosing(:trust, game) == (7, 11) and after_choosing(:call, game) == (3, 13)
+}
+
+test "any other is a lie, too high or too low" {
+  game = at_a_staked_boast(each(0, 1, 5, 18))
+  expect after_choosing(:trust, game) == (5, 13) and after_choosing(:call, game) == (9, 5)
+}
+
+test "each horse stops at 0 and 18, whatever the other does" {
+  expect after_choosing(:call, at_a_staked_boast(5, boasters: 1)) == (9, 0)
+  expect after_choosing(:trust, at_a_staked_boast(4, boasters: 17)) == (7, 18)
+  expect after_choosing(:call, at_a_staked_boast(1, found: 1, rest: 0)) == (0, 13)
+}
+
+test "a boast about a horse that has rested to 18 is honest if it could have been" {
+  expect after_choosing(:call, at_a_staked_boast(each(13, 18), found: 18, rest: 4)) == (16, 13)
+  expect after_choosing(:call, at_a_staked_boast(12, found: 18, rest: 4)) == (18, 5)
+}
+
+test "each rider's outcome has what their own horse really gained or lost" {
+  var game = at_a_staked_boast(5, boasters: 1)
+  game.swap(2, tall_tale, :call)
+  expect game.field.log[2].deed == :chose(1, 2, :call)
+  expect game.outcomes == [
+    Outcome { at: 2, seat: 0, horse: 2, was_honest: false, change: 4 },
+    Outcome { at: 2, seat: 1, horse: 1, was_honest: false, change: -1 },
+  ]
+}
+
+test "a swap needs a choice just when there's a stake" {
+  var game = at_a_staked_boast(5)
+  before = copy game
+  expect game.swap(2, tall_tale) fails Refusal.choice_needed
+  expect game.swap(3, tall_tale, each(Choice.all)) fails Refusal.no_stake
+  expect game == before
+
+  horse: Horse = each(2, 3)
+  game.field.is_staked = horse == 3
+  expect game.swap(horse, tall_tale, :call) fails Refusal.no_stake
+  game.swap(horse, tall_tale)
+  expect game.strengths == before.strengths and game.outcomes.is_empty()
 }

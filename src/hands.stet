@@ -11,7 +11,7 @@ pub fn choose(field: Field, strength: Strength, candor: Int, edit lots: Lots) ->
   // A move that was refused would be tried again for ever, and the race would be stuck.
   claim match result {
     :ride(pace) => can_manage(pace, strength) and field.rider().space + pace.spaces <= field.finish
-    :swap(horse, _) => not field.has_swapped
+    :swap(horse, _, _) => not field.has_swapped
       and field.stalls.any(stall => stall.horse == horse and stall.space == field.rider().space)
     :judge(_) => field.to_judge is not none
   }
@@ -41,7 +41,7 @@ pub fn choose(field: Field, strength: Strength, candor: Int, edit lots: Lots) ->
       and could_use_more
       and best_stall(field, field.rider().space) is some(stall)
       and guess(field, stall) > strength + 1 {
-    return :swap(stall.horse, make_boast(strength, candor, edit lots))
+    return :swap(stall.horse, make_boast(strength, candor, edit lots), none)
   }
 
   :ride(best_pace(field, strength))

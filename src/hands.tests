@@ -24,8 +24,8 @@ test "a hand stops at a post when tired, and swaps there" {
   expect choose(field, 6, 10, edit lots) == :ride(:two)
   field.riders[0].space = 2
   expect choose(field, 12, 10, edit lots) is :ride(_)
-  expect choose(field, 2, 10, edit lots) is :swap(_, truth) and truth.strength == 2
-  expect choose(field, 2, 0, edit lots) is :swap(_, lie) and lie.strength >= 9
+  expect choose(field, 2, 10, edit lots) is :swap(_, truth, none) and truth.strength == 2
+  expect choose(field, 2, 0, edit lots) is :swap(_, lie, none) and lie.strength >= 9
 }
 
 test "a hand allows for a horse's rest when judging its boast" {

@@ -58,7 +58,7 @@ fn Model.make(edit self, move: Move) -> Bool {
   if @winner is not none { return false }
   match move {
     :ride(pace) => @ride(pace)
-    :swap(horse, boast) => @swap(horse, boast)
+    :swap(horse, boast, _) => @swap(horse, boast)
     :judge(verdict) => {
       tag = @to_judge.take() else return false
       @tell(:judged(tag.seat, @horse(), verdict))
@@ -192,7 +192,7 @@ fn Trial.send_move(edit self, edit rng: Rng) {
   move = any_move(@model, edit rng)
   reply = caller.post_call(match move {
     :ride(pace) => Server.riding.ride(@id, turn, pace)
-    :swap(horse, boast) => Server.riding.swap(@id, turn, horse, boast)
+    :swap(horse, boast, _) => Server.riding.swap(@id, turn, horse, boast)
     :judge(verdict) => Server.riding.judge(@id, turn, verdict)
   })
 
@@ -215,10 +215,10 @@ fn any_move(model: Model, edit rng: Rng) -> Move {
   if rng.chance(if model.to_judge is none { 0.05 } else { 0.6 }) {
     :judge(if rng.chance(0.5) { :honest } else { :foul })
   } else if rng.chance(0.08) {
-    :swap(rng.below(30), boast)
+    :swap(rng.below(30), boast, none)
   } else if rng.choice(here) is some(stall)
       and rng.chance(if model.has_swapped { 0.1 } else { 0.7 }) {
-    :swap(stall.horse, boast)
+    :swap(stall.horse, boast, none)
   } else {
     :ride(rng.choice(Pace.all) else never)
   }
@@ -236,7 +236,7 @@ fn Trial.let_server_move(edit self) {
 
   move: Move = match @field().log[@model.story.size].deed {
     :rode(pace, _) => :ride(pace)
-    :swapped(_, _, boast, took) => :swap(took, boast)
+    :swapped(_, _, boast, took) => :swap(took, boast, none)
     :judged(_, _, verdict) => {
       tag = @model.to_judge else panic("there's a boast to judge")
       (boasted, rest) = (tag.boast.strength, @model.round - tag.round)
@@ -246,6 +246,7 @@ fn Trial.let_server_move(edit self) {
       :judge(verdict)
     }
     :ran_out_of_time => panic("only a person runs out of time")
+    :chose(_, _, _) => panic("a choice only follows a swap")
   }
 
   expect @model.make(move)

@@ -2,14 +2,14 @@
 // make.
 import calls
 import server/private_rows { Private }
-import ../share/field { Boast, Verdict }
+import ../share/field { Boast, Choice, Verdict }
 import ../share/horses { Horse, Pace }
 import ./game { Game }
 import ./race { Race }
 import ./race_rules
 import ./state { State }
 
-pub type Move = ride(Pace) | swap(horse: Horse, boast: Boast) | judge(Verdict)
+pub type Move = ride(Pace) | swap(horse: Horse, boast: Boast, choice: Choice?) | judge(Verdict)
 
 // This reads every horse's strength, so it returns nothing.
 pub fn make(edit db: State, id: Str, take race: Race, take move: Move, now: Moment) {
@@ -40,7 +40,7 @@ pub fn apply(edit current: Game, take move: Move) {
 
   match take move {
     :ride(pace) => current.ride(pace)
-    :swap(horse, boast) => game.swap(edit current.field, horse, boast)
+    :swap(horse, boast, choice) => current.swap(horse, boast, choice)
     :judge(verdict) => game.judge(edit current.field, verdict)
   }
 }

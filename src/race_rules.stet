@@ -201,6 +201,7 @@ fn is_true(deed: Deed, was: Field, now: Field) -> Bool {
     :judged(boaster, horse, _) =>
       was.to_judge?.seat == boaster and horse == rider.horse and now.to_judge is none
     :ran_out_of_time => next.space == rider.space + 1
+    :chose(_, _, _) => false  // The store has no rules for stakes yet.
   }
 }
 

@@ -56,7 +56,13 @@ export mutation swap(
     last_deed(db, id) is some(:swapped(_, _, said, took)) and said == boast and took == horse
   }
 
-  moves.make(edit db, id, access.race_to_play(db, user, id, turn), :swap(horse, boast), tx.now)
+  moves.make(
+    edit db,
+    id,
+    access.race_to_play(db, user, id, turn),
+    :swap(horse, boast, none),
+    tx.now,
+  )
 }
 
 export mutation judge(

@@ -159,7 +159,7 @@ test "only the host changes or removes a trail, and only before the start" {
 
 // Starts race "1" on the sample game, after `change` has had its way with that.
 fn start_race(edit current: State, change: fn(edit Field)) {
-  Game { field: dealt, strengths } = sample_game([10, 16, 5, 8, 0])
+  Game { field: dealt, strengths, outcomes: _ } = sample_game([10, 16, 5, 8, 0])
   var field = dealt
   change(edit field)
   current.races.put("1", Race { ..sample_race(), field, due: Moment.epoch() + 10m })
@@ -416,7 +416,7 @@ test "out of time, you go one space and keep your horse" {
     current => tamper(edit current, at: 1m, it => match each(0..3) {
       0 => it.ride(:two)
       1 => it.ride(:three)
-      else => game.swap(edit it.field, 2, Boast { strength: 9 })
+      else => it.swap(2, Boast { strength: 9 })
     }),
   ) == "out of time, you go one space and keep your horse"
 

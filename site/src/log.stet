@@ -53,5 +53,12 @@ fn told(race: RaceView, field: Field, at: Int) -> Text {
       }
     }
     :ran_out_of_time => "ran out of time."
+    :chose(seat, horse, choice) => {
+      boaster = name_as_of(race, seat, field.last_left(horse, at))
+      match choice {
+        :trust => "took {boaster}'s word about {names.horse(horse)}."
+        :call => "called {boaster}'s bluff about {names.horse(horse)}."
+      }
+    }
   }
 }
