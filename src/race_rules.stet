@@ -1,7 +1,8 @@
 // What may happen to a race in one change, whichever code makes it. `State.rules` holds every
 // change to these. They're written apart from game.stet, so that one slip can't be in both.
-import ../share/field { Deed, Field }
+import ../share/field { Choice, Deed, Field, Tag }
 import ../share/horses { Strength, full_strength, herd_size }
+import ../share/stakes { Outcome }
 import ../share/trail { Trail }
 import ./game { Strengths }
 import ./race { Race }
@@ -183,12 +184,14 @@ pub fn keeps_story(was: Field, now: Field) -> Bool {
     if next.space == was.rider().space { 0 } else { 1 },
     if next.horse == was.rider().horse { 0 } else { 1 },
   )
+  choices = if staked_boast(was, now) is none { 0 } else { 1 }
   added.all(
     entry => (entry.round, entry.seat) == (was.round, was.seat()) and is_true(entry.deed, was, now)
   )
     and added.count(entry => entry.deed is :rode(_, _)) == rides
     and added.count(entry => entry.deed is :swapped(_, _, _, _)) == swaps
     and added.count(entry => entry.deed is :judged(_, _, _)) <= 1
+    and added.count(entry => entry.deed is :chose(_, _, _)) == choices
 }
 
 fn is_true(deed: Deed, was: Field, now: Field) -> Bool {
@@ -201,7 +204,7 @@ fn is_true(deed: Deed, was: Field, now: Field) -> Bool {
     :judged(boaster, horse, _) =>
       was.to_judge?.seat == boaster and horse == rider.horse and now.to_judge is none
     :ran_out_of_time => next.space == rider.space + 1
-    :chose(_, _, _) => false  // The store has no rules for stakes yet.
+    :chose(boaster, horse, _) => staked_boast(was, now)?.seat == boaster and horse == next.horse
   }
 }
 
@@ -211,12 +214,17 @@ pub fn is_fairly_dealt(field: Field, dealt: Strengths) -> Bool {
     and field.stalls.all(stall => dealt[stall.horse] <= 8)
 }
 
-// Each horse pays for the ground that it has covered, and gains only by waiting out a round.
+// Each horse pays for the ground that it has covered, and gains by waiting out a round. Nothing
+// else changes one, apart from a stake.
 pub fn strengths_add_up(was: Field, now: Field, had: Strengths, has: Strengths) -> Bool {
-  every horse in 0..herd_size { has[horse] == strength_owed(was, now, horse, had[horse]) }
+  owed = outcomes_owed(was, now, had) else return false
+  every horse in 0..herd_size {
+    staked = had[horse] + (owed.first_where(it => it.horse == horse)?.change else 0)
+    has[horse] == strength_owed(was, now, horse, staked)
+  }
 }
 
-fn strength_owed(was: Field, now: Field, horse: Int, had: Strength) -> i128? {
+fn strength_owed(was: Field, now: Field, horse: Int, had: Int) -> i128? {
   if was.stalls.any(stall => stall.horse == horse) {
     return min(had + i128(now.round) - i128(was.round), full_strength)
   }
@@ -230,3 +238,65 @@ fn strength_owed(was: Field, now: Field, horse: Int, had: Strength) -> i128? {
     else => none
   }
 }
+
+// ## Stakes
+
+// Outcomes are only ever added, and just when a stake is settled.
+pub fn outcomes_add_up(
+  was: Field,
+  now: Field,
+  had: Strengths,
+  told: [Outcome],
+  tells: [Outcome],
+) -> Bool {
+  outcomes_owed(was, now, had) is some(owed)
+    and tells.size == told.size + owed.size
+    and tells[..told.size] == told
+    and tells[told.size..] == owed
+}
+
+// The boast that's taken in this change, if there's a stake on it.
+fn staked_boast(was: Field, now: Field) -> Tag? {
+  if not was.is_staked { return none }
+  next = try now.riders.get(was.seat())
+  (try was.stalls.first_where(stall => stall.horse == next.horse)).tag
+}
+
+// The taker's and the boaster's, if this change takes a staked boast. It's none if that comes with
+// no choice.
+fn outcomes_owed(was: Field, now: Field, had: Strengths) -> List<Outcome>? {
+  tag = staked_boast(was, now) else return some([])
+  :chose(_, _, choice) = (try now.log.last()).deed else return none
+  (taken, ridden) = (now.riders[was.seat()].horse, (try was.riders.get(tag.seat)).horse)
+
+  promised = i128(tag.boast.strength) + i128(was.round) - i128(tag.round)
+  was_honest = had[taken] <= promised + 1 and (promised - 1 <= had[taken] or had[taken] == 18)
+  (takers, boasters) = stake(choice, was_honest)
+  at = now.log.size - 1
+  some([
+    Outcome {
+      at,
+      seat: was.seat(),
+      horse: taken,
+      was_honest,
+      change: within_limits(takers, had[taken]),
+    },
+    Outcome {
+      at,
+      seat: tag.seat,
+      horse: ridden,
+      was_honest,
+      change: within_limits(boasters, had[ridden]),
+    },
+  ])
+}
+
+// The taker's and the boaster's.
+fn stake(choice: Choice, was_honest: Bool) -> (Int, Int) {
+  match choice {
+    :trust => if was_honest { (2, 2) } else { (0, 4) }
+    :call => if was_honest { (-2, 4) } else { (4, -4) }
+  }
+}
+
+fn within_limits(change: Int, had: Strength) -> Int { min(max(change, -had), 18 - had) }

@@ -2,7 +2,7 @@
 // afterward, so it can't learn one from a swap that wasn't saved.
 import server/backend { Tx, User }
 import server/private_rows
-import ../share/field { Boast, Deed, Field, Turn, Verdict }
+import ../share/field { Boast, Choice, Deed, Field, Turn, Verdict }
 import ../share/horses { Horse, Pace }
 import ./access
 import ./moves
@@ -23,6 +23,11 @@ spec fn field_to_play(db: State, user: User, id: Str, turn: Turn) -> Field? {
 }
 
 spec fn last_deed(db: State, id: Str) -> Deed? { db.races.row(id)?.field?.log.last()?.deed }
+
+spec fn last_deed_but_one(db: State, id: Str) -> Deed? {
+  field = try db.races.row(id)?.field
+  field.log.get(field.log.size - 2)?.deed
+}
 
 // A server that refused every move would keep all of `State.rules`. So these three claim when a
 // move is accepted, and that the one that's saved is the one that was asked for.
@@ -47,20 +52,30 @@ export mutation swap(
   turn: Turn,
   horse: Horse,
   boast: Boast,
+  choice: Choice? = none,
 ) {
   claim succeeds
     == (field_to_play(old db, user, id, turn) is some(field)
       and not field.has_swapped
-      and field.stalls.any(stall => stall.horse == horse and stall.space == field.rider().space))
+      and field.stalls.any(
+        stall => stall.horse == horse
+          and stall.space == field.rider().space
+          and (choice is not none) == (field.is_staked and stall.tag is not none)
+      ))
   claim if succeeds {
-    last_deed(db, id) is some(:swapped(_, _, said, took)) and said == boast and took == horse
+    swapped = if choice is none { last_deed(db, id) } else { last_deed_but_one(db, id) }
+    swapped is some(:swapped(_, _, said, took)) and said == boast and took == horse
+  }
+
+  claim if succeeds and choice is some(sent) {
+    last_deed(db, id) is some(:chose(_, _, saved)) and saved == sent
   }
 
   moves.make(
     edit db,
     id,
     access.race_to_play(db, user, id, turn),
-    :swap(horse, boast, none),
+    :swap(horse, boast, choice),
     tx.now,
   )
 }

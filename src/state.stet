@@ -5,6 +5,7 @@ import server/private_rows { Private }
 import server/saved_state
 import server/store
 import ../share/field { Field }
+import ../share/stakes { Outcome }
 import ./game { Strengths }
 import ./race { Race }
 import ./race_rules
@@ -61,6 +62,10 @@ pub type State {
   // The game's secret, by the race's id, which is also each row's owner. main.stet lists the
   // functions that can look inside.
   pub strengths: store.Table<Text, Private<Strengths>> = store.Table(),
+
+  // How each stake ended, oldest first, which is kept in the same way. A race has no row until
+  // then.
+  pub outcomes: store.Table<Text, Private<List<Outcome>>> = store.Table(),
 }
 
 pub State is store.Tables
@@ -85,7 +90,7 @@ pub State is saved_state.Stored {
   // This runs after every change, whichever mutation, job or sign-up made it. If a rule is broken,
   // nothing is saved. state.tests breaks each one on purpose.
   fn rules(before: State, after: State, edit tx: saved_state.Tx) {
-    State { names, races, remarks, starts, strengths } = after
+    State { names, races, remarks, starts, strengths, outcomes } = after
 
     only_own_name = names.all_changes(before.names, (member_id, _, _) => member_id == tx.user_id)
     tx.guard_rule(
@@ -146,6 +151,10 @@ pub State is saved_state.Stored {
     kept_course = tx.keeps_rule("the finish and the stalls stay where they are", same_course)
     proved require kept_course
 
+    same_stakes = all_moves(before, after, (was, now) => now.is_staked == was.is_staked)
+    kept_stakes = tx.keeps_rule("a race stays staked, or just talk", same_stakes)
+    proved require kept_stakes
+
     in_turn = races.all_changes(before.races, (_, old_race, new_race) => {
       old_race is not some(was) or race_rules.is_played_in_turn(was, new_race, tx.user_id, tx.now)
     })
@@ -189,9 +198,15 @@ pub State is saved_state.Stored {
     adds_up = races.all_changes(before.races, (id, _, _) => strengths_add_up(before, after, id))
       and strengths.all_changes(before.strengths, (id, _, _) => strengths_add_up(before, after, id))
 
-    kept_strengths =
-      tx.keeps_rule("strength is spent only by riding, and regained only by resting", adds_up)
+    kept_strengths = tx.keeps_rule("strength changes only by riding, resting or a stake", adds_up)
     proved require kept_strengths
+
+    are_told = races.all_changes(before.races, (id, _, _) => outcomes_add_up(before, after, id))
+      and outcomes.all_changes(before.outcomes, (id, _, _) => outcomes_add_up(before, after, id))
+
+    kept_outcomes =
+      tx.keeps_rule("a stake's two riders are each told its outcome, for good", are_told)
+    proved require kept_outcomes
 
     on_time = races.all_changes(before.races, (_, old_race, new_race) => {
       new_race is not some(now) or race_rules.keeps_time(old_race, now, tx.now)
@@ -291,6 +306,26 @@ fn strengths_add_up(before: State, after: State, id: Str) -> Bool {
     (some(_), none, _, none) => now == was
     else => false
   }
+}
+
+fn outcomes_add_up(before: State, after: State, id: Str) -> Bool {
+  (told, tells) = (outcomes_of(before, id), outcomes_of(after, id))
+  match (
+    before.races.get(id)?.field,
+    after.races.get(id)?.field,
+    strengths_of(before, id),
+    told,
+    tells,
+  ) {
+    (some(was), some(now), some(had), some(earlier), some(later)) =>
+      race_rules.outcomes_add_up(was, now, had, earlier, later)
+    else => tells == told
+  }
+}
+
+fn outcomes_of(db: State, id: Str) -> List<Outcome>? {
+  stored = db.outcomes.get(id) else return some([])
+  copy try stored.read(private_rows.read_as(id))
 }
 
 fn strengths_of(db: State, id: Str) -> Strengths? {

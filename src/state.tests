@@ -1,6 +1,6 @@
 // These tests break each rule in `State.rules` on purpose. The mutations never do, so nothing else
 // would notice if a rule were weakened or removed.
-import ../share/field { Boast, Entry, Stall, Tag }
+import ../share/field { Boast, Choice, Entry, Stall, Tag }
 import ../share/horses { Horse, Strength }
 import ../share/riders { Entrant }
 import ./game { Game, sample_game }
@@ -48,6 +48,7 @@ fn tamper(edit current: State, at: Duration = 0s, change: fn(edit Game) fails ga
   var playing = Game {
     field: race.field else never,
     strengths: strengths_of(current, "2") else never,
+    outcomes: outcomes_of(current, "2") else never,
   }
 
   turn = (playing.field.round, playing.field.turns_done)
@@ -61,6 +62,7 @@ fn tamper(edit current: State, at: Duration = 0s, change: fn(edit Game) fails ga
   race.field = playing.field
   current.races.put("2", race)
   current.strengths.put("2", Private("2", playing.strengths))
+  current.outcomes.put("2", Private("2", playing.outcomes))
 }
 
 // Swaps without asking whether that's allowed.
@@ -294,8 +296,8 @@ test "a swap is made at a post, and is final" {
   })) == rule
 }
 
-test "strength is spent only by riding, and regained only by resting" {
-  rule = "strength is spent only by riding, and regained only by resting"
+test "strength changes only by riding, resting or a stake" {
+  rule = "strength changes only by riding, resting or a stake"
   expect broken_rule("ann", current => tamper(edit current, it => {
     it.field.riders[0].space += each(1, 2, 3, 4, -1)
   })) == rule
@@ -314,7 +316,7 @@ test "a race starts with the strengths that its riders are told to expect" {
     dealt: [Strength] = each([9, 14, 5, 8, 0], [12, 17, 5, 8, 0], [12, 14, 5, 8, 9], [])
     current.strengths.put("1", Private("1", sample_game(dealt).strengths))
     if dealt.is_empty() { current.strengths.remove("1") }
-  }) == "strength is spent only by riding, and regained only by resting"
+  }) == "strength changes only by riding, resting or a stake"
 }
 
 test "a race that was saved without its strengths isn't taken for a sound one" {
@@ -554,5 +556,93 @@ test "the story has every swap, with the boast that's on the horse" {
       2 => it.field.log[2].deed = :swapped(2, 1, Boast { strength: 9 }, 0)
       else => it.field.log[2].deed = :swapped(6, 1, Boast { strength: 9 }, 3)
     }
+  }) == story_rule
+}
+
+// ## Stakes
+
+// As after_a_boast, in a staked race. Ann said 9 of horse 0, which has 12, and her own has 4.
+fn after_a_staked_lie() -> State {
+  var sample = after_a_boast()
+  tamper(edit sample, it => { it.field.is_staked = true })
+  sample
+}
+
+fn call_the_bluff(edit playing: Game) { playing.swap(0, Boast { strength: 9 }, :call) }
+
+test "a race stays staked, or just talk" {
+  expect stops_bo(each(after_a_boast(), after_a_staked_lie()), it => {
+    it.field.is_staked = not it.field.is_staked
+  }) == "a race stays staked, or just talk"
+}
+
+test "a staked boast that's taken is settled once, by the table, and no other is" {
+  rule = "strength changes only by riding, resting or a stake"
+  expect stops_bo(after_a_staked_lie(), it => it.swap(0, Boast { strength: 9 }, each(Choice.all)))
+    is none
+  expect stops_bo(after_a_staked_lie(), it => take_horse(edit it, 0)) == rule
+  expect stops_bo(after_a_staked_lie(), it => {
+    call_the_bluff(edit it)
+    match each(0..6) {
+      0 => it.strengths[0] = 12
+      1 => it.strengths[0] = 18
+      2 => it.strengths[2] = 4
+      3 => it.strengths[1] += 4
+      4 => it.field.log[3].deed = :chose(0, 0, :trust)
+      else => it.field.log.truncate(3)
+    }
+  }) == rule
+
+  expect stops_bo(after_a_boast(), it => {
+    it.field.is_staked = true
+    call_the_bluff(edit it)
+    it.field.is_staked = false
+  }) == rule
+
+  var settled = after_a_staked_lie()
+  tamper(edit settled, call_the_bluff)
+  expect stops_bo(settled, it => {
+    it.field.record(:chose(0, 0, :call))
+    it.strengths[0] = 18
+  }) == rule
+}
+
+test "a stake's two riders are each told its outcome, for good" {
+  rule = "a stake's two riders are each told its outcome, for good"
+  expect stops_bo(after_a_staked_lie(), it => {
+    call_the_bluff(edit it)
+    match each(0..7) {
+      0 => it.outcomes.clear()
+      1 => it.outcomes.push(copy it.outcomes[0])
+      2 => it.outcomes[1].seat = 1
+      3 => it.outcomes[1].horse = 1
+      4 => it.outcomes[1].change = -3
+      5 => it.outcomes[0].was_honest = true
+      else => it.outcomes[0].at = 0
+    }
+  }) == rule
+
+  var settled = after_a_staked_lie()
+  tamper(edit settled, call_the_bluff)
+  expect stops_bo(settled, it => { it.outcomes[1].change = 0 }) == rule
+  expect broken_rule("bo", before: settled, current => current.outcomes.remove("2")) == rule
+}
+
+test "the story has one choice for each stake, against whoever made the boast" {
+  expect stops_bo(after_a_staked_lie(), it => {
+    call_the_bluff(edit it)
+    match each(0..3) {
+      0 => it.field.log[3].deed = :chose(1, 0, :call)
+      1 => it.field.log[3].deed = :chose(0, 3, :call)
+      else => {
+        it.field.record(:chose(0, 0, :call))
+        for edit outcome in it.outcomes { outcome.at += 1 }
+      }
+    }
+  }) == story_rule
+
+  expect stops_bo(after_a_staked_lie(), it => {
+    take_horse(edit it, 3)
+    it.field.record(:chose(0, 3, :call))
   }) == story_rule
 }
