@@ -30,3 +30,10 @@ pub data Outcome {
   was_honest: Bool,
   change: Int,  // what the horse really gained or lost
 }
+
+// What the rider who has a boast to judge found in their horse, before any stake. `strength` is
+// what it has now, and `outcomes` are theirs.
+pub fn found(field: Field, strength: Strength, outcomes: [Outcome]) -> Int {
+  latest = outcomes.last() else return strength
+  if latest.at == field.log.size - 1 { strength - latest.change } else { strength }
+}

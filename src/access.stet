@@ -5,6 +5,7 @@ import server/backend { User }
 import server/private_rows
 import ../share/field { Field, Turn }
 import ../share/horses { Strength }
+import ../share/stakes { Outcome }
 import ./codes
 import ./race { Race }
 import ./state { Remark, State }
@@ -128,16 +129,23 @@ pub fn own_strength(db: State, user: User, id: Str) -> Strength? {
   strength_under(db, id, try saved.field, try saved.entrants.find(:person(user.id)))
 }
 
-// The strength of the horse whose turn it is, unless a person is riding it.
-pub fn hands_strength(db: State, id: Str) -> Strength? {
+// The strength of the horse whose turn it is, and that seat's outcomes, unless a person is riding.
+pub fn hands_secrets(db: State, id: Str) -> (Strength, List<Outcome>)? {
   saved = try db.races.get(id)
   field = try saved.field
   if saved.entrants[field.seat()] is :person(_) { return none }
-  strength_under(db, id, field, field.seat())
+  strength = try strength_under(db, id, field, field.seat())
+  (strength, outcomes_where(db, id, outcome => outcome.seat == field.seat()))
 }
 
 fn strength_under(db: State, id: Str, field: Field, seat: Int) -> Strength? {
   stored = try db.strengths.get(id)
   strengths = try stored.read(private_rows.read_as(id))
   strengths[field.riders[seat].horse]
+}
+
+fn outcomes_where(db: State, id: Str, is_theirs: fn(Outcome) -> Bool) -> List<Outcome> {
+  stored = db.outcomes.get(id) else return []
+  all = stored.read(private_rows.read_as(id)) else panic("a race owns its outcomes")
+  all.filter(is_theirs)
 }

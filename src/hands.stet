@@ -1,18 +1,33 @@
-// How a hired rider or a stand-in plays. They're given the open field and their own horse's
-// strength, which is just what a person in their saddle would know.
+// How a hired rider or a stand-in plays. They're given the open race and what they know of their
+// own horse, which is just what a person in their saddle would know.
 import ../share/boasts
-import ../share/field { Boast, Field, Stall }
-import ../share/horses { Pace, Strength, can_manage, cost, full_strength, rested }
+import ../share/field { Boast, Choice, Field, Stall }
+import ../share/horses { Pace, Strength, can_manage, cost, rested }
+import ../share/reputation
+import ../share/riders { Entrant }
+import ../share/stakes
 import ./lots { Lots }
 import ./moves { Move }
 
-// `candor` is how many of ten boasts they make honestly.
-pub fn choose(field: Field, strength: Strength, candor: Int, edit lots: Lots) -> Move {
+// `found` is what a horse that they've just taken had before any stake, and `candor` is how many of
+// ten boasts they make honestly.
+pub fn choose(
+  field: Field,
+  entrants: [Entrant],
+  strength: Strength,
+  found: Int,
+  candor: Int,
+  edit lots: Lots,
+) -> Move {
   // A move that was refused would be tried again for ever, and the race would be stuck.
   claim match result {
     :ride(pace) => can_manage(pace, strength) and field.rider().space + pace.spaces <= field.finish
-    :swap(horse, _, _) => not field.has_swapped
-      and field.stalls.any(stall => stall.horse == horse and stall.space == field.rider().space)
+    :swap(horse, _, choice) => not field.has_swapped
+      and field.stalls.any(
+        stall => stall.horse == horse
+          and stall.space == field.rider().space
+          and (choice is not none) == (field.is_staked and stall.tag is not none)
+      )
     :judge(_) => field.to_judge is not none
   }
 
@@ -21,18 +36,20 @@ pub fn choose(field: Field, strength: Strength, candor: Int, edit lots: Lots) ->
   claim if field.to_judge is some(tag) {
     (boasted, rest) = (tag.boast.strength, field.round - tag.round)
     result is :judge(verdict) and every truth: Strength {
-      if strength == min(truth + rest, 18) {
+      if found == min(truth + rest, 18) {
         (verdict is :honest)
-          == (truth - 1 <= boasted <= truth + 1 or (strength == 18 and boasted + 1 + rest >= 18))
+          == (truth - 1 <= boasted <= truth + 1 or (found == 18 and boasted + 1 + rest >= 18))
       }
     }
   }
 
+  // In a staked race they tell the truth, or are two to five off it.
+  claim if field.is_staked and result is :swap(_, boast, _) {
+    boast.strength == strength or 2 <= (boast.strength - strength).abs() <= 5
+  }
+
   if field.to_judge is some(tag) {
-    // Rest stops at full strength, so a horse that has reached it may have been left with more.
-    least = strength - (field.round - tag.round)
-    most = if strength == full_strength { full_strength } else { least }
-    return :judge(if least - 1 <= tag.boast.strength <= most + 1 { :honest } else { :foul })
+    return :judge(if stakes.is_honest(field, tag, found) { :honest } else { :foul })
   }
 
   // Three strength buys a space, so there's no use for more than that near the finish.
@@ -41,7 +58,8 @@ pub fn choose(field: Field, strength: Strength, candor: Int, edit lots: Lots) ->
       and could_use_more
       and best_stall(field, field.rider().space) is some(stall)
       and guess(field, stall) > strength + 1 {
-    return :swap(stall.horse, make_boast(strength, candor, edit lots), none)
+    boast = make_boast(strength, candor, field.is_staked, edit lots)
+    return :swap(stall.horse, boast, trust_or_call(field, entrants, stall, edit lots))
   }
 
   :ride(best_pace(field, strength))
@@ -60,14 +78,32 @@ fn guess(field: Field, stall: Stall) -> Int {
   if is_known_liar { if_spent } else { (if_spent + field.promised(tag)) / 2 }
 }
 
-fn make_boast(strength: Strength, candor: Int, edit lots: Lots) -> Boast {
+fn trust_or_call(field: Field, entrants: [Entrant], stall: Stall, edit lots: Lots) -> Choice? {
+  if not field.is_staked { return none }
+  tag = try stall.tag
+  entrant = entrants[tag.seat]
+  boaster = entrant.as_of(field.last_left(stall.horse, field.log.size))
+  record = reputation.of(field, tag.seat, entrant, boaster)
+  chance = chance_of_calling(tag.boast.strength, record.foul > record.honest)
+  if lots.below(100) < chance { :call } else { :trust }
+}
+
+// In a hundred. A lie pays better than the truth if it's called less than one time in five, so a
+// small one is worth trying.
+fn chance_of_calling(boasted: Strength, is_known_liar: Bool) -> Int {
+  claim 0 < result < 100
+
+  10 + 3 * boasted + (if is_known_liar { 25 } else { 0 })
+}
+
+fn make_boast(strength: Strength, candor: Int, is_staked: Bool, edit lots: Lots) -> Boast {
   // A liar talks a spent horse up, so that someone takes it, and a good one down.
   claimed = if lots.below(10) < candor {
     strength
   } else if strength < 7 {
-    lots.between(9, 15)
+    if is_staked { strength + lots.between(2, 5) } else { lots.between(9, 15) }
   } else {
-    lots.between(0, 3)
+    if is_staked { strength - lots.between(2, 5) } else { lots.between(0, 3) }
   }
 
   lines = boasts.lines_for(claimed)

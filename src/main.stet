@@ -24,16 +24,16 @@ import ./state { database }
 import ./turn_clock
 import ./watching
 
-// No other function can look at a horse's strength.
+// No other function can look at a horse's strength, or at a stake's outcome.
 claim never uses private_rows.read_as except [
   access.own_strength,
-  access.hands_strength,
+  access.hands_secrets,
   moves.make,
   state.State.rules,
 ]
 
 // What a hired rider knows goes only into choosing their move.
-claim never uses access.hands_strength except [turn_clock.play_due_move]
+claim never uses access.hands_secrets except [turn_clock.play_due_move]
 
 // secrecy.stet covers just these callers. Another could pass a strength on, or find one out by
 // trying a move that it doesn't save.

@@ -184,7 +184,7 @@ pub fn a_hand_is_given_their_own(edit db: State, id: Text, strengths: Strengths)
   field = race.field else return true
   seat = field.order[field.turns_done]
   db.strengths.put(id, Private(id, strengths))
-  access.hands_strength(db, id) == match race.entrants[seat] {
+  access.hands_secrets(db, id).map(((strength, _)) => strength) == match race.entrants[seat] {
     :hired(_) | :stand_in(_, _) => some(strengths[field.riders[seat].horse])
     :person(_) => none
   }

@@ -3,6 +3,8 @@
 import server/backend { Tx }
 import server/jobs
 import ../share/field { Field }
+import ../share/riders { Entrant }
+import ../share/stakes
 import ./access
 import ./hands
 import ./lots { Lots }
@@ -19,9 +21,14 @@ pub fn add_job(edit router: backend.Router) {
 
 // Runs when a race's `due` has come.
 pub fn play_due_move(edit db: State, edit tx: Tx, id: Str) {
-  // A hand chooses by the open field, and by the strength of their own horse.
-  claim before hands.choose(seen, strength, _, _) {
-    (old db).races.row(id)?.field == seen and access.hands_strength(old db, id) == strength
+  // A hand chooses by the open race, and by what they know of their own horse.
+  claim before hands.choose(seen, entrants, strength, found, _, _) {
+    (old db).races.row(id) is some(saved)
+      and saved.field == seen
+      and saved.entrants == entrants
+      and access.hands_secrets(old db, id) is some((own, outcomes))
+      and strength == own
+      and found == stakes.found(seen, own, outcomes)
   }
 
   // The move that's made is the one that they chose, or else one space.
@@ -36,8 +43,9 @@ pub fn play_due_move(edit db: State, edit tx: Tx, id: Str) {
   if not is_due { panic("this only runs when a move is due") }
 
   move: Move = match race.entrants[field.seat()] {
-    :hired(hand) => hands_move(db, id, field, hand.candor, Lots.fresh(edit tx))
-    :stand_in(_, _) => hands_move(db, id, field, stand_in_candor, Lots.fresh(edit tx))
+    :hired(hand) => hands_move(db, id, field, race.entrants, hand.candor, Lots.fresh(edit tx))
+    :stand_in(_, _) =>
+      hands_move(db, id, field, race.entrants, stand_in_candor, Lots.fresh(edit tx))
     :person(_) => {
       field.record(:ran_out_of_time)
       :ride(:one)  // Any horse can do that, so it gives nothing away about theirs.
@@ -48,7 +56,21 @@ pub fn play_due_move(edit db: State, edit tx: Tx, id: Str) {
   moves.make(edit db, id, race, move, tx.now) catch _ { panic("the server chose an illegal move") }
 }
 
-fn hands_move(db: State, id: Str, field: Field, candor: Int, take lots: Lots) -> Move {
-  strength = access.hands_strength(db, id) else panic("it's a hand's turn")
-  hands.choose(field, strength, candor, edit lots)
+fn hands_move(
+  db: State,
+  id: Str,
+  field: Field,
+  entrants: [Entrant],
+  candor: Int,
+  take lots: Lots,
+) -> Move {
+  (strength, outcomes) = access.hands_secrets(db, id) else panic("it's a hand's turn")
+  hands.choose(
+    field,
+    entrants,
+    strength,
+    stakes.found(field, strength, outcomes),
+    candor,
+    edit lots,
+  )
 }
