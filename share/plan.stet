@@ -11,4 +11,11 @@ pub table TurnClock | limit: Duration | label: Str {
   by_mail           | 24h             | "1 day"
 }
 
-pub data Plan { title: Title, trail: Trail, clock: TurnClock }
+// Whether strength rides on a boast.
+pub table Boasts | label: Str {
+  staked         | "Staked"
+  just_talk      | "Just talk"
+}
+
+// The default is for races that were saved before there were stakes.
+pub data Plan { title: Title, trail: Trail, clock: TurnClock, boasts: Boasts = :just_talk }

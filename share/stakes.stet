@@ -1,4 +1,5 @@
 // What rides on a boast, in a race where boasts are staked.
+import json { Json }
 import ./field { Choice, Field, Tag }
 import ./horses { Horse, Strength, full_strength }
 import ./riders { Seat }
@@ -30,6 +31,8 @@ pub data Outcome {
   was_honest: Bool,
   change: Int,  // what the horse really gained or lost
 }
+
+pub Outcome is Json  // Its rider is sent all of it.
 
 // What the rider who has a boast to judge found in their horse, before any stake. `strength` is
 // what it has now, and `outcomes` are theirs.

@@ -119,14 +119,18 @@ fn saddle(saved: Race, user: User) -> Int {
   saved.entrants.find(:person(user.id)) else fail calls.forbidden("You've handed over the reins.")
 }
 
-// ## Strengths
+// ## Strengths and outcomes
 
-// The strength of the horse that the user is riding, if they are.
-pub fn own_strength(db: State, user: User, id: Str) -> Strength? {
-  claim if result is not none { db.races.row(id)?.entrants.has(:person(user.id)) == true }
+// The strength of the horse that the user is riding, if they are, and the outcomes of their stakes
+// from while they held the reins.
+pub fn own_secrets(db: State, user: User, id: Str) -> (Strength?, List<Outcome>) {
+  claim if result.0 is not none { db.races.row(id)?.entrants.has(:person(user.id)) == true }
 
-  saved = try db.races.get(id)
-  strength_under(db, id, try saved.field, try saved.entrants.find(:person(user.id)))
+  saved = db.races.get(id) else return (none, [])
+  field = saved.field else return (none, [])
+  outcomes = outcomes_where(db, id, it => saved.entrants[it.seat].as_of(it.at) == :person(user.id))
+  seat = saved.entrants.find(:person(user.id)) else return (none, outcomes)
+  (strength_under(db, id, field, seat), outcomes)
 }
 
 // The strength of the horse whose turn it is, and that seat's outcomes, unless a person is riding.

@@ -26,7 +26,7 @@ import ./watching
 
 // No other function can look at a horse's strength, or at a stake's outcome.
 claim never uses private_rows.read_as except [
-  access.own_strength,
+  access.own_secrets,
   access.hands_secrets,
   moves.make,
   state.State.rules,
@@ -37,7 +37,7 @@ claim never uses access.hands_secrets except [turn_clock.play_due_move]
 
 // secrecy.stet covers just these callers. Another could pass a strength on, or find one out by
 // trying a move that it doesn't save.
-claim never uses access.own_strength except [watching.race]
+claim never uses access.own_secrets except [watching.race]
 
 claim never uses moves.make except [
   riding.ride,

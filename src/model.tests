@@ -4,10 +4,11 @@
 import json { Json }
 import random { Rng }
 import server/scenarios { TestClient, kill, start, stored_rows, wait }
-import ../share/field { Boast, Deed, Entry, Field, Rider, Stall, Tag, Turn, Verdict }
+import ../share/field { Boast, Choice, Deed, Entry, Field, Rider, Stall, Tag, Turn, Verdict }
 import ../share/horses { Horse, Pace }
-import ../share/plan { Plan }
+import ../share/plan { Boasts, Plan }
 import ../share/riders { Seat }
+import ../share/stakes { Outcome }
 import ../share/trail { Post, Trail }
 import ./account { joined }
 import ./hosting { gather, look }
@@ -20,6 +21,7 @@ import ./standings
 
 data Model {
   finish: Int,
+  is_staked: Bool,
   riders: List<Rider>,
   stalls: List<Stall>,
   strengths: List<Int>,
@@ -32,6 +34,7 @@ data Model {
   winner: Int? = none,
   handed_over: List<Seat> = [],
   boasts: List<MadeBoast> = [],
+  told: List<Outcome> = [],  // to people, and not to stand-ins
 }
 
 // What was so when a boast was made, and what its horse's next rider said of it.
@@ -40,6 +43,7 @@ data MadeBoast {
   horse: Horse,
   truth: Int,
   is_stand_ins: Bool,
+  was_honest: Bool? = none,  // once its horse is taken
   verdict: Verdict? = none,
 }
 
@@ -58,7 +62,7 @@ fn Model.make(edit self, move: Move) -> Bool {
   if @winner is not none { return false }
   match move {
     :ride(pace) => @ride(pace)
-    :swap(horse, boast, _) => @swap(horse, boast)
+    :swap(horse, boast, choice) => @swap(horse, boast, choice)
     :judge(verdict) => {
       tag = @to_judge.take() else return false
       @tell(:judged(tag.seat, @horse(), verdict))
@@ -104,10 +108,11 @@ fn Model.begin_round(edit self) {
   @ridden.clear()
 }
 
-fn Model.swap(edit self, horse: Horse, boast: Boast) -> Bool {
+fn Model.swap(edit self, horse: Horse, boast: Boast, choice: Choice?) -> Bool {
   (seat, left, space) = (@seat(), @horse(), @space())
   at = @stalls.find_where(stall => stall.horse == horse) else return false
   if @has_swapped or @stalls[at].space != space { return false }
+  if (choice is not none) != (@is_staked and @stalls[at].tag is not none) { return false }
 
   (@has_swapped, @to_judge) = (true, copy @stalls[at].tag)
   @stalls[at] = Stall { space, horse: left, tag: Tag { seat, round: @round, boast } }
@@ -120,7 +125,38 @@ fn Model.swap(edit self, horse: Horse, boast: Boast) -> Bool {
   })
 
   @tell(:swapped(space, left, boast, horse))
+  if copy @to_judge is some(tag) { @test_boast(tag, choice) }
   true
+}
+
+fn Model.test_boast(edit self, tag: Tag, choice: Choice?) {
+  (made, rest) = (@boast_on(@horse()), @round - tag.round)
+  truths: List<Int> = if @strengths[@horse()] == 18 {
+    List.filled_by(19, truth => truth).filter(truth => truth + rest >= 18)
+  } else {
+    [@boasts[made].truth]
+  }
+
+  was_honest = truths.any(truth => (tag.boast.strength - truth).abs() <= 1)
+  @boasts[made].was_honest = was_honest
+  chosen = choice else return
+  @tell(:chose(tag.seat, @horse(), chosen))
+  changes = match (chosen, was_honest) {
+    (:trust, true) => [2, 2]
+    (:trust, false) => [0, 4]
+    (:call, true) => [-2, 4]
+    (:call, false) => [4, -4]
+  }
+
+  for i, seat in [@seat(), tag.seat] {
+    horse = @riders[seat].horse
+    had = @strengths[horse]
+    @strengths[horse] = min(max(had + changes[i], 0), 18)
+    change = @strengths[horse] - had
+    if not @handed_over.has(seat) {
+      @told.push(Outcome { at: @story.size - 1, seat, horse, was_honest, change })
+    }
+  }
 }
 
 // ## A race on both
@@ -134,10 +170,10 @@ data Trial {
 }
 
 // The posts are close together, so that riders often meet each other's horses.
-fn Trial.start(people: [TestClient], stranger: TestClient, edit rng: Rng) -> Trial {
+fn Trial.start(people: [TestClient], stranger: TestClient, boasts: Boasts, edit rng: Rng) -> Trial {
   posts = List.filled_by(rng.between(5, 8), i => Post { space: i + 2, horses: rng.between(1, 2) })
   trail = Trail { length: rng.between(10, 13), posts }
-  id = gather(people[0], people[1..], plan: Plan { title: "Trial", trail, clock: :brisk })
+  id = gather(people[0], people[1..], plan: Plan { title: "Trial", trail, clock: :brisk, boasts })
   if rng.chance(0.5) { people[0].send(Server.hosting.hire(id, :sal)) }
   people[0].send(Server.hosting.start(id))
 
@@ -146,6 +182,7 @@ fn Trial.start(people: [TestClient], stranger: TestClient, edit rng: Rng) -> Tri
   for person in people { reins[look(person, id).my_seat] = copy person }
   model = Model {
     finish: trail.length,
+    is_staked: boasts is :staked,
     riders: dealt.riders,
     stalls: dealt.stalls,
     strengths: saved_strengths(id),
@@ -179,6 +216,7 @@ fn Trial.compare(self) {
     expect field.to_judge == model.to_judge and field.winner() == model.winner
     own = model.strengths[model.riders[seen.my_seat].horse]
     expect seen.my_strength == (if @reins[seen.my_seat] is none { none } else { some(own) })
+    expect seen.my_outcomes == model.told.filter(outcome => outcome.seat == seen.my_seat)
   }
 }
 
@@ -192,7 +230,7 @@ fn Trial.send_move(edit self, edit rng: Rng) {
   move = any_move(@model, edit rng)
   reply = caller.post_call(match move {
     :ride(pace) => Server.riding.ride(@id, turn, pace)
-    :swap(horse, boast, _) => Server.riding.swap(@id, turn, horse, boast)
+    :swap(horse, boast, choice) => Server.riding.swap(@id, turn, horse, boast, choice: choice)
     :judge(verdict) => Server.riding.judge(@id, turn, verdict)
   })
 
@@ -215,10 +253,12 @@ fn any_move(model: Model, edit rng: Rng) -> Move {
   if rng.chance(if model.to_judge is none { 0.05 } else { 0.6 }) {
     :judge(if rng.chance(0.5) { :honest } else { :foul })
   } else if rng.chance(0.08) {
-    :swap(rng.below(30), boast, none)
+    :swap(rng.below(30), boast, if rng.chance(0.5) { rng.choice(Choice.all) } else { none })
   } else if rng.choice(here) is some(stall)
       and rng.chance(if model.has_swapped { 0.1 } else { 0.7 }) {
-    :swap(stall.horse, boast, none)
+    // Now and then the choice is left out, or sent when there's no stake.
+    chooses = (model.is_staked and stall.tag is not none) != rng.chance(0.1)
+    :swap(stall.horse, boast, if chooses { rng.choice(Choice.all) } else { none })
   } else {
     :ride(rng.choice(Pace.all) else never)
   }
@@ -236,13 +276,14 @@ fn Trial.let_server_move(edit self) {
 
   move: Move = match @field().log[@model.story.size].deed {
     :rode(pace, _) => :ride(pace)
-    :swapped(_, _, boast, took) => :swap(took, boast, none)
+    :swapped(_, _, boast, took) => {
+      off_by = (boast.strength - @model.strengths[@model.horse()]).abs()
+      expect not @model.is_staked or off_by is 0 | 2..=5
+      next = @field().log.get(@model.story.size + 1)?.deed
+      :swap(took, boast, if next is some(:chose(_, _, choice)) { choice } else { none })
+    }
     :judged(_, _, verdict) => {
-      tag = @model.to_judge else panic("there's a boast to judge")
-      (boasted, rest) = (tag.boast.strength, @model.round - tag.round)
-      was_true = (boasted - @model.boasts[@model.boast_on(@model.horse())].truth).abs() <= 1
-      may_have_been = @model.strengths[@model.horse()] == 18 and boasted + 1 + rest >= 18
-      expect (verdict is :honest) == (was_true or may_have_been)
+      expect @model.boasts[@model.boast_on(@model.horse())].was_honest == (verdict is :honest)
       :judge(verdict)
     }
     :ran_out_of_time => panic("only a person runs out of time")
@@ -305,9 +346,10 @@ test "the server plays a race as a plain model does" (seed: Int) with scenarios 
     (people, stranger) = (["ann", "bo", "cy"].map(name => joined(name)), joined("mal"))
 
     // It goes on until a person has judged a boast, which takes two swaps.
+    boasts = each(Boasts.all)
     var has_judged = false, tallies = Map<Text, Tally>()
     while not has_judged {
-      var trial = Trial.start(people, stranger, edit rng)
+      var trial = Trial.start(people, stranger, boasts, edit rng)
       while trial.model.winner is none {
         trial.step(edit rng)
         trial.compare()

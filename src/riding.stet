@@ -37,7 +37,7 @@ export mutation ride(user: User, edit db: State, edit tx: Tx, id: Text, turn: Tu
     == (playing is some(field)
       and field.rider().space + pace.spaces <= field.finish
       and (pace is :one
-        or (access.own_strength(old db, user, id) is some(strength)
+        or (access.own_secrets(old db, user, id).0 is some(strength)
           and strength >= (if pace is :two { 3 } else { 6 }))))
   claim if succeeds { last_deed(db, id) is some(:rode(saved, _)) and saved == pace }
 

@@ -141,6 +141,7 @@ pub State is saved_state.Stored {
       race.host_id == tx.user_id
         and race_rules.is_on_trail(field, race.plan.trail)
         and race_rules.is_at_the_start(field)
+        and field.is_staked == (race.plan.boasts is not :just_talk)
     })
 
     kept_starts =

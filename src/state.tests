@@ -198,7 +198,7 @@ test "the host starts everyone level, on the trail as laid out" {
   rule = "the host starts everyone level, on the trail as laid out"
   expect is_allowed("ann", current => start_race(edit current, _ => {}))
   expect broken_rule(each("bo", ""), current => start_race(edit current, _ => {})) == rule
-  expect broken_rule("ann", current => start_race(edit current, field => match each(0..13) {
+  expect broken_rule("ann", current => start_race(edit current, field => match each(0..14) {
     0 => field.finish = 11
     1 => field.stalls.push(Stall { space: 4, horse: 9 })
     2 => field.stalls.push(Stall { space: 6, horse: 9 })
@@ -211,6 +211,7 @@ test "the host starts everyone level, on the trail as laid out" {
     9 => field.has_swapped = true
     10 => field.stalls[0].tag = sample_tag
     11 => field.to_judge = sample_tag
+    12 => field.is_staked = true
     else => field.record(:ran_out_of_time)
   })) == rule
 }

@@ -5,6 +5,7 @@ import ../share/field { Field }
 import ../share/horses { Strength }
 import ../share/plan { Plan }
 import ../share/riders { Entrant }
+import ../share/stakes { Outcome }
 import ./access
 import ./account
 import ./state { State }
@@ -20,6 +21,7 @@ pub data RaceView {
   is_host: Bool,
   field: Field?,
   my_strength: Strength?,
+  my_outcomes: List<Outcome>,  // oldest first
   due: Moment?,
   rematch_host: Text?,
 }
@@ -28,6 +30,7 @@ export query race(user: User, db: State, id: Text) -> RaceView {
   claim succeeds == access.has_entered(db, user, id)
 
   saved = access.race(db, user, id)
+  (my_strength, my_outcomes) = access.own_secrets(db, user, id)
   RaceView {
     id,
     code: saved.code,
@@ -43,7 +46,8 @@ export query race(user: User, db: State, id: Text) -> RaceView {
     due: saved.due,
     rematch_host: access.rematch_of(db, user, saved)
       .map(((_, next)) => account.name_of(db, next.host_id)),
-    my_strength: access.own_strength(db, user, id),
+    my_strength,
+    my_outcomes,
   }
 }
 
