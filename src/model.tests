@@ -196,7 +196,7 @@ data SavedStrengths { owner: Text, row: List<Int> }
 SavedStrengths is Json
 
 // No call shows these, so they're read from the server's disk.
-fn saved_strengths(id: Str) -> List<Int> {
+pub fn saved_strengths(id: Str) -> List<Int> {
   stored = stored_rows("strengths").first_where(it => it.key == id) else panic("it was dealt")
   json.decode<SavedStrengths>(stored.value).row
 }
