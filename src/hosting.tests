@@ -8,6 +8,7 @@ import ./home
 import ./main { play }
 import ./race { sample_plan }
 import ./watching { RaceView }
+import ./rematch
 
 with scenarios
 
@@ -153,7 +154,7 @@ test "a host lays out a trail on the map, and gets just that trail" with test_ta
     }
 
     expect look(ann, ann.send(Server.home.races()).current[0].id).plan
-      == Plan { title: "Night mail", trail, clock: :by_mail }
+      == Plan { title: "Night mail", trail, clock: :by_mail, boasts: :staked }
   })
 }
 
@@ -318,5 +319,65 @@ test "a host who edits the trail on two devices isn't left with one that can't b
     expect becomes_true(5s, () => laptop.is_visible("Start the trail again"))
     laptop.click("Start the trail again")
     expect laptop.texts(css(".post .marker")) == ["5", "10", "15", "20"]
+  })
+}
+
+// ## Stakes
+
+const few_boasts = "Few boasts will be tested. Try fewer horses at the posts."
+
+test "a new race is staked, and its host is told if few boasts will be tested" with test_tabs {
+  play(() => {
+    (ann, bo) = (joined("ann"), joined("bo"))
+    host = ann.open_tab("/new")
+    host.click("Open the race")
+    expect host.texts(css(".boasts")) == ["Staked"] and not host.is_visible(few_boasts)
+
+    guest = bo.open_tab("/join/{look(ann, ann.send(Server.home.races()).current[0].id).code}")
+    expect guest.texts(css(".boasts")) == ["Staked"]
+    guest.click("Saddle up")
+    expect becomes_true(5s, () => host.is_visible(few_boasts)) and not guest.is_visible(few_boasts)
+    host.click("Hire a rider")
+    host.click("Slick Sal")
+    expect not host.is_visible(few_boasts)
+    host.click("Remove Slick Sal")
+    expect host.is_visible(few_boasts)
+    host.click("Start the race")
+    expect becomes_true(5s, () => guest.is_visible("Round 1"))
+    expect guest.texts(css(".boasts")) == ["Staked"]
+  })
+}
+
+test "nothing is said of few boasts if they're just talk, or one post is short of horses"
+    with test_tabs {
+  play(() => {
+    (ann, bo) = (joined("ann"), joined("bo"))
+    id = gather(ann, [bo], plan: Plan {
+      ..sample_plan(),
+      trail: Route.mail_run.trail(),
+      boasts: :staked,
+    })
+
+    (host, is_talk) = (ann.open_tab("/races/{id}/trail"), each(true, false))
+    if is_talk { host.type("Boasts", "Just talk") } else { host.click("Fewer horses at Fort Fib") }
+    host.click("Save")
+    expect host.is_visible("Start the race") and not host.is_visible(few_boasts)
+    expect bo.open_tab("/races/{id}").texts(css(".boasts"))
+      == [if is_talk { "Just talk" } else { "Staked" }]
+  })
+}
+
+test "only the host changes the stakes, and only before the start, and a rematch keeps them" {
+  play(() => {
+    (ann, bo, plan) = (joined("ann"), joined("bo"), Plan { ..sample_plan(), boasts: :staked })
+    id = gather(ann, [bo], plan: plan)
+    to_talk = Server.hosting.change_plan(id, Edit.of(plan, Plan { ..plan, boasts: :just_talk }))
+    expect bo.send(to_talk) fails e and e.message == "Only the host can do that."
+    ann.send(Server.hosting.start(id))
+    expect ann.send(to_talk) fails e and e.message == "That race has already set off."
+    expect look(bo, id).field?.is_staked == true
+
+    wait(4h)
+    expect look(bo, bo.send(Server.rematch.ride_again(id))).plan == plan
   })
 }

@@ -11,11 +11,9 @@ import ../share/field { Boast, Choice, Entry, Field, Rider, Stall, Tag, Verdict 
 import ../share/horses { Horse, Strength, herd_size }
 import ../share/plan { Plan }
 import ../share/riders { Entrant }
-import ../share/stakes { Outcome }
 import ../share/trail { Post, Trail }
 import ./account { signed_in }
 import ./game { Strengths }
-import ./home
 import ./hosting { look }
 import ./main { settings_for_scenes }
 import ./model { saved_strengths }

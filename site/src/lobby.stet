@@ -48,8 +48,16 @@ pub view Lobby(race: RaceView) {
 
 pub view PlanFacts(plan: Plan) {
   <p>
-    "{plan.trail.length} spaces · {plan.trail.posts.size.with_noun("post", "posts")} · {plan.clock.label} a turn"
+    <span>
+      "{plan.trail.length} spaces · {plan.trail.posts.size.with_noun("post", "posts")} · {plan.clock.label} a turn"
+    </span>
+    <BoastsBadge plan={plan}/>
   </p>
+}
+
+pub view BoastsBadge(plan: Plan) {
+  " · Boasts: "
+  <span class="badge boasts" class.warning={plan.boasts is :staked}>{plan.boasts.label}</span>
 }
 
 fn call_off(id: Text) {
@@ -90,6 +98,9 @@ view InvitationCard(code: Text) {
 view Entrants(race: RaceView) {
   live hands = Hand.all.filter(hand => not race.riders.any(rider => rider.entrant == :hired(hand)))
 
+  // Nobody then has to take a horse that another has left.
+  live has_horses_for_all = race.plan.trail.posts.all(post => post.horses >= race.riders.size)
+
   <div class="card stack">
     <h2>"Riders " <small class="muted">"{race.riders.size} of {most_riders}"</small></h2>
     <ul class="list entrants" tabindex="-1">
@@ -123,6 +134,8 @@ view Entrants(race: RaceView) {
         <small class="muted">
           "It takes two to race. Hired riders are played by the computer."
         </small>
+      } else if race.plan.boasts is :staked and @has_horses_for_all {
+        <p class="alert warning">"Few boasts will be tested. Try fewer horses at the posts."</p>
       }
     } else {
       <p class="status warning">"Waiting for the host to start"</p>

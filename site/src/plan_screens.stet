@@ -2,15 +2,19 @@
 import drafts
 import editing { Draft }
 import router
-import ../../share/plan { Plan, TurnClock }
+import ../../share/plan { Boasts, Plan, TurnClock }
 import ../../share/trail { Route }
 import ../../src/hosting
 import ./layout { Field, Shell }
 import ./trail_editor { TrailEditor }
 
 view NewRaceScreen() at "/new" in Shell {
-  var draft =
-    Draft.of(Plan { title: "The morning mail", trail: Route.mail_run.trail(), clock: :brisk })
+  var draft = Draft.of(Plan {
+    title: "The morning mail",
+    trail: Route.mail_run.trail(),
+    clock: :brisk,
+    boasts: :staked,
+  })
 
   <title>"Host a race"</title>
   <h1>"Lay out the trail"</h1>
@@ -87,6 +91,15 @@ view PlanFields(edit plan: Draft<Plan>, children: view()) {
       </select>
     </label>
     <small class="muted">"A rider who runs out of time goes one space."</small>
+    <label>
+      "Boasts"
+      <select value={edit @plan.boasts}>
+        for boasts in Boasts.all { <option value={boasts.name}>{boasts.label}</option> }
+      </select>
+    </label>
+    <small class="muted">
+      "A staked boast wins or loses strength when its horse is taken. Nothing rides on just talk."
+    </small>
     children()
   </div>
 }

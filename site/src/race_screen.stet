@@ -5,7 +5,7 @@ import ../../src/riding
 import ../../src/watching { RaceView }
 import ./finish { Finish }
 import ./layout { Shell }
-import ./lobby { Lobby }
+import ./lobby { BoastsBadge, Lobby }
 import ./log { RaceLog }
 import ./posts { PostList }
 import ./riders { RiderList, RiderPieces }
@@ -34,7 +34,10 @@ view Racing(race: RaceView, field: Field) {
     }
   </title>
   <header>
-    <hgroup><h1>{race.plan.title}</h1><p>"Round {field.round}"</p></hgroup>
+    <hgroup>
+      <h1>{race.plan.title}</h1>
+      <p><span>"Round {field.round}"</span><BoastsBadge plan={race.plan}/></p>
+    </hgroup>
   </header>
   <div class="board racing">
     <div class="stack">
