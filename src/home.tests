@@ -78,7 +78,7 @@ test "a visitor with an invitation can read the rules, and comes to it once they
     join_by_form(tab, "bo")
     expect tab.is_visible("ann needs riders")
     tab.click("How to play")
-    expect tab.count(css(".rules li")) == 6
+    expect tab.count(css(".rules li")) == 8
   })
 }
 

@@ -1,6 +1,8 @@
 // How to play, for visitors and for riders.
 import icons { Icon }
+import ../../share/field { Choice }
 import ./layout { Shell }
+import ./stake_views { Terms }
 
 view RulesScreen() at "/rules" in Shell {
   <title>"How to play"</title>
@@ -39,6 +41,25 @@ pub view Rules() {
       <h3>"Boast as you please"</h3>
       <p>
         "Say how strong the horse that you leave is. Whoever takes it finds out, and can call you honest or cry foul. They might be lying too."
+      </p>
+    </li>
+    <li>
+      <Icon name={icons.scale}/>
+      <h3>"Trust or call"</h3>
+      <p>
+        "Unless the host makes boasts Just talk, they're Staked. Whoever takes a horse with a boast chooses, as they swap."
+      </p>
+      for choice in Choice.all {
+        <p>
+          <strong>{choice.label}</strong><Terms choice={choice} taker="taker" boaster="boaster"/>
+        </p>
+      }
+    </li>
+    <li>
+      <Icon name={icons.coins}/>
+      <h3>"Stakes are paid in strength"</h3>
+      <p>
+        "A boast is honest if it was within one of what the horse was left with, or could have been, once the horse has rested to 18. The stake goes at once to the horses that the two now ride, and stops at 0 and 18. Everyone sees the choice, but only those two see how it ended."
       </p>
     </li>
     <li>

@@ -3,13 +3,14 @@ import calls
 import icons { Icon }
 import widgets/dialog
 import ../../share/boasts
-import ../../share/field { Boast, BoastWords, Field, Stall, Tag }
+import ../../share/field { Boast, BoastWords, Choice, Field, Stall, Tag }
 import ../../share/horses { Horse, Strength, full_strength }
 import ../../share/names
 import ../../src/riding
 import ../../src/watching { RaceView }
 import ./posts { WaitingHorse }
 import ./riders { name_as_of }
+import ./stake_views { Terms }
 
 // For the rider whose turn it is. It's empty unless they're at a post.
 pub view AtThePost(race: RaceView, field: Field, strength: Strength) {
@@ -58,6 +59,8 @@ pub view AtThePost(race: RaceView, field: Field, strength: Strength) {
 view BoastDialog(race: RaceView, field: Field, stall: Stall, strength: Strength, on.close) {
   var claimed: Strength = strength
   var words = ""
+  var choice: Choice? = none
+  live is_honest = (@claimed - strength).abs() <= (if field.is_staked { 1 } else { 0 })
   live mine = names.horse(field.rider().horse)
   live wanted = names.horse(stall.horse)
 
@@ -68,10 +71,13 @@ view BoastDialog(race: RaceView, field: Field, stall: Stall, strength: Strength,
         said =
           BoastWords.of(@words.trim()) else fail calls.invalid("Keep the boast to 80 characters.")
         boast = Boast { strength: @claimed, words: said }
-        await Server.riding.swap(race.id, field.turn(), stall.horse, boast)
+        await Server.riding.swap(race.id, field.turn(), stall.horse, boast, choice: @choice)
       }
     >
       <h2>"Leave {@mine}, and take {@wanted}"</h2>
+      if field.has_stake_on(stall) {
+        <TrustOrCall race={race} field={field} stall={stall} choice={edit @choice}/>
+      }
       <p>"{@mine} really has " <strong>"{strength}"</strong> ". What will you tell the others?"</p>
       <div class="row boast-strength">
         <input
@@ -82,14 +88,15 @@ view BoastDialog(race: RaceView, field: Field, stall: Stall, strength: Strength,
           value={edit @claimed}
         />
         <output>"{@claimed}"</output>
-        <span
-          class="badge"
-          class.success={@claimed == strength}
-          class.warning={@claimed != strength}
-        >
-          {kind_of_tale(@claimed - strength)}
+        <span class="badge" class.success={@is_honest} class.warning={not @is_honest}>
+          {kind_of_tale(@claimed - strength, field.is_staked)}
         </span>
       </div>
+      if field.is_staked {
+        <small class="muted own-stake">
+          "Your boast is staked. Within one of the truth it's honest, and wins you 2 strength if it's trusted or 4 if it's called. A lie wins you 4 if it's trusted, and costs you 4 if it's called."
+        </small>
+      }
       <label>
         "A few words, if you like" <input value={edit @words} maxlength="80" autocomplete="off"/>
       </label>
@@ -109,8 +116,42 @@ view BoastDialog(race: RaceView, field: Field, stall: Stall, strength: Strength,
   </dialog.Dialog>
 }
 
-fn kind_of_tale(excess: Int) -> Text {
+view TrustOrCall(race: RaceView, field: Field, stall: Stall, edit choice: Choice?) {
+  live made_at = field.last_left(stall.horse, field.log.size)
+  live boaster = name_as_of(race, field.log[@made_at].seat, @made_at)
+
+  <fieldset class="at-post trust-or-call">
+    <legend class="sr-only">"Trust or call"</legend>
+    <ul class="stalls"><li><WaitingHorse race={race} field={field} stall={stall}/></li></ul>
+    <small>"Strength rides on this boast. It's honest if it was within one of the truth."</small>
+    for option in Choice.all {
+      <label>
+        <input
+          type="radio"
+          name="choice"
+          value={option.name}
+          aria-label={option.label}
+          aria-describedby="terms-{option.name}"
+          checked={@choice == option}
+          on.change={@choice = option}
+        />
+        <span>
+          <strong>{option.label}</strong>
+          <small id="terms-{option.name}">
+            <Terms choice={option} taker="you" boaster={@boaster}/>
+          </small>
+        </span>
+      </label>
+    }
+  </fieldset>
+}
+
+fn kind_of_tale(excess: Int, is_staked: Bool) -> Text {
   if excess == 0 { return "The truth" }
+  if is_staked {
+    return if excess.abs() == 1 { "Near enough" } else { "A lie" }
+  }
+
   if excess < 0 { return "Playing it down" }
   if excess <= 3 { "A stretch" } else { "A tall tale" }
 }

@@ -144,6 +144,19 @@
 .boast-strength .badge { justify-content: center; min-width: 7rem }
 .lines { --gap: 0.35rem }
 
+.trust-or-call { display: grid; gap: 0.5rem; min-width: 0; border: 0; overflow-wrap: anywhere }
+.terms { display: block }
+
+/* With a stake to explain, the dialog is taller than a phone. */
+.boast-dialog footer {
+  position: sticky;
+  bottom: -1.5rem;
+  padding-block-end: 1.5rem;
+  background: var(--card);
+
+  &:last-child { margin-block-end: -1.5rem }
+}
+
 .log { max-height: 14rem; overflow-y: auto; overflow-wrap: anywhere }
 
 .log h3 {
