@@ -1,7 +1,13 @@
 // Stakes, as each rider's page shows them.
 import test_tabs { BrowserTab, css }
-import server/scenarios { TestClient }
-import ./riding { shows }
+import server/scenarios { TestClient, becomes_true, kill, start }
+import ../share/field { Boast, Choice }
+import ../share/names
+import ../share/plan { Plan }
+import ./account { joined }
+import ./main { play }
+import ./race { sample_plan }
+import ./riding { Duel, shows }
 import ./stakes { Case, Trio, play_case }
 
 with scenarios
@@ -70,5 +76,100 @@ test "the rules give the table" with test_tabs {
       "If it's honest: taker −2, boaster +4",
       "If it's a lie: taker +4, boaster −4",
     ]
+  })
+}
+
+test "a called lie is shown to its two riders, and beside the liar's horse until she rides"
+    with test_tabs {
+  set_time_limit(2m)
+  play_case(Case { boasted: 5 }, race => {
+    (ann, bo, cy) = (race.tab(race.ann), race.tab(race.bo), race.tab(race.cy))
+    anns = "Private Your boast about Cricket was a lie, and Bo called it. Juniper lost 4."
+    bos = "Private Ann's boast was a lie. Cricket gained 4."
+    race.take_cricket(:call)
+    expect shows(bo, ".judgment p", [
+      "By Ann's word, Cricket should have had 7. You found 5, and now have 9.",
+    ])
+    expect shows(ann, ".saddle .private", [anns]) and shows(ann, ".strength", ["5 of 18 strength"])
+    expect bo.count(css(".saddle .private")) == 0
+    bo.click("Call it honest")
+    bo.click("Gallop 3")
+    expect shows(bo, ".strength", ["3 of 18 strength"])
+
+    race.ride(:one)
+    kill()
+    start([])
+    ann.reload()
+    expect shows(ann, ".saddle .private", [anns])
+    ann.click("Gallop 1")
+    expect shows(ann, ".saddle .private", [])
+
+    while not race.field().is_over() { race.ride(:one) }
+    for tab in [ann, bo, cy] { tab.reload() }
+    expect ann.texts(css(".private")) == [anns] and bo.texts(css(".private")) == [bos]
+    expect cy.count(css(".private")) == 0 and cy.is_visible("Bo called Ann's bluff about Cricket.")
+  })
+}
+
+test "each line says what the horse really gained or lost" with test_tabs {
+  set_time_limit(2m)
+  (case, choice, bos, anns) = each(
+    (
+      Case { boasted: 5, anns: 1 },
+      Choice.call,
+      "a lie. Cricket gained 4.",
+      "a lie, and Bo called it. Juniper lost 1.",
+    ),
+    (
+      Case { boasted: 4, anns: 17 },
+      Choice.trust,
+      "honest. Cricket gained 2.",
+      "honest, and Bo took your word. Juniper gained 1.",
+    ),
+    (
+      Case { boasted: 1, left_with: 1, left_in: 5 },
+      Choice.call,
+      "honest. Cricket lost 1.",
+      "honest, and Bo called it. Juniper gained 4.",
+    ),
+    (
+      Case { boasted: 11, left_with: 15, left_in: 2, taken_in: 7, anns: 0 },
+      Choice.call,
+      "a lie. Cricket gained 0.",
+      "a lie, and Bo called it. Juniper lost 0.",
+    ),
+  )
+
+  play_case(case, race => {
+    race.take_cricket(choice)
+    expect race.tab(race.bo).texts(css(".story .private")) == ["Private Ann's boast was {bos}"]
+    expect race.tab(race.ann).texts(css(".story .private"))
+      == ["Private Your boast about Cricket was {anns}"]
+  })
+}
+
+test "a stake fits a phone, whatever people write" with test_tabs {
+  set_time_limit(2m)
+  play(() => {
+    duel = Duel.start(joined("m".repeat(60)), joined("w".repeat(60)), Plan {
+      ..sample_plan(),
+      boasts: :staked,
+    })
+
+    horse = duel.field().riders[0].horse
+    duel.ride([:two, :one, :one])
+    duel.swap(duel.field().stalls[0].horse, Boast { strength: 18, words: "W".repeat(80) })
+    duel.ride([:one])
+
+    tabs = [duel.tab(duel.first), duel.tab(duel.second)]
+    for tab in tabs { tab.resize(320, 640) }
+    tabs[1].click("Take {names.horse(horse)}")
+    expect not tabs[1].overflows_horizontally(css("dialog"))
+    tabs[1].click("Call the bluff")
+    tabs[1].click("Swap for good")
+    for tab in tabs {
+      expect becomes_true(5s, () => tab.count(css(".story .private")) == 1)
+      expect not tab.overflows_horizontally(css("html"))
+    }
   })
 }

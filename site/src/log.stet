@@ -3,6 +3,7 @@ import ../../share/field { Field }
 import ../../share/names
 import ../../src/watching { RaceView }
 import ./riders { name_as_of }
+import ./stake_views { PrivateLine }
 
 pub view RaceLog(race: RaceView, field: Field) {
   <div class="stack">
@@ -14,6 +15,9 @@ pub view RaceLog(race: RaceView, field: Field) {
       <Handovers race={race} at={field.log.size}/>
       for i, entry in reverse field.log key i {
         if field.log.get(i + 1)?.round != entry.round { <h3>"Round {entry.round}"</h3> }
+        if race.my_outcomes.first_where(outcome => outcome.at == i) is some(outcome) {
+          <PrivateLine race={race} field={field} outcome={outcome}/>
+        }
         <p class="seat-{entry.seat}" class.notable={entry.deed is not :rode(_, _)}>
           <strong>{name_as_of(race, entry.seat, i)}</strong>
           " {told(race, field, i)}"

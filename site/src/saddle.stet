@@ -7,6 +7,7 @@ import ../../src/riding
 import ../../src/watching { RaceView }
 import ./countdown { Countdown }
 import ./horse_art { HorsePicture }
+import ./stake_views { LatestOutcomes }
 import ./swapping { AtThePost }
 
 pub view Saddle(race: RaceView, field: Field) {
@@ -26,6 +27,7 @@ pub view Saddle(race: RaceView, field: Field) {
     </div>
     if race.my_strength is some(strength) {
       <Mount horse={field.riders[race.my_seat].horse} strength={strength}/>
+      <LatestOutcomes race={race} field={field}/>
       if @is_my_turn {
         <AtThePost race={race} field={field} strength={strength} key={field.round}/>
       }

@@ -6,6 +6,7 @@ import ../../share/boasts
 import ../../share/field { Boast, BoastWords, Choice, Field, Stall, Tag }
 import ../../share/horses { Horse, Strength, full_strength }
 import ../../share/names
+import ../../share/stakes
 import ../../src/riding
 import ../../src/watching { RaceView }
 import ./posts { WaitingHorse }
@@ -163,9 +164,11 @@ view Judgment(race: RaceView, field: Field, tag: Tag, strength: Strength) {
   <div class="stack at-post judgment">
     <p>
       "By {@boaster}'s word, {names.horse(@horse)} should have "
+      if field.is_staked { "had " }
       <strong>"{field.promised(tag)}"</strong>
       ". You found "
-      <strong>"{strength}"</strong>
+      <strong>"{stakes.found(field, strength, race.my_outcomes)}"</strong>
+      if field.is_staked { ", and now have " <strong>"{strength}"</strong> }
       "."
     </p>
     <div class="row">

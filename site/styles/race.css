@@ -170,6 +170,11 @@
 .log h3:first-child { margin-block-start: 0 }
 .log p { margin: 2px 0; padding: 0.15rem 0.6rem; border-inline-start: 3px solid var(--rider) }
 .log .notable { background: var(--warning-soft) }
+.log .private, .latest-outcomes p { background: var(--accent) }
+.private .badge { background: var(--card) }
+.latest-outcomes { display: grid; gap: 0.25rem }
+.latest-outcomes:empty { position: absolute }
+.latest-outcomes p { margin: 0; padding: 0.5rem 0.75rem; border-radius: var(--radius) }
 .talk { --gap: 0.6rem; --rider: var(--border) }
 .talk .mine { --rider: var(--primary) }
 
