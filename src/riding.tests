@@ -513,3 +513,21 @@ test "every screen fits a phone, whatever people write" with test_tabs {
     }
   })
 }
+
+test "the riders at a post don't hide its horses" with test_tabs {
+  set_time_limit(2m)
+  play(() => {
+    duel = start_duel()
+    duel.ride([:two, :two])
+    tab = duel.tab(duel.first)
+    tab.set_reduced_motion(true)
+    tab.resize(each(390, 1280), 1400)
+    (shoes, pieces) =
+      (tab.bounding_boxes(css("[data-space='2'] .shoe")), tab.bounding_boxes(css(".piece")))
+    expect shoes.size == 2 and pieces.size == 2
+    expect shoes.all(shoe => pieces.all(piece => not shoe.overlaps(piece)))
+
+    // A larger crowd reaches higher, so the shoes are also drawn after the riders.
+    expect tab.count(css(".piece ~ [data-space='2'] .shoe")) == 2
+  })
+}

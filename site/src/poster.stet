@@ -9,7 +9,7 @@ pub view Poster() {
     <path class="verge" d="M-20 215C180 195 380 228 620 205"/>
     <path class="road" d="M-20 215C180 195 380 228 620 205"/>
     <path class="cactus" d="M545 160V120M545 148Q532 149 532 134M545 142Q557 143 557 128"/>
-    <g transform="translate(108 222) scale(1.6)"><Cabin name="" horses={0}/></g>
+    <g transform="translate(108 222) scale(1.6)"><Cabin name=""/></g>
     <g transform="translate(140 118) scale(0.75)"><HorseFigure horse={3}/></g>
     <g class="seat-0" transform="translate(330 108) scale(1.3)">
       <HorseFigure horse={0} is_ridden={true}/>

@@ -36,17 +36,22 @@ pub view Skyline(width: Int) {
 }
 
 // These stand just behind the space at (0, 0).
-pub view Cabin(name: Str, horses: Int) {
+pub view Cabin(name: Str) {
   <g class="cabin">
     <path class="wall" d="M-34 -28V-56H10V-28Z"/>
     <path class="roof" d="M-41 -54-30 -72H6L17 -54Z"/>
     <path class="door" d="M-17 -28V-47H-6V-28Z"/>
     <path class="window" d="M-29 -48H-22V-41H-29ZM-1 -48H6V-41H-1Z"/>
-    for i in 0..horses {
-      <path class="shoe" d="M{19 + i * 14} -30c-5 -14 11 -14 6 0"/>
-    }
-    <text class="place" y="-79">{name}</text>
+    <text class="place" y="-82">{name}</text>
   </g>
+}
+
+// A shoe for each of a post's horses. It hangs on the roof, above a rider's hat.
+pub view ShoeRack(horses: Int) {
+  <rect class="rack" x="1" y="-77" width={14 * horses + 4} height="17" rx="4"/>
+  for i in 0..horses {
+    <path class="shoe" d="M{7 + i * 14} -63c-5 -14 11 -14 6 0"/>
+  }
 }
 
 pub view Signpost(label: Str, is_finish: Bool) {

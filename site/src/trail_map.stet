@@ -2,7 +2,7 @@
 import ../../share/names
 import ../../share/trail { Trail }
 import ./map_layout { MapLayout }
-import ./scenery { Cabin, Landscape, Signpost }
+import ./scenery { Cabin, Landscape, ShoeRack, Signpost }
 
 // A phone gets shorter rows, so that the spaces stay large enough to read and to press.
 var is_narrow = window_is_narrow()
@@ -35,8 +35,8 @@ pub view TrailMap(trail: Trail, overlay: view(MapLayout) = view(_) {}) {
         data-space={space}
         transform="translate({spot.x} {spot.y})"
       >
-        if trail.posts.first_where(it => it.space == space) is some(post) {
-          <Cabin name={names.place(trail, space)} horses={post.horses}/>
+        if trail.has_post_at(space) {
+          <Cabin name={names.place(trail, space)}/>
         } else if space == 0 or space == trail.length {
           <Signpost label={if space == 0 { "START" } else { "FINISH" }} is_finish={space > 0}/>
         }
@@ -45,5 +45,13 @@ pub view TrailMap(trail: Trail, overlay: view(MapLayout) = view(_) {}) {
       </g>
     }
     overlay(@layout)
+
+    // These come last, so that not even a crowd of riders hides them.
+    for post in trail.posts {
+      spot = @layout.spot(post.space)
+      <g data-space={post.space} transform="translate({spot.x} {spot.y})">
+        <ShoeRack horses={post.horses}/>
+      </g>
+    }
   </svg>
 }

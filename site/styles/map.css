@@ -63,6 +63,7 @@
   .roof { fill: var(--roof) }
   .door { fill: #3d2415 }
   .window { fill: #ffdf8e }
+  .rack { fill: var(--road); stroke: var(--verge); stroke-width: 1.5 }
   .shoe { fill: none; stroke: var(--map-ink); stroke-width: 3 }
 
   .place {
