@@ -128,9 +128,20 @@ pub fn own_secrets(db: State, user: User, id: Str) -> (Strength?, List<Outcome>)
 
   saved = db.races.get(id) else return (none, [])
   field = saved.field else return (none, [])
-  outcomes = outcomes_where(db, id, it => saved.entrants[it.seat].as_of(it.at) == :person(user.id))
+  outcomes = outcomes_where(db, id, outcome => held_the_reins(saved, user, outcome))
   seat = saved.entrants.find(:person(user.id)) else return (none, outcomes)
   (strength_under(db, id, field, seat), outcomes)
+}
+
+pub fn held_the_reins(saved: Race, user: User, outcome: Outcome) -> Bool {
+  // The proof in secrecy.stet calls this too, so only this claim would notice a mistake in it.
+  claim result == match saved.entrants.get(outcome.seat) {
+    some(:person(who)) => who == user.id
+    some(:stand_in(who, since)) => who == user.id and outcome.at < since
+    else => false
+  }
+
+  saved.entrants.get(outcome.seat)?.as_of(outcome.at) == :person(user.id)
 }
 
 // The strength of the horse whose turn it is, and that seat's outcomes, unless a person is riding.
@@ -150,6 +161,6 @@ fn strength_under(db: State, id: Str, field: Field, seat: Int) -> Strength? {
 
 fn outcomes_where(db: State, id: Str, is_theirs: fn(Outcome) -> Bool) -> List<Outcome> {
   stored = db.outcomes.get(id) else return []
-  all = stored.read(private_rows.read_as(id)) else panic("a race owns its outcomes")
+  all = stored.read(private_rows.read_as(id)) else return []
   all.filter(is_theirs)
 }

@@ -188,6 +188,56 @@ fn after_rest(field: Field, strengths: Strengths) -> Strengths {
 
 // Leaves the rider's horse with a boast, takes `horse`, and settles any stake on it.
 pub fn Game.swap(edit self, horse: Horse, take boast: Boast, choice: Choice? = none) {
+  spec before = old self
+
+  // With no choice there's no stake, and a swap that's refused settles nothing.
+  claim if fails { identical(self, before) }
+  claim if choice is none {
+    @strengths == before.strengths and @outcomes == before.outcomes
+  }
+
+  // Whatever the horse was really left with, the stake is paid by the table. No other horse
+  // changes.
+  claim if succeeds and choice is some(chosen) {
+    @field.to_judge is some(tag) and every truth: Strength {
+      (boasted, rest, found) =
+        (tag.boast.strength, before.field.round - tag.round, before.strengths[horse])
+      is_honest = truth - 1 <= boasted <= truth + 1 or (found == 18 and boasted + 1 + rest >= 18)
+      takers = if chosen is :trust {
+        if is_honest { 2 } else { 0 }
+      } else {
+        if is_honest { -2 } else { 4 }
+      }
+
+      boasters = if chosen is :trust {
+        if is_honest { 2 } else { 4 }
+      } else {
+        if is_honest { 4 } else { -4 }
+      }
+
+      ridden = before.field.riders[tag.seat].horse
+      if found == min(truth + rest, 18) {
+        every other: Horse {
+          change = if other == horse { takers } else if other == ridden { boasters } else { 0 }
+          @strengths[other] == min(max(before.strengths[other] + change, 0), 18)
+        }
+      }
+    }
+  }
+
+  // Nobody loses by trusting, and nobody loses by having told the truth.
+  claim if choice is some(:trust) {
+    every other: Horse { @strengths[other] >= before.strengths[other] }
+  }
+
+  claim if succeeds
+      and @field.to_judge is some(tag)
+      and before.strengths[horse] == min(tag.boast.strength + before.field.round - tag.round, 18) {
+    every other: Horse {
+      other == horse or @strengths[other] >= before.strengths[other]
+    }
+  }
+
   change_horses(edit @field, horse, boast, choice)
   if choice is some(chosen) { @settle(chosen) }
 }

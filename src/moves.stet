@@ -2,7 +2,7 @@
 // make.
 import calls
 import server/private_rows { Private }
-import ../share/field { Boast, Choice, Verdict }
+import ../share/field { Boast, Choice, Field, Verdict }
 import ../share/horses { Horse, Pace }
 import ../share/stakes { Outcome }
 import ./game { Game }
@@ -14,6 +14,14 @@ pub type Move = ride(Pace) | swap(horse: Horse, boast: Boast, choice: Choice?) |
 
 // This reads every horse's strength and every stake's outcome, so it returns nothing.
 pub fn make(edit db: State, id: Str, take race: Race, take move: Move, now: Moment) {
+  // The proof of `State.rules` rests on this. The story may have been told of a timeout first.
+  claim if succeeds
+      and (old db).races.row(id)?.field is some(was)
+      and (old race).field is some(given)
+      and given == Field { ..was, log: given.log } {
+    state.strengths_add_up(old db, db, id) and state.outcomes_add_up(old db, db, id)
+  }
+
   field = race.field else panic("only a race that has started has turns")
   stored = db.strengths.get(id) else panic("a race gets its strengths when it starts")
   strengths = stored.read(private_rows.read_as(id)) else panic("a race owns its strengths")
@@ -37,6 +45,8 @@ pub fn make(edit db: State, id: Str, take race: Race, take move: Move, now: Mome
 
 pub fn apply(edit current: Game, take move: Move) {
   // The proof of `State.rules` rests on these.
+  claim race_rules.takes_turns(old current.field, current.field)
+  claim race_rules.keeps_story(old current.field, current.field)
   claim race_rules.strengths_add_up(
     old current.field,
     current.field,

@@ -217,10 +217,22 @@ pub fn is_fairly_dealt(field: Field, dealt: Strengths) -> Bool {
 // Each horse pays for the ground that it has covered, and gains by waiting out a round. Nothing
 // else changes one, apart from a stake.
 pub fn strengths_add_up(was: Field, now: Field, had: Strengths, has: Strengths) -> Bool {
-  owed = outcomes_owed(was, now, had) else return false
-  every horse in 0..herd_size {
-    staked = had[horse] + (owed.first_where(it => it.horse == horse)?.change else 0)
-    has[horse] == strength_owed(was, now, horse, staked)
+  match outcomes_owed(was, now, had) {
+    some([]) => every horse in 0..herd_size {
+      has[horse] == strength_owed(was, now, horse, had[horse])
+    }
+    some([takers, boasters]) => every horse in 0..herd_size {
+      change = if horse == takers.horse {
+        takers.change
+      } else if horse == boasters.horse {
+        boasters.change
+      } else {
+        0
+      }
+
+      has[horse] == strength_owed(was, now, horse, had[horse] + change)
+    }
+    else => false
   }
 }
 
@@ -249,10 +261,7 @@ pub fn outcomes_add_up(
   told: [Outcome],
   tells: [Outcome],
 ) -> Bool {
-  outcomes_owed(was, now, had) is some(owed)
-    and tells.size == told.size + owed.size
-    and tells[..told.size] == told
-    and tells[told.size..] == owed
+  outcomes_owed(was, now, had) is some(owed) and tells == told + owed
 }
 
 // The boast that's taken in this change, if there's a stake on it.
@@ -267,7 +276,7 @@ fn staked_boast(was: Field, now: Field) -> Tag? {
 fn outcomes_owed(was: Field, now: Field, had: Strengths) -> List<Outcome>? {
   tag = staked_boast(was, now) else return some([])
   :chose(_, _, choice) = (try now.log.last()).deed else return none
-  (taken, ridden) = (now.riders[was.seat()].horse, (try was.riders.get(tag.seat)).horse)
+  (taken, ridden) = ((try now.riders.get(was.seat())).horse, (try was.riders.get(tag.seat)).horse)
 
   promised = i128(tag.boast.strength) + i128(was.round) - i128(tag.round)
   was_honest = had[taken] <= promised + 1 and (promised - 1 <= had[taken] or had[taken] == 18)

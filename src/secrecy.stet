@@ -1,19 +1,22 @@
-// Proofs that a horse's strength is shown to its rider, and to nobody else. Nothing calls these
-// functions. Each sets the strengths and makes a real call, and `stet prove` checks its claim for
-// every race that could be stored.
+// Proofs that a horse's strength is shown to its rider, and a stake's outcome to its two riders,
+// and neither to anyone else. Nothing calls these functions.
+// Each sets the secrets and makes a real call, and `stet prove` checks its claim for every race
+// that could be stored.
 import server/backend { Tx, User }
 import server/private_rows { Private }
 import server/store
-import ../share/field { Boast, Turn, Verdict }
+import ../share/field { Boast, Choice, Field, Turn, Verdict }
 import ../share/horses { Horse, Pace, Strength }
+import ../share/riders { Seat }
+import ../share/stakes
 import ./access
-import ./game { Strengths }
+import ./game { Game, Strengths }
 import ./moves { Move }
 import ./race { Race }
 import ./riding
 import ./state { State }
 import ./turn_clock
-import ./watching
+import ./watching { RaceView }
 
 spec fn is_riding(db: State, user: User, id: Str, horse: Horse) -> Bool {
   db.races.row(id) is some(race) and race.field is some(field) and any seat, rider in field.riders {
@@ -55,30 +58,135 @@ pub fn own_is_shown(edit db: State, user: User, id: Text, strengths: Strengths) 
   shown.my_strength == strengths[field.riders[seat].horse]
 }
 
+// You're shown just the outcomes from while you held the reins, whether or not the race is over.
+pub fn own_outcomes_are_shown(
+  edit db: State,
+  user: User,
+  id: Text,
+  outcomes: List<stakes.Outcome>,
+) -> List<stakes.Outcome>? fails nothing {
+  claim if result is some(shown)
+      and (old db).races.row(id) is some(race)
+      and race.field is not none {
+    shown == outcomes.filter(told => access.held_the_reins(race, user, told))
+  }
+
+  db.outcomes.put(id, Private(id, outcomes))
+  (watching.race(user, db, id) catch _ { return none }).my_outcomes
+}
+
+// Outcomes make no difference to anything else that you're shown, of any race.
+pub fn other_outcomes_are_hidden(
+  edit db: State,
+  user: User,
+  asked_id: Text,
+  id: Text,
+  outcomes: List<stakes.Outcome>,
+) -> ProofOnly<Bool> fails nothing {
+  claim result
+
+  before = outcome(() => shown_but_for_outcomes(db, user, asked_id, id))
+  db.outcomes.put(id, Private(id, outcomes))
+  after = outcome(() => shown_but_for_outcomes(db, user, asked_id, id))
+  proof_only(identical(before, after))
+}
+
+fn shown_but_for_outcomes(db: State, user: User, asked_id: Text, id: Text) -> RaceView {
+  var shown = watching.race(user, db, asked_id)
+  if asked_id == id { shown.my_outcomes = [] }
+  shown
+}
+
+// ## What a stake gives away
+
+// The strength and any new outcome that the rider in this seat has after a swap, if it's accepted.
+fn known_after_swap(
+  field: Field,
+  strengths: Strengths,
+  horse: Horse,
+  boast: Boast,
+  choice: Choice?,
+  seat: Seat,
+) -> (Strength, stakes.Outcome?)? {
+  var current = Game { field, strengths }
+  current.swap(horse, boast, choice) catch _ { return none }
+  (
+    current.strengths[current.field.riders[seat].horse],
+    copy current.outcomes.first_where(it => it.seat == seat),
+  )
+}
+
+// What a swap leaves a rider knowing depends on just one horse, which is the one that they then
+// ride. For the boaster it also depends on whether their boast was honest, which they knew.
+pub fn a_stake_tells_only_of_your_own(
+  field: Field,
+  strengths: Strengths,
+  others: Strengths,
+  horse: Horse,
+  boast: Boast,
+  choice: Choice?,
+  seat: Seat,
+) -> ProofOnly<Bool> fails nothing {
+  spec own = if seat == field.seat() { some(horse) } else { field.riders.get(seat)?.horse }
+  claim if own is some(ridden)
+      and strengths[ridden] == others[ridden]
+      and field.stalls.all(
+        stall => if stall.horse == horse and stall.tag is some(tag) and tag.seat == seat {
+          stakes.is_honest(field, tag, strengths[horse])
+            == stakes.is_honest(field, tag, others[horse])
+        }
+      ) {
+    result
+  }
+
+  first = known_after_swap(field, strengths, horse, boast, choice, seat)
+  second = known_after_swap(field, others, horse, boast, choice, seat)
+  proof_only(first == second)
+}
+
+// The page and the hands work out what the taker found from their own outcome, and get it right.
+pub fn the_taker_knows_what_they_found(
+  take current: Game,
+  horse: Horse,
+  boast: Boast,
+  choice: Choice,
+) -> Bool fails nothing {
+  claim result
+
+  had = current.strengths[horse]
+  current.swap(horse, boast, choice) catch _ { return true }
+  own = current.outcomes.filter(it => it.seat == current.field.seat())
+  stakes.found(current.field, current.strength(), own) == had
+}
+
 // ## What a move gives away
 
-// Two copies of the store that differ only in one race's strengths.
-pub data Worlds { db: State, tx: Tx, id: Text, strengths: Strengths, others: Strengths }
+// Two copies of the store that differ only in one race's strengths and outcomes.
+pub data Worlds { db: State, tx: Tx, id: Text, first: Secrets, second: Secrets }
 
-// All that a call leaves behind, apart from the strengths: its answer, the other tables, and the
+pub data Secrets { strengths: Strengths, outcomes: List<stakes.Outcome> }
+
+// All that a call leaves behind, apart from those secrets: its answer, the other tables, and the
 // transaction, which holds any jobs and log lines.
 data Aftermath<E> { answer: Outcome<(), E>, db: State, tx: Tx }
 
 fn Worlds.aftermath<E>(
   self,
-  strengths: Strengths,
+  secrets: Secrets,
   call: fn(edit State, edit Tx) fails E,
 ) -> Aftermath<E> {
   var db = copy @db, tx = copy @tx
-  db.strengths.put(@id, Private(@id, strengths))
+  db.strengths.put(@id, Private(@id, secrets.strengths))
+  db.outcomes.put(@id, Private(@id, secrets.outcomes))
   answer = outcome(() => call(edit db, edit tx))
   db.strengths = store.Table()
+  db.outcomes = store.Table()
   Aftermath { answer, db, tx }
 }
 
 // The call is answered in the same way in both, and leaves the same behind.
 fn Worlds.look_alike_after<E>(self, call: fn(edit State, edit Tx) fails E) -> ProofOnly<Bool> {
-  (first, second) = (@aftermath(@strengths, call), @aftermath(@others, call))
+  (first, second) = (@aftermath(@first, call), @aftermath(@second, call))
   proof_only(identical(first, second))
 }
 
@@ -87,13 +195,13 @@ fn Worlds.look_alike_if_accepted<E>(
   self,
   call: fn(edit State, edit Tx) fails E,
 ) -> ProofOnly<Bool> {
-  (first, second) = (@aftermath(@strengths, call), @aftermath(@others, call))
+  (first, second) = (@aftermath(@first, call), @aftermath(@second, call))
   proof_only(
     first.answer is :refused(_) or second.answer is :refused(_) or identical(first, second)
   )
 }
 
-// Whether a swap is accepted, why not, and what it saves don't depend on any horse's strength.
+// Whether a swap is accepted, why not, and what it saves in the open don't depend on any secret.
 pub fn a_swap_tells_nothing(
   worlds: Worlds,
   user: User,
@@ -101,10 +209,13 @@ pub fn a_swap_tells_nothing(
   turn: Turn,
   horse: Horse,
   boast: Boast,
+  choice: Choice?,
 ) -> ProofOnly<Bool> fails nothing {
   claim result
 
-  worlds.look_alike_after((db, tx) => riding.swap(user, edit db, edit tx, id, turn, horse, boast))
+  worlds.look_alike_after(
+    (db, tx) => riding.swap(user, edit db, edit tx, id, turn, horse, boast, choice)
+  )
 }
 
 // So a verdict is only the rider's word, and is never checked against the truth.
@@ -151,14 +262,15 @@ pub fn a_refused_gallop_tells_only_of_your_own(
 ) -> ProofOnly<Bool> fails nothing {
   claim if id != worlds.id { result }
   claim if id == worlds.id and not is_riding(worlds.db, user, id, turn.horse) { result }
-  claim if id == worlds.id and worlds.strengths[turn.horse] == worlds.others[turn.horse] { result }
+  claim if id == worlds.id
+      and worlds.first.strengths[turn.horse] == worlds.second.strengths[turn.horse] {
+    result
+  }
 
-  first = worlds.aftermath(
-    worlds.strengths,
-    (db, tx) => riding.ride(user, edit db, edit tx, id, turn, pace),
-  )
+  first =
+    worlds.aftermath(worlds.first, (db, tx) => riding.ride(user, edit db, edit tx, id, turn, pace))
   second =
-    worlds.aftermath(worlds.others, (db, tx) => riding.ride(user, edit db, edit tx, id, turn, pace))
+    worlds.aftermath(worlds.second, (db, tx) => riding.ride(user, edit db, edit tx, id, turn, pace))
   proof_only(identical(first.answer, second.answer))
 }
 
@@ -175,17 +287,21 @@ pub fn running_out_of_time_tells_nothing(worlds: Worlds) -> ProofOnly<Bool> fail
 
 // ## Hired riders and stand-ins
 
-// turn_clock.stet claims that this is the strength that they choose their move by.
-pub fn a_hand_is_given_their_own(edit db: State, id: Text, strengths: Strengths) -> Bool
-    fails nothing {
+// turn_clock.stet claims that these are all the secrets that they choose their move by.
+pub fn a_hand_is_given_their_own(edit db: State, id: Text, secrets: Secrets) -> Bool fails nothing {
   claim result
 
   race = db.races.get(id) else return true
   field = race.field else return true
   seat = field.order[field.turns_done]
-  db.strengths.put(id, Private(id, strengths))
-  access.hands_secrets(db, id).map(((strength, _)) => strength) == match race.entrants[seat] {
-    :hired(_) | :stand_in(_, _) => some(strengths[field.riders[seat].horse])
+  db.strengths.put(id, Private(id, secrets.strengths))
+  db.outcomes.put(id, Private(id, secrets.outcomes))
+  own = (
+    secrets.strengths[field.riders[seat].horse],
+    secrets.outcomes.filter(it => it.seat == seat),
+  )
+  access.hands_secrets(db, id) == match race.entrants[seat] {
+    :hired(_) | :stand_in(_, _) => some(own)
     :person(_) => none
   }
 }

@@ -294,7 +294,7 @@ fn all_moves(before: State, after: State, is_allowed: fn(Field, Field) -> Bool) 
   })
 }
 
-fn strengths_add_up(before: State, after: State, id: Str) -> Bool {
+pub fn strengths_add_up(before: State, after: State, id: Str) -> Bool {
   (was, had) = (before.races.get(id)?.field, strengths_of(before, id))
   (now, has) = (after.races.get(id)?.field, strengths_of(after, id))
   match (was, had, now, has) {
@@ -309,7 +309,7 @@ fn strengths_add_up(before: State, after: State, id: Str) -> Bool {
   }
 }
 
-fn outcomes_add_up(before: State, after: State, id: Str) -> Bool {
+pub fn outcomes_add_up(before: State, after: State, id: Str) -> Bool {
   (told, tells) = (outcomes_of(before, id), outcomes_of(after, id))
   match (
     before.races.get(id)?.field,
