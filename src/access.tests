@@ -61,7 +61,7 @@ test "only staff can tell what a member's email address is" with scenarios {
 test "nobody outside a race can tell what its riders do or say, not even an admin" with scenarios {
   set_time_limit(5m)
   two_worlds.run(play, worlds => {
-    (duel, mal) = (start_duel(), joined("mal"))
+    (duel, mal) = (start_duel(plan: Plan { ..sample_plan(), boasts: :staked }), joined("mal"))
     _ = Duel.start(mal, joined("cy"), sample_plan())
     (dealt, outsiders) = (duel.field(), [mal, signed_in("admin"), anonymous()])
     _ = worlds.secretly(owner: duel.first, outsiders: outsiders, () => {
@@ -77,6 +77,13 @@ test "nobody outside a race can tell what its riders do or say, not even an admi
         for call in [
           Server.riding.ride(duel.id, turn, :one),
           Server.riding.swap(duel.id, turn, dealt.stalls[1].horse, Boast { strength: 9 }),
+          Server.riding.swap(
+            duel.id,
+            turn,
+            dealt.riders[0].horse,
+            Boast { strength: 9 },
+            choice: :call,
+          ),
           Server.riding.judge(duel.id, turn, :foul),
           Server.riding.hand_over(duel.id),
         ] {
@@ -120,7 +127,7 @@ fn set_up_users(name: Str) -> Customer {
 
 // Takes a race through every step, and leaves one at each stage for the test to try.
 fn race_together(name: Str, host: TestClient, friend: TestClient, spare: TestClient) {
-  plan = Plan { ..sample_plan(), title: "{name}'s race", clock: :by_mail }
+  plan = Plan { ..sample_plan(), title: "{name}'s race", clock: :by_mail, boasts: :staked }
   won = Duel.start(host, friend, plan)
   won.win_for(0)
   _ = host.send(Server.rematch.ride_again(won.id))

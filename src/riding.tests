@@ -63,18 +63,18 @@ pub fn Duel.name_of(self, rider: TestClient) -> Text {
   seen.riders[seen.my_seat].name
 }
 
-pub fn Duel.swap(self, horse: Horse, boast: Boast) {
-  @mover().send(Server.riding.swap(@id, @field().turn(), horse, boast))
+pub fn Duel.swap(self, horse: Horse, boast: Boast, choice: Choice? = none) {
+  @mover().send(Server.riding.swap(@id, @field().turn(), horse, boast, choice: choice))
 }
 
 // In a new race on the sample trail, the first rider leaves their horse with these words. The
-// second takes it in round 3, and may now judge the boast.
+// second takes it in round 3, calling the bluff if it's staked, and may now judge the boast.
 pub fn Duel.trade_boasts(self, words: Str) {
   horse = @field().riders[0].horse
   @ride([:two, :one, :one])
   @swap(@field().stalls[0].horse, Boast { strength: 18, words })
   @ride([:one])
-  @swap(horse, Boast { strength: 18 })
+  @swap(horse, Boast { strength: 18 }, choice: if @field().is_staked { :call } else { none })
 }
 
 test "a race needs two riders, and can't be joined, left or changed once it has started" {
