@@ -1,6 +1,6 @@
 # Fresh Horse, Honest
 
-A racing and bluffing game for two to six riders, in a browser. The host lays out a trail and its relay posts, and sends friends a link. Only you see your horse's strength. At a post you can leave it with a boast, true or not, and take another, and whoever takes yours can call you honest or cry foul. Play at a minute a turn or a day a turn, and hire computer riders to fill the saddles. NOTES.md has the rules.
+A racing and bluffing game for two to six riders, in a browser. The host lays out a trail and its relay posts, and sends friends a link. Only you see your horse's strength. At a post you can leave it with a boast, true or not, and take another, and whoever takes yours can call you honest or cry foul. Unless the host makes boasts just talk, they first take your word or call your bluff, and strength rides on that. Play at a minute a turn or a day a turn, and hire computer riders to fill the saddles. NOTES.md has the rules.
 
     stet run --watch    # serves it at http://127.0.0.1:8081
     stet test           # checks the code and runs its tests
@@ -16,25 +16,28 @@ These hold for every input, given that Stet's store does what it says. Each is a
 **The moves** (src/game.stet, src/riding.stet)
 - **A ride** of one, two or three spaces costs one, three or six, and is refused only if the horse can't pay, it would pass the finish, or the race is over. An exhausted horse can always walk one space. The rider who reaches the finish is the winner. The only other horses that change are those that are waiting, which gain one when a round ends, up to 18.
 - **A ride ends the turn.** The next rider may swap, and the chance to judge has gone. A new round goes from last place to first, and of two who are level, the one who rode later goes first.
-- **A swap** works just when that horse is waiting at the rider's space, they haven't swapped this turn, and the race is on. It leaves their horse there with their boast, and never gives a horse two riders.
-- **A move that you send** is accepted just when it's legal, it's your turn, and your screen showed that turn, so the limit on starts never stops one. The pace, the horse, the boast or the verdict that's saved is the one that you sent.
-- **A hired rider or a stand-in** chooses only legal moves, and judges a boast by what the horse was really left with. They never cry foul on one that was within one, and see through any other unless the horse has rested to 18 and they can't tell (src/hands.stet).
+- **A swap** works just when that horse is waiting at the rider's space, they haven't swapped this turn, the race is on, and it comes with a choice if and only if that horse has a staked boast. It leaves their horse there with their boast, and never gives a horse two riders.
+- **A stake** is paid by the table in NOTES.md, going by what the horse was really left with, and changes no third horse. Taking someone's word costs nobody anything, and nor does a boaster lose by the exact truth.
+- **A move that you send** is accepted just when it's legal, it's your turn, and your screen showed that turn, so the limit on starts never stops one. The pace, the horse, the boast, the choice or the verdict that's saved is the one that you sent.
+- **A hired rider or a stand-in** chooses only legal moves, and judges a boast by what the horse had before any stake. They never cry foul on one that was within one, and see through any other unless the horse has rested to 18 and they can't tell. In a staked race, their own boast is the truth or two to five off it (src/hands.stet). How readily they call is only tested.
 
 **Gathering** (src/hosting.stet, src/rematch.stet)
 - **Removing a person** leaves them out of the race and changes its invitation, even if they had just left.
 - **Starting a race** works just when you're its host, it hasn't started, it has two riders or more, and fewer than 100 starts are counted against you in the last 24 hours. That only your own starts are counted, once each, is only tested.
-- **Asking for a rematch** of your finished race always puts you in a race, unless you're hosting 20. That it has the same trail, and that the others are offered it, is only tested.
+- **Asking for a rematch** of your finished race always puts you in a race, unless you're hosting 20. That it has the same trail and stakes, and that the others are offered it, is only tested.
 
 **The secret** (src/secrecy.stet)
 - **The race screen's query shows you your own horse's strength,** and nothing in its reply depends on any other's. It and the talk's query answer just those who entered the race (src/watching.stet, src/talk.stet).
-- **A swap, a verdict, a ride of one space and a timeout** get the same answer and save the same race, whatever the strengths are. So nobody can tell a walk from a gallop of one space. A longer gallop shows only that the horse could pay for it, and no refusal depends on a horse that isn't yours.
-- **A hired rider or a stand-in** chooses their move by the open race and their own horse's strength, and saving it adds nothing about any strength (also src/turn_clock.stet).
-- The compiler checks that only four functions can look inside the saved strengths, and who may call those. It also checks that no other file's code can try a ride or a swap, that nothing else wraps a guess at the strengths to compare with them, and that lots are only drawn from a fresh secret (src/main.stet).
+- **That query shows you just your own stakes' outcomes,** from while you held the reins, and nothing else in its reply depends on any outcome.
+- **A stake tells you only of your own horse.** Your strength and your outcome after a swap depend on no horse but the one that you then ride. The boaster's also depend on whether their boast was honest, which they could work out. Each of the two can tell what the table gave the other, but not whether it stopped at 0 or 18, unless they already knew that horse's strength.
+- **A swap, a verdict, a ride of one space and a timeout** get the same answer and save the same race, whatever the strengths and the outcomes are. So nobody can tell a walk from a gallop of one space. A longer gallop shows only that the horse could pay for it, and no refusal depends on a horse that isn't yours.
+- **A hired rider or a stand-in** chooses their move by the open race, their own horse's strength and their own stakes, and saving it adds nothing to the open race about any strength (also src/turn_clock.stet).
+- The compiler checks that only four functions can look inside the saved strengths and outcomes, and who may call those. It also checks that no other file's code can try a ride or a swap, that nothing else wraps a guess at the strengths to compare with them, and that lots are only drawn from a fresh secret (src/main.stet).
 - **Where that stops.** Starting a race has the new strengths in hand, and it isn't proved that the seats and horses that it draws say nothing of them. That rests on src/lots.stet, and is tested. The compiler can't tell whether a new export in src/riding.stet or src/watching.stet tries a swap on a copy of the store, so a test fails on any new one there until it's listed (src/secrecy.tests). Whoever lists it has to show that it's safe. Players can still guess from how a horse is ridden, and from what's said of it, which is the game.
 
 **Every call and job,** including any that's added later (src/state.stet, src/race_rules.stet). These are also checked on every change. They say nothing of rows that another release saved.
 - **Names.** No account is given a name that's taken, apart from "Admin" for an admin's own. Which names count as the same, which ones the game keeps for itself (src/user_names.stet), and that a free name is accepted are only tested.
-- **The trail.** Only the host changes it, and only before the start. Only the host starts the race, with everyone level, the trail's own finish, and each post's horses at that post. The finish and the stalls never move.
+- **The trail.** Only the host changes it, and only before the start. Only the host starts the race, with everyone level, the trail's own finish, and each post's horses at that post. The finish and the stalls never move. The same goes for whether boasts are staked: only the host changes that, before the start, and the race is run as they chose.
 - **Starts.** No host starts more than 100 races in 24 hours, by the server's clock.
 - **Riders.** A race keeps its host. A person enters a race only by their own call, and once, and only the host removes another, hires or changes the invitation. After the start, nobody takes their saddle unless they hand it over.
 - **Invitations.** A race's new invitation has at least 12 characters. That they're drawn fairly is only tested. Races from before that rule keep their codes of eight, which are easier to guess.
@@ -42,19 +45,20 @@ These hold for every input, given that Stet's store does what it says. Each is a
 - **The deadline** is the race's whole time limit from when the turn begins. Nothing moves it, unless that rider hands over the reins.
 - **Swaps** are made at the rider's own post, once in a turn, and can't be taken back. One is never saved in the same change as a ride.
 - **Boasts and the story.** A boast stays with its horse as it was made, and only whoever takes the horse can judge it, once. The story has every ride and swap as it happened, and is only ever added to, so a verdict stays as it was given. It says that a person ran out of time whenever their move was made for them, and never before their deadline.
-- **Strength** is dealt within the ranges that players are told, and then moves by just what was ridden or rested.
+- **Strength** is dealt within the ranges that players are told, and then moves by just what was ridden, rested or staked.
+- **Stakes.** In a staked race, each boast that's taken is settled once, by the table, in the same change as the swap and its choice. No other boast changes a strength. Each of its two riders gets one outcome, with what their own horse really gained or lost, and that's never changed or removed.
 
 ## What's checked on every change
 These aren't proved, but a change that would break one isn't saved: no horse is in a race twice, a trail's posts are between its ends, a race that has started has its strengths, only a race's riders talk in it, and only staff set someone else's name.
 
 ## What's only tested
-The page, that the lots are fair, how well the hired riders play, that the server does move when a deadline comes, the rest of invitations and rematches, the list of races, the standings, whether a boast is shown as a person's or their stand-in's, and that strangers and admins can't see a race by any other route. The tests include stale screens, simultaneous calls, lost replies and crashes.
+The page, including that a new race begins as Staked and where a private line is shown, that the lots are fair, how well the hired riders play, that the server does move when a deadline comes, the rest of invitations and rematches, the list of races, the standings, whether a boast is shown as a person's or their stand-in's, and that strangers and admins can't see a race by any other route. The tests include stale screens, simultaneous calls, lost replies and crashes.
 
-src/model.tests plays random races on the server and on a plain model, and compares what every rider sees after each step. Stet's own request search never gets a swap or a verdict saved, and says so in each report, since it replays old requests and every race is dealt afresh. So the model's test is the search for those.
+src/model.tests plays random races on the server and on a plain model, and compares what every rider sees after each step, in both kinds of race. src/stakes.tests has the cases of a stake, with exact strengths. Stet's own request search never gets a swap or a verdict saved, and says so in each report, since it replays old requests and every race is dealt afresh. So the model's test is the search for those.
 
 ## Finding your way
 - share/ has what both sides know, such as the costs and the open state of a race. src/ is the server, and src/access.stet says who may do what. site/ is the page, which starts in site/src/app.stet.
-- Of Stet's parts, the page uses the look, data_table, drafts, dialog, toasts, menus, relative_time, avatar and icons. It leaves zoomable, since the map redraws with shorter rows on a phone, sortable, since a post's place is a space on the map and not a position in a list, and shortcuts, since one stray key would make a move that can't be undone.
+- Of Stet's parts, the page uses the look, data_table, drafts, dialog, toasts, menus, relative_time, avatar and icons. It leaves zoomable, since the map redraws with shorter rows on a phone, sortable, since a post's place is a space on the map and not a position in a list, and shortcuts, since one stray key would make a move that can't be undone. The stakes aren't drawn as a table, since each choice's terms go beside its button.
 - Staff can invite members and disable them. Admins also give roles, and can demote or disable each other.
 - A new account needs a name that nobody else has. Accounts from before that rule keep their names, shared or not, and each admin that the server adds is called "Admin". Letters that only look alike aren't caught, such as a Cyrillic "а" for a Latin one, and nor are a curly apostrophe or an invisible character. Any visitor can find out whether a name is taken.
 - Races are kept for good, in memory and on disk, which suits a circle of friends and not a large public site. A host may start 100 races in any 24 hours, so someone with many accounts is only slowed, and could still fill the store.
