@@ -18,6 +18,15 @@ export mutation ride_again(user: User, edit db: State, edit tx: Tx, id: Text) ->
 
   claim if succeeds { access.has_entered(db, user, result) }
 
+  // The proof of `State.rules` rests on this.
+  claim if succeeds {
+    every changed: Text {
+      if db.races.row(changed) is some(now) and (old db).races.row(changed) != now {
+        race_rules.enter_themselves((old db).races.row(changed), now, user.id)
+      }
+    }
+  }
+
   var ended = access.finished_race(db, user, id)
   if access.rematch_of(db, user, ended) is some((open_id, open)) {
     entering.enter(user, edit db, open_id, open)
