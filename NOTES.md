@@ -1,7 +1,12 @@
 # Notes
 
 ## Open questions
-None.
+- **Should the finish show everyone how every stake came out?** The ticket for "The boasts" puts
+  "Honest" or "A lie" in each row, but doesn't lift rule 16, and all its staked cases have just two
+  riders. So rule 16 stands: anyone else gets a dash there, and the best bluffer is counted from the
+  rows as each rider sees them. With three riders or more, or after a handover, two people can be
+  shown different best bluffers. One list for everyone needs rule 16 to end at the finish. That would
+  also open the stakes of past races, whose riders were told that they were private.
 
 ## Rules that must always hold
 1. A horse has at most one rider, and a horse that's waiting at a post has none.
@@ -33,7 +38,12 @@ None.
 15. In a staked race, each boast that's taken is settled exactly once, with the swap, by the table
     below. No other boast changes a strength, and no verdict does.
 16. Only its two riders are shown a stake's outcome, and it tells neither anything new about the
-    other's horse. That goes for after the finish, and for the standings.
+    other's horse. That goes for after the finish, for the standings, and for the list of boasts and
+    its best bluffer.
+17. Once a race is won, every boast is listed once, as it was made, with the rider who really took
+    its horse next.
+18. A verdict never changes how a row of that list says that a stake came out, or who is the best
+    bluffer.
 
 ## Stakes
 Whoever takes a horse with a boast, in a staked race, chooses as part of the swap. Nothing is chosen
@@ -59,6 +69,19 @@ for them, and the swap is refused without a choice. It's also refused with one, 
 - A hired rider or a stand-in calls 10 times in 100, and 3 more for each point of the boast. It's 25
   more if the boaster has more foul verdicts than honest ones, where a person and their stand-in each
   have their own record. In a staked race their lies are two to five off the truth.
+
+## The boasts, at the finish
+- Every race that's been won lists its boasts under the winner and the rematch button, oldest first,
+  or says "Nobody boasted." A row has the round, the boaster, the horse, the number, who took that
+  horse next or "Nobody took it", and the verdict. In a staked race it also has the choice, and how
+  the stake came out. A dash stands for nothing to show.
+- You're shown how a stake came out just when your story has a private line for it. If any is kept
+  from you, a note above the rows says why.
+- The best bluffer is whoever has the most of your rows with both "Took their word" and "A lie". All
+  who tie are named, in the order of their first boasts of any kind. A person and their stand-in
+  count separately, as do two people who share a name. With no such row, there's no line.
+- Riders are named as the story names them. If a taker hands over the reins before judging, their
+  stand-in's verdict says whose it is, as in "Cried foul (Bo's stand-in)".
 
 ## Who may do what
 - **A visitor** can read the rules, create an account and sign in.
