@@ -7,6 +7,7 @@ import server/scenarios { TestClient, kill, start, stored_rows, wait }
 import ../share/field { Boast, Choice, Deed, Entry, Field, Rider, Stall, Tag, Turn, Verdict }
 import ../share/horses { Horse, Pace }
 import ../share/plan { Boasts, Plan }
+import ../share/recap
 import ../share/riders { Seat }
 import ../share/stakes { Outcome }
 import ../share/trail { Post, Trail }
@@ -39,17 +40,42 @@ data Model {
 
 // What was so when a boast was made, and what its horse's next rider said of it.
 data MadeBoast {
+  round: Int,
   seat: Seat,
   horse: Horse,
+  boasted: Int,
   truth: Int,
   is_stand_ins: Bool,
+  taker: Reins? = none,
+  choice: Choice? = none,
   was_honest: Bool? = none,  // once its horse is taken
+  told_to: List<Seat> = [],
+  judge: Reins? = none,
   verdict: Verdict? = none,
+}
+
+data Reins { seat: Seat, is_stand_in: Bool }
+
+// A row of the list at the finish.
+data Listed {
+  round: Int,
+  boaster: Reins,
+  horse: Horse,
+  boasted: Int,
+  taker: Reins?,
+  choice: Choice?,
+  was_honest: Bool?,
+  judge: Reins?,
+  verdict: Verdict?,
 }
 
 fn Model.seat(self) -> Seat { @to_ride[0] }
 fn Model.horse(self) -> Horse { @riders[@seat()].horse }
 fn Model.space(self) -> Int { @riders[@seat()].space }
+
+fn Model.reins(self) -> Reins {
+  Reins { seat: @seat(), is_stand_in: @handed_over.has(@seat()) }
+}
 
 fn Model.boast_on(self, horse: Horse) -> Int {
   @boasts.find_last_where(made => made.horse == horse) else panic("someone has left it")
@@ -67,6 +93,7 @@ fn Model.make(edit self, move: Move) -> Bool {
       tag = @to_judge.take() else return false
       @tell(:judged(tag.seat, @horse(), verdict))
       at = @boast_on(@horse())
+      @boasts[at].judge = @reins()
       @boasts[at].verdict = verdict
       true
     }
@@ -118,8 +145,10 @@ fn Model.swap(edit self, horse: Horse, boast: Boast, choice: Choice?) -> Bool {
   @stalls[at] = Stall { space, horse: left, tag: Tag { seat, round: @round, boast } }
   @riders[seat].horse = horse
   @boasts.push(MadeBoast {
+    round: @round,
     seat,
     horse: left,
+    boasted: boast.strength,
     truth: @strengths[left],
     is_stand_ins: @handed_over.has(seat),
   })
@@ -138,6 +167,8 @@ fn Model.test_boast(edit self, tag: Tag, choice: Choice?) {
   }
 
   was_honest = truths.any(truth => (tag.boast.strength - truth).abs() <= 1)
+  @boasts[made].taker = @reins()
+  @boasts[made].choice = choice
   @boasts[made].was_honest = was_honest
   chosen = choice else return
   @tell(:chose(tag.seat, @horse(), chosen))
@@ -155,8 +186,23 @@ fn Model.test_boast(edit self, tag: Tag, choice: Choice?) {
     change = @strengths[horse] - had
     if not @handed_over.has(seat) {
       @told.push(Outcome { at: @story.size - 1, seat, horse, was_honest, change })
+      @boasts[made].told_to.push(seat)
     }
   }
+}
+
+fn Model.list_for(self, viewer: Int) -> List<Listed> {
+  @boasts.map(made => Listed {
+    round: made.round,
+    boaster: Reins { seat: made.seat, is_stand_in: made.is_stand_ins },
+    horse: made.horse,
+    boasted: made.boasted,
+    taker: made.taker,
+    choice: made.choice,
+    was_honest: if made.told_to.any(seat => seat == viewer) { made.was_honest } else { none },
+    judge: made.judge,
+    verdict: made.verdict,
+  })
 }
 
 // ## A race on both
@@ -326,6 +372,33 @@ fn Trial.compare_standings(self, edit tallies: Map<Text, Tally>) {
   }
 }
 
+// Works out each person's list from what they're sent, as their page does.
+fn Trial.compare_boasts(self) {
+  for person in @people {
+    seen = look(person, @id)
+    rows = recap.rows(@field().log, seen.riders.map(rider => rider.entrant), seen.my_outcomes)
+    expect rows.map(as_listed) == @model.list_for(seen.my_seat)
+  }
+}
+
+fn as_listed(row: recap.Row) -> Listed {
+  Listed {
+    round: row.round,
+    boaster: as_reins(row.boaster),
+    horse: row.horse,
+    boasted: row.boasted,
+    taker: row.taking.map(it => as_reins(it.taker)),
+    choice: row.taking?.choice,
+    was_honest: row.taking?.was_honest,
+    judge: row.taking?.judgment.map(it => as_reins(it.judge)),
+    verdict: row.taking?.judgment?.verdict,
+  }
+}
+
+fn as_reins(author: recap.Author) -> Reins {
+  Reins { seat: author.seat, is_stand_in: author.entrant is :stand_in(_, _) }
+}
+
 fn Trial.step(edit self, edit rng: Rng) {
   if @reins[@model.seat()] is none { return @let_server_move() }
   match rng.below(60) {
@@ -357,6 +430,7 @@ test "the server plays a race as a plain model does" (seed: Int) with scenarios 
 
       expect saved_strengths(trial.id) == trial.model.strengths
       trial.compare_standings(edit tallies)
+      trial.compare_boasts()
       has_judged = trial.model.story.any(
         entry => entry.deed is :judged(_, _, _) and trial.reins[entry.seat] is not none
       )
