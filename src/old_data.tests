@@ -1,5 +1,5 @@
 // Data that was saved before names had to differ, while invitations had eight characters, and
-// before there were stakes.
+// before there were stakes or a list of boasts.
 import calls { Edit }
 import test_tabs { css }
 import server/members
@@ -8,20 +8,22 @@ import server/rules
 import server/saved_state
 import server/scenarios { checkpoint, run_command, start }
 import server/store
-import ../share/field { Entry, Field, Rider, Stall, Tag }
+import ../share/field { Boast, Entry, Field, Rider, Stall, Tag }
 import ../share/plan { Plan, TurnClock }
 import ../share/riders { Entrant }
-import ../share/trail { Trail }
+import ../share/trail { Post, Trail }
 import ./account { mailed_code, signed_in }
+import ./boast_list { rows_in }
 import ./hosting { look }
 import ./main { settings_for_scenes }
-import ./game { Strengths }
+import ./game { Game, Strengths }
 import ./race
-import ./stakes { Case, Trio }
+import ./stakes { Case, Trio, biscuit, cricket, juniper, pepper, thunder }
 import ./riding { Duel }
 import ./state
 import ./people
 import ./rematch
+import ../share/horses
 
 with scenarios
 
@@ -67,8 +69,45 @@ Earlier is saved_state.Stored {
 
 const earlier = saved_state.Database<Earlier>.new()
 
+fn EarlierField.of(field: Field) -> EarlierField {
+  Field { finish, riders, stalls, order, round, log, .. } = field
+  EarlierField { finish, riders, stalls, order: order.map(seat => Int(seat)), round, log }
+}
+
+// Ann's, Bo's and Cy's race, and the size of its log when Bo handed over the reins.
+fn finished_game() -> (Game, Int) {
+  var played = Game {
+    field: Field {
+      finish: 10,
+      riders: [cricket, biscuit, thunder].map(horse => Rider { space: 0, horse }),
+      stalls: [Stall { space: 2, horse: juniper }, Stall { space: 5, horse: pepper }],
+      order: [0, 1, 2],
+    },
+    strengths: List.filled(horses.herd_size, 12),
+  }
+
+  var since = 0
+  while not played.field.is_over() {
+    turn = (played.field.round, Int(played.field.seat()))
+    match turn {
+      (2, 1) => played.swap(juniper, Boast { strength: 7 })
+      (3, 2) => {
+        since = played.field.log.size
+        played.swap(biscuit, Boast { strength: 4 })
+        game.judge(edit played.field, :honest)
+      }
+      (5, 1) => played.swap(pepper, Boast { strength: 2 })
+      else => {}
+    }
+
+    played.ride(if turn == (1, 1) { :two } else { :one })
+  }
+
+  (played, since)
+}
+
 // Three accounts are called Sam, one of which has only been invited. The first hosts race "old".
-// In race "running", Bo is about to take Cricket.
+// In race "running", Bo is about to take Cricket, and race "finished" has been won.
 fn save_old_data() {
   with saved_state.Store = earlier.open(state.store_options) {
     password = members.hash_password("a-password", earlier)
@@ -97,7 +136,6 @@ fn save_old_data() {
       }
 
       case = Case { boasted: 5 }
-      Field { finish, riders: mounted, stalls, order, round, log, .. } = case.field()
       db.strengths.insert("running", Private("running", case.strengths()))
       db.races.insert("running", EarlierRace {
         host_id: riders[2],
@@ -105,15 +143,20 @@ fn save_old_data() {
         plan: EarlierPlan { title: "Mail run", trail: case.trail(), clock: :easy },
         opened: tx.now,
         entrants: riders.map(id => :person(id)),
-        field: EarlierField {
-          finish,
-          riders: mounted,
-          stalls,
-          order: order.map(seat => Int(seat)),
-          round,
-          log,
-        },
+        field: EarlierField.of(case.field()),
         due: tx.now + 10m,
+      })
+
+      (won, since) = finished_game() catch _ { panic("its moves are legal") }
+      posts = won.field.stalls.map(stall => Post { space: stall.space, horses: 1 })
+      db.strengths.insert("finished", Private("finished", won.strengths))
+      db.races.insert("finished", EarlierRace {
+        host_id: riders[2],
+        code: "BCDF2347",
+        plan: EarlierPlan { title: "Mail run", trail: Trail { length: 10, posts }, clock: :easy },
+        opened: tx.now,
+        entrants: [:person(riders[0]), :stand_in(riders[1], since), :person(riders[2])],
+        field: EarlierField.of(won.field),
       })
     })
 
@@ -188,5 +231,21 @@ test "a race that was running before there were stakes goes on as just talk, and
     })))
 
     expect look(trio.bo, id).plan.boasts is :staked
+  })
+}
+
+test "a race that had already finished lists its boasts, with no choices or stakes" with test_tabs {
+  set_time_limit(2m)
+  play_on_old_data(() => {
+    for name in ["ann", "bo", "cy"] {
+      tab = signed_in(name).open_tab("/races/finished")
+      expect rows_in(tab) == [
+        "2, bo, Biscuit, 7, cy, Called honest",
+        "3, cy, Thunder, 4, Nobody took it, —",
+        "5, bo's stand-in, Juniper, 2, Nobody took it, —",
+      ]
+
+      expect not tab.has_text(css(".boast-list"), "stake")
+    }
   })
 }

@@ -27,9 +27,9 @@ with scenarios
 
 pub const cricket: Horse = 22
 pub const juniper: Horse = 11
-const biscuit: Horse = 0  // Bo's
-const thunder: Horse = 1  // Cy's
-const pepper: Horse = 4   // Nobody has ridden her, and she waits further on.
+pub const biscuit: Horse = 0  // Bo's
+pub const thunder: Horse = 1  // Cy's
+pub const pepper: Horse = 4   // Nobody has ridden her, and she waits further on.
 
 // Cy hosts Ann and Bo. Ann left Cricket at a post, and is on Juniper. Now Bo is there, and it's his
 // turn.
@@ -73,6 +73,19 @@ pub fn Case.strengths(self) -> Strengths {
   all
 }
 
+// A race that has started. Its host is whoever has the last saddle that a person entered.
+pub data Setup { plan: Plan, entrants: List<Entrant>, field: Field, strengths: Strengths }
+
+fn Case.setup(self, ids: [Text]) -> Setup {
+  taker: Entrant = if @is_abe_for_bo { :hired(:abe) } else { :person(ids[1]) }
+  Setup {
+    plan: Plan { title: "Mail run", trail: @trail(), clock: :easy, boasts: :staked },
+    entrants: [:person(ids[0]), taker, :person(ids[2])],
+    field: @field(),
+    strengths: @strengths(),
+  }
+}
+
 // The same tables, with none of the rules.
 type Staged {
   names: store.Table<Text, Text> = store.Table(),
@@ -91,7 +104,7 @@ Staged is saved_state.Stored {
 
 const staged = saved_state.Database<Staged>.new()
 
-fn save(cases: [Case]) {
+fn save(stage: fn([Text]) -> List<Setup>) {
   with saved_state.Store = staged.open(state.store_options) {
     password = members.hash_password("a-password", staged)
     staged.change(rules.no_caller(), (db, tx) => {
@@ -107,21 +120,20 @@ fn save(cases: [Case]) {
         ids.push(id)
       }
 
-      for number, case in cases {
+      for number, setup in stage(ids) {
         id: Text = "race-{number}"
-        taker: Entrant = if case.is_abe_for_bo { :hired(:abe) } else { :person(ids[1]) }
         var race = Race {
-          host_id: ids[2],
+          host_id: setup.entrants.filter_map(it => it.account()).last() else panic("someone hosts"),
           code: "code-{number}",
-          plan: Plan { title: "Mail run", trail: case.trail(), clock: :easy, boasts: :staked },
+          plan: setup.plan,
           opened: tx.now,
-          entrants: [:person(ids[0]), taker, :person(ids[2])],
-          field: case.field(),
+          entrants: setup.entrants,
+          field: setup.field,
         }
 
         race.start_clock(tx.now)
         db.races.insert(id, race)
-        db.strengths.insert(id, Private(id, case.strengths()))
+        db.strengths.insert(id, Private(id, setup.strengths))
       }
     })
 
@@ -134,19 +146,24 @@ pub data Trio { id: Text, ann: TestClient, bo: TestClient, cy: TestClient }
 pub fn play_case(case: Case, scene: fn(Trio)) { play_cases([case], races => scene(races[0])) }
 
 fn play_cases(cases: [Case], scene: fn([Trio])) {
+  play_staged(cases.size, (number, ids) => cases[number].setup(ids), scene)
+}
+
+// `stage` is given each race's number, and Ann's, Bo's and Cy's ids.
+pub fn play_staged(count: Size, stage: fn(Int, [Text]) -> Setup, scene: fn([Trio])) {
   scenarios.run(
     main.main,
     autostart: false,
     settings: settings_for_scenes(),
     other_programs: _ => {
-      save(cases)
+      save(ids => List.filled_by(count, number => stage(number, ids)))
       0
     },
     () => {
       expect run_command("", program: "stage").exit_code == 0
       start([])
       (ann, bo, cy) = (signed_in("ann"), signed_in("bo"), signed_in("cy"))
-      scene(List.filled_by(cases.size, number => Trio { id: "race-{number}", ann, bo, cy }))
+      scene(List.filled_by(count, number => Trio { id: "race-{number}", ann, bo, cy }))
     },
   )
 }

@@ -3,6 +3,7 @@ import widgets/dialog
 import ../../share/field { Field }
 import ../../src/riding
 import ../../src/watching { RaceView }
+import ./boast_list { BoastList }
 import ./finish { Finish }
 import ./layout { Shell }
 import ./lobby { BoastsBadge, Lobby }
@@ -52,6 +53,7 @@ view Racing(race: RaceView, field: Field) {
     <div class="stack lead">
       if field.winner() is some(seat) {
         <Finish race={race} field={field} winner={seat}/>
+        <BoastList race={race} field={field}/>
       } else {
         <Saddle race={race} field={field}/>
       }

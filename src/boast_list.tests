@@ -1,0 +1,227 @@
+// The boasts at the finish, as each rider's page shows them.
+import test_tabs { BrowserTab, css }
+import server/scenarios { TestClient, becomes_true, kill, start, wait }
+import ../share/field { Boast, Choice, Field, Rider, Stall, Verdict }
+import ../share/horses { Horse, Strength, herd_size }
+import ../share/plan { Plan }
+import ../share/riders { Entrant }
+import ../share/trail { Post, Trail }
+import ./game { Strengths }
+import ./riding { Duel, shows }
+import ./stakes { Case, Setup, biscuit, cricket, juniper, pepper, play_case, play_staged }
+
+with scenarios
+
+// Each row's cells, with commas between them.
+pub fn rows_in(tab: BrowserTab) -> List<Text> {
+  cells = tab.texts(css(".boast-list tbody td"))
+  if cells.is_empty() { return [] }
+  cells.chunks(cells.size / tab.count(css(".boast-list tbody tr"))).map(row => row.join(", "))
+}
+
+// The start of a staked race. The first rider is on Biscuit and the second on Cricket, Juniper
+// waits on space 2, and Pepper on space 4.
+fn setup(entrants: List<Entrant>, biscuits: Strength, crickets: Strength) -> Setup {
+  posts: List<Post> = [Post { space: 2, horses: 1 }, Post { space: 4, horses: 1 }]
+  var strengths: Strengths = List.filled(herd_size, 8)
+  (strengths[biscuit], strengths[cricket]) = (biscuits, crickets)
+  Setup {
+    plan: Plan {
+      title: "Mail run",
+      trail: Trail { length: 10, posts },
+      clock: :easy,
+      boasts: :staked,
+    },
+    entrants,
+    field: Field {
+      finish: 10,
+      riders: [Rider { space: 0, horse: biscuit }, Rider { space: 0, horse: cricket }],
+      stalls: [Stall { space: 2, horse: juniper }, Stall { space: 4, horse: pepper }],
+      order: [0, 1],
+      is_staked: true,
+    },
+    strengths,
+  }
+}
+
+// Bo is the first rider, and Ann the second.
+fn play_duel(scene: fn(Duel)) {
+  play_staged(
+    1,
+    (_, ids) => setup([:person(ids[1]), :person(ids[0])], 12, 12),
+    races => scene(Duel { id: races[0].id, first: races[0].bo, second: races[0].ann }),
+  )
+}
+
+// Ann leaves Cricket with 9 and boasts 12, and Bo takes her word. He leaves Cricket with 6, and she
+// takes him back.
+data Trade {
+  bos_verdict: Verdict = :foul,
+  bos_boast: Strength = 6,
+  anns_choice: Choice = :call,
+  anns_verdict: Verdict? = none,
+}
+
+fn Trade.play(self, duel: Duel) {
+  duel.ride([:two, :two])
+  expect duel.strength(duel.second) == 9
+  duel.swap(juniper, Boast { strength: 12 })
+  duel.ride([:two])
+  duel.swap(cricket, Boast { strength: 9 }, choice: :trust)
+  duel.first.send(Server.riding.judge(duel.id, duel.field().turn(), @bos_verdict))
+  duel.ride([:two])
+
+  expect duel.strength(duel.first) == 6
+  duel.swap(pepper, Boast { strength: @bos_boast })
+  duel.ride([:one])
+  duel.swap(cricket, Boast { strength: 3 }, choice: @anns_choice)
+  if @anns_verdict is some(verdict) {
+    duel.second.send(Server.riding.judge(duel.id, duel.field().turn(), verdict))
+  }
+}
+
+fn walk_home(duel: Duel) {
+  while not duel.field().is_over() { duel.ride([:one]) }
+}
+
+test "the list comes with the winning ride, and is the same after a restart" with test_tabs {
+  set_time_limit(2m)
+  play_duel(duel => {
+    Trade {}.play(duel)
+    while duel.field().rider().space < 9 { duel.ride([:one]) }
+    tabs = [duel.tab(duel.first), duel.tab(duel.second)]
+    expect tabs.all(tab => not tab.is_visible("The boasts") and rows_in(tab).is_empty())
+
+    rows: List<Text> = [
+      "2, Ann, Cricket, 12, Bo, Took their word, A lie, Cried foul",
+      "2, Bo, Biscuit, 9, Nobody took it, —, —, —",
+      "3, Bo, Cricket, 6, Ann, Called the bluff, Honest, —",
+      "3, Ann, Juniper, 3, Nobody took it, —, —, —",
+    ]
+
+    duel.ride([:one])
+    for tab in tabs {
+      expect becomes_true(5s, () => tab.is_visible("The boasts")) and rows_in(tab) == rows
+    }
+
+    kill()
+    start([])
+    for tab in tabs {
+      tab.reload()
+      expect rows_in(tab) == rows and tab.count(css(".boast-list small")) == 0
+    }
+  })
+}
+
+test "a stake is shown as it came out, whatever was said of it" with test_tabs {
+  set_time_limit(2m)
+  (trade, first, third) = each(
+    (
+      Trade { bos_verdict: :honest, anns_verdict: :foul },
+      "2, Ann, Cricket, 12, Bo, Took their word, A lie, Called honest",
+      "3, Bo, Cricket, 6, Ann, Called the bluff, Honest, Cried foul",
+    ),
+    (
+      Trade { bos_boast: 10, anns_choice: :trust },
+      "2, Ann, Cricket, 12, Bo, Took their word, A lie, Cried foul",
+      "3, Bo, Cricket, 10, Ann, Took their word, A lie, —",
+    ),
+  )
+
+  play_duel(duel => {
+    trade.play(duel)
+    walk_home(duel)
+    for rider in [copy duel.first, copy duel.second] {
+      tab = duel.tab(rider)
+      expect rows_in(tab) is [one, _, three, _] and one == first and three == third
+    }
+  })
+}
+
+test "a race with no swaps says that nobody boasted" with test_tabs {
+  set_time_limit(2m)
+  play_duel(duel => {
+    walk_home(duel)
+    expect duel.tab(duel.first).texts(css(".boast-list > *")) == ["The boasts", "Nobody boasted."]
+  })
+}
+
+// Ann leaves Cricket with 3 and boasts 8, in each race until Sal makes this choice, which is drawn
+// by lot.
+fn play_sal(choice: Choice, scene: fn(BrowserTab)) {
+  play_staged(
+    30,
+    (_, ids) => at_the_first_post([:hired(:sal), :person(ids[0])]),
+    races => {
+      for race in races {
+        duel = Duel { id: race.id, first: race.ann, second: race.ann }
+        duel.swap(juniper, Boast { strength: 8 })
+        while not duel.field().is_over() {
+          if duel.field().seat() == 0 { wait(2s) } else { duel.ride([:one]) }
+        }
+
+        if duel.field().log.any(entry => entry.deed == :chose(1, cricket, choice)) {
+          return scene(duel.tab(race.ann))
+        }
+      }
+
+      panic("Sal never made that choice")
+    },
+  )
+}
+
+fn at_the_first_post(entrants: List<Entrant>) -> Setup {
+  var staged = setup(entrants, 0, 3)
+  for edit rider in staged.field.riders { rider.space = 2 }
+  staged.field.order = [1, 0]
+  staged.field.round = 2
+  staged
+}
+
+test "a hired rider's choice and verdict are listed under their name" with test_tabs {
+  set_time_limit(2m)
+  (choice, chosen) = each((Choice.trust, "Took their word"), (Choice.call, "Called the bluff"))
+  play_sal(choice, tab => {
+    expect rows_in(tab)[0] == "2, Ann, Cricket, 8, Slick Sal, {chosen}, A lie, Cried foul"
+  })
+}
+
+test "a stand-in's verdict isn't put in the mouth of the taker who has gone" with test_tabs {
+  set_time_limit(2m)
+  play_case(Case { boasted: 5 }, race => {
+    race.take_cricket(:trust)
+    race.bo.send(Server.riding.hand_over(race.id))
+    wait(2h)
+    expect rows_in(race.bo.open_tab("/races/{race.id}"))[0]
+      == "3, Ann, Cricket, 5, Bo, Took their word, A lie, Cried foul (Bo's stand-in)"
+  })
+}
+
+test "only a stake's two riders are shown how it came out" with test_tabs {
+  set_time_limit(2m)
+  (left_with, truth) = each((3, "Honest"), (7, "A lie"))
+  play_case(Case { boasted: 4, left_with }, race => {
+    race.take_cricket(:trust)
+    while not race.field().is_over() { race.ride(:one) }
+    for rider in [copy race.ann, copy race.bo] {
+      tab = rider.open_tab("/races/{race.id}")
+      expect rows_in(tab)[0] == "3, Ann, Cricket, 4, Bo, Took their word, {truth}, —"
+    }
+
+    tab = race.cy.open_tab("/races/{race.id}")
+    expect rows_in(tab)[0] == "3, Ann, Cricket, 4, Bo, Took their word, —, —"
+    expect tab.has_text(css(".boast-list"), "Only a stake's two riders see how it came out.")
+  })
+}
+
+test "a boaster who had handed over the reins isn't shown how her stake came out" with test_tabs {
+  set_time_limit(2m)
+  play_case(Case { boasted: 5 }, race => {
+    race.ann.send(Server.riding.hand_over(race.id))
+    race.take_cricket(:trust)
+    wait(2h)
+    (ann, bo) = (race.ann.open_tab("/races/{race.id}"), race.bo.open_tab("/races/{race.id}"))
+    expect rows_in(ann)[0] == "3, Ann, Cricket, 5, Bo, Took their word, —, —"
+    expect rows_in(bo)[0] == "3, Ann, Cricket, 5, Bo, Took their word, A lie, —"
+  })
+}
