@@ -78,3 +78,31 @@ fn author(log: [Entry], entrants: [Entrant], at: Int) -> Author {
   seat = log[at].seat
   Author { seat, entrant: entrants[seat].as_of(at) }
 }
+
+// ## The best bluffer
+
+// Those who got away with the most lies, in the order of their first boasts.
+pub data Bluffers { authors: List<Author>, bluffs: Int }
+
+pub fn best_bluffers(listed: [Row]) -> Bluffers? {
+  most = try listed.map(row => bluffs_by(listed, row.boaster)).max()
+  if most == 0 { return none }
+
+  var authors = List<Author>()
+  for row in listed {
+    if bluffs_by(listed, row.boaster) == most and not authors.has(row.boaster) {
+      authors.push(row.boaster)
+    }
+  }
+
+  Bluffers { authors, bluffs: most }
+}
+
+fn bluffs_by(listed: [Row], boaster: Author) -> Int {
+  listed.count(
+    row => row.boaster == boaster
+      and row.taking is some(it)
+      and it.choice is some(:trust)
+      and it.was_honest is some(false)
+  )
+}

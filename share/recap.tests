@@ -27,9 +27,44 @@ test "a boast, a swap and a verdict each stay with whoever held the reins" {
   log = [swap(0, 7, 8), swap(1, 9, 7), did(1, :chose(0, 7, :trust)), did(1, :judged(0, 7, :foul))]
   (since, has_stand_in_taken, has_stand_in_judged) =
     each((1, true, true), (3, false, true), (4, false, false))
-  (bo, stand_in) = (Entrant.person("bo"), Entrant.stand_in("bo", since))
+  (person, stand_in) = (Entrant.person("bo"), Entrant.stand_in("bo", since))
   [anns, bos] = rows(log, [:person("ann"), stand_in], []) else panic("there were two boasts")
-  expect anns.taking?.taker.entrant == (if has_stand_in_taken { stand_in } else { bo })
-  expect anns.taking?.judgment?.judge.entrant == (if has_stand_in_judged { stand_in } else { bo })
+  expect anns.taking?.taker.entrant == (if has_stand_in_taken { stand_in } else { person })
+  expect anns.taking?.judgment?.judge.entrant
+    == (if has_stand_in_judged { stand_in } else { person })
   expect anns.taking?.taker == bos.boaster
+}
+
+const ann = Author { seat: 0, entrant: :person("ann") }
+const anns_stand_in = Author { seat: 0, entrant: :stand_in("ann", 9) }
+const bo = Author { seat: 1, entrant: :person("bo") }
+const sal = Author { seat: 2, entrant: :hired(:sal) }
+
+// Each boast's maker, the choice that was made of it, and whether it was honest.
+fn best_of(boasts: [(Author, Choice, Bool?)]) -> Bluffers? {
+  best_bluffers(boasts.map(((boaster, choice, was_honest)) => Row {
+    at: 0,
+    round: 2,
+    boaster,
+    horse: 7,
+    boasted: 9,
+    taking: Taking { taker: sal, choice, was_honest, judgment: none },
+  }))
+}
+
+test "only a lie that was believed makes a bluffer" {
+  expect best_of([]) is none
+  expect best_of([(ann, :call, false), (ann, :trust, true), (ann, :trust, none)]) is none
+  expect best_of([(ann, :trust, false), (bo, :trust, false), (bo, :trust, false)])
+    == Bluffers { authors: [bo], bluffs: 2 }
+}
+
+test "a tie goes by first boasts, and not by seats or by first bluffs" {
+  expect best_of([(bo, :call, true), (ann, :trust, false), (bo, :trust, false)])
+    == Bluffers { authors: [bo, ann], bluffs: 1 }
+}
+
+test "a person and their stand-in count separately" {
+  expect best_of([(ann, :trust, false), (bo, :trust, false), (anns_stand_in, :trust, false)])
+    == Bluffers { authors: [ann, bo, anns_stand_in], bluffs: 1 }
 }

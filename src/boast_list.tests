@@ -19,6 +19,8 @@ pub fn rows_in(tab: BrowserTab) -> List<Text> {
   cells.chunks(cells.size / tab.count(css(".boast-list tbody tr"))).map(row => row.join(", "))
 }
 
+pub fn best_in(tab: BrowserTab) -> Text? { copy tab.texts(css(".best-bluffer")).first() }
+
 // The start of a staked race. The first rider is on Biscuit and the second on Cricket, Juniper
 // waits on space 2, and Pepper on space 4.
 fn setup(entrants: List<Entrant>, biscuits: Strength, crickets: Strength) -> Setup {
@@ -91,6 +93,7 @@ test "the list comes with the winning ride, and is the same after a restart" wit
     while duel.field().rider().space < 9 { duel.ride([:one]) }
     tabs = [duel.tab(duel.first), duel.tab(duel.second)]
     expect tabs.all(tab => not tab.is_visible("The boasts") and rows_in(tab).is_empty())
+    expect tabs.all(tab => best_in(tab) is none)
 
     rows: List<Text> = [
       "2, Ann, Cricket, 12, Bo, Took their word, A lie, Cried foul",
@@ -102,6 +105,7 @@ test "the list comes with the winning ride, and is the same after a restart" wit
     duel.ride([:one])
     for tab in tabs {
       expect becomes_true(5s, () => tab.is_visible("The boasts")) and rows_in(tab) == rows
+      expect best_in(tab) == "Best bluffer: Ann (1)"
     }
 
     kill()
@@ -109,22 +113,25 @@ test "the list comes with the winning ride, and is the same after a restart" wit
     for tab in tabs {
       tab.reload()
       expect rows_in(tab) == rows and tab.count(css(".boast-list small")) == 0
+      expect best_in(tab) == "Best bluffer: Ann (1)"
     }
   })
 }
 
 test "a stake is shown as it came out, whatever was said of it" with test_tabs {
   set_time_limit(2m)
-  (trade, first, third) = each(
+  (trade, first, third, best) = each(
     (
       Trade { bos_verdict: :honest, anns_verdict: :foul },
       "2, Ann, Cricket, 12, Bo, Took their word, A lie, Called honest",
       "3, Bo, Cricket, 6, Ann, Called the bluff, Honest, Cried foul",
+      "Best bluffer: Ann (1)",
     ),
     (
       Trade { bos_boast: 10, anns_choice: :trust },
       "2, Ann, Cricket, 12, Bo, Took their word, A lie, Cried foul",
       "3, Bo, Cricket, 10, Ann, Took their word, A lie, —",
+      "Best bluffer: Ann, Bo (1)",
     ),
   )
 
@@ -134,6 +141,7 @@ test "a stake is shown as it came out, whatever was said of it" with test_tabs {
     for rider in [copy duel.first, copy duel.second] {
       tab = duel.tab(rider)
       expect rows_in(tab) is [one, _, three, _] and one == first and three == third
+      expect best_in(tab) == best
     }
   })
 }
@@ -183,6 +191,7 @@ test "a hired rider's choice and verdict are listed under their name" with test_
   (choice, chosen) = each((Choice.trust, "Took their word"), (Choice.call, "Called the bluff"))
   play_sal(choice, tab => {
     expect rows_in(tab)[0] == "2, Ann, Cricket, 8, Slick Sal, {chosen}, A lie, Cried foul"
+    expect best_in(tab) == (if choice is :trust { some("Best bluffer: Ann (1)") } else { none })
   })
 }
 
@@ -206,11 +215,13 @@ test "only a stake's two riders are shown how it came out" with test_tabs {
     for rider in [copy race.ann, copy race.bo] {
       tab = rider.open_tab("/races/{race.id}")
       expect rows_in(tab)[0] == "3, Ann, Cricket, 4, Bo, Took their word, {truth}, —"
+      expect best_in(tab) == (if left_with == 7 { some("Best bluffer: Ann (1)") } else { none })
     }
 
     tab = race.cy.open_tab("/races/{race.id}")
     expect rows_in(tab)[0] == "3, Ann, Cricket, 4, Bo, Took their word, —, —"
-    expect tab.has_text(css(".boast-list"), "Only a stake's two riders see how it came out.")
+    expect best_in(tab) is none
+    expect tab.has_text(css(".boast-list"), "Only a stake's two riders see how it came out")
   })
 }
 
@@ -223,5 +234,6 @@ test "a boaster who had handed over the reins isn't shown how her stake came out
     (ann, bo) = (race.ann.open_tab("/races/{race.id}"), race.bo.open_tab("/races/{race.id}"))
     expect rows_in(ann)[0] == "3, Ann, Cricket, 5, Bo, Took their word, —, —"
     expect rows_in(bo)[0] == "3, Ann, Cricket, 5, Bo, Took their word, A lie, —"
+    expect best_in(ann) is none and best_in(bo) == "Best bluffer: Ann (1)"
   })
 }

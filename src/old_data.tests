@@ -13,7 +13,7 @@ import ../share/plan { Plan, TurnClock }
 import ../share/riders { Entrant }
 import ../share/trail { Post, Trail }
 import ./account { mailed_code, signed_in }
-import ./boast_list { rows_in }
+import ./boast_list { best_in, rows_in }
 import ./hosting { look }
 import ./main { settings_for_scenes }
 import ./game { Game, Strengths }
@@ -245,7 +245,7 @@ test "a race that had already finished lists its boasts, with no choices or stak
         "5, bo's stand-in, Juniper, 2, Nobody took it, —",
       ]
 
-      expect not tab.has_text(css(".boast-list"), "stake")
+      expect best_in(tab) is none and not tab.has_text(css(".boast-list"), "stake")
     }
   })
 }

@@ -39,14 +39,22 @@ pub view BoastList(race: RaceView, field: Field) {
     if @rows.is_empty() {
       <p class="muted">"Nobody boasted."</p>
     } else {
-      if @rows.any(
-        row => row.taking is some(it) and it.choice is not none and it.was_honest is none
-      ) {
-        <small class="muted">"Only a stake's two riders see how it came out."</small>
+      if recap.best_bluffers(@rows) is some(best) {
+        bluffers = best.authors.map(author => name_of(race, author)).join(", ")
+        <p class="best-bluffer">"Best bluffer: {bluffers} ({best.bluffs})"</p>
+      }
+      if @rows.any(is_between_others) {
+        <small class="muted">
+          "Only a stake's two riders see how it came out. The best bluffer goes by the stakes that you were in."
+        </small>
       }
       <data_table.Table table={@table} label="The boasts" class="in-pane"/>
     }
   </div>
+}
+
+fn is_between_others(row: Row) -> Bool {
+  row.taking is some(it) and it.choice is not none and it.was_honest is none
 }
 
 fn columns(is_staked: Bool) -> List<data_table.Column> {
