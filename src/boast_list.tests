@@ -3,10 +3,13 @@ import test_tabs { BrowserTab, css }
 import server/scenarios { TestClient, becomes_true, kill, start, wait }
 import ../share/field { Boast, Choice, Field, Rider, Stall, Verdict }
 import ../share/horses { Horse, Strength, herd_size }
-import ../share/plan { Plan }
+import ../share/plan { Boasts, Plan }
 import ../share/riders { Entrant }
 import ../share/trail { Post, Trail }
+import ./account { joined }
 import ./game { Strengths }
+import ./hosting { gather, look }
+import ./main { play }
 import ./riding { Duel, shows }
 import ./stakes { Case, Setup, biscuit, cricket, juniper, pepper, play_case, play_staged }
 
@@ -235,5 +238,60 @@ test "a boaster who had handed over the reins isn't shown how her stake came out
     expect rows_in(ann)[0] == "3, Ann, Cricket, 5, Bo, Took their word, —, —"
     expect rows_in(bo)[0] == "3, Ann, Cricket, 5, Bo, Took their word, A lie, —"
     expect best_in(ann) is none and best_in(bo) == "Best bluffer: Ann (1)"
+  })
+}
+
+// Every cell is on the screen's width with all of its text, and under the button for a rematch.
+fn expect_to_fit(tab: BrowserTab, width: Int) {
+  tab.resize(width, 800)
+  expect ["html", ".boast-rows"].all(box => not tab.overflows_horizontally(css(box)))
+  button = tab.bounding_box("Ride again")
+  expect tab.bounding_boxes(css(".boast-list tbody td")).all(
+    cell => cell.x >= 0.0
+      and cell.x + cell.width <= F64(width)
+      and cell.y > button.y + button.height
+  )
+}
+
+test "a staked race's rows fit a phone" with test_tabs {
+  set_time_limit(2m)
+  play_duel(duel => {
+    Trade {}.play(duel)
+    walk_home(duel)
+    tab = duel.tab(duel.first)
+    for width in [320, 390, 900, 1280] { expect_to_fit(tab, width) }
+    expect rows_in(tab).size == 4
+  })
+}
+
+test "the most boasts that a race can have all fit a phone, whatever the names" with test_tabs {
+  set_time_limit(2m)
+  play(() => {
+    people = ["ann", "bo", "cy", "di", "m".repeat(60), "w".repeat(60)].map(name => joined(name))
+    trail = Trail { length: 10, posts: List.filled_by(8, i => Post { space: i + 1, horses: 1 }) }
+    plan = Plan { title: "Mail run", trail, clock: :easy, boasts: each(Boasts.all) }
+    id = gather(people[0], people[1..], plan: plan)
+    people[0].send(Server.hosting.start(id))
+
+    by_seat = people.sorted_by(person => look(person, id).my_seat)
+    loop {
+      field = look(people[0], id).field else panic("it has started")
+      if field.is_over() { break }
+      rider = by_seat[field.seat()]
+      if field.stalls.first_where(it => it.space == field.rider().space) is some(stall)
+          and not field.has_swapped {
+        choice = if field.has_stake_on(stall) { some(Choice.trust) } else { none }
+        rider.send(
+          Server.riding.swap(id, field.turn(), stall.horse, Boast { strength: 0 }, choice: choice)
+        )
+      } else {
+        rider.send(Server.riding.ride(id, field.turn(), :one))
+      }
+    }
+
+    tab = people[0].open_tab("/races/{id}")
+    for width in [390, 800, 1280] { expect_to_fit(tab, width) }
+    expect rows_in(tab).size == 48
+    expect rows_in(tab).count(row => row.contains("Nobody took it")) == 8
   })
 }

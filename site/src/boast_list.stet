@@ -48,7 +48,7 @@ pub view BoastList(race: RaceView, field: Field) {
           "Only a stake's two riders see how it came out. The best bluffer goes by the stakes that you were in."
         </small>
       }
-      <data_table.Table table={@table} label="The boasts" class="in-pane"/>
+      <data_table.Table table={@table} label="The boasts" cards={false} class="boast-rows"/>
     }
   </div>
 }
@@ -65,7 +65,7 @@ fn columns(is_staked: Bool) -> List<data_table.Column> {
 
   if is_staked { all.extend([("choice", "Choice"), ("stake", "Stake")]) }
   all.push(("verdict", "Verdict"))
-  all.map(((name, label)) => data_table.column(name, label, sortable: false, cell_class: "wrap"))
+  all.map(((name, label)) => data_table.column(name, label, sortable: false))
 }
 
 fn line(race: RaceView, row: Row) -> Line {

@@ -197,3 +197,35 @@
 
 .result button { align-self: center; justify-self: center }
 .board .result h2 { font: 700 1.75rem var(--font-heading) }
+
+/* The boasts. Eight columns don't fit under the winner, so a row has the boast on one line and what
+   came of it on the next, and each cell has its own label. */
+.boast-list { --gap: 0.5rem }
+.best-bluffer { font-weight: 700 }
+
+.boast-rows {
+  table, tbody { display: block; width: auto; min-width: 0 }
+  thead { display: none }
+
+  tbody tr {
+    display: grid;
+    grid-template-columns: 5fr 5fr 6fr 4fr;
+    gap: 0.35rem 0.5rem;
+    padding-block: 0.75rem;
+    border-block-start: 1px solid var(--border);
+  }
+
+  tbody td { all: unset; min-width: 0; overflow-wrap: anywhere }
+  tbody td:nth-child(-n + 4) { font-weight: 600 }
+
+  tbody td::before {
+    content: attr(data-label);
+    display: block;
+    font-size: 0.75rem;
+    font-weight: 400;
+    color: var(--muted-foreground);
+  }
+}
+
+/* Beside the map, a long list would push the story and the talk out of sight. */
+@media screen and (width >= 60rem) { .boast-rows { max-height: 28rem } }
