@@ -1,6 +1,6 @@
 # Fresh Horse, Honest
 
-A racing and bluffing game for two to six riders, in a browser. The host lays out a trail and its relay posts, and sends friends a link. Only you see your horse's strength. At a post you can leave it with a boast, true or not, and take another, and whoever takes yours can call you honest or cry foul. Unless the host makes boasts just talk, they first take your word or call your bluff, and strength rides on that. Play at a minute a turn or a day a turn, and hire computer riders to fill the saddles. NOTES.md has the rules.
+A racing and bluffing game for two to six riders, in a browser. The host lays out a trail and its relay posts, and sends friends a link. Only you see your horse's strength. At a post you can leave it with a boast, true or not, and take another, and whoever takes yours can call you honest or cry foul. Unless the host makes boasts just talk, they first take your word or call your bluff, and strength rides on that. The finish lists every boast, and what came of it. Play at a minute a turn or a day a turn, and hire computer riders to fill the saddles. NOTES.md has the rules.
 
     stet run --watch    # serves it at http://127.0.0.1:8081
     stet test           # checks the code and runs its tests
@@ -25,6 +25,11 @@ These hold for every input, given that Stet's store does what it says. Each is a
 - **Removing a person** leaves them out of the race and changes its invitation, even if they had just left.
 - **Starting a race** works just when you're its host, it hasn't started, it has two riders or more, and fewer than 100 starts are counted against you in the last 24 hours. That only your own starts are counted, once each, is only tested.
 - **Asking for a rematch** of your finished race always puts you in a race, unless you're hosting 20. That it has the same trail and stakes, and that the others are offered it, is only tested.
+
+**The boasts at the finish** (share/recap.stet). The page works these out from the story and your own outcomes. That it passes those in, and puts the answer into the right words, is only tested.
+- **Every boast in the story has one row,** oldest first, with its round, horse and number, and whoever held the reins when it was made. The row has the next rider to take that horse, if there was one, and their choice. Which verdict a row has is only tested.
+- **How a stake came out** is taken from your own outcome of that swap, and never from a verdict. If you have none, the row doesn't say.
+- **The best bluffers** are just those with the most rows where a lie was believed, in the order of their first boasts, and there are none if there's no such row. Verdicts don't come into it. Those are your rows, so riders can be shown different best bluffers (see the open question in NOTES.md).
 
 **The secret** (src/secrecy.stet)
 - **The race screen's query shows you your own horse's strength,** and nothing in its reply depends on any other's. It and the talk's query answer just those who entered the race (src/watching.stet, src/talk.stet).
@@ -52,13 +57,13 @@ These hold for every input, given that Stet's store does what it says. Each is a
 These aren't proved, but a change that would break one isn't saved: no horse is in a race twice, a trail's posts are between its ends, a race that has started has its strengths, only a race's riders talk in it, and only staff set someone else's name.
 
 ## What's only tested
-The page, including that a new race begins as Staked and where a private line is shown, that the lots are fair, how well the hired riders play, that the server does move when a deadline comes, the rest of invitations and rematches, the list of races, the standings, whether a boast is shown as a person's or their stand-in's, and that strangers and admins can't see a race by any other route. The tests include stale screens, simultaneous calls, lost replies and crashes.
+The page, including that a new race begins as Staked and where a private line is shown, that the lots are fair, how well the hired riders play, that the server does move when a deadline comes, the rest of invitations and rematches, the list of races, the standings, whether the story and the posts show a boast as a person's or their stand-in's, and that strangers and admins can't see a race by any other route. The tests include stale screens, simultaneous calls, lost replies and crashes.
 
-src/model.tests plays random races on the server and on a plain model, and compares what every rider sees after each step, in both kinds of race. src/stakes.tests has the cases of a stake, with exact strengths. Stet's own request search never gets a swap or a verdict saved, and says so in each report, since it replays old requests and every race is dealt afresh. So the model's test is the search for those.
+src/model.tests plays random races on the server and on a plain model, and compares what every rider sees after each step, and their list of boasts at the finish, in both kinds of race. src/stakes.tests has the cases of a stake, with exact strengths, and src/boast_list.tests has those of the list. Stet's own request search never gets a swap or a verdict saved, and says so in each report, since it replays old requests and every race is dealt afresh. So the model's test is the search for those.
 
 ## Finding your way
 - share/ has what both sides know, such as the costs and the open state of a race. src/ is the server, and src/access.stet says who may do what. site/ is the page, which starts in site/src/app.stet.
-- Of Stet's parts, the page uses the look, data_table, drafts, dialog, toasts, menus, relative_time, avatar and icons. It leaves zoomable, since the map redraws with shorter rows on a phone, sortable, since a post's place is a space on the map and not a position in a list, and shortcuts, since one stray key would make a move that can't be undone. The stakes aren't drawn as a table, since each choice's terms go beside its button.
+- Of Stet's parts, the page uses the look, data_table, drafts, dialog, toasts, menus, relative_time, avatar and icons. It leaves zoomable, since the map redraws with shorter rows on a phone, sortable, since a post's place is a space on the map and not a position in a list, and shortcuts, since one stray key would make a move that can't be undone. The stakes aren't drawn as a table, since each choice's terms go beside its button. The boasts are a data_table, but with two-line rows from site/styles/race.css, since its own cards take eight lines each.
 - Staff can invite members and disable them. Admins also give roles, and can demote or disable each other.
 - A new account needs a name that nobody else has. Accounts from before that rule keep their names, shared or not, and each admin that the server adds is called "Admin". Letters that only look alike aren't caught, such as a Cyrillic "а" for a Latin one, and nor are a curly apostrophe or an invisible character. Any visitor can find out whether a name is taken.
 - Races are kept for good, in memory and on disk, which suits a circle of friends and not a large public site. A host may start 100 races in any 24 hours, so someone with many accounts is only slowed, and could still fill the store.
