@@ -13,38 +13,40 @@ It needs no settings, but does need Node 22.15 or later. Create an account with 
 ## What's proved
 These hold for every input, given that Stet's store does what it says. Each is about a call that returns, so none rules out a panic or says how long a call takes.
 
+Several of them depend on who held the reins at the time. That a handover works, and is recorded at the right point in the story, is only tested. A slip there could show someone their stand-in's stakes, or put a boast under the wrong name.
+
 **The moves** (src/game.stet, src/riding.stet)
 - **A ride** of one, two or three spaces costs one, three or six, and is refused only if the horse can't pay, it would pass the finish, or the race is over. An exhausted horse can always walk one space. The rider who reaches the finish is the winner. The only other horses that change are those that are waiting, which gain one when a round ends, up to 18.
 - **A ride ends the turn.** The next rider may swap, and the chance to judge has gone. A new round goes from last place to first, and of two who are level, the one who rode later goes first.
 - **A swap** works just when that horse is waiting at the rider's space, they haven't swapped this turn, the race is on, and it comes with a choice if and only if that horse has a staked boast. It leaves their horse there with their boast, and never gives a horse two riders.
 - **A stake** is paid by the table in NOTES.md, going by what the horse was really left with, and changes no third horse. Taking someone's word costs nobody anything, and nor does a boaster lose by the exact truth.
-- **A move that you send** is accepted just when it's legal, it's your turn, and your screen showed that turn, so the limit on starts never stops one. The pace, the horse, the boast, the choice or the verdict that's saved is the one that you sent.
+- **A ride, a swap or a verdict that you send** is accepted just when it's legal, it's your turn, and your screen showed that turn. So the limit on starts never stops a running race. The pace, the horse, the boast, the choice or the verdict that's saved is the one that you sent.
 - **A hired rider or a stand-in** chooses only legal moves, and judges a boast by what the horse had before any stake. They never cry foul on one that was within one, and see through any other unless the horse has rested to 18 and they can't tell. In a staked race, their own boast is the truth or two to five off it (src/hands.stet). How readily they call is only tested.
 
 **Gathering** (src/hosting.stet, src/rematch.stet)
 - **Removing a person** leaves them out of the race and changes its invitation, even if they had just left.
 - **Starting a race** works just when you're its host, it hasn't started, it has two riders or more, and fewer than 100 starts are counted against you in the last 24 hours. That only your own starts are counted, once each, is only tested.
-- **Asking for a rematch** of your finished race always puts you in a race, unless you're hosting 20. That it has the same trail and stakes, and that the others are offered it, is only tested.
+- **Asking for a rematch** of your finished race is never refused, unless you're hosting 20, and takes you to a race that you're in. That this is the rematch, with the same trail and stakes, and that the others are offered it, is only tested. If you've already ridden that rematch, you're taken to its finish.
 
 **The boasts at the finish** (share/recap.stet). The page works these out from the story and your own outcomes. That it passes those in, and puts the answer into the right words, is only tested.
 - **Every boast in the story has one row,** oldest first, with its round, horse and number, and whoever held the reins when it was made. The row has the next rider to take that horse, if there was one, and their choice. Which verdict a row has is only tested.
 - **How a stake came out** is taken from your own outcome of that swap, and never from a verdict. If you have none, the row doesn't say.
-- **The best bluffers** are just those with the most rows where a lie was believed, in the order of their first boasts, and there are none if there's no such row. Verdicts don't come into it. Those are your rows, so riders can be shown different best bluffers (see the open question in NOTES.md).
+- **The best bluffers** are just those with the most rows where a lie was believed, in the order of their first boasts, and there are none if there's no such row. Verdicts don't come into it. Only the stakes that you were in are counted, so yours may not be the race's real best bluffer, and riders can be shown different ones (see the open question in NOTES.md).
 
 **The secret** (src/secrecy.stet)
-- **The race screen's query shows you your own horse's strength,** and nothing in its reply depends on any other's. It and the talk's query answer just those who entered the race (src/watching.stet, src/talk.stet).
-- **That query shows you just your own stakes' outcomes,** from while you held the reins, and nothing else in its reply depends on any outcome.
-- **A stake tells you only of your own horse.** Your strength and your outcome after a swap depend on no horse but the one that you then ride. The boaster's also depend on whether their boast was honest, which they could work out. Each of the two can tell what the table gave the other, but not whether it stopped at 0 or 18, unless they already knew that horse's strength.
-- **A swap, a verdict, a ride of one space and a timeout** get the same answer and save the same race, whatever the strengths and the outcomes are. So nobody can tell a walk from a gallop of one space. A longer gallop shows only that the horse could pay for it, and no refusal depends on a horse that isn't yours.
-- **A hired rider or a stand-in** chooses their move by the open race, their own horse's strength and their own stakes, and saving it adds nothing to the open race about any strength (also src/turn_clock.stet).
-- The compiler checks that only four functions can look inside the saved strengths and outcomes, and who may call those. It also checks that no other file's code can try a ride or a swap, that nothing else wraps a guess at the strengths to compare with them, and that lots are only drawn from a fresh secret (src/main.stet).
-- **Where that stops.** Starting a race has the new strengths in hand, and it isn't proved that the seats and horses that it draws say nothing of them. That rests on src/lots.stet, and is tested. The compiler can't tell whether a new export in src/riding.stet or src/watching.stet tries a swap on a copy of the store, so a test fails on any new one there until it's listed (src/secrecy.tests). Whoever lists it has to show that it's safe. Players can still guess from how a horse is ridden, and from what's said of it, which is the game.
+- **The race that your screen is sent has your own horse's strength,** and nothing in it depends on another horse's. Only those who entered a race are sent it, or its talk (src/watching.stet, src/talk.stet).
+- **It has just your own stakes' outcomes,** from while you held the reins, and nothing else in it depends on any outcome.
+- **A stake doesn't show you the other rider's strength.** What you see after a swap depends only on the horse that you then ride and, if you're the boaster, on whether you were honest. You can work out what the table gave the other rider, but aren't told whether it stopped at 0 or 18.
+- **A person's swap, verdict, ride of one space or timeout** gets the same answer and looks the same to the others, whatever the strengths and the outcomes are. So nobody can tell a walk from a gallop of one space. A longer gallop shows only that the horse could pay for it, and no refusal depends on a horse that isn't yours.
+- **A hired rider or a stand-in** knows only what a person in their saddle would, and the others are shown only the move that they chose (also src/turn_clock.stet). But that move can give a secret away. Their verdict is always fair, so it tells everyone whether the boast was honest, and so how its stake came out.
+- **Only four functions can read the saved strengths and outcomes,** and only listed code can call those. No other file can try a ride or a swap, or compare a guess with the saved strengths. Lots are only drawn from a fresh secret. The compiler checks all this (src/main.stet).
+- **Where that stops.** That the seats and horses drawn at the start say nothing of their strengths is only tested (src/lots.stet). A new export in src/riding.stet or src/watching.stet could peek by swapping on a copy of the store, so a test fails until someone has shown that it's safe and listed it (src/secrecy.tests). Players can still guess from how a horse is ridden, and from what's said of it, which is the game.
 
 **Every call and job,** including any that's added later (src/state.stet, src/race_rules.stet). These are also checked on every change. They say nothing of rows that another release saved.
 - **Names.** No account is given a name that's taken, apart from "Admin" for an admin's own. Which names count as the same, which ones the game keeps for itself (src/user_names.stet), and that a free name is accepted are only tested.
 - **The trail.** Only the host changes it, and only before the start. Only the host starts the race, with everyone level, the trail's own finish, and each post's horses at that post. The finish and the stalls never move. The same goes for whether boasts are staked: only the host changes that, before the start, and the race is run as they chose.
 - **Starts.** No host starts more than 100 races in 24 hours, by the server's clock.
-- **Riders.** A race keeps its host. A person enters a race only by their own call, and once, and only the host removes another, hires or changes the invitation. After the start, nobody takes their saddle unless they hand it over.
+- **Riders.** A race keeps its host. A person enters a race only by their own call, and once, and only the host removes another, hires or changes the invitation. After the start, nobody takes their saddle unless they hand it over. That you need an invitation to get in is only tested.
 - **Invitations.** A race's new invitation has at least 12 characters. That they're drawn fairly is only tested. Races from before that rule keep their codes of eight, which are easier to guess.
 - **Turns.** Only the rider whose turn it is moves, no turn is skipped, and nothing moves once the race is won. A turn begins with no swap made and no boast to judge. Nobody else plays a person's turn before its deadline, and then they go one space and keep their horse.
 - **The deadline** is the race's whole time limit from when the turn begins. Nothing moves it, unless that rider hands over the reins.
