@@ -31,3 +31,34 @@ These are known gaps or follow from the rules, but could hurt a player.
 - **An upgrade.** Data saved by the build of c062882, with a finished race, one in the middle of a turn, and a lobby. All went on, and their boasts were listed.
 - **The page.** Double clicks on a gallop at the end of a round, a swap, a verdict, Remove and "Ride again". Enter held down, Back after opening a race, unsaved trails for two races, typing as the race starts, and standings with 76 riders.
 - **Not tried:** a real mail relay or proxy, a full disk, backups, and browsers other than Chromium.
+
+## 2027-01-09, a second look, at 5c0ad0e
+I looked where the review above didn't, and found three more small bugs, all in the page. I found no lost race, no panic, and no leaked strength. The code hasn't changed since that review, so its findings stand.
+
+### Bugs, worst first
+1. **The countdown can show more time than is left, turn after turn, until the page is reloaded.**
+   - Input: wait in the lobby of a race with a minute a turn. Have Chromium hold each reply for 8 seconds as the race starts, and then mend the connection. Without reloading, go to the list of races, open a new race in which it's your turn, and watch its countdown.
+   - Right answer: it runs out when the turn does, as it did with no slow spell. It's all that a rider has to go by, and the connection was good for the whole of that race.
+   - What it did: it still showed 0:09 when the time was up, and the story said "Bo ran out of time." It also goes wrong if the device's clock is put right while the page is open. When `Date.now` had been two minutes fast and was corrected, the next one-minute turn began at 2:59.
+2. **Two changes to a trail that fit are said not to, and the unsaved one can't be kept.**
+   - Input: open "Change the trail" for a Mail run on two devices. On the first, add a post at space 7. On the second, add one at space 8, and save.
+   - Right answer: the first shows both posts, since that's a legal trail. It does so when the unsaved post is the further one, as with 3 on the first device and 2 on the second.
+   - What it did: the editor gave way to "These changes don't fit with those that you made elsewhere." Its "Start the trail again" puts a plain Mail run there, with neither post. It was the same for 2 and 3, and for 21 and 22.
+3. **A rider's name can turn the game's own words and numbers backward, on everyone's screen.**
+   - Input: join as "Eve" followed by the invisible U+202E. In a staked race, leave a horse and boast 10. Ann then presses "Take" on it.
+   - Right answer: Ann reads "Eve says 10", since a boast stays as it was made (rule 12), or else the name is refused.
+   - What it did: she saw "Eve01 syas", and Eve's rides in the story read like "Eve.9 ecaps ot tnew". An ordinary Hebrew name does a little of this too. For "דן", the −4 in the terms of a call was drawn as "4−", on the wrong side of the name.
+
+### For the owner to decide
+- **A rematch whose host has gone blocks any other.** Max opened one, and an admin then disabled him. The other two were still offered only "Max's rematch", which only its host can start or call off. Leaving it didn't help. They have to lay the trail out again, and send a new invitation.
+- **A name can be wholly invisible.** I joined as the single blank character U+3164. README.md mentions invisible characters only as a way to copy a name.
+- **On a small phone, a second tap can make a move for good.** At 375 by 553, "Swap for good" opens just where the second horse's "Take" was. At 390 by 664, "Gallop 1" is under the dialog's "Keep" button. A quick double tap is ignored, but a second tap 0.6 seconds later made the swap, or the gallop.
+
+### What I tried
+All of this was on the built server, with Chromium for the page.
+- **Mail and accounts.** A relay on the loopback address, with refused and deferred mail among good mail. Joining with, or inviting, a member's address. Staff acting on an invited admin, and an invitation that's sent again or disabled. A session that ends in a race, someone else signing in there, and Back after signing out.
+- **A disk that refuses writes,** by a limit on file size, in the middle of a race of hired riders. A move was refused with a clear message, and the race went on once there was room. It also went on through six of `kill -9`.
+- **Size.** With 327 finished races, nearly all of six riders, someone's list and standings each took about 20 ms. Two people sent 160 remarks at once, and the last 100 were kept.
+- **The page.** Twelve screen sizes for the swap dialog, dark mode, eight posts in a row, and 48 boasts on a desktop. A swap by keyboard, a reload in its dialog, and talk on a slow connection or as the race ends. A trail edited on two devices, and its draft after a closed tab.
+- **A release.** `stet release` passed, in a copy.
+- **Not tried:** `stet deploy docker`, backups and the release's verification, whose tools aren't on this machine. Nor a relay with TLS, a proxy, or other browsers.
