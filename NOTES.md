@@ -1,13 +1,5 @@
 # Notes
 
-## Open questions
-- **Should the finish show everyone how every stake came out?** The ticket for "The boasts" puts
-  "Honest" or "A lie" in each row, but doesn't lift rule 16, and all its staked cases have just two
-  riders. So rule 16 stands: anyone else gets a dash there, and the best bluffer is counted from the
-  rows as each rider sees them. With three riders or more, or after a handover, two people can be
-  shown different best bluffers. One list for everyone needs rule 16 to end at the finish. That would
-  also open the stakes of past races, whose riders were told that they were private.
-
 ## Rules that must always hold
 1. A horse has at most one rider, and a horse that's waiting at a post has none.
 2. Only a horse's current rider sees its strength. The host doesn't, and nor does an admin. It
@@ -79,7 +71,8 @@ for them, and the swap is refused without a choice. It's also refused with one, 
   from you, a note above the rows says why.
 - The best bluffer is whoever has the most of your rows with both "Took their word" and "A lie". All
   who tie are named, in the order of their first boasts of any kind. A person and their stand-in
-  count separately, as do two people who share a name. With no such row, there's no line.
+  count separately, as do two people who share a name. With no such row, there's no line. So with
+  three riders or more, or after a handover, two people can be shown different best bluffers.
 - Riders are named as the story names them. If a taker hands over the reins before judging, their
   stand-in's verdict says whose it is, as in "Cried foul (Bo's stand-in)".
 
@@ -118,7 +111,7 @@ for them, and the swap is refused without a choice. It's also refused with one, 
   browser may slow or stop that.
 - Hired riders and stand-ins know only what a person in their saddle would. They may lie in a
   boast, but their verdict is fair. It says whether the boast was honest, as a stake does, whatever
-  the stake did to the horse.
+  the stake did to the horse. Everyone sees it, though they can tell from it how the stake went.
 - Handing over the reins is for good. You can still watch and talk, but you no longer see the
   horse's strength, and the race can't count as your win. What your stand-in says and does is shown
   as theirs, and they begin with no record.

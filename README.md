@@ -31,7 +31,7 @@ Several of them depend on who held the reins at the time. That a handover works,
 **The boasts at the finish** (share/recap.stet). The page works these out from the story and your own outcomes. That it passes those in, and puts the answer into the right words, is only tested.
 - **Every boast in the story has one row,** oldest first, with its round, horse and number, and whoever held the reins when it was made. The row has the next rider to take that horse, if there was one, and their choice. Which verdict a row has is only tested.
 - **How a stake came out** is taken from your own outcome of that swap, and never from a verdict. If you have none, the row doesn't say.
-- **The best bluffers** are just those with the most rows where a lie was believed, in the order of their first boasts, and there are none if there's no such row. Verdicts don't come into it. Only the stakes that you were in are counted, so yours may not be the race's real best bluffer, and riders can be shown different ones (see the open question in NOTES.md).
+- **The best bluffers** are just those with the most rows where a lie was believed, in the order of their first boasts, and there are none if there's no such row. Verdicts don't come into it. Only the stakes that you were in are counted, so yours may not be the race's real best bluffer, and riders can be shown different ones.
 
 **The secret** (src/secrecy.stet)
 - **The race that your screen is sent has your own horse's strength,** and nothing in it depends on another horse's. Only those who entered a race are sent it, or its talk (src/watching.stet, src/talk.stet).
