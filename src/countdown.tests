@@ -1,7 +1,8 @@
 // The countdown, on a connection or a device that isn't to be trusted. A scene's page shares the
 // server's clock, so slow/in_chromium.py has the device whose own clock is wrong.
+import test_server { NetworkMode }
 import test_tabs { BrowserTab, css }
-import server/scenarios { TestClient, wait }
+import server/scenarios { TestClient, move_clock, wait }
 import ../share/plan { Plan }
 import ./account { joined }
 import ./hosting { gather, look }
@@ -29,13 +30,11 @@ fn keeps_time(tab: BrowserTab, rider: TestClient, id: Str, seconds: Int) {
 }
 
 // A mode lasts for one request, so it's set again before the page can send another.
-fn hold_replies(tab: BrowserTab, delay: Duration, seconds: Int) {
+fn spoil_connection(tab: BrowserTab, mode: NetworkMode, seconds: Int) {
   for _ in 0..seconds * 4 {
-    tab.set_network(:late_reply(delay), only: "watching/time", optional: true)
+    tab.set_network(mode, only: if mode is :offline { "" } else { "watching/time" }, optional: true)
     wait(250ms)
   }
-
-  tab.set_network(:ok)
 }
 
 test "replies that were late as a race started don't put the countdown out for good" {
@@ -44,9 +43,10 @@ test "replies that were late as a race started don't put the countdown out for g
     (ann, bo, plan) = (joined("ann"), joined("bo"), Plan { ..sample_plan(), clock: :brisk })
     id = gather(ann, [bo], plan: plan)
     tab = bo.open_tab("/races/{id}")
-    tab.set_network(:late_reply(8s), only: "watching/time", optional: true)
+    spoil_connection(tab, :late_reply(8s), 1)
     ann.send(Server.hosting.start(id))
-    hold_replies(tab, 8s, 20)
+    spoil_connection(tab, :late_reply(8s), 20)
+    tab.set_network(:ok)
     wait(15s)
     keeps_time(tab, bo, id, 20)
 
@@ -58,5 +58,37 @@ test "replies that were late as a race started don't put the countdown out for g
     tab.click("Races")
     tab.click("Night mail")
     keeps_time(tab, bo, next.id, 5)
+  })
+}
+
+type Seconds = Int where 1 <= it <= 25
+type Jump = Int where -60 <= it <= 60
+type Trouble = late_replies(Seconds) | late_requests(Seconds) | lost_replies | outage
+
+// The clock jumps at the spell's end, which makes any answer that's on its way wrong by that much.
+data Spell { trouble: Trouble, seconds: Seconds, jump: Jump }
+
+test "whatever has gone wrong, the countdown is right after 15 quiet seconds" (spells: [Spell; 2]) {
+  set_time_limit(2m)
+  play(() => {
+    (ann, bo) = (joined("ann"), joined("bo"))
+    id = gather(ann, [bo])
+    tab = bo.open_tab("/races/{id}")
+    for number, spell in spells {
+      mode: NetworkMode = match spell.trouble {
+        :late_replies(delay) => :late_reply(1s * delay)
+        :late_requests(delay) => :late_request(1s * delay)
+        :lost_replies => :lost_reply(1)
+        :outage => :offline
+      }
+
+      spoil_connection(tab, mode, 1)
+      if number == 0 { ann.send(Server.hosting.start(id)) }
+      spoil_connection(tab, mode, spell.seconds)
+      move_clock(1s * spell.jump)
+      tab.set_network(:ok)
+      wait(15s)
+      keeps_time(tab, bo, id, 12)
+    }
   })
 }
