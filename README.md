@@ -7,6 +7,7 @@ A racing and bluffing game for two to six riders, in a browser. The host lays ou
     stet prove          # proves its claims
     stet accept         # records the stored types, after they change
     slow/peeks.sh       # plants two leaks of a horse's strength, which the tests have to catch
+    slow/in_chromium.py # after `stet build`, tries a device whose clock is wrong
 
 It needs no settings, but does need Node 22.15 or later. Create an account with the code that the server prints in place of a mail, press "Host a race", and hire a rider to try it alone.
 
@@ -68,6 +69,7 @@ src/model.tests plays random races on the server and on a plain model, and compa
 - Of Stet's parts, the page uses the look, data_table, drafts, dialog, toasts, menus, relative_time, avatar and icons. It leaves zoomable, since the map redraws with shorter rows on a phone, sortable, since a post's place is a space on the map and not a position in a list, and shortcuts, since one stray key would make a move that can't be undone. The stakes aren't drawn as a table, since each choice's terms go beside its button. The boasts are a data_table, but with two-line rows from site/styles/race.css, since its own cards take eight lines each.
 - Staff can invite members and disable them. Admins also give roles, and can demote or disable each other.
 - A new account needs a name that nobody else has. Accounts from before that rule keep their names, shared or not, and each admin that the server adds is called "Admin". Letters that only look alike aren't caught, such as a Cyrillic "а" for a Latin one, and nor are a curly apostrophe or an invisible character. Any visitor can find out whether a name is taken.
+- The countdown is checked against the server's clock as it appears, and then every five seconds. It can be off until the connection has been good, and the device's clock left alone, for 15 seconds. After that it's within two seconds of the real time left. The deadline itself is always the server's.
 - Races are kept for good, in memory and on disk, which suits a circle of friends and not a large public site. A host may start 100 races in any 24 hours, so someone with many accounts is only slowed, and could still fill the store.
 
 ## Putting it online

@@ -3,11 +3,22 @@ import icons { Icon }
 import ../../src/watching
 
 // How far the server's clock is ahead of this device's. A turn ends by the server's.
-var skew: Duration? = none
+var skew = 0s
+
+// The server read its clock at some point during the call. So the skew is moved only as far as that
+// shows it to be wrong, and a slow answer can't spoil one that was right.
+action check_clock() {
+  restart if running
+
+  asked = Clock.monotonic()
+  server_time = await Server.watching.time() catch _ { return }  // The next check tries again.
+  least = server_time - Clock.now()
+  @skew = @skew.clamp(least, least + (Clock.monotonic() - asked))
+}
 
 pub view Countdown(due: Moment) {
   var now = Clock.now()
-  live left = due - @now - (@skew else 0s)
+  live left = due - @now - @skew
 
   task tick {
     loop {
@@ -16,10 +27,13 @@ pub view Countdown(due: Moment) {
     }
   }
 
-  task set_watch {
-    if @skew is not none { return }
-    server_time = await Server.watching.time() catch _ { return }  // The next turn tries again.
-    @skew = server_time - Clock.now()
+  // The device's clock can be changed at any time. This doesn't wait for an answer, so that a call
+  // that's stuck can't hold up the next.
+  task keep_time {
+    loop {
+      check_clock()
+      await sleep(5s)
+    }
   }
 
   <span class="badge end" class.danger={@left <= 15s} role="timer">
