@@ -1,0 +1,60 @@
+// The tab's title, which is all that tells someone of their turn while they look elsewhere.
+import test_tabs { BrowserTab }
+import server/scenarios { TestClient, becomes_true, wait }
+import ../share/plan { Plan }
+import ./account { joined }
+import ./hosting { look }
+import ./main { play }
+import ./race { sample_plan }
+import ./riding { Duel }
+
+with scenarios, test_tabs
+
+fn is_titled(tab: BrowserTab, title: Str) -> Bool { becomes_true(12s, () => tab.title() == title) }
+
+// A new race, in which Bo is waiting for Ann.
+fn waiting_race(ann: TestClient, bo: TestClient, title: Str) -> Duel {
+  duel = Duel.start(ann, bo, Plan { ..sample_plan(), title, clock: :by_mail })
+  if look(bo, duel.id).my_seat == 0 { duel.ride([:one]) }
+  duel
+}
+
+fn is_turn_of(rider: TestClient, duel: Duel) -> Bool {
+  not duel.field().is_over() and duel.field().seat() == look(rider, duel.id).my_seat
+}
+
+fn ride_until_turn_of(rider: TestClient, duel: Duel) {
+  while not is_turn_of(rider, duel) { duel.ride([:one]) }
+}
+
+test "a rider who is on another screen is told of their turns by its title" {
+  set_time_limit(2m)
+  play(() => {
+    (ann, bo) = (joined("ann"), joined("bo"))
+    (mail, night) = (waiting_race(ann, bo, "Mail run"), waiting_race(ann, bo, "Night mail"))
+    tab = bo.open_tab("/rules")
+    expect tab.title() == "How to play"
+    if each(true, false) { tab.hide() }
+    ride_until_turn_of(bo, mail)
+    expect is_titled(tab, "(1) Your turn · Fresh Horse, Honest")
+
+    tab.show()
+    for link in ["Standings", "Your account", "Races", "Host a race", "Races", "Night mail"] {
+      tab.click(link)
+      expect tab.title() == "(1) Your turn · Fresh Horse, Honest"
+    }
+
+    for link in ["Races", "Mail run"] { tab.click(link) }
+    expect tab.title() == "Your turn · Mail run"
+    ride_until_turn_of(bo, night)
+    wait(1s)
+    expect tab.title() == "Your turn · Mail run"
+    tab.click("Standings")
+    expect tab.title() == "(2) Your turn · Fresh Horse, Honest"
+
+    ride_until_turn_of(ann, mail)
+    expect is_titled(tab, "(1) Your turn · Fresh Horse, Honest")
+    bo.send(Server.riding.hand_over(night.id))
+    expect is_titled(tab, "Standings")
+  })
+}
