@@ -2,9 +2,10 @@
 import test_tabs { BrowserTab }
 import server/scenarios { TestClient, becomes_true, wait }
 import ../share/plan { Plan }
-import ./account { joined }
-import ./hosting { look }
+import ./account { joined, signed_in }
+import ./hosting { gather, look }
 import ./main { play }
+import ./people { invited }
 import ./race { sample_plan }
 import ./riding { Duel }
 
@@ -56,5 +57,67 @@ test "a rider who is on another screen is told of their turns by its title" {
     expect is_titled(tab, "(1) Your turn · Fresh Horse, Honest")
     bo.send(Server.riding.hand_over(night.id))
     expect is_titled(tab, "Standings")
+  })
+}
+
+test "at every address, the title says so just while a turn is waiting" {
+  set_time_limit(2m)
+  play(() => {
+    (ann, (bo, _)) = (joined("ann"), invited("bo", :staff))
+    night = waiting_race(ann, bo, "Night mail")
+    won = Duel.start(ann, bo, Plan { ..sample_plan(), title: "Old mail" })
+    won.win_for(0)
+    lobby = gather(bo, [], plan: Plan { ..sample_plan(), title: "New mail" })
+    usual: List<(Text, Text)> = [
+      ("/", "Fresh Horse, Honest"),
+      ("/rules", "How to play"),
+      ("/standings", "Standings"),
+      ("/account", "Your account"),
+      ("/people", "People"),
+      ("/new", "Host a race"),
+      ("/join/{look(bo, lobby).code}", "New mail"),
+      ("/races/{lobby}", "New mail"),
+      ("/races/{lobby}/trail", "Change the trail"),
+      ("/races/{night.id}", "Night mail"),
+      ("/races/{won.id}", "Old mail"),
+      ("/races/{night.id}/trail", "Fresh Horse, Honest"),
+      ("/races/called-off", "Fresh Horse, Honest"),
+      ("/nowhere", "Fresh Horse, Honest"),
+      ("/forgot-password", "Forgot your password?"),
+      ("/reset", "Choose a password"),
+    ]
+
+    (tab, is_hidden) = (bo.open_tab("/"), each(true, false))
+    for (path, title) in usual {
+      mail = waiting_race(ann, bo, "Mail run")
+      tab.visit(path)
+      if is_hidden { tab.hide() }
+      expect (path, tab.title()) == (path, title)
+      ride_until_turn_of(bo, mail)
+      expect is_titled(tab, "(1) Your turn · Fresh Horse, Honest")
+      bo.send(Server.riding.hand_over(mail.id))
+      expect is_titled(tab, title)
+      tab.show()
+    }
+  })
+}
+
+test "a title tells of no turn once the session has ended" {
+  set_time_limit(2m)
+  play(() => {
+    (bo, bos_id) = invited("bo")
+    duel = waiting_race(joined("ann"), bo, "Mail run")
+    ride_until_turn_of(bo, duel)
+    (path, title) = each(
+      (Text("/standings"), "Sign in again"),
+      ("/races/{duel.id}", "Sign in again"),
+      ("/nowhere", "Fresh Horse, Honest"),
+      ("/forgot-password", "Forgot your password?"),
+    )
+
+    tab = bo.open_tab(path)
+    signed_in("admin").send(Server.people.set_disabled(bos_id, true))
+    wait(30s)
+    expect tab.title() == title
   })
 }
