@@ -107,8 +107,10 @@ for them, and the swap is refused without a choice. It's also refused with one, 
 - You can judge a boast only between taking its horse and riding on. A verdict is only your word.
 - When your time runs out, you go one space and keep your horse. A move that arrives before the
   server has done that still counts. If the server was down, only the turn in progress is lost.
-- A tab's title says when it's your turn. In the background it looks every 10 seconds, though a
-  browser may slow or stop that.
+- While it's your turn in any race, every screen's title counts those races, as in "(1) Your turn ·
+  Fresh Horse, Honest". The screen of such a race has "Your turn · Mail run" instead. With no turn
+  waiting, or once your session has ended, a title tells of none. In the background a tab looks every
+  10 seconds, though a browser may slow or stop that.
 - Hired riders and stand-ins know only what a person in their saddle would. They may lie in a
   boast, but their verdict is fair. It says whether the boast was honest, as a stake does, whatever
   the stake did to the horse. Everyone sees it, though they can tell from it how the stake went.

@@ -15,6 +15,11 @@ pub fn races_of(db: State, user: User) -> List<(Text, Race)> {
   db.races.all_with_key(it => it.entrant, user.id).to_list()
 }
 
+// The ids of the races in which it's the user's turn.
+pub fn races_waiting_for(db: State, user: User) -> List<Text> {
+  db.races.all_with_key(it => it.waits_for, user.id).keys()
+}
+
 pub spec fn has_entered(db: State, user: User, id: Str) -> Bool {
   db.races.row(id) is some(saved)
     and saved.entrants.any(

@@ -1,4 +1,4 @@
-// The list of someone's races.
+// The list of someone's races, and which of them are waiting for that person.
 import server/backend { User }
 import ./access
 import ./account
@@ -37,6 +37,14 @@ export query races(user: User, db: State) -> MyRaces {
 
   mine.current.sort_by(it => it.status is not :my_turn)
   mine
+}
+
+pub data Turns { is_signed_in: Bool, race_ids: List<Text> }
+
+// For the tab's title, on every screen. Visitors use some of those, and mustn't be refused there.
+export query turns(user: User?, db: State) -> Turns by anyone {
+  rider = user else return Turns { is_signed_in: false, race_ids: [] }
+  Turns { is_signed_in: true, race_ids: access.races_waiting_for(db, rider) }
 }
 
 fn summary(db: State, user: User, id: Str, race: Race) -> RaceSummary {

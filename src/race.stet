@@ -25,6 +25,12 @@ pub fn Race.seat_of(self, user_id: Str) -> Int? {
   @entrants.find_where(entrant => entrant.account() == user_id)
 }
 
+// The person whose turn it is, if the race is on and it's a person's.
+pub fn Race.waits_for(self) -> Text? {
+  field = try @field
+  if not field.is_over() and @entrants[field.seat()] is :person(id) { id } else { none }
+}
+
 // Long enough for the others to follow what a hired rider does.
 const hands_pause = 1500ms
 

@@ -34,6 +34,7 @@ pub data RaceIndexes {
   code: store.Index<Text>,
   entrant: store.Index<Text>,
   host_while_open: store.Index<Text>,
+  waits_for: store.Index<Text>,
   due: store.Due,
 }
 
@@ -44,6 +45,7 @@ pub RaceIndexes is store.Indexes<Text, Race> {
     @code.add_unique(race.code)
     @due.add(race.due)
     if not race.is_over() { @host_while_open.add(race.host_id) }
+    if race.waits_for() is some(id) { @waits_for.add(id) }
     for entrant in race.entrants {
       if entrant.account() is some(id) { @entrant.add(id) }
     }

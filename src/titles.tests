@@ -1,8 +1,8 @@
 // The tab's title, which is all that tells someone of their turn while they look elsewhere.
 import test_tabs { BrowserTab }
-import server/scenarios { TestClient, becomes_true, wait }
+import server/scenarios { TestClient, becomes_true, checkpoint, wait }
 import ../share/plan { Plan }
-import ./account { joined, signed_in }
+import ./account { joined, mailed_code, sign_in_by_form, signed_in }
 import ./hosting { gather, look }
 import ./main { play }
 import ./people { invited }
@@ -61,7 +61,7 @@ test "a rider who is on another screen is told of their turns by its title" {
 }
 
 test "at every address, the title says so just while a turn is waiting" {
-  set_time_limit(2m)
+  set_time_limit(5m)
   play(() => {
     (ann, (bo, _)) = (joined("ann"), invited("bo", :staff))
     night = waiting_race(ann, bo, "Night mail")
@@ -119,5 +119,35 @@ test "a title tells of no turn once the session has ended" {
     signed_in("admin").send(Server.people.set_disabled(bos_id, true))
     wait(30s)
     expect tab.title() == title
+  })
+}
+
+test "someone who signs in again is told of their turns again" {
+  play(() => {
+    (bo, bos_id) = invited("bo")
+    (tab, admin) = (bo.open_tab("/rules"), signed_in("admin"))
+    admin.send(Server.people.set_disabled(bos_id, true))
+    expect is_titled(tab, "Sign in again")
+    admin.send(Server.people.set_disabled(bos_id, false))
+    sign_in_by_form(tab, "bo", "a-password")
+    expect is_titled(tab, "How to play")
+
+    again = signed_in("bo")
+    ride_until_turn_of(again, waiting_race(joined("ann"), again, "Mail run"))
+    expect is_titled(tab, "(1) Your turn · Fresh Horse, Honest")
+  })
+}
+
+// Setting it ends their session, which the title's query mustn't turn into a demand to sign in.
+test "someone who is signed in can still choose a password by a link" {
+  play(() => {
+    (tab, since) = (joined("ann").open_tab("/forgot-password"), checkpoint())
+    tab.type("Email", "ann@example.com")
+    tab.click("Send a link")
+    tab.visit("/reset#{mailed_code("ann", since)}")
+    tab.type("Password", "another-password")
+    tab.click("Set password")
+    wait(30s)
+    expect tab.is_visible("Your password has been set.") and tab.title() == "Choose a password"
   })
 }

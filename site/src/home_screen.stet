@@ -9,9 +9,7 @@ import ./poster { Poster }
 
 view HomeScreen() at "/" in Shell {
   live races = await Server.home.races()
-  live turns = @races.current.count(race => race.status is :my_turn)
 
-  if @turns > 0 { <title>"({@turns}) Your turn · Fresh Horse, Honest"</title> }
   <header>
     <h1>"Your races"</h1>
     <form

@@ -7,10 +7,32 @@ import tab
 import widgets/dialog
 import widgets/toasts
 import ../../src/account
+import ../../src/home
 import ./sign_in { SignInAgain }
 
 // Goes around every screen.
 pub view Layout(children: view()) {
+  live turns = Server.home.turns()
+  live is_signed_in = @turns?.is_signed_in == true
+  live waiting = @turns?.race_ids else []
+
+  // Shows what the other riders do, as they do it.
+  task live {
+    run while @is_signed_in
+
+    await Server.follow_changes()
+  }
+
+  // That rests in a hidden tab, which is just when the title has to say that it's your turn.
+  task watch_while_hidden {
+    run while @is_signed_in and not tab.visible
+
+    loop {
+      await sleep(10s)
+      Server.refresh()
+    }
+  }
+
   <title>"Fresh Horse, Honest"</title>
   if Server.session_ended { <SignInAgain/> }
 
@@ -19,8 +41,12 @@ pub view Layout(children: view()) {
   <dialog.ConfirmDialog/>
   <toasts.ToastList/>
 
-  // The last title wins, and the screen's may be private.
-  if Server.session_ended { <title>"Sign in again"</title> }
+  // The last title wins, and the screen's may be private. A race's screen tells of its own turn.
+  if Server.session_ended {
+    <title>"Sign in again"</title>
+  } else if not @waiting.is_empty() and not @waiting.any(id => router.segments() == ["races", id]) {
+    <title>"({@waiting.size}) Your turn · Fresh Horse, Honest"</title>
+  }
 }
 
 // Goes around the screens that a visitor may use.
@@ -29,19 +55,6 @@ pub view Porch(children: view()) in Layout { <main class="flow narrow">children(
 // Goes around the screens that need an account.
 pub view Shell(children: view()) in Layout {
   live name = await Server.account.my_name()
-
-  // Shows what the other riders do, as they do it.
-  task live { await Server.follow_changes() }
-
-  // That rests in a hidden tab, which is just when the title has to say that it's your turn.
-  task watch_while_hidden {
-    run while not tab.visible
-
-    loop {
-      await sleep(10s)
-      Server.refresh()
-    }
-  }
 
   <div class="shell">
     <header>
