@@ -110,7 +110,8 @@ for them, and the swap is refused without a choice. It's also refused with one, 
 - While it's your turn in any race, every screen's title counts those races, as in "(1) Your turn ·
   Fresh Horse, Honest". The screen of such a race has "Your turn · Mail run" instead. With no turn
   waiting, or once your session has ended, a title tells of none. In the background a tab looks every
-  10 seconds, though a browser may slow or stop that.
+  10 seconds, though a browser may slow or stop that. A visitor's title is "How to play" at the
+  rules' own address, and the game's name wherever else they're asked to sign in.
 - Hired riders and stand-ins know only what a person in their saddle would. They may lie in a
   boast, but their verdict is fair. It says whether the boast was honest, as a stake does, whatever
   the stake did to the horse. Everyone sees it, though they can tell from it how the stake went.

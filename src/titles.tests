@@ -1,5 +1,5 @@
 // The tab's title, which is all that tells someone of their turn while they look elsewhere.
-import test_tabs { BrowserTab }
+import test_tabs { BrowserTab, open_tab }
 import server/scenarios { TestClient, becomes_true, checkpoint, wait }
 import ../share/plan { Plan }
 import ./account { joined, mailed_code, sign_in_by_form, signed_in }
@@ -149,5 +149,12 @@ test "someone who is signed in can still choose a password by a link" {
     tab.click("Set password")
     wait(30s)
     expect tab.is_visible("Your password has been set.") and tab.title() == "Choose a password"
+  })
+}
+
+test "a visitor's title is that of what they came to read" {
+  play(() => {
+    expect open_tab("/rules").title() == "How to play"
+    expect open_tab(each("/", "/standings")).title() == "Fresh Horse, Honest"
   })
 }

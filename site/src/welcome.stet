@@ -5,6 +5,7 @@ import ./rules_screen { Rules }
 import ./sign_in { SignInForm }
 
 pub view Welcome() {
+  if router.segments() == ["rules"] { <title>"How to play"</title> }
   <main class="flow">
     <div class="board welcome">
       <div class="stack">
