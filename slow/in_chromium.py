@@ -107,6 +107,53 @@ def check_clocks():
     check_each("that has been put right")
 
 
+# An element's characters as they're drawn, from left to right on each line.
+DRAWN = """[...document.querySelectorAll(%r)].map(element => {
+  const texts = document.createTreeWalker(element, NodeFilter.SHOW_TEXT), drawn = [];
+  for (let text; text = texts.nextNode();) for (let at = 0; at < text.length; at++) {
+    const range = new Range();
+    range.setStart(text, at);
+    range.setEnd(text, at + 1);
+    const box = range.getBoundingClientRect();
+    if (box.width > 0) drawn.push({ char: text.data[at], x: box.x, y: box.y });
+  }
+  drawn.sort((a, b) => Math.abs(a.y - b.y) > 8 ? a.y - b.y : a.x - b.x);
+  return drawn.map(it => it.char).join("").replaceAll(" ", "");
+})"""
+
+
+def check_order(name, words, drawn_name):
+    boaster, taker = Rider(name), Rider(uuid.uuid4().hex[:8])
+    race = start_race(boaster, taker)
+    while boaster.look(race)["my_seat"] != 0:
+        race = start_race(boaster, taker)
+
+    def play(rider, move, **arguments):
+        seen = rider.look(race)
+        field = seen["field"]
+        turn = dict(round=field["round"], horse=field["riders"][seen["my_seat"]]["horse"])
+        rider.call(f"riding/{move}", id=race, turn=turn, **arguments)
+
+    for rider, pace in [(boaster, "two"), (taker, "one"), (taker, "one")]:
+        play(rider, "ride", pace=pace)
+    horse = boaster.look(race)["field"]["stalls"][0]["horse"]
+    play(boaster, "swap", horse=horse, boast=dict(strength=10, words=words), choice=None)
+    play(boaster, "ride", pace="one")
+
+    tab = Tab(taker, f"/races/{race}")
+    take = "document.querySelector('.at-post button').click()"
+    wait_for(lambda: tab.run(f"{take}, document.querySelector('.terms') !== null"))
+    for selector, text in [
+        (".posts .claim", f"{drawn_name} says 10, which would be 11 by now"),
+        (".story p", f"{drawn_name} went on to space 3."),
+        (".story p", "has 10: “Fresh!”"),
+        (".terms", f"If it's a lie: you +4, {drawn_name} −4"),
+    ]:
+        drawn = tab.run(DRAWN % selector)
+        is_there = any(line.endswith(text.replace(" ", "")) for line in drawn)
+        expect(f"{ascii(name)} in {ascii(text)}", is_there, is_there or ascii(drawn))
+
+
 with tempfile.TemporaryDirectory(ignore_cleanup_errors=True) as work:
     log = open(f"{work}/log", "w")
     settings = dict(PORT=str(PORT), DATA=f"{work}/data", SMTP="log")
@@ -122,6 +169,11 @@ with tempfile.TemporaryDirectory(ignore_cleanup_errors=True) as work:
     )
     try:
         wait_for(lambda: f"ready {PORT}" in open(log.name).read())
+        check_order("Eve\u202e", "Fresh!", "Eve")
+        check_order("Evie\u2069\u202e", "Fresh!", "Evie")
+        check_order("Eva", "Fresh!\u202e", "Eva")
+        check_order("\u05d3\u05df", "Fresh!", "\u05df\u05d3")
+        check_order("\u05d0\u2029\u05d1", "Fresh!", "\u05d1\u05d0")
         check_clocks()
     finally:
         for process in (chromium, server):

@@ -20,7 +20,7 @@ fn ask_for_code(name: Str, who: Str) -> Text {
   mailed_code(who, since)
 }
 
-fn join_as(name: Str, who: Str) {
+pub fn join_as(name: Str, who: Str) {
   _ = post_join(name, who, code: ask_for_code(name, who))
   expect signed_in(who).send(Server.account.my_name()) == name
 }
