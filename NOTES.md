@@ -36,6 +36,8 @@
     its horse next.
 18. A verdict never changes how a row of that list says that a stake came out, or who is the best
     bluffer.
+19. Nothing that a person types changes the order of the words and numbers around it, whenever it
+    was saved. Characters that only steer direction are left out of what's shown.
 
 ## Stakes
 Whoever takes a horse with a boast, in a staked race, chooses as part of the swap. Nothing is chosen

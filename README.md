@@ -7,7 +7,7 @@ A racing and bluffing game for two to six riders, in a browser. The host lays ou
     stet prove          # proves its claims
     stet accept         # records the stored types, after they change
     slow/peeks.sh       # plants two leaks of a horse's strength, which the tests have to catch
-    slow/in_chromium.py # after `stet build`, tries a device whose clock is wrong
+    slow/in_chromium.py # after `stet build`, tries a wrong clock, and measures where letters are drawn
 
 It needs no settings, but does need Node 22.15 or later. Create an account with the code that the server prints in place of a mail, press "Host a race", and hire a rider to try it alone.
 

@@ -1,4 +1,5 @@
 // The riders in a race.
+import ./typed { isolated }
 
 pub const fewest_riders = 2
 pub const most_riders = 6
@@ -32,7 +33,8 @@ pub fn Entrant.as_of(self, at: Int) -> Entrant {
   if self is :stand_in(id, since) and at < since { :person(id) } else { self }
 }
 
-// What to call whoever holds the reins, given the name that they entered under.
+// What to call whoever holds the reins, given the name that they entered under. It's ready to be
+// shown, so it needn't go through `isolated` again.
 pub fn Entrant.in_saddle(self, name: Str) -> Text {
-  if self is :stand_in(_, _) { "{name}'s stand-in" } else { name }
+  if self is :stand_in(_, _) { "{isolated(name)}'s stand-in" } else { isolated(name) }
 }

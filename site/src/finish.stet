@@ -3,6 +3,7 @@ import icons { Icon }
 import router
 import ../../share/field { Field }
 import ../../share/names
+import ../../share/typed { isolated }
 import ../../src/rematch
 import ../../src/watching { RaceView }
 import ./horse_art { HorsePicture }
@@ -33,7 +34,7 @@ pub view Finish(race: RaceView, field: Field, winner: Int) {
       }
     >
       <Icon name={icons.rotate_ccw}/>
-      if race.rematch_host is some(host) { "Go to {host}'s rematch" } else { "Ride again" }
+      if race.rematch_host is some(host) { "Go to {isolated(host)}'s rematch" } else { "Ride again" }
     </button>
   </div>
 }

@@ -2,6 +2,7 @@
 import icons { Icon }
 import router
 import widgets/relative_time { RelativeTime }
+import ../../share/typed { isolated }
 import ../../src/entering
 import ../../src/home { RaceSummary, Status }
 import ./layout { Shell }
@@ -56,7 +57,7 @@ view HomeScreen() at "/" in Shell {
 
 view RaceCard(race: RaceSummary) {
   <li class="card" class.urgent={race.status is :my_turn}>
-    <h3><a href="/races/{race.id}">{race.title}</a></h3>
+    <h3><a href="/races/{race.id}">{isolated(race.title)}</a></h3>
     <StatusBadge status={race.status}/>
     if not race.spaces.is_empty() {
       <div class="progress" aria-hidden="true">
@@ -73,7 +74,7 @@ view RaceCard(race: RaceSummary) {
       for seat, name in race.riders key seat {
         <span>
           if not race.spaces.is_empty() { <i class="dot seat-{seat}"></i> }
-          {name}
+          {isolated(name)}
         </span>
       }
     </p>

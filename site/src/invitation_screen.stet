@@ -1,5 +1,6 @@
 // Where an invitation's link leads.
 import router
+import ../../share/typed { isolated }
 import ../../src/entering
 import ./layout { Shell }
 import ./lobby { PlanFacts }
@@ -7,14 +8,15 @@ import ./trail_map { TrailMap }
 
 view InvitationScreen(code: Text) at "/join/{code}" in Shell {
   live invitation = await Server.entering.invitation(code)
+  live title = isolated(@invitation.plan.title)
 
-  <title>{@invitation.plan.title}</title>
-  <hgroup><h1>{@invitation.plan.title}</h1><PlanFacts plan={@invitation.plan}/></hgroup>
+  <title>{@title}</title>
+  <hgroup><h1>{@title}</h1><PlanFacts plan={@invitation.plan}/></hgroup>
   <div class="board">
     <TrailMap trail={@invitation.plan.trail}/>
     <div class="card stack lead">
-      <h2>"{@invitation.host} needs riders"</h2>
-      <p>"Entered so far: {@invitation.riders.join(", ")}."</p>
+      <h2>"{isolated(@invitation.host)} needs riders"</h2>
+      <p>"Entered so far: {@invitation.riders.map(name => isolated(name)).join(", ")}."</p>
       match @invitation.standing {
         :welcome => <button
           class="primary"

@@ -8,6 +8,7 @@ import widgets/menus
 import widgets/toasts
 import ../../share/plan { Plan }
 import ../../share/riders { Hand, fewest_riders, most_riders }
+import ../../share/typed { isolated }
 import ../../src/entering
 import ../../src/hosting
 import ../../src/watching { NamedRider, RaceView }
@@ -15,9 +16,9 @@ import ./trail_map { TrailMap }
 import ./trail_talk { TrailTalk }
 
 pub view Lobby(race: RaceView) {
-  <title>{race.plan.title}</title>
+  <title>{isolated(race.plan.title)}</title>
   <header>
-    <hgroup><h1>{race.plan.title}</h1><PlanFacts plan={race.plan}/></hgroup>
+    <hgroup><h1>{isolated(race.plan.title)}</h1><PlanFacts plan={race.plan}/></hgroup>
     if race.is_host {
       <a class="button" href="/races/{race.id}/trail">
         <Icon name={icons.pencil}/>"Change the trail"
@@ -146,7 +147,7 @@ view Entrants(race: RaceView) {
 view EntrantRow(rider: NamedRider, may_remove: Bool, on.remove) {
   <li>
     <Avatar name={rider.name}/>
-    <div class="name">{rider.name}</div>
+    <div class="name">{isolated(rider.name)}</div>
     if rider.is_host { <span class="badge">"Host"</span> }
     if rider.entrant is :hired(_) { <span class="badge">"Hired"</span> }
     if may_remove {

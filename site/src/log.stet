@@ -1,6 +1,7 @@
 // What has happened in a race, newest first.
 import ../../share/field { Field }
 import ../../share/names
+import ../../share/typed { isolated }
 import ../../src/watching { RaceView }
 import ./riders { name_as_of }
 import ./stake_views { PrivateLine }
@@ -33,7 +34,7 @@ view Handovers(race: RaceView, at: Int) {
   for seat, rider in race.riders key seat {
     if rider.entrant is :stand_in(_, since) and since == at {
       <p class="seat-{seat} notable">
-        <strong>{rider.name}</strong>" handed the reins to a stand-in."
+        <strong>{isolated(rider.name)}</strong>" handed the reins to a stand-in."
       </p>
     }
   }
@@ -46,7 +47,7 @@ fn told(race: RaceView, field: Field, at: Int) -> Text {
     :rode(:one, to) => "went on to {names.place(trail, to)}."
     :rode(pace, to) => "galloped {pace.spaces} to {names.place(trail, to)}."
     :swapped(space, left, boast, took) => {
-      words = if boast.words.is_blank() { "." } else { ": “{boast.words}”" }
+      words = if boast.words.is_blank() { "." } else { ": “{isolated(boast.words)}”" }
       "took {names.horse(took)} at {names.place(trail, space)}, and said that {names.horse(left)} has {boast.strength}{words}"
     }
     :judged(seat, horse, verdict) => {

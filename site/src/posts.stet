@@ -1,6 +1,7 @@
 // The horses that are waiting at the posts, and what's been said of them.
 import ../../share/field { Field, Stall }
 import ../../share/names
+import ../../share/typed { isolated }
 import ../../src/watching { RaceView }
 import ./horse_art { HorsePicture }
 import ./riders { Reputation, name_as_of }
@@ -42,7 +43,7 @@ pub view WaitingHorse(race: RaceView, field: Field, stall: Stall) {
     <strong>{names.horse(stall.horse)}</strong>
     if stall.tag is some(tag) {
       made_at = field.last_left(stall.horse, field.log.size)
-      if not tag.boast.words.is_blank() { <q>{tag.boast.words}</q> }
+      if not tag.boast.words.is_blank() { <q>{isolated(tag.boast.words)}</q> }
       <small class="claim">
         "{name_as_of(race, tag.seat, made_at)} says {tag.boast.strength}"
         if field.promised(tag) > tag.boast.strength {

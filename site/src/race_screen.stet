@@ -1,6 +1,7 @@
 // One race, from its gathering to its finish.
 import widgets/dialog
 import ../../share/field { Field }
+import ../../share/typed { isolated }
 import ../../src/riding
 import ../../src/watching { RaceView }
 import ./boast_list { BoastList }
@@ -26,17 +27,18 @@ view RaceScreen(id: Text) at "/races/{id}" in Shell {
 
 view Racing(race: RaceView, field: Field) {
   live is_riding = race.my_strength is not none and not field.is_over()
+  live title = isolated(race.plan.title)
 
   <title>
     if @is_riding and field.seat() == race.my_seat {
-      "Your turn · {race.plan.title}"
+      "Your turn · {@title}"
     } else {
-      {race.plan.title}
+      {@title}
     }
   </title>
   <header>
     <hgroup>
-      <h1>{race.plan.title}</h1>
+      <h1>{@title}</h1>
       <p><span>"Round {field.round}"</span><BoastsBadge plan={race.plan}/></p>
     </hgroup>
   </header>

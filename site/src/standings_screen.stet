@@ -1,5 +1,6 @@
 // Who wins, and whose word is good.
 import extra/data_table
+import ../../share/typed { isolated }
 import ../../src/standings
 import ./layout { Shell }
 
@@ -23,6 +24,10 @@ view StandingsScreen() at "/standings" in Shell {
   if @rows.is_empty() {
     <p class="empty">"Finish a race, and you'll see here who wins and whose word is good."</p>
   } else {
-    <data_table.Table table={@table} label="Standings"/>
+    <data_table.Table table={@table} label="Standings">
+      view cell(row, field) {
+        {isolated(@table.cell_text(row, field))}
+      }
+    </data_table.Table>
   }
 }

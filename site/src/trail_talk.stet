@@ -1,4 +1,5 @@
 // The riders' chat, before, during and after a race.
+import ../../share/typed { isolated }
 import ../../src/talk
 
 pub view TrailTalk(race_id: Text) {
@@ -13,7 +14,7 @@ pub view TrailTalk(race_id: Text) {
           <span class="muted">"Nobody has said a word. Nothing here has to be true."</span>
         }
         for line in lines {
-          <p class.mine={line.is_mine}><strong>"{line.name}: "</strong>{line.words}</p>
+          <p class.mine={line.is_mine}><strong>"{isolated(line.name)}: "</strong>{isolated(line.words)}</p>
         }
       }
     </div>
