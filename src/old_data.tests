@@ -6,7 +6,7 @@ import server/members
 import server/private_rows { Private }
 import server/rules
 import server/saved_state
-import server/scenarios { checkpoint, run_command, start }
+import server/scenarios { anonymous, checkpoint, run_command, start }
 import server/store
 import ../share/field { Boast, Entry, Field, Rider, Stall, Tag }
 import ../share/plan { Plan, TurnClock }
@@ -106,8 +106,11 @@ fn finished_game() -> (Game, Int) {
   (played, since)
 }
 
+const refused_today: List<Text> = ["Işık", "IŞIK", "\u{3164}"]
+
 // Three accounts are called Sam, one of which has only been invited. The first hosts race "old".
-// In race "running", Bo is about to take Cricket, and race "finished" has been won.
+// In race "running", Bo is about to take Cricket, and race "finished" has been won. Race "alike" is
+// the same as "running", for accounts whose names would be refused today.
 fn save_old_data() {
   with saved_state.Store = earlier.open(state.store_options) {
     password = members.hash_password("a-password", earlier)
@@ -135,17 +138,26 @@ fn save_old_data() {
         db.names.insert(riders[riders.size - 1], who)
       }
 
+      var alike = List<Text>()
+      for number, name in refused_today {
+        email = "old{number}@example.com"
+        alike.push(copy members.add_account(edit tx, email, password, earlier).id)
+        db.names.insert(alike[number], name)
+      }
+
       case = Case { boasted: 5 }
-      db.strengths.insert("running", Private("running", case.strengths()))
-      db.races.insert("running", EarlierRace {
-        host_id: riders[2],
-        code: "BCDF2346",
-        plan: EarlierPlan { title: "Mail run", trail: case.trail(), clock: :easy },
-        opened: tx.now,
-        entrants: riders.map(id => :person(id)),
-        field: EarlierField.of(case.field()),
-        due: tx.now + 10m,
-      })
+      for (id, code, ids) in [("running", "BCDF2346", copy riders), ("alike", "BCDF2348", alike)] {
+        db.strengths.insert(id, Private(id, case.strengths()))
+        db.races.insert(id, EarlierRace {
+          host_id: ids[2],
+          code,
+          plan: EarlierPlan { title: "Mail run", trail: case.trail(), clock: :easy },
+          opened: tx.now,
+          entrants: ids.map(rider => :person(rider)),
+          field: EarlierField.of(case.field()),
+          due: tx.now + 10m,
+        })
+      }
 
       (won, since) = finished_game() catch _ { panic("its moves are legal") }
       posts = won.field.stalls.map(stall => Post { space: stall.space, horses: 1 })
@@ -192,6 +204,19 @@ test "old accounts that share a name can still sign in, ride, and be invited aga
     _ = mailed_code("sammy", since)
     expect admin.send(Server.people.invite("Sam", "samuel@example.com", :member)) fails e
       and e.message.contains("name is taken")
+  })
+}
+
+test "old accounts whose names now count as the same, or as empty, keep them and finish their race" {
+  play_on_old_data(() => {
+    riders = List.filled_by(3, number => signed_in("old{number}"))
+    expect riders.map(rider => rider.send(Server.account.my_name())) == refused_today
+    trio = Trio { id: "alike", ann: riders[0], bo: riders[1], cy: riders[2] }
+    while not trio.field().is_over() { trio.ride(:one) }
+    expect look(trio.ann, trio.id).riders.map(rider => rider.name) == refused_today
+
+    joining = Server.account.join(each("ışık", "işik"), "new@example.com", "a-password", none)
+    expect anonymous().send(joining) fails e and e.message.contains("name is taken")
   })
 }
 

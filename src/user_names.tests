@@ -45,6 +45,38 @@ test "a visitor is told that a name is taken before any code is mailed, whatever
   })
 }
 
+// What a visitor is told, with and without a code, and then what staff are.
+fn refusals_of(name: Str) -> List<(Int, Text)> {
+  inviting = Server.people.invite(name, "mal@example.com", :member)
+  [
+    post_join(name, "mal"),
+    post_join(name, "mal", code: ask_for_code("Somebody", "mal")),
+    signed_in("admin").post_call(inviting),
+  ].map(reply => (reply.status(), reply.body))
+}
+
+test "Turkish capitals, a curly apostrophe or an invisible character don't make a new name" {
+  play(() => {
+    for number, name in ["Işık", "İpek", "Ann", "O'Neil"] { join_as(name, "p{number}") }
+    name = each("IŞIK", "ipek", "Ann\u{200b}", "O’Neil", "Bo’s stand-in", "Honest Abe\u{200b}")
+    expect refusals_of(name).all(((_, body)) => body.contains(taken))
+    for number, free in ["Isik", "Anna", "D’Arcy"] { join_as(free, "q{number}") }
+  })
+}
+
+test "a name that can't be seen is refused just as an empty one is" {
+  play(() => {
+    empty = anonymous().post(
+      "/_calls/account/join",
+      `{"name": "", "email": "mal@example.com", "password": "a-password", "code": null}`,
+    )
+
+    expect empty.contains("Enter a name of up to 100 characters.")
+    expect refusals_of(each("\u{3164}", " \u{200b}\u{a0}\u{feff} \u{e0100}", "\u{3000}"))
+      == List.filled(3, (empty.status(), empty.body))
+  })
+}
+
 test "of two visitors who use their codes for one name at once, one gets it" {
   play(() => {
     simulate(only: [], () => {
