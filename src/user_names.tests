@@ -179,6 +179,69 @@ test "a name is refused just when it's taken, however people come and go" (steps
   })
 }
 
+// Each row is one letter, in all the ways that it may be typed. No two rows are the same letter.
+const letters: List<List<Text>> = [
+  ["i", "I", "ı", "İ", "I\u{307}", "i\u{307}"],
+  ["í", "Í", "ı\u{301}", "I\u{301}"],
+  ["ị", "Ị", "İ\u{323}"],
+  ["'", "’", "‘"],
+  ["s", "S"],
+  ["ş", "Ş", "s\u{327}"],
+  ["z", "Z"],
+  ["ż", "Ż", "Z\u{307}"],
+  ["a", "A"],
+  ["а", "А"],  // Cyrillic
+]
+
+const unseen: List<Text> = [
+  "",
+  "\u{200b}",
+  "\u{ad}",
+  "\u{34f}",
+  "\u{202e}",
+  "\u{3164}",
+  "\u{fe0f}",
+  "\u{feff}",
+  "\u{e0041}",
+]
+
+// Each pick chooses a letter's spelling, and something invisible to follow each of its characters.
+fn spelled(rows: [Int], picks: [u8]) -> Text {
+  var name = ""
+  for i, row in rows {
+    for char in letters[row][picks[i] % letters[row].size].chars {
+      name.add("{char}{unseen[picks[i] / 8 % unseen.size]}")
+    }
+  }
+
+  name
+}
+
+test "two names are the same just when their letters are, however they're typed" (
+  word: [u8; 3],
+  one_way: [u8; 3],
+  another: [u8; 3],
+) {
+  rows = word.map(pick => Int(pick) % letters.size)
+  for at in 0..rows.size {
+    for row in 0..letters.size {
+      var other = copy rows
+      other[at] = row
+      expect (key(spelled(rows, one_way)) == key(spelled(other, another))) == (other == rows)
+    }
+  }
+}
+
+test "every invisible character counts for nothing" {
+  ranges = unicode.property_ranges("Default_Ignorable_Code_Point") else panic("Unicode has that")
+  for range in ranges.chunks(2) {
+    for code in range[0]..=range[1] {
+      char = Char.of(code) else panic("it's a character")
+      expect key("{char} A{char}nn {char} Lee{char}") == key("Ann Lee")
+    }
+  }
+}
+
 test "a visitor whose name is taken keeps what they typed, with or without a code" with test_tabs {
   play(() => {
     join_as("Sam", "sam")
