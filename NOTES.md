@@ -90,7 +90,11 @@ for them, and the swap is refused without a choice. It's also refused with one, 
 
 ## Other rules that a player would notice
 - Names are compared without regard to capitals, in any alphabet, or to spaces at the ends, and a run
-  of spaces of any kind counts as one. Accents count. A name is shown as it was typed.
+  of spaces of any kind counts as one. The letters i, I, ı and İ are one, but other accents count.
+  ’ and ‘ are the straight apostrophe. Invisible characters, which Unicode calls default-ignorable,
+  count for nothing, and a name with only those and spaces is refused as an empty one is.
+- A name is shown as it was typed, apart from rule 19. An account keeps its name, even if that now
+  counts as another's, or as empty.
 - A visitor is told that a name is taken before a code is mailed, whatever their address. Asking for
   a code doesn't hold the name. If it has gone when they use the code, they can choose another and
   use the same code.

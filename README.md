@@ -57,7 +57,7 @@ Several of them depend on who held the reins at the time. That a handover works,
 - **Stakes.** In a staked race, each boast that's taken is settled once, by the table, in the same change as the swap and its choice. No other boast changes a strength. Each of its two riders gets one outcome, with what their own horse really gained or lost, and that's never changed or removed.
 
 ## What's checked on every change
-These aren't proved, but a change that would break one isn't saved: no horse is in a race twice, a trail's posts are between its ends, a race that has started has its strengths, only a race's riders talk in it, and only staff set someone else's name.
+These aren't proved, but a change that would break one isn't saved: no horse is in a race twice, a trail's posts are between its ends, a race that has started has its strengths, only a race's riders talk in it, no account is given a name that's wholly invisible, and only staff set someone else's name.
 
 ## What's only tested
 The page, including that a new race begins as Staked and where a private line is shown, that the lots are fair, how well the hired riders play, that the server does move when a deadline comes, the rest of invitations and rematches, the list of races, the standings, whether the story and the posts show a boast as a person's or their stand-in's, and that strangers and admins can't see a race by any other route. The tests include stale screens, simultaneous calls, lost replies and crashes.
@@ -68,7 +68,7 @@ src/model.tests plays random races on the server and on a plain model, and compa
 - share/ has what both sides know, such as the costs and the open state of a race. src/ is the server, and src/access.stet says who may do what. site/ is the page, which starts in site/src/app.stet.
 - Of Stet's parts, the page uses the look, data_table, drafts, dialog, toasts, menus, relative_time, avatar and icons. It leaves zoomable, since the map redraws with shorter rows on a phone, sortable, since a post's place is a space on the map and not a position in a list, and shortcuts, since one stray key would make a move that can't be undone. The stakes aren't drawn as a table, since each choice's terms go beside its button. The boasts are a data_table, but with two-line rows from site/styles/race.css, since its own cards take eight lines each.
 - Staff can invite members and disable them. Admins also give roles, and can demote or disable each other.
-- A new account needs a name that nobody else has. Accounts from before that rule keep their names, shared or not, and each admin that the server adds is called "Admin". Letters that only look alike aren't caught, such as a Cyrillic "а" for a Latin one, and nor are a curly apostrophe or an invisible character. Any visitor can find out whether a name is taken.
+- A new account needs a name that nobody else has. Capitals, the dot on a Turkish i, a curly apostrophe and invisible characters don't make a name different. Older accounts keep their names, even if those are shared or invisible, and each admin that the server adds is called "Admin". Other look-alikes aren't caught, so a name with a Cyrillic "А" can pass for one with a Latin "A". Any visitor can find out whether a name is taken.
 - The countdown is checked against the server's clock as it appears, and then every five seconds. It can be off until the connection has been good, and the device's clock left alone, for 15 seconds. After that it's within two seconds of the real time left. The deadline itself is always the server's.
 - Races are kept for good, in memory and on disk, which suits a circle of friends and not a large public site. A host may start 100 races in any 24 hours, so someone with many accounts is only slowed, and could still fill the store.
 

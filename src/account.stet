@@ -21,6 +21,11 @@ pub fn rider_name(db: State, entrant: Entrant) -> Text {
 }
 
 pub fn check_name_is_free(db: State, name: Str) {
+  // `UserName` can't rule this out, since accounts that an earlier release saved have such names.
+  if user_names.key(name).is_empty() {
+    fail error.with_field(error.bad_request("Enter a name of up to 100 characters."), "name")
+  }
+
   if user_names.is_reserved(name)
       or db.names.count_by(it => it.name_key, user_names.key(name)) > 0 {
     fail error.with_field(error.bad_request("That name is taken. Try adding an initial."), "name")

@@ -114,6 +114,13 @@ pub State is saved_state.Stored {
     kept_names = tx.keeps_rule("no account is given a name that's taken", were_free)
     proved require kept_names
 
+    are_visible = names.all_changes(before.names, (_, old_name, new_name) => {
+      name = new_name else return true
+      not user_names.key(name).is_empty() or old_name.map(was => user_names.key(was)) == ""
+    })
+
+    tx.guard_rule("no account is given a name that can't be seen", are_visible)
+
     own_words = remarks.all_changes(before.remarks, (key, _, new_remark) => {
       remark = new_remark else return true
       remark.author_id == tx.user_id and races.get(key.0)?.seat_of(tx.user_id) is not none

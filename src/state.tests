@@ -97,6 +97,15 @@ test "no account is given a name that's taken" {
   expect is_allowed("cy", role: admin, current => current.names.put("cy", "Admin"))
 }
 
+test "no account is given a name that can't be seen, but an old one may keep it" {
+  expect broken_rule("cy", current => current.names.put("cy", "\u{3164}"))
+    == "no account is given a name that can't be seen"
+
+  var named = sample_state()
+  named.names.put("cy", "\u{3164}")
+  expect broken_rule("cy", before: named, current => current.names.put("cy", "\u{3164} ")) is none
+}
+
 test "only its riders talk in a race, each in their own name" {
   expect is_allowed("bo", current => current.remarks.put(("1", "a"), Remark {
     author_id: "bo",

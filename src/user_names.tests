@@ -66,13 +66,11 @@ test "Turkish capitals, a curly apostrophe or an invisible character don't make 
 
 test "a name that can't be seen is refused just as an empty one is" {
   play(() => {
-    empty = anonymous().post(
-      "/_calls/account/join",
-      `{"name": "", "email": "mal@example.com", "password": "a-password", "code": null}`,
-    )
-
+    // These two don't fit `UserName`, so they're sent by hand.
+    form = `{"name": "NAME", "email": "mal@example.com", "password": "a-password", "code": null}`
+    empty = anonymous().post("/_calls/account/join", form.replace("NAME", each("", "\u{3000}")))
     expect empty.contains("Enter a name of up to 100 characters.")
-    expect refusals_of(each("\u{3164}", " \u{200b}\u{a0}\u{feff} \u{e0100}", "\u{3000}"))
+    expect refusals_of(each("\u{3164}", " \u{200b}\u{a0}\u{feff} \u{e0100}"))
       == List.filled(3, (empty.status(), empty.body))
   })
 }
