@@ -6,6 +6,8 @@ import ../share/plan { Plan }
 import ../share/riders { Entrant }
 import ../share/trail { Post, Trail }
 import ./game { Strengths }
+import ./hands
+import ./lots { Lots }
 import ./stakes { Setup, biscuit, cricket, juniper, pepper, play_staged, thunder }
 
 // Ann or her stand-in leaves Pepper with a boast, and Cy takes her and may judge it.
@@ -95,4 +97,46 @@ test "a stand-in's good record doesn't clear the person who left a horse" with s
     before_handover: earlier_boast(2, :foul) + leaving_cricket(5, 10),
     after_handover: earlier_boast(7, verdict) + earlier_boast(9, verdict),
   }.expect_abe_to_ride(biscuit)
+}
+
+fn record_of(verdicts: [Verdict]) -> List<Entry> {
+  verdicts.flat_map(verdict => earlier_boast(1, verdict))
+}
+
+// A hand weighs a boast when they swap, when they trust or call, and when they choose where to
+// stop.
+test "a hand moves just as if a boast's maker were the only one to have had that saddle" (
+  persons: List<Verdict>,
+  stand_ins: List<Verdict>,
+  is_persons_boast: Bool,
+  is_staked: Bool,
+  seed: Int,
+) {
+  left = leaving_cricket(5, 10)
+  makers_log = record_of(if is_persons_boast { persons } else { stand_ins }) + left
+  visit = Visit {
+    length: 30,
+    space: 10,
+    left_in: 5,
+    round: 8,
+    strength: 0,
+    before_handover: if is_persons_boast { copy makers_log } else { record_of(persons) },
+    after_handover: if is_persons_boast { record_of(stand_ins) } else { copy makers_log },
+  }
+
+  var shared = visit.setup(["ann", "bo", "cy"])
+  shared.field.is_staked = is_staked
+  var alone = copy shared
+  (alone.entrants[0], alone.field.log) = (:person("ann"), makers_log)
+  for space in 7..=10 {
+    for strength in 0..=18 {
+      moves = [copy shared, copy alone].map(race => {
+        var field = copy race.field, lots = Lots("{seed} {strength}")
+        field.riders[1].space = space
+        hands.choose(field, race.entrants, strength, strength, 5, edit lots)
+      })
+
+      expect moves[0] == moves[1]
+    }
+  }
 }
