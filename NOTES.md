@@ -38,6 +38,8 @@
     bluffer.
 19. Nothing that a person types changes the order of the words and numbers around it, whenever it
     was saved. Characters that only steer direction are left out of what's shown.
+20. A person and their stand-in each answer only for their own boasts. Whatever a hired rider or a
+    stand-in makes of a boast goes by the record of whoever made it.
 
 ## Stakes
 Whoever takes a horse with a boast, in a staked race, chooses as part of the swap. Nothing is chosen
@@ -61,8 +63,8 @@ for them, and the swap is refused without a choice. It's also refused with one, 
 - The host of a staked lobby with two riders or more is told if every post has a horse for each, since
   few boasts will be tested. They can still start.
 - A hired rider or a stand-in calls 10 times in 100, and 3 more for each point of the boast. It's 25
-  more if the boaster has more foul verdicts than honest ones, where a person and their stand-in each
-  have their own record. In a staked race their lies are two to five off the truth.
+  more if the boaster has more foul verdicts than honest ones. In a staked race their lies are two
+  to five off the truth.
 
 ## The boasts, at the finish
 - Every race that's been won lists its boasts under the winner and the rematch button, oldest first,

@@ -22,7 +22,7 @@ Several of them depend on who held the reins at the time. That a handover works,
 - **A swap** works just when that horse is waiting at the rider's space, they haven't swapped this turn, the race is on, and it comes with a choice if and only if that horse has a staked boast. It leaves their horse there with their boast, and never gives a horse two riders.
 - **A stake** is paid by the table in NOTES.md, going by what the horse was really left with, and changes no third horse. Taking someone's word costs nobody anything, and nor does a boaster lose by the exact truth.
 - **A ride, a swap or a verdict that you send** is accepted just when it's legal, it's your turn, and your screen showed that turn. So the limit on starts never stops a running race. The pace, the horse, the boast, the choice or the verdict that's saved is the one that you sent.
-- **A hired rider or a stand-in** chooses only legal moves, and judges a boast by what the horse had before any stake. They never cry foul on one that was within one, and see through any other unless the horse has rested to 18 and they can't tell. In a staked race, their own boast is the truth or two to five off it (src/hands.stet). How readily they call is only tested.
+- **A hired rider or a stand-in** chooses only legal moves, and judges a boast by what the horse had before any stake. They never cry foul on one that was within one, and see through any other unless the horse has rested to 18 and they can't tell. In a staked race, their own boast is the truth or two to five off it (src/hands.stet). How readily they call, and whose record they go by, is only tested.
 
 **Gathering** (src/hosting.stet, src/rematch.stet)
 - **Removing a person** leaves them out of the race and changes its invitation, even if they had just left.
@@ -60,9 +60,9 @@ Several of them depend on who held the reins at the time. That a handover works,
 These aren't proved, but a change that would break one isn't saved: no horse is in a race twice, a trail's posts are between its ends, a race that has started has its strengths, only a race's riders talk in it, no account is given a name that's wholly invisible, and only staff set someone else's name.
 
 ## What's only tested
-The page, including that a new race begins as Staked and where a private line is shown, that the lots are fair, how well the hired riders play, that the server does move when a deadline comes, the rest of invitations and rematches, the list of races, the standings, whether the story and the posts show a boast as a person's or their stand-in's, and that strangers and admins can't see a race by any other route. The tests include stale screens, simultaneous calls, lost replies and crashes.
+The page, including the countdown, the tab's title, that nothing typed reorders the words around it, that a new race begins as Staked and where a private line is shown, that the lots are fair, how well the hired riders play, that the server does move when a deadline comes, the rest of invitations and rematches, the list of races, the standings, whether the story and the posts show a boast as a person's or their stand-in's, and that strangers and admins can't see a race by any other route. The tests include stale screens, simultaneous calls, lost replies and crashes.
 
-src/model.tests plays random races on the server and on a plain model, and compares what every rider sees after each step, and their list of boasts at the finish, in both kinds of race. src/stakes.tests has the cases of a stake, with exact strengths, and src/boast_list.tests has those of the list. Stet's own request search never gets a swap or a verdict saved, and says so in each report, since it replays old requests and every race is dealt afresh. So the model's test is the search for those.
+src/model.tests plays random races on the server and on a plain model, and compares what every rider sees after each step, and their list of boasts at the finish, in both kinds of race. src/stakes.tests has the cases of a stake, with exact strengths, and src/boast_list.tests has those of the list. A scene's page shares the server's clock and can't see where a letter is drawn, so slow/in_chromium.py tries those two on the built server. Stet's own request search never gets a swap or a verdict saved, and says so in each report, since it replays old requests and every race is dealt afresh. So the model's test is the search for those.
 
 ## Finding your way
 - share/ has what both sides know, such as the costs and the open state of a race. src/ is the server, and src/access.stet says who may do what. site/ is the page, which starts in site/src/app.stet.

@@ -104,13 +104,6 @@ pub fn Field.last_left(self, horse: Horse, before: Int) -> Int {
     else panic("every boast is in the log")
 }
 
-// How many of the boasts from this seat have been given this verdict.
-pub fn Field.verdicts_on(self, seat: Int, verdict: Verdict) -> Int {
-  @log.count(
-    entry => entry.deed is :judged(boaster, _, given) and boaster == seat and given == verdict
-  )
-}
-
 pub fn Field.record(edit self, take deed: Deed) {
   @log.push(Entry { round: @round, seat: @seat(), deed })
 }

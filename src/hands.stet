@@ -2,7 +2,7 @@
 // own horse, which is just what a person in their saddle would know.
 import ../share/boasts
 import ../share/field { Boast, Choice, Field, Stall }
-import ../share/horses { Pace, Strength, can_manage, cost, rested }
+import ../share/horses { Horse, Pace, Strength, can_manage, cost, rested }
 import ../share/reputation
 import ../share/riders { Entrant }
 import ../share/stakes
@@ -56,35 +56,40 @@ pub fn choose(
   could_use_more = strength < 3 * (field.finish - field.rider().space - 1)
   if not field.has_swapped
       and could_use_more
-      and best_stall(field, field.rider().space) is some(stall)
-      and guess(field, stall) > strength + 1 {
+      and best_stall(field, entrants, field.rider().space) is some(stall)
+      and guess(field, entrants, stall) > strength + 1 {
     boast = make_boast(strength, candor, field.is_staked, edit lots)
     return :swap(stall.horse, boast, trust_or_call(field, entrants, stall, edit lots))
   }
 
-  :ride(best_pace(field, strength))
+  :ride(best_pace(field, entrants, strength))
 }
 
-fn best_stall(field: Field, space: Int) -> Stall? {
-  field.stalls.filter(stall => stall.space == space).max_by(stall => guess(field, stall))
+fn best_stall(field: Field, entrants: [Entrant], space: Int) -> Stall? {
+  field.stalls.filter(stall => stall.space == space).max_by(stall => guess(field, entrants, stall))
 }
 
 // A waiting horse's likely strength. A boast is half believed, unless its maker has a bad name.
-fn guess(field: Field, stall: Stall) -> Int {
+fn guess(field: Field, entrants: [Entrant], stall: Stall) -> Int {
   (least, most) = field.unridden_range()
   tag = stall.tag else return (least + most) / 2
   if_spent = rested(2, field.round - tag.round)
-  is_known_liar = field.verdicts_on(tag.seat, :foul) > field.verdicts_on(tag.seat, :honest)
-  if is_known_liar { if_spent } else { (if_spent + field.promised(tag)) / 2 }
+  if was_left_by_a_liar(field, entrants, stall.horse) { return if_spent }
+  (if_spent + field.promised(tag)) / 2
+}
+
+// This goes by whoever held the reins then, since a person and their stand-in each have a record.
+fn was_left_by_a_liar(field: Field, entrants: [Entrant], horse: Horse) -> Bool {
+  left_at = field.last_left(horse, field.log.size)
+  seat = field.log[left_at].seat
+  record = reputation.of(field, seat, entrants[seat], entrants[seat].as_of(left_at))
+  record.foul > record.honest
 }
 
 fn trust_or_call(field: Field, entrants: [Entrant], stall: Stall, edit lots: Lots) -> Choice? {
   if not field.is_staked { return none }
   tag = try stall.tag
-  entrant = entrants[tag.seat]
-  boaster = entrant.as_of(field.last_left(stall.horse, field.log.size))
-  record = reputation.of(field, tag.seat, entrant, boaster)
-  chance = chance_of_calling(tag.boast.strength, record.foul > record.honest)
+  chance = chance_of_calling(tag.boast.strength, was_left_by_a_liar(field, entrants, stall.horse))
   if lots.below(100) < chance { :call } else { :trust }
 }
 
@@ -112,12 +117,12 @@ fn make_boast(strength: Strength, candor: Int, is_staked: Bool, edit lots: Lots)
 
 // Weighs the ground that each pace covers against the strength that the rider will have next turn,
 // on this horse or one from the post where it stops. The faster pace wins a tie.
-fn best_pace(field: Field, strength: Strength) -> Pace {
+fn best_pace(field: Field, entrants: [Entrant], strength: Strength) -> Pace {
   here = field.rider().space
   paces = Pace.all.filter(pace => can_manage(pace, strength) and here + pace.spaces <= field.finish)
   best = paces.max_by(pace => {
     (there, left) = (here + pace.spaces, strength - cost(pace, strength))
-    fresh = best_stall(field, there).map(stall => guess(field, stall)) else 0
+    fresh = best_stall(field, entrants, there).map(stall => guess(field, entrants, stall)) else 0
     (there == field.finish, 3 * pace.spaces + max(left, fresh), pace.spaces)
   })
 
