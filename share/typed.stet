@@ -26,11 +26,8 @@ fn ends_paragraph(char: Char) -> Bool {
 
 // The blocks that Unicode sets aside for such alphabets and their digits.
 fn is_right_to_left(char: Char) -> Bool {
-  char is '\u{590}'..='\u{8ff}'
-    | '\u{fb1d}'..='\u{fdff}'
-    | '\u{fe70}'..='\u{fefe}'
-    | '\u{10800}'..='\u{10fff}'
-    | '\u{1e800}'..='\u{1efff}'
+  char is '\u{590}'..='\u{8ff}' | '\u{fb1d}'..='\u{fdff}' | '\u{fe70}'..='\u{fefe}'
+    | '\u{10800}'..='\u{10fff}' | '\u{1e800}'..='\u{1efff}'
 }
 
 expect isolated("D’Arcy 2 👩\u{200d}👧") == "D’Arcy 2 👩\u{200d}👧"

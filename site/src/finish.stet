@@ -34,7 +34,11 @@ pub view Finish(race: RaceView, field: Field, winner: Int) {
       }
     >
       <Icon name={icons.rotate_ccw}/>
-      if race.rematch_host is some(host) { "Go to {isolated(host)}'s rematch" } else { "Ride again" }
+      if race.rematch_host is some(host) {
+        "Go to {isolated(host)}'s rematch"
+      } else {
+        "Ride again"
+      }
     </button>
   </div>
 }

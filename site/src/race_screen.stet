@@ -30,11 +30,7 @@ view Racing(race: RaceView, field: Field) {
   live title = isolated(race.plan.title)
 
   <title>
-    if @is_riding and field.seat() == race.my_seat {
-      "Your turn · {@title}"
-    } else {
-      {@title}
-    }
+    if @is_riding and field.seat() == race.my_seat { "Your turn · {@title}" } else { {@title} }
   </title>
   <header>
     <hgroup>

@@ -25,9 +25,7 @@ view StandingsScreen() at "/standings" in Shell {
     <p class="empty">"Finish a race, and you'll see here who wins and whose word is good."</p>
   } else {
     <data_table.Table table={@table} label="Standings">
-      view cell(row, field) {
-        {isolated(@table.cell_text(row, field))}
-      }
+      view cell(row, field) { {isolated(@table.cell_text(row, field))} }
     </data_table.Table>
   }
 }

@@ -14,7 +14,9 @@ pub view TrailTalk(race_id: Text) {
           <span class="muted">"Nobody has said a word. Nothing here has to be true."</span>
         }
         for line in lines {
-          <p class.mine={line.is_mine}><strong>"{isolated(line.name)}: "</strong>{isolated(line.words)}</p>
+          <p class.mine={line.is_mine}>
+            <strong>"{isolated(line.name)}: "</strong>{isolated(line.words)}
+          </p>
         }
       }
     </div>
