@@ -106,6 +106,20 @@ def check_clocks():
     time.sleep(15)
     check_each("that has been put right")
 
+    def delay_replies(ms):
+        network = dict(offline=False, latency=ms, downloadThroughput=-1, uploadThroughput=-1)
+        for tab in tabs.values():
+            command("Network.enable", tab.session)
+            command("Network.emulateNetworkConditions", tab.session, **network)
+
+    delay_replies(8000)
+    tabs["fast"].run("clockError = 120000")
+    tabs["slow"].run("clockError = -120000")
+    time.sleep(20)
+    delay_replies(0)
+    time.sleep(15)
+    check_each("whose clock went wrong while every reply was late")
+
 
 # An element's characters as they're drawn, from left to right on each line.
 DRAWN = """[...document.querySelectorAll(%r)].map(element => {
