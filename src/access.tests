@@ -6,14 +6,15 @@ import server/two_worlds
 import ../share/field { Boast, Turn }
 import ../share/plan { Plan }
 import ./account { joined, signed_in }
-import ./hosting { gather, look }
+import ./entering
+import ./hosting
 import ./main { play }
 import ./people { invited }
 import ./race { sample_plan }
-import ./riding { Duel, start_duel }
-import ./talk
 import ./rematch
-import ./entering
+import ./riding
+import ./scenes/races { Duel, gather, look, start_duel }
+import ./talk
 
 // This fails if a user can see or change what's another's, or use what's only for staff. It finds
 // each export by itself. What the app is meant to share is listed here.

@@ -8,21 +8,14 @@ import ../share/riders { Entrant }
 import ../share/trail { Post, Trail }
 import ./account { joined }
 import ./game { Strengths }
-import ./hosting { gather, look }
+import ./hosting
 import ./main { play }
-import ./riding { Duel, shows }
+import ./riding
+import ./scenes/pages { best_in, rows_in, shows }
+import ./scenes/races { Duel, gather, look }
 import ./stakes { Case, Setup, biscuit, cricket, juniper, pepper, play_case, play_staged }
 
 with scenarios
-
-// Each row's cells, with commas between them.
-pub fn rows_in(tab: BrowserTab) -> List<Text> {
-  cells = tab.texts(css(".boast-list tbody td"))
-  if cells.is_empty() { return [] }
-  cells.chunks(cells.size / tab.count(css(".boast-list tbody tr"))).map(row => row.join(", "))
-}
-
-pub fn best_in(tab: BrowserTab) -> Text? { copy tab.texts(css(".best-bluffer")).first() }
 
 // The start of a staked race. The first rider is on Biscuit and the second on Cricket, Juniper
 // waits on space 2, and Pepper on space 4.

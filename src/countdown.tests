@@ -5,10 +5,10 @@ import test_tabs { BrowserTab, css }
 import server/scenarios { TestClient, move_clock, wait }
 import ../share/plan { Plan }
 import ./account { joined }
-import ./hosting { gather, look }
+import ./hosting
 import ./main { play }
 import ./race { sample_plan }
-import ./riding { Duel, start_duel }
+import ./scenes/races { Duel, gather, look, start_duel }
 import ./watching
 
 with scenarios, test_tabs

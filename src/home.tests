@@ -3,11 +3,10 @@ import test_tabs { css, open_tab }
 import server/scenarios { TestClient, becomes_true, wait }
 import ../share/plan { Plan }
 import ./account { join_by_form, joined }
-import ./hosting { gather, look }
 import ./main { play }
 import ./race { sample_plan }
 import ./rematch
-import ./riding { Duel, start_duel }
+import ./scenes/races { Duel, gather, look, start_duel }
 import ./talk
 
 with scenarios

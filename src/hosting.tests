@@ -7,20 +7,11 @@ import ./entering
 import ./home
 import ./main { play }
 import ./race { sample_plan }
-import ./watching { RaceView }
 import ./rematch
+import ./scenes/races { gather, look }
+import ./watching { RaceView }
 
 with scenarios
-
-pub fn look(rider: TestClient, id: Str) -> RaceView { rider.send(Server.watching.race(id)) }
-
-// Opens a race that `guests` then join, and returns its id.
-pub fn gather(host: TestClient, guests: [TestClient], plan: Plan = sample_plan()) -> Text {
-  id = host.send(Server.hosting.open(plan))
-  code = look(host, id).code
-  for guest in guests { _ = guest.send(Server.entering.join(code)) }
-  id
-}
 
 fn names(rider: TestClient, id: Str) -> List<Text> { look(rider, id).riders.map(it => it.name) }
 

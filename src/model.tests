@@ -1,7 +1,6 @@
 // Plays whole races at random, on the real server and on a plain model of NOTES.md, and compares
 // what every rider is shown after each step. The request search can't get as far as a swap, since
 // it replays old requests and every race is dealt afresh. This one looks before it moves.
-import json { Json }
 import random { Rng }
 import server/scenarios { TestClient, kill, start, stored_rows, wait }
 import ../share/field { Boast, Choice, Deed, Entry, Field, Rider, Stall, Tag, Turn, Verdict }
@@ -12,10 +11,11 @@ import ../share/riders { Seat }
 import ../share/stakes { Outcome }
 import ../share/trail { Post, Trail }
 import ./account { joined }
-import ./hosting { gather, look }
+import ./hosting
 import ./main { play }
 import ./moves { Move }
 import ./riding
+import ./scenes/races { gather, look, saved_strengths }
 import ./standings
 
 // ## The model, which calls none of the server's code
@@ -236,15 +236,6 @@ fn Trial.start(people: [TestClient], stranger: TestClient, boasts: Boasts, edit 
   }
 
   Trial { id, model, people, reins, stranger }
-}
-
-data SavedStrengths { owner: Text, row: List<Int> }
-SavedStrengths is Json
-
-// No call shows these, so they're read from the server's disk.
-pub fn saved_strengths(id: Str) -> List<Int> {
-  stored = stored_rows("strengths").first_where(it => it.key == id) else panic("it was dealt")
-  json.decode<SavedStrengths>(stored.value).row
 }
 
 fn Trial.field(self) -> Field { look(@people[0], @id).field else panic("it has started") }

@@ -9,21 +9,21 @@ import server/saved_state
 import server/scenarios { anonymous, checkpoint, run_command, start }
 import server/store
 import ../share/field { Boast, Entry, Field, Rider, Stall, Tag }
+import ../share/horses
 import ../share/plan { Plan, TurnClock }
 import ../share/riders { Entrant }
 import ../share/trail { Post, Trail }
 import ./account { mailed_code, signed_in }
-import ./boast_list { best_in, rows_in }
-import ./hosting { look }
-import ./main { settings_for_scenes }
 import ./game { Game, Strengths }
-import ./race
-import ./stakes { Case, Trio, biscuit, cricket, juniper, pepper, thunder }
-import ./riding { Duel }
-import ./state
+import ./hosting
+import ./main { settings_for_scenes }
 import ./people
+import ./race
 import ./rematch
-import ../share/horses
+import ./scenes/pages { best_in, rows_in }
+import ./scenes/races { Duel, look }
+import ./stakes { Case, Trio, biscuit, cricket, juniper, pepper, thunder }
+import ./state
 
 with scenarios
 

@@ -3,7 +3,6 @@ import server/scenarios { wait }
 import ../share/field { Boast, Deed, Entry, Field, Rider, Stall, Tag, Verdict }
 import ../share/horses { Horse, Strength, herd_size }
 import ../share/plan { Plan }
-import ../share/riders { Entrant }
 import ../share/trail { Post, Trail }
 import ./game { Strengths }
 import ./hands

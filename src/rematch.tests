@@ -3,9 +3,9 @@ import test_tabs
 import server/scenarios { wait }
 import ../share/names
 import ./account { joined }
-import ./hosting { gather, look }
 import ./main { play }
-import ./riding { shows, start_duel }
+import ./scenes/pages { shows }
+import ./scenes/races { gather, look, start_duel }
 
 with scenarios
 

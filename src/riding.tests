@@ -7,75 +7,16 @@ import ../share/plan { Plan }
 import ../share/trail { Post, Trail }
 import ./account { joined, signed_in }
 import ./entering
-import ./hosting { gather, look }
+import ./hosting
 import ./main { play }
 import ./race { sample_plan }
 import ./rematch
+import ./scenes/pages { shows }
+import ./scenes/races { Duel, gather, look, start_duel }
 import ./talk
 import ./watching
 
 with scenarios
-
-// Ann's and Bo's race. The riding order is drawn by lot, so scenes go by that and not by name.
-pub data Duel { id: Text, first: TestClient, second: TestClient }
-
-pub fn start_duel(plan: Plan = sample_plan()) -> Duel {
-  Duel.start(joined("ann"), joined("bo"), plan)
-}
-
-pub fn Duel.start(ann: TestClient, bo: TestClient, plan: Plan) -> Duel {
-  id = gather(ann, [bo], plan: plan)
-  ann.send(Server.hosting.start(id))
-  if look(ann, id).my_seat == 0 {
-    Duel { id, first: ann, second: bo }
-  } else {
-    Duel { id, first: bo, second: ann }
-  }
-}
-
-pub fn Duel.field(self) -> Field { look(@first, @id).field else panic("it has started") }
-
-pub fn Duel.strength(self, rider: TestClient) -> Int {
-  look(rider, @id).my_strength else panic("they're riding")
-}
-
-fn Duel.mover(self) -> TestClient {
-  if @field().seat() == 0 { @first } else { @second }
-}
-
-// Each pace is for whoever's turn it is by then.
-pub fn Duel.ride(self, paces: [Pace]) {
-  for pace in paces {
-    @mover().send(Server.riding.ride(@id, @field().turn(), pace))
-  }
-}
-
-// Plays a new race on the sample trail to its end.
-pub fn Duel.win_for(self, seat: Int) {
-  while not @field().is_over() {
-    field = @field()
-    @ride([if field.seat() == seat and field.round <= 3 { :two } else { :one }])
-  }
-}
-
-pub fn Duel.name_of(self, rider: TestClient) -> Text {
-  seen = look(rider, @id)
-  seen.riders[seen.my_seat].name
-}
-
-pub fn Duel.swap(self, horse: Horse, boast: Boast, choice: Choice? = none) {
-  @mover().send(Server.riding.swap(@id, @field().turn(), horse, boast, choice: choice))
-}
-
-// In a new race on the sample trail, the first rider leaves their horse with these words. The
-// second takes it in round 3, calling the bluff if it's staked, and may now judge the boast.
-pub fn Duel.trade_boasts(self, words: Str) {
-  horse = @field().riders[0].horse
-  @ride([:two, :one, :one])
-  @swap(@field().stalls[0].horse, Boast { strength: 18, words })
-  @ride([:one])
-  @swap(horse, Boast { strength: 18 }, choice: if @field().is_staked { :call } else { none })
-}
 
 test "a race needs two riders, and can't be joined, left or changed once it has started" {
   play(() => {
@@ -218,12 +159,6 @@ test "the first to the end wins, and nobody moves after that" {
 }
 
 // ## Through the page
-
-pub fn Duel.tab(self, rider: TestClient) -> BrowserTab { rider.open_tab("/races/{@id}") }
-
-pub fn shows(tab: BrowserTab, selector: Str, texts: [Str]) -> Bool {
-  becomes_true(5s, () => tab.texts(css(selector)) == texts.map(text => Text(text)))
-}
 
 test "each rider sees their own strength, whose turn it is, and where everyone stands"
     with test_tabs {

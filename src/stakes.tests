@@ -14,11 +14,10 @@ import ../share/riders { Entrant }
 import ../share/trail { Post, Trail }
 import ./account { signed_in }
 import ./game { Strengths }
-import ./hosting { look }
 import ./main { settings_for_scenes }
-import ./model { saved_strengths }
 import ./race { Race }
 import ./riding
+import ./scenes/races { look, saved_strengths }
 import ./standings
 import ./state
 import ./watching

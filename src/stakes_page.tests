@@ -7,7 +7,8 @@ import ../share/plan { Plan }
 import ./account { joined }
 import ./main { play }
 import ./race { sample_plan }
-import ./riding { Duel, shows }
+import ./scenes/pages { shows }
+import ./scenes/races { Duel }
 import ./stakes { Case, Trio, play_case }
 
 with scenarios

@@ -2,9 +2,10 @@ import test_tabs { css }
 import server/scenarios { wait }
 import ../share/field { Boast }
 import ./account { joined }
-import ./hosting { gather }
+import ./hosting
 import ./main { play }
-import ./riding { start_duel }
+import ./riding
+import ./scenes/races { gather, start_duel }
 
 with scenarios
 

@@ -3,13 +3,13 @@ import tasks
 import test_tabs { css }
 import time
 import server/scenarios { TestClient, checkpoint, kill, start, wait }
+import ../share/plan { Plan }
 import ./account { joined }
-import ./hosting { gather, look }
+import ./hosting
 import ./main { play }
 import ./race { sample_plan }
 import ./rematch
-import ./riding { Duel }
-import ../share/plan { Plan }
+import ./scenes/races { Duel, gather, look }
 
 with scenarios
 

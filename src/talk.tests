@@ -1,9 +1,10 @@
 import test_tabs
 import server/scenarios
 import ./account { joined }
-import ./hosting { gather }
+import ./hosting
 import ./main { play }
-import ./riding { shows }
+import ./scenes/pages { shows }
+import ./scenes/races { gather }
 
 with scenarios
 

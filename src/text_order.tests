@@ -8,13 +8,12 @@ import ../share/names
 import ../share/plan { Plan }
 import ../share/riders { Entrant }
 import ./account { joined, signed_in }
-import ./boast_list { rows_in }
-import ./hosting { gather, look }
 import ./main { play }
 import ./race { sample_plan }
-import ./people
 import ./rematch
-import ./riding { Duel }
+import ./riding
+import ./scenes/pages { rows_in }
+import ./scenes/races { Duel, gather, look }
 import ./talk
 import ./user_names { join_as }
 

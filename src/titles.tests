@@ -3,11 +3,11 @@ import test_tabs { BrowserTab, open_tab }
 import server/scenarios { TestClient, becomes_true, checkpoint, wait }
 import ../share/plan { Plan }
 import ./account { joined, mailed_code, sign_in_by_form, signed_in }
-import ./hosting { gather, look }
 import ./main { play }
 import ./people { invited }
 import ./race { sample_plan }
-import ./riding { Duel }
+import ./riding
+import ./scenes/races { Duel, gather, look }
 
 with scenarios, test_tabs
 

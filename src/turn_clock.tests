@@ -2,9 +2,10 @@ import server/scenarios { kill, start, wait }
 import ../share/field { Boast }
 import ../share/riders { Hand }
 import ./account { joined }
-import ./hosting { gather, look }
+import ./hosting
 import ./main { play }
-import ./riding { start_duel }
+import ./riding
+import ./scenes/races { gather, look, start_duel }
 
 with scenarios
 
