@@ -13,7 +13,7 @@ import ./people { invited }
 import ./race { sample_plan }
 import ./rematch
 import ./riding
-import ./scenes/races { Duel, gather, look, start_duel }
+import ./scenes/races { LiveRace, gather, look, start_duel }
 import ./talk
 
 // This fails if a user can see or change what's another's, or use what's only for staff. It finds
@@ -46,13 +46,13 @@ test "only staff can tell what a member's email address is" with scenarios {
     bo.send(Server.hosting.hire(id, :abe))
     bo.send(Server.hosting.remove(id, :hired(:abe)))
     cy = joined("cy")
-    duel = Duel.start(bo, cy, sample_plan())
+    duel = LiveRace.start([bo, cy])
     duel.win_for(0)
     _ = bo.send(Server.rematch.ride_again(duel.id))
 
     // The seats are drawn by lot, so Bo may have to try again to be the one who judges.
-    var bluff = Duel.start(bo, cy, sample_plan())
-    while look(bo, bluff.id).my_seat != 1 { bluff = Duel.start(bo, cy, sample_plan()) }
+    var bluff = LiveRace.start([bo, cy])
+    while look(bo, bluff.id).my_seat != 1 { bluff = LiveRace.start([bo, cy]) }
     bluff.trade_boasts("says cy")
     bo.send(Server.riding.judge(bluff.id, bluff.field().turn(), :foul))
     bo.send(Server.riding.hand_over(bluff.id))
@@ -63,11 +63,11 @@ test "nobody outside a race can tell what its riders do or say, not even an admi
   set_time_limit(5m)
   two_worlds.run(play, worlds => {
     (duel, mal) = (start_duel(plan: Plan { ..sample_plan(), boasts: :staked }), joined("mal"))
-    _ = Duel.start(mal, joined("cy"), sample_plan())
+    _ = LiveRace.start([mal, joined("cy")])
     (dealt, outsiders) = (duel.field(), [mal, signed_in("admin"), anonymous()])
-    _ = worlds.secretly(owner: duel.first, outsiders: outsiders, () => {
+    _ = worlds.secretly(owner: duel.first(), outsiders: outsiders, () => {
       duel.trade_boasts("Fresh horse, honest!")
-      duel.first.post_call(Server.talk.say(duel.id, "Catch me"))
+      duel.first().post_call(Server.talk.say(duel.id, "Catch me"))
     })
 
     _ = invited("di")  // so that a visitor has chosen a password
@@ -129,13 +129,13 @@ fn set_up_users(name: Str) -> Customer {
 // Takes a race through every step, and leaves one at each stage for the test to try.
 fn race_together(name: Str, host: TestClient, friend: TestClient, spare: TestClient) {
   plan = Plan { ..sample_plan(), title: "{name}'s race", clock: :by_mail, boasts: :staked }
-  won = Duel.start(host, friend, plan)
+  won = LiveRace.start([host, friend], plan: plan)
   won.win_for(0)
   _ = host.send(Server.rematch.ride_again(won.id))
 
-  duel = Duel.start(host, friend, plan)
+  duel = LiveRace.start([host, friend], plan: plan)
   duel.trade_boasts("says {name}")
-  duel.second.send(Server.riding.judge(duel.id, duel.field().turn(), :foul))
+  duel.second().send(Server.riding.judge(duel.id, duel.field().turn(), :foul))
 
   gathering = gather(host, [friend, spare], plan: plan)
   quicker = Plan { ..plan, title: "{name}'s night race", clock: :easy }

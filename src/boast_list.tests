@@ -8,12 +8,13 @@ import ../share/riders { Entrant }
 import ../share/trail { Post, Trail }
 import ./account { joined }
 import ./game { Strengths }
-import ./hosting
 import ./main { play }
 import ./riding
 import ./scenes/pages { best_in, rows_in, shows }
-import ./scenes/races { Duel, gather, look }
-import ./stakes { Case, Setup, biscuit, cricket, juniper, pepper, play_case, play_staged }
+import ./scenes/races { LiveRace, gather, look }
+import ./stakes {
+  Case, Setup, biscuit, cricket, juniper, pepper, play_case, play_staged, take_cricket,
+}
 
 with scenarios
 
@@ -43,12 +44,8 @@ fn setup(entrants: List<Entrant>, biscuits: Strength, crickets: Strength) -> Set
 }
 
 // Bo is the first rider, and Ann the second.
-fn play_duel(scene: fn(Duel)) {
-  play_staged(
-    1,
-    (_, ids) => setup([:person(ids[1]), :person(ids[0])], 12, 12),
-    races => scene(Duel { id: races[0].id, first: races[0].bo, second: races[0].ann }),
-  )
+fn play_duel(scene: fn(LiveRace)) {
+  play_staged([setup([:person("bo"), :person("ann")], 12, 12)], (races, _) => scene(races[0]))
 }
 
 // Ann leaves Cricket with 9 and boasts 12, and Bo takes her word. He leaves Cricket with 6, and she
@@ -60,25 +57,25 @@ data Trade {
   anns_verdict: Verdict? = none,
 }
 
-fn Trade.play(self, duel: Duel) {
+fn Trade.play(self, duel: LiveRace) {
   duel.ride([:two, :two])
-  expect duel.strength(duel.second) == 9
+  expect duel.strength(duel.second()) == 9
   duel.swap(juniper, Boast { strength: 12 })
   duel.ride([:two])
   duel.swap(cricket, Boast { strength: 9 }, choice: :trust)
-  duel.first.send(Server.riding.judge(duel.id, duel.field().turn(), @bos_verdict))
+  duel.first().send(Server.riding.judge(duel.id, duel.field().turn(), @bos_verdict))
   duel.ride([:two])
 
-  expect duel.strength(duel.first) == 6
+  expect duel.strength(duel.first()) == 6
   duel.swap(pepper, Boast { strength: @bos_boast })
   duel.ride([:one])
   duel.swap(cricket, Boast { strength: 3 }, choice: @anns_choice)
   if @anns_verdict is some(verdict) {
-    duel.second.send(Server.riding.judge(duel.id, duel.field().turn(), verdict))
+    duel.second().send(Server.riding.judge(duel.id, duel.field().turn(), verdict))
   }
 }
 
-fn walk_home(duel: Duel) {
+fn walk_home(duel: LiveRace) {
   while not duel.field().is_over() { duel.ride([:one]) }
 }
 
@@ -87,7 +84,7 @@ test "the list comes with the winning ride, and is the same after a restart" wit
   play_duel(duel => {
     Trade {}.play(duel)
     while duel.field().rider().space < 9 { duel.ride([:one]) }
-    tabs = [duel.tab(duel.first), duel.tab(duel.second)]
+    tabs = [duel.tab(duel.first()), duel.tab(duel.second())]
     expect tabs.all(tab => not tab.is_visible("The boasts") and rows_in(tab).is_empty())
     expect tabs.all(tab => best_in(tab) is none)
 
@@ -134,7 +131,7 @@ test "a stake is shown as it came out, whatever was said of it" with test_tabs {
   play_duel(duel => {
     trade.play(duel)
     walk_home(duel)
-    for rider in [copy duel.first, copy duel.second] {
+    for rider in [duel.first(), duel.second()] {
       tab = duel.tab(rider)
       expect rows_in(tab) is [one, _, three, _] and one == first and three == third
       expect best_in(tab) == best
@@ -146,32 +143,27 @@ test "a race with no swaps says that nobody boasted" with test_tabs {
   set_time_limit(2m)
   play_duel(duel => {
     walk_home(duel)
-    expect duel.tab(duel.first).texts(css(".boast-list > *")) == ["The boasts", "Nobody boasted."]
+    expect duel.tab(duel.first()).texts(css(".boast-list > *")) == ["The boasts", "Nobody boasted."]
   })
 }
 
 // Ann leaves Cricket with 3 and boasts 8, in each race until Sal makes this choice, which is drawn
 // by lot.
 fn play_sal(choice: Choice, scene: fn(BrowserTab)) {
-  play_staged(
-    30,
-    (_, ids) => at_the_first_post([:hired(:sal), :person(ids[0])]),
-    races => {
-      for race in races {
-        duel = Duel { id: race.id, first: race.ann, second: race.ann }
-        duel.swap(juniper, Boast { strength: 8 })
-        while not duel.field().is_over() {
-          if duel.field().seat() == 0 { wait(2s) } else { duel.ride([:one]) }
-        }
-
-        if duel.field().log.any(entry => entry.deed == :chose(1, cricket, choice)) {
-          return scene(duel.tab(race.ann))
-        }
+  play_staged(List.filled(30, at_the_first_post([:hired(:sal), :person("ann")])), (races, cast) => {
+    for race in races {
+      race.swap(juniper, Boast { strength: 8 })
+      while not race.field().is_over() {
+        if race.field().seat() == 0 { wait(2s) } else { race.ride([:one]) }
       }
 
-      panic("Sal never made that choice")
-    },
-  )
+      if race.field().log.any(entry => entry.deed == :chose(1, cricket, choice)) {
+        return scene(race.tab(cast.ann))
+      }
+    }
+
+    panic("Sal never made that choice")
+  })
 }
 
 fn at_the_first_post(entrants: List<Entrant>) -> Setup {
@@ -193,11 +185,11 @@ test "a hired rider's choice and verdict are listed under their name" with test_
 
 test "a stand-in's verdict isn't put in the mouth of the taker who has gone" with test_tabs {
   set_time_limit(2m)
-  play_case(Case { boasted: 5 }, race => {
-    race.take_cricket(:trust)
-    race.bo.send(Server.riding.hand_over(race.id))
+  play_case(Case { boasted: 5 }, (race, cast) => {
+    take_cricket(race, :trust)
+    cast.bo.send(Server.riding.hand_over(race.id))
     wait(2h)
-    expect rows_in(race.bo.open_tab("/races/{race.id}"))[0]
+    expect rows_in(race.tab(cast.bo))[0]
       == "3, Ann, Cricket, 5, Bo, Took their word, A lie, Cried foul (Bo's stand-in)"
   })
 }
@@ -205,16 +197,16 @@ test "a stand-in's verdict isn't put in the mouth of the taker who has gone" wit
 test "only a stake's two riders are shown how it came out" with test_tabs {
   set_time_limit(2m)
   (left_with, truth) = each((3, "Honest"), (7, "A lie"))
-  play_case(Case { boasted: 4, left_with }, race => {
-    race.take_cricket(:trust)
-    while not race.field().is_over() { race.ride(:one) }
-    for rider in [copy race.ann, copy race.bo] {
-      tab = rider.open_tab("/races/{race.id}")
+  play_case(Case { boasted: 4, left_with }, (race, cast) => {
+    take_cricket(race, :trust)
+    while not race.field().is_over() { race.ride([:one]) }
+    for rider in [copy cast.ann, copy cast.bo] {
+      tab = race.tab(rider)
       expect rows_in(tab)[0] == "3, Ann, Cricket, 4, Bo, Took their word, {truth}, —"
       expect best_in(tab) == (if left_with == 7 { some("Best bluffer: Ann (1)") } else { none })
     }
 
-    tab = race.cy.open_tab("/races/{race.id}")
+    tab = race.tab(cast.cy)
     expect rows_in(tab)[0] == "3, Ann, Cricket, 4, Bo, Took their word, —, —"
     expect best_in(tab) is none
     expect tab.has_text(css(".boast-list"), "Only a stake's two riders see how it came out")
@@ -223,11 +215,11 @@ test "only a stake's two riders are shown how it came out" with test_tabs {
 
 test "a boaster who had handed over the reins isn't shown how her stake came out" with test_tabs {
   set_time_limit(2m)
-  play_case(Case { boasted: 5 }, race => {
-    race.ann.send(Server.riding.hand_over(race.id))
-    race.take_cricket(:trust)
+  play_case(Case { boasted: 5 }, (race, cast) => {
+    cast.ann.send(Server.riding.hand_over(race.id))
+    take_cricket(race, :trust)
     wait(2h)
-    (ann, bo) = (race.ann.open_tab("/races/{race.id}"), race.bo.open_tab("/races/{race.id}"))
+    (ann, bo) = (race.tab(cast.ann), race.tab(cast.bo))
     expect rows_in(ann)[0] == "3, Ann, Cricket, 5, Bo, Took their word, —, —"
     expect rows_in(bo)[0] == "3, Ann, Cricket, 5, Bo, Took their word, A lie, —"
     expect best_in(ann) is none and best_in(bo) == "Best bluffer: Ann (1)"
@@ -251,7 +243,7 @@ test "a staked race's rows fit a phone" with test_tabs {
   play_duel(duel => {
     Trade {}.play(duel)
     walk_home(duel)
-    tab = duel.tab(duel.first)
+    tab = duel.tab(duel.first())
     for width in [320, 390, 900, 1280] { expect_to_fit(tab, width) }
     expect rows_in(tab).size == 4
   })
@@ -263,26 +255,20 @@ test "the most boasts that a race can have all fit a phone, whatever the names" 
     people = ["ann", "bo", "cy", "di", "m".repeat(60), "w".repeat(60)].map(name => joined(name))
     trail = Trail { length: 10, posts: List.filled_by(8, i => Post { space: i + 1, horses: 1 }) }
     plan = Plan { title: "Mail run", trail, clock: :easy, boasts: each(Boasts.all) }
-    id = gather(people[0], people[1..], plan: plan)
-    people[0].send(Server.hosting.start(id))
-
-    by_seat = people.sorted_by(person => look(person, id).my_seat)
+    race = LiveRace.start(people, plan: plan)
     loop {
-      field = look(people[0], id).field else panic("it has started")
+      field = race.field()
       if field.is_over() { break }
-      rider = by_seat[field.seat()]
       if field.stalls.first_where(it => it.space == field.rider().space) is some(stall)
           and not field.has_swapped {
         choice = if field.has_stake_on(stall) { some(Choice.trust) } else { none }
-        rider.send(
-          Server.riding.swap(id, field.turn(), stall.horse, Boast { strength: 0 }, choice: choice)
-        )
+        race.swap(stall.horse, Boast { strength: 0 }, choice: choice)
       } else {
-        rider.send(Server.riding.ride(id, field.turn(), :one))
+        race.ride([:one])
       }
     }
 
-    tab = people[0].open_tab("/races/{id}")
+    tab = race.tab(people[0])
     for width in [390, 800, 1280] { expect_to_fit(tab, width) }
     expect rows_in(tab).size == 48
     expect rows_in(tab).count(row => row.contains("Nobody took it")) == 8

@@ -8,7 +8,7 @@ import ./account { joined }
 import ./hosting
 import ./main { play }
 import ./race { sample_plan }
-import ./scenes/races { Duel, gather, look, start_duel }
+import ./scenes/races { LiveRace, gather, look, start_duel }
 import ./watching
 
 with scenarios, test_tabs
@@ -54,7 +54,7 @@ test "replies that were late as a race started don't put the countdown out for g
     expect look(bo, id).field?.turns_done == 1
     keeps_time(tab, bo, id, 5)
 
-    next = Duel.start(ann, bo, Plan { ..plan, title: "Night mail" })
+    next = LiveRace.start([ann, bo], plan: Plan { ..plan, title: "Night mail" })
     tab.click("Races")
     tab.click("Night mail")
     keeps_time(tab, bo, next.id, 5)

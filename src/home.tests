@@ -6,7 +6,7 @@ import ./account { join_by_form, joined }
 import ./main { play }
 import ./race { sample_plan }
 import ./rematch
-import ./scenes/races { Duel, gather, look, start_duel }
+import ./scenes/races { LiveRace, gather, look, start_duel }
 import ./talk
 
 with scenarios
@@ -38,9 +38,9 @@ test "a typed code enters a race, and a wrong one is explained" with test_tabs {
 test "each race says how it stands, and one that's waiting for you comes first" with test_tabs {
   play(() => {
     duel = start_duel()
-    rival = duel.name_of(duel.first)
-    _ = gather(duel.first, [duel.second], plan: Plan { ..sample_plan(), title: "Night mail" })
-    (first, second) = (duel.first.open_tab("/"), duel.second.open_tab("/"))
+    rival = duel.name_of(duel.first())
+    _ = gather(duel.first(), [duel.second()], plan: Plan { ..sample_plan(), title: "Night mail" })
+    (first, second) = (duel.first().open_tab("/"), duel.second().open_tab("/"))
     expect first.texts(css(".current h3")) == ["Mail run", "Night mail"]
     expect first.texts(css(".badge")) == ["Your turn", "Gathering riders"]
     expect second.texts(css(".badge")) == ["Gathering riders", "Waiting for {rival}"]
@@ -48,8 +48,8 @@ test "each race says how it stands, and one that's waiting for you comes first" 
 
     duel.win_for(0)
     expect becomes_true(5s, () => first.texts(css(".finished .badge")) == ["You won"])
-    expect duel.first.send(Server.home.races()).finished[0].spaces == [10, 7]
-    expect first.texts(css(".finished .entered span")) == [rival, duel.name_of(duel.second)]
+    expect duel.first().send(Server.home.races()).finished[0].spaces == [10, 7]
+    expect first.texts(css(".finished .entered span")) == [rival, duel.name_of(duel.second())]
     expect becomes_true(5s, () => second.texts(css(".finished .badge")) == ["{rival} won"])
     expect joined("cy").open_tab("/").count(css(".badge")) == 0
   })
@@ -58,7 +58,7 @@ test "each race says how it stands, and one that's waiting for you comes first" 
 test "a tab in the background says when it's your turn" with test_tabs {
   play(() => {
     duel = start_duel(plan: Plan { ..sample_plan(), clock: :brisk })
-    tab = if each(true, false) { duel.tab(duel.second) } else { duel.second.open_tab("/") }
+    tab = if each(true, false) { duel.tab(duel.second()) } else { duel.second().open_tab("/") }
     tab.hide()
     wait(20s)
     expect not tab.title().contains("Your turn")
@@ -88,8 +88,8 @@ fn finished_ids(rider: TestClient) -> List<Text> {
 test "a slow race is still listed when it ends, however many quick ones were run meanwhile" {
   play(() => {
     (ann, bo) = (joined("ann"), joined("bo"))
-    slow = Duel.start(ann, bo, Plan { ..sample_plan(), clock: :by_mail })
-    for _ in 0..12 { Duel.start(ann, bo, sample_plan()).win_for(0) }
+    slow = LiveRace.start([ann, bo], plan: Plan { ..sample_plan(), clock: :by_mail })
+    for _ in 0..12 { LiveRace.start([ann, bo]).win_for(0) }
     wait(1h)
     slow.win_for(0)
     expect finished_ids(ann).first() == slow.id
@@ -103,7 +103,7 @@ test "the finished races are the last twelve to end, in whatever order they were
   play(() => {
     (ann, bo) = (joined("ann"), joined("bo"))
     var rng = random.new(seed)
-    var duels = List.filled_by(14, _ => Duel.start(ann, bo, sample_plan()))
+    var duels = List.filled_by(14, _ => LiveRace.start([ann, bo]))
     rng.shuffle(edit duels)
     for duel in duels {
       wait(1s)

@@ -21,8 +21,8 @@ import ./people
 import ./race
 import ./rematch
 import ./scenes/pages { best_in, rows_in }
-import ./scenes/races { Duel, look }
-import ./stakes { Case, Trio, biscuit, cricket, juniper, pepper, thunder }
+import ./scenes/races { LiveRace, look }
+import ./stakes { Case, biscuit, cricket, cricket_and_juniper, juniper, pepper, thunder }
 import ./state
 
 with scenarios
@@ -195,9 +195,9 @@ fn play_on_old_data(scene: fn()) {
 
 test "old accounts that share a name can still sign in, ride, and be invited again" {
   play_on_old_data(() => {
-    duel = Duel.start(signed_in("sam"), signed_in("samantha"), race.sample_plan())
+    duel = LiveRace.start([signed_in("sam"), signed_in("samantha")])
     duel.win_for(0)
-    expect look(duel.first, duel.id).riders.map(rider => rider.name) == ["Sam", "Sam"]
+    expect look(duel.first(), duel.id).riders.map(rider => rider.name) == ["Sam", "Sam"]
 
     (admin, since) = (signed_in("admin"), checkpoint())
     admin.send(Server.people.invite("Sam", "sammy@example.com", :member))
@@ -211,9 +211,9 @@ test "old accounts whose names now count as the same, or as empty, keep them and
   play_on_old_data(() => {
     riders = List.filled_by(3, number => signed_in("old{number}"))
     expect riders.map(rider => rider.send(Server.account.my_name())) == refused_today
-    trio = Trio { id: "alike", ann: riders[0], bo: riders[1], cy: riders[2] }
-    while not trio.field().is_over() { trio.ride(:one) }
-    expect look(trio.ann, trio.id).riders.map(rider => rider.name) == refused_today
+    running = LiveRace.of("alike", riders)
+    while not running.field().is_over() { running.ride([:one]) }
+    expect look(riders[0], running.id).riders.map(rider => rider.name) == refused_today
 
     joining = Server.account.join(each("ışık", "işik"), "new@example.com", "a-password", none)
     expect anonymous().send(joining) fails e and e.message.contains("name is taken")
@@ -237,25 +237,23 @@ test "an old invitation is shown and typed as before, and is replaced by a long 
 test "a race that was running before there were stakes goes on as just talk, and so does its rematch"
     with test_tabs {
   play_on_old_data(() => {
-    trio = Trio { id: "running", ann: signed_in("ann"), bo: signed_in("bo"), cy: signed_in("cy") }
-    tab = trio.bo.open_tab("/races/running")
+    bo = signed_in("bo")
+    running = LiveRace.of("running", [signed_in("ann"), bo, signed_in("cy")])
+    tab = running.tab(bo)
     expect tab.texts(css(".boasts")) == ["Just talk"]
     tab.click("Take Cricket")
     expect not tab.is_visible("Call the bluff") and not tab.has_text(css("dialog"), "stake")
     tab.click("Swap for good")
-    expect trio.strengths() == (5, 9)
+    expect cricket_and_juniper(running) == (5, 9)
       and tab.is_visible("By ann's word, Cricket should have 7. You found 5.")
 
-    while not trio.field().is_over() { trio.ride(:one) }
-    id = trio.bo.send(Server.rematch.ride_again(trio.id))
-    plan = look(trio.bo, id).plan
+    while not running.field().is_over() { running.ride([:one]) }
+    id = bo.send(Server.rematch.ride_again(running.id))
+    plan = look(bo, id).plan
     expect plan.boasts is :just_talk
-    _ = trio.bo.send(Server.hosting.change_plan(id, Edit.of(plan, Plan {
-      ..plan,
-      boasts: :staked,
-    })))
+    _ = bo.send(Server.hosting.change_plan(id, Edit.of(plan, Plan { ..plan, boasts: :staked })))
 
-    expect look(trio.bo, id).plan.boasts is :staked
+    expect look(bo, id).plan.boasts is :staked
   })
 }
 

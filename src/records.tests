@@ -42,14 +42,14 @@ data Visit {
   after_handover: List<Entry>,
 }
 
-fn Visit.setup(self, ids: [Text]) -> Setup {
+fn Visit.setup(self) -> Setup {
   var strengths: Strengths = List.filled(herd_size, 16)
   strengths[biscuit] = @strength
   trail = Trail { length: @length, posts: [Post { space: @space, horses: 1 }] }
   tag = Tag { seat: 0, round: @left_in, boast: crickets_boast }
   Setup {
     plan: Plan { title: "Mail run", trail, clock: :easy },
-    entrants: [:stand_in(ids[0], @before_handover.size), :hired(:abe), :person(ids[2])],
+    entrants: [:stand_in("ann", @before_handover.size), :hired(:abe), :person("cy")],
     field: Field {
       finish: @length,
       riders: [juniper, biscuit, pepper].map(horse => Rider { space: @space, horse }),
@@ -63,14 +63,10 @@ fn Visit.setup(self, ids: [Text]) -> Setup {
 }
 
 fn Visit.expect_abe_to_ride(self, horse: Horse) {
-  play_staged(
-    1,
-    (_, ids) => @setup(ids),
-    races => {
-      wait(10s)
-      expect races[0].field().seat() == 2 and races[0].field().riders[1].horse == horse
-    },
-  )
+  play_staged([@setup()], (races, _) => {
+    wait(10s)
+    expect races[0].field().seat() == 2 and races[0].field().riders[1].horse == horse
+  })
 }
 
 test "a hired rider doesn't hold a person's record against their stand-in" with scenarios {
@@ -123,7 +119,7 @@ test "a hand moves just as if a boast's maker were the only one to have had that
     after_handover: if is_persons_boast { record_of(stand_ins) } else { copy makers_log },
   }
 
-  var shared = visit.setup(["ann", "bo", "cy"])
+  var shared = visit.setup()
   shared.field.is_staked = is_staked
   var alone = copy shared
   (alone.entrants[0], alone.field.log) = (:person("ann"), makers_log)

@@ -13,22 +13,22 @@ test "both riders see who won, and meet again in the rematch" with test_tabs {
   set_time_limit(2m)
   play(() => {
     duel = start_duel()
-    (loser, winner) = (duel.tab(duel.first), duel.tab(duel.second))
-    expect duel.first.send(Server.rematch.ride_again(duel.id)) fails e
+    (loser, winner) = (duel.tab(duel.first()), duel.tab(duel.second()))
+    expect duel.first().send(Server.rematch.ride_again(duel.id)) fails e
       and e.message == "Finish this race first."
     duel.win_for(1)
-    (name, horse) = (duel.name_of(duel.second), names.horse(duel.field().riders[1].horse))
+    (name, horse) = (duel.name_of(duel.second()), names.horse(duel.field().riders[1].horse))
     expect shows(winner, ".result h2", ["You win!"])
       and shows(loser, ".result h2", ["{name} wins!"])
     expect loser.is_visible("{horse} brought the mail home in round 7, and won by 3 spaces.")
-    expect shows(loser, ".riders strong", [name, "{duel.name_of(duel.first)} (you)"])
+    expect shows(loser, ".riders strong", [name, "{duel.name_of(duel.first())} (you)"])
     expect not loser.is_visible("Gallop 1") and not loser.is_visible("Hand over the reins")
 
     winner.click("Ride again")
     expect shows(loser, ".result button", ["Go to {name}'s rematch"])
     loser.click("Go to {name}'s rematch")
     expect loser.address() == winner.address()
-    expect shows(winner, ".entrants .name", [name, duel.name_of(duel.first)])
+    expect shows(winner, ".entrants .name", [name, duel.name_of(duel.first())])
   })
 }
 
@@ -36,10 +36,10 @@ test "two riders who ask at once get the same rematch" {
   play(() => {
     duel = start_duel()
     duel.win_for(0)
-    riders = [copy duel.first, copy duel.second]
+    riders = [duel.first(), duel.second()]
     simulate(only: [], () => {
       ids = tasks.map_index(2, i => riders[i].send(Server.rematch.ride_again(duel.id)))
-      expect ids[0] == ids[1] and look(duel.first, ids[0]).riders.size == 2
+      expect ids[0] == ids[1] and look(duel.first(), ids[0]).riders.size == 2
     })
   })
 }
@@ -68,14 +68,14 @@ test "a rider whose rematch set off without them can still ride again" with test
   play(() => {
     duel = start_duel()
     duel.win_for(0)
-    next_id = duel.first.send(Server.rematch.ride_again(duel.id))
-    duel.first.send(Server.hosting.hire(next_id, :abe))
-    duel.first.send(Server.hosting.start(next_id))
+    next_id = duel.first().send(Server.rematch.ride_again(duel.id))
+    duel.first().send(Server.hosting.hire(next_id, :abe))
+    duel.first().send(Server.hosting.start(next_id))
 
-    tab = duel.tab(duel.second)
+    tab = duel.tab(duel.second())
     expect shows(tab, ".result button", ["Ride again"])
     tab.click("Ride again")
-    expect shows(tab, ".entrants .name", [duel.name_of(duel.second)])
-    expect look(duel.first, duel.id).rematch_host == duel.name_of(duel.second)
+    expect shows(tab, ".entrants .name", [duel.name_of(duel.second())])
+    expect look(duel.first(), duel.id).rematch_host == duel.name_of(duel.second())
   })
 }

@@ -12,7 +12,7 @@ import ./main { play }
 import ./race { sample_plan }
 import ./rematch
 import ./scenes/pages { shows }
-import ./scenes/races { Duel, gather, look, start_duel }
+import ./scenes/races { LiveRace, gather, look, start_duel }
 import ./talk
 import ./watching
 
@@ -44,14 +44,14 @@ test "a race needs two riders, and can't be joined, left or changed once it has 
 test "a horse that's left rests, and its next rider finds what it really has" {
   play(() => {
     duel = start_duel()
-    (at_start, horse) = (duel.strength(duel.first), duel.field().riders[0].horse)
+    (at_start, horse) = (duel.strength(duel.first()), duel.field().riders[0].horse)
     duel.ride([:two, :one, :one])
     duel.swap(duel.field().stalls[0].horse, Boast { strength: 18 })
     duel.ride([:one])
     duel.swap(horse, Boast { strength: 0 })
-    expect duel.strength(duel.second) == at_start - 3 + 1
+    expect duel.strength(duel.second()) == at_start - 3 + 1
 
-    duel.second.send(Server.riding.judge(duel.id, duel.field().turn(), :foul))
+    duel.second().send(Server.riding.judge(duel.id, duel.field().turn(), :foul))
     expect duel.field().log.last()?.deed == some(:judged(0, horse, :foul))
   })
 }
@@ -67,7 +67,7 @@ test "nobody else can play your turn, or see the race at all unless they're in i
       Server.riding.swap(id, turn, horse, Boast { strength: 1 }),
       Server.riding.judge(id, turn, :foul),
     ] {
-      expect duel.second.send(call) fails e and e.message == "It isn't your turn."
+      expect duel.second().send(call) fails e and e.message == "It isn't your turn."
       expect stranger.send(call) fails e and e.kind is :not_found
       expect admin.send(call) fails e and e.kind is :not_found
       expect anonymous().send(call) fails e and e.kind is :signed_out
@@ -82,10 +82,10 @@ test "a move from a screen that's behind isn't taken for a later turn or another
     duel = start_duel()
     in_round_one = Server.riding.ride(duel.id, duel.field().turn(), :one)
     duel.ride([:two, :three])
-    expect duel.first.send(in_round_one) fails e and e.message.contains("moved on")
+    expect duel.first().send(in_round_one) fails e and e.message.contains("moved on")
     on_old_horse = Server.riding.ride(duel.id, duel.field().turn(), :one)
     duel.swap(duel.field().stalls[0].horse, Boast { strength: 9 })
-    expect duel.first.send(on_old_horse) fails e and e.message.contains("moved on")
+    expect duel.first().send(on_old_horse) fails e and e.message.contains("moved on")
   })
 }
 
@@ -96,9 +96,10 @@ test "a rider who asks for both horses at once gets one" {
     field = duel.field()
     simulate(only: [], () => {
       replies = tasks.map_index(2, i => {
-        duel.first.post_call(
-          Server.riding.swap(duel.id, field.turn(), field.stalls[i].horse, Boast { strength: 9 })
-        )
+        duel.first()
+          .post_call(Server.riding.swap(duel.id, field.turn(), field.stalls[i].horse, Boast {
+            strength: 9,
+          }))
       })
 
       expect replies.count(reply => reply.status() == 200) == 1
@@ -110,14 +111,14 @@ test "a rider who asks for both horses at once gets one" {
 test "a gallop is paid for once, even if the server crashes or its disk fails" {
   play(() => {
     duel = start_duel()
-    before = duel.strength(duel.first)
-    same_call = duel.first.with_header("idempotency-key", "first-gallop")
+    before = duel.strength(duel.first())
+    same_call = duel.first().with_header("idempotency-key", "first-gallop")
     gallop = Server.riding.ride(duel.id, duel.field().turn(), :three)
     _ = simulate(() => same_call.post_call(gallop))
     same_call.send(gallop)
     kill()
     start([])
-    expect duel.strength(duel.first) == before - 6 and duel.field().riders[0].space == 3
+    expect duel.strength(duel.first()) == before - 6 and duel.field().riders[0].space == 3
   })
 }
 
@@ -131,12 +132,12 @@ test "once you've seen your new horse, no crash takes the swap back" {
     _ = simulate(() => {
       sightings = tasks.map_index(4, i => {
         if i == 0 {
-          _ = duel.first.post_call(swap)
+          _ = duel.first().post_call(swap)
           return false
         }
 
         wait(1ms * i)
-        shown = duel.first.send(Server.watching.race(duel.id)) catch _ { return false }
+        shown = duel.first().send(Server.watching.race(duel.id)) catch _ { return false }
         shown.field?.has_swapped == true
       })
 
@@ -165,9 +166,9 @@ test "each rider sees their own strength, whose turn it is, and where everyone s
   set_time_limit(2m)
   play(() => {
     duel = start_duel()
-    (one, two) = (duel.tab(duel.first), duel.tab(duel.second))
-    (first, second) = (duel.name_of(duel.first), duel.name_of(duel.second))
-    (had, rivals) = (duel.strength(duel.first), duel.strength(duel.second))
+    (one, two) = (duel.tab(duel.first()), duel.tab(duel.second()))
+    (first, second) = (duel.name_of(duel.first()), duel.name_of(duel.second()))
+    (had, rivals) = (duel.strength(duel.first()), duel.strength(duel.second()))
     expect one.title() == "Your turn · Mail run" and two.title() == "Mail run"
     expect two.is_visible("Waiting for {first}") and two.is_disabled("Gallop 1")
     expect shows(one, ".pace small", [
@@ -197,8 +198,8 @@ test "an exhausted horse is offered only a walk, and the server refuses more" wi
     plan.trail.length = 30
     duel = start_duel(plan: plan)
     duel.ride([:three])
-    while duel.strength(duel.first) > 0 or duel.field().seat() != 0 { duel.ride([:one]) }
-    tab = duel.tab(duel.first)
+    while duel.strength(duel.first()) > 0 or duel.field().seat() != 0 { duel.ride([:one]) }
+    tab = duel.tab(duel.first())
     expect tab.is_visible("0 strength: exhausted") and tab.is_disabled("Gallop 2")
     expect duel.ride([:two]) fails e and e.message == "Your horse hasn't the strength for that."
     from = duel.field().riders[0].space
@@ -211,7 +212,7 @@ test "a gallop is made once, whatever the network does" with test_tabs {
   set_time_limit(2m)
   play(() => {
     duel = start_duel()
-    tab = duel.tab(duel.first)
+    tab = duel.tab(duel.first())
     tab.set_network(each(:lost_request(1), :lost_reply(1), :repeat(5s)))
     tab.click("Gallop 2")
     wait(3s)
@@ -225,13 +226,13 @@ test "the clock counts down, and a rider can hand over the reins" with test_tabs
   set_time_limit(2m)
   play(() => {
     duel = start_duel(plan: Plan { ..sample_plan(), clock: :brisk })
-    tab = duel.tab(duel.first)
+    tab = duel.tab(duel.first())
     wait(30s)
     expect tab.texts(css("[role=timer]")) is [left] and "0:28" <= left <= "0:31"
     tab.click("Hand over the reins")
     tab.click("Hand them over")
     expect tab.count(css(".strength")) == 0 and tab.count(css(".pace")) == 0
-    name = duel.name_of(duel.first)
+    name = duel.name_of(duel.first())
     expect tab.is_visible("{name}'s stand-in") and tab.is_visible("Waiting for {name}'s stand-in")
     wait(2s)
     expect tab.texts(css(".story p")) is [_, oldest]
@@ -244,11 +245,11 @@ test "one rider leaves a horse with a tall tale, and the next finds out and crie
   set_time_limit(2m)
   play(() => {
     duel = start_duel()
-    (one, two) = (duel.tab(duel.first), duel.tab(duel.second))
-    (first, second) = (duel.name_of(duel.first), duel.name_of(duel.second))
+    (one, two) = (duel.tab(duel.first()), duel.tab(duel.second()))
+    (first, second) = (duel.name_of(duel.first()), duel.name_of(duel.second()))
     (left, taken) =
       (names.horse(duel.field().riders[0].horse), names.horse(duel.field().stalls[0].horse))
-    had = duel.strength(duel.first) - 3
+    had = duel.strength(duel.first()) - 3
     duel.ride([:two, :one, :one])
 
     expect shows(one, ".at-post .claim", ["Not yet ridden: 1 to 9", "Not yet ridden: 1 to 9"])
@@ -295,7 +296,7 @@ test "looking at a horse isn't taking it, and the offer goes when time runs out"
   play(() => {
     duel = start_duel(plan: Plan { ..sample_plan(), clock: :brisk })
     duel.ride([:two, :three])
-    (tab, before) = (duel.tab(duel.first), duel.field())
+    (tab, before) = (duel.tab(duel.first()), duel.field())
     tab.click("Take {names.horse(before.stalls[0].horse)}")
     tab.click("Keep {names.horse(before.riders[0].horse)}")
     expect duel.field() == before and tab.count(css("dialog")) == 0
@@ -303,7 +304,7 @@ test "looking at a horse isn't taking it, and the offer goes when time runs out"
     tab.click("Take {names.horse(before.stalls[1].horse)}")
     wait(65s)
     expect tab.count(css("dialog")) == 0 and duel.field().stalls == before.stalls
-    expect tab.is_visible("{duel.name_of(duel.first)} ran out of time.")
+    expect tab.is_visible("{duel.name_of(duel.first())} ran out of time.")
   })
 }
 
@@ -313,10 +314,10 @@ test "a rider can vouch for a true boast" with test_tabs {
     duel = start_duel()
     horse = duel.field().riders[0].horse
     duel.ride([:two, :one, :one])
-    duel.swap(duel.field().stalls[0].horse, Boast { strength: duel.strength(duel.first) })
+    duel.swap(duel.field().stalls[0].horse, Boast { strength: duel.strength(duel.first()) })
     duel.ride([:one])
     duel.swap(horse, Boast { strength: 0 })
-    tab = duel.tab(duel.second)
+    tab = duel.tab(duel.second())
     expect tab.texts(css(".judgment strong")) is [promised, found] and promised == found
     tab.click("Call it honest")
     expect shows(tab, ".riders .seat-0 .badge", ["1 honest"]) and not tab.is_visible("Cry foul")
@@ -328,7 +329,7 @@ test "a rider can say nothing of a boast, and ride on" with test_tabs {
   play(() => {
     duel = start_duel()
     duel.trade_boasts("Fresh horse, honest!")
-    tab = duel.tab(duel.second)
+    tab = duel.tab(duel.second())
     expect tab.is_visible("Cry foul")
     tab.click("Gallop 1")
     expect shows(tab, ".judgment", []) and tab.count(css(".riders .badge")) == 0
@@ -353,7 +354,7 @@ test "a gallop past the finish isn't offered, and the server refuses it" with te
 }
 
 // The first rider stands at the only post, on a horse so tired that a stand-in would swap it.
-fn worn_out_at_a_post() -> Duel {
+fn worn_out_at_a_post() -> LiveRace {
   trail = Trail { length: 40, posts: [Post { space: 8, horses: 1 }] }
   duel = start_duel(plan: Plan { ..sample_plan(), trail })
   duel.ride([:three, :one, :one, :two, :one, :one, :one, :one, :one, :one, :one])
@@ -362,7 +363,7 @@ fn worn_out_at_a_post() -> Duel {
 }
 
 // The second rider comes up to that post, while the first or their stand-in rides on.
-fn Duel.catch_up(self) {
+fn LiveRace.catch_up(self) {
   while @field().seat() != 1 or @field().rider().space < 8 {
     if look(@mover(), @id).my_strength is none { wait(2s) } else { @ride([:one]) }
   }
@@ -372,10 +373,10 @@ test "a stand-in's boast isn't put in the mouth of the rider who has gone" with 
   set_time_limit(2m)
   play(() => {
     duel = worn_out_at_a_post()
-    duel.first.send(Server.riding.hand_over(duel.id))
+    duel.first().send(Server.riding.hand_over(duel.id))
     duel.catch_up()
-    expect duel.tab(duel.second).texts(css(".at-post .claim")) is [said]
-      and said.starts_with("{duel.name_of(duel.first)}'s stand-in says")
+    expect duel.tab(duel.second()).texts(css(".at-post .claim")) is [said]
+      and said.starts_with("{duel.name_of(duel.first())}'s stand-in says")
   })
 }
 
@@ -385,23 +386,23 @@ test "whenever the reins are handed over, each deed stays with whoever did it" w
   set_time_limit(2m)
   play(() => {
     (duel, handover) = (worn_out_at_a_post(), each(Handover.all))
-    (name, rival) = (duel.name_of(duel.first), duel.name_of(duel.second))
+    (name, rival) = (duel.name_of(duel.first()), duel.name_of(duel.second()))
     boaster = if handover is :before_the_boast { "{name}'s stand-in" } else { copy name }
     (horse, leaving) = (duel.field().rider().horse, Server.riding.hand_over(duel.id))
     if handover is :before_the_boast {
-      duel.first.send(leaving)
+      duel.first().send(leaving)
     } else {
       duel.swap(duel.field().stalls[0].horse, Boast { strength: 18 })
     }
 
-    if handover is :before_the_verdict { duel.first.send(leaving) }
+    if handover is :before_the_verdict { duel.first().send(leaving) }
     duel.catch_up()
-    tab = duel.tab(duel.second)
+    tab = duel.tab(duel.second())
     expect tab.texts(css(".at-post .claim")) is [said] and said.starts_with("{boaster} says")
     duel.swap(horse, Boast { strength: 0 })
     expect becomes_true(5s, () => tab.has_text(css(".saddle"), "By {boaster}'s word"))
-    duel.second.send(Server.riding.judge(duel.id, duel.field().turn(), :foul))
-    if handover is :after_the_verdict { duel.first.send(leaving) }
+    duel.second().send(Server.riding.judge(duel.id, duel.field().turn(), :foul))
+    if handover is :after_the_verdict { duel.first().send(leaving) }
 
     // The rider's tile is now their stand-in's, and so is the record on it.
     expect becomes_true(5s, () => tab.has_text(css(".riders"), "{name}'s stand-in"))
@@ -417,7 +418,7 @@ test "a long title doesn't push the race off a phone's screen" with test_tabs {
   set_time_limit(2m)
   play(() => {
     duel = start_duel(plan: Plan { ..sample_plan(), title: "W".repeat(60) })
-    tab = duel.tab(duel.first)
+    tab = duel.tab(duel.first())
     tab.resize(390, 800)
     expect not tab.overflows_horizontally(css("html"))
   })
@@ -428,11 +429,11 @@ test "every screen fits a phone, whatever people write" with test_tabs {
   play(() => {
     (ann, bo) = (joined("m".repeat(60)), joined("w".repeat(60)))
     plan = Plan { ..sample_plan(), title: "W".repeat(60) }
-    (won, duel) = (Duel.start(ann, bo, plan), Duel.start(ann, bo, plan))
+    (won, duel) = (LiveRace.start([ann, bo], plan: plan), LiveRace.start([ann, bo], plan: plan))
     won.win_for(0)
-    _ = won.first.send(Server.rematch.ride_again(won.id))
+    _ = won.first().send(Server.rematch.ride_again(won.id))
     duel.trade_boasts("W".repeat(80))
-    duel.first.send(Server.talk.say(duel.id, "W".repeat(200)))
+    duel.first().send(Server.talk.say(duel.id, "W".repeat(200)))
     lobby = gather(ann, [bo], plan: plan)
 
     paths: List<Text> = ["/", "/standings", "/join/{look(ann, lobby).code}"]
@@ -454,7 +455,7 @@ test "the riders at a post don't hide its horses" with test_tabs {
   play(() => {
     duel = start_duel()
     duel.ride([:two, :two])
-    tab = duel.tab(duel.first)
+    tab = duel.tab(duel.first())
     tab.set_reduced_motion(true)
     tab.resize(each(390, 1280), 1400)
     (shoes, pieces) =

@@ -17,7 +17,7 @@ import ./game { Strengths }
 import ./main { settings_for_scenes }
 import ./race { Race }
 import ./riding
-import ./scenes/races { look, saved_strengths }
+import ./scenes/races { LiveRace, look, saved_strengths }
 import ./standings
 import ./state
 import ./watching
@@ -72,14 +72,15 @@ pub fn Case.strengths(self) -> Strengths {
   all
 }
 
-// A race that has started. Its host is whoever has the last saddle that a person entered.
+// A race that has started. Its entrants have "ann", "bo" or "cy" in place of an account's id, and
+// the last of those is its host.
 pub data Setup { plan: Plan, entrants: List<Entrant>, field: Field, strengths: Strengths }
 
-fn Case.setup(self, ids: [Text]) -> Setup {
-  taker: Entrant = if @is_abe_for_bo { :hired(:abe) } else { :person(ids[1]) }
+fn Case.setup(self) -> Setup {
+  taker: Entrant = if @is_abe_for_bo { :hired(:abe) } else { :person("bo") }
   Setup {
     plan: Plan { title: "Mail run", trail: @trail(), clock: :easy, boasts: :staked },
-    entrants: [:person(ids[0]), taker, :person(ids[2])],
+    entrants: [:person("ann"), taker, :person("cy")],
     field: @field(),
     strengths: @strengths(),
   }
@@ -103,11 +104,11 @@ Staged is saved_state.Stored {
 
 const staged = saved_state.Database<Staged>.new()
 
-fn save(stage: fn([Text]) -> List<Setup>) {
+fn save(setups: [Setup]) {
   with saved_state.Store = staged.open(state.store_options) {
     password = members.hash_password("a-password", staged)
     staged.change(rules.no_caller(), (db, tx) => {
-      var ids = List<Text>()
+      var ids = Map<Text, Text>()
       for name in ["Ann", "Bo", "Cy"] {
         id = copy members.add_account(
           edit tx,
@@ -116,17 +117,23 @@ fn save(stage: fn([Text]) -> List<Setup>) {
           staged,
         ).id
         db.names.insert(id, name)
-        ids.push(id)
+        ids[name.lower_ascii()] = id
       }
 
-      for number, setup in stage(ids) {
+      for number, setup in setups {
         id: Text = "race-{number}"
+        entrants: List<Entrant> = setup.entrants.map(entrant => match entrant {
+          :person(who) => :person(ids[who])
+          :stand_in(who, since) => :stand_in(ids[who], since)
+          :hired(_) => entrant
+        })
+
         var race = Race {
-          host_id: setup.entrants.filter_map(it => it.account()).last() else panic("someone hosts"),
+          host_id: entrants.filter_map(it => it.account()).last() else panic("someone hosts"),
           code: "code-{number}",
           plan: setup.plan,
           opened: tx.now,
-          entrants: setup.entrants,
+          entrants,
           field: setup.field,
         }
 
@@ -140,53 +147,53 @@ fn save(stage: fn([Text]) -> List<Setup>) {
   }
 }
 
-pub data Trio { id: Text, ann: TestClient, bo: TestClient, cy: TestClient }
+pub data Cast { ann: TestClient, bo: TestClient, cy: TestClient }
 
-pub fn play_case(case: Case, scene: fn(Trio)) { play_cases([case], races => scene(races[0])) }
-
-fn play_cases(cases: [Case], scene: fn([Trio])) {
-  play_staged(cases.size, (number, ids) => cases[number].setup(ids), scene)
+pub fn play_case(case: Case, scene: fn(LiveRace, Cast)) {
+  play_cases([case], (races, cast) => scene(races[0], cast))
 }
 
-// `stage` is given each race's number, and Ann's, Bo's and Cy's ids.
-pub fn play_staged(count: Size, stage: fn(Int, [Text]) -> Setup, scene: fn([Trio])) {
+fn play_cases(cases: [Case], scene: fn([LiveRace], Cast)) {
+  play_staged(cases.map(case => case.setup()), scene)
+}
+
+pub fn play_staged(setups: [Setup], scene: fn([LiveRace], Cast)) {
   scenarios.run(
     main.main,
     autostart: false,
     settings: settings_for_scenes(),
     other_programs: _ => {
-      save(ids => List.filled_by(count, number => stage(number, ids)))
+      save(setups)
       0
     },
     () => {
       expect run_command("", program: "stage").exit_code == 0
       start([])
-      (ann, bo, cy) = (signed_in("ann"), signed_in("bo"), signed_in("cy"))
-      scene(List.filled_by(count, number => Trio { id: "race-{number}", ann, bo, cy }))
+      people = Map.of(["ann", "bo", "cy"], who => (Text(who), signed_in(who)))
+      races = List.filled_by(setups.size, number => LiveRace {
+        id: "race-{number}",
+        seats: setups[number].entrants.map(entrant => copy people.get(try entrant.account())),
+      })
+
+      scene(races, Cast { ann: people["ann"], bo: people["bo"], cy: people["cy"] })
     },
   )
 }
 
-pub fn Trio.field(self) -> Field { look(@cy, @id).field else panic("it has started") }
-
-pub fn Trio.take_cricket(self, choice: Choice?) {
-  @bo.send(Server.riding.swap(@id, @field().turn(), cricket, Boast { strength: 1 }, choice: choice))
-}
-
-// For whoever's turn it is.
-pub fn Trio.ride(self, pace: horses.Pace) {
-  [copy @ann, copy @bo, copy @cy][@field().seat()].send(
-    Server.riding.ride(@id, @field().turn(), pace)
+// Bo takes him, and leaves Biscuit.
+pub fn take_cricket(race: LiveRace, choice: Choice?) {
+  race.second().send(
+    Server.riding.swap(race.id, race.field().turn(), cricket, Boast { strength: 1 }, choice: choice)
   )
 }
 
-// Cricket's and Juniper's, from the server's disk.
-pub fn Trio.strengths(self) -> (Int, Int) {
-  all = saved_strengths(@id)
+// Their strengths, from the server's disk.
+pub fn cricket_and_juniper(race: LiveRace) -> (Int, Int) {
+  all = saved_strengths(race.id)
   (all[cricket], all[juniper])
 }
 
-fn Trio.changes(self, rider: TestClient) -> List<(Horse, Bool, Int)> {
+fn LiveRace.changes(self, rider: TestClient) -> List<(Horse, Bool, Int)> {
   look(rider, @id).my_outcomes.map(it => (it.horse, it.was_honest, it.change))
 }
 
@@ -211,60 +218,60 @@ test "a stake is settled by the table, and each of its riders is told of their o
     (Case { boasted: 11, left_with: 15, left_in: 2, taken_in: 7 }, Choice.call, false, 18, 5),
   )
 
-  play_case(case, race => {
+  play_case(case, (race, cast) => {
     var expected = saved_strengths(race.id)
     found = expected[cricket]
-    race.take_cricket(choice)
+    take_cricket(race, choice)
     (expected[cricket], expected[juniper]) = (bos, anns)
     expect saved_strengths(race.id) == expected
-    expect look(race.bo, race.id).my_strength == bos and look(race.ann, race.id).my_strength == anns
-    expect race.changes(race.bo) == [(cricket, was_honest, bos - found)]
-    expect race.changes(race.ann) == [(juniper, was_honest, anns - case.anns)]
-    expect race.changes(race.cy) == []
+    expect look(cast.bo, race.id).my_strength == bos and look(cast.ann, race.id).my_strength == anns
+    expect race.changes(cast.bo) == [(cricket, was_honest, bos - found)]
+    expect race.changes(cast.ann) == [(juniper, was_honest, anns - case.anns)]
+    expect race.changes(cast.cy) == []
       and race.field().log.last()?.deed == some(:chose(0, cricket, choice))
   })
 }
 
 test "a stake counts for this turn's ride, and a verdict changes nothing" {
-  play_case(Case { boasted: 5, anns: 1 }, race => {
-    race.take_cricket(:call)
-    race.bo.send(Server.riding.judge(race.id, race.field().turn(), :honest))
-    expect race.strengths() == (9, 0)
-    for pace in [horses.Pace.three, :one, :one] { race.ride(pace) }
-    expect race.strengths() == (3, 0) and race.field().riders[0].space == 7
+  play_case(Case { boasted: 5, anns: 1 }, (race, cast) => {
+    take_cricket(race, :call)
+    cast.bo.send(Server.riding.judge(race.id, race.field().turn(), :honest))
+    expect cricket_and_juniper(race) == (9, 0)
+    race.ride([:three, :one, :one])
+    expect cricket_and_juniper(race) == (3, 0) and race.field().riders[0].space == 7
   })
 }
 
 // All that they can ask about this race, with its id and its invitation left out.
-fn Trio.sent_to(self, rider: TestClient) -> Text {
+fn LiveRace.sent_to(self, rider: TestClient) -> Text {
   rider.post_call(Server.watching.race(@id)).body
     .replace(@id, "")
     .replace(look(rider, @id).code, "")
 }
 
 test "a taker can't tell what the stake did to the boaster's horse" {
-  play_cases([Case { boasted: 5 }, Case { boasted: 5, anns: 1 }], races => {
-    for race in races { race.take_cricket(:call) }
-    expect races[0].sent_to(races[0].bo) == races[1].sent_to(races[1].bo)
+  play_cases([Case { boasted: 5 }, Case { boasted: 5, anns: 1 }], (races, cast) => {
+    for race in races { take_cricket(race, :call) }
+    expect races[0].sent_to(cast.bo) == races[1].sent_to(cast.bo)
   })
 }
 
 test "a third rider can't tell an honest boast from a lie, and nor can one who has left" {
-  play_cases([Case { boasted: 4 }, Case { boasted: 4, left_with: 7 }], races => {
+  play_cases([Case { boasted: 4 }, Case { boasted: 4, left_with: 7 }], (races, cast) => {
     (first, second, has_ann_left) = (races[0], races[1], each(true, false))
-    outsider = if has_ann_left { first.ann } else { first.cy }
+    outsider = if has_ann_left { cast.ann } else { cast.cy }
     for race in races {
-      if has_ann_left { race.ann.send(Server.riding.hand_over(race.id)) }
-      race.take_cricket(:call)
+      if has_ann_left { cast.ann.send(Server.riding.hand_over(race.id)) }
+      take_cricket(race, :call)
     }
 
-    expect first.strengths() == (3, 13) and second.strengths() == (13, 5)
+    expect cricket_and_juniper(first) == (3, 13) and cricket_and_juniper(second) == (13, 5)
     expect first.sent_to(outsider) == second.sent_to(outsider)
     if has_ann_left { return }
 
     // Only the deadlines differ, since the moves are made one after the other.
     while not first.field().is_over() {
-      for race in races { race.ride(:one) }
+      for race in races { race.ride([:one]) }
       (one, other) = (look(outsider, first.id), look(outsider, second.id))
       expect one == watching.RaceView { ..other, id: one.id, code: one.code, due: one.due }
     }
@@ -276,42 +283,43 @@ test "a third rider can't tell an honest boast from a lie, and nor can one who h
 }
 
 test "a swap without its choice is refused, and an unridden horse has no stake" {
-  play_case(Case { boasted: 5 }, race => {
+  play_case(Case { boasted: 5 }, (race, cast) => {
     before = stored_rows("races") + stored_rows("strengths")
-    expect race.take_cricket(none) fails e and e.message == "Take their word, or call the bluff."
+    expect take_cricket(race, none) fails e and e.message == "Take their word, or call the bluff."
     expect stored_rows("races") + stored_rows("strengths") == before
 
-    race.ride(:one)
+    race.ride([:one])
     (strengths, turn, boast) =
       (saved_strengths(race.id), race.field().turn(), Boast { strength: 0 })
-    expect race.cy.send(Server.riding.swap(race.id, turn, pepper, boast, choice: :call)) fails e
+    expect cast.cy.send(Server.riding.swap(race.id, turn, pepper, boast, choice: :call)) fails e
       and e.message == "There's no stake on that horse."
-    race.cy.send(Server.riding.swap(race.id, turn, pepper, boast))
+    cast.cy.send(Server.riding.swap(race.id, turn, pepper, boast))
     expect saved_strengths(race.id) == strengths and stored_rows("outcomes").is_empty()
   })
 }
 
 test "a swap that's sent with both choices at once is settled once" {
-  play_case(Case { boasted: 5 }, race => {
+  play_case(Case { boasted: 5 }, (race, cast) => {
     turn = race.field().turn()
     simulate(only: [], () => {
       replies = tasks.map_index(
         2,
-        i => race.bo.post_call(
+        i => cast.bo.post_call(
           Server.riding.swap(race.id, turn, cricket, Boast { strength: 1 }, choice: Choice.all[i])
         ),
       )
 
       expect replies.count(reply => reply.status() == 200) == 1
-      expect race.strengths() == (if replies[0].status() == 200 { (5, 13) } else { (9, 5) })
-      expect race.changes(race.ann).size == 1 and race.changes(race.bo).size == 1
+      expect cricket_and_juniper(race)
+        == (if replies[0].status() == 200 { (5, 13) } else { (9, 5) })
+      expect race.changes(cast.ann).size == 1 and race.changes(cast.bo).size == 1
     })
   })
 }
 
 test "a stake is settled once, even if the server crashes and the swap is sent again" {
-  play_case(Case { boasted: 5 }, race => {
-    same_call = race.bo.with_header("idempotency-key", "the-swap")
+  play_case(Case { boasted: 5 }, (race, cast) => {
+    same_call = cast.bo.with_header("idempotency-key", "the-swap")
     swap = Server.riding.swap(
       race.id,
       race.field().turn(),
@@ -321,34 +329,34 @@ test "a stake is settled once, even if the server crashes and the swap is sent a
     )
     _ = simulate(() => same_call.post_call(swap))
     same_call.send(swap)
-    expect race.bo.send(swap) fails e and e.message.contains("moved on")
+    expect cast.bo.send(swap) fails e and e.message.contains("moved on")
     kill()
     start([])
-    expect race.strengths() == (9, 5)
-    expect race.changes(race.ann) == [(juniper, false, -4)]
-      and race.changes(race.bo) == [(cricket, false, 4)]
+    expect cricket_and_juniper(race) == (9, 5)
+    expect race.changes(cast.ann) == [(juniper, false, -4)]
+      and race.changes(cast.bo) == [(cricket, false, 4)]
   })
 }
 
 test "a rider who hands over the reins keeps the outcomes that they had, and gets no more" {
-  play_case(Case { boasted: 5 }, race => {
+  play_case(Case { boasted: 5 }, (race, cast) => {
     has_left_first = each(true, false)
-    if has_left_first { race.ann.send(Server.riding.hand_over(race.id)) }
-    race.take_cricket(:call)
-    if not has_left_first { race.ann.send(Server.riding.hand_over(race.id)) }
-    expect race.strengths() == (9, 5) and look(race.ann, race.id).my_strength is none
-    expect race.changes(race.ann) == (if has_left_first { [] } else { [(juniper, false, -4)] })
+    if has_left_first { cast.ann.send(Server.riding.hand_over(race.id)) }
+    take_cricket(race, :call)
+    if not has_left_first { cast.ann.send(Server.riding.hand_over(race.id)) }
+    expect cricket_and_juniper(race) == (9, 5) and look(cast.ann, race.id).my_strength is none
+    expect race.changes(cast.ann) == (if has_left_first { [] } else { [(juniper, false, -4)] })
   })
 }
 
-fn Trio.verdicts(self) -> List<Verdict> {
+fn LiveRace.verdicts(self) -> List<Verdict> {
   @field().log
     .filter_map(entry => if entry.deed is :judged(0, _, verdict) { some(verdict) } else { none })
 }
 
 test "a hired rider chooses, and then judges by what they found" {
   boasts: List<Strength> = [2, 4, 5]
-  play_cases(boasts.map(boasted => Case { boasted, is_abe_for_bo: true }), races => {
+  play_cases(boasts.map(boasted => Case { boasted, is_abe_for_bo: true }), (races, _) => {
     wait(10s)
     expect races.all(race => race.field().log[2].deed is :chose(0, _, _))
     expect races.map(race => race.verdicts()) == [[:honest], [:honest], [:foul]]
@@ -357,9 +365,9 @@ test "a hired rider chooses, and then judges by what they found" {
 
 test "a stand-in who takes over after the swap judges by what was found" {
   (boasted, choice) = (each(4, 5, 7, 9), each(Choice.all))
-  play_case(Case { boasted: Strength(boasted) }, race => {
-    race.take_cricket(choice)
-    race.bo.send(Server.riding.hand_over(race.id))
+  play_case(Case { boasted: Strength(boasted) }, (race, cast) => {
+    take_cricket(race, choice)
+    cast.bo.send(Server.riding.hand_over(race.id))
     wait(10s)
     expect race.verdicts() == [if boasted == 4 { :honest } else { :foul }]
   })

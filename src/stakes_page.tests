@@ -8,17 +8,15 @@ import ./account { joined }
 import ./main { play }
 import ./race { sample_plan }
 import ./scenes/pages { shows }
-import ./scenes/races { Duel }
-import ./stakes { Case, Trio, play_case }
+import ./scenes/races { LiveRace }
+import ./stakes { Case, cricket_and_juniper, play_case, take_cricket }
 
 with scenarios
 
-fn Trio.tab(self, rider: TestClient) -> BrowserTab { rider.open_tab("/races/{@id}") }
-
 test "a taker is told the stakes, and has to choose for themselves" with test_tabs {
   set_time_limit(2m)
-  play_case(Case { boasted: 5 }, race => {
-    tab = race.tab(race.bo)
+  play_case(Case { boasted: 5 }, (race, cast) => {
+    tab = race.tab(cast.bo)
     tab.click("Take Cricket")
     expect tab.texts(css("dialog .claim")) == ["Ann says 5, which would be 7 by now"]
     expect tab.texts(css(".terms")) == [
@@ -44,16 +42,17 @@ test "a taker is told the stakes, and has to choose for themselves" with test_ta
     tab.click("Take their word")
     tab.click(label)
     tab.click("Swap for good")
-    expect race.strengths() == strengths and race.tab(race.cy).texts(css(".story p"))[0] == story
+    expect cricket_and_juniper(race) == strengths
+      and race.tab(cast.cy).texts(css(".story p"))[0] == story
   })
 }
 
 test "an unridden horse has no choice, and the rider is told what rides on their own boast"
     with test_tabs {
   set_time_limit(2m)
-  play_case(Case { boasted: 5 }, race => {
-    race.ride(:one)
-    tab = race.tab(race.cy)
+  play_case(Case { boasted: 5 }, (race, cast) => {
+    race.ride([:one])
+    tab = race.tab(cast.cy)
     tab.click("Take Pepper")
     expect not tab.is_visible("Call the bluff")
       and tab.has_text(css("dialog"), "Your boast is staked.")
@@ -65,13 +64,13 @@ test "an unridden horse has no choice, and the rider is told what rides on their
     }
 
     tab.click("Swap for good")
-    expect shows(tab, ".strength", ["7 of 18 strength"]) and race.strengths() == (5, 9)
+    expect shows(tab, ".strength", ["7 of 18 strength"]) and cricket_and_juniper(race) == (5, 9)
   })
 }
 
 test "the rules give the table" with test_tabs {
-  play_case(Case { boasted: 5 }, race => {
-    expect race.cy.open_tab("/rules").texts(css(".terms")) == [
+  play_case(Case { boasted: 5 }, (race, cast) => {
+    expect cast.cy.open_tab("/rules").texts(css(".terms")) == [
       "If it's honest: taker +2, boaster +2",
       "If it's a lie: boaster +4",
       "If it's honest: taker −2, boaster +4",
@@ -83,11 +82,11 @@ test "the rules give the table" with test_tabs {
 test "a called lie is shown to its two riders, and beside the liar's horse until she rides"
     with test_tabs {
   set_time_limit(2m)
-  play_case(Case { boasted: 5 }, race => {
-    (ann, bo, cy) = (race.tab(race.ann), race.tab(race.bo), race.tab(race.cy))
+  play_case(Case { boasted: 5 }, (race, cast) => {
+    (ann, bo, cy) = (race.tab(cast.ann), race.tab(cast.bo), race.tab(cast.cy))
     anns = "Private Your boast about Cricket was a lie, and Bo called it. Juniper lost 4."
     bos = "Private Ann's boast was a lie. Cricket gained 4."
-    race.take_cricket(:call)
+    take_cricket(race, :call)
     expect shows(bo, ".judgment p", [
       "By Ann's word, Cricket should have had 7. You found 5, and now have 9.",
     ])
@@ -97,7 +96,7 @@ test "a called lie is shown to its two riders, and beside the liar's horse until
     bo.click("Gallop 3")
     expect shows(bo, ".strength", ["3 of 18 strength"])
 
-    race.ride(:one)
+    race.ride([:one])
     kill()
     start([])
     ann.reload()
@@ -105,7 +104,7 @@ test "a called lie is shown to its two riders, and beside the liar's horse until
     ann.click("Gallop 1")
     expect shows(ann, ".saddle .private", [])
 
-    while not race.field().is_over() { race.ride(:one) }
+    while not race.field().is_over() { race.ride([:one]) }
     for tab in [ann, bo, cy] { tab.reload() }
     expect ann.texts(css(".private")) == [anns] and bo.texts(css(".private")) == [bos]
     expect cy.count(css(".private")) == 0 and cy.is_visible("Bo called Ann's bluff about Cricket.")
@@ -141,10 +140,10 @@ test "each line says what the horse really gained or lost" with test_tabs {
     ),
   )
 
-  play_case(case, race => {
-    race.take_cricket(choice)
-    expect race.tab(race.bo).texts(css(".story .private")) == ["Private Ann's boast was {bos}"]
-    expect race.tab(race.ann).texts(css(".story .private"))
+  play_case(case, (race, cast) => {
+    take_cricket(race, choice)
+    expect race.tab(cast.bo).texts(css(".story .private")) == ["Private Ann's boast was {bos}"]
+    expect race.tab(cast.ann).texts(css(".story .private"))
       == ["Private Your boast about Cricket was {anns}"]
   })
 }
@@ -152,7 +151,7 @@ test "each line says what the horse really gained or lost" with test_tabs {
 test "a stake fits a phone, whatever people write" with test_tabs {
   set_time_limit(2m)
   play(() => {
-    duel = Duel.start(joined("m".repeat(60)), joined("w".repeat(60)), Plan {
+    duel = LiveRace.start([joined("m".repeat(60)), joined("w".repeat(60))], plan: Plan {
       ..sample_plan(),
       boasts: :staked,
     })
@@ -162,7 +161,7 @@ test "a stake fits a phone, whatever people write" with test_tabs {
     duel.swap(duel.field().stalls[0].horse, Boast { strength: 18, words: "W".repeat(80) })
     duel.ride([:one])
 
-    tabs = [duel.tab(duel.first), duel.tab(duel.second)]
+    tabs = [duel.tab(duel.first()), duel.tab(duel.second())]
     for tab in tabs { tab.resize(320, 640) }
     tabs[1].click("Take {names.horse(horse)}")
     expect not tabs[1].overflows_horizontally(css("dialog"))

@@ -18,8 +18,8 @@ test "standings count the wins, boasts and verdicts in your own finished races" 
     duel.swap(duel.field().stalls[0].horse, Boast { strength: 18 })
     duel.ride([:one])
     duel.swap(horse, Boast { strength: 3 })
-    duel.second.send(Server.riding.judge(duel.id, duel.field().turn(), :foul))
-    expect duel.first.send(Server.standings.list()).is_empty()
+    duel.second().send(Server.riding.judge(duel.id, duel.field().turn(), :foul))
+    expect duel.first().send(Server.standings.list()).is_empty()
 
     // The second rider's gallop takes them ahead, and they stay there.
     duel.ride([:three])
@@ -27,15 +27,15 @@ test "standings count the wins, boasts and verdicts in your own finished races" 
 
     // Cy's race is a win for nobody, since both riders have left it to their stand-ins.
     cy = joined("cy")
-    id = gather(cy, [duel.first])
+    id = gather(cy, [duel.first()])
     cy.send(Server.hosting.start(id))
-    for rider in [copy cy, copy duel.first] { rider.send(Server.riding.hand_over(id)) }
+    for rider in [copy cy, duel.first()] { rider.send(Server.riding.hand_over(id)) }
     wait(2m)
 
-    (first, second) = (duel.name_of(duel.first), duel.name_of(duel.second))
-    expect duel.first.open_tab("/standings").texts(css("tbody td")).join(" ")
+    (first, second) = (duel.name_of(duel.first()), duel.name_of(duel.second()))
+    expect duel.first().open_tab("/standings").texts(css("tbody td")).join(" ")
       == "{second} 1 1 1 0 0 cy 1 0 0 0 0 {first} 2 0 1 0 1"
-    expect duel.second.send(Server.standings.list()).map(it => (it.name, it.races))
+    expect duel.second().send(Server.standings.list()).map(it => (it.name, it.races))
       == [(second, 1), (first, 1)]
   })
 }
@@ -44,12 +44,12 @@ test "a liar can't wipe their record by handing over the reins" {
   play(() => {
     duel = start_duel()
     duel.trade_boasts("Fresh horse, honest!")
-    duel.second.send(Server.riding.judge(duel.id, duel.field().turn(), :foul))
-    duel.first.send(Server.riding.hand_over(duel.id))
+    duel.second().send(Server.riding.judge(duel.id, duel.field().turn(), :foul))
+    duel.first().send(Server.riding.hand_over(duel.id))
     wait(2h)
 
-    liar = duel.name_of(duel.first)
-    expect duel.second.send(Server.standings.list()).first_where(it => it.name == liar)
+    liar = duel.name_of(duel.first())
+    expect duel.second().send(Server.standings.list()).first_where(it => it.name == liar)
         is some(standing)
       and (standing.races, standing.wins, standing.boasts, standing.foul) == (1, 0, 1, 1)
   })

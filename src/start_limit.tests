@@ -9,7 +9,7 @@ import ./hosting
 import ./main { play }
 import ./race { sample_plan }
 import ./rematch
-import ./scenes/races { Duel, gather, look }
+import ./scenes/races { LiveRace, gather, look }
 
 with scenarios
 
@@ -29,11 +29,11 @@ test "a host's hundred and first start waits until their first is 24 hours old" 
   set_time_limit(5m)
   play(() => {
     (ann, bo) = (joined("ann"), joined("bo"))
-    first = Duel.start(ann, bo, sample_plan())
+    first = LiveRace.start([ann, bo])
     first.win_for(0)
     for number in 0..99 {
       wait_until(10h + 36s * number)
-      Duel.start(ann, bo, sample_plan()).win_for(0)
+      LiveRace.start([ann, bo]).win_for(0)
     }
 
     wait_until(12h)
@@ -47,7 +47,7 @@ test "a host's hundred and first start waits until their first is 24 hours old" 
     start([])
     expect is_refused(ann, id) and look(bo, id) == lobby
 
-    Duel.start(bo, ann, sample_plan()).win_for(0)
+    LiveRace.start([bo, ann]).win_for(0)
 
     wait_until(24h + 8h + 59m)
     expect is_refused(ann, id)
@@ -63,7 +63,7 @@ test "of three races that a host starts at once with one start left, one sets of
   play(() => {
     (ann, bo) = (joined("ann"), joined("bo"))
     for number in 1..=99 {
-      _ = Duel.start(ann, bo, Plan { ..sample_plan(), clock: :brisk })
+      _ = LiveRace.start([ann, bo], plan: Plan { ..sample_plan(), clock: :brisk })
       if number % 11 == 0 { wait(30m) }  // They finish as the riders run out of time.
     }
 
@@ -72,8 +72,6 @@ test "of three races that a host starts at once with one start left, one sets of
     expect refused.count(it => it) == 2
     expect ids.map(id => look(bo, id).field is none) == refused
 
-    id = ids[refused.find(false) else never]
-    (first, second) = if look(ann, id).my_seat == 0 { (ann, bo) } else { (bo, ann) }
-    Duel { id, first, second }.win_for(0)
+    LiveRace.of(ids[refused.find(false) else never], [ann, bo]).win_for(0)
   })
 }

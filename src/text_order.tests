@@ -13,7 +13,7 @@ import ./race { sample_plan }
 import ./rematch
 import ./riding
 import ./scenes/pages { rows_in }
-import ./scenes/races { Duel, gather, look }
+import ./scenes/races { LiveRace, gather, look }
 import ./talk
 import ./user_names { join_as }
 
@@ -23,10 +23,15 @@ fn called(name: Str, who: Str) -> TestClient {
 }
 
 // In a new staked race, `boaster` leaves their horse with a boast of 10, and `taker` comes to it.
-fn at_a_boast(boaster: TestClient, taker: TestClient, words: Str, title: Str = "Mail run") -> Duel {
+fn at_a_boast(
+  boaster: TestClient,
+  taker: TestClient,
+  words: Str,
+  title: Str = "Mail run",
+) -> LiveRace {
   plan = Plan { ..sample_plan(), title, boasts: :staked }
-  var duel = Duel.start(boaster, taker, plan)
-  while look(boaster, duel.id).my_seat != 0 { duel = Duel.start(boaster, taker, plan) }
+  var duel = LiveRace.start([boaster, taker], plan: plan)
+  while look(boaster, duel.id).my_seat != 0 { duel = LiveRace.start([boaster, taker], plan: plan) }
   duel.ride([:two, :one, :one])
   duel.swap(duel.field().stalls[0].horse, Boast { strength: 10, words })
   duel.ride([:one])
@@ -44,7 +49,7 @@ test "a name or a boast doesn't turn the game's words backward" with scenarios, 
 
   play(() => {
     duel = at_a_boast(called(name, "eve"), joined("ann"), words)
-    (tab, horse) = (duel.tab(duel.second), names.horse(duel.field().stalls[0].horse))
+    (tab, horse) = (duel.tab(duel.second()), names.horse(duel.field().stalls[0].horse))
     expect tab.texts(css(".posts .claim"))[0] == "{shown} says 10, which would be 11 by now"
     expect tab.texts(css(".story p")) is [rode, swapped, ..]
       and rode == "{shown} went on to space 3."
@@ -53,7 +58,7 @@ test "a name or a boast doesn't turn the game's words backward" with scenarios, 
     tab.click("Take {horse}")
     expect tab.texts(css(".terms")).last() == "If it's a lie: you +4, {shown} −4"
     while not duel.field().is_over() { duel.ride([:one]) }
-    expect rows_in(duel.tab(duel.second)) == ["2, {shown}, {horse}, 10, Nobody took it, —, —, —"]
+    expect rows_in(duel.tab(duel.second())) == ["2, {shown}, {horse}, 10, Nobody took it, —, —, —"]
   })
 }
 

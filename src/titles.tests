@@ -7,24 +7,24 @@ import ./main { play }
 import ./people { invited }
 import ./race { sample_plan }
 import ./riding
-import ./scenes/races { Duel, gather, look }
+import ./scenes/races { LiveRace, gather, look }
 
 with scenarios, test_tabs
 
 fn is_titled(tab: BrowserTab, title: Str) -> Bool { becomes_true(12s, () => tab.title() == title) }
 
 // A new race, in which Bo is waiting for Ann.
-fn waiting_race(ann: TestClient, bo: TestClient, title: Str) -> Duel {
-  duel = Duel.start(ann, bo, Plan { ..sample_plan(), title, clock: :by_mail })
+fn waiting_race(ann: TestClient, bo: TestClient, title: Str) -> LiveRace {
+  duel = LiveRace.start([ann, bo], plan: Plan { ..sample_plan(), title, clock: :by_mail })
   if look(bo, duel.id).my_seat == 0 { duel.ride([:one]) }
   duel
 }
 
-fn is_turn_of(rider: TestClient, duel: Duel) -> Bool {
+fn is_turn_of(rider: TestClient, duel: LiveRace) -> Bool {
   not duel.field().is_over() and duel.field().seat() == look(rider, duel.id).my_seat
 }
 
-fn ride_until_turn_of(rider: TestClient, duel: Duel) {
+fn ride_until_turn_of(rider: TestClient, duel: LiveRace) {
   while not is_turn_of(rider, duel) { duel.ride([:one]) }
 }
 
@@ -65,7 +65,7 @@ test "at every address, the title says so just while a turn is waiting" {
   play(() => {
     (ann, (bo, _)) = (joined("ann"), invited("bo", :staff))
     night = waiting_race(ann, bo, "Night mail")
-    won = Duel.start(ann, bo, Plan { ..sample_plan(), title: "Old mail" })
+    won = LiveRace.start([ann, bo], plan: Plan { ..sample_plan(), title: "Old mail" })
     won.win_for(0)
     lobby = gather(bo, [], plan: Plan { ..sample_plan(), title: "New mail" })
     usual: List<(Text, Text)> = [

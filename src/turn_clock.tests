@@ -13,13 +13,13 @@ test "when your time is up you go one space, and a late move is refused" {
   play(() => {
     duel = start_duel()
     (before, late) =
-      (duel.strength(duel.first), Server.riding.ride(duel.id, duel.field().turn(), :three))
+      (duel.strength(duel.first()), Server.riding.ride(duel.id, duel.field().turn(), :three))
     wait(9m + 55s)
     expect duel.field().log.is_empty()
     wait(10s)
     expect duel.field().log.map(entry => entry.deed) == [:ran_out_of_time, :rode(:one, 1)]
-    expect duel.strength(duel.first) == before - 1
-    expect duel.first.send(late) fails e and e.message == "It isn't your turn."
+    expect duel.strength(duel.first()) == before - 1
+    expect duel.first().send(late) fails e and e.message == "It isn't your turn."
   })
 }
 
@@ -65,9 +65,9 @@ test "someone who hands over the reins can watch, but not ride or see the horse'
   play(() => {
     duel = start_duel()
     turn = duel.field().turn()
-    duel.first.send(Server.riding.hand_over(duel.id))
-    expect look(duel.first, duel.id).my_strength is none
-    expect duel.first.send(Server.riding.ride(duel.id, turn, :one)) fails e
+    duel.first().send(Server.riding.hand_over(duel.id))
+    expect look(duel.first(), duel.id).my_strength is none
+    expect duel.first().send(Server.riding.ride(duel.id, turn, :one)) fails e
       and e.message == "You've handed over the reins."
     wait(3s)
     expect duel.field().seat() == 1 and duel.field().riders[0].space > 1

@@ -31,65 +31,86 @@ pub fn saved_strengths(id: Str) -> List<Int> {
   json.decode<SavedStrengths>(stored.value).row
 }
 
-// Ann's and Bo's race. The riding order is drawn by lot, so scenes go by that and not by name.
-pub data Duel { id: Text, first: TestClient, second: TestClient }
+// A race that has started, with the people in it by seat, and none for a hired rider. Seats are
+// drawn by lot, so most scenes go by those and not by name.
+pub data LiveRace { id: Text, seats: List<TestClient?> }
 
-pub fn start_duel(plan: Plan = sample_plan()) -> Duel {
-  Duel.start(joined("ann"), joined("bo"), plan)
+// The first of `people` is the host.
+pub fn LiveRace.start(people: [TestClient], plan: Plan = sample_plan()) -> LiveRace {
+  id = gather(people[0], people[1..], plan: plan)
+  people[0].send(Server.hosting.start(id))
+  LiveRace.of(id, people)
 }
 
-pub fn Duel.start(ann: TestClient, bo: TestClient, plan: Plan) -> Duel {
-  id = gather(ann, [bo], plan: plan)
-  ann.send(Server.hosting.start(id))
-  if look(ann, id).my_seat == 0 {
-    Duel { id, first: ann, second: bo }
-  } else {
-    Duel { id, first: bo, second: ann }
-  }
+// `people` are all of those who entered it.
+pub fn LiveRace.of(id: Str, people: [TestClient]) -> LiveRace {
+  seen = people.map(person => look(person, id))
+  var seats: List<TestClient?> = List.filled(seen[0].riders.size, none)
+  for i, person in people { seats[seen[i].my_seat] = copy person }
+  LiveRace { id, seats }
 }
 
-pub fn Duel.field(self) -> Field { look(@first, @id).field else panic("it has started") }
+// Ann's and Bo's race.
+pub fn start_duel(plan: Plan = sample_plan()) -> LiveRace {
+  LiveRace.start([joined("ann"), joined("bo")], plan: plan)
+}
 
-pub fn Duel.strength(self, rider: TestClient) -> Int {
+// ## How it stands
+
+pub fn LiveRace.person(self, seat: Int) -> TestClient {
+  copy (@seats[seat] else panic("that's a hired rider's seat"))
+}
+
+pub fn LiveRace.first(self) -> TestClient { @person(0) }
+pub fn LiveRace.second(self) -> TestClient { @person(1) }
+pub fn LiveRace.mover(self) -> TestClient { @person(@field().seat()) }
+
+pub fn LiveRace.field(self) -> Field {
+  watcher = @seats.find_where(person => person is not none) else panic("its host is a person")
+  look(@person(watcher), @id).field else panic("it has started")
+}
+
+pub fn LiveRace.strength(self, rider: TestClient) -> Int {
   look(rider, @id).my_strength else panic("they're riding")
 }
 
-pub fn Duel.mover(self) -> TestClient {
-  if @field().seat() == 0 { @first } else { @second }
+pub fn LiveRace.name_of(self, rider: TestClient) -> Text {
+  seen = look(rider, @id)
+  seen.riders[seen.my_seat].name
 }
 
+pub fn LiveRace.tab(self, rider: TestClient) -> BrowserTab { rider.open_tab("/races/{@id}") }
+
+// ## Riding it
+
 // Each pace is for whoever's turn it is by then.
-pub fn Duel.ride(self, paces: [Pace]) {
+pub fn LiveRace.ride(self, paces: [Pace]) {
   for pace in paces {
-    @mover().send(Server.riding.ride(@id, @field().turn(), pace))
+    field = @field()
+    @person(field.seat()).send(Server.riding.ride(@id, field.turn(), pace))
   }
 }
 
-// Plays a new race on the sample trail to its end.
-pub fn Duel.win_for(self, seat: Int) {
+pub fn LiveRace.swap(self, horse: Horse, boast: Boast, choice: Choice? = none) {
+  @mover().send(Server.riding.swap(@id, @field().turn(), horse, boast, choice: choice))
+}
+
+// ## A new duel on the sample trail
+
+// Plays it to its end.
+pub fn LiveRace.win_for(self, seat: Int) {
   while not @field().is_over() {
     field = @field()
     @ride([if field.seat() == seat and field.round <= 3 { :two } else { :one }])
   }
 }
 
-pub fn Duel.name_of(self, rider: TestClient) -> Text {
-  seen = look(rider, @id)
-  seen.riders[seen.my_seat].name
-}
-
-pub fn Duel.swap(self, horse: Horse, boast: Boast, choice: Choice? = none) {
-  @mover().send(Server.riding.swap(@id, @field().turn(), horse, boast, choice: choice))
-}
-
-// In a new race on the sample trail, the first rider leaves their horse with these words. The
-// second takes it in round 3, calling the bluff if it's staked, and may now judge the boast.
-pub fn Duel.trade_boasts(self, words: Str) {
+// The first rider leaves their horse with these words. The second takes it in round 3, calling the
+// bluff if it's staked, and may now judge the boast.
+pub fn LiveRace.trade_boasts(self, words: Str) {
   horse = @field().riders[0].horse
   @ride([:two, :one, :one])
   @swap(@field().stalls[0].horse, Boast { strength: 18, words })
   @ride([:one])
   @swap(horse, Boast { strength: 18 }, choice: if @field().is_staked { :call } else { none })
 }
-
-pub fn Duel.tab(self, rider: TestClient) -> BrowserTab { rider.open_tab("/races/{@id}") }
