@@ -1,8 +1,8 @@
 // The boasts at the finish, as each rider's page shows them.
 import test_tabs { BrowserTab, css }
-import server/scenarios { TestClient, becomes_true, kill, start, wait }
+import server/scenarios { becomes_true, kill, start, wait }
 import ../share/field { Boast, Choice, Field, Rider, Stall, Verdict }
-import ../share/horses { Horse, Strength, herd_size }
+import ../share/horses { Strength, herd_size }
 import ../share/plan { Boasts, Plan }
 import ../share/riders { Entrant }
 import ../share/trail { Post, Trail }
@@ -10,11 +10,10 @@ import ./account { joined }
 import ./game { Strengths }
 import ./main { play }
 import ./riding
-import ./scenes/pages { best_in, rows_in, shows }
-import ./scenes/races { LiveRace, gather, look }
-import ./stakes {
-  Case, Setup, biscuit, cricket, juniper, pepper, play_case, play_staged, take_cricket,
-}
+import ./scenes/cricket { Case, biscuit, cricket, juniper, pepper, play_case, take_cricket }
+import ./scenes/pages { best_in, rows_in }
+import ./scenes/races { LiveRace }
+import ./scenes/staging { Setup, play_staged }
 
 with scenarios
 

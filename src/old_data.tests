@@ -2,11 +2,9 @@
 // before there were stakes or a list of boasts.
 import calls { Edit }
 import test_tabs { css }
-import server/members
 import server/private_rows { Private }
-import server/rules
 import server/saved_state
-import server/scenarios { anonymous, checkpoint, run_command, start }
+import server/scenarios { anonymous, checkpoint }
 import server/store
 import ../share/field { Boast, Entry, Field, Rider, Stall, Tag }
 import ../share/horses
@@ -16,17 +14,17 @@ import ../share/trail { Post, Trail }
 import ./account { mailed_code, signed_in }
 import ./game { Game, Strengths }
 import ./hosting
-import ./main { settings_for_scenes }
 import ./people
 import ./race
 import ./rematch
+import ./scenes/cricket { Case, biscuit, cricket, cricket_and_juniper, juniper, pepper, thunder }
 import ./scenes/pages { best_in, rows_in }
 import ./scenes/races { LiveRace, look }
-import ./stakes { Case, biscuit, cricket, cricket_and_juniper, juniper, pepper, thunder }
-import ./state
+import ./scenes/staging { Account, Added, play_prepared }
 
 with scenarios
 
+// That release's shapes. Don't bring them up to date, or these scenes would try no upgrade.
 data EarlierPlan { title: Text, trail: Trail, clock: TurnClock }
 
 data EarlierField {
@@ -67,8 +65,6 @@ Earlier is saved_state.Stored {
   fn rules(_before: Earlier, _after: Earlier, edit _tx: saved_state.Tx) {}
 }
 
-const earlier = saved_state.Database<Earlier>.new()
-
 fn EarlierField.of(field: Field) -> EarlierField {
   Field { finish, riders, stalls, order, round, log, .. } = field
   EarlierField { finish, riders, stalls, order: order.map(seat => Int(seat)), round, log }
@@ -108,90 +104,62 @@ fn finished_game() -> (Game, Int) {
 
 const refused_today: List<Text> = ["Işık", "IŞIK", "\u{3164}"]
 
-// Three accounts are called Sam, one of which has only been invited. The first hosts race "old".
-// In race "running", Bo is about to take Cricket, and race "finished" has been won. Race "alike" is
-// the same as "running", for accounts whose names would be refused today.
-fn save_old_data() {
-  with saved_state.Store = earlier.open(state.store_options) {
-    password = members.hash_password("a-password", earlier)
-    earlier.change(rules.no_caller(), (db, tx) => {
-      for who in ["sam", "samantha", "sammy"] {
-        hash = if who == "sammy" { members.no_password() } else { copy password }
-        id = copy members.add_account(edit tx, "{who}@example.com", hash, earlier).id
-        db.names.insert(id, "Sam")
-        if who == "sam" {
-          entrants: List<Entrant> = [:person(id)]
-          plan = EarlierPlan { title: "Mail run", trail: race.sample_plan().trail, clock: :easy }
-          db.races.insert("old", EarlierRace {
-            host_id: id,
-            code: "BCDF2345",
-            plan,
-            opened: tx.now,
-            entrants,
-          })
-        }
-      }
+// Three accounts are called Sam, one of which has only been invited.
+const old_accounts: List<Account> = [
+  Account { who: "sam", name: "Sam" },
+  Account { who: "samantha", name: "Sam" },
+  Account { who: "sammy", name: "Sam", is_invited: true },
+  Account { who: "ann", name: "ann" },
+  Account { who: "bo", name: "bo" },
+  Account { who: "cy", name: "cy" },
+  Account { who: "old0", name: refused_today[0] },
+  Account { who: "old1", name: refused_today[1] },
+  Account { who: "old2", name: refused_today[2] },
+]
 
-      var riders = List<Text>()
-      for who in ["ann", "bo", "cy"] {
-        riders.push(copy members.add_account(edit tx, "{who}@example.com", password, earlier).id)
-        db.names.insert(riders[riders.size - 1], who)
-      }
+// Sam hosts race "old". In race "running", Bo is about to take Cricket, and race "finished" has
+// been won. Race "alike" is the same as "running", for accounts whose names would be refused today.
+fn add_old_rows(edit db: Earlier, added: Map<Text, Added>, now: Moment) {
+  for _, account in added { db.names.insert(account.id, account.name) }
+  db.races.insert("old", EarlierRace {
+    host_id: added["sam"].id,
+    code: "BCDF2345",
+    plan: EarlierPlan { title: "Mail run", trail: race.sample_plan().trail, clock: :easy },
+    opened: now,
+    entrants: [:person(added["sam"].id)],
+  })
 
-      var alike = List<Text>()
-      for number, name in refused_today {
-        email = "old{number}@example.com"
-        alike.push(copy members.add_account(edit tx, email, password, earlier).id)
-        db.names.insert(alike[number], name)
-      }
-
-      case = Case { boasted: 5 }
-      for (id, code, ids) in [("running", "BCDF2346", copy riders), ("alike", "BCDF2348", alike)] {
-        db.strengths.insert(id, Private(id, case.strengths()))
-        db.races.insert(id, EarlierRace {
-          host_id: ids[2],
-          code,
-          plan: EarlierPlan { title: "Mail run", trail: case.trail(), clock: :easy },
-          opened: tx.now,
-          entrants: ids.map(rider => :person(rider)),
-          field: EarlierField.of(case.field()),
-          due: tx.now + 10m,
-        })
-      }
-
-      (won, since) = finished_game() catch _ { panic("its moves are legal") }
-      posts = won.field.stalls.map(stall => Post { space: stall.space, horses: 1 })
-      db.strengths.insert("finished", Private("finished", won.strengths))
-      db.races.insert("finished", EarlierRace {
-        host_id: riders[2],
-        code: "BCDF2347",
-        plan: EarlierPlan { title: "Mail run", trail: Trail { length: 10, posts }, clock: :easy },
-        opened: tx.now,
-        entrants: [:person(riders[0]), :stand_in(riders[1], since), :person(riders[2])],
-        field: EarlierField.of(won.field),
-      })
+  case = Case { boasted: 5 }
+  for (id, code, riders) in [
+    ("running", "BCDF2346", ["ann", "bo", "cy"]),
+    ("alike", "BCDF2348", ["old0", "old1", "old2"]),
+  ] {
+    db.strengths.insert(id, Private(id, case.strengths()))
+    db.races.insert(id, EarlierRace {
+      host_id: added[riders[2]].id,
+      code,
+      plan: EarlierPlan { title: "Mail run", trail: case.trail(), clock: :easy },
+      opened: now,
+      entrants: riders.map(who => :person(added[who].id)),
+      field: EarlierField.of(case.field()),
+      due: now + 10m,
     })
-
-    earlier.close()
   }
+
+  (won, since) = finished_game() catch _ { panic("its moves are legal") }
+  posts = won.field.stalls.map(stall => Post { space: stall.space, horses: 1 })
+  db.strengths.insert("finished", Private("finished", won.strengths))
+  db.races.insert("finished", EarlierRace {
+    host_id: added["cy"].id,
+    code: "BCDF2347",
+    plan: EarlierPlan { title: "Mail run", trail: Trail { length: 10, posts }, clock: :easy },
+    opened: now,
+    entrants: [:person(added["ann"].id), :stand_in(added["bo"].id, since), :person(added["cy"].id)],
+    field: EarlierField.of(won.field),
+  })
 }
 
-fn play_on_old_data(scene: fn()) {
-  scenarios.run(
-    main.main,
-    autostart: false,
-    settings: settings_for_scenes(),
-    other_programs: _ => {
-      save_old_data()
-      0
-    },
-    () => {
-      expect run_command("", program: "earlier-release").exit_code == 0
-      start([])
-      scene()
-    },
-  )
-}
+fn play_on_old_data(scene: fn()) { play_prepared(old_accounts, add_old_rows, scene) }
 
 test "old accounts that share a name can still sign in, ride, and be invited again" {
   play_on_old_data(() => {

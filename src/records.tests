@@ -1,13 +1,14 @@
 // A person and their stand-in share a seat, but a hand holds each to their own record.
 import server/scenarios { wait }
-import ../share/field { Boast, Deed, Entry, Field, Rider, Stall, Tag, Verdict }
+import ../share/field { Boast, Entry, Field, Rider, Stall, Tag, Verdict }
 import ../share/horses { Horse, Strength, herd_size }
 import ../share/plan { Plan }
 import ../share/trail { Post, Trail }
 import ./game { Strengths }
 import ./hands
 import ./lots { Lots }
-import ./stakes { Setup, biscuit, cricket, juniper, pepper, play_staged, thunder }
+import ./scenes/cricket { biscuit, cricket, juniper, pepper, thunder }
+import ./scenes/staging { Setup, play_staged }
 
 // Ann or her stand-in leaves Pepper with a boast, and Cy takes her and may judge it.
 fn earlier_boast(round: Int, verdict: Verdict?) -> List<Entry> {

@@ -1,197 +1,18 @@
 // The cases of a stake, on the real server. A deal is drawn by lot, so each scene begins from a
 // race that another program has saved, with just the strengths that it needs.
 import tasks
-import server/members
-import server/private_rows { Private }
-import server/rules
-import server/saved_state
-import server/scenarios { TestClient, kill, run_command, start, stored_rows, wait }
-import server/store
-import ../share/field { Boast, Choice, Entry, Field, Rider, Stall, Tag, Verdict }
-import ../share/horses { Horse, Strength, herd_size }
-import ../share/plan { Plan }
-import ../share/riders { Entrant }
-import ../share/trail { Post, Trail }
-import ./account { signed_in }
-import ./game { Strengths }
-import ./main { settings_for_scenes }
-import ./race { Race }
+import server/scenarios { TestClient, kill, start, stored_rows, wait }
+import ../share/field { Boast, Choice, Verdict }
+import ../share/horses { Horse, Strength }
 import ./riding
+import ./scenes/cricket {
+  Case, cricket, cricket_and_juniper, juniper, pepper, play_case, play_cases, take_cricket,
+}
 import ./scenes/races { LiveRace, look, saved_strengths }
 import ./standings
-import ./state
 import ./watching
 
 with scenarios
-
-pub const cricket: Horse = 22
-pub const juniper: Horse = 11
-pub const biscuit: Horse = 0  // Bo's
-pub const thunder: Horse = 1  // Cy's
-pub const pepper: Horse = 4   // Nobody has ridden her, and she waits further on.
-
-// Cy hosts Ann and Bo. Ann left Cricket at a post, and is on Juniper. Now Bo is there, and it's his
-// turn.
-pub data Case {
-  boasted: Strength,
-  left_with: Strength = 3,
-  left_in: Int = 3,
-  taken_in: Int = 5,
-  anns: Strength = 9,
-  is_abe_for_bo: Bool = false,
-}
-
-pub fn Case.trail(self) -> Trail {
-  Trail { length: 10, posts: [Post { space: 4, horses: 1 }, Post { space: 5, horses: 1 }] }
-}
-
-pub fn Case.field(self) -> Field {
-  boast = Boast { strength: @boasted }
-  Field {
-    finish: 10,
-    riders: [
-      Rider { space: 6, horse: juniper },
-      Rider { space: 4, horse: biscuit },
-      Rider { space: 5, horse: thunder },
-    ],
-    stalls: [
-      Stall { space: 4, horse: cricket, tag: Tag { seat: 0, round: @left_in, boast } },
-      Stall { space: 5, horse: pepper },
-    ],
-    order: [1, 2, 0],
-    round: @taken_in,
-    log: [Entry { round: @left_in, seat: 0, deed: :swapped(4, cricket, boast, juniper) }],
-    is_staked: true,
-  }
-}
-
-pub fn Case.strengths(self) -> Strengths {
-  var all: Strengths = List.filled(herd_size, 0)
-  all[cricket] = min(@left_with + @taken_in - @left_in, 18)
-  (all[juniper], all[biscuit], all[thunder], all[pepper]) = (@anns, 1, 8, 7)
-  all
-}
-
-// A race that has started. Its entrants have "ann", "bo" or "cy" in place of an account's id, and
-// the last of those is its host.
-pub data Setup { plan: Plan, entrants: List<Entrant>, field: Field, strengths: Strengths }
-
-fn Case.setup(self) -> Setup {
-  taker: Entrant = if @is_abe_for_bo { :hired(:abe) } else { :person("bo") }
-  Setup {
-    plan: Plan { title: "Mail run", trail: @trail(), clock: :easy, boasts: :staked },
-    entrants: [:person("ann"), taker, :person("cy")],
-    field: @field(),
-    strengths: @strengths(),
-  }
-}
-
-// The same tables, with none of the rules.
-type Staged {
-  names: store.Table<Text, Text> = store.Table(),
-  races: store.Table<Text, Race> = store.Table(),
-  strengths: store.Table<Text, Private<Strengths>> = store.Table(),
-}
-
-Staged is store.Tables
-
-Staged is saved_state.Stored {
-  keeps_members = true
-  keeps_jobs = true
-
-  fn rules(_before: Staged, _after: Staged, edit _tx: saved_state.Tx) {}
-}
-
-const staged = saved_state.Database<Staged>.new()
-
-fn save(setups: [Setup]) {
-  with saved_state.Store = staged.open(state.store_options) {
-    password = members.hash_password("a-password", staged)
-    staged.change(rules.no_caller(), (db, tx) => {
-      var ids = Map<Text, Text>()
-      for name in ["Ann", "Bo", "Cy"] {
-        id = copy members.add_account(
-          edit tx,
-          "{name.lower_ascii()}@example.com",
-          password,
-          staged,
-        ).id
-        db.names.insert(id, name)
-        ids[name.lower_ascii()] = id
-      }
-
-      for number, setup in setups {
-        id: Text = "race-{number}"
-        entrants: List<Entrant> = setup.entrants.map(entrant => match entrant {
-          :person(who) => :person(ids[who])
-          :stand_in(who, since) => :stand_in(ids[who], since)
-          :hired(_) => entrant
-        })
-
-        var race = Race {
-          host_id: entrants.filter_map(it => it.account()).last() else panic("someone hosts"),
-          code: "code-{number}",
-          plan: setup.plan,
-          opened: tx.now,
-          entrants,
-          field: setup.field,
-        }
-
-        race.start_clock(tx.now)
-        db.races.insert(id, race)
-        db.strengths.insert(id, Private(id, setup.strengths))
-      }
-    })
-
-    staged.close()
-  }
-}
-
-pub data Cast { ann: TestClient, bo: TestClient, cy: TestClient }
-
-pub fn play_case(case: Case, scene: fn(LiveRace, Cast)) {
-  play_cases([case], (races, cast) => scene(races[0], cast))
-}
-
-fn play_cases(cases: [Case], scene: fn([LiveRace], Cast)) {
-  play_staged(cases.map(case => case.setup()), scene)
-}
-
-pub fn play_staged(setups: [Setup], scene: fn([LiveRace], Cast)) {
-  scenarios.run(
-    main.main,
-    autostart: false,
-    settings: settings_for_scenes(),
-    other_programs: _ => {
-      save(setups)
-      0
-    },
-    () => {
-      expect run_command("", program: "stage").exit_code == 0
-      start([])
-      people = Map.of(["ann", "bo", "cy"], who => (Text(who), signed_in(who)))
-      races = List.filled_by(setups.size, number => LiveRace {
-        id: "race-{number}",
-        seats: setups[number].entrants.map(entrant => copy people.get(try entrant.account())),
-      })
-
-      scene(races, Cast { ann: people["ann"], bo: people["bo"], cy: people["cy"] })
-    },
-  )
-}
-
-// Bo takes him, and leaves Biscuit.
-pub fn take_cricket(race: LiveRace, choice: Choice?) {
-  race.second().send(
-    Server.riding.swap(race.id, race.field().turn(), cricket, Boast { strength: 1 }, choice: choice)
-  )
-}
-
-// Their strengths, from the server's disk.
-pub fn cricket_and_juniper(race: LiveRace) -> (Int, Int) {
-  all = saved_strengths(race.id)
-  (all[cricket], all[juniper])
-}
 
 fn LiveRace.changes(self, rider: TestClient) -> List<(Horse, Bool, Int)> {
   look(rider, @id).my_outcomes.map(it => (it.horse, it.was_honest, it.change))

@@ -1,15 +1,15 @@
 // Stakes, as each rider's page shows them.
-import test_tabs { BrowserTab, css }
-import server/scenarios { TestClient, becomes_true, kill, start }
+import test_tabs { css }
+import server/scenarios { becomes_true, kill, start }
 import ../share/field { Boast, Choice }
 import ../share/names
 import ../share/plan { Plan }
 import ./account { joined }
 import ./main { play }
 import ./race { sample_plan }
+import ./scenes/cricket { Case, cricket_and_juniper, play_case, take_cricket }
 import ./scenes/pages { shows }
 import ./scenes/races { LiveRace }
-import ./stakes { Case, cricket_and_juniper, play_case, take_cricket }
 
 with scenarios
 
