@@ -74,10 +74,6 @@ fn Trade.play(self, duel: LiveRace) {
   }
 }
 
-fn walk_home(duel: LiveRace) {
-  while not duel.field().is_over() { duel.ride([:one]) }
-}
-
 test "the list comes with the winning ride, and is the same after a restart" with test_tabs {
   set_time_limit(2m)
   play_duel(duel => {
@@ -129,7 +125,7 @@ test "a stake is shown as it came out, whatever was said of it" with test_tabs {
 
   play_duel(duel => {
     trade.play(duel)
-    walk_home(duel)
+    duel.walk_home()
     for rider in [duel.first(), duel.second()] {
       tab = duel.tab(rider)
       expect rows_in(tab) is [one, _, three, _] and one == first and three == third
@@ -141,7 +137,7 @@ test "a stake is shown as it came out, whatever was said of it" with test_tabs {
 test "a race with no swaps says that nobody boasted" with test_tabs {
   set_time_limit(2m)
   play_duel(duel => {
-    walk_home(duel)
+    duel.walk_home()
     expect duel.tab(duel.first()).texts(css(".boast-list > *")) == ["The boasts", "Nobody boasted."]
   })
 }
@@ -152,10 +148,7 @@ fn play_sal(choice: Choice, scene: fn(BrowserTab)) {
   play_staged(List.filled(30, at_the_first_post([:hired(:sal), :person("ann")])), (races, cast) => {
     for race in races {
       race.swap(juniper, Boast { strength: 8 })
-      while not race.field().is_over() {
-        if race.field().seat() == 0 { wait(2s) } else { race.ride([:one]) }
-      }
-
+      race.walk_home()
       if race.field().log.any(entry => entry.deed == :chose(1, cricket, choice)) {
         return scene(race.tab(cast.ann))
       }
@@ -198,7 +191,7 @@ test "only a stake's two riders are shown how it came out" with test_tabs {
   (left_with, truth) = each((3, "Honest"), (7, "A lie"))
   play_case(Case { boasted: 4, left_with }, (race, cast) => {
     take_cricket(race, :trust)
-    while not race.field().is_over() { race.ride([:one]) }
+    race.walk_home()
     for rider in [copy cast.ann, copy cast.bo] {
       tab = race.tab(rider)
       expect rows_in(tab)[0] == "3, Ann, Cricket, 4, Bo, Took their word, {truth}, —"
@@ -241,7 +234,7 @@ test "a staked race's rows fit a phone" with test_tabs {
   set_time_limit(2m)
   play_duel(duel => {
     Trade {}.play(duel)
-    walk_home(duel)
+    duel.walk_home()
     tab = duel.tab(duel.first())
     for width in [320, 390, 900, 1280] { expect_to_fit(tab, width) }
     expect rows_in(tab).size == 4

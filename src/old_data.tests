@@ -180,7 +180,7 @@ test "old accounts whose names now count as the same, or as empty, keep them and
     riders = List.filled_by(3, number => signed_in("old{number}"))
     expect riders.map(rider => rider.send(Server.account.my_name())) == refused_today
     running = LiveRace.of("alike", riders)
-    while not running.field().is_over() { running.ride([:one]) }
+    running.walk_home()
     expect look(riders[0], running.id).riders.map(rider => rider.name) == refused_today
 
     joining = Server.account.join(each("ışık", "işik"), "new@example.com", "a-password", none)
@@ -215,7 +215,7 @@ test "a race that was running before there were stakes goes on as just talk, and
     expect cricket_and_juniper(running) == (5, 9)
       and tab.is_visible("By ann's word, Cricket should have 7. You found 5.")
 
-    while not running.field().is_over() { running.ride([:one]) }
+    running.walk_home()
     id = bo.send(Server.rematch.ride_again(running.id))
     plan = look(bo, id).plan
     expect plan.boasts is :just_talk

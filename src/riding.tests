@@ -1,7 +1,7 @@
 import tasks
-import test_tabs { BrowserTab, css }
-import server/scenarios { TestClient, anonymous, becomes_true, kill, start, wait }
-import ../share/field { Field }
+import test_tabs { css }
+import server/scenarios { anonymous, becomes_true, kill, start, wait }
+import ../share/field
 import ../share/names
 import ../share/plan { Plan }
 import ../share/trail { Post, Trail }
@@ -44,10 +44,9 @@ test "a race needs two riders, and can't be joined, left or changed once it has 
 test "a horse that's left rests, and its next rider finds what it really has" {
   play(() => {
     duel = start_duel()
-    (at_start, horse) = (duel.strength(duel.first()), duel.field().riders[0].horse)
-    duel.ride([:two, :one, :one])
-    duel.swap(duel.field().stalls[0].horse, Boast { strength: 18 })
-    duel.ride([:one])
+    at_start = duel.strength(duel.first())
+    duel.meet_at_the_post()
+    horse = duel.leave_horse(Boast { strength: 18 })
     duel.swap(horse, Boast { strength: 0 })
     expect duel.strength(duel.second()) == at_start - 3 + 1
 
@@ -250,7 +249,7 @@ test "one rider leaves a horse with a tall tale, and the next finds out and crie
     (left, taken) =
       (names.horse(duel.field().riders[0].horse), names.horse(duel.field().stalls[0].horse))
     had = duel.strength(duel.first()) - 3
-    duel.ride([:two, :one, :one])
+    duel.meet_at_the_post()
 
     expect shows(one, ".at-post .claim", ["Not yet ridden: 1 to 9", "Not yet ridden: 1 to 9"])
     one.click("Take {taken}")
@@ -312,10 +311,8 @@ test "a rider can vouch for a true boast" with test_tabs {
   set_time_limit(2m)
   play(() => {
     duel = start_duel()
-    horse = duel.field().riders[0].horse
-    duel.ride([:two, :one, :one])
-    duel.swap(duel.field().stalls[0].horse, Boast { strength: duel.strength(duel.first()) })
-    duel.ride([:one])
+    duel.meet_at_the_post()
+    horse = duel.leave_horse(Boast { strength: duel.strength(duel.first()) })
     duel.swap(horse, Boast { strength: 0 })
     tab = duel.tab(duel.second())
     expect tab.texts(css(".judgment strong")) is [promised, found] and promised == found

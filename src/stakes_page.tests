@@ -104,7 +104,7 @@ test "a called lie is shown to its two riders, and beside the liar's horse until
     ann.click("Gallop 1")
     expect shows(ann, ".saddle .private", [])
 
-    while not race.field().is_over() { race.ride([:one]) }
+    race.walk_home()
     for tab in [ann, bo, cy] { tab.reload() }
     expect ann.texts(css(".private")) == [anns] and bo.texts(css(".private")) == [bos]
     expect cy.count(css(".private")) == 0 and cy.is_visible("Bo called Ann's bluff about Cricket.")
@@ -156,10 +156,8 @@ test "a stake fits a phone, whatever people write" with test_tabs {
       boasts: :staked,
     })
 
-    horse = duel.field().riders[0].horse
-    duel.ride([:two, :one, :one])
-    duel.swap(duel.field().stalls[0].horse, Boast { strength: 18, words: "W".repeat(80) })
-    duel.ride([:one])
+    duel.meet_at_the_post()
+    horse = duel.leave_horse(Boast { strength: 18, words: "W".repeat(80) })
 
     tabs = [duel.tab(duel.first()), duel.tab(duel.second())]
     for tab in tabs { tab.resize(320, 640) }

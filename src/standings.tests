@@ -13,17 +13,15 @@ test "standings count the wins, boasts and verdicts in your own finished races" 
   set_time_limit(2m)
   play(() => {
     duel = start_duel()
-    horse = duel.field().riders[0].horse
-    duel.ride([:two, :one, :one])
-    duel.swap(duel.field().stalls[0].horse, Boast { strength: 18 })
-    duel.ride([:one])
+    duel.meet_at_the_post()
+    horse = duel.leave_horse(Boast { strength: 18 })
     duel.swap(horse, Boast { strength: 3 })
     duel.second().send(Server.riding.judge(duel.id, duel.field().turn(), :foul))
     expect duel.first().send(Server.standings.list()).is_empty()
 
     // The second rider's gallop takes them ahead, and they stay there.
     duel.ride([:three])
-    while not duel.field().is_over() { duel.ride([:one]) }
+    duel.walk_home()
 
     // Cy's race is a win for nobody, since both riders have left it to their stand-ins.
     cy = joined("cy")

@@ -32,9 +32,8 @@ fn at_a_boast(
   plan = Plan { ..sample_plan(), title, boasts: :staked }
   var duel = LiveRace.start([boaster, taker], plan: plan)
   while look(boaster, duel.id).my_seat != 0 { duel = LiveRace.start([boaster, taker], plan: plan) }
-  duel.ride([:two, :one, :one])
-  duel.swap(duel.field().stalls[0].horse, Boast { strength: 10, words })
-  duel.ride([:one])
+  duel.meet_at_the_post()
+  _ = duel.leave_horse(Boast { strength: 10, words })
   duel
 }
 
@@ -57,7 +56,7 @@ test "a name or a boast doesn't turn the game's words backward" with scenarios, 
 
     tab.click("Take {horse}")
     expect tab.texts(css(".terms")).last() == "If it's a lie: you +4, {shown} −4"
-    while not duel.field().is_over() { duel.ride([:one]) }
+    duel.walk_home()
     expect rows_in(duel.tab(duel.second())) == ["2, {shown}, {horse}, 10, Nobody took it, —, —, —"]
   })
 }

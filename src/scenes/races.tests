@@ -1,7 +1,7 @@
 // Opening a race in a scene, riding it, and seeing how it stands.
 import json { Json }
 import test_tabs { BrowserTab }
-import server/scenarios { TestClient, stored_rows }
+import server/scenarios { TestClient, stored_rows, wait }
 import ../../share/field { Boast, Choice, Field }
 import ../../share/horses { Horse, Pace }
 import ../../share/plan { Plan }
@@ -95,6 +95,15 @@ pub fn LiveRace.swap(self, horse: Horse, boast: Boast, choice: Choice? = none) {
   @mover().send(Server.riding.swap(@id, @field().turn(), horse, boast, choice: choice))
 }
 
+// Each person goes one space in every turn, until someone has won. Hired riders are waited for.
+pub fn LiveRace.walk_home(self) {
+  loop {
+    field = @field()
+    if field.is_over() { return }
+    if @seats[field.seat()] is none { wait(2s) } else { @ride([:one]) }
+  }
+}
+
 // ## A new duel on the sample trail
 
 // Plays it to its end.
@@ -105,12 +114,23 @@ pub fn LiveRace.win_for(self, seat: Int) {
   }
 }
 
-// The first rider leaves their horse with these words. The second takes it in round 3, calling the
-// bluff if it's staked, and may now judge the boast.
-pub fn LiveRace.trade_boasts(self, words: Str) {
-  horse = @field().riders[0].horse
-  @ride([:two, :one, :one])
-  @swap(@field().stalls[0].horse, Boast { strength: 18, words })
+// The first rider gallops to the post on space 2, and the second goes one space. That puts the
+// second behind, so they begin round 2, and reach the post too. It's then the first rider's turn.
+pub fn LiveRace.meet_at_the_post(self) { @ride([:two, :one, :one]) }
+
+// After they've met there, the first rider swaps and rides on. The second then begins round 3
+// beside the horse that was left, which is returned.
+pub fn LiveRace.leave_horse(self, boast: Boast) -> Horse {
+  field = @field()
+  @swap(field.stalls[0].horse, boast)
   @ride([:one])
+  field.riders[0].horse
+}
+
+// The first rider leaves their horse with these words. The second takes it, calling the bluff if
+// it's staked, and may now judge the boast.
+pub fn LiveRace.trade_boasts(self, words: Str) {
+  @meet_at_the_post()
+  horse = @leave_horse(Boast { strength: 18, words })
   @swap(horse, Boast { strength: 18 }, choice: if @field().is_staked { :call } else { none })
 }
