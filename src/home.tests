@@ -1,6 +1,6 @@
 import random
 import test_tabs { css, open_tab }
-import server/scenarios { TestClient, becomes_true, wait }
+import server/scenarios { TestClient, anonymous, becomes_true, wait }
 import ../share/plan { Plan }
 import ./account { join_by_form, joined }
 import ./main { play }
@@ -52,6 +52,17 @@ test "each race says how it stands, and one that's waiting for you comes first" 
     expect first.texts(css(".finished .entered span")) == [rival, duel.name_of(duel.second())]
     expect becomes_true(5s, () => second.texts(css(".finished .badge")) == ["{rival} won"])
     expect joined("cy").open_tab("/").count(css(".badge")) == 0
+  })
+}
+
+test "a race waits for just the rider whose turn it is, and for nobody once it's won" {
+  play(() => {
+    duel = start_duel()
+    duel.ride([:one])
+    askers = [duel.first(), duel.second(), anonymous()]
+    expect askers.map(it => it.send(Server.home.turns()).race_ids) == [[], [duel.id], []]
+    duel.walk_home()
+    expect askers.map(it => it.send(Server.home.turns()).race_ids) == [[], [], []]
   })
 }
 

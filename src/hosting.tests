@@ -9,7 +9,7 @@ import ./main { play }
 import ./race { sample_plan }
 import ./rematch
 import ./scenes/races { gather, look }
-import ./watching { RaceView }
+import ./watching
 
 with scenarios
 
@@ -256,6 +256,28 @@ test "a friend follows the link and joins, and both see who is riding" with test
     guest.click("Leave the race")
     expect guest.address() == "/"
     expect becomes_true(5s, () => host.texts(css(".entrants .name")) == ["ann"])
+  })
+}
+
+test "a link to a race that's full or has set off says so, except to its riders" with test_tabs {
+  set_time_limit(2m)
+  play(() => {
+    (ann, bo, cy) = (joined("ann"), joined("bo"), joined("cy"))
+    id = gather(ann, [bo])
+    for hand in Hand.all[..4] { ann.send(Server.hosting.hire(id, hand)) }
+    path: Text = "/join/{look(ann, id).code}"
+    for has_started in [false, true] {
+      if has_started { ann.send(Server.hosting.start(id)) }
+      why_not = if has_started {
+        "This race has already set off."
+      } else {
+        "This race already has six riders."
+      }
+
+      tab = cy.open_tab(path)
+      expect tab.texts(css(".alert")) == [why_not] and not tab.is_visible("Saddle up")
+      expect bo.open_tab(path).is_visible("You're in. Go to the race")
+    }
   })
 }
 

@@ -5,7 +5,7 @@ import ../share/names
 import ./account { joined }
 import ./main { play }
 import ./scenes/pages { shows }
-import ./scenes/races { gather, look, start_duel }
+import ./scenes/races { LiveRace, gather, look, start_duel }
 
 with scenarios
 
@@ -29,6 +29,24 @@ test "both riders see who won, and meet again in the rematch" with test_tabs {
     loser.click("Go to {name}'s rematch")
     expect loser.address() == winner.address()
     expect shows(winner, ".entrants .name", [name, duel.name_of(duel.first())])
+  })
+}
+
+test "once a rematch is called off, another rider can host one" with test_tabs {
+  set_time_limit(2m)
+  play(() => {
+    (ann, bo) = (joined("ann"), joined("bo"))
+    duel = LiveRace.start([ann, bo])
+    duel.win_for(0)
+    (anns, bos) = (duel.tab(ann), duel.tab(bo))
+    called_off = ann.send(Server.rematch.ride_again(duel.id))
+    expect shows(bos, ".result button", ["Go to ann's rematch"])
+    ann.send(Server.hosting.call_off(called_off))
+    expect shows(bos, ".result button", ["Ride again"])
+
+    bos.click("Ride again")
+    expect shows(bos, ".entrants .name", ["bo"]) and bos.is_visible("Start the race")
+    expect shows(anns, ".result button", ["Go to bo's rematch"])
   })
 }
 

@@ -13,6 +13,7 @@ import ./race { sample_plan }
 import ./rematch
 import ./scenes/pages { shows }
 import ./scenes/races { LiveRace, gather, look, start_duel }
+import ./standings
 import ./talk
 import ./watching
 
@@ -350,6 +351,25 @@ test "a gallop past the finish isn't offered, and the server refuses it" with te
   })
 }
 
+test "a rider is shown the posts ahead of them, and all of the posts after the finish"
+    with test_tabs {
+  set_time_limit(2m)
+  play(() => {
+    duel = start_duel()
+    tab = duel.tab(duel.first())
+    while duel.field().riders[0].space < 6 { duel.ride([:one]) }
+    expect shows(tab, ".posts h3", ["Cold Spring · space 6"]) and tab.is_visible("Posts ahead")
+    while duel.field().riders[0].space < 7 { duel.ride([:one]) }
+    expect shows(tab, ".posts p", ["There are none. It's you and this horse to the finish."])
+    expect tab.count(css(".posts h3")) == 0
+
+    duel.walk_home()
+    expect shows(tab, ".posts h2", ["Left at the posts"])
+    expect tab.texts(css(".posts h3")) == ["Dry Gulch · space 2", "Cold Spring · space 6"]
+    expect tab.texts(css(".result p"))[0].ends_with("in round 10, and won by 1 space.")
+  })
+}
+
 // The first rider stands at the only post, on a horse so tired that a stand-in would swap it.
 fn worn_out_at_a_post() -> LiveRace {
   trail = Trail { length: 40, posts: [Post { space: 8, horses: 1 }] }
@@ -408,6 +428,49 @@ test "whenever the reins are handed over, each deed stays with whoever did it" w
     expect story.has("{rival} cried foul on {boaster}'s boast about {names.horse(horse)}!")
     expect story.count(line => line.starts_with("{boaster} took")) == 1
     expect story.last() == "{name} galloped 3 to space 3."
+  })
+}
+
+test "a waiting horse keeps its boaster's name and record when they hand over the reins"
+    with test_tabs {
+  set_time_limit(2m)
+  play(() => {
+    duel = start_duel()
+    duel.trade_boasts("Fresh horse, honest!")
+    duel.second().send(Server.riding.judge(duel.id, duel.field().turn(), :foul))
+
+    // They reach the next post level, and the first rider leads off, so the horse gets no rest.
+    duel.ride([:two, :one, :one, :one, :one, :one])
+    duel.swap(duel.field().stalls[2].horse, Boast { strength: 5 })
+    duel.ride([:one])
+
+    (name, tab) = (duel.name_of(duel.first()), duel.tab(duel.second()))
+    for has_left in [false, true] {
+      if has_left { duel.first().send(Server.riding.hand_over(duel.id)) }
+      expect shows(tab, ".riders .seat-0 strong", [
+        if has_left { "{name}'s stand-in" } else { name },
+      ])
+      expect tab.count(css(".riders .badge")) == (if has_left { 0 } else { 1 })
+      expect tab.texts(css(".posts .claim")) == ["{name} says 5"]
+      expect tab.texts(css(".posts .reputation > *")) == ["Past boasts:", "1 foul"]
+    }
+  })
+}
+
+test "a stand-in's win isn't the win of the rider who has gone" with test_tabs {
+  set_time_limit(2m)
+  play(() => {
+    (ann, bo) = (joined("ann"), joined("bo"))
+    duel = LiveRace.start([ann, bo])
+    bo.send(Server.riding.hand_over(duel.id))
+    wait(2h)  // Ann runs out of time in every turn.
+    for rider in [ann, bo] {
+      expect duel.tab(rider).texts(css(".result h2")) == ["bo's stand-in wins!"]
+    }
+
+    expect bo.open_tab("/").texts(css(".finished .badge")) == ["bo's stand-in won"]
+    expect bo.send(Server.standings.list()).map(it => (it.name, it.races, it.wins)).sorted()
+      == [("ann", 1, 0), ("bo", 1, 0)]
   })
 }
 

@@ -10,6 +10,7 @@ import ./race { sample_plan }
 import ./scenes/cricket { Case, cricket_and_juniper, play_case, take_cricket }
 import ./scenes/pages { shows }
 import ./scenes/races { LiveRace }
+import ./scenes/staging { play_staged }
 
 with scenarios
 
@@ -55,16 +56,48 @@ test "an unridden horse has no choice, and the rider is told what rides on their
     tab = race.tab(cast.cy)
     tab.click("Take Pepper")
     expect not tab.is_visible("Call the bluff")
-      and tab.has_text(css("dialog"), "Your boast is staked.")
+    expect tab.texts(css("dialog .own-stake")) == [
+      "Your boast is staked. Within one of the truth it's honest, and wins you 2 strength if it's trusted or 4 if it's called. A lie wins you 4 if it's trusted, and costs you 4 if it's called.",
+    ]
+
     for (boasted, kind) in [
       (6, "A lie"), (7, "Near enough"), (8, "The truth"), (9, "Near enough"), (10, "A lie"),
     ] {
       tab.type("Strength to boast of", "{boasted}")
       expect tab.texts(css(".boast-strength .badge")) == [kind]
+      expect tab.count(css(".boast-strength .success")) == (if kind == "A lie" { 0 } else { 1 })
     }
 
     tab.click("Swap for good")
     expect shows(tab, ".strength", ["7 of 18 strength"]) and cricket_and_juniper(race) == (5, 9)
+  })
+}
+
+test "in a race of just talk, a boast is labeled by how far it's off, and has lines to suit it"
+    with test_tabs {
+  set_time_limit(2m)
+
+  // Ann is at Pepper's post, on a horse with 9.
+  var talk = Case { boasted: 5, anns: 9 }.setup()
+  (talk.plan.boasts, talk.field.is_staked) = (:just_talk, false)
+  (talk.field.riders[0].space, talk.field.order) = (5, [0, 1, 2])
+  play_staged([talk], (races, cast) => {
+    tab = races[0].tab(cast.ann)
+    tab.click("Take Pepper")
+    for (boasted, kind, line) in [
+      (3, "Playing it down", "Couldn't outrun a fence post."),
+      (4, "Playing it down", "Some miles left in there yet."),
+      (8, "Playing it down", "Some miles left in there yet."),
+      (9, "The truth", "Fresh horse, honest!"),
+      (10, "A stretch", "Fresh horse, honest!"),
+      (12, "A stretch", "Fresh horse, honest!"),
+      (13, "A tall tale", "Fresh horse, honest!"),
+    ] {
+      tab.type("Strength to boast of", "{boasted}")
+      color = if boasted == 9 { "success" } else { "warning" }
+      expect tab.texts(css(".boast-strength .{color}")) == [kind]
+      expect tab.texts(css(".lines button"))[0] == line
+    }
   })
 }
 

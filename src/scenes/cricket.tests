@@ -57,7 +57,7 @@ pub fn Case.strengths(self) -> Strengths {
   all
 }
 
-fn Case.setup(self) -> Setup {
+pub fn Case.setup(self) -> Setup {
   taker: Entrant = if @is_abe_for_bo { :hired(:abe) } else { :person("bo") }
   Setup {
     plan: Plan { title: "Mail run", trail: @trail(), clock: :easy, boasts: :staked },
