@@ -2,7 +2,6 @@
 import calls
 import error
 import server/backend { Password, Session, User }
-import ../share/joining { anyone_may_join }
 import ../share/riders { Entrant }
 import ./account_mail
 import ./roles { Role }
@@ -50,7 +49,6 @@ export mutation join(
 ) by anyone {
   safe to repeat
 
-  if not anyone_may_join { fail calls.forbidden("You need an invitation to join.") }
   account_mail.check_can_send()
 
   // A call that has a code may be a repeat, whose name is taken by the account that it just made.
