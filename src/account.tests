@@ -1,4 +1,5 @@
-// Scenes get their users from `joined`, `signed_in` and `join_by_form`, and from people.tests.
+// Scenes get their users from `joined`, `joined_as`, `signed_in` and `join_by_form`, and from
+// people.tests.
 import test_tabs { BrowserTab, open_tab }
 import server/scenarios {
   Checkpoint, Reply, TestClient, anonymous, as_user, becomes_true, checkpoint, last_as_reply,
@@ -8,13 +9,25 @@ import ./main { play }
 // `Server.FILE.NAME(…)` makes the call that the page would. A client's `send` sends it and returns
 // the result, or fails as it would on the page. `post_call` returns the whole reply.
 pub fn joined(name: Str) -> TestClient {
-  since = checkpoint()
-  _ = post_join(name, none)
-  as_user(name).with_login(post_join(name, mailed_code(name, since)))
+  as_user(name).with_login(post_join(name, name, code: ask_for_code(name, name)))
 }
 
-fn post_join(name: Str, code: Text?) -> Reply {
-  anonymous().post_call(Server.account.join(name, "{name}@example.com", "a-password", code))
+// For a name that can't be part of an address. `who` is what comes before the @ in theirs.
+pub fn joined_as(name: Str, who: Str) -> TestClient {
+  _ = post_join(name, who, code: ask_for_code(name, who))
+  member = signed_in(who)
+  expect member.send(Server.account.my_name()) == name
+  member
+}
+
+pub fn post_join(name: Str, who: Str, code: Text? = none) -> Reply {
+  anonymous().post_call(Server.account.join(name, "{who}@example.com", "a-password", code))
+}
+
+pub fn ask_for_code(name: Str, who: Str) -> Text {
+  since = checkpoint()
+  expect post_join(name, who).status() == 200
+  mailed_code(who, since)
 }
 
 // Returns the code in the newest mail to them, which starts with that or with a link that ends in
@@ -65,9 +78,7 @@ test "signing in takes the right password, which its owner can change" with scen
 
 test "nobody joins without the code that was mailed to their address" with scenarios {
   play(() => {
-    since = checkpoint()
-    _ = post_join("ann", none)
-    expect post_join("bo", mailed_code("ann", since)).contains("That code is wrong")
+    expect post_join("bo", "bo", code: ask_for_code("ann", "ann")).contains("That code is wrong")
     expect anonymous().send(Server.account.sign_in("bo@example.com", "a-password")) fails _
   })
 }

@@ -7,7 +7,7 @@ import ../share/field { Boast }
 import ../share/names
 import ../share/plan { Plan }
 import ../share/riders { Entrant }
-import ./account { joined, signed_in }
+import ./account { joined, joined_as, signed_in }
 import ./main { play }
 import ./race { sample_plan }
 import ./rematch
@@ -15,12 +15,6 @@ import ./riding
 import ./scenes/pages { rows_in }
 import ./scenes/races { LiveRace, gather, look }
 import ./talk
-import ./user_names { join_as }
-
-fn called(name: Str, who: Str) -> TestClient {
-  join_as(name, who)
-  signed_in(who)
-}
 
 // In a new staked race, `boaster` leaves their horse with a boast of 10, and `taker` comes to it.
 fn at_a_boast(
@@ -47,7 +41,7 @@ test "a name or a boast doesn't turn the game's words backward" with scenarios, 
   )
 
   play(() => {
-    duel = at_a_boast(called(name, "eve"), joined("ann"), words)
+    duel = at_a_boast(joined_as(name, "eve"), joined("ann"), words)
     (tab, horse) = (duel.tab(duel.second()), names.horse(duel.field().stalls[0].horse))
     expect tab.texts(css(".posts .claim"))[0] == "{shown} says 10, which would be 11 by now"
     expect tab.texts(css(".story p")) is [rode, swapped, ..]
@@ -151,7 +145,7 @@ test "every screen keeps its words in order, whatever people type" with scenario
   // An initial stands alone in its circle, so these begin with a Latin one.
   typed = each("Qדן٣", "Q\u{2069}\u{202e}")
   play(() => {
-    (ann, bo) = (called("A{typed}", "ann"), called("B{typed}", "bo"))
+    (ann, bo) = (joined_as("A{typed}", "ann"), joined_as("B{typed}", "bo"))
     lobby = gather(ann, [bo], plan: Plan { ..sample_plan(), title: typed })
     ann.send(Server.talk.say(lobby, typed))
     (tab, anns) = (bo.open_tab("/races/{lobby}"), ann.open_tab("/join/{look(ann, lobby).code}"))

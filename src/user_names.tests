@@ -1,7 +1,7 @@
 import tasks
 import test_tabs { open_tab }
-import server/scenarios { Reply, anonymous, checkpoint, wait }
-import ./account { mailed_code, signed_in }
+import server/scenarios { anonymous, checkpoint, wait }
+import ./account { ask_for_code, joined_as, mailed_code, post_join, signed_in }
 import ./main { play }
 import ./people { id_of }
 
@@ -9,29 +9,13 @@ with scenarios
 
 const taken = "That name is taken. Try adding an initial."
 
-// `who` is what comes before the @ in their address.
-fn post_join(name: Str, who: Str, code: Text? = none) -> Reply {
-  anonymous().post_call(Server.account.join(name, "{who}@example.com", "a-password", code))
-}
-
-fn ask_for_code(name: Str, who: Str) -> Text {
-  since = checkpoint()
-  expect post_join(name, who).status() == 200
-  mailed_code(who, since)
-}
-
-pub fn join_as(name: Str, who: Str) {
-  _ = post_join(name, who, code: ask_for_code(name, who))
-  expect signed_in(who).send(Server.account.my_name()) == name
-}
-
 fn all_names() -> List<Text> {
   signed_in("admin").send(Server.people.list()).map(it => it.name)
 }
 
 test "a visitor is told that a name is taken before any code is mailed, whatever their address" {
   play(() => {
-    join_as("Sam Hill", "sam")
+    _ = joined_as("Sam Hill", "sam")
     since = checkpoint()
     for name in [" sam  HILL ", "honest abe", "admin", "Bo's stand-in"] {
       expect post_join(name, "mal").contains(taken)
@@ -41,7 +25,7 @@ test "a visitor is told that a name is taken before any code is mailed, whatever
     expect own.contains(taken) and (own.status(), own.body) == (other.status(), other.body)
     wait(1m)
     expect since.outgoing_calls("MAIL").is_empty()
-    join_as("Sam Hill B", "mal")
+    _ = joined_as("Sam Hill B", "mal")
   })
 }
 
@@ -57,10 +41,10 @@ fn refusals_of(name: Str) -> List<(Int, Text)> {
 
 test "Turkish capitals, a curly apostrophe or an invisible character don't make a new name" {
   play(() => {
-    for number, name in ["Işık", "İpek", "Ann", "O'Neil"] { join_as(name, "p{number}") }
+    for number, name in ["Işık", "İpek", "Ann", "O'Neil"] { _ = joined_as(name, "p{number}") }
     name = each("IŞIK", "ipek", "Ann\u{200b}", "O’Neil", "Bo’s stand-in", "Honest Abe\u{200b}")
     expect refusals_of(name).all(((_, body)) => body.contains(taken))
-    for number, free in ["Isik", "Anna", "D’Arcy"] { join_as(free, "q{number}") }
+    for number, free in ["Isik", "Anna", "D’Arcy"] { _ = joined_as(free, "q{number}") }
   })
 }
 
@@ -83,7 +67,7 @@ test "of two visitors who use their codes for one name at once, one gets it" {
       replies = tasks.map_index(2, i => post_join("Jo", visitors[i], code: codes[i]))
       expect all_names() == ["Admin", "Jo"] and replies.count(it => it.contains(taken)) == 1
 
-      join_as("Jo K", visitors[if replies[0].contains(taken) { 0 } else { 1 }])
+      _ = joined_as("Jo K", visitors[if replies[0].contains(taken) { 0 } else { 1 }])
       expect all_names() == ["Admin", "Jo", "Jo K"]
     })
   })
@@ -108,7 +92,7 @@ test "an invitation holds its name until it's withdrawn, and can be sent again" 
     expect since.outgoing_calls("MAIL").is_empty() and all_names() == ["Admin", "Di"]
 
     admin.send(Server.people.withdraw(id_of(admin, "di")))
-    join_as("Di", "diana")
+    _ = joined_as("Di", "diana")
   })
 }
 
@@ -242,7 +226,7 @@ test "every invisible character counts for nothing" {
 
 test "a visitor whose name is taken keeps what they typed, with or without a code" with test_tabs {
   play(() => {
-    join_as("Sam", "sam")
+    _ = joined_as("Sam", "sam")
     tab = open_tab("/")
     tab.click("Create an account")
     tab.type("Email", "jo@example.com")
@@ -257,7 +241,7 @@ test "a visitor whose name is taken keeps what they typed, with or without a cod
     tab.type("Name", "Jo")
     tab.click("Join")
     tab.type("Code", mailed_code("jo", since))
-    join_as("Jo", "joanna")
+    _ = joined_as("Jo", "joanna")
     tab.click("Join")
     expect tab.is_visible(taken)
 
@@ -277,7 +261,7 @@ test "a visitor whose name is taken keeps what they typed, with or without a cod
 test "the longest names are compared too" {
   play(() => {
     name = each("\u{1d160}", "\u{fb2c}", "\u{390}").repeat(100)
-    join_as(name, "ann")
+    _ = joined_as(name, "ann")
     expect post_join(name, "bo").contains(taken)
   })
 }
