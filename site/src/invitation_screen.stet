@@ -3,7 +3,7 @@ import router
 import ../../share/typed { isolated }
 import ../../src/entering
 import ./layout { Shell }
-import ./lobby { PlanFacts }
+import ./plan_facts { PlanFacts }
 import ./trail_map { TrailMap }
 
 view InvitationScreen(code: Text) at "/join/{code}" in Shell {

@@ -6,12 +6,12 @@ import router
 import widgets/dialog
 import widgets/menus
 import widgets/toasts
-import ../../share/plan { Plan }
 import ../../share/riders { Hand, fewest_riders, most_riders }
 import ../../share/typed { isolated }
 import ../../src/entering
 import ../../src/hosting
 import ../../src/watching { NamedRider, RaceView }
+import ./plan_facts { PlanFacts }
 import ./trail_map { TrailMap }
 import ./trail_talk { TrailTalk }
 
@@ -45,20 +45,6 @@ pub view Lobby(race: RaceView) {
       <Entrants race={race}/>
     </div>
   </div>
-}
-
-pub view PlanFacts(plan: Plan) {
-  <p>
-    <span>
-      "{plan.trail.length} spaces · {plan.trail.posts.size.with_noun("post", "posts")} · {plan.clock.label} a turn"
-    </span>
-    <BoastsBadge plan={plan}/>
-  </p>
-}
-
-pub view BoastsBadge(plan: Plan) {
-  " · Boasts: "
-  <span class="badge boasts" class.warning={plan.boasts is :staked}>{plan.boasts.label}</span>
 }
 
 fn call_off(id: Text) {

@@ -7,8 +7,9 @@ import ../../src/watching { RaceView }
 import ./boast_list { BoastList }
 import ./finish { Finish }
 import ./layout { Shell }
-import ./lobby { BoastsBadge, Lobby }
+import ./lobby { Lobby }
 import ./log { RaceLog }
+import ./plan_facts { BoastsBadge }
 import ./posts { PostList }
 import ./riders { RiderList, RiderPieces }
 import ./saddle { Saddle }
