@@ -22,7 +22,7 @@ Several of them depend on who held the reins at the time. That a handover works,
 - **A swap** works just when that horse is waiting at the rider's space, they haven't swapped this turn, the race is on, and it comes with a choice if and only if that horse has a staked boast. It leaves their horse there with their boast, and never gives a horse two riders.
 - **A stake** is paid by the table in NOTES.md, going by what the horse was really left with, and changes no third horse. Taking someone's word costs nobody anything, and nor does a boaster lose by the exact truth.
 - **A ride, a swap or a verdict that you send** is accepted just when it's legal, it's your turn, and your screen showed that turn. So the limit on starts never stops a running race. The pace, the horse, the boast, the choice or the verdict that's saved is the one that you sent.
-- **A hired rider or a stand-in** chooses only legal moves, and judges a boast by what the horse had before any stake. They never cry foul on one that was within one, and see through any other unless the horse has rested to 18 and they can't tell. In a staked race, their own boast is the truth or two to five off it (src/hands.stet). How readily they call, and whose record they go by, is only tested.
+- **A hired rider or a stand-in** chooses only legal moves, and judges a boast by what the horse had before any stake. They never cry foul on one that was within one, and see through any other unless the horse has rested to 18 and they can't tell. In a staked race, their own boast is the truth or two to five off it (src/computer.stet). How readily they call, and whose record they go by, is only tested.
 
 **Gathering** (src/hosting.stet, src/rematch.stet)
 - **Removing a person** leaves them out of the race and changes its invitation, even if they had just left.

@@ -7,7 +7,8 @@ pub const most_riders = 6
 // A rider's number in a race, which gives their color and their place in the first round.
 pub type Seat = Int where 0 <= it < most_riders
 
-// The riders that a host can hire. `candor` is how many of ten boasts they make honestly.
+// The riders that a host can hire. A stand-in isn't one, though the computer plays both. `candor`
+// is how many of ten boasts they make honestly.
 pub table Hand | title: Str     | candor: Int {
   abe          | "Honest Abe"   | 9
   sal          | "Slick Sal"    | 2

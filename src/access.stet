@@ -150,7 +150,7 @@ pub fn held_the_reins(saved: Race, user: User, outcome: Outcome) -> Bool {
 }
 
 // The strength of the horse whose turn it is, and that seat's outcomes, unless a person is riding.
-pub fn hands_secrets(db: State, id: Str) -> (Strength, List<Outcome>)? {
+pub fn computers_secrets(db: State, id: Str) -> (Strength, List<Outcome>)? {
   saved = try db.races.get(id)
   field = try saved.field
   if saved.entrants[field.seat()] is :person(_) { return none }

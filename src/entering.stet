@@ -1,4 +1,5 @@
 // Joining a race by its invitation, and leaving before it starts.
+import json { Json }
 import server/backend { User }
 import ../share/plan { Plan }
 import ./access
@@ -7,9 +8,13 @@ import ./race { Race }
 import ./race_rules
 import ./state { State }
 
-pub type Standing = welcome | entered(race_id: Text) | full | started
+// Whether the person who holds an invitation can still get in.
+pub type Admission = welcome | entered(race_id: Text) | full | started
 
-pub data Invitation { plan: Plan, host: Text, riders: List<Text>, standing: Standing }
+pub data Invitation { plan: Plan, host: Text, riders: List<Text>, admission: Admission }
+
+// A page that was loaded before this field was renamed still reads it.
+pub Invitation is Json { admission as "standing" }
 
 export query invitation(user: User, db: State, code: Text) -> Invitation {
   (id, race) = access.invitation(db, code)
@@ -17,7 +22,7 @@ export query invitation(user: User, db: State, code: Text) -> Invitation {
     plan: race.plan,
     host: account.name_of(db, race.host_id),
     riders: race.entrants.map(entrant => account.rider_name(db, entrant)),
-    standing: if race.seat_of(user.id) is not none {
+    admission: if race.seat_of(user.id) is not none {
       :entered(id)
     } else if race.has_started() {
       :started

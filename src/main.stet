@@ -27,13 +27,13 @@ import ./watching
 // No other function can look at a horse's strength, or at a stake's outcome.
 claim never uses private_rows.read_as except [
   access.own_secrets,
-  access.hands_secrets,
+  access.computers_secrets,
   moves.make,
   state.State.rules,
 ]
 
-// What a hired rider knows goes only into choosing their move.
-claim never uses access.hands_secrets except [turn_clock.play_due_move]
+// What a computer rider knows goes only into choosing their move.
+claim never uses access.computers_secrets except [turn_clock.play_due_move]
 
 // secrecy.stet covers just these callers. Another could pass a strength on, or find one out by
 // trying a move that it doesn't save.

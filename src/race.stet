@@ -31,8 +31,8 @@ pub fn Race.waits_for(self) -> Text? {
   if not field.is_over() and @entrants[field.seat()] is :person(id) { id } else { none }
 }
 
-// Long enough for the others to follow what a hired rider does.
-const hands_pause = 1500ms
+// Long enough for the others to follow what a computer rider does.
+const computers_pause = 1500ms
 
 // Gives whoever's turn it is their time, counting from `now`.
 pub fn Race.start_clock(edit self, now: Moment) {
@@ -42,6 +42,6 @@ pub fn Race.start_clock(edit self, now: Moment) {
   } else if @entrants[field.seat()] is :person(_) {
     now + @plan.clock.limit
   } else {
-    now + hands_pause
+    now + computers_pause
   }
 }

@@ -1,11 +1,11 @@
-// A person and their stand-in share a seat, but a hand holds each to their own record.
+// A person and their stand-in share a seat, but a computer rider holds each to their own record.
 import server/scenarios { wait }
 import ../share/field { Boast, Entry, Field, Rider, Stall, Tag, Verdict }
 import ../share/horses { Horse, Strength, herd_size }
 import ../share/plan { Plan }
 import ../share/trail { Post, Trail }
+import ./computer
 import ./game { Strengths }
-import ./hands
 import ./lots { Lots }
 import ./scenes/cricket { biscuit, cricket, juniper, pepper, thunder }
 import ./scenes/staging { Setup, play_staged }
@@ -99,9 +99,9 @@ fn record_of(verdicts: [Verdict]) -> List<Entry> {
   verdicts.flat_map(verdict => earlier_boast(1, verdict))
 }
 
-// A hand weighs a boast when they swap, when they trust or call, and when they choose where to
-// stop.
-test "a hand moves just as if a boast's maker were the only one to have had that saddle" (
+// A computer rider weighs a boast when they swap, when they trust or call, and when they choose
+// where to stop.
+test "a computer rider moves just as if a boast's maker were the only one to have had that saddle" (
   persons: List<Verdict>,
   stand_ins: List<Verdict>,
   is_persons_boast: Bool,
@@ -129,7 +129,7 @@ test "a hand moves just as if a boast's maker were the only one to have had that
       moves = [copy shared, copy alone].map(race => {
         var field = copy race.field, lots = Lots("{seed} {strength}")
         field.riders[1].space = space
-        hands.choose(field, race.entrants, strength, strength, 5, edit lots)
+        computer.choose(field, race.entrants, strength, strength, 5, edit lots)
       })
 
       expect moves[0] == moves[1]

@@ -8,7 +8,7 @@ import server/store
 import ../share/field { Boast, Choice, Field, Turn, Verdict }
 import ../share/horses { Horse, Pace, Strength }
 import ../share/riders { Seat }
-import ../share/stakes
+import ../share/stakes { Outcome }
 import ./access
 import ./game { Game, Strengths }
 import ./moves { Move }
@@ -38,10 +38,10 @@ pub fn others_are_hidden(
   claim if not is_riding(old db, user, id, horse) { result }
 
   db.strengths.put(id, Private(id, strengths))
-  before = outcome(() => watching.race(user, db, asked_id))
+  before = answer_to(() => watching.race(user, db, asked_id))
   strengths[horse] = other
   db.strengths.put(id, Private(id, strengths))
-  after = outcome(() => watching.race(user, db, asked_id))
+  after = answer_to(() => watching.race(user, db, asked_id))
   proof_only(identical(before, after))
 }
 
@@ -63,8 +63,8 @@ pub fn own_outcomes_are_shown(
   edit db: State,
   user: User,
   id: Text,
-  outcomes: List<stakes.Outcome>,
-) -> List<stakes.Outcome>? fails nothing {
+  outcomes: List<Outcome>,
+) -> List<Outcome>? fails nothing {
   claim if result is some(shown)
       and (old db).races.row(id) is some(race)
       and race.field is not none {
@@ -81,13 +81,13 @@ pub fn other_outcomes_are_hidden(
   user: User,
   asked_id: Text,
   id: Text,
-  outcomes: List<stakes.Outcome>,
+  outcomes: List<Outcome>,
 ) -> ProofOnly<Bool> fails nothing {
   claim result
 
-  before = outcome(() => shown_but_for_outcomes(db, user, asked_id, id))
+  before = answer_to(() => shown_but_for_outcomes(db, user, asked_id, id))
   db.outcomes.put(id, Private(id, outcomes))
-  after = outcome(() => shown_but_for_outcomes(db, user, asked_id, id))
+  after = answer_to(() => shown_but_for_outcomes(db, user, asked_id, id))
   proof_only(identical(before, after))
 }
 
@@ -107,7 +107,7 @@ fn known_after_swap(
   boast: Boast,
   choice: Choice?,
   seat: Seat,
-) -> (Strength, stakes.Outcome?)? {
+) -> (Strength, Outcome?)? {
   var current = Game { field, strengths }
   current.swap(horse, boast, choice) catch _ { return none }
   (
@@ -144,7 +144,7 @@ pub fn a_stake_tells_only_of_your_own(
   proof_only(first == second)
 }
 
-// The page and the hands work out what the taker found from their own outcome, and get it right.
+// The page and the computer work out what the taker found from their own outcome, and get it right.
 pub fn the_taker_knows_what_they_found(
   take current: Game,
   horse: Horse,
@@ -164,11 +164,11 @@ pub fn the_taker_knows_what_they_found(
 // Two copies of the store that differ only in one race's strengths and outcomes.
 pub data Worlds { db: State, tx: Tx, id: Text, first: Secrets, second: Secrets }
 
-pub data Secrets { strengths: Strengths, outcomes: List<stakes.Outcome> }
+pub data Secrets { strengths: Strengths, outcomes: List<Outcome> }
 
 // All that a call leaves behind, apart from those secrets: its answer, the other tables, and the
 // transaction, which holds any jobs and log lines.
-data Aftermath<E> { answer: Outcome<(), E>, db: State, tx: Tx }
+data Aftermath<E> { answer: Answer<(), E>, db: State, tx: Tx }
 
 fn Worlds.aftermath<E>(
   self,
@@ -178,7 +178,7 @@ fn Worlds.aftermath<E>(
   var db = copy @db, tx = copy @tx
   db.strengths.put(@id, Private(@id, secrets.strengths))
   db.outcomes.put(@id, Private(@id, secrets.outcomes))
-  answer = outcome(() => call(edit db, edit tx))
+  answer = answer_to(() => call(edit db, edit tx))
   db.strengths = store.Table()
   db.outcomes = store.Table()
   Aftermath { answer, db, tx }
@@ -288,7 +288,8 @@ pub fn running_out_of_time_tells_nothing(worlds: Worlds) -> ProofOnly<Bool> fail
 // ## Hired riders and stand-ins
 
 // turn_clock.stet claims that these are all the secrets that they choose their move by.
-pub fn a_hand_is_given_their_own(edit db: State, id: Text, secrets: Secrets) -> Bool fails nothing {
+pub fn a_computer_rider_is_given_their_own(edit db: State, id: Text, secrets: Secrets) -> Bool
+    fails nothing {
   claim result
 
   race = db.races.get(id) else return true
@@ -300,7 +301,7 @@ pub fn a_hand_is_given_their_own(edit db: State, id: Text, secrets: Secrets) -> 
     secrets.strengths[field.riders[seat].horse],
     secrets.outcomes.filter(it => it.seat == seat),
   )
-  access.hands_secrets(db, id) == match race.entrants[seat] {
+  access.computers_secrets(db, id) == match race.entrants[seat] {
     :hired(_) | :stand_in(_, _) => some(own)
     :person(_) => none
   }
@@ -319,8 +320,8 @@ pub fn saving_a_move_tells_nothing(
   worlds.look_alike_if_accepted((db, _) => moves.make(edit db, id, race, move, now))
 }
 
-type Outcome<T, E> = replied(T) | refused(E)
+type Answer<T, E> = replied(T) | refused(E)
 
-fn outcome<T, E>(call: fn() -> T fails E) -> Outcome<T, E> {
+fn answer_to<T, E>(call: fn() -> T fails E) -> Answer<T, E> {
   :replied(call() catch failure { return :refused(failure) })
 }

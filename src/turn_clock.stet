@@ -6,7 +6,7 @@ import ../share/field { Field }
 import ../share/riders { Entrant }
 import ../share/stakes
 import ./access
-import ./hands
+import ./computer
 import ./lots { Lots }
 import ./moves { Move }
 import ./state { database, State }
@@ -21,12 +21,12 @@ pub fn add_job(edit router: backend.Router) {
 
 // Runs when a race's `due` has come.
 pub fn play_due_move(edit db: State, edit tx: Tx, id: Str) {
-  // A hand chooses by the open race, and by what they know of their own horse.
-  claim before hands.choose(seen, entrants, strength, found, _, _) {
+  // A computer rider chooses by the open race, and by what they know of their own horse.
+  claim before computer.choose(seen, entrants, strength, found, _, _) {
     (old db).races.row(id) is some(saved)
       and saved.field == seen
       and saved.entrants == entrants
-      and access.hands_secrets(old db, id) is some((own, outcomes))
+      and access.computers_secrets(old db, id) is some((own, outcomes))
       and strength == own
       and found == stakes.found(seen, own, outcomes)
   }
@@ -34,7 +34,8 @@ pub fn play_due_move(edit db: State, edit tx: Tx, id: Str) {
   // The move that's made is the one that they chose, or else one space.
   claim before moves.make(_, race_id, _, made, _) {
     race_id == id
-      and (last hands.choose returned made or (hands.choose never called and made is :ride(:one)))
+      and (last computer.choose returned made
+        or (computer.choose never called and made is :ride(:one)))
   }
 
   var race = db.races.get(id) else panic("a race that's due is there")
@@ -43,9 +44,9 @@ pub fn play_due_move(edit db: State, edit tx: Tx, id: Str) {
   if not is_due { panic("this only runs when a move is due") }
 
   move: Move = match race.entrants[field.seat()] {
-    :hired(hand) => hands_move(db, id, field, race.entrants, hand.candor, Lots.fresh(edit tx))
+    :hired(hand) => computers_move(db, id, field, race.entrants, hand.candor, Lots.fresh(edit tx))
     :stand_in(_, _) =>
-      hands_move(db, id, field, race.entrants, stand_in_candor, Lots.fresh(edit tx))
+      computers_move(db, id, field, race.entrants, stand_in_candor, Lots.fresh(edit tx))
     :person(_) => {
       field.record(:ran_out_of_time)
       :ride(:one)  // Any horse can do that, so it gives nothing away about theirs.
@@ -56,7 +57,7 @@ pub fn play_due_move(edit db: State, edit tx: Tx, id: Str) {
   moves.make(edit db, id, race, move, tx.now) catch _ { panic("the server chose an illegal move") }
 }
 
-fn hands_move(
+fn computers_move(
   db: State,
   id: Str,
   field: Field,
@@ -64,8 +65,8 @@ fn hands_move(
   candor: Int,
   take lots: Lots,
 ) -> Move {
-  (strength, outcomes) = access.hands_secrets(db, id) else panic("it's a hand's turn")
-  hands.choose(
+  (strength, outcomes) = access.computers_secrets(db, id) else panic("it's a computer rider's turn")
+  computer.choose(
     field,
     entrants,
     strength,

@@ -1,6 +1,6 @@
 // A user's own account.
 import ../../src/account
-import ./layout { Field, Shell }
+import ./layout { LabeledInput, Shell }
 
 view AccountScreen() at "/account" in Shell {
   live is_staff = await Server.account.is_staff()
@@ -20,14 +20,14 @@ view AccountScreen() at "/account" in Shell {
       @is_changed = true
     }
   >
-    <Field
+    <LabeledInput
       label="Current password"
       name="old_password"
       type="password"
       required
       autocomplete="current-password"
     />
-    <Field
+    <LabeledInput
       label="New password"
       name="new_password"
       type="password"

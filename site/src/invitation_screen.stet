@@ -17,7 +17,7 @@ view InvitationScreen(code: Text) at "/join/{code}" in Shell {
     <div class="card stack lead">
       <h2>"{isolated(@invitation.host)} needs riders"</h2>
       <p>"Entered so far: {@invitation.riders.map(name => isolated(name)).join(", ")}."</p>
-      match @invitation.standing {
+      match @invitation.admission {
         :welcome => <button
           class="primary"
           on.click={

@@ -83,4 +83,4 @@ fn current_if(section: Str) -> Literal? {
 
 // An input and its label. If what's typed is refused, Stet puts the reason after the label, inside
 // the div.
-pub view Field(label: Str, ...input) {<div><label>{label} <input .../></label></div>}
+pub view LabeledInput(label: Str, ...input) {<div><label>{label} <input .../></label></div>}

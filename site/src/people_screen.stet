@@ -3,7 +3,7 @@ import ../../share/typed { isolated }
 import ../../src/account
 import ../../src/people { Person }
 import ../../src/roles { Role }
-import ./layout { Field, Shell }
+import ./layout { LabeledInput, Shell }
 
 view PeopleScreen() at "/people" in Shell {
   live everyone = await Server.people.list()
@@ -23,8 +23,8 @@ view PeopleScreen() at "/people" in Shell {
       form.reset()
     }
   >
-    <Field label="Their name" name="name" required autocomplete="off"/>
-    <Field label="Their email" name="email" type="email" required autocomplete="off"/>
+    <LabeledInput label="Their name" name="name" required autocomplete="off"/>
+    <LabeledInput label="Their email" name="email" type="email" required autocomplete="off"/>
     <label>
       "Their role"
       <select name="role">

@@ -5,7 +5,7 @@ import router
 import ../../share/plan { Boasts, Plan, TurnClock }
 import ../../share/trail { Route }
 import ../../src/hosting
-import ./layout { Field, Shell }
+import ./layout { LabeledInput, Shell }
 import ./trail_editor { TrailEditor }
 
 view NewRaceScreen() at "/new" in Shell {
@@ -83,7 +83,7 @@ view PlanFields(edit plan: Draft<Plan>, children: view()) {
     }
   </div>
   <div class="card stack">
-    <Field label="Name of the race" value={edit @plan.title} required/>
+    <LabeledInput label="Name of the race" value={edit @plan.title} required/>
     <label>
       "Time for each turn"
       <select value={edit @plan.clock}>

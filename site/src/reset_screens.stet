@@ -1,7 +1,7 @@
 // A form that asks for a link by email, and the form that a reset link or an invitation opens.
 import router
 import ../../src/reset
-import ./layout { Field, Porch }
+import ./layout { LabeledInput, Porch }
 
 view ForgotPassword() at "/forgot-password" in Porch {
   var is_sent = false
@@ -16,7 +16,7 @@ view ForgotPassword() at "/forgot-password" in Porch {
       @is_sent = true
     }
   >
-    <Field label="Email" name="email" type="email" required autocomplete="email" autofocus/>
+    <LabeledInput label="Email" name="email" type="email" required autocomplete="email" autofocus/>
     <button class="primary">"Send a link"</button>
     <p role="status">
       if @is_sent {
@@ -46,7 +46,13 @@ view ChoosePassword() at "/reset" in Porch {
         router.replace("/reset")
       }
     >
-      <Field label="Password" name="password" type="password" required autocomplete="new-password"/>
+      <LabeledInput
+        label="Password"
+        name="password"
+        type="password"
+        required
+        autocomplete="new-password"
+      />
       <button class="primary">"Set password"</button>
       <a href="/forgot-password">"Get a new link"</a>
     </form>

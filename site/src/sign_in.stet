@@ -1,7 +1,7 @@
 // Signing in and joining. Either one loads the page afresh, at the same address.
 import calls
 import ../../src/account
-import ./layout { Field }
+import ./layout { LabeledInput }
 
 pub view SignInForm() {
   var is_joining = false
@@ -14,8 +14,8 @@ pub view SignInForm() {
       <JoinForm/>
     } else {
       <form on.submit={await Server.account.sign_in(form)}>
-        <Field label="Email" name="email" type="email" required autocomplete="username"/>
-        <Field
+        <LabeledInput label="Email" name="email" type="email" required autocomplete="username"/>
+        <LabeledInput
           label="Password"
           name="password"
           type="password"
@@ -52,7 +52,7 @@ view JoinForm() {
   }
 
   <form on.submit={join(form)}>
-    <Field
+    <LabeledInput
       label="Email"
       name="email"
       type="email"
@@ -61,12 +61,18 @@ view JoinForm() {
       autocomplete="username"
       autofocus
     />
-    <Field label="Name" name="name" required autocomplete="name"/>
-    <Field label="Password" name="password" type="password" required autocomplete="new-password"/>
+    <LabeledInput label="Name" name="name" required autocomplete="name"/>
+    <LabeledInput
+      label="Password"
+      name="password"
+      type="password"
+      required
+      autocomplete="new-password"
+    />
     <fieldset name="code">
       if @needs_code {
         <p role="status">"We've emailed you a code."</p>
-        <Field label="Code" name="code" required autocomplete="one-time-code" autofocus/>
+        <LabeledInput label="Code" name="code" required autocomplete="one-time-code" autofocus/>
       }
     </fieldset>
     <button class="primary">"Join"</button>

@@ -2,7 +2,7 @@
 import calls
 import icons { Icon }
 import widgets/dialog
-import ../../share/boasts
+import ../../share/boast_lines
 import ../../share/field { Boast, BoastWords, Choice, Field, Stall, Tag }
 import ../../share/horses { Horse, Strength, full_strength }
 import ../../share/names
@@ -102,7 +102,7 @@ view BoastDialog(race: RaceView, field: Field, stall: Stall, strength: Strength,
         "A few words, if you like" <input value={edit @words} maxlength="80" autocomplete="off"/>
       </label>
       <div class="row lines">
-        for line in boasts.lines_for(@claimed) {
+        for line in boast_lines.suited_to(@claimed) {
           <button type="button" class="small" on.click={@words = line}>{line}</button>
         }
       </div>

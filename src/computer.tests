@@ -22,7 +22,11 @@ fn play_a_move(edit current: Game, candor: Int, edit lots: Lots) {
   )
 }
 
-test "hands make only legal moves, and always finish" (seed: Int, riders: RiderCount, candor: u8) {
+test "computer riders make only legal moves, and always finish" (
+  seed: Int,
+  riders: RiderCount,
+  candor: u8,
+) {
   var lots = Lots("{seed}")
   length = lots.between(10, 40)
   spaces = List.filled_by(8, i => 4 * i + lots.between(1, 4)).filter(space => space < length)
@@ -35,7 +39,7 @@ test "hands make only legal moves, and always finish" (seed: Int, riders: RiderC
   }
 }
 
-test "a hand stops at a post when tired, and swaps there" {
+test "a computer rider stops at a post when tired, and swaps there" {
   var field = sample_game().field, lots = Lots("")
   expect choose_on(field, 16, 10, edit lots) == :ride(:three)
   expect choose_on(field, 6, 10, edit lots) == :ride(:two)
@@ -45,7 +49,7 @@ test "a hand stops at a post when tired, and swaps there" {
   expect choose_on(field, 2, 0, edit lots) is :swap(_, lie, none) and lie.strength >= 9
 }
 
-test "a hand allows for a horse's rest when judging its boast" {
+test "a computer rider allows for a horse's rest when judging its boast" {
   var field = sample_game().field, lots = Lots("")
   field.round = 5
   field.to_judge = Tag { seat: 1, round: 2, boast: Boast { strength: 6 } }
@@ -53,7 +57,7 @@ test "a hand allows for a horse's rest when judging its boast" {
   expect choose_on(field, each(7, 11), 5, edit lots) == :judge(:foul)
 }
 
-test "a hand sees through a tall tale, though the horse has nearly caught up with it" {
+test "a computer rider sees through a tall tale, though the horse has nearly caught up with it" {
   // It has 17 after three rounds' rest, so it was left with 14.
   var field = sample_game().field, lots = Lots("")
   field.round = 5
@@ -82,7 +86,7 @@ test "on a ready-made trail, every seat has a fair chance and the finish is clos
 
 // ## Stakes
 
-test "in a staked race a hand's lies are two to five off the truth" {
+test "in a staked race a computer rider's lies are two to five off the truth" {
   var lots = Lots("")
   strength: Strength = each(0..=18)
   misses =
@@ -113,7 +117,7 @@ fn times_called(
   choices.count(choice => choice is :call)
 }
 
-test "a hand sometimes trusts and sometimes calls, and calls a high boast more readily" {
+test "a computer rider sometimes trusts and sometimes calls, and calls a high boast more readily" {
   expect 0
     < times_called(0)
     < times_called(5)
@@ -123,7 +127,7 @@ test "a hand sometimes trusts and sometimes calls, and calls a high boast more r
     < 400
 }
 
-test "a hand calls more readily on a rider with more foul verdicts than honest ones" {
+test "a computer rider calls more readily on a rider with more foul verdicts than honest ones" {
   expect times_called(5, [:foul, :honest, :foul]) > times_called(5)
   expect times_called(5, [:foul, :honest]) == times_called(5)
 
@@ -132,7 +136,7 @@ test "a hand calls more readily on a rider with more foul verdicts than honest o
   expect times_called(5, [:foul], :stand_in("ann", 3)) == times_called(5, [:foul])
 }
 
-test "a hand's verdict is fair, whatever the stake did" {
+test "a computer rider's verdict is fair, whatever the stake did" {
   (boasted, found, is_honest) =
     each((2, 5, true), (4, 5, true), (5, 5, false), (9, 17, false), (15, 17, true))
   var current = at_a_staked_boast(Strength(boasted), found: Strength(found)), lots = Lots("")

@@ -1,6 +1,6 @@
-// How a hired rider or a stand-in plays. They're given the open race and what they know of their
-// own horse, which is just what a person in their saddle would know.
-import ../share/boasts
+// How a computer rider plays, which is a hired rider or a stand-in. They're given the open race and
+// what they know of their own horse, which is just what a person in their saddle would know.
+import ../share/boast_lines
 import ../share/field { Boast, Choice, Field, Stall }
 import ../share/horses { Horse, Pace, Strength, can_manage, cost, rested }
 import ../share/reputation
@@ -111,7 +111,7 @@ fn make_boast(strength: Strength, candor: Int, is_staked: Bool, edit lots: Lots)
     if is_staked { strength - lots.between(2, 5) } else { lots.between(0, 3) }
   }
 
-  lines = boasts.lines_for(claimed)
+  lines = boast_lines.suited_to(claimed)
   Boast { strength: claimed, words: lines[lots.below(lines.size)] }
 }
 

@@ -1,4 +1,4 @@
-// Things to say about a horse, for hired riders and for people who are stuck for words.
+// Things to say about a horse, for computer riders and for people who are stuck for words.
 import ./field { BoastWords }
 
 const spent: List<BoastWords> = [
@@ -19,6 +19,6 @@ const fresh: List<BoastWords> = [
   "I only swap out of kindness.",
 ]
 
-pub fn lines_for(claimed: Int) -> List<BoastWords> {
+pub fn suited_to(claimed: Int) -> List<BoastWords> {
   if claimed < 4 { spent } else if claimed < 9 { middling } else { fresh }
 }
