@@ -98,12 +98,6 @@ pub fn Field.unridden_range(self) -> (Strength, Strength) {
   (rested(least, @round - 1), rested(most, @round - 1))
 }
 
-// The last entry in the log, before entry `before`, in which someone left this horse with a boast.
-pub fn Field.last_left(self, horse: Horse, before: Int) -> Int {
-  @log[..before].find_last_where(entry => entry.deed is :swapped(_, left, _, _) and left == horse)
-    else panic("every boast is in the log")
-}
-
 pub fn Field.record(edit self, take deed: Deed) {
   @log.push(Entry { round: @round, seat: @seat(), deed })
 }

@@ -1,12 +1,10 @@
 // The boasts of a race, as one rider goes over them at its finish. It's worked out from the story
 // and from their own outcomes, so it can't show them anyone else's.
+import ./authors { Author }
 import ./field { Choice, Entry, Verdict }
 import ./horses { Horse, Strength }
-import ./riders { Entrant, Seat }
+import ./riders { Entrant }
 import ./stakes { Outcome }
-
-// Who did a deed. A person and their stand-in share a seat, and are two authors.
-pub data Author { seat: Seat, entrant: Entrant }
 
 pub data Row {
   at: Size,  // the boast's entry in the race's log
@@ -94,7 +92,7 @@ pub fn rows(log: [Entry], entrants: [Entrant], outcomes: [Outcome]) -> List<Row>
     found.push(Row {
       at,
       round: entry.round,
-      boaster: author(log, entrants, at),
+      boaster: Author.of_entry(log, entrants, at),
       horse,
       boasted: boast.strength,
       taking: next_taken(log, horse, at).map(swap_at => taking(log, entrants, outcomes, swap_at)),
@@ -120,20 +118,15 @@ fn taking(log: [Entry], entrants: [Entrant], outcomes: [Outcome], swap_at: Int) 
 
   verdict_at = swap_at + (if choice is none { 1 } else { 2 })
   Taking {
-    taker: author(log, entrants, swap_at),
+    taker: Author.of_entry(log, entrants, swap_at),
     choice,
     was_honest: outcomes.first_where(outcome => outcome.at == swap_at + 1)?.was_honest,
     judgment: if log.get(verdict_at)?.deed is some(:judged(_, _, verdict)) {
-      Judgment { judge: author(log, entrants, verdict_at), verdict }
+      Judgment { judge: Author.of_entry(log, entrants, verdict_at), verdict }
     } else {
       none
     },
   }
-}
-
-fn author(log: [Entry], entrants: [Entrant], at: Int) -> Author {
-  seat = log[at].seat
-  Author { seat, entrant: entrants[seat].as_of(at) }
 }
 
 // ## The best bluffer

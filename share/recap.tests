@@ -1,4 +1,5 @@
 import ./field { Boast, Deed }
+import ./riders { Seat }
 
 const people: List<Entrant> = [:person("ann"), :person("bo"), :person("cy")]
 

@@ -1,5 +1,6 @@
 // How a computer rider plays, which is a hired rider or a stand-in. They're given the open race and
 // what they know of their own horse, which is just what a person in their saddle would know.
+import ../share/authors { Author }
 import ../share/boast_lines
 import ../share/field { Boast, Choice, Field, Stall }
 import ../share/horses { Horse, Pace, Strength, can_manage, cost, rested }
@@ -80,9 +81,8 @@ fn guess(field: Field, entrants: [Entrant], stall: Stall) -> Int {
 
 // This goes by whoever held the reins then, since a person and their stand-in each have a record.
 fn was_left_by_a_liar(field: Field, entrants: [Entrant], horse: Horse) -> Bool {
-  left_at = field.last_left(horse, field.log.size)
-  seat = field.log[left_at].seat
-  record = reputation.of(field, seat, entrants[seat], entrants[seat].as_of(left_at))
+  boaster = Author.of_boast(field.log, entrants, horse, field.log.size)
+  record = reputation.of(field.log, entrants, boaster)
   record.foul > record.honest
 }
 

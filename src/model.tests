@@ -2,7 +2,8 @@
 // what every rider is shown after each step. The request search can't get as far as a swap, since
 // it replays old requests and every race is dealt afresh. This one looks before it moves.
 import random { Rng }
-import server/scenarios { TestClient, kill, start, stored_rows, wait }
+import server/scenarios { TestClient, kill, start, wait }
+import ../share/authors { Author }
 import ../share/field { Boast, Choice, Deed, Entry, Field, Rider, Stall, Tag, Turn, Verdict }
 import ../share/horses { Horse, Pace }
 import ../share/plan { Boasts, Plan }
@@ -386,7 +387,7 @@ fn as_listed(row: recap.Row) -> Listed {
   }
 }
 
-fn as_reins(author: recap.Author) -> Reins {
+fn as_reins(author: Author) -> Reins {
   Reins { seat: author.seat, is_stand_in: author.entrant is :stand_in(_, _) }
 }
 

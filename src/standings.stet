@@ -1,6 +1,7 @@
 // How someone and their rivals have done, in the races that they've finished together.
 import fields
 import server/backend { User }
+import ../share/authors { Author }
 import ../share/reputation
 import ../share/riders { Entrant }
 import ./access
@@ -34,7 +35,7 @@ export query list(user: User, db: State) -> List<Standing> {
       // A stand-in's deeds aren't theirs, but what they did before handing over still is.
       themselves: Entrant = if entrant.account() is some(who) { :person(who) } else { entrant }
       if seat == winner and entrant == themselves { standing.wins += 1 }
-      own = reputation.of(field, seat, entrant, themselves)
+      own = reputation.of(field.log, race.entrants, Author { seat, entrant: themselves })
       standing.boasts += own.boasts
       standing.honest += own.honest
       standing.foul += own.foul

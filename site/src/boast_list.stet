@@ -3,8 +3,9 @@ import fields
 import extra/data_table { Query }
 import ../../share/field { Field }
 import ../../share/names
-import ../../share/recap { Author, Row, Taking }
+import ../../share/recap { Row, Taking }
 import ../../src/watching { RaceView }
+import ./naming { entrants_of, name_of }
 
 const dash = "—"
 
@@ -24,7 +25,7 @@ data Line {
 Line is fields.Fields
 
 pub view BoastList(race: RaceView, field: Field) {
-  live rows = recap.rows(field.log, race.riders.map(rider => rider.entrant), race.my_outcomes)
+  live rows = recap.rows(field.log, entrants_of(race), race.my_outcomes)
 
   // They're all on one page, so that none has to be looked for.
   live table = data_table.table(
@@ -94,8 +95,4 @@ fn verdict_of(race: RaceView, taking: Taking) -> Text {
   judgment = taking.judgment else return dash
   said = if judgment.verdict is :honest { "Called honest" } else { "Cried foul" }
   if judgment.judge == taking.taker { said } else { "{said} ({name_of(race, judgment.judge)})" }
-}
-
-fn name_of(race: RaceView, author: Author) -> Text {
-  author.entrant.in_saddle(race.riders[author.seat].name)
 }

@@ -7,20 +7,21 @@ import ../../share/typed { isolated }
 import ../../src/rematch
 import ../../src/watching { RaceView }
 import ./horse_art { HorsePicture }
+import ./naming { name_of, rider_in }
 
 pub view Finish(race: RaceView, field: Field, winner: Int) {
-  live named = race.riders[winner]
+  live rider = rider_in(race, winner)
   live horse = field.riders[winner].horse
-  live margin = field.finish
-    - (field.riders.filter(rider => rider.horse != @horse).map(rider => rider.space).max() else 0)
+  live margin =
+    field.finish - (field.riders.filter(it => it.horse != @horse).map(it => it.space).max() else 0)
 
   <div class="card stack result seat-{winner}" role="status">
     <HorsePicture horse={@horse} is_ridden={true}/>
     <h2>
-      if winner == race.my_seat and @named.entrant is :person(_) {
+      if winner == race.my_seat and @rider.entrant is :person(_) {
         "You win!"
       } else {
-        "{@named.entrant.in_saddle(@named.name)} wins!"
+        "{name_of(race, @rider)} wins!"
       }
     </h2>
     <p>

@@ -3,7 +3,7 @@ import ../../share/field { Field }
 import ../../share/names
 import ../../share/typed { isolated }
 import ../../src/watching { RaceView }
-import ./riders { name_as_of }
+import ./naming { author_of, boaster_of, name_of }
 import ./stake_views { PrivateLine }
 
 pub view RaceLog(race: RaceView, field: Field) {
@@ -20,8 +20,8 @@ pub view RaceLog(race: RaceView, field: Field) {
           <PrivateLine race={race} field={field} outcome={outcome}/>
         }
         <p class="seat-{entry.seat}" class.notable={entry.deed is not :rode(_, _)}>
-          <strong>{name_as_of(race, entry.seat, i)}</strong>
-          " {told(race, field, i)}"
+          <strong>{name_of(race, author_of(race, field, i))}</strong>
+          " {deed_in_words(race, field, i)}"
         </p>
         <Handovers race={race} at={i}/>
       }
@@ -40,7 +40,7 @@ view Handovers(race: RaceView, at: Int) {
   }
 }
 
-fn told(race: RaceView, field: Field, at: Int) -> Text {
+fn deed_in_words(race: RaceView, field: Field, at: Int) -> Text {
   trail = race.plan.trail
   match field.log[at].deed {
     // Only the rider knows whether one space was a walk.
@@ -50,16 +50,16 @@ fn told(race: RaceView, field: Field, at: Int) -> Text {
       words = if boast.words.is_blank() { "." } else { ": “{isolated(boast.words)}”" }
       "took {names.horse(took)} at {names.place(trail, space)}, and said that {names.horse(left)} has {boast.strength}{words}"
     }
-    :judged(seat, horse, verdict) => {
-      boaster = name_as_of(race, seat, field.last_left(horse, at))
+    :judged(_, horse, verdict) => {
+      boaster = name_of(race, boaster_of(race, field, horse, before: at))
       match verdict {
         :honest => "says that {boaster} was honest about {names.horse(horse)}."
         :foul => "cried foul on {boaster}'s boast about {names.horse(horse)}!"
       }
     }
     :ran_out_of_time => "ran out of time."
-    :chose(seat, horse, choice) => {
-      boaster = name_as_of(race, seat, field.last_left(horse, at))
+    :chose(_, horse, choice) => {
+      boaster = name_of(race, boaster_of(race, field, horse, before: at))
       match choice {
         :trust => "took {boaster}'s word about {names.horse(horse)}."
         :call => "called {boaster}'s bluff about {names.horse(horse)}."

@@ -4,7 +4,8 @@ import ../../share/names
 import ../../share/typed { isolated }
 import ../../src/watching { RaceView }
 import ./horse_art { HorsePicture }
-import ./riders { Reputation, name_as_of }
+import ./naming { boaster_of, name_of }
+import ./riders { Reputation }
 
 // The posts that the rider can still reach, or all of them once the race is over.
 pub view PostList(race: RaceView, field: Field) {
@@ -42,15 +43,15 @@ pub view WaitingHorse(race: RaceView, field: Field, stall: Stall) {
   <div class="about">
     <strong>{names.horse(stall.horse)}</strong>
     if stall.tag is some(tag) {
-      made_at = field.last_left(stall.horse, field.log.size)
+      boaster = boaster_of(race, field, stall.horse)
       if not tag.boast.words.is_blank() { <q>{isolated(tag.boast.words)}</q> }
       <small class="claim">
-        "{name_as_of(race, tag.seat, made_at)} says {tag.boast.strength}"
+        "{name_of(race, boaster)} says {tag.boast.strength}"
         if field.promised(tag) > tag.boast.strength {
           ", which would be {field.promised(tag)} by now"
         }
       </small>
-      <Reputation race={race} field={field} seat={tag.seat} at={made_at} label="Past boasts:"/>
+      <Reputation race={race} field={field} boaster={boaster} label="Past boasts:"/>
     } else {
       (least, most) = field.unridden_range()
       <small class="claim muted">"Not yet ridden: {least} to {most}"</small>

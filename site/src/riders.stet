@@ -1,10 +1,12 @@
 // The riders, on the map and in a list. Each seat has a color, from its class.
+import ../../share/authors { Author }
 import ../../share/field { Field }
 import ../../share/names
 import ../../share/reputation
 import ../../src/watching { RaceView }
 import ./horse_art { HorseFigure }
 import ./map_layout { MapLayout }
+import ./naming { entrants_of, name_of, rider_in }
 
 // Goes inside the map.
 pub view RiderPieces(race: RaceView, field: Field, layout: MapLayout) {
@@ -42,36 +44,29 @@ pub view RiderList(race: RaceView, field: Field) {
 }
 
 view RiderTile(race: RaceView, field: Field, seat: Int) {
-  live named = race.riders[seat]
+  live who = rider_in(race, seat)
   live rider = field.riders[seat]
   live to_go = field.finish - @rider.space
 
   <li class="seat-{seat}" aria-current={if seat == field.seat() and not field.is_over() { "step" }}>
-    <span class="pin" aria-hidden="true">{initial(@named.name)}</span>
+    <span class="pin" aria-hidden="true">{initial(race.riders[seat].name)}</span>
     <div>
       <strong>
-        {@named.entrant.in_saddle(@named.name)}
-        if seat == race.my_seat and @named.entrant is :person(_) { " (you)" }
+        {name_of(race, @who)}
+        if seat == race.my_seat and @who.entrant is :person(_) { " (you)" }
       </strong>
       <small class="muted">
         "On {names.horse(@rider.horse)}, "
         if @to_go == 0 { "home" } else { "{@to_go} to go" }
       </small>
-      <Reputation race={race} field={field} seat={seat} at={field.log.size}/>
+      <Reputation race={race} field={field} boaster={@who}/>
     </div>
   </li>
 }
 
-// Whoever held this seat's reins as of the log's entry `at`.
-pub fn name_as_of(race: RaceView, seat: Int, at: Int) -> Text {
-  rider = race.riders[seat]
-  rider.entrant.as_of(at).in_saddle(rider.name)
-}
-
-// What the others have said of that rider's boasts, in this race.
-pub view Reputation(race: RaceView, field: Field, seat: Int, at: Int, label: Str = "") {
-  live entrant = race.riders[seat].entrant
-  live said = reputation.of(field, seat, @entrant, @entrant.as_of(at))
+// What the others have said of this rider's boasts, in this race.
+pub view Reputation(race: RaceView, field: Field, boaster: Author, label: Str = "") {
+  live said = reputation.of(field.log, entrants_of(race), boaster)
 
   <span class="reputation">
     if @said.honest + @said.foul > 0 and not label.is_empty() {

@@ -7,21 +7,18 @@ import ../../src/riding
 import ../../src/watching { RaceView }
 import ./countdown { Countdown }
 import ./horse_art { HorsePicture }
+import ./naming { name_of, rider_in }
 import ./stake_views { LatestOutcomes }
 import ./swapping { AtThePost }
 
 pub view Saddle(race: RaceView, field: Field) {
   live is_my_turn = field.seat() == race.my_seat and race.my_strength is not none
-  live mover = race.riders[field.seat()]
+  live mover = rider_in(race, field.seat())
 
   <div class="card stack saddle seat-{race.my_seat}" class.my-turn={@is_my_turn} tabindex="-1">
     <div class="row turn">
       <h2 aria-live="polite">
-        if @is_my_turn {
-          "Your turn"
-        } else {
-          "Waiting for {@mover.entrant.in_saddle(@mover.name)}"
-        }
+        if @is_my_turn { "Your turn" } else { "Waiting for {name_of(race, @mover)}" }
       </h2>
       if @mover.entrant is :person(_) and race.due is some(due) { <Countdown due={due} key={due}/> }
     </div>

@@ -4,7 +4,7 @@ import ../../share/field { Choice, Field }
 import ../../share/names
 import ../../share/stakes { Outcome }
 import ../../src/watching { RaceView }
-import ./riders { name_as_of }
+import ./naming { author_of, boaster_of, name_of }
 
 // What a choice pays, as in "If it's honest: you +2, Ann +2".
 pub view Terms(choice: Choice, taker: Str, boaster: Str) {
@@ -25,7 +25,7 @@ fn signed(change: Int) -> Text {
 pub view PrivateLine(race: RaceView, field: Field, outcome: Outcome) {
   <p class="private seat-{outcome.seat}">
     <span class="badge"><Icon name={icons.eye_off}/>"Private"</span>
-    " {told(race, field, outcome)}"
+    " {outcome_in_words(race, field, outcome)}"
   </p>
 }
 
@@ -46,17 +46,16 @@ pub view LatestOutcomes(race: RaceView, field: Field) {
 
 fn is_takers(field: Field, outcome: Outcome) -> Bool { field.log[outcome.at].seat == outcome.seat }
 
-fn told(race: RaceView, field: Field, outcome: Outcome) -> Text {
-  entry = field.log[outcome.at]
-  :chose(boaster, taken, choice) = entry.deed else panic("an outcome is that of a choice")
+fn outcome_in_words(race: RaceView, field: Field, outcome: Outcome) -> Text {
+  :chose(_, taken, choice) = field.log[outcome.at].deed else panic("an outcome is that of a choice")
   payout = stakes.payout(choice, outcome.was_honest)
   truth = if outcome.was_honest { "honest" } else { "a lie" }
   if is_takers(field, outcome) {
-    name = name_as_of(race, boaster, field.last_left(taken, outcome.at))
+    name = name_of(race, boaster_of(race, field, taken, before: outcome.at))
     return "{name}'s boast was {truth}. {gain_or_loss(outcome, payout.taker)}"
   }
 
-  taker = name_as_of(race, entry.seat, outcome.at)
+  taker = name_of(race, author_of(race, field, outcome.at))
   chosen = if choice is :call { "called it" } else { "took your word" }
   "Your boast about {names.horse(taken)} was {truth}, and {taker} {chosen}. {gain_or_loss(outcome, payout.boaster)}"
 }

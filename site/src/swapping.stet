@@ -9,8 +9,8 @@ import ../../share/names
 import ../../share/stakes
 import ../../src/riding
 import ../../src/watching { RaceView }
+import ./naming { boaster_of, name_of }
 import ./posts { WaitingHorse }
-import ./riders { name_as_of }
 import ./stake_views { Terms }
 
 // For the rider whose turn it is. It's empty unless they're at a post.
@@ -118,8 +118,7 @@ view BoastDialog(race: RaceView, field: Field, stall: Stall, strength: Strength,
 }
 
 view TrustOrCall(race: RaceView, field: Field, stall: Stall, edit choice: Choice?) {
-  live made_at = field.last_left(stall.horse, field.log.size)
-  live boaster = name_as_of(race, field.log[@made_at].seat, @made_at)
+  live boaster = name_of(race, boaster_of(race, field, stall.horse))
 
   <fieldset class="at-post trust-or-call">
     <legend class="sr-only">"Trust or call"</legend>
@@ -159,7 +158,7 @@ fn kind_of_tale(excess: Int, is_staked: Bool) -> Text {
 
 view Judgment(race: RaceView, field: Field, tag: Tag, strength: Strength) {
   live horse = field.rider().horse
-  live boaster = name_as_of(race, tag.seat, field.last_left(@horse, field.log.size))
+  live boaster = name_of(race, boaster_of(race, field, @horse))
 
   <div class="stack at-post judgment">
     <p>
