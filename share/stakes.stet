@@ -14,12 +14,15 @@ pub table payout(choice: Choice, is_honest: Bool) -> Payout {
   :call  | false => Payout { taker: 4, boaster: -4 }
 }
 
-// Whether the boast was within one of the truth, given what its horse has when it's taken.
+// How far off the truth a boast may be, and still be honest.
+pub const leeway = 1
+
+// Whether the boast was honest, given what its horse has when it's taken.
 pub fn is_honest(field: Field, tag: Tag, found: Int) -> Bool {
   // Rest stops at full strength, so a horse that has reached it may have been left with more.
   least = found - (field.round - tag.round)
   most = if found == full_strength { full_strength } else { least }
-  least - 1 <= tag.boast.strength <= most + 1
+  least - leeway <= tag.boast.strength <= most + leeway
 }
 
 // How a stake ended for one of its two riders. It's for their eyes only, and has nothing in it
@@ -38,5 +41,9 @@ pub Outcome is Json  // Its rider is sent all of it.
 // what it has now, and `outcomes` are theirs.
 pub fn found(field: Field, strength: Strength, outcomes: [Outcome]) -> Int {
   latest = outcomes.last() else return strength
+
+  // They have done nothing since they swapped, or the chance to judge would have gone. So if that
+  // swap had a stake, its choice is still the log's last entry. An outcome from any earlier entry
+  // was another stake's, which was paid to a horse that they no longer ride.
   if latest.at == field.log.size - 1 { strength - latest.change } else { strength }
 }

@@ -18,6 +18,17 @@ pub view Terms(choice: Choice, taker: Str, boaster: Str) {
   }
 }
 
+// What rides on the boast that a rider is about to make.
+pub view OwnStake() {
+  <small class="muted own-stake">
+    "Your boast is staked. Within one of the truth it's honest, and wins you {boasters_payout(:trust, true)} strength if it's trusted or {boasters_payout(:call, true)} if it's called. A lie wins you {boasters_payout(:trust, false)} if it's trusted, and costs you {-boasters_payout(:call, false)} if it's called."
+  </small>
+}
+
+fn boasters_payout(choice: Choice, is_honest: Bool) -> Int {
+  stakes.payout(choice, is_honest).boaster
+}
+
 fn signed(change: Int) -> Text {
   if change < 0 { "−{-change}" } else { "+{change}" }
 }

@@ -11,7 +11,7 @@ import ../../src/riding
 import ../../src/watching { RaceView }
 import ./naming { boaster_of, name_of }
 import ./posts { WaitingHorse }
-import ./stake_views { Terms }
+import ./stake_views { OwnStake, Terms }
 
 // For the rider whose turn it is. It's empty unless they're at a post.
 pub view AtThePost(race: RaceView, field: Field, strength: Strength) {
@@ -57,11 +57,31 @@ pub view AtThePost(race: RaceView, field: Field, strength: Strength) {
   }
 }
 
+// What a rider is told of the boast that they're about to make.
+table Tale     | label: Str        | is_honest: Bool {
+  truth        | "The truth"       | true
+  near_enough  | "Near enough"     | true
+  lie          | "A lie"           | false
+  playing_down | "Playing it down" | false
+  stretch      | "A stretch"       | false
+  tall         | "A tall tale"     | false
+}
+
+fn kind_of_tale(excess: Int, is_staked: Bool) -> Tale {
+  if excess == 0 { return :truth }
+  if is_staked {
+    return if excess.abs() <= stakes.leeway { :near_enough } else { :lie }
+  }
+
+  if excess < 0 { return :playing_down }
+  if excess <= 3 { :stretch } else { :tall }
+}
+
 view BoastDialog(race: RaceView, field: Field, stall: Stall, strength: Strength, on.close) {
   var claimed: Strength = strength
   var words = ""
   var choice: Choice? = none
-  live is_honest = (@claimed - strength).abs() <= (if field.is_staked { 1 } else { 0 })
+  live tale = kind_of_tale(@claimed - strength, field.is_staked)
   live mine = names.horse(field.rider().horse)
   live wanted = names.horse(stall.horse)
 
@@ -89,15 +109,11 @@ view BoastDialog(race: RaceView, field: Field, stall: Stall, strength: Strength,
           value={edit @claimed}
         />
         <output>"{@claimed}"</output>
-        <span class="badge" class.success={@is_honest} class.warning={not @is_honest}>
-          {kind_of_tale(@claimed - strength, field.is_staked)}
+        <span class="badge" class.success={@tale.is_honest} class.warning={not @tale.is_honest}>
+          {@tale.label}
         </span>
       </div>
-      if field.is_staked {
-        <small class="muted own-stake">
-          "Your boast is staked. Within one of the truth it's honest, and wins you 2 strength if it's trusted or 4 if it's called. A lie wins you 4 if it's trusted, and costs you 4 if it's called."
-        </small>
-      }
+      if field.is_staked { <OwnStake/> }
       <label>
         "A few words, if you like" <input value={edit @words} maxlength="80" autocomplete="off"/>
       </label>
@@ -144,16 +160,6 @@ view TrustOrCall(race: RaceView, field: Field, stall: Stall, edit choice: Choice
       </label>
     }
   </fieldset>
-}
-
-fn kind_of_tale(excess: Int, is_staked: Bool) -> Text {
-  if excess == 0 { return "The truth" }
-  if is_staked {
-    return if excess.abs() == 1 { "Near enough" } else { "A lie" }
-  }
-
-  if excess < 0 { return "Playing it down" }
-  if excess <= 3 { "A stretch" } else { "A tall tale" }
 }
 
 view Judgment(race: RaceView, field: Field, tag: Tag, strength: Strength) {
