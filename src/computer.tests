@@ -1,4 +1,5 @@
 import ../share/field { Entry, Tag, Verdict }
+import ../share/plan { Boasts }
 import ../share/trail { Post, Route, Trail }
 import ./dealing
 import ./game { Game, at_a_staked_boast, sample_game }
@@ -31,8 +32,7 @@ test "computer riders make only legal moves, and always finish" (
   length = lots.between(10, 40)
   spaces = List.filled_by(8, i => 4 * i + lots.between(1, 4)).filter(space => space < length)
   trail = Trail { length, posts: spaces.map(space => Post { space, horses: lots.between(1, 3) }) }
-  var current = dealing.deal(trail, riders, edit lots)
-  current.field.is_staked = each(true, false)
+  var current = dealing.deal(trail, each(Boasts.all), riders, edit lots)
   while not current.field.is_over() {
     play_a_move(edit current, candor % 11, edit lots)
     expect current.field.round <= length
@@ -69,12 +69,11 @@ test "a computer rider sees through a tall tale, though the horse has nearly cau
 // one horse at every other post, the long trail was won by twelve spaces.
 test "on a ready-made trail, every seat has a fair chance and the finish is close" {
   set_time_limit(2m)
-  (trail, riders, is_staked) = (each(Route.all).trail(), 4, each(true, false))
+  (trail, riders, boasts) = (each(Route.all).trail(), 4, each(Boasts.all))
   var wins = List.filled(riders, 0), margins = 0
   for seed in 0..200 {
     var lots = Lots("{seed}")
-    var current = dealing.deal(trail, riders, edit lots)
-    current.field.is_staked = is_staked
+    var current = dealing.deal(trail, boasts, riders, edit lots)
     while not current.field.is_over() { play_a_move(edit current, 5, edit lots) }
 
     wins[current.field.winner() else never] += 1

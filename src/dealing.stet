@@ -1,5 +1,6 @@
 // Setting a race up: which horse goes where, and how strong each one is.
 import ../share/horses { Horse, Strength, herd_size, post_horses_strength, starters_strength }
+import ../share/plan { Boasts }
 import ../share/riders { Seat, fewest_riders, most_riders }
 import ../share/trail { Space, Trail }
 import ../share/field { Field, Rider, Stall }
@@ -8,11 +9,12 @@ import ./lots { Lots }
 import ./race_rules
 
 // Strengths are drawn by lot, or anyone could work them out by counting gallops.
-pub fn deal(trail: Trail, rider_count: Int, edit lots: Lots) -> Game {
+pub fn deal(trail: Trail, boasts: Boasts, rider_count: Int, edit lots: Lots) -> Game {
   require fewest_riders <= rider_count <= most_riders
 
   claim race_rules.is_on_trail(result.field, trail) and race_rules.is_at_the_start(result.field)
   claim result.field.riders.size == rider_count
+  claim result.field.is_staked == (boasts is not :just_talk)
   claim race_rules.is_fairly_dealt(result.field, result.strengths)
 
   var herd: List<Horse> = List.filled_by(herd_size, number => number)
@@ -41,7 +43,8 @@ pub fn deal(trail: Trail, rider_count: Int, edit lots: Lots) -> Game {
   }
 
   order: List<Seat> = List.filled_by(rider_count, seat => seat)
-  Game { field: Field { finish: trail.length, riders, stalls, order }, strengths }
+  field = Field { finish: trail.length, riders, stalls, order, is_staked: boasts is :staked }
+  Game { field, strengths }
 }
 
 fn stall_spaces(trail: Trail) -> List<Space> {

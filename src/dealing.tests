@@ -3,7 +3,8 @@ import ../share/trail { Post }
 test "the largest race has a horse for every saddle and stall" (seed: Int) {
   var lots = Lots("{seed}")
   posts = List.filled_by(8, i => Post { space: 4 * i + 4, horses: 3 })
-  Game { field, strengths, outcomes: _ } = deal(Trail { length: 40, posts }, 6, edit lots)
+  Game { field, strengths, outcomes: _ } =
+    deal(Trail { length: 40, posts }, :just_talk, 6, edit lots)
 
   dealt = field.riders.map(rider => rider.horse) + field.stalls.map(stall => stall.horse)
   expect Set.of(dealt).size == 30
@@ -20,7 +21,7 @@ test "nothing that's seen at the start says how strong a horse is" {
   var dealt_there = Map<(Int, Int, Int), List<Int>>()
   for seed in 0..3000 {
     var lots = Lots("{seed}")
-    Game { field, strengths, outcomes: _ } = deal(trail, 2, edit lots)
+    Game { field, strengths, outcomes: _ } = deal(trail, :just_talk, 2, edit lots)
     horses = field.riders.map(rider => rider.horse) + field.stalls.map(stall => stall.horse)
     for place, horse in horses {
       for other, seen in horses {
@@ -42,7 +43,7 @@ test "a horse's name says nothing of its strength" {
   var seen = Set<Strength>()
   for seed in 0..600 {
     var lots = Lots("{seed}")
-    dealt = deal(trail, 2, edit lots)
+    dealt = deal(trail, :just_talk, 2, edit lots)
     if dealt.field.is_waiting(7) { seen.add(dealt.strengths[7]) }
   }
 

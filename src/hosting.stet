@@ -2,7 +2,6 @@
 import calls { Edit }
 import server/backend { Tx, User }
 import server/private_rows { Private }
-import ../share/field { Field }
 import ../share/plan { Plan }
 import ../share/riders { Entrant, Hand, fewest_riders }
 import ./access
@@ -97,8 +96,8 @@ export mutation start(user: User, edit db: State, edit tx: Tx, id: Text) {
 
   var lots = Lots.fresh(edit tx)
   lots.shuffle(edit saved.entrants)
-  dealt = dealing.deal(saved.plan.trail, saved.entrants.size, edit lots)
-  saved.field = Field { ..dealt.field, is_staked: saved.plan.boasts is :staked }
+  dealt = dealing.deal(saved.plan.trail, saved.plan.boasts, saved.entrants.size, edit lots)
+  saved.field = dealt.field
   saved.start_clock(tx.now)
   db.races.put(id, saved)
   db.strengths.put(id, Private(id, dealt.strengths))
