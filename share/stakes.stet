@@ -44,6 +44,6 @@ pub fn found(field: Field, strength: Strength, outcomes: [Outcome]) -> Int {
 
   // They have done nothing since they swapped, or the chance to judge would have gone. So if that
   // swap had a stake, its choice is still the log's last entry. An outcome from any earlier entry
-  // was another stake's, which was paid to a horse that they no longer ride.
+  // was paid before they took this horse, so there's nothing of it to undo.
   if latest.at == field.log.size - 1 { strength - latest.change } else { strength }
 }

@@ -10,19 +10,24 @@ import ../share/stakes
 import ./lots { Lots }
 import ./moves { Move }
 
-// `found` is what a horse that they've just taken had before any stake, and `candor` is how many of
-// ten boasts they make honestly.
+// What a rider knows of their own horse.
+pub data OwnHorse {
+  strength: Strength,
+  found: Int,  // what it had before any stake, if they've just taken it
+}
+
+// `candor` is how many of ten boasts they make honestly.
 pub fn choose(
   field: Field,
   entrants: [Entrant],
-  strength: Strength,
-  found: Int,
+  own: OwnHorse,
   candor: Int,
   edit lots: Lots,
 ) -> Move {
   // A move that was refused would be tried again for ever, and the race would be stuck.
   claim match result {
-    :ride(pace) => can_manage(pace, strength) and field.rider().space + pace.spaces <= field.finish
+    :ride(pace) =>
+      can_manage(pace, own.strength) and field.rider().space + pace.spaces <= field.finish
     :swap(horse, _, choice) => not field.has_swapped
       and field.stalls.any(
         stall => stall.horse == horse
@@ -37,33 +42,33 @@ pub fn choose(
   claim if field.to_judge is some(tag) {
     (boasted, rest) = (tag.boast.strength, field.round - tag.round)
     result is :judge(verdict) and every truth: Strength {
-      if found == min(truth + rest, 18) {
+      if own.found == min(truth + rest, 18) {
         (verdict is :honest)
-          == (truth - 1 <= boasted <= truth + 1 or (found == 18 and boasted + 1 + rest >= 18))
+          == (truth - 1 <= boasted <= truth + 1 or (own.found == 18 and boasted + 1 + rest >= 18))
       }
     }
   }
 
   // In a staked race they tell the truth, or are two to five off it.
   claim if field.is_staked and result is :swap(_, boast, _) {
-    boast.strength == strength or 2 <= (boast.strength - strength).abs() <= 5
+    boast.strength == own.strength or 2 <= (boast.strength - own.strength).abs() <= 5
   }
 
   if field.to_judge is some(tag) {
-    return :judge(if stakes.is_honest(field, tag, found) { :honest } else { :foul })
+    return :judge(if stakes.is_honest(field, tag, own.found) { :honest } else { :foul })
   }
 
   // Three strength buys a space, so there's no use for more than that near the finish.
-  could_use_more = strength < 3 * (field.finish - field.rider().space - 1)
+  could_use_more = own.strength < 3 * (field.finish - field.rider().space - 1)
   if not field.has_swapped
       and could_use_more
       and best_stall(field, entrants, field.rider().space) is some(stall)
-      and guess(field, entrants, stall) > strength + 1 {
-    boast = make_boast(strength, candor, field.is_staked, edit lots)
+      and guess(field, entrants, stall) > own.strength + 1 {
+    boast = make_boast(own.strength, candor, field.is_staked, edit lots)
     return :swap(stall.horse, boast, trust_or_call(field, entrants, stall, edit lots))
   }
 
-  :ride(best_pace(field, entrants, strength))
+  :ride(best_pace(field, entrants, own.strength))
 }
 
 fn best_stall(field: Field, entrants: [Entrant], space: Int) -> Stall? {
@@ -102,17 +107,30 @@ fn chance_of_calling(boasted: Strength, is_known_liar: Bool) -> Int {
 }
 
 fn make_boast(strength: Strength, candor: Int, is_staked: Bool, edit lots: Lots) -> Boast {
-  // A liar talks a spent horse up, so that someone takes it, and a good one down.
   claimed = if lots.below(10) < candor {
     strength
-  } else if strength < 7 {
-    if is_staked { strength + lots.between(2, 5) } else { lots.between(9, 15) }
+  } else if is_staked {
+    small_lie(strength, edit lots)
   } else {
-    if is_staked { strength - lots.between(2, 5) } else { lots.between(0, 3) }
+    big_lie(strength, edit lots)
   }
 
   lines = boast_lines.suited_to(claimed)
   Boast { strength: claimed, words: lines[lots.below(lines.size)] }
+}
+
+// A liar talks a spent horse up, so that someone takes it, and a good one down.
+fn is_spent(strength: Strength) -> Bool { strength < 7 }
+
+// For a staked race, where a lie costs its teller if it's called.
+fn small_lie(strength: Strength, edit lots: Lots) -> Strength {
+  off_by = lots.between(2, 5)
+  if is_spent(strength) { strength + off_by } else { strength - off_by }
+}
+
+// For a race of just talk, where nothing rides on it.
+fn big_lie(strength: Strength, edit lots: Lots) -> Strength {
+  if is_spent(strength) { lots.between(9, 15) } else { lots.between(0, 3) }
 }
 
 // Weighs the ground that each pace covers against the strength that the rider will have next turn,

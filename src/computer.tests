@@ -11,7 +11,7 @@ const hired: List<Entrant> = List.filled(6, :hired(:abe))
 
 // For a horse that no stake has changed.
 fn choose_on(field: Field, strength: Strength, candor: Int, edit lots: Lots) -> Move {
-  choose(field, hired, strength, strength, candor, edit lots)
+  choose(field, hired, OwnHorse { strength, found: strength }, candor, edit lots)
 }
 
 fn play_a_move(edit current: Game, candor: Int, edit lots: Lots) {
@@ -19,7 +19,13 @@ fn play_a_move(edit current: Game, candor: Int, edit lots: Lots) {
   found = stakes.found(current.field, current.strength(), own)
   moves.apply(
     edit current,
-    choose(current.field, hired, current.strength(), found, candor, edit lots),
+    choose(
+      current.field,
+      hired,
+      OwnHorse { strength: current.strength(), found },
+      candor,
+      edit lots,
+    ),
   )
 }
 
@@ -108,8 +114,13 @@ fn times_called(
   field.stalls.retain(stall => stall.horse == 2)
   entrants: List<Entrant> = [:hired(:abe), boaster]
   choices = List.filled_by(400, _ => {
-    :swap(_, _, some(choice)) =
-      choose(field, entrants, 0, 0, 5, edit lots) else panic("their horse is spent")
+    :swap(_, _, some(choice)) = choose(
+      field,
+      entrants,
+      OwnHorse { strength: 0, found: 0 },
+      5,
+      edit lots,
+    ) else panic("their horse is spent")
     choice
   })
 

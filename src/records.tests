@@ -4,7 +4,7 @@ import ../share/field { Boast, Entry, Field, Rider, Stall, Tag, Verdict }
 import ../share/horses { Horse, Strength, herd_size }
 import ../share/plan { Plan }
 import ../share/trail { Post, Trail }
-import ./computer
+import ./computer { OwnHorse }
 import ./game { Strengths }
 import ./lots { Lots }
 import ./scenes/cricket { biscuit, cricket, juniper, pepper, thunder }
@@ -129,7 +129,7 @@ test "a computer rider moves just as if a boast's maker were the only one to hav
       moves = [copy shared, copy alone].map(race => {
         var field = copy race.field, lots = Lots("{seed} {strength}")
         field.riders[1].space = space
-        computer.choose(field, race.entrants, strength, strength, 5, edit lots)
+        computer.choose(field, race.entrants, OwnHorse { strength, found: strength }, 5, edit lots)
       })
 
       expect moves[0] == moves[1]

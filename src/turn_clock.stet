@@ -6,7 +6,7 @@ import ../share/field { Field }
 import ../share/riders { Entrant }
 import ../share/stakes
 import ./access
-import ./computer
+import ./computer { OwnHorse }
 import ./lots { Lots }
 import ./moves { Move }
 import ./state { database, State }
@@ -22,13 +22,13 @@ pub fn add_job(edit router: backend.Router) {
 // Runs when a race's `due` has come.
 pub fn play_due_move(edit db: State, edit tx: Tx, id: Str) {
   // A computer rider chooses by the open race, and by what they know of their own horse.
-  claim before computer.choose(seen, entrants, strength, found, _, _) {
+  claim before computer.choose(seen, entrants, known, _, _) {
     (old db).races.row(id) is some(saved)
       and saved.field == seen
       and saved.entrants == entrants
       and access.computers_secrets(old db, id) is some((own, outcomes))
-      and strength == own
-      and found == stakes.found(seen, own, outcomes)
+      and known.strength == own
+      and known.found == stakes.found(seen, own, outcomes)
   }
 
   // The move that's made is the one that they chose, or else one space.
@@ -66,12 +66,6 @@ fn computers_move(
   take lots: Lots,
 ) -> Move {
   (strength, outcomes) = access.computers_secrets(db, id) else panic("it's a computer rider's turn")
-  computer.choose(
-    field,
-    entrants,
-    strength,
-    stakes.found(field, strength, outcomes),
-    candor,
-    edit lots,
-  )
+  own = OwnHorse { strength, found: stakes.found(field, strength, outcomes) }
+  computer.choose(field, entrants, own, candor, edit lots)
 }
