@@ -19,7 +19,7 @@ pub fn make(edit db: State, id: Str, take race: Race, take move: Move, now: Mome
       and (old db).races.row(id)?.field is some(was)
       and (old race).field is some(given)
       and given == Field { ..was, log: given.log } {
-    state.strengths_add_up(old db, db, id) and state.outcomes_add_up(old db, db, id)
+    state.strength_rows_fit(old db, db, id) and state.outcome_rows_fit(old db, db, id)
   }
 
   field = race.field else panic("only a race that has started has turns")
