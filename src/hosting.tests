@@ -281,6 +281,14 @@ test "a link to a race that's full or has set off says so, except to its riders"
   })
 }
 
+test "an invitation is sent with the names that an earlier release's page reads" {
+  play(() => {
+    ann = joined("ann")
+    asking = Server.entering.invitation(look(ann, gather(ann, [])).code)
+    expect joined("bo").post_call(asking).text_at("standing") == "welcome"
+  })
+}
+
 test "an invitation is three groups of four, and it takes all of them to join" with test_tabs {
   set_time_limit(2m)
   play(() => {
